@@ -1,0 +1,19 @@
+# Notes
+
+## Open questions
+- Does marking stop at the first capture that won't fit? The spec says "until a storage budget is
+  spent", but also speaks of "each rejected capture". Here every capture gets its turn, so a small
+  capture can be kept after a larger, higher-ranked one was rejected. It follows that a larger
+  budget can lose a low-ranked capture, by letting in a higher-ranked one.
+- Is a rejected capture's "extra cost" all that it would have added, or only the part over the
+  budget? Here it's all that it would have added. The room that was left is written beside it.
+- Do the keep and evict lists name captures or objects? Here there's a pair of lists for each.
+
+## Rules that must always hold
+1. A capture that's listed as kept has everything it needs, however indirectly.
+2. A shared object is charged once.
+3. What's kept never adds up to more than the budget.
+4. Adding a lower-ranked capture never displaces a higher-ranked one.
+5. A capture is rejected only if it didn't fit at its turn, and the cost given for it is exact.
+6. A rejected capture leaves nothing behind: an object is kept only if a kept capture needs it.
+7. Every capture and every object is on just one list, and I never get half of the lists.
