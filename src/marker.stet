@@ -1,0 +1,140 @@
+// Marks what a capture needs, and then either charges it to the budget or rolls it back. No other
+// module can mark an object as kept.
+import ./objects { ByteCount, ObjectId, Objects, are_flagged, is_flagged }
+
+pub type Marker {
+  pub readonly objects: read Objects,
+  pub readonly budget: ByteCount,
+  pub readonly room: ByteCount,
+  pub readonly is_kept: List<Bool>,
+  // The objects that the latest trace marked, whether or not it was rolled back.
+  pub readonly trail: List<ObjectId>,
+}
+  // Whatever a kept object needs is kept too.
+  claim @objects.is_self_contained(@is_kept)
+  // Each kept object is charged once. As the room is never negative, the budget holds them all.
+  claim @objects.total_size(@is_kept) + @room == @budget
+
+pub fn Marker.new(objects: Objects, budget: ByteCount) -> Marker {
+  claim identical(result.objects, objects) and result.budget == budget and result.room == budget
+  claim every is_kept in result.is_kept { not is_kept }
+
+  Marker {
+    objects,
+    budget,
+    room: budget,
+    is_kept: List.filled(objects.sizes.size, false),
+    trail: [],
+  }
+}
+
+// `bytes` is the size of the objects on the trail.
+pub data Attempt { is_kept: Bool, bytes: ByteCount }
+
+// Keeps the roots and all that they need if there's room, and otherwise keeps none of it.
+pub fn Marker.try_to_keep(edit self, roots: [ObjectId]) -> Attempt {
+  claim identical(@objects, old @objects) and @budget == old @budget
+  claim result.bytes == @objects.extra_cost(roots, old @is_kept)
+  claim result.is_kept == (result.bytes <= old @room)
+  claim if result.is_kept {
+    are_flagged(roots, @is_kept) and @room == old @room - result.bytes
+  } else {
+    @is_kept == old @is_kept and @room == old @room
+  }
+
+  claim every object, was_kept in old @is_kept {
+    if was_kept { @is_kept[object] }
+  }
+
+  bytes = trace_from(@objects, roots, edit @is_kept, edit @trail)
+  if bytes > @room {
+    roll_back(edit @is_kept, @trail)
+    return Attempt { is_kept: false, bytes }
+  }
+
+  @room -= bytes
+  Attempt { is_kept: true, bytes }
+}
+
+// Whether `after` is `before` with the trail's objects marked, none of which was marked before.
+spec fn adds_trail(before: [Bool], after: [Bool], trail: [ObjectId]) -> Bool {
+  after.size == before.size
+    and every object in trail {
+      object < before.size and not before[object] and after[object]
+    }
+    and every object in 0..before.size {
+      after[object] == before[object] or any marked in trail { marked == object }
+    }
+}
+
+// Marks what the roots need that isn't marked yet, and returns its size. The trail is both the
+// queue of objects to scan and the log that a rollback undoes.
+fn trace_from(
+  objects: Objects,
+  roots: [ObjectId],
+  edit marks: [Bool],
+  edit trail: List<ObjectId>,
+) -> ByteCount {
+  proved require objects.is_self_contained(marks)
+  claim adds_trail(old marks, marks, trail)
+  claim result == objects.total_size(marks) - objects.total_size(old marks)
+  claim are_flagged(roots, marks) and objects.is_self_contained(marks)
+  claim every object in 0..marks.size {
+    marks[object] == ((old marks)[object] or objects.is_needed(roots, object))
+  }
+
+  claim result == objects.extra_cost(roots, old marks)
+
+  trail.clear()
+  var bytes = mark_each(objects, roots, edit marks, edit trail), scanned = 0
+  while scanned < trail.size {
+    invariant adds_trail(old marks, marks, trail) and are_flagged(roots, marks)
+    invariant bytes == objects.total_size(marks) - objects.total_size(old marks)
+    invariant every object in trail { objects.is_needed(roots, object) }
+    invariant 0 <= scanned <= trail.size
+    invariant every at in 0..scanned { are_flagged(objects.needs.successors(trail[at]), marks) }
+
+    bytes += mark_each(objects, objects.needs.successors(trail[scanned]), edit marks, edit trail)
+    scanned += 1
+  }
+
+  bytes
+}
+
+// Marks each of `found` that isn't marked yet, adds those to the trail, and returns their size.
+inline fn mark_each(
+  objects: Objects,
+  found: [ObjectId],
+  edit marks: [Bool],
+  edit trail: List<ObjectId>,
+) -> ByteCount {
+  proved require marks.size == objects.sizes.size
+  claim (old trail).is_prefix_of(trail) and adds_trail(old marks, marks, trail[old trail.size..])
+  claim are_flagged(found, marks)
+  claim every at in old trail.size..trail.size { found.has(trail[at]) }
+  claim result == objects.total_size(marks) - objects.total_size(old marks)
+
+  var bytes: ByteCount = 0
+  for at, object in found {
+    invariant (old trail).is_prefix_of(trail)
+      and adds_trail(old marks, marks, trail[old trail.size..])
+    invariant are_flagged(found[..at], marks)
+    invariant every added in old trail.size..trail.size { found.has(trail[added]) }
+    invariant bytes == objects.total_size(marks) - objects.total_size(old marks)
+
+    if marks[object] { continue }
+    marks[object] = true
+    trail.push(object)
+    bytes += objects.sizes[object]
+  }
+
+  bytes
+}
+
+fn roll_back(edit marks: [Bool], trail: [ObjectId]) {
+  claim every object in 0..marks.size {
+    marks[object] == ((old marks)[object] and not any marked in trail { marked == object })
+  }
+
+  for object in trail { marks[object] = false }
+}
