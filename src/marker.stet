@@ -43,7 +43,7 @@ pub fn Marker.try_to_keep(edit self, roots: [ObjectId]) -> Attempt {
   }
 
   claim every object, was_kept in old @is_kept {
-    if was_kept { @is_kept[object] }
+    @is_kept[object] == (was_kept or (result.is_kept and @objects.is_needed(roots, object)))
   }
 
   bytes = trace_from(@objects, roots, edit @is_kept, edit @trail)

@@ -1,0 +1,41 @@
+// The spec's words, done slowly. It works out all that each capture needs from scratch, has nothing
+// to roll back or remember, and calls none of the program's code.
+
+// Each object is its size and the objects that it needs. Each capture is its roots.
+pub data Sample { objects: List<(Int, List<Int>)>, captures: List<List<Int>>, budget: Int }
+
+// Each turn is whether the capture was kept, its extra cost, and the room before it.
+pub data Answer { turns: List<(Bool, Int, Int)>, is_kept: List<Bool> }
+
+pub fn answer(sample: Sample) -> Answer {
+  var is_kept = List.filled(sample.objects.size, false), turns = List<(Bool, Int, Int)>()
+  for roots in sample.captures {
+    is_needed = needed_by(sample, roots)
+    with_capture = List.filled_by(is_kept.size, object => is_kept[object] or is_needed[object])
+    before = size_of(sample, is_kept)
+    after = size_of(sample, with_capture)
+    turns.push((after <= sample.budget, after - before, sample.budget - before))
+    if after <= sample.budget { is_kept = with_capture }
+  }
+
+  Answer { turns, is_kept }
+}
+
+fn needed_by(sample: Sample, take pending: List<Int>) -> List<Bool> {
+  var is_needed = List.filled(sample.objects.size, false)
+  while pending.pop() is some(object) {
+    if not is_needed[object] { pending.extend(sample.objects[object].1) }
+    is_needed[object] = true
+  }
+
+  is_needed
+}
+
+fn size_of(sample: Sample, flags: [Bool]) -> Int {
+  var total = 0
+  for object, (size, _) in sample.objects {
+    if flags[object] { total += size }
+  }
+
+  total
+}
