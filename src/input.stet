@@ -1,0 +1,113 @@
+// Reads the two input files. Names are borrowed from the input, and may be in any encoding.
+//
+//     objects:   NAME SIZE [NEEDED-OBJECT...]
+//     captures:  NAME ROOT-OBJECT...
+import codec
+import graph { Graph }
+import ./collector { Roots }
+import ./objects { ByteCount, ObjectId, Objects }
+
+// The most nodes, and the most edges, that the graph library can hold.
+const max_graph_size = 1 << 30
+
+const byte_order_mark: [u8; 3] = [0xef, 0xbb, 0xbf]
+
+// An object's id is the position of its name.
+pub data Catalog { names: Set<[u8]>, objects: Objects }
+
+// Both are in order of rank, with the highest first.
+pub data Ranking { names: Set<[u8]>, captures: List<Roots> }
+
+pub data InvalidLine { line_number: Int, problem: Problem, word: List<u8> }
+
+pub table Problem  | message: Str {
+  repeated_object  | "there's already an object with this name"
+  repeated_capture | "there's already a capture with this name"
+  unknown_object   | "there's no object with this name"
+  no_size          | "this object has no size"
+  bad_size         | "a size has to be a whole number of bytes, below 2^63"
+  no_roots         | "this capture names no objects"
+  too_many_bytes   | "the sizes add up to 2^63 bytes or more with this object"
+  too_many_entries | "there are more than 2^30 objects or references with this one"
+}
+
+pub fn InvalidLine.message(self) -> Text {
+  "line {@line_number}: {@problem.message}: {codec.escape_bytes(@word)}"
+}
+
+// An object may need one that's listed after it, so the first pass only reads names and sizes.
+pub fn parse_catalog(text: [u8]) -> Catalog {
+  var names = Set<[u8]>(), sizes = List<ByteCount>(), total = 0
+  for record in records(text) {
+    var words = record.line.words()
+    name = words.next() else panic("a record isn't blank")
+    digits = words.next() else fail record.invalid(:no_size, name)
+    size = digits.parse_digits(10) else fail record.invalid(:bad_size, digits)
+
+    // No cost can be more than this total, so no later sum can overflow.
+    total = total.checked_add(size) else fail record.invalid(:too_many_bytes, name)
+    if sizes.size == max_graph_size { fail record.invalid(:too_many_entries, name) }
+    if not names.put(name) { fail record.invalid(:repeated_object, name) }
+    sizes.push(size)
+  }
+
+  var needs = Graph()
+  for record in records(text) {
+    for position, word in record.line.words() {
+      if position < 2 { continue }
+      if needs.targets.size == max_graph_size { fail record.invalid(:too_many_entries, word) }
+      needs.add(record.look_up(word, names))
+    }
+
+    needs.end_node()
+  }
+
+  Catalog { names, objects: Objects { sizes, needs } }
+}
+
+pub fn parse_ranking(text: [u8], catalog: Catalog) -> Ranking {
+  var names = Set<[u8]>(), captures = List<Roots>()
+  for record in records(text) {
+    var words = record.line.words()
+    name = words.next() else panic("a record isn't blank")
+    if not names.put(name) { fail record.invalid(:repeated_capture, name) }
+    roots = (take words).map(word => record.look_up(word, catalog.names))
+    if roots.is_empty() { fail record.invalid(:no_roots, name) }
+    captures.push(roots)
+  }
+
+  Ranking { names, captures }
+}
+
+// A line that's neither blank nor a comment.
+type Record { line_number: Int, line: [u8] }
+
+fn Record.invalid(self, problem: Problem, word: [u8]) -> InvalidLine {
+  InvalidLine { line_number: @line_number, problem, word }
+}
+
+fn Record.look_up(self, name: [u8], names: Set<[u8]>) -> ObjectId {
+  u32(names.position(name) else fail @invalid(:unknown_object, name))
+}
+
+type Records { rest: [u8], line_number: Int = 0 }
+
+fn records(text: [u8]) -> Records {
+  Records { rest: text.strip_prefix(byte_order_mark) else text }
+}
+
+Records is Iterator {
+  fn next(edit self) -> Record? {
+    while not @rest.is_empty() {
+      end = @rest.find_or_end('\n')
+      line = @rest[..end].trim_start()
+      @rest = @rest[min(end + 1, @rest.size)..]
+      @line_number += 1
+      if line.first() is some(first) and first != '#' {
+        return Record { line_number: @line_number, line }
+      }
+    }
+
+    none
+  }
+}

@@ -1,0 +1,50 @@
+fn complaint(objects: [u8], captures: [u8] = "") -> Text {
+  _ = parse_ranking(captures, parse_catalog(objects)) catch e { return e.message() }
+  "none"
+}
+
+test "an object may need a later one, or itself" {
+  catalog = parse_catalog("page 10 style page\nstyle 0 font\nfont 007")
+  expect catalog.objects.sizes == [10, 0, 7]
+  expect catalog.objects.needs.to_lists() == [[1, 0], [2], []]
+  expect parse_ranking("first font page\nsecond style\n", catalog).captures == [[2, 0], [1]]
+}
+
+test "comments, blank lines, tabs, CR LF and a byte order mark are skipped" {
+  text = concat([byte_order_mark, "a\t1\tb#top\r\n\r\n  # b 2\n \t\n  b#top  2 a \r\n"])
+  expect parse_catalog(text).objects.needs.to_lists() == [[1], [0]]
+}
+
+test "each mistake is reported with its line and its word" {
+  expect complaint("a 1\n\n# note\na 1") == "line 4: there's already an object with this name: a"
+  expect complaint("a 1\nb 1 a A") == "line 2: there's no object with this name: A"
+  expect complaint("a") == "line 1: this object has no size: a"
+  expect complaint("a 1", "c a\nc a") == "line 2: there's already a capture with this name: c"
+  expect complaint("a 1", "c a b") == "line 1: there's no object with this name: b"
+  expect complaint("a 1", "a") == "line 1: this capture names no objects: a"
+}
+
+test "a size is digits alone" {
+  size = each("-1", "+1", "1.5", "1K", "b", "9223372036854775808")
+  expect parse_catalog("a {size}") fails InvalidLine { problem: :bad_size, .. }
+}
+
+test "the sizes have to add up without overflow" {
+  expect complaint("a 9223372036854775806\nb 1") == "none"
+  expect complaint("a 9223372036854775806\nb 2")
+    == "line 2: the sizes add up to 2^63 bytes or more with this object: b"
+}
+
+test "a name needn't be UTF-8, and is escaped in a message" {
+  name: List<u8> = [0xe9, 0x1b]
+  expect complaint(concat([name, " 1"]), concat(["c ", name])) == "none"
+  expect complaint("", concat(["c ", name])).ends_with(`: \xe9\x1b`)
+}
+
+test "damaged input is read or refused, without a panic" (position: u8, byte: u8?) {
+  var text = copy "# note\npage 10 style\r\n\nstyle 5 page style\n".bytes
+  at = Int(position) % text.size
+  if byte is some(new_byte) { text[at] = new_byte } else { text.truncate(at) }
+  _ = complaint(text, "c page")
+  _ = complaint("page 1\nstyle 1\n10 1\n5 1", text)
+}
