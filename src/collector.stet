@@ -59,7 +59,7 @@ fn Collector.new(objects: Objects, budget: ByteCount) -> Collector {
 
 fn Collector.take_turn(edit self, roots: Roots) {
   room = @marker.room
-  attempt = @marker.try_to_keep(roots)
+  attempt = @marker.try_to_keep(roots, _ => false) else panic("this trace has no stops")
   @turns.push(Turn { is_kept: attempt.is_kept, extra_cost: attempt.bytes, room })
 }
 

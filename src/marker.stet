@@ -32,21 +32,33 @@ pub fn Marker.new(objects: Objects, budget: ByteCount) -> Marker {
 pub data Attempt { is_kept: Bool, bytes: ByteCount }
 
 // Keeps the roots and all that they need if there's room, and otherwise keeps none of it.
-pub fn Marker.try_to_keep(edit self, roots: [ObjectId]) -> Attempt {
+//
+// The trace doesn't look at what an object needs if it `stops_at` that object. If it meets one,
+// it's rolled back and the result is none, which leaves the caller to work from the trail.
+pub fn Marker.try_to_keep(
+  edit self,
+  roots: [ObjectId],
+  stops_at: fn(ObjectId) -> Bool,
+) -> Attempt? {
   claim identical(@objects, old @objects) and @budget == old @budget
-  claim result.bytes == @objects.extra_cost(roots, old @is_kept)
-  claim result.is_kept == (result.bytes <= old @room)
-  claim if result.is_kept {
-    are_flagged(roots, @is_kept) and @room == old @room - result.bytes
+  claim if result is some(attempt) {
+    attempt.bytes == @objects.extra_cost(roots, old @is_kept)
+      and attempt.is_kept == (attempt.bytes <= old @room)
+  }
+
+  claim if result is some(attempt) and attempt.is_kept {
+    are_flagged(roots, @is_kept)
+      and adds_needed(@objects, roots, old @is_kept, @is_kept)
+      and @room == old @room - attempt.bytes
   } else {
     @is_kept == old @is_kept and @room == old @room
   }
 
-  claim every object, was_kept in old @is_kept {
-    @is_kept[object] == (was_kept or (result.is_kept and @objects.is_needed(roots, object)))
+  bytes = trace_from(@objects, roots, edit @is_kept, edit @trail, stops_at) else {
+    roll_back(edit @is_kept, @trail)
+    return none
   }
 
-  bytes = trace_from(@objects, roots, edit @is_kept, edit @trail)
   if bytes > @room {
     roll_back(edit @is_kept, @trail)
     return Attempt { is_kept: false, bytes }
@@ -54,6 +66,18 @@ pub fn Marker.try_to_keep(edit self, roots: [ObjectId]) -> Attempt {
 
   @room -= bytes
   Attempt { is_kept: true, bytes }
+}
+
+// Whether `after` is `before` with all that the roots need marked, and nothing else.
+pub spec fn adds_needed(
+  objects: Objects,
+  roots: [ObjectId],
+  before: [Bool],
+  after: [Bool],
+) -> Bool {
+  after.size == before.size and every object in 0..before.size {
+    after[object] == (before[object] or objects.is_needed(roots, object))
+  }
 }
 
 // Whether `after` is `before` with the trail's objects marked, none of which was marked before.
@@ -67,38 +91,46 @@ spec fn adds_trail(before: [Bool], after: [Bool], trail: [ObjectId]) -> Bool {
     }
 }
 
-// Marks what the roots need that isn't marked yet, and returns its size. The trail is both the
-// queue of objects to scan and the log that a rollback undoes.
+// Marks what the roots need that isn't marked yet, and returns its size, or none if it stopped
+// anywhere. The trail is both the queue of objects to scan and the log that a rollback undoes.
 fn trace_from(
   objects: Objects,
   roots: [ObjectId],
   edit marks: [Bool],
   edit trail: List<ObjectId>,
-) -> ByteCount {
+  stops_at: fn(ObjectId) -> Bool,
+) -> ByteCount? {
   proved require objects.is_self_contained(marks)
   claim adds_trail(old marks, marks, trail)
-  claim result == objects.total_size(marks) - objects.total_size(old marks)
-  claim are_flagged(roots, marks) and objects.is_self_contained(marks)
-  claim every object in 0..marks.size {
-    marks[object] == ((old marks)[object] or objects.is_needed(roots, object))
+  claim if result is some(bytes) {
+    bytes == objects.total_size(marks) - objects.total_size(old marks)
+      and are_flagged(roots, marks)
+      and objects.is_self_contained(marks)
   }
 
-  claim result == objects.extra_cost(roots, old marks)
+  claim if result is not none { adds_needed(objects, roots, old marks, marks) }
+  claim if result is some(bytes) { bytes == objects.extra_cost(roots, old marks) }
 
   trail.clear()
-  var bytes = mark_each(objects, roots, edit marks, edit trail), scanned = 0
+  var bytes = mark_each(objects, roots, edit marks, edit trail), scanned = 0, has_stopped = false
   while scanned < trail.size {
     invariant adds_trail(old marks, marks, trail) and are_flagged(roots, marks)
     invariant bytes == objects.total_size(marks) - objects.total_size(old marks)
     invariant every object in trail { objects.is_needed(roots, object) }
     invariant 0 <= scanned <= trail.size
-    invariant every at in 0..scanned { are_flagged(objects.needs.successors(trail[at]), marks) }
+    invariant has_stopped
+      or every at in 0..scanned { are_flagged(objects.needs.successors(trail[at]), marks) }
 
-    bytes += mark_each(objects, objects.needs.successors(trail[scanned]), edit marks, edit trail)
+    object = trail[scanned]
     scanned += 1
+    if stops_at(object) {
+      has_stopped = true
+    } else {
+      bytes += mark_each(objects, objects.needs.successors(object), edit marks, edit trail)
+    }
   }
 
-  bytes
+  if has_stopped { none } else { bytes }
 }
 
 // Marks each of `found` that isn't marked yet, adds those to the trail, and returns their size.
