@@ -51,6 +51,8 @@ fn depth_first_slots(needs: Graph, bottom_up: [u32]) -> List<Slot> {
   top_down.reverse()
 
   var slots = List.filled(needs.node_count, u32(0))
+
+  // allow(slow-guard): this runs once, and the search takes longer than the check.
   for slot, object in needs.postorder(top_down) { slots[object] = u32(slot) }
   slots
 }
