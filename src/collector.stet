@@ -1,5 +1,6 @@
 // Gives each capture its turn at the budget, in order of rank.
-import ./marker { Marker }
+import ./marker { Attempt, Marker }
+import ./memory { Memory, Tuning }
 import ./objects { ByteCount, ObjectId, Objects, are_flagged }
 
 part priority
@@ -51,16 +52,35 @@ pub fn collect(objects: Objects, captures: [Roots], budget: ByteCount) -> Plan {
   Plan { turns: collector.turns, is_kept: collector.marker.is_kept }
 }
 
-type Collector { marker: Marker, turns: List<Turn> }
+type Collector { marker: Marker, memory: Memory, turns: List<Turn> = [] }
 
 fn Collector.new(objects: Objects, budget: ByteCount) -> Collector {
-  Collector { marker: Marker(objects, budget), turns: [] }
+  Collector { marker: Marker(objects, budget), memory: Memory(objects, Tuning.suited_to(objects)) }
 }
 
 fn Collector.take_turn(edit self, roots: Roots) {
   room = @marker.room
-  attempt = @marker.try_to_keep(roots, _ => false) else panic("this trace has no stops")
+  attempt = @attempt_with_memory(roots)
+    else @marker.try_to_keep(roots, _ => false)
+    else panic("a trace with no stops always finishes")
+
+  if attempt.is_kept {
+    @memory.note_kept(@marker.trail)
+  } else {
+    @memory.note_rollback(@marker.trail, @marker.is_kept)
+  }
+
   @turns.push(Turn { is_kept: attempt.is_kept, extra_cost: attempt.bytes, room })
+}
+
+// Traces as far as the remembered parts, and returns none if it takes a full trace to finish the
+// turn. The memory can only reject a capture, so what's kept is always marked and charged in full.
+fn Collector.attempt_with_memory(edit self, roots: Roots) -> Attempt? {
+  if not @memory.can_work() { return none }
+  if @marker.try_to_keep(roots, object => @memory.knows(object)) is some(attempt) { return attempt }
+
+  bytes = try @memory.extra_cost(@marker.trail)
+  if bytes > @marker.room { Attempt { is_kept: false, bytes } } else { none }
 }
 
 spec fn charged(turns: [Turn]) -> Int {

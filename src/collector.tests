@@ -1,13 +1,17 @@
 import ./model { Answer, Sample }
 import ./samples { objects_of }
 
+fn captures_of(sample: Sample) -> List<Roots> {
+  sample.captures.map(roots => roots.map(root => u32(root)))
+}
+
+fn answer_of(turns: [Turn], is_kept: [Bool]) -> Answer {
+  Answer { turns: turns.map(turn => (turn.is_kept, turn.extra_cost, turn.room)), is_kept }
+}
+
 fn answer(sample: Sample) -> Answer {
-  captures = sample.captures.map(roots => roots.map(root => u32(root)))
-  plan = collect(objects_of(sample.objects), captures, sample.budget)
-  Answer {
-    turns: plan.turns.map(turn => (turn.is_kept, turn.extra_cost, turn.room)),
-    is_kept: plan.is_kept,
-  }
+  plan = collect(objects_of(sample.objects), captures_of(sample), sample.budget)
+  answer_of(plan.turns, plan.is_kept)
 }
 
 test "a rejected capture's cost is the one at its turn, and later captures still get theirs" {
@@ -45,4 +49,44 @@ test "a capture added at any rank changes no turn above it" (seed: u64, position
   rank = Int(position) % (sample.captures.size + 1)
   sample.captures.insert(rank, [Int(root) % sample.objects.size])
   expect answer(sample).turns[..rank] == before.turns[..rank]
+}
+
+test "matches the model on sites with large shared parts" (seed: u64) {
+  sample = samples.site(seed)
+  expect answer(sample) == model.answer(sample)
+}
+
+// Small limits make the memory fill up and overspend on small graphs.
+test "no tuning of the memory changes an answer" (
+  seed: u64,
+  is_site: Bool,
+  part_steps: u8,
+  footprint: u8,
+  free_steps: u16,
+) {
+  sample = if is_site { samples.site(seed) } else { samples.tangle(seed, 30) }
+  objects = objects_of(sample.objects)
+  tuning = Tuning { min_part_steps: part_steps % 16, max_footprint: footprint, free_steps }
+  var collector = Collector {
+    marker: Marker(objects, sample.budget),
+    memory: Memory(objects, tuning),
+  }
+
+  for roots in captures_of(sample) { collector.take_turn(roots) }
+  expect answer_of(collector.turns, collector.marker.is_kept) == model.answer(sample)
+}
+
+test "a remembered part isn't traced again, until a capture that needs it fits" {
+  // Objects 0 to 99 are the images of the theme 100. The pages 101 and 102 both need it.
+  var rows = List.filled(100, (1, List<Int>()))
+  rows.append([(1, List.filled_by(100, image => image)), (50, [100]), (1, [100])])
+  objects = objects_of(rows)
+  var collector = Collector(objects, 102)
+  for _ in 0..3 { collector.take_turn([101]) }
+  expect collector.marker.trail == [101, 100]
+  expect collector.turns[2] == Turn { is_kept: false, extra_cost: 151, room: 102 }
+
+  collector.take_turn([102])
+  expect collector.marker.trail.size == 102
+  expect collector.turns[3] == Turn { is_kept: true, extra_cost: 102, room: 102 }
 }

@@ -81,6 +81,7 @@ fn Memory.is_full(self) -> Bool { @sets.footprint() > @max_footprint }
 // What a trace that stopped at the objects that this `knows` would have cost if it had gone on.
 // Returns none if that takes more work than the memory can afford.
 pub fn Memory.extra_cost(edit self, trail: [ObjectId]) -> ByteCount? {
+  if not @can_work() { return none }
   known = try @known_below(trail)
   var bytes = @sets.weight(known)
   for object in trail {
@@ -90,14 +91,14 @@ pub fn Memory.extra_cost(edit self, trail: [ObjectId]) -> ByteCount? {
   bytes
 }
 
-// The union of the remembered parts whose heads are on the trail.
+// The union of the remembered parts whose heads are on the trail, or none if there's no space.
 fn Memory.known_below(edit self, trail: [ObjectId]) -> SetId? {
   @steps_outside_sets += trail.size
   var known = sets.empty
   for object in trail {
     // A head that's in the union already has brought all of its part with it.
     if not @knows(object) or @sets.has(known, @layout.slots[object]) { continue }
-    if not @can_work() { return none }
+    if @is_full() { return none }
     known = @sets.union(known, @part_at(object).set)
   }
 
@@ -127,6 +128,8 @@ pub fn Memory.note_rollback(edit self, trail: [ObjectId], is_kept: [Bool]) {
   }
 
   if @is_full() { @forget_all() }
+
+  // This is only asked once, or the inner parts could use up the outer ones' steps every time.
   if not @can_work() { return }
   for head in @choose(retraced) { @remember(head, is_kept) }
 }

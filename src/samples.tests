@@ -22,6 +22,29 @@ pub fn tangle(seed: u64, max_objects: Int) -> Sample {
   Sample { objects, captures, budget: rng.below(2 * count) }
 }
 
+// Assets, then bundles that need assets and other bundles, and then pages that need a few of each.
+// Most captures are of a page, and the rest are of an asset, which makes its bundles cheaper.
+pub fn site(seed: u64) -> Sample {
+  var rng = random.new(seed)
+  assets = rng.between(1, 500)
+  bundles = rng.between(1, 12)
+  pages = 20
+  var objects = List.filled_by(assets, _ => (rng.below(6), List<Int>()))
+  for at in 0..bundles + pages {
+    is_bundle = at < bundles
+    own_assets = some_below(edit rng, if is_bundle { 120 } else { 4 }, assets)
+    own_bundles = some_below(edit rng, if is_bundle { 1 } else { 3 }, bundles)
+    objects.push((rng.below(6), own_assets + own_bundles.map(bundle => assets + bundle)))
+  }
+
+  captures = List.filled_by(40, _ => {
+    root = if rng.chance(0.3) { rng.below(assets) } else { assets + bundles + rng.below(pages) }
+    List.filled(1, root)
+  })
+
+  Sample { objects, captures, budget: rng.below(assets) }
+}
+
 fn some_below(edit rng: random.Rng, max_count: Int, limit: Int) -> List<Int> {
   count = rng.between(0, max_count)
   List.filled_by(count, _ => rng.below(limit))
