@@ -76,7 +76,7 @@ fn Collector.take_turn(edit self, roots: Roots) {
 // Traces as far as the remembered parts, and returns none if it takes a full trace to finish the
 // turn. The memory can only reject a capture, so what's kept is always marked and charged in full.
 fn Collector.attempt_with_memory(edit self, roots: Roots) -> Attempt? {
-  if not @memory.can_work() { return none }
+  if not @memory.can_answer() { return none }
   if @marker.try_to_keep(roots, object => @memory.knows(object)) is some(attempt) { return attempt }
 
   bytes = try @memory.extra_cost(@marker.trail)

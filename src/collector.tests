@@ -90,3 +90,18 @@ test "a remembered part isn't traced again, until a capture that needs it fits" 
   expect collector.marker.trail.size == 102
   expect collector.turns[3] == Turn { is_kept: true, extra_cost: 102, room: 102 }
 }
+
+test "captures that each enter a chain lower down don't each retrace it" {
+  objects = objects_of(List.filled_by(4000, link => (1, List.filled(min(link, 1), link - 1))))
+  tuning = Tuning { ..Tuning.suited_to(objects), free_steps: 0, min_part_steps: 16 }
+  var collector = Collector { marker: Marker(objects, 0), memory: Memory(objects, tuning) }
+  var marked = 0
+  for rank in 0..400 {
+    collector.take_turn([u32(3999 - 10 * rank)])
+    expect collector.turns[rank].extra_cost == 4000 - 10 * rank
+    marked += collector.marker.trail.size
+  }
+
+  // Without a memory, it would be 802,000.
+  expect marked < 80_000
+}

@@ -46,8 +46,8 @@ pub type Memory {
   is_visited: List<Bool>,
 
   // Some graphs are too tangled for remembering to pay. So each rolled-back step earns one step of
-  // work here, and the memory sits out whenever it has spent more than it has earned.
-  pub readonly steps_earned: Int,
+  // work here, and the memory sits out while it has overspent.
+  steps_earned: Int,
   steps_outside_sets: Int = 0,
 }
 
@@ -72,16 +72,20 @@ pub fn Memory.knows(self, object: ObjectId) -> Bool { @part_at(object).set != se
 
 fn Memory.part_at(self, head: ObjectId) -> edit Part { @parts[@layout.part_headed_by[head]] }
 
-pub fn Memory.steps_spent(self) -> Int { @steps_outside_sets + set_step_cost * @sets.steps }
+fn Memory.steps_spent(self) -> Int { @steps_outside_sets + set_step_cost * @sets.steps }
 
-pub fn Memory.can_work(self) -> Bool { @steps_spent() <= @steps_earned and not @is_full() }
+fn Memory.can_learn(self) -> Bool { @steps_spent() <= @steps_earned }
+
+// Answering gets the larger allowance. Otherwise learning could spend it all after every full
+// trace, and what it learned would never be used.
+pub fn Memory.can_answer(self) -> Bool { @steps_spent() <= 2 * @steps_earned and not @is_full() }
 
 fn Memory.is_full(self) -> Bool { @sets.footprint() > @max_footprint }
 
 // What a trace that stopped at the objects that this `knows` would have cost if it had gone on.
 // Returns none if that takes more work than the memory can afford.
 pub fn Memory.extra_cost(edit self, trail: [ObjectId]) -> ByteCount? {
-  if not @can_work() { return none }
+  if not @can_answer() { return none }
   known = try @known_below(trail)
   var bytes = @sets.weight(known)
   for object in trail {
@@ -130,7 +134,7 @@ pub fn Memory.note_rollback(edit self, trail: [ObjectId], is_kept: [Bool]) {
   if @is_full() { @forget_all() }
 
   // This is only asked once, or the inner parts could use up the outer ones' steps every time.
-  if not @can_work() { return }
+  if not @can_learn() { return }
   for head in @choose(retraced) { @remember(head, is_kept) }
 }
 

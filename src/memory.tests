@@ -58,7 +58,7 @@ test "a memory that has overspent gives no answer until rollbacks have paid for 
 test "a full memory forgets its parts" {
   objects = two_styles()
   var memory = after_two_rollbacks(objects, Tuning { ..eager, max_footprint: 2 })
-  expect memory.knows(0) and not memory.can_work()
+  expect memory.knows(0) and not memory.can_answer()
   memory.note_rollback([5], nothing_kept)
-  expect not memory.knows(0) and memory.can_work()
+  expect not memory.knows(0) and memory.can_answer()
 }
