@@ -4,6 +4,7 @@
 //     captures:  NAME ROOT-OBJECT...
 import codec
 import graph { Graph }
+import parallel
 import ./collector { Roots }
 import ./objects { ByteCount, ObjectId, Objects }
 
@@ -28,17 +29,21 @@ pub table Problem  | message: Str {
   bad_size         | "a size has to be a whole number of bytes, below 2^63"
   no_roots         | "this capture names no objects"
   too_many_bytes   | "the sizes add up to 2^63 bytes or more with this object"
-  too_many_entries | "there are more than 2^30 objects or references with this one"
+  too_many_entries | "there are more than 2^30 objects or references with this object"
 }
 
 pub fn InvalidLine.message(self) -> Text {
   "line {@line_number}: {@problem.message}: {codec.escape_bytes(@word)}"
 }
 
-// An object may need one that's listed after it, so the first pass only reads names and sizes.
-pub fn parse_catalog(text: [u8]) -> Catalog {
-  var names = Set<[u8]>(), sizes = List<ByteCount>(), total = 0
-  for record in records(text) {
+// An object may need one that's listed after it, so the first pass only reads names and sizes. The
+// second looks up what each object needs, on all cores, with `batch_size` objects in each job.
+pub fn parse_catalog(text: [u8], batch_size: Int = 1024) -> Catalog {
+  require batch_size > 0
+
+  var names = Set<[u8]>(), sizes = List<ByteCount>(), total = 0, references = 0
+  var unread = records(text), batch_starts: List<Records> = [unread]
+  while unread.next() is some(record) {
     var words = record.line.words()
     name = words.next() else panic("a record isn't blank")
     digits = words.next() else fail record.invalid(:no_size, name)
@@ -46,23 +51,32 @@ pub fn parse_catalog(text: [u8]) -> Catalog {
 
     // No cost can be more than this total, so no later sum can overflow.
     total = total.checked_add(size) else fail record.invalid(:too_many_bytes, name)
-    if sizes.size == max_graph_size { fail record.invalid(:too_many_entries, name) }
-    if not names.put(name) { fail record.invalid(:repeated_object, name) }
+    references += (take words).count()
     sizes.push(size)
+    if max(sizes.size, references) > max_graph_size { fail record.invalid(:too_many_entries, name) }
+    if not names.put(name) { fail record.invalid(:repeated_object, name) }
+    if sizes.size % batch_size == 0 { batch_starts.push(unread) }
   }
 
   var needs = Graph()
-  for record in records(text) {
+  for piece in parallel.map(batch_starts, start => parse_needs(start, batch_size, names)) {
+    needs.append(piece)
+  }
+
+  Catalog { names, objects: Objects { sizes, needs } }
+}
+
+fn parse_needs(take unread: Records, max_objects: Int, names: Set<[u8]>) -> Graph {
+  var needs = Graph()
+  while needs.node_count < max_objects and unread.next() is some(record) {
     for position, word in record.line.words() {
-      if position < 2 { continue }
-      if needs.targets.size == max_graph_size { fail record.invalid(:too_many_entries, word) }
-      needs.add(record.look_up(word, names))
+      if position >= 2 { needs.add(record.look_up(word, names)) }
     }
 
     needs.end_node()
   }
 
-  Catalog { names, objects: Objects { sizes, needs } }
+  needs
 }
 
 pub fn parse_ranking(text: [u8], catalog: Catalog) -> Ranking {

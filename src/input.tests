@@ -48,3 +48,14 @@ test "damaged input is read or refused, without a panic" (position: u8, byte: u8
   _ = complaint(text, "c page")
   _ = complaint("page 1\nstyle 1\n10 1\n5 1", text)
 }
+
+test "the size of a batch changes neither the graph nor which mistake is reported" {
+  batch_size = each(1..=5)
+  expect parse_catalog("a 1 d\n# note\nb 1\n\nc 1 a b\nd 1 c\n", batch_size).objects.needs
+      .to_lists()
+    == [[3], [], [0, 1], [2]]
+  expect parse_catalog("a 1\n\nb 1\nc 1 x\nd 1 y\n", batch_size) fails InvalidLine {
+    line_number: 4,
+    ..,
+  }
+}
