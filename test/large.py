@@ -1,0 +1,59 @@
+#!/usr/bin/env python3
+"""Runs the built program on large archives, and checks its lists by tracing them again."""
+import os
+import subprocess
+
+import archives
+
+# Each run takes a second or two. Retracing the ring or the chain for each capture takes minutes.
+TIME_LIMIT = 60
+REJECTIONS_TO_CHECK = 5
+
+
+def read_list(folder, name):
+    with open(f"{folder}/{name}.tsv") as rows:
+        return [(name, *map(int, numbers)) for name, *numbers in map(str.split, rows)]
+
+
+def newly_needed(archive, root, kept):
+    found, pending = set(), [root]
+    while pending:
+        at = pending.pop()
+        if at not in found and at not in kept:
+            found.add(at)
+            pending += archive.needs[at]
+    return found
+
+
+def check(shape, objects, captures, budget):
+    archive = archives.make(shape, objects, captures)
+    command = [os.environ["PROGRAM"], "objects", "captures", "-b", str(budget), "-o", shape]
+    subprocess.run(command, check=True, timeout=TIME_LIMIT)
+
+    turns = [(row, True) for row in read_list(shape, "keep-captures")]
+    turns += [(row, False) for row in read_list(shape, "evict-captures")]
+    turns.sort(key=lambda turn: turn[0][1])
+    assert len(turns) == captures
+
+    kept, room = set(), budget
+    for rank, (row, is_kept) in enumerate(turns, 1):
+        cost = row[2]
+        assert row == (f"capture-{rank}", rank, cost, room) and is_kept == (cost <= room), row
+        if is_kept or rank % (captures // REJECTIONS_TO_CHECK) == 0:
+            added = newly_needed(archive, archive.captures[rank - 1], kept)
+            assert cost == sum(archive.sizes[at] for at in added), row
+        if is_kept:
+            kept |= added
+            room -= cost
+
+    for list_name, is_kept in [("keep-objects", True), ("evict-objects", False)]:
+        rows = read_list(shape, list_name)
+        sizes = enumerate(archive.sizes)
+        expected = {(archives.name(at), size) for at, size in sizes if (at in kept) == is_kept}
+        assert len(rows) == len(expected) and set(rows) == expected, list_name
+
+
+check("sites", 300_000, 50_000, budget=100_000_000)
+check("chain", 300_000, 100_000, budget=20_000_000)
+check("ring", 300_000, 100_000, budget=20_000_000)
+check("tangle", 50_000, 2_000, budget=2_000_000)
