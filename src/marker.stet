@@ -147,11 +147,7 @@ inline fn mark_each(
   claim result == objects.total_size(marks) - objects.total_size(old marks)
 
   var bytes: ByteCount = 0
-  for at, object in found {
-    invariant (old trail).is_prefix_of(trail)
-      and adds_trail(old marks, marks, trail[old trail.size..])
-    invariant are_flagged(found[..at], marks)
-    invariant every added in old trail.size..trail.size { found.has(trail[added]) }
+  for object in found {
     invariant bytes == objects.total_size(marks) - objects.total_size(old marks)
 
     if marks[object] { continue }
