@@ -17,3 +17,13 @@
 5. A capture is rejected only if it didn't fit at its turn, and the cost given for it is exact.
 6. A rejected capture leaves nothing behind: an object is kept only if a kept capture needs it.
 7. Every capture and every object is on just one list, and I never get half of the lists.
+
+## Other rules
+- An unknown object, a repeated name or a capture with no objects is a mistake, and nothing is
+  written. That holds even if no capture needs the object that refers to the unknown one.
+- An object that no capture needs is evicted, so an empty captures file evicts everything.
+- A capture that adds nothing is kept, even when there's no room left.
+- Names are compared byte for byte, and needn't be UTF-8. A capture may share an object's name.
+- A rank is a capture's position, from 1, so there are no ties. Each list is in its input's order.
+- The sizes have to add up to less than 2^63 bytes, and there can be at most 2^30 objects and 2^30
+  references between them.
