@@ -62,11 +62,11 @@ These hold for any graph, ranking and budget, in any plan that the collector ret
 - The charges add up to the size of the kept objects, each counted once, and that's within budget.
 - A capture is kept just when its stated cost fits in the room that higher-ranked ones left.
 - Adding, removing or changing captures changes nothing about the turns of those ranked above them.
-- A cost that comes from a full trace is exactly the size of what's needed and isn't kept yet.
 
 ## What's only tested
 
-- That a rejection's cost is exact when it comes from the memory. A slip there could misstate a cost
-  or reject a capture that fits. It's compared with a plain model on generated graphs.
+- That a rejected capture's stated cost is exact, and so that no capture which fits is rejected. A
+  full trace is proved to find the exact cost, but the memory isn't. Whole plans are compared with a
+  plain model's, on generated graphs.
 - Reading the inputs, writing the plan as lists, and saving those together through a crash.
 - That a run finishes, and how fast. Indexes and sums are checked at run time.
