@@ -1,0 +1,295 @@
+// The names in an input, and a hash table that finds a name's position among them.
+//
+// Names are kept in *pages*, one for each piece of the input, so that all cores can fill them. A
+// hash only says where to look: every match is confirmed byte for byte.
+import hint
+import masks
+import parallel
+
+// A page's names all start in its first `max_page_size` bytes, and each takes at least two.
+const offset_bits = 19
+const index_bits = offset_bits - 1
+const place_bits = offset_bits + index_bits
+pub const max_page_size = 1 << offset_bits
+
+// This follows each name. No name can have one, and it's what a list needs there.
+const end_mark: u8 = '\t'
+
+// The table is built in shards, each of which should fit in one core's cache.
+const shard_bits = 7
+const shard_count = 1 << shard_bits
+
+// From the top, an entry has part of a name's hash, and then its index and offset in its page.
+type Entry = u64
+
+// An entry in the table, or 0. The page's number has pushed out the top of the hash.
+type Slot = u64
+
+// A bucket is a cache line. It fills from the front, and overflows into the next in its shard.
+const bucket_size = 8
+const names_per_bucket = 6
+type Bucket = [Slot; bucket_size]
+
+pub type Page {
+  bytes: List<u8>,
+
+  // The size of each name with its end mark, or 0 if that's too large.
+  widths: List<u8>,
+}
+
+// A page's entries, sorted by shard.
+pub type Entries { sorted: List<Entry>, shard_starts: [u32; shard_count + 1] }
+
+pub fn Page.count(self) -> Size { @widths.size }
+
+// Calls `visit` with each name's index in the page, and the name with a tab after it.
+pub inline fn Page.each_with_tab(self, visit: fn(Int, [u8])) {
+  var start = 0
+  for index, width in @widths {
+    end = start + (if width > 0 { Int(width) } else { @name_at(start).size + 1 })
+    visit(index, @bytes[start..end])
+    start = end
+  }
+}
+
+fn Page.name_at(self, offset: Int) -> [u8] { @bytes[offset..].cut(end_mark).0 }
+
+inline fn Page.has_at(self, offset: Int, name: [u8]) -> Bool {
+  end = offset + name.size
+  end < @bytes.size and @bytes[end] == end_mark and @bytes[offset..end] == name
+}
+
+pub simd fn make_page(names: [[u8]], seed: u64) -> (Page, Entries) {
+  var bytes = List<u8>(), shard_starts = [u32(0); shard_count + 1]
+  bytes.reserve_exact(names.sum(name => name.size + 1))
+  hashes = names.map(name => {
+    bytes.extend(name)
+    bytes.push(end_mark)
+    hash_of(name, seed)
+  })
+
+  for hash in hashes { shard_starts[shard_of(hash) + 1] += 1 }
+  for shard in 0..shard_count { shard_starts[shard + 1] += shard_starts[shard] }
+
+  var sorted = List.filled(names.size, u64(0)), next = copy shard_starts, offset = 0
+  for index, hash in hashes {
+    sorted[next[shard_of(hash)]] = hash_part(hash) | u64((index << offset_bits) | offset)
+    next[shard_of(hash)] += 1
+    offset += names[index].size + 1
+  }
+
+  widths = names.map(name => u8.of(name.size + 1) else 0)
+  (Page { bytes, widths }, Entries { sorted, shard_starts })
+}
+
+inline fn mix(first: u64, second: u64) -> u64 { (first *% second) ^ first.mul_high(second) }
+
+// Names come from the web, so the seed should be random, or a site could make its URLs collide.
+inline fn hash_of(name: [u8], seed: u64) -> u64 {
+  key = seed ^ 0x9e37_79b9_7f4a_7c15
+  var hash = mix(key, 0xd6e8_feb8_6659_fd93 ^ u64(name.size))
+  if name.size < 16 {
+    hash = mix(name.load_le64_padded() ^ key, name.last_items(8).load_le64_padded() ^ hash)
+  } else {
+    last = name.size - 16
+    for at in 0..last by 16 {
+      hash = mix(name.load_le64(at) ^ key, name.load_le64(at + 8) ^ hash)
+    }
+
+    hash = mix(name.load_le64(last) ^ key, name.load_le64(last + 8) ^ hash)
+  }
+
+  mix(hash, 0xa076_1d64_78bd_642f)
+}
+
+inline fn shard_of(hash: u64) -> Int { Int(hash % shard_count) }
+inline fn hash_part(entry: Entry) -> u64 { entry & ~u64((1 << place_bits) - 1) }
+inline fn offset_of(slot: Slot) -> Int { Int(slot % (1 << offset_bits)) }
+inline fn index_of(slot: Slot) -> Int { Int((slot >> offset_bits) % (1 << index_bits)) }
+
+// Where to start looking, among a shard's buckets.
+inline fn home_of(entry: Entry, bucket_count: Int) -> Int {
+  Int(hash_part(entry).mul_high(u64(bucket_count)))
+}
+
+// How a slot's top bits are divided between its page's number and the hash, which is its *tag*.
+type Layout { page_bits: Int } where 0 <= page_bits < 64 - place_bits
+
+// A tag's top bit is always set, so no tag matches an empty slot.
+inline fn Layout.tag_for(self, entry: Entry) -> u64 {
+  (hash_part(entry) <<% @page_bits) | (1 << 63)
+}
+
+inline fn Layout.page_of(self, slot: Slot) -> Int {
+  Int(slot >> place_bits) & ((1 << @page_bits) - 1)
+}
+
+// A bit for each slot that has this tag.
+inline fn Layout.matches(self, bucket: Bucket, tag: u64) -> u64 {
+  tag_mask = u64.max_value() <<% (place_bits + @page_bits)
+  var found: u64 = 0
+  for k in 0..bucket_size {
+    found |= if bucket[k] & tag_mask == tag { u64(1) << k } else { 0 }
+  }
+
+  found
+}
+
+pub type Table {
+  pages: [Page],
+  first_positions: List<Int>,
+  seed: u64,
+  layout: Layout,
+  buckets: List<Bucket>,
+  shard_starts: [Int; shard_count + 1],
+}
+
+// Returns none if a name is repeated. `seed` is the one that the pages were made with.
+pub fn Table.of(pages: [Page], entries: [Entries], seed: u64) -> Table? {
+  from pages
+
+  var first_positions: List<Int> = [0], names_before = [0; shard_count + 1]
+  for page, listed in entries {
+    first_positions.push(first_positions[page] + listed.sorted.size)
+    for shard, start in listed.shard_starts { names_before[shard] += start }
+  }
+
+  // Each shard gets a spare bucket, so that a search always ends at an empty slot.
+  var shard_starts = [0; shard_count + 1]
+  for shard in 0..shard_count {
+    count = names_before[shard + 1] - names_before[shard]
+    shard_starts[shard + 1] = shard_starts[shard] + count / names_per_bucket + 1
+  }
+
+  layout = Layout { page_bits: u64(pages.size).bit_width() }
+  var buckets = List.filled(shard_starts[shard_count], [u64(0); bucket_size])
+  are_distinct = parallel.map_parts(edit buckets, shard_starts, (shard, edit own) => {
+    fill_shard(edit own, shard, pages, entries, layout)
+  })
+
+  if are_distinct.has(false) { return none }
+  Table { pages, first_positions, seed, layout, buckets, shard_starts }
+}
+
+// Returns false if a name is repeated.
+simd fn fill_shard(
+  edit buckets: [Bucket],
+  shard: Int,
+  pages: [Page],
+  entries: [Entries],
+  layout: Layout,
+) -> Bool {
+  var counts = List.filled(buckets.size, u8(0))
+  for page, listed in entries {
+    if entries.get(page + 4) is some(later) { later.shard_starts.prefetch(shard) }
+    if entries.get(page + 2) is some(later) {
+      upcoming = later.in_shard(shard)
+      for at in 0..upcoming.size + 7 by 8 { upcoming.prefetch(at) }
+    }
+
+    for entry in listed.in_shard(shard) {
+      tag = layout.tag_for(entry)
+      var at = home_of(entry, buckets.size)
+      loop {
+        var found = layout.matches(buckets[at], tag)
+        while found != 0 {
+          other = buckets[at][masks.first_set_bit(found)]
+          other_name = pages[layout.page_of(other)].name_at(offset_of(other))
+          if pages[page].has_at(offset_of(entry), other_name) { return false }
+          found = masks.clear_first_set_bit(found)
+        }
+
+        if counts[at] < bucket_size { break }
+        at = if at + 1 == buckets.size { 0 } else { at + 1 }
+      }
+
+      buckets[at][counts[at]] = tag | (u64(page) << place_bits) | (entry % (1 << place_bits))
+      counts[at] += 1
+    }
+  }
+
+  true
+}
+
+inline fn Entries.in_shard(self, shard: Int) -> [Entry] {
+  @sorted[@shard_starts[shard]..@shard_starts[shard + 1]]
+}
+
+inline fn Table.home_of(self, hash: u64) -> Int {
+  start = @shard_starts[shard_of(hash)]
+  start + home_of(hash, @shard_starts[shard_of(hash) + 1] - start)
+}
+
+// The name's position, if it's the one in this slot.
+inline fn Table.confirm(self, slot: Slot, name: [u8]) -> Int? {
+  page = @layout.page_of(slot)
+  if not @pages[page].has_at(offset_of(slot), name) { return none }
+  @first_positions[page] + index_of(slot)
+}
+
+fn Table.find(self, name: [u8], hash: u64) -> Int? {
+  hint.no_inline()
+  shard = shard_of(hash)
+  var at = @home_of(hash)
+  loop {
+    var found = @layout.matches(@buckets[at], @layout.tag_for(hash))
+    while found != 0 {
+      slot = @buckets[at][masks.first_set_bit(found)]
+      if @confirm(slot, name) is some(position) { return position }
+      found = masks.clear_first_set_bit(found)
+    }
+
+    if @buckets[at][bucket_size - 1] == 0 { return none }
+    at = if at + 1 == @shard_starts[shard + 1] { @shard_starts[shard] } else { at + 1 }
+  }
+}
+
+// The first slot with this hash's tag, which is nearly always the right one, or else 0.
+inline fn Table.likely_slot(self, hash: u64, home: Int) -> Slot {
+  for bucket in @buckets[home..] {
+    found = @layout.matches(bucket, @layout.tag_for(hash))
+    if found != 0 { return bucket[masks.first_set_bit(found)] }
+    if bucket[bucket_size - 1] == 0 { break }
+  }
+
+  0
+}
+
+// How many names each stage of a lookup runs ahead of the next.
+const lead = 16
+
+// Adds each name's position to `positions`, or returns false if one isn't there.
+//
+// A lookup misses the cache for its bucket and again for its name. So it's cut into three stages,
+// each of which prefetches for the next.
+pub simd fn Table.find_all(self, names: [[u8]], edit positions: List<u32>) -> Bool {
+  var hashes = [u64(0); 4 * lead], homes = [0; 4 * lead], slots = [u64(0); 4 * lead]
+  for step in 0..names.size + 2 * lead {
+    if step < names.size {
+      at = step % (4 * lead)
+      hashes[at] = hash_of(names[step], @seed)
+      homes[at] = @home_of(hashes[at])
+      @buckets.prefetch(homes[at])
+    }
+
+    if lead <= step < names.size + lead {
+      at = (step - lead) % (4 * lead)
+      slot = @likely_slot(hashes[at], homes[at])
+      slots[at] = slot
+      if slot != 0 {
+        bytes = @pages[@layout.page_of(slot)].bytes[..]
+        bytes.prefetch(offset_of(slot))
+        bytes.prefetch(offset_of(slot) + names[step - lead].size)
+      }
+    }
+
+    if step >= 2 * lead {
+      at = (step - 2 * lead) % (4 * lead)
+      name = names[step - 2 * lead]
+      likely = if slots[at] != 0 { @confirm(slots[at], name) } else { none }
+      positions.push(u32(likely else @find(name, hashes[at]) else return false))
+    }
+  }
+
+  true
+}

@@ -1,0 +1,59 @@
+import random
+
+// The position of each wanted name, or none if one is missing or a listed name is repeated.
+fn look_up(listed: [Text], page_size: Int, wanted: [Text], seed: u64) -> List<u32>? {
+  made = listed.chunks(page_size).map(chunk => make_page(chunk.map(name => name.bytes), seed))
+  pages = made.map(pair => pair.0)
+  table = try Table.of(pages, made.map(pair => pair.1), seed)
+  var positions = List<u32>()
+  if table.find_all(wanted.map(name => name.bytes), edit positions) { positions } else { none }
+}
+
+// These differ only in their size or in one byte.
+fn similar_name(edit rng: random.Rng) -> Text {
+  longest = if rng.chance(0.2) { 300 } else { 20 }
+  "a".repeat(rng.below(longest)) + ["a", "b", "\0"][rng.below(3)] + "a".repeat(rng.below(longest))
+}
+
+test "agrees with a Set" (seed: u64) {
+  var rng = random.new(seed)
+  drawn = List.filled_by(rng.below(100), _ => similar_name(edit rng))
+  distinct = Set.of(drawn)
+  page_size = rng.between(1, 40)
+  expect (look_up(drawn, page_size, [], seed) is none) == (distinct.size < drawn.size)
+  expect look_up(distinct.keys(), page_size, drawn, seed)
+    == drawn.filter_map(name => distinct.position(name).map(position => u32(position)))
+
+  other = similar_name(edit rng)
+  expect (look_up(distinct.keys(), page_size, [other], seed) is not none) == distinct.has(other)
+}
+
+test "names with the same hash are told apart, even when they overflow their buckets" {
+  // With this seed, every name that has 16 bytes and begins this way has the hash 0.
+  seed = "same-key".bytes.load_le64(0) ^ 0x9e37_79b9_7f4a_7c15
+  listed = List.filled_by(50, number => "same-key{number.zero_pad(8)}")
+  expect listed.all(name => hash_of(name, seed) == 0)
+  expect look_up(listed, 7, listed, seed) == List.filled_by(50, position => u32(position))
+  expect look_up(listed, 7, ["same-key00000050"], seed) is none
+  expect look_up(listed + [listed[30]], 7, [], seed) is none
+}
+
+test "a shard's last bucket overflows into its first" {
+  var listed = List<Text>(), number = 0
+  while listed.size < 11 {
+    hash = hash_of("{number}", 0)
+    if shard_of(hash) == 5 and home_of(hash, 2) == 1 { listed.push("{number}") }
+    number += 1
+  }
+
+  expect look_up(listed[..10], 4, listed[..10], 0) == List.filled_by(10, position => u32(position))
+  expect look_up(listed[..10], 4, listed[10..], 0) is none
+}
+
+test "a page gives back names of any size" {
+  listed = [1, 254, 255, 256, 1000, 2].map(size => "n".repeat(size))
+  (page, _) = make_page(listed.map(name => name.bytes), 0)
+  var given = List<Text>()
+  page.each_with_tab((_, name) => given.push(name.utf8_lossy()))
+  expect given == listed.map(name => name + "\t")
+}
