@@ -1,4 +1,5 @@
-// Reads the two input files. Names are borrowed from the input, and may be in any encoding.
+// Reads the two input files plainly, to find their first mistake. archive.stet reads them quickly.
+// Names are borrowed from the input, and may be in any encoding.
 //
 //     objects:   NAME SIZE [NEEDED-OBJECT...]
 //     captures:  NAME ROOT-OBJECT...
@@ -9,9 +10,9 @@ import ./collector { Roots }
 import ./objects { ByteCount, ObjectId, Objects }
 
 // The most nodes, and the most edges, that the graph library can hold.
-const max_graph_size = 1 << 30
+pub const max_graph_size = 1 << 30
 
-const byte_order_mark: [u8; 3] = [0xef, 0xbb, 0xbf]
+pub const byte_order_mark: [u8; 3] = [0xef, 0xbb, 0xbf]
 
 // An object's id is the position of its name.
 pub data Catalog { names: Set<[u8]>, objects: Objects }

@@ -1,6 +1,6 @@
 // Writes a plan as four lists. Each is tab-separated, with no header, in the order of its input.
 import ./collector { Plan }
-import ./input { Catalog, Ranking }
+import ./archive { Archive }
 
 pub type Subject = captures | objects
 
@@ -11,41 +11,37 @@ pub table Listing | file_name: Str       | subject: Subject | is_kept: Bool {
   evict_objects   | "evict-objects.tsv"  | :objects         | false
 }
 
-pub fn Listing.write<E>(
-  self,
-  catalog: Catalog,
-  ranking: Ranking,
-  plan: Plan,
-  add: fn([u8]) fails E,
-) {
-  var row = List<u8>()
-  match @subject {
-    :captures => for position, turn in plan.turns {
-      if turn.is_kept != @is_kept { continue }
-      format_row(edit row, ranking.names.key_at(position), [
-        position + 1,
-        turn.extra_cost,
-        turn.room,
-      ])
-      add(row)
-    }
-    :objects => for object, is_kept in plan.is_kept {
-      if is_kept != @is_kept { continue }
-      format_row(edit row, catalog.names.key_at(object), [catalog.objects.sizes[object]])
-      add(row)
-    }
+pub fn Listing.write<E>(self, given: Archive, plan: Plan, add: fn([u8]) fails E) {
+  var rows = List<u8>(), first = 0
+  pages = if @subject is :captures { given.capture_names[..] } else { given.object_names[..] }
+  for page in pages {
+    rows.clear()
+    page.each_with_tab((index, name) => {
+      at = first + index
+      match @subject {
+        :captures => {
+          turn = plan.turns[at]
+          if turn.is_kept == @is_kept {
+            add_row(edit rows, name, [at + 1, turn.extra_cost, turn.room])
+          }
+        }
+        :objects => if plan.is_kept[at] == @is_kept {
+          add_row(edit rows, name, [given.objects.sizes[at]])
+        }
+      }
+    })
+
+    add(rows)
+    first += page.count()
   }
 }
 
-fn format_row(edit row: List<u8>, name: [u8], numbers: [Int]) {
-  row.clear()
-  row.extend(name)
-  for number in numbers {
-    row.push('\t')
-    row.extend_number(number, 10)
+inline fn add_row(edit rows: List<u8>, name_and_tab: [u8], numbers: [Int]) {
+  rows.extend(name_and_tab)
+  for column, number in numbers {
+    rows.extend_number(number, 10)
+    rows.push(if column + 1 < numbers.size { '\t' } else { '\n' })
   }
-
-  row.push('\n')
 }
 
 pub fn summary(plan: Plan, budget: Int) -> Text {

@@ -1,11 +1,14 @@
 // rankmark OBJECTS CAPTURES --budget SIZE --out FOLDER
 import cli
+import cores
 import file_trees
 import io
 import settings
 import system
 import ./collector { Plan }
-import ./input { Catalog, Ranking }
+import ./archive { Archive, Mistake }
+import ./input { InvalidLine }
+import ./source
 import ./lists { Listing }
 
 // Chooses the web captures that fit a storage budget, in order of rank.
@@ -31,19 +34,28 @@ table Cause     | exit_code: u8 {
 
 type Failure { cause: Cause, message: Text }
 
-fn read_input(file: cli.File) -> List<u8> {
-  io.reader(file.path()).read_all() catch e {
-    fail Failure { cause: :read_failed, message: e.unquoted() }
+fn read_archive(options: Options) -> Archive {
+  tuning = archive.Tuning { seed: Random.bytes(8).load_le64(0) }
+  archive.read(
+    source.open(options.objects.path(), tuning.piece_size),
+    source.open(options.captures.path(), tuning.piece_size),
+    tuning,
+  ) catch e {
+    fail match e {
+      io.Error(error) => Failure { cause: :read_failed, message: error.unquoted() }
+      Mistake(:in_objects(line)) => invalid_input(options.objects, line)
+      Mistake(:in_captures(line)) => invalid_input(options.captures, line)
+    }
   }
 }
 
-fn invalid_input(file: cli.File, line: input.InvalidLine) -> Failure {
+fn invalid_input(file: cli.File, line: InvalidLine) -> Failure {
   Failure { cause: :invalid_input, message: "{file.text()}: {line.message()}" }
 }
 
 // The folder appears whole or not at all, since one run's evict list beside another's keep list
 // could remove what a kept capture needs.
-fn save_lists(out: cli.File, catalog: Catalog, ranking: Ranking, plan: Plan) {
+fn save_lists(out: cli.File, given: Archive, plan: Plan) {
   options = system.TreeOptions {
     max_total_bytes: system.no_limit,
     mode: 0o666,
@@ -52,7 +64,7 @@ fn save_lists(out: cli.File, catalog: Catalog, ranking: Ranking, plan: Plan) {
 
   file_trees.save_tree_with(out.path(), options, (edit tree) => {
     for listing in Listing.all {
-      tree.add_file(listing.file_name, add => listing.write(catalog, ranking, plan, add))
+      tree.add_file(listing.file_name, add => listing.write(given, plan, add))
     }
   }) catch e {
     fail Failure {
@@ -63,15 +75,10 @@ fn save_lists(out: cli.File, catalog: Catalog, ranking: Ranking, plan: Plan) {
 }
 
 fn run(options: Options, budget: Int) {
-  objects_text = read_input(options.objects)
-  captures_text = read_input(options.captures)
-  catalog = input.parse_catalog(objects_text) catch e { fail invalid_input(options.objects, e) }
-  ranking = input.parse_ranking(captures_text, catalog) catch e {
-    fail invalid_input(options.captures, e)
-  }
-
-  plan = collector.collect(catalog.objects, ranking.captures, budget)
-  save_lists(options.out, catalog, ranking, plan)
+  cores.use_huge_pages()
+  given = read_archive(options)
+  plan = collector.collect(given.objects, given.captures, budget)
+  save_lists(options.out, given, plan)
   Console.print(lists.summary(plan, budget))
 }
 

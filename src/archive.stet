@@ -1,0 +1,202 @@
+// Reads the two inputs on all cores, a piece at a time, and keeps none of their text but the names.
+//
+// An object may need one that's listed after it, so each input is read twice: once for its names,
+// and once for what they need. This code only notices that there's a mistake. It leaves the plain
+// reader in input.stet to say which comes first.
+import cores
+import graph { Graph }
+import ./collector { Roots }
+import ./input { InvalidLine, byte_order_mark, max_graph_size }
+import ./names { Entries, Page, Table }
+import ./objects { ByteCount, ObjectId, Objects }
+import ./scanner
+import ./source { Source }
+
+// An object's id is the position of its name. The captures are in order of rank, highest first.
+pub data Archive {
+  object_names: List<Page>,
+  objects: Objects,
+  capture_names: List<Page>,
+  captures: List<Roots>,
+}
+
+pub type Mistake = in_objects(InvalidLine) | in_captures(InvalidLine)
+
+pub type PieceSize = Int where 1 <= it <= names.max_page_size
+
+// These affect time and memory, and never a result.
+pub data Tuning { seed: u64, piece_size: PieceSize = names.max_page_size }
+
+// An input has a mistake, or it changed while it was being read.
+type Doubt {}
+
+pub fn read(take objects: Source, take captures: Source, tuning: Tuning) -> Archive {
+  read_in_pieces(objects, captures, tuning) catch Doubt(_) {
+    objects_text = objects.into_bytes()
+    captures_text = captures.into_bytes()
+    check(objects_text, captures_text)
+    read_in_pieces(:memory(objects_text), :memory(captures_text), tuning) catch Doubt(_) {
+      panic("the two readers accept the same inputs")
+    }
+  }
+}
+
+fn check(objects: [u8], captures: [u8]) {
+  catalog = input.parse_catalog(objects) catch line { fail Mistake.in_objects(line) }
+  _ = input.parse_ranking(captures, catalog) catch line { fail Mistake.in_captures(line) }
+}
+
+fn read_in_pieces(objects_source: Source, captures_source: Source, tuning: Tuning) -> Archive {
+  var listed = list_names(objects_source, tuning)
+  if listed.count > max_graph_size { fail Doubt {} }
+  table = Table.of(listed.pages, listed.entries.take(), tuning.seed) else fail Doubt {}
+  objects = read_objects(objects_source, listed, table)
+
+  var ranked = list_names(captures_source, tuning)
+  if Table.of(ranked.pages, ranked.entries.take(), tuning.seed) is none { fail Doubt {} }
+  captures = read_captures(captures_source, ranked, table)
+
+  if objects_source.has_changed() or captures_source.has_changed() { fail Doubt {} }
+  Archive { object_names: listed.pages, objects, capture_names: ranked.pages, captures }
+}
+
+// An input's `count` names, and where each piece's first line starts.
+type Listed {
+  count: Int = 0,
+  starts: List<Int> = [],
+  pages: List<Page> = [],
+  entries: List<Entries> = [],
+}
+
+fn list_names(source: Source, tuning: Tuning) -> Listed {
+  head = source.read(0, min(source.size(), byte_order_mark.size)) else fail Doubt {}
+  first = if head == byte_order_mark[..] { byte_order_mark.size } else { 0 }
+  cuts = List.filled_by(
+    (source.size() - first).ceil_div(tuning.piece_size),
+    piece => first + piece * tuning.piece_size,
+  )
+
+  var listed = Listed {}
+  for piece in take cores.map(cuts, cut => list_piece(source, cut, cut == first, tuning)) {
+    (start, page, entries) = take piece else continue
+    listed.count += page.count()
+    listed.starts.push(start)
+    listed.pages.push(page)
+    listed.entries.push(entries)
+  }
+
+  listed
+}
+
+// A piece is the lines that start in the `piece_size` bytes from `cut`. This returns where the
+// first one does and their names, or none if there's no such line.
+fn list_piece(source: Source, cut: Int, is_first: Bool, tuning: Tuning) -> (Int, Page, Entries)? {
+  from = if is_first { cut } else { cut - 1 }
+  end = min(cut + tuning.piece_size, source.size()) - from
+
+  // The last name may run past the end.
+  var overrun = 256
+  loop {
+    text = source.read(from, min(from + end + overrun, source.size())) else fail Doubt {}
+    start = if is_first { 0 } else { (try text[..end - 1].find('\n')) + 1 }
+    if from + text.size == source.size() or ends_a_word(text[end..]) {
+      (page, entries) =
+        names.make_page(scanner.first_words(text[start..], end - start), tuning.seed)
+      return (from + start, page, entries)
+    }
+
+    overrun *= 8
+  }
+}
+
+fn ends_a_word(text: [u8]) -> Bool {
+  text.has('\n') or text.trim_start().any(byte => byte.is_space())
+}
+
+// Where each piece's lines start and end.
+fn Listed.ranges(self, source: Source) -> List<(Int, Int)> {
+  List.filled_by(@starts.size, piece => (@starts[piece], @starts.get(piece + 1) else source.size()))
+}
+
+// A piece's records. Each has a size if it's an object's, and needs `targets` up to its end.
+type Piece { sizes: List<ByteCount>, bytes: ByteCount, ends: List<Int>, targets: List<ObjectId> }
+
+fn read_piece(source: Source, range: (Int, Int), has_sizes: Bool, table: Table) -> Piece {
+  var text = source.read(range.0, range.1) else fail Doubt {}
+  if not text.ends_with("\n") { text.push('\n') }
+  parse_piece(text, has_sizes, table)
+}
+
+// The most names that wait to be looked up, however long a line is.
+const batch_size = 1024
+
+simd fn parse_piece(text: [u8], has_sizes: Bool, table: Table) -> Piece {
+  var sizes = List<ByteCount>(), bytes = 0, ends = List<Int>()
+  var targets = List<ObjectId>(), wanted = List<[u8]>(), count = 0
+  scanner.each_word(text, (position, start, end) => {
+    if position == 0 {
+      if count == 1 { fail Doubt {} }
+      if count > 0 { ends.push(targets.size + wanted.size) }
+    } else if position == 1 and has_sizes {
+      size = text[start..end].parse_digits(10) else fail Doubt {}
+      bytes = bytes.checked_add(size) else fail Doubt {}
+      sizes.push(size)
+    } else {
+      wanted.push(text[start..end])
+      if wanted.size == batch_size {
+        if not table.find_all(wanted, edit targets) { fail Doubt {} }
+        wanted.clear()
+      }
+    }
+
+    count = position + 1
+  })
+
+  if count == 1 or not table.find_all(wanted, edit targets) { fail Doubt {} }
+  if count > 0 { ends.push(targets.size) }
+  Piece { sizes, bytes, ends, targets }
+}
+
+fn read_objects(source: Source, listed: Listed, table: Table) -> Objects {
+  (sizes, needs, _) = cores.fold(
+    listed.ranges(source),
+    :in_order,
+    (List<ByteCount>(), Graph(), 0),
+    range => read_piece(source, range, true, table),
+    (edit all, take piece) => {
+      // No cost can be more than this total, so no later sum can overflow.
+      all.2 = all.2.checked_add(piece.bytes) else fail Doubt {}
+      if all.0.size + piece.sizes.size > listed.count { fail Doubt {} }
+      if all.1.targets.size + piece.targets.size > max_graph_size { fail Doubt {} }
+      all.0.extend(piece.sizes)
+      var start = 0
+      for end in piece.ends {
+        for target in piece.targets[start..end] { all.1.add(target) }
+        all.1.end_node()
+        start = end
+      }
+    },
+  )
+
+  if sizes.size != listed.count { fail Doubt {} }
+  Objects { sizes, needs }
+}
+
+fn read_captures(source: Source, ranked: Listed, table: Table) -> List<Roots> {
+  captures = cores.fold(
+    ranked.ranges(source),
+    :in_order,
+    List<Roots>(),
+    range => read_piece(source, range, false, table),
+    (edit all, take piece) => {
+      var start = 0
+      for end in piece.ends {
+        all.push(piece.targets[start..end])
+        start = end
+      }
+    },
+  )
+
+  if captures.size != ranked.count { fail Doubt {} }
+  captures
+}

@@ -1,0 +1,150 @@
+import io
+import random
+import system { FakeDisk }
+
+// All that's read from a pair of inputs.
+data Contents {
+  object_names: List<List<u8>>,
+  sizes: List<Int>,
+  needs: List<List<u32>>,
+  capture_names: List<List<u8>>,
+  roots: List<List<u32>>,
+}
+
+fn read_plainly(objects: [u8], captures: [u8]) -> Contents? {
+  catalog = input.parse_catalog(objects) catch _ { return none }
+  ranking = input.parse_ranking(captures, catalog) catch _ { return none }
+  Contents {
+    object_names: catalog.names.map(name => concat([name, "\t"])),
+    sizes: catalog.objects.sizes.map(size => Int(size)),
+    needs: List.filled_by(catalog.names.size, at => copy catalog.objects.needs.successors(at)),
+    capture_names: ranking.names.map(name => concat([name, "\t"])),
+    roots: ranking.captures,
+  }
+}
+
+fn names_in(pages: [Page]) -> List<List<u8>> {
+  var all = List<List<u8>>()
+  for page in pages { page.each_with_tab((_, name) => all.push(name)) }
+  all
+}
+
+fn contents_of(given: Archive) -> Contents {
+  object_names = names_in(given.object_names)
+  Contents {
+    sizes: given.objects.sizes.map(size => Int(size)),
+    needs: List.filled_by(object_names.size, at => copy given.objects.needs.successors(at)),
+    object_names,
+    capture_names: names_in(given.capture_names),
+    roots: given.captures,
+  }
+}
+
+fn read_quickly(objects: [u8], captures: [u8], tuning: Tuning) -> Contents? {
+  given = read_in_pieces(:memory(objects), :memory(captures), tuning) catch Doubt(_) { return none }
+  contents_of(given)
+}
+
+fn one_of(edit rng: random.Rng, choices: [Str]) -> Text { choices[rng.below(choices.size)] }
+
+fn odd_name(edit rng: random.Rng, number: Int) -> Text {
+  filler = one_of(edit rng, ["n", "#", "\0", "\u{b}", "é", "\u{feff}"])
+  "{number}" + filler.repeat([0, 1, 20, 70, 300][rng.below(5)])
+}
+
+// The records, with every kind of space, blank line and comment between their words.
+fn odd_layout(edit rng: random.Rng, records: [List<Text>]) -> List<u8> {
+  wide = " ".repeat(300)
+  var text = one_of(edit rng, ["", "\u{feff}"])
+  for record in records {
+    text.add(one_of(edit rng, ["", "", "", " ", "\n", "\r\n\t", "# 0 1\n", " #\n", wide]))
+    text.add(record.join(one_of(edit rng, [" ", " ", " ", "\t", "\r", "\u{c}", " \t ", wide])))
+    text.add(one_of(edit rng, ["\n", "\n", "\r\n", " \n"]))
+  }
+
+  if rng.chance(0.5) { _ = text.pop() }
+  text.into_bytes()
+}
+
+fn odd_inputs(edit rng: random.Rng) -> (List<u8>, List<u8>) {
+  listed = List.filled_by(rng.between(1, 12), number => odd_name(edit rng, number))
+  var objects = List<List<Text>>(), captures = List<List<Text>>()
+  for name in listed {
+    size = one_of(edit rng, ["0", "007", "54321", "4294967295", "8589934591", "99999999999999"])
+    objects.push(
+      [name, size] + List.filled_by(rng.below(4), _ => copy listed[rng.below(listed.size)])
+    )
+    captures.push(
+      [name] + List.filled_by(rng.between(1, 2), _ => copy listed[rng.below(listed.size)])
+    )
+  }
+
+  (odd_layout(edit rng, objects), odd_layout(edit rng, captures))
+}
+
+fn any_tuning(edit rng: random.Rng) -> Tuning {
+  Tuning { seed: u64(rng.below(1000)), piece_size: rng.between(1, [8, 200, 10_000][rng.below(3)]) }
+}
+
+test "reads what the plain reader does, wherever the pieces are cut" (seed: u64) {
+  var rng = random.new(seed)
+  (objects, captures) = odd_inputs(edit rng)
+  expected = read_plainly(objects, captures)
+  expect expected is not none
+  expect read_quickly(objects, captures, any_tuning(edit rng)) == expected
+}
+
+fn damage(edit rng: random.Rng, edit text: List<u8>) {
+  at = rng.below(text.size)
+  match rng.below(3) {
+    0 => text.truncate(at)
+    1 => text[at] = " \n#01x"[rng.below(6)]
+    else => text.append(copy text[at..])
+  }
+}
+
+test "refuses just the damaged inputs that the plain reader does" (seed: u64) {
+  var rng = random.new(seed)
+  var (objects, captures) = odd_inputs(edit rng)
+  if rng.chance(0.7) { damage(edit rng, edit objects) } else { damage(edit rng, edit captures) }
+  expect read_quickly(objects, captures, any_tuning(edit rng)) == read_plainly(objects, captures)
+}
+
+test "agrees with the plain reader on each kind of mistake, and on inputs with no records" {
+  objects = each(
+    "",
+    "\u{feff}",
+    "\n#",
+    "a",
+    "a\nb 1",
+    "a 1",
+    "a x",
+    "a 1 b",
+    "a 1\na 1",
+    "a 1\n\u{feff}a 1",
+    "a 9223372036854775808",
+    "a 9223372036854775806\nb 1",
+    "a 9223372036854775806\nb 2",
+  )
+  captures = each("", "c a", "c", "c\nd a", "c a\nc a", "c z")
+  tuning = Tuning { seed: 0, piece_size: each(1, 100) }
+  expect read_quickly(objects, captures, tuning) == read_plainly(objects, captures)
+}
+
+test "a line may be longer than a piece, and need more than a batch" {
+  objects = "a 1\nindex 2{" a b index".repeat(batch_size)}\nb 3"
+  expect read_quickly(objects, "c b", Tuning { seed: 0, piece_size: 1000 })
+    == read_plainly(objects, "c b")
+}
+
+test "a file that changes after it's opened is read as it is now"
+    with Fs, Disk, FileInfo, FileControl = FakeDisk.new() {
+  file = io.open_to_write("objects")
+  file.add("a 1 b\nb 2\n")
+  opened = source.open("objects", 0)
+  now = each("a 7\n", "a 1 b\nb 25 c\nc 3\n")
+  file.resize(0)
+  file.add(now)
+  given = read(opened, :memory("c a".bytes), Tuning { seed: 0, piece_size: 4 })
+  expect contents_of(given) == read_plainly(now, "c a")
+}

@@ -1,0 +1,100 @@
+// Finds the words in a piece of an input, 64 bytes at a time. A *record* is a line that's neither
+// blank nor a comment.
+import masks
+
+// Text is scanned in blocks that stay in the nearest cache.
+const block_size = 4096
+type Offsets = [u16; block_size + 64]
+
+// The first word of each record whose line starts before `end`. The text starts with a line.
+pub simd fn first_words(text: [u8], end: Int) -> List<[u8]> {
+  var starts: List<Int> = [0]
+  each_place(text[..end - 1], byte => byte == '\n', at => starts.push(at + 1))
+
+  var words = List<[u8]>()
+  words.reserve(starts.size)
+  for start in starts {
+    var at = start
+    while at < text.size and text[at] != '\n' and text[at].is_space() { at += 1 }
+    if at == text.size or text[at] is '\n' | '#' { continue }
+    words.push(text[at..word_end(text, at)])
+  }
+
+  words
+}
+
+inline fn word_end(text: [u8], start: Size) -> Int {
+  var at = start
+  while at + 96 <= text.size {
+    near = masks.bitmask_x64(k => text[at + k] <= ' ')
+    far = masks.bitmask_x32(k => text[at + 64 + k] <= ' ')
+    at += masks.first_set_bit(near) + Int(near == 0) * far.trailing_zeros()
+    if near | far != 0 { break }
+  }
+
+  while at < text.size and not text[at].is_space() { at += 1 }
+  at
+}
+
+// Calls `visit` for each word of each record, with its position in that record and where it starts
+// and ends. The text ends with a line break.
+pub inline fn each_word<E>(text: [u8], visit: fn(Int, Int, Int) fails E) {
+  var start = 0, position = 0, is_comment = false
+  each_place(
+    text,
+    byte => byte <= ' ',
+    at => {
+      byte = text[at]
+      if not byte.is_space() { return }
+      if at > start and not is_comment {
+        is_comment = position == 0 and text[start] == '#'
+        if not is_comment { visit(position, start, at) }
+        position += 1
+      }
+
+      start = at + 1
+      if byte == '\n' { (position, is_comment) = (0, false) }
+    },
+  )
+}
+
+// Calls `visit` with the offset of each byte that `is_wanted`.
+inline fn each_place<E>(text: [u8], is_wanted: fn(u8) -> Bool, visit: fn(Int) fails E) {
+  var offsets: Offsets = [0; block_size + 64]
+  for start in 0..text.size by block_size {
+    count = find_in_block(text[start..].first_items(block_size), is_wanted, edit offsets)
+    for offset in offsets[..count] { visit(start + offset) }
+  }
+}
+
+inline fn find_in_block(block: [u8], is_wanted: fn(u8) -> Bool, edit offsets: Offsets) -> Int {
+  require block.size <= block_size
+
+  var count = 0, at = 0
+  while at + 64 <= block.size {
+    var found = masks.bitmask_x64(k => is_wanted(block[at + k]))
+    total = found.count_ones()
+    edit next = offsets[count..count + 64]
+
+    // Three are stored whether or not they're there, since a branch would be hard to predict.
+    for k in 0..3 {
+      next[k] = u16(at + masks.first_set_bit(found))
+      found = masks.clear_first_set_bit(found)
+    }
+
+    for k in 3..total {
+      next[k] = u16(at + masks.first_set_bit(found))
+      found = masks.clear_first_set_bit(found)
+    }
+
+    count += total
+    at += 64
+  }
+
+  for last in at..block.size {
+    offsets[count] = u16(last)
+    count += Int(is_wanted(block[last]))
+  }
+
+  count
+}
