@@ -7,7 +7,7 @@ import cores
 import graph { Graph }
 import ./collector { Roots }
 import ./input { InvalidLine, byte_order_mark, max_graph_size }
-import ./names { Entries, Page, Table }
+import ./names { Entries, Page, Register, Table }
 import ./objects { ByteCount, ObjectId, Objects }
 import ./scanner
 import ./source { Source }
@@ -47,13 +47,13 @@ fn check(objects: [u8], captures: [u8]) {
 }
 
 fn read_in_pieces(objects_source: Source, captures_source: Source, tuning: Tuning) -> Archive {
-  var listed = list_names(objects_source, tuning)
+  (listed, listed_register) = list_names(objects_source, tuning)
   if listed.count > max_graph_size { fail Doubt {} }
-  table = Table.of(listed.pages, listed.entries.take(), tuning.seed) else fail Doubt {}
+  table = Table.of(listed.pages, listed_register, tuning.seed) else fail Doubt {}
   objects = read_objects(objects_source, listed, table)
 
-  var ranked = list_names(captures_source, tuning)
-  if Table.of(ranked.pages, ranked.entries.take(), tuning.seed) is none { fail Doubt {} }
+  (ranked, ranked_register) = list_names(captures_source, tuning)
+  if Table.of(ranked.pages, ranked_register, tuning.seed) is none { fail Doubt {} }
   captures = read_captures(captures_source, ranked, table)
 
   if objects_source.has_changed() or captures_source.has_changed() { fail Doubt {} }
@@ -61,14 +61,9 @@ fn read_in_pieces(objects_source: Source, captures_source: Source, tuning: Tunin
 }
 
 // An input's `count` names, and where each piece's first line starts.
-type Listed {
-  count: Int = 0,
-  starts: List<Int> = [],
-  pages: List<Page> = [],
-  entries: List<Entries> = [],
-}
+type Listed { count: Int = 0, starts: List<Int> = [], pages: List<Page> = [] }
 
-fn list_names(source: Source, tuning: Tuning) -> Listed {
+fn list_names(source: Source, tuning: Tuning) -> (Listed, Register) {
   head = source.read(0, min(source.size(), byte_order_mark.size)) else fail Doubt {}
   first = if head == byte_order_mark[..] { byte_order_mark.size } else { 0 }
   cuts = List.filled_by(
@@ -76,16 +71,18 @@ fn list_names(source: Source, tuning: Tuning) -> Listed {
     piece => first + piece * tuning.piece_size,
   )
 
-  var listed = Listed {}
-  for piece in take cores.map(cuts, cut => list_piece(source, cut, cut == first, tuning)) {
-    (start, page, entries) = take piece else continue
-    listed.count += page.count()
-    listed.starts.push(start)
-    listed.pages.push(page)
-    listed.entries.push(entries)
-  }
-
-  listed
+  cores.fold(
+    cuts,
+    :in_order,
+    (Listed {}, Register()),
+    cut => list_piece(source, cut, cut == first, tuning),
+    (edit all, take piece) => if take piece is some((start, page, entries)) {
+      all.0.count += page.count()
+      all.0.starts.push(start)
+      all.0.pages.push(page)
+      all.1.add_page(entries)
+    },
+  )
 }
 
 // A piece is the lines that start in the `piece_size` bytes from `cut`. This returns where the

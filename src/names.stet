@@ -135,6 +135,27 @@ inline fn Layout.matches(self, bucket: Bucket, tag: u64) -> u64 {
   found
 }
 
+// The entries of an input's pages, from which its table is built. They're in one list, since
+// freeing many small ones from between the pages would break up the huge pages of memory that hold
+// those.
+pub type Register {
+  entries: List<Entry> = [],
+  first_positions: List<Int> = [],
+  shard_starts: List<[u32; shard_count + 1]> = [],
+}
+
+pub fn Register.new() -> Register { Register {} }
+
+pub fn Register.add_page(edit self, entries: Entries) {
+  @first_positions.push(@entries.size)
+  @shard_starts.push(entries.shard_starts)
+  @entries.extend(entries.sorted)
+}
+
+inline fn Register.in_shard(self, page: Int, shard: Int) -> [Entry] {
+  @entries[@first_positions[page]..][@shard_starts[page][shard]..@shard_starts[page][shard + 1]]
+}
+
 pub type Table {
   pages: [Page],
   first_positions: List<Int>,
@@ -145,13 +166,12 @@ pub type Table {
 }
 
 // Returns none if a name is repeated. `seed` is the one that the pages were made with.
-pub fn Table.of(pages: [Page], entries: [Entries], seed: u64) -> Table? {
+pub fn Table.of(pages: [Page], take register: Register, seed: u64) -> Table? {
   from pages
 
-  var first_positions: List<Int> = [0], names_before = [0; shard_count + 1]
-  for page, listed in entries {
-    first_positions.push(first_positions[page] + listed.sorted.size)
-    for shard, start in listed.shard_starts { names_before[shard] += start }
+  var names_before = [0; shard_count + 1]
+  for starts in register.shard_starts {
+    for shard, start in starts { names_before[shard] += start }
   }
 
   // Each shard gets a spare bucket, so that a search always ends at an empty slot.
@@ -164,11 +184,11 @@ pub fn Table.of(pages: [Page], entries: [Entries], seed: u64) -> Table? {
   layout = Layout { page_bits: u64(pages.size).bit_width() }
   var buckets = List.filled(shard_starts[shard_count], [u64(0); bucket_size])
   are_distinct = parallel.map_parts(edit buckets, shard_starts, (shard, edit own) => {
-    fill_shard(edit own, shard, pages, entries, layout)
+    fill_shard(edit own, shard, pages, register, layout)
   })
 
   if are_distinct.has(false) { return none }
-  Table { pages, first_positions, seed, layout, buckets, shard_starts }
+  Table { pages, first_positions: register.first_positions, seed, layout, buckets, shard_starts }
 }
 
 // Returns false if a name is repeated.
@@ -176,18 +196,18 @@ simd fn fill_shard(
   edit buckets: [Bucket],
   shard: Int,
   pages: [Page],
-  entries: [Entries],
+  register: Register,
   layout: Layout,
 ) -> Bool {
   var counts = List.filled(buckets.size, u8(0))
-  for page, listed in entries {
-    if entries.get(page + 4) is some(later) { later.shard_starts.prefetch(shard) }
-    if entries.get(page + 2) is some(later) {
-      upcoming = later.in_shard(shard)
+  for page in 0..pages.size {
+    if page + 4 < pages.size {
+      register.shard_starts[page + 4].prefetch(shard)
+      upcoming = register.in_shard(page + 2, shard)
       for at in 0..upcoming.size + 7 by 8 { upcoming.prefetch(at) }
     }
 
-    for entry in listed.in_shard(shard) {
+    for entry in register.in_shard(page, shard) {
       tag = layout.tag_for(entry)
       var at = home_of(entry, buckets.size)
       loop {
@@ -209,10 +229,6 @@ simd fn fill_shard(
   }
 
   true
-}
-
-inline fn Entries.in_shard(self, shard: Int) -> [Entry] {
-  @sorted[@shard_starts[shard]..@shard_starts[shard + 1]]
 }
 
 inline fn Table.home_of(self, hash: u64) -> Int {

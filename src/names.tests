@@ -4,7 +4,9 @@ import random
 fn look_up(listed: [Text], page_size: Int, wanted: [Text], seed: u64) -> List<u32>? {
   made = listed.chunks(page_size).map(chunk => make_page(chunk.map(name => name.bytes), seed))
   pages = made.map(pair => pair.0)
-  table = try Table.of(pages, made.map(pair => pair.1), seed)
+  var register = Register()
+  for (_, entries) in made { register.add_page(entries) }
+  table = try Table.of(pages, register, seed)
   var positions = List<u32>()
   if table.find_all(wanted.map(name => name.bytes), edit positions) { positions } else { none }
 }
