@@ -3,6 +3,7 @@ import graph { Graph }
 import random
 import ./model { Sample }
 import ./objects { ByteCount, Objects }
+import ./packed { PackedObjects, Rows }
 
 // Each row is an object's size, and the objects that it needs.
 pub fn objects_of(rows: [(Int, List<Int>)]) -> Objects {
@@ -12,6 +13,19 @@ pub fn objects_of(rows: [(Int, List<Int>)]) -> Objects {
   }
 }
 
+pub fn packed_of(rows: [(Int, List<Int>)]) -> PackedObjects {
+  var objects = PackedObjects()
+  for (size, needs) in rows {
+    objects.add_objects([size], [needs.size], needs.map(id => u32(id)))
+  }
+
+  objects
+}
+
+pub fn roots_of(captures: [List<Int>]) -> Rows {
+  Rows.of(captures.map(roots => roots.map(root => u32(root))))
+}
+
 // Any object may need any other, so there are cycles, repeats, and objects that nothing needs.
 pub fn tangle(seed: u64, max_objects: Int) -> Sample {
   var rng = random.new(seed)
@@ -19,6 +33,22 @@ pub fn tangle(seed: u64, max_objects: Int) -> Sample {
   max_needs = rng.between(1, 4)
   objects = List.filled_by(count, _ => (rng.below(6), some_below(edit rng, max_needs, count)))
   captures = List.filled_by(rng.below(20), _ => some_below(edit rng, 2, count) + [rng.below(count)])
+  Sample { objects, captures, budget: rng.below(2 * count) }
+}
+
+// Objects need a few that come a little earlier, and rarely any other, so there are long chains,
+// trees and a few cycles. There can be as many captures as objects, and most won't fit.
+pub fn sparse(seed: u64, max_objects: Int) -> Sample {
+  var rng = random.new(seed)
+  count = rng.between(1, max_objects)
+  (max_needs, reach) = (rng.between(1, 4), rng.between(1, 40))
+  objects = List.filled_by(count, object => {
+    needs = some_below(edit rng, max_needs, reach).map(back => max(object - 1 - back, 0))
+    (rng.below(6), if rng.chance(0.02) { needs + [rng.below(count)] } else { needs })
+  })
+
+  captures =
+    List.filled_by(rng.between(1, count), _ => some_below(edit rng, 2, count) + [rng.below(count)])
   Sample { objects, captures, budget: rng.below(2 * count) }
 }
 
