@@ -1,6 +1,8 @@
 // Object graphs for tests.
 import graph { Graph }
 import random
+import ./bundles { Bundles }
+import ./history { Rank, never_kept }
 import ./model { Sample }
 import ./objects { ByteCount, Objects }
 import ./packed { PackedObjects, Rows }
@@ -78,4 +80,23 @@ pub fn site(seed: u64) -> Sample {
 fn some_below(edit rng: random.Rng, max_count: Int, limit: Int) -> List<Int> {
   count = rng.between(0, max_count)
   List.filled_by(count, _ => rng.below(limit))
+}
+
+// The turn at which each shared bundle is kept, and each capture's cost, from a full trace of each.
+pub fn turns_of(bundled: Bundles, budget: Int) -> (List<Rank>, List<Int>) {
+  var is_marked = List.filled(bundled.shared.sizes.size, false), room = budget
+  var kept_at = List.filled(is_marked.size, never_kept), costs = List<Int>()
+  for rank in 0..bundled.capture_count {
+    roots = bundled.roots(rank).map(root => Int(root))
+    added = bundled.shared.needs.mark_reached(edit is_marked, roots, (_, _) => true)
+    cost = bundled.own_bytes(rank) + added.sum(bundle => bundled.shared.sizes[bundle])
+    for bundle in added {
+      if cost <= room { kept_at[bundle] = u32(rank) } else { is_marked[bundle] = false }
+    }
+
+    if cost <= room { room -= cost }
+    costs.push(cost)
+  }
+
+  (kept_at, costs)
 }
