@@ -100,3 +100,11 @@ pub fn turns_of(bundled: Bundles, budget: Int) -> (List<Rank>, List<Int>) {
 
   (kept_at, costs)
 }
+
+pub fn of_shape(shape: u8, seed: u64) -> Sample {
+  match shape % 3 {
+    0 => tangle(seed, 30)
+    1 => sparse(seed, 100)
+    else => site(seed)
+  }
+}

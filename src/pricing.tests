@@ -1,0 +1,56 @@
+import ./bundles { Bundles }
+import ./outline { Outline }
+import ./samples { packed_of, roots_of }
+
+test "no tuning changes a cost" (seed: u64, shape: u8, limits: [u8; 4]) {
+  sample = samples.of_shape(shape, seed)
+  bundled = Bundles.of(packed_of(sample.objects), roots_of(sample.captures))
+  (kept_at, expected) = samples.turns_of(bundled, sample.budget)
+  outlined = Outline.of(bundled)
+  tuning = Tuning {
+    min_heft: limits[0] % 16,
+    max_steps: limits[1],
+    min_sharers: limits[2] % 4,
+    job_count: 1 + limits[3] % 4,
+  }
+
+  is_wanted = List.filled(expected.size, true)
+  expect extra_costs(History(bundled, outlined, kept_at), is_wanted, tuning) == expected
+}
+
+// Objects 0 to 1,499 are images. The theme 1,500 has the first 1,000, and the theme 1,501 the last.
+fn two_themes() -> List<(Int, List<Int>)> {
+  var objects = List.filled(1500, (1, List<Int>()))
+  for first in [0, 500] {
+    objects.push((0, List.filled_by(1000, image => first + image)))
+  }
+
+  objects
+}
+
+fn outcome_of(captures: [List<Int>], budget: Int) -> Outcome {
+  bundled = Bundles.of(packed_of(two_themes()), roots_of(captures))
+  outlined = Outline.of(bundled)
+  past = History(bundled, outlined, samples.turns_of(bundled, budget).0)
+  trace_each(past, sorted_requests(past, List.filled(captures.size, true), Tuning {}), Tuning {})
+}
+
+test "two large parts are traced once for all their captures, and their overlap is counted once" {
+  outcome = outcome_of(List.filled_by(100, _ => [1500, 1501] + List.filled_by(1, _ => 700)), 0)
+  expect outcome.steps == 1000
+  expect outcome.costs.size == 100 and outcome.costs.all(entry => entry.1 == 1500)
+}
+
+test "a remembered part gets cheaper as some of it is kept" {
+  // Every other capture is of one image, which fits. The other images are in the theme's own part.
+  captures = List.filled_by(600, rank => List.filled(1, if rank % 2 == 0 { 1500 } else { rank }))
+  outcome = outcome_of(captures, 300)
+  expect outcome.steps == 300 and outcome.costs.size == 600
+  for (rank, cost) in outcome.costs {
+    expect cost == if rank % 2 == 0 { 1000 - rank / 2 } else { 1 }
+  }
+}
+
+test "a long trace that few captures share is left for the lanes" {
+  expect outcome_of([[1500, 1501], [1501, 1500], [3]], 0).unfinished == [0, 1]
+}
