@@ -4,20 +4,19 @@
 // and once for what they need. This code only notices that there's a mistake. It leaves the plain
 // reader in input.stet to say which comes first.
 import cores
-import graph { Graph }
-import ./collector { Roots }
 import ./input { InvalidLine, byte_order_mark, max_graph_size }
 import ./names { Entries, Page, Register, Table }
-import ./objects { ByteCount, ObjectId, Objects }
+import ./objects { ByteCount, ObjectId }
+import ./packed { PackedObjects, Rows }
 import ./scanner
 import ./source { Source }
 
 // An object's id is the position of its name. The captures are in order of rank, highest first.
 pub data Archive {
   object_names: List<Page>,
-  objects: Objects,
+  objects: PackedObjects,
   capture_names: List<Page>,
-  captures: List<Roots>,
+  captures: Rows,
 }
 
 pub type Mistake = in_objects(InvalidLine) | in_captures(InvalidLine)
@@ -154,46 +153,33 @@ simd fn parse_piece(text: [u8], has_sizes: Bool, table: Table) -> Piece {
   Piece { sizes, bytes, ends, targets }
 }
 
-fn read_objects(source: Source, listed: Listed, table: Table) -> Objects {
-  (sizes, needs, _) = cores.fold(
+fn read_objects(source: Source, listed: Listed, table: Table) -> PackedObjects {
+  (objects, _) = cores.fold(
     listed.ranges(source),
     :in_order,
-    (List<ByteCount>(), Graph(), 0),
+    (PackedObjects(), 0),
     range => read_piece(source, range, true, table),
     (edit all, take piece) => {
       // No cost can be more than this total, so no later sum can overflow.
-      all.2 = all.2.checked_add(piece.bytes) else fail Doubt {}
-      if all.0.size + piece.sizes.size > listed.count { fail Doubt {} }
-      if all.1.targets.size + piece.targets.size > max_graph_size { fail Doubt {} }
-      all.0.extend(piece.sizes)
-      var start = 0
-      for end in piece.ends {
-        for target in piece.targets[start..end] { all.1.add(target) }
-        all.1.end_node()
-        start = end
-      }
+      all.1 = all.1.checked_add(piece.bytes) else fail Doubt {}
+      if all.0.references.size + piece.targets.size > max_graph_size { fail Doubt {} }
+      all.0.add_objects(piece.sizes, piece.ends, piece.targets)
     },
   )
 
-  if sizes.size != listed.count { fail Doubt {} }
-  Objects { sizes, needs }
+  if objects.count() != listed.count { fail Doubt {} }
+  objects
 }
 
-fn read_captures(source: Source, ranked: Listed, table: Table) -> List<Roots> {
+fn read_captures(source: Source, ranked: Listed, table: Table) -> Rows {
   captures = cores.fold(
     ranked.ranges(source),
     :in_order,
-    List<Roots>(),
+    Rows(),
     range => read_piece(source, range, false, table),
-    (edit all, take piece) => {
-      var start = 0
-      for end in piece.ends {
-        all.push(piece.targets[start..end])
-        start = end
-      }
-    },
+    (edit all, take piece) => all.add_rows(piece.ends, piece.targets),
   )
 
-  if captures.size != ranked.count { fail Doubt {} }
+  if captures.count() != ranked.count { fail Doubt {} }
   captures
 }

@@ -6,7 +6,6 @@
 import codec
 import graph { Graph }
 import parallel
-import ./collector { Roots }
 import ./objects { ByteCount, ObjectId, Objects }
 
 // The most nodes, and the most edges, that the graph library can hold.
@@ -16,6 +15,9 @@ pub const byte_order_mark: [u8; 3] = [0xef, 0xbb, 0xbf]
 
 // An object's id is the position of its name.
 pub data Catalog { names: Set<[u8]>, objects: Objects }
+
+// The objects that a capture starts from, such as its page.
+pub type Roots = List<ObjectId>
 
 // Both are in order of rank, with the highest first.
 pub data Ranking { names: Set<[u8]>, captures: List<Roots> }

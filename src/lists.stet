@@ -1,5 +1,5 @@
 // Writes a plan as four lists. Each is tab-separated, with no header, in the order of its input.
-import ./collector { Plan }
+import ./plan { Plan }
 import ./archive { Archive }
 
 pub type Subject = captures | objects
@@ -22,11 +22,11 @@ pub fn Listing.write<E>(self, given: Archive, plan: Plan, add: fn([u8]) fails E)
         :captures => {
           turn = plan.turns[at]
           if turn.is_kept == @is_kept {
-            add_row(edit rows, name, [at + 1, turn.extra_cost, turn.room])
+            add_row(edit rows, name, [at + 1, plan.extra_cost(at), turn.room])
           }
         }
         :objects => if plan.is_kept[at] == @is_kept {
-          add_row(edit rows, name, [given.objects.sizes[at]])
+          add_row(edit rows, name, [given.objects.size_of(at)])
         }
       }
     })
@@ -47,7 +47,7 @@ inline fn add_row(edit rows: List<u8>, name_and_tab: [u8], numbers: [Int]) {
 pub fn summary(plan: Plan, budget: Int) -> Text {
   captures = plan.turns.count(turn => turn.is_kept)
   objects = plan.is_kept.count(is_kept => is_kept)
-  bytes = plan.turns.sum(turn => if turn.is_kept { turn.extra_cost } else { 0 })
+  bytes = plan.turns.sum(turn => turn.charge)
   "kept {captures.with_commas()} of {plan.turns.size.with_noun("capture", "captures")}"
     + " and {objects.with_commas()} of {plan.is_kept.size.with_noun("object", "objects")},"
     + " in {bytes.with_commas()} of {budget.with_noun("byte", "bytes")}"

@@ -5,7 +5,7 @@ import file_trees
 import io
 import settings
 import system
-import ./collector { Plan }
+import ./plan { Plan }
 import ./archive { Archive, Mistake }
 import ./input { InvalidLine }
 import ./source
@@ -77,7 +77,7 @@ fn save_lists(out: cli.File, given: Archive, plan: Plan) {
 fn run(options: Options, budget: Int) {
   cores.use_huge_pages()
   given = read_archive(options)
-  plan = collector.collect(given.objects, given.captures, budget)
+  plan = Plan.of(given.objects, given.captures, budget)
   save_lists(options.out, given, plan)
   Console.print(lists.summary(plan, budget))
 }

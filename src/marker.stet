@@ -1,5 +1,5 @@
-// Marks what a capture needs, and then either charges it to the budget or rolls it back. No other
-// module can mark an object as kept.
+// Marks what a capture needs, and then either charges it to the budget or rolls it back. Its
+// objects are the shared bundles, and no other module can mark one as kept.
 import ./objects { ByteCount, ObjectId, Objects, are_flagged, is_flagged }
 
 pub type Marker {
@@ -7,65 +7,63 @@ pub type Marker {
   pub readonly budget: ByteCount,
   pub readonly room: ByteCount,
   pub readonly is_kept: List<Bool>,
+  // What the kept captures were charged for objects that they share with no other.
+  pub readonly own_bytes: ByteCount,
   // The objects that the latest trace marked, whether or not it was rolled back.
   pub readonly trail: List<ObjectId>,
 }
   // Whatever a kept object needs is kept too.
   claim @objects.is_self_contained(@is_kept)
   // Each kept object is charged once. As the room is never negative, the budget holds them all.
-  claim @objects.total_size(@is_kept) + @room == @budget
+  claim @objects.total_size(@is_kept) + @own_bytes + @room == @budget
 
 pub fn Marker.new(objects: Objects, budget: ByteCount) -> Marker {
   claim identical(result.objects, objects) and result.budget == budget and result.room == budget
-  claim every is_kept in result.is_kept { not is_kept }
+  claim result.own_bytes == 0 and every is_kept in result.is_kept { not is_kept }
 
   Marker {
     objects,
     budget,
     room: budget,
     is_kept: List.filled(objects.sizes.size, false),
+    own_bytes: 0,
     trail: [],
   }
 }
 
-// `bytes` is the size of the objects on the trail.
-pub data Attempt { is_kept: Bool, bytes: ByteCount }
-
-// Keeps the roots and all that they need if there's room, and otherwise keeps none of it.
-//
-// The trace doesn't look at what an object needs if it `stops_at` that object. If it meets one,
-// it's rolled back and the result is none, which leaves the caller to work from the trail.
-pub fn Marker.try_to_keep(
-  edit self,
-  roots: [ObjectId],
-  stops_at: fn(ObjectId) -> Bool,
-) -> Attempt? {
+// Keeps the roots and all that they need if there's room for those and `own_bytes`, and otherwise
+// keeps none of it and returns false.
+pub fn Marker.try_to_keep(edit self, roots: [ObjectId], own_bytes: ByteCount) -> Bool {
   claim identical(@objects, old @objects) and @budget == old @budget
-  claim if result is some(attempt) {
-    attempt.bytes == @objects.extra_cost(roots, old @is_kept)
-      and attempt.is_kept == (attempt.bytes <= old @room)
-  }
-
-  claim if result is some(attempt) and attempt.is_kept {
+  claim result == (own_bytes + @objects.extra_cost(roots, old @is_kept) <= old @room)
+  claim if result {
     are_flagged(roots, @is_kept)
       and adds_needed(@objects, roots, old @is_kept, @is_kept)
-      and @room == old @room - attempt.bytes
+      and @room == old @room - own_bytes - @objects.extra_cost(roots, old @is_kept)
+      and @own_bytes == old @own_bytes + own_bytes
   } else {
-    @is_kept == old @is_kept and @room == old @room
+    @is_kept == old @is_kept and @room == old @room and @own_bytes == old @own_bytes
   }
 
-  bytes = trace_from(@objects, roots, edit @is_kept, edit @trail, stops_at) else {
+  bytes = trace_from(@objects, roots, edit @is_kept, edit @trail, @room - own_bytes) else {
     roll_back(edit @is_kept, @trail)
-    return none
+    return false
   }
 
-  if bytes > @room {
-    roll_back(edit @is_kept, @trail)
-    return Attempt { is_kept: false, bytes }
-  }
+  @room -= own_bytes + bytes
+  @own_bytes += own_bytes
+  true
+}
 
-  @room -= bytes
-  Attempt { is_kept: true, bytes }
+// Whether there's room for all that the roots need. It keeps none of it.
+pub fn Marker.would_fit(edit self, roots: [ObjectId]) -> Bool {
+  claim identical(@objects, old @objects) and @budget == old @budget
+  claim result == (@objects.extra_cost(roots, old @is_kept) <= @room)
+  claim @is_kept == old @is_kept and @room == old @room and @own_bytes == old @own_bytes
+
+  bytes = trace_from(@objects, roots, edit @is_kept, edit @trail, @room)
+  roll_back(edit @is_kept, @trail)
+  bytes is not none
 }
 
 // Whether `after` is `before` with all that the roots need marked, and nothing else.
@@ -91,14 +89,15 @@ spec fn adds_trail(before: [Bool], after: [Bool], trail: [ObjectId]) -> Bool {
     }
 }
 
-// Marks what the roots need that isn't marked yet, and returns its size, or none if it stopped
-// anywhere. The trail is both the queue of objects to scan and the log that a rollback undoes.
+// Marks what the roots need that isn't marked yet and returns its size, or stops and returns none
+// as soon as that's over `max_bytes`. The trail is both the queue of objects to scan and the log
+// that a rollback undoes.
 fn trace_from(
   objects: Objects,
   roots: [ObjectId],
   edit marks: [Bool],
   edit trail: List<ObjectId>,
-  stops_at: fn(ObjectId) -> Bool,
+  max_bytes: Int,
 ) -> ByteCount? {
   proved require objects.is_self_contained(marks)
   claim adds_trail(old marks, marks, trail)
@@ -108,29 +107,25 @@ fn trace_from(
       and objects.is_self_contained(marks)
   }
 
+  claim (result is not none) == (objects.extra_cost(roots, old marks) <= max_bytes)
   claim if result is not none { adds_needed(objects, roots, old marks, marks) }
   claim if result is some(bytes) { bytes == objects.extra_cost(roots, old marks) }
 
   trail.clear()
-  var bytes = mark_each(objects, roots, edit marks, edit trail), scanned = 0, has_stopped = false
-  while scanned < trail.size {
+  if max_bytes < 0 { return none }
+  var bytes = mark_each(objects, roots, edit marks, edit trail), scanned = 0
+  while bytes <= max_bytes and scanned < trail.size {
     invariant adds_trail(old marks, marks, trail) and are_flagged(roots, marks)
     invariant bytes == objects.total_size(marks) - objects.total_size(old marks)
     invariant every object in trail { objects.is_needed(roots, object) }
     invariant 0 <= scanned <= trail.size
-    invariant has_stopped
-      or every at in 0..scanned { are_flagged(objects.needs.successors(trail[at]), marks) }
+    invariant every at in 0..scanned { are_flagged(objects.needs.successors(trail[at]), marks) }
 
-    object = trail[scanned]
+    bytes += mark_each(objects, objects.needs.successors(trail[scanned]), edit marks, edit trail)
     scanned += 1
-    if stops_at(object) {
-      has_stopped = true
-    } else {
-      bytes += mark_each(objects, objects.needs.successors(object), edit marks, edit trail)
-    }
   }
 
-  if has_stopped { none } else { bytes }
+  if bytes <= max_bytes { bytes } else { none }
 }
 
 // Marks each of `found` that isn't marked yet, adds those to the trail, and returns their size.
