@@ -40,7 +40,7 @@ pub fn Bundles.of(objects: PackedObjects, captures: Rows) -> Bundles {
     }
 
     Group { sizes: own_sizes, needs: rows, members } = walk.finish(objects, heads, own.size)
-    (own_sizes, graph_of(rows), members)
+    (own_sizes, rows.to_graph(), members)
   })
 
   for (own_sizes, own_needs, members) in take shared_groups {
@@ -71,12 +71,6 @@ fn named_twice(objects: PackedObjects, captures: Rows) -> Repeats {
       for object in jobs[job] { tally.add(object) }
     })
     .repeats()
-}
-
-fn graph_of(rows: Rows) -> Graph {
-  Graph.filled_by(rows.count(), (edit built, row) => {
-    for id in rows.at(row) { built.add(id) }
-  })
 }
 
 // A breadth-first walk of a group's objects. It needs no marks, since each is only named once.
@@ -119,6 +113,16 @@ pub inline fn Bundles.own_bytes(self, rank: Size) -> ByteCount {
 // The shared bundles that this capture's own objects need.
 pub inline fn Bundles.roots(self, rank: Size) -> [BundleId] {
   @captures[rank / group_size].needs.at(rank % group_size)
+}
+
+// Flags each shared bundle that's a root of any capture.
+pub fn Bundles.root_flags(self) -> List<Bool> {
+  var is_root = List.filled(@shared.sizes.size, false)
+  for group in @captures {
+    for root in group.needs.ids { is_root[root] = true }
+  }
+
+  is_root
 }
 
 // Flags each object that's in the bundle of a kept capture, or in a shared one that's kept.

@@ -1,6 +1,5 @@
 // The parts, and the turn at which each was kept. That's enough to work out what any capture would
 // have added at its own turn, so rejected captures can be priced afterward, in any order.
-import parallel
 import ./bundles { Bundles }
 import ./objects { ByteCount }
 import ./outline { Outline, PartId }
@@ -11,41 +10,35 @@ pub type Rank = u32
 // The turn of something that no capture has kept.
 pub const never_kept: Rank = u32.max_value()
 
-// `heft` is how many references a trace from the part would follow, if it had no marks.
-pub data Part { size: ByteCount, kept_at: Rank, heft: u32 }
+pub data Part { size: ByteCount, kept_at: Rank, first_need: u32 }
 
+// An empty part at the end says where the needs of the one before it stop.
 pub type History {
   pub readonly bundled: read Bundles,
+  pub readonly part_of: List<PartId>,
   pub readonly parts: List<Part>,
-  outlined: read Outline,
+  needs: List<PartId>,
 }
 
 // `kept_at` has the turn of each shared bundle.
-pub fn History.new(bundled: Bundles, outlined: Outline, kept_at: [Rank]) -> History {
-  from bundled, outlined
+pub fn History.new(bundled: Bundles, kept_at: [Rank]) -> History {
+  from bundled
 
-  var parts =
-    parallel.map(outlined.parts.sizes, size => Part { size, kept_at: never_kept, heft: 0 })
+  Outline { sizes, needs, part_of } = Outline.of(bundled)
+  var parts = List.filled_by(sizes.size + 1, id => {
+    Part { size: sizes.get(id) else 0, kept_at: never_kept, first_need: u32(needs.starts[id]) }
+  })
+
   for bundle, turn in kept_at {
-    if turn != never_kept { parts[outlined.part_of[bundle]].kept_at = turn }
+    if turn != never_kept { parts[part_of[bundle]].kept_at = turn }
   }
 
-  for id in 0..parts.size {
-    heft = outlined.parts.needs.successors(id).sum(needed => 1 + Int(parts[needed].heft))
-    parts[id].heft = u32.of(heft) else u32.max_value()
-  }
-
-  History { bundled, parts, outlined }
+  History { bundled, part_of, parts, needs: needs.ids }
 }
 
-pub inline fn History.needs_of(self, id: PartId) -> [PartId] {
-  @outlined.parts.needs.successors(id)
+pub inline fn History.needs_of(self, id: Int) -> [PartId] {
+  @needs[@parts[id].first_need..@parts[id + 1].first_need]
 }
 
-// Calls `visit` with each part that the capture's own objects need, and that wasn't kept before it.
-pub inline fn History.each_root(self, rank: Rank, visit: fn(PartId)) {
-  for root in @bundled.roots(rank) {
-    id = @outlined.part_of[root]
-    if @parts[id].kept_at >= rank { visit(id) }
-  }
-}
+// Whether a capture of this rank would have had to pay for the part.
+pub inline fn History.is_unkept(self, id: PartId, rank: Rank) -> Bool { @parts[id].kept_at >= rank }

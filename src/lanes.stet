@@ -1,5 +1,6 @@
 // Prices hundreds of captures in one trace, for graphs in which their traces are large and all
 // differ. Each capture has a *lane*, which is a bit in a mask that flows down through the parts.
+import masks
 import parallel
 import ./history { History, Rank, never_kept }
 import ./objects { ByteCount }
@@ -48,23 +49,30 @@ fn Sweeper.new(part_count: Size) -> Sweeper {
   }
 }
 
-// The batch is in order of rank. A part only needs lower ones, so its mask is whole by its turn.
+// The batch is in order of rank. A part only needs later ones, so its mask is whole by its turn.
 simd fn Sweeper.sweep(edit self, past: History, batch: [Rank]) {
   edit reached_by = @reached_by[..]
   edit is_pending = @is_pending[..]
   edit sums = @sums[..lane_count / 8]
   for lane, rank in batch {
-    past.each_root(rank, id => {
+    for root in past.bundled.roots(rank) {
+      id = past.part_of[root]
       reached_by[id][lane / 64] |= u64(1) << (lane % 64)
       is_pending[id / 64] |= u64(1) << (id % 64)
-    })
+    }
   }
 
-  for block in reverse 0..is_pending.size {
+  for block in 0..is_pending.size {
+    each_pending(is_pending, block + 3, id => past.parts.prefetch(id))
+    each_pending(is_pending, block + 2, id => past.needs_of(id).prefetch(0))
+    each_pending(is_pending, block + 1, id => {
+      reached_by.prefetch(id)
+      for needed in past.needs_of(id) { reached_by.prefetch(needed) }
+    })
+
     while is_pending[block] != 0 {
-      bit = 63 - is_pending[block].leading_zeros()
-      is_pending[block] ^= u64(1) << bit
-      id = u32(64 * block + bit)
+      id = 64 * block + masks.first_set_bit(is_pending[block])
+      is_pending[block] = masks.clear_first_set_bit(is_pending[block])
       var mask = replace(edit reached_by[id], [u64(0); word_count])
       kept_at = past.parts[id].kept_at
       if kept_at != never_kept {
@@ -80,6 +88,14 @@ simd fn Sweeper.sweep(edit self, past: History, batch: [Rank]) {
 
       charge(edit sums, mask, past.parts[id].size)
     }
+  }
+}
+
+inline fn each_pending(is_pending: [u64], block: Int, visit: fn(Int)) {
+  var rest = is_pending.get(block) else return
+  while rest != 0 {
+    visit(64 * block + masks.first_set_bit(rest))
+    rest = masks.clear_first_set_bit(rest)
   }
 }
 

@@ -1,14 +1,12 @@
 import ./bundles { Bundles }
-import ./outline { Outline }
 import ./samples { packed_of, roots_of }
 
 test "each capture's cost is the one at its turn, in any batch" (seed: u64, is_large: Bool) {
   sample = if is_large { samples.sparse(seed, 2 * lane_count) } else { samples.tangle(seed, 30) }
   bundled = Bundles.of(packed_of(sample.objects), roots_of(sample.captures))
   (kept_at, expected) = samples.turns_of(bundled, sample.budget)
-  outlined = Outline.of(bundled)
   ranks = List.filled_by(bundled.capture_count, rank => u32(rank)).reversed()
-  costs = shared_costs(History(bundled, outlined, kept_at), ranks).sorted()
+  costs = shared_costs(History(bundled, kept_at), ranks).sorted()
   expect costs.map(((rank, cost)) => bundled.own_bytes(rank) + cost) == expected
 }
 
@@ -17,8 +15,7 @@ test "a worker's later batches start afresh" {
   chain = List.filled_by(count, link => (1, List.filled(min(link, 1), link - 1)))
   bundled =
     Bundles.of(packed_of(chain), roots_of(List.filled_by(count, link => List.filled(1, link))))
-  outlined = Outline.of(bundled)
-  past = History(bundled, outlined, List.filled(bundled.shared.sizes.size, never_kept))
+  past = History(bundled, List.filled(bundled.shared.sizes.size, never_kept))
   costs = shared_costs(past, List.filled_by(count, rank => u32(rank)))
   expect costs.size == count
     and costs.all(((rank, cost)) => bundled.own_bytes(rank) + cost == rank + 1)

@@ -1,39 +1,50 @@
-// Writes a plan as four lists. Each is tab-separated, with no header, in the order of its input.
+// Formats a plan's lists, a page of names at a time. Each list is tab-separated, with no header, in
+// the order of its input.
+import ./names { Page }
+import ./objects { ByteCount }
+import ./packed { PackedObjects }
 import ./plan { Plan }
-import ./archive { Archive }
 
-pub type Subject = captures | objects
-
-pub table Listing | file_name: Str       | subject: Subject | is_kept: Bool {
-  keep_captures   | "keep-captures.tsv"  | :captures        | true
-  evict_captures  | "evict-captures.tsv" | :captures        | false
-  keep_objects    | "keep-objects.tsv"   | :objects         | true
-  evict_objects   | "evict-objects.tsv"  | :objects         | false
+pub table Verdict | is_kept: Bool {
+  evict           | false
+  keep            | true
 }
 
-pub fn Listing.write<E>(self, given: Archive, plan: Plan, add: fn([u8]) fails E) {
-  var rows = List<u8>(), first = 0
-  pages = if @subject is :captures { given.capture_names[..] } else { given.object_names[..] }
-  for page in pages {
-    rows.clear()
-    page.each_with_tab((index, name) => {
-      at = first + index
-      match @subject {
-        :captures => {
-          turn = plan.turns[at]
-          if turn.is_kept == @is_kept {
-            add_row(edit rows, name, [at + 1, plan.extra_cost(at), turn.room])
-          }
-        }
-        :objects => if plan.is_kept[at] == @is_kept {
-          add_row(edit rows, name, [given.objects.size_of(at)])
-        }
-      }
-    })
+// `first` is the position of the page's first name.
+pub fn Verdict.object_rows(
+  self,
+  page: Page,
+  first: Int,
+  objects: PackedObjects,
+  plan: Plan,
+) -> List<u8> {
+  var rows = List<u8>()
+  is_kept = plan.is_kept[first..first + page.count()]
+  page.each_with_tab(
+    index => is_kept[index] == @is_kept,
+    (index, name) => { add_row(edit rows, name, [objects.size_of(first + index)]) },
+  )
 
-    add(rows)
-    first += page.count()
-  }
+  rows
+}
+
+pub fn Verdict.capture_rows(
+  self,
+  page: Page,
+  first: Int,
+  costs: [ByteCount],
+  plan: Plan,
+) -> List<u8> {
+  var rows = List<u8>()
+  page.each_with_tab(
+    index => plan.turns[first + index].is_kept == @is_kept,
+    (index, name) => {
+      rank = first + index
+      add_row(edit rows, name, [rank + 1, costs[rank], plan.turns[rank].room])
+    },
+  )
+
+  rows
 }
 
 inline fn add_row(edit rows: List<u8>, name_and_tab: [u8], numbers: [Int]) {

@@ -1,7 +1,6 @@
 // rankmark OBJECTS CAPTURES --budget SIZE --out FOLDER
 import cli
 import cores
-import file_trees
 import io
 import settings
 import system
@@ -9,7 +8,8 @@ import ./plan { Plan }
 import ./archive { Archive, Mistake }
 import ./input { InvalidLine }
 import ./source
-import ./lists { Listing }
+import ./lists
+import ./saving
 
 // Chooses the web captures that fit a storage budget, in order of rank.
 data Options {
@@ -53,32 +53,17 @@ fn invalid_input(file: cli.File, line: InvalidLine) -> Failure {
   Failure { cause: :invalid_input, message: "{file.text()}: {line.message()}" }
 }
 
-// The folder appears whole or not at all, since one run's evict list beside another's keep list
-// could remove what a kept capture needs.
-fn save_lists(out: cli.File, given: Archive, plan: Plan) {
-  options = system.TreeOptions {
-    max_total_bytes: system.no_limit,
-    mode: 0o666,
-    allow_empty_target: true,
-  }
-
-  file_trees.save_tree_with(out.path(), options, (edit tree) => {
-    for listing in Listing.all {
-      tree.add_file(listing.file_name, add => listing.write(given, plan, add))
-    }
-  }) catch e {
+fn run(options: Options, budget: Int) {
+  cores.use_huge_pages()
+  given = read_archive(options)
+  plan = Plan.of(given.objects, given.captures, budget)
+  saving.save_lists(options.out.path(), given, plan) catch e {
     fail Failure {
       cause: :write_failed,
       message: "couldn't save the lists: {e.operator_message()}",
     }
   }
-}
 
-fn run(options: Options, budget: Int) {
-  cores.use_huge_pages()
-  given = read_archive(options)
-  plan = Plan.of(given.objects, given.captures, budget)
-  save_lists(options.out, given, plan)
   Console.print(lists.summary(plan, budget))
 }
 

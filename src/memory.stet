@@ -5,7 +5,6 @@
 import ./bundles { Bundles }
 import ./history { History, Rank }
 import ./marker { Marker }
-import ./outline { Outline }
 import ./pricing
 
 pub type Memory {
@@ -64,12 +63,7 @@ fn steps_of_trail(marker: Marker) -> Int {
 fn Memory.screen(edit self, first_rank: Size, room: Int, kept_at: [Rank]) {
   is_open =
     List.filled_by(@bundled.capture_count, rank => rank >= first_rank and not @rules_out(rank))
-  outlined = Outline.of(@bundled)
-  for rank, cost in pricing.extra_costs(
-    History(@bundled, outlined, kept_at),
-    is_open,
-    pricing.Tuning {},
-  ) {
+  for rank, cost in pricing.extra_costs(History(@bundled, kept_at), is_open, pricing.Tuning {}) {
     if cost > room { @is_capture_too_large[rank] = true }
   }
 }

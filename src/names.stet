@@ -42,14 +42,28 @@ pub type Entries { sorted: List<Entry>, shard_starts: [u32; shard_count + 1] }
 
 pub fn Page.count(self) -> Size { @widths.size }
 
-// Calls `visit` with each name's index in the page, and the name with a tab after it.
-pub inline fn Page.each_with_tab(self, visit: fn(Int, [u8])) {
-  var start = 0
-  for index, width in @widths {
-    end = start + (if width > 0 { Int(width) } else { @name_at(start).size + 1 })
-    visit(index, @bytes[start..end])
-    start = end
+// Calls `visit` with the index of each name that `is_wanted`, and the name with a tab after it.
+pub inline fn Page.each_with_tab(self, is_wanted: fn(Int) -> Bool, visit: fn(Int, [u8])) {
+  // They're picked out first, with no branch, since one would be hard to predict.
+  var wanted = List.filled(@count(), (u32(0), u32(0))), count = 0, offset = 0
+  for index in 0..@count() {
+    wanted[count] = (u32(index), u32(offset))
+    count += Int(is_wanted(index))
+    offset += @width_of(index, offset)
   }
+
+  for at, (index, start) in wanted[..count] {
+    if at + 16 < count {
+      @bytes.prefetch(wanted[at + 16].1)
+      @bytes.prefetch(Int(wanted[at + 16].1) + 64)
+    }
+
+    visit(index, @bytes[start..start + @width_of(index, start)])
+  }
+}
+
+inline fn Page.width_of(self, index: Int, offset: Int) -> Int {
+  if @widths[index] > 0 { @widths[index] } else { @name_at(offset).size + 1 }
 }
 
 fn Page.name_at(self, offset: Int) -> [u8] { @bytes[offset..].cut(end_mark).0 }

@@ -56,6 +56,6 @@ test "a page gives back names of any size" {
   listed = [1, 254, 255, 256, 1000, 2].map(size => "n".repeat(size))
   (page, _) = make_page(listed.map(name => name.bytes), 0)
   var given = List<Text>()
-  page.each_with_tab((_, name) => given.push(name.utf8_lossy()))
+  page.each_with_tab(_ => true, (_, name) => given.push(name.utf8_lossy()))
   expect given == listed.map(name => name + "\t")
 }

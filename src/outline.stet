@@ -5,161 +5,124 @@
 import graph { Graph }
 import ./bundles { BundleId, Bundles }
 import ./objects { ByteCount, Objects }
-import ./tally { Tally }
+import ./packed { Rows }
 
-// A part has a higher number than those that it needs.
+// A part has a lower number than those that it needs.
 pub type PartId = u32
 
 // This part is empty, and stands for every bundle that no capture needs.
 pub const no_part: PartId = 0
 
-pub data Outline { parts: Objects, part_of: List<PartId> }
+pub data Outline { sizes: List<ByteCount>, needs: Rows, part_of: List<PartId> }
 
 pub fn Outline.of(bundled: Bundles) -> Outline {
-  job_size = 1024
-  roots = Tally.of(
-    bundled.shared.sizes.size,
-    bundled.capture_count.ceil_div(job_size),
-    (edit tally, job) => {
-      for rank in job * job_size..min((job + 1) * job_size, bundled.capture_count) {
-        for root in bundled.roots(rank) { tally.add(root) }
-      }
-    },
-  )
-
-  merge_cycles(bundled.shared, roots).merge_unshared(roots)
+  is_root = bundled.root_flags()
+  without_cycles(bundled.shared, is_root) else with_cycles(bundled.shared, is_root)
 }
 
-// A bundle that the search is inside, how many of its needs are done, and the lowest label that
-// those lead to among the bundles that are waiting.
-type Frame { bundle: BundleId, done: u32, lowest: u32 }
-
-// While a bundle waits for its part, its label is this plus its place among those that wait.
-const waiting: u32 = 1 << 31
-
-// Tarjan's search for strongly connected components. Unlike the graph library's, it never looks at
-// what the roots don't need, and it builds the smaller graph as it goes.
-fn merge_cycles(shared: Objects, roots: Tally) -> Outline {
-  var labels = List.filled(shared.sizes.size, no_part)
-  var frames = List<Frame>()
-  var open = List<BundleId>()
-  var sizes: List<ByteCount> = [0], needs = Graph()
-  needs.end_node()
-  for root in 0..labels.size {
-    if not roots.has(root) or labels[root] != no_part { continue }
-    var frame = enter(u32(root), shared, edit labels, edit open)
-    loop {
-      needed = shared.needs.successors(frame.bundle)
-      while frame.done < needed.size and labels[needed[frame.done]] != no_part {
-        label = labels[needed[frame.done]]
-        if label >= waiting { frame.lowest = min(frame.lowest, label) }
-        frame.done += 1
-      }
-
-      if frame.done < needed.size {
-        frames.push(frame)
-        frame = enter(needed[frame.done], shared, edit labels, edit open)
-        continue
-      }
-
-      if frame.lowest == labels[frame.bundle] {
-        first = frame.lowest - waiting
-        add_part(open[first..], shared, edit labels, edit sizes, edit needs)
-        open.truncate(first)
-      }
-
-      parent = frames.pop() else break
-      frame = Frame { ..parent, lowest: min(parent.lowest, frame.lowest) }
+fn with_cycles(shared: Objects, is_root: [Bool]) -> Outline {
+  components = shared.needs.strongly_connected_components()
+  var sizes = List<ByteCount>.filled(components.count, 0), pairs = List<(u32, u32)>()
+  var has_root = List.filled(components.count, false)
+  for bundle, label in components.labels {
+    sizes[label] += shared.sizes[bundle]
+    if is_root[bundle] { has_root[label] = true }
+    for needed in shared.needs.successors(bundle) {
+      if components.labels[needed] != label { pairs.push((label, components.labels[needed])) }
     }
   }
 
-  Outline { parts: Objects { sizes, needs }, part_of: labels }
+  merged = Objects { sizes, needs: Rows.of_pairs(components.count, pairs).to_graph() }
+  outlined = without_cycles(merged, has_root) else panic("the cycles have been merged")
+  Outline { ..outlined, part_of: components.labels.map(label => outlined.part_of[label]) }
 }
 
-inline fn enter(
-  bundle: BundleId,
-  shared: Objects,
-  edit labels: [u32],
-  edit open: List<BundleId>,
-) -> Frame {
-  shared.sizes.prefetch(bundle)
-  for needed in shared.needs.successors(bundle) { shared.needs.successors(needed).prefetch(0) }
-  labels[bundle] = waiting + u32(open.size)
-  open.push(bundle)
-  Frame { bundle, done: 0, lowest: labels[bundle] }
-}
+// Until a bundle is placed, `part` is that of the latest one that needed it. `users` counts the
+// references that it's still waiting for, plus `heads_part` if a capture or two parts need it.
+type Progress { users: u32 = 0, part: PartId = no_part }
 
-inline fn add_part(
-  members: [BundleId],
-  shared: Objects,
-  edit labels: [u32],
-  edit sizes: List<ByteCount>,
-  edit needs: Graph,
-) {
-  id = u32(sizes.size)
-  for member in members { labels[member] = id }
-  for member in members {
-    for needed in shared.needs.successors(member) {
-      if labels[needed] != id { needs.add(labels[needed]) }
+const heads_part: u32 = 1 << 31
+
+// Places each bundle after all of those that need it, or returns none if a cycle prevents that.
+// Both of its walks are breadth-first, so that they can prefetch.
+fn without_cycles(shared: Objects, is_root: [Bool]) -> Outline? {
+  var progress = List.filled(is_root.size, Progress {})
+  var queue = List.filled(is_root.size + 1, u32(0))
+  needed_count = count_users(shared.needs, is_root, edit progress, edit queue)
+  var end = 0
+  for bundle, state in progress {
+    queue[end] = u32(bundle)
+    end += Int(state.users == heads_part)
+  }
+
+  var sizes: List<ByteCount> = [0], pairs = List<(PartId, BundleId)>(), at = 0
+  while at < end {
+    look_ahead(shared.needs, queue[at..end], progress)
+    if at + 8 < end {
+      shared.sizes.prefetch(queue[at + 8])
+      progress.prefetch(queue[at + 8])
     }
-  }
 
-  sizes.push(members.sum(member => shared.sizes[member]))
-  needs.end_node()
-}
-
-// For each part, the one that it should join. That's itself if a capture or two others need it.
-fn Outline.owners(self, roots: Tally) -> List<PartId> {
-  var owners = List.filled(@parts.sizes.size, no_part)
-  for bundle, id in @part_of {
-    if roots.has(bundle) { owners[id] = id }
-  }
-
-  for id in reverse 0..owners.size {
-    owner = owners[id]
-    for needed in @parts.needs.successors(id) {
-      owners[needed] = if (owners[needed] == no_part) | (owners[needed] == owner) {
-        owner
-      } else {
-        needed
-      }
+    bundle = queue[at]
+    at += 1
+    if progress[bundle].users == heads_part {
+      progress[bundle].part = u32(sizes.size)
+      sizes.push(0)
     }
-  }
 
-  owners
-}
-
-fn Outline.merge_unshared(take self, roots: Tally) -> Outline {
-  owners = @owners(roots)
-
-  // Each owner starts a linked list of the parts that join it.
-  var next = List.filled(owners.size, no_part)
-  for id, owner in owners {
-    if owner != id { next[id] = replace(edit next[owner], u32(id)) }
-  }
-
-  var new_ids = List.filled(owners.size, no_part), latest_user = List.filled(owners.size, no_part)
-  var sizes: List<ByteCount> = [0], needs = Graph()
-  needs.end_node()
-  for head in 1..owners.size {
-    if owners[head] != head { continue }
-    var member = u32(head), bytes = 0
-    while member != no_part {
-      new_ids[member] = u32(sizes.size)
-      bytes += @parts.sizes[member]
-      for needed in @parts.needs.successors(member) {
-        if owners[needed] != needed or latest_user[needed] == head { continue }
-        latest_user[needed] = u32(head)
-        needs.add(new_ids[needed])
+    id = progress[bundle].part
+    sizes[id] += shared.sizes[bundle]
+    for needed in shared.needs.successors(bundle) {
+      edit below = progress[needed]
+      if below.part != id {
+        below.users |= heads_part * u32(below.part != no_part)
+        below.part = id
+        pairs.push((id, needed))
       }
 
-      member = next[member]
+      below.users -= 1
+      queue[end] = needed
+      end += Int(below.users % heads_part == 0)
     }
-
-    sizes.push(bytes)
-    needs.end_node()
   }
 
-  for edit id in @part_of { id = new_ids[id] }
-  Outline { parts: Objects { sizes, needs }, part_of: @part_of }
+  if end < needed_count { return none }
+  part_of = progress.map(state => state.part)
+  for edit pair in pairs { pair.1 = part_of[pair.1] }
+  pairs.retain(pair => pair.0 != pair.1)
+  Outline { needs: Rows.of_pairs(sizes.size, pairs), sizes, part_of }
+}
+
+// Only counts references from the bundles that captures need, and returns the number of those.
+fn count_users(
+  needs: Graph,
+  is_root: [Bool],
+  edit progress: [Progress],
+  edit queue: [BundleId],
+) -> Int {
+  var at = 0, end = 0
+  for bundle, flag in is_root {
+    progress[bundle].users = heads_part * u32(flag)
+    queue[end] = u32(bundle)
+    end += Int(flag)
+  }
+
+  while at < end {
+    look_ahead(needs, queue[at..end], progress)
+    for needed in needs.successors(queue[at]) {
+      queue[end] = needed
+      end += Int(progress[needed].users == 0)
+      progress[needed].users += 1
+    }
+
+    at += 1
+  }
+
+  end
+}
+
+inline fn look_ahead(needs: Graph, waiting: [BundleId], progress: [Progress]) {
+  if waiting.size <= 16 { return }
+  needs.successors(waiting[16]).prefetch(0)
+  for needed in needs.successors(waiting[6]) { progress.prefetch(needed) }
 }

@@ -30,6 +30,12 @@ pub fn Rows.count(self) -> Size { @starts.size - 1 }
 
 pub inline fn Rows.at(self, row: Int) -> [u32] { @ids[@starts[row]..@starts[row + 1]] }
 
+pub fn Rows.to_graph(self) -> Graph {
+  Graph.filled_by(@count(), (edit built, row) => {
+    for id in @at(row) { built.add(id) }
+  })
+}
+
 // Adds a row for each of `ends`, which are positions in `ids`.
 pub fn Rows.add_rows(edit self, ends: [Int], ids: [u32]) {
   for end in ends { @starts.push(@ids.size + end) }

@@ -3,8 +3,9 @@ import ./samples { packed_of, roots_of }
 
 fn answer(sample: Sample) -> Answer {
   made = Plan.of(packed_of(sample.objects), roots_of(sample.captures), sample.budget)
+  costs = made.extra_costs()
   var turns = List<(Bool, Int, Int)>()
-  for rank, turn in made.turns { turns.push((turn.is_kept, made.extra_cost(rank), turn.room)) }
+  for rank, turn in made.turns { turns.push((turn.is_kept, costs[rank], turn.room)) }
   Answer { turns, is_kept: made.is_kept }
 }
 

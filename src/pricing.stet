@@ -8,6 +8,7 @@ import ./history { History, Rank, never_kept }
 import ./lanes
 import ./objects { ByteCount }
 import ./outline { PartId, no_part }
+import ./packed { Rows }
 
 // These affect time, and never a result. A step is a reference that a trace follows.
 pub data Tuning {
@@ -45,34 +46,63 @@ pub fn extra_costs(past: History, is_wanted: [Bool], tuning: Tuning) -> List<Byt
   costs
 }
 
+// Sorts them by their largest parts, with a counting sort for the first.
 fn sorted_requests(past: History, is_wanted: [Bool], tuning: Tuning) -> List<Request> {
-  var requests = List<Request>()
-  for rank in 0..is_wanted.size {
-    if is_wanted[rank] {
-      requests.push(Request { largest: [no_part; 2], rank: u32(rank) })
-    }
-  }
-
-  requests.parallel_each((_, edit request) => {
-    request.largest = largest_roots(past, request.rank, tuning.min_heft)
+  hefts = hefts_of(past)
+  is_large = past.part_of.map(id => hefts[id] >= tuning.min_heft)
+  largest = parallel.filled_by(is_wanted.size, rank => {
+    if is_wanted[rank] { largest_roots(past, u32(rank), is_large, hefts) } else { [no_part; 2] }
   })
 
-  parallel.sort_by_int(
-    edit requests,
-    request => (Int(request.largest[0]) << 32) | request.largest[1],
-  )
+  var starts = List.filled(past.parts.size + 1, u32(0))
+  for rank, heads in largest { starts[heads[0] + 1] += u32(is_wanted[rank]) }
+  for id in 0..past.parts.size { starts[id + 1] += starts[id] }
+
+  var requests = List.filled(starts[past.parts.size], Request { largest: [no_part; 2], rank: 0 })
+  for rank, heads in largest {
+    if not is_wanted[rank] { continue }
+    requests[starts[heads[0]]] = Request { largest: heads, rank: u32(rank) }
+    starts[heads[0]] += 1
+  }
+
+  var start: u32 = 0
+  for end in starts {
+    if not requests[start..end].is_sorted_by(request => request.largest[1]) {
+      requests[start..end].sort_by_int(request => request.largest[1])
+    }
+
+    start = end
+  }
+
   requests
 }
 
-fn largest_roots(past: History, rank: Rank, min_heft: Int) -> [PartId; 2] {
-  var first = (u32(0), no_part), second = (u32(0), no_part)
-  past.each_root(rank, id => {
-    found = (past.parts[id].heft, id)
-    if found.0 < min_heft { return }
-    if found > first { (first, second) = (found, first) } else if found > second { second = found }
-  })
+// A part's *heft* is how many steps a trace from it would take if it had no marks, up to a limit.
+fn hefts_of(past: History) -> List<u32> {
+  var hefts = List.filled(past.parts.size - 1, u32(0))
+  for id in reverse 0..hefts.size {
+    hefts[id] = u32.of(past.needs_of(id).sum(needed => 1 + Int(hefts[needed]))) else u32.max_value()
+  }
 
-  [first.1, second.1]
+  hefts
+}
+
+// `is_large` has a flag for each bundle. Of two parts with the same heft, the outer one comes
+// first.
+inline fn largest_roots(past: History, rank: Rank, is_large: [Bool], hefts: [u32]) -> [PartId; 2] {
+  var first = no_part, second = no_part
+  for root in past.bundled.roots(rank) {
+    if not is_large[root] { continue }
+    id = past.part_of[root]
+    if id == first or not past.is_unkept(id, rank) { continue }
+    if (hefts[id], first) > (hefts[first], id) {
+      (first, second) = (id, first)
+    } else if (hefts[id], second) > (hefts[second], id) {
+      second = id
+    }
+  }
+
+  [first, second]
 }
 
 // `costs` leave out each capture's own objects.
@@ -80,15 +110,40 @@ type Outcome { costs: List<(Rank, ByteCount)> = [], unfinished: List<Rank> = [],
 
 fn trace_each(past: History, requests: [Request], tuning: Tuning) -> Outcome {
   var tracer = Tracer { past, is_marked: List.filled(past.parts.size, false) }, outcome = Outcome {}
-  for at, request in requests {
-    if tracer.cost(requests[at..], tuning) is some(bytes) {
-      outcome.costs.push((request.rank, bytes))
-    } else {
-      outcome.unfinished.push(request.rank)
+  for first in 0..requests.size by batch_size {
+    batch = requests[first..].first_items(batch_size)
+    roots = fetch_roots(past, batch)
+    for at, request in batch {
+      if tracer.cost(requests[first + at..], roots.at(at), tuning) is some(bytes) {
+        outcome.costs.push((request.rank, bytes))
+      } else {
+        outcome.unfinished.push(request.rank)
+      }
     }
   }
 
   Outcome { ..outcome, steps: tracer.steps }
+}
+
+const batch_size = 64
+
+// The parts that each capture starts from. Those are scattered, so each step of finding them is
+// taken for the whole batch, which lets its cache misses overlap.
+fn fetch_roots(past: History, batch: [Request]) -> Rows {
+  slices = batch.map(request => past.bundled.roots(request.rank))
+  for roots in slices { roots.prefetch(0) }
+
+  var ids = List.filled(slices.sum(roots => roots.size), no_part), end = 0
+  ends = slices.map(roots => {
+    for at, root in roots { ids[end + at] = past.part_of[root] }
+    end += roots.size
+    end
+  })
+
+  for id in ids { past.parts.prefetch(id) }
+  var found = Rows()
+  found.add_rows(ends, ids)
+  found
 }
 
 // What the trace of one large part added to the layers below it.
@@ -114,7 +169,7 @@ type Tracer {
 }
 
 // The size of the parts that the first of these would have added, or none if that takes too long.
-fn Tracer.cost(edit self, upcoming: [Request], tuning: Tuning) -> ByteCount? {
+fn Tracer.cost(edit self, upcoming: [Request], roots: [PartId], tuning: Tuning) -> ByteCount? {
   Request { largest, rank } = upcoming[0]
   for depth, head in largest {
     if @layers.get(depth)?.head == head { continue }
@@ -126,8 +181,10 @@ fn Tracer.cost(edit self, upcoming: [Request], tuning: Tuning) -> ByteCount? {
   }
 
   start = @trail.size
-  past = @past
-  past.each_root(rank, id => @mark(id))
+  for id in roots {
+    if @past.is_unkept(id, rank) { @mark(id) }
+  }
+
   is_finished = @trace(start, rank, tuning.max_steps)
   bytes = @trail[start..].sum(id => @past.parts[id].size)
   @roll_back(start)
@@ -173,12 +230,11 @@ inline fn Tracer.trace(edit self, start: Size, rank: Rank, max_steps: Int) -> Bo
   while scanned < @trail.size {
     id = @trail[scanned]
     scanned += 1
-    if past.parts[id].heft == 0 { continue }
     needs = past.needs_of(id)
     if @steps - steps_before + needs.size > max_steps { return false }
     @steps += needs.size
     for needed in needs {
-      if past.parts[needed].kept_at >= rank { @mark(needed) }
+      if past.is_unkept(needed, rank) { @mark(needed) }
     }
   }
 

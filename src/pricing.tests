@@ -1,12 +1,10 @@
 import ./bundles { Bundles }
-import ./outline { Outline }
 import ./samples { packed_of, roots_of }
 
 test "no tuning changes a cost" (seed: u64, shape: u8, limits: [u8; 4]) {
   sample = samples.of_shape(shape, seed)
   bundled = Bundles.of(packed_of(sample.objects), roots_of(sample.captures))
   (kept_at, expected) = samples.turns_of(bundled, sample.budget)
-  outlined = Outline.of(bundled)
   tuning = Tuning {
     min_heft: limits[0] % 16,
     max_steps: limits[1],
@@ -15,7 +13,7 @@ test "no tuning changes a cost" (seed: u64, shape: u8, limits: [u8; 4]) {
   }
 
   is_wanted = List.filled(expected.size, true)
-  expect extra_costs(History(bundled, outlined, kept_at), is_wanted, tuning) == expected
+  expect extra_costs(History(bundled, kept_at), is_wanted, tuning) == expected
 }
 
 // Objects 0 to 1,499 are images. The theme 1,500 has the first 1,000, and the theme 1,501 the last.
@@ -30,8 +28,7 @@ fn two_themes() -> List<(Int, List<Int>)> {
 
 fn outcome_of(captures: [List<Int>], budget: Int) -> Outcome {
   bundled = Bundles.of(packed_of(two_themes()), roots_of(captures))
-  outlined = Outline.of(bundled)
-  past = History(bundled, outlined, samples.turns_of(bundled, budget).0)
+  past = History(bundled, samples.turns_of(bundled, budget).0)
   trace_each(past, sorted_requests(past, List.filled(captures.size, true), Tuning {}), Tuning {})
 }
 

@@ -1,0 +1,114 @@
+// Saves the four lists. One core writes them, while others format the rows and work out the costs.
+import cores
+import error
+import file_trees
+import queue
+import system
+import ./archive { Archive }
+import ./lists { Verdict }
+import ./names { Page }
+import ./plan { Plan }
+
+// Each *formatter* is a core that sends rows to the writer, by a queue of its own. A subject's
+// formatters take its pages in turn.
+table Subject | first_formatter: Int | formatter_count: Int {
+  objects     | 0                    | 2
+  captures    | 2                    | 1
+}
+
+const formatter_count = 3
+const queue_size = 4
+
+type Queues { by_formatter: List<queue.Queue<List<u8>>> }
+
+fn Queues.handle(
+  edit self,
+  formatter: Int,
+  take request: queue.Request<List<u8>>,
+) -> queue.Response<List<u8>> {
+  @by_formatter[formatter].handle(request)
+}
+
+locked port Formatted = Queues { handle }
+
+pub fn save_lists(out: Path, given: Archive, plan: Plan) {
+  by_formatter = List.filled_by(formatter_count, _ => queue.Queue<List<u8>>.new(queue_size))
+  with Formatted = Queues { by_formatter } {
+    cores.each(1 + formatter_count, core => {
+      formatter = core - 1
+      if core == 0 {
+        write_lists(out, given)
+      } else if formatter < Subject.captures.first_formatter {
+        send_rows(formatter, :objects, given, (verdict, page, first) => {
+          verdict.object_rows(page, first, given.objects, plan)
+        })
+      } else {
+        costs = plan.extra_costs()
+        send_rows(formatter, :captures, given, (verdict, page, first) => {
+          verdict.capture_rows(page, first, costs, plan)
+        })
+      }
+    })
+  }
+}
+
+fn Subject.pages(self, given: Archive) -> [Page] {
+  from given
+
+  match self {
+    :objects => given.object_names
+    :captures => given.capture_names
+  }
+}
+
+// Stops early if the writer has failed.
+fn send_rows(
+  formatter: Int,
+  subject: Subject,
+  given: Archive,
+  format: fn(Verdict, Page, Int) -> List<u8>,
+) {
+  for verdict in Verdict.all {
+    var first = 0
+    for number, page in subject.pages(given) {
+      if subject.formatter_of(number) == formatter {
+        rows = format(verdict, page, first)
+        if not queue.put((take request) => Formatted.handle(formatter, request), rows) { return }
+      }
+
+      first += page.count()
+    }
+  }
+}
+
+fn Subject.formatter_of(self, page_number: Int) -> Int {
+  @first_formatter + page_number % @formatter_count
+}
+
+// The folder appears whole or not at all, since one run's evict list beside another's keep list
+// could remove what a kept capture needs.
+fn write_lists(out: Path, given: Archive) {
+  options = system.TreeOptions {
+    max_total_bytes: system.no_limit,
+    mode: 0o666,
+    allow_empty_target: true,
+  }
+
+  file_trees.save_tree_with(out, options, (edit tree) => {
+    for subject in Subject.all {
+      for verdict in Verdict.all {
+        tree.add_file("{verdict.name}-{subject.name}.tsv", add => {
+          for number in 0..subject.pages(given).size {
+            add(receive_rows(subject.formatter_of(number)))
+          }
+        })
+      }
+    }
+  })
+}
+
+fn receive_rows(formatter: Int) -> List<u8> {
+  :ok(rows) = queue.pop<List<u8>>((take request) => Formatted.handle(formatter, request))
+    else fail error.other("it was canceled")
+  rows
+}
