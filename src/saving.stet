@@ -4,7 +4,9 @@ import error
 import file_trees
 import queue
 import system
+import tasks
 import ./archive { Archive }
+import ./early_sync
 import ./lists { Verdict }
 import ./names { Page }
 import ./plan { Plan }
@@ -31,13 +33,17 @@ fn Queues.handle(
 
 locked port Formatted = Queues { handle }
 
-pub fn save_lists(out: Path, given: Archive, plan: Plan) {
+// These affect time, and never a result.
+pub data Tuning { pages_per_round: Int = 96, min_sync_bytes: Int = 2_000_000 }
+  where pages_per_round > 0
+
+pub fn save_lists(out: Path, given: Archive, plan: Plan, tuning: Tuning = Tuning {}) {
   by_formatter = List.filled_by(formatter_count, _ => queue.Queue<List<u8>>.new(queue_size))
   with Formatted = Queues { by_formatter } {
     cores.each(1 + formatter_count, core => {
       formatter = core - 1
       if core == 0 {
-        write_lists(out, given)
+        write_lists(out, given, tuning)
       } else if formatter < Subject.captures.first_formatter {
         send_rows(formatter, :objects, given, (verdict, page, first) => {
           verdict.object_rows(page, first, given.objects, plan)
@@ -87,24 +93,50 @@ fn Subject.formatter_of(self, page_number: Int) -> Int {
 
 // The folder appears whole or not at all, since one run's evict list beside another's keep list
 // could remove what a kept capture needs.
-fn write_lists(out: Path, given: Archive) {
+fn write_lists(out: Path, given: Archive, tuning: Tuning) {
   options = system.TreeOptions {
     max_total_bytes: system.no_limit,
     mode: 0o666,
     allow_empty_target: true,
   }
 
+  var unsynced = 0
   file_trees.save_tree_with(out, options, (edit tree) => {
     for subject in Subject.all {
       for verdict in Verdict.all {
         tree.add_file("{verdict.name}-{subject.name}.tsv", add => {
-          for number in 0..subject.pages(given).size {
-            add(receive_rows(subject.formatter_of(number)))
+          count = subject.pages(given).size
+          for first in 0..count by tuning.pages_per_round {
+            while_syncing(out, edit unsynced, tuning, () => {
+              var bytes = 0
+              for number in first..min(first + tuning.pages_per_round, count) {
+                rows = receive_rows(subject.formatter_of(number))
+                add(rows)
+                bytes += rows.size
+              }
+
+              bytes
+            })
           }
         })
       }
     }
   })
+}
+
+// Runs `write`, which returns how many bytes it wrote, while the earlier ones go to the disk.
+fn while_syncing(
+  out: Path,
+  edit unsynced: Int,
+  tuning: Tuning,
+  write: fn() -> Int fails error.Error,
+) {
+  if unsynced < tuning.min_sync_bytes {
+    unsynced += write()
+  } else {
+    unsynced =
+      tasks.all(() => write(), () => early_sync.sync_unfinished(out) catch e { fail e.error() }).0
+  }
 }
 
 fn receive_rows(formatter: Int) -> List<u8> {

@@ -1,0 +1,51 @@
+import io
+import system { FakeDisk }
+import unix
+import server/scenarios { check_all_or_nothing, read_file, run_command }
+
+// Each line is a page of its own, and there's a sync beside every round of writes but the first.
+fn save_eagerly() {
+  objects = "film 10 style video\nhome 20 style\nstyle 5\nvideo 900\nstray 1\n"
+  captures = "premiere film\nfront home\nrerun film\n"
+  given = archive.read(:memory(objects.bytes), :memory(captures.bytes), archive.Tuning {
+    seed: 0,
+    piece_size: 4,
+  }) catch _ {
+    panic("the inputs are valid")
+  }
+
+  plan = Plan.of(given.objects, given.captures, 100)
+  save_lists("plan", given, plan, Tuning { pages_per_round: 3, min_sync_bytes: 1 })
+}
+
+fn eager_main() -> u8 {
+  save_eagerly() catch e { return io.report(3, "{e}") }
+  0
+}
+
+test "rows from several cores are saved in order" with scenarios {
+  scenarios.run(eager_main, autostart: false, () => {
+    expect run_command("").exit_code == 0
+    expect read_file("plan/keep-captures.tsv") == "front\t2\t25\t100\n"
+    expect read_file("plan/evict-captures.tsv") == "premiere\t1\t915\t100\nrerun\t3\t910\t75\n"
+    expect read_file("plan/keep-objects.tsv") == "home\t20\nstyle\t5\n"
+    expect read_file("plan/evict-objects.tsv") == "film\t10\nvideo\t900\nstray\t1\n"
+  })
+}
+
+test "with early syncs too, whatever fails, there are all of the lists or none" with scenarios {
+  scenarios.run(eager_main, autostart: false, () => check_all_or_nothing(""))
+}
+
+test "if an early sync fails, nothing is saved, though later syncs would succeed"
+    with Fs, Disk, FileInfo, FileControl = FakeDisk.new(), Process = unix.FakeProcess.new() {
+  options = system.TreeOptions { max_total_bytes: 100 }
+  expect file_trees.save_tree_with("plan", options, (edit tree) => {
+    tree.add_file("list", add => add("row"))
+    Disk.sync_yielding.answer_next(:failed(:full))
+    var unsynced = 3
+    while_syncing("plan", edit unsynced, Tuning { min_sync_bytes: 1 }, () => 0)
+  }) fails _
+
+  expect not io.exists("plan")
+}
