@@ -62,20 +62,28 @@ fn read_in_pieces(objects_source: Source, captures_source: Source, tuning: Tunin
 // An input's `count` names, and where each piece's first line starts.
 type Listed { count: Int = 0, starts: List<Int> = [], pages: List<Page> = [] }
 
+// The pieces of one job share a buffer, since clearing a new one is a quarter of the cost of a
+// read.
+const pieces_per_job = 6
+
 fn list_names(source: Source, tuning: Tuning) -> (Listed, Register) {
-  head = source.read(0, min(source.size(), byte_order_mark.size)) else fail Doubt {}
-  first = if head == byte_order_mark[..] { byte_order_mark.size } else { 0 }
+  var head = List<u8>()
+  if not source.read(0, min(source.size(), byte_order_mark.size), edit head) { fail Doubt {} }
+  first = if head.starts_with(byte_order_mark) { byte_order_mark.size } else { 0 }
   cuts = List.filled_by(
     (source.size() - first).ceil_div(tuning.piece_size),
     piece => first + piece * tuning.piece_size,
   )
 
   cores.fold(
-    cuts,
+    cuts.chunks(pieces_per_job).list(),
     :in_order,
     (Listed {}, Register()),
-    cut => list_piece(source, cut, cut == first, tuning),
-    (edit all, take piece) => if take piece is some((start, page, entries)) {
+    job => {
+      var buffer = List<u8>()
+      job.filter_map(cut => list_piece(source, cut, cut == first, tuning, edit buffer))
+    },
+    (edit all, take pieces) => for (start, page, entries) in take pieces {
       all.0.count += page.count()
       all.0.starts.push(start)
       all.0.pages.push(page)
@@ -86,14 +94,22 @@ fn list_names(source: Source, tuning: Tuning) -> (Listed, Register) {
 
 // A piece is the lines that start in the `piece_size` bytes from `cut`. This returns where the
 // first one does and their names, or none if there's no such line.
-fn list_piece(source: Source, cut: Int, is_first: Bool, tuning: Tuning) -> (Int, Page, Entries)? {
+fn list_piece(
+  source: Source,
+  cut: Int,
+  is_first: Bool,
+  tuning: Tuning,
+  edit buffer: List<u8>,
+) -> (Int, Page, Entries)? {
   from = if is_first { cut } else { cut - 1 }
   end = min(cut + tuning.piece_size, source.size()) - from
 
   // The last name may run past the end.
   var overrun = 256
   loop {
-    text = source.read(from, min(from + end + overrun, source.size())) else fail Doubt {}
+    size = min(end + overrun, source.size() - from)
+    if not source.read(from, size, edit buffer) { fail Doubt {} }
+    text = buffer[..size]
     start = if is_first { 0 } else { (try text[..end - 1].find('\n')) + 1 }
     if from + text.size == source.size() or ends_a_word(text[end..]) {
       (page, entries) =
@@ -117,10 +133,13 @@ fn Listed.ranges(self, source: Source) -> List<(Int, Int)> {
 // A piece's records. Each has a size if it's an object's, and needs `targets` up to its end.
 type Piece { sizes: List<ByteCount>, bytes: ByteCount, ends: List<Int>, targets: List<ObjectId> }
 
-fn read_piece(source: Source, range: (Int, Int), has_sizes: Bool, table: Table) -> Piece {
-  var text = source.read(range.0, range.1) else fail Doubt {}
-  if not text.ends_with("\n") { text.push('\n') }
-  parse_piece(text, has_sizes, table)
+fn read_pieces(source: Source, ranges: [(Int, Int)], has_sizes: Bool, table: Table) -> List<Piece> {
+  var buffer = List.filled((ranges.map(((start, end)) => end - start).max() else 0) + 1, u8(0))
+  ranges.map(((start, end)) => {
+    if not source.read(start, end - start, edit buffer) { fail Doubt {} }
+    buffer[end - start] = '\n'
+    parse_piece(buffer[..end - start + 1], has_sizes, table)
+  })
 }
 
 // The most names that wait to be looked up, however long a line is.
@@ -134,7 +153,7 @@ simd fn parse_piece(text: [u8], has_sizes: Bool, table: Table) -> Piece {
       if count == 1 { fail Doubt {} }
       if count > 0 { ends.push(targets.size + wanted.size) }
     } else if position == 1 and has_sizes {
-      size = text[start..end].parse_digits(10) else fail Doubt {}
+      size = scanner.number_at(text, start, end) else fail Doubt {}
       bytes = bytes.checked_add(size) else fail Doubt {}
       sizes.push(size)
     } else {
@@ -155,11 +174,11 @@ simd fn parse_piece(text: [u8], has_sizes: Bool, table: Table) -> Piece {
 
 fn read_objects(source: Source, listed: Listed, table: Table) -> PackedObjects {
   (objects, _) = cores.fold(
-    listed.ranges(source),
+    listed.ranges(source).chunks(pieces_per_job).list(),
     :in_order,
     (PackedObjects(), 0),
-    range => read_piece(source, range, true, table),
-    (edit all, take piece) => {
+    job => read_pieces(source, job, true, table),
+    (edit all, take pieces) => for piece in pieces {
       // No cost can be more than this total, so no later sum can overflow.
       all.1 = all.1.checked_add(piece.bytes) else fail Doubt {}
       if all.0.references.size + piece.targets.size > max_graph_size { fail Doubt {} }
@@ -173,11 +192,11 @@ fn read_objects(source: Source, listed: Listed, table: Table) -> PackedObjects {
 
 fn read_captures(source: Source, ranked: Listed, table: Table) -> Rows {
   captures = cores.fold(
-    ranked.ranges(source),
+    ranked.ranges(source).chunks(pieces_per_job).list(),
     :in_order,
     Rows(),
-    range => read_piece(source, range, false, table),
-    (edit all, take piece) => all.add_rows(piece.ends, piece.targets),
+    job => read_pieces(source, job, false, table),
+    (edit all, take pieces) => for piece in pieces { all.add_rows(piece.ends, piece.targets) },
   )
 
   if captures.count() != ranked.count { fail Doubt {} }

@@ -70,13 +70,26 @@ fn Page.name_at(self, offset: Int) -> [u8] { @bytes[offset..].cut(end_mark).0 }
 
 inline fn Page.has_at(self, offset: Int, name: [u8]) -> Bool {
   end = offset + name.size
-  end < @bytes.size and @bytes[end] == end_mark and @bytes[offset..end] == name
+  end < @bytes.size and @bytes[end] == end_mark and are_same(@bytes[offset..end], name)
+}
+
+// Most URLs take three vectors, which may overlap, with no call or loop.
+inline fn are_same(one: [u8], other: [u8]) -> Bool {
+  require one.size == other.size
+
+  if not (32 <= one.size <= 96) { return one == other }
+  (middle, last) = ((one.size - 32) / 2, one.size - 32)
+  masks.bitmask_x32(k => {
+    (one[k] ^ other[k]) | (one[middle + k] ^ other[middle + k]) | (one[last + k] ^ other[last + k])
+      == 0
+  }) == u32.max_value()
 }
 
 pub simd fn make_page(names: [[u8]], seed: u64) -> (Page, Entries) {
   var bytes = List<u8>(), shard_starts = [u32(0); shard_count + 1]
   bytes.reserve_exact(names.sum(name => name.size + 1))
   hashes = names.map(name => {
+    bytes.prefetch(bytes.size + 2048)
     bytes.extend(name)
     bytes.push(end_mark)
     hash_of(name, seed)
@@ -101,7 +114,7 @@ inline fn mix(first: u64, second: u64) -> u64 { (first *% second) ^ first.mul_hi
 // Names come from the web, so the seed should be random, or a site could make its URLs collide.
 inline fn hash_of(name: [u8], seed: u64) -> u64 {
   key = seed ^ 0x9e37_79b9_7f4a_7c15
-  var hash = mix(key, 0xd6e8_feb8_6659_fd93 ^ u64(name.size))
+  var hash = mix(key, 0xd6e8_feb8_6659_fd93)
   if name.size < 16 {
     hash = mix(name.load_le64_padded() ^ key, name.last_items(8).load_le64_padded() ^ hash)
   } else {
@@ -113,7 +126,7 @@ inline fn hash_of(name: [u8], seed: u64) -> u64 {
     hash = mix(name.load_le64(last) ^ key, name.load_le64(last + 8) ^ hash)
   }
 
-  mix(hash, 0xa076_1d64_78bd_642f)
+  mix(hash, 0xa076_1d64_78bd_642f ^ u64(name.size))
 }
 
 inline fn shard_of(hash: u64) -> Int { Int(hash % shard_count) }
@@ -213,6 +226,8 @@ simd fn fill_shard(
   register: Register,
   layout: Layout,
 ) -> Bool {
+  // They're empty already, but this brings them into the cache in order.
+  buckets.fill([0; bucket_size])
   var counts = List.filled(buckets.size, u8(0))
   for page in 0..pages.size {
     if page + 4 < pages.size {
@@ -274,52 +289,55 @@ fn Table.find(self, name: [u8], hash: u64) -> Int? {
   }
 }
 
-// The first slot with this hash's tag, which is nearly always the right one, or else 0.
-inline fn Table.likely_slot(self, hash: u64, home: Int) -> Slot {
-  for bucket in @buckets[home..] {
-    found = @layout.matches(bucket, @layout.tag_for(hash))
-    if found != 0 { return bucket[masks.first_set_bit(found)] }
-    if bucket[bucket_size - 1] == 0 { break }
-  }
-
-  0
+// The first slot in this bucket with the hash's tag, which is nearly always the right one, or
+// else 0.
+inline fn Table.likely_slot(self, hash: u64, bucket: Int) -> Slot {
+  found = @layout.matches(@buckets[bucket], @layout.tag_for(hash))
+  @buckets[bucket][masks.first_set_bit(found) % bucket_size] * u64(found != 0)
 }
 
-// How many names each stage of a lookup runs ahead of the next.
-const lead = 16
+inline fn Table.prefetch_name(self, slot: Slot, size: Size) {
+  bytes = @pages[@layout.page_of(slot)].bytes[..]
+  bytes.prefetch(offset_of(slot))
+  bytes.prefetch(offset_of(slot) + size)
+}
+
+const batch_size = 256
 
 // Adds each name's position to `positions`, or returns false if one isn't there.
 //
-// A lookup misses the cache for its bucket and again for its name. So it's cut into three stages,
-// each of which prefetches for the next.
+// A lookup misses the cache for its bucket and again for its name. So each step is taken for a
+// whole batch, and the prefetches have loops to themselves, where the most of them can overlap.
 pub simd fn Table.find_all(self, names: [[u8]], edit positions: List<u32>) -> Bool {
-  var hashes = [u64(0); 4 * lead], homes = [0; 4 * lead], slots = [u64(0); 4 * lead]
-  for step in 0..names.size + 2 * lead {
-    if step < names.size {
-      at = step % (4 * lead)
-      hashes[at] = hash_of(names[step], @seed)
-      homes[at] = @home_of(hashes[at])
-      @buckets.prefetch(homes[at])
+  hint.no_inline()
+  var hashes = [u64(0); batch_size], slots = [u64(0); batch_size]
+  for batch in names.chunks(batch_size) {
+    for at, name in batch { hashes[at] = hash_of(name, @seed) }
+    @find_likely_slots(hashes[..batch.size], edit slots)
+    for at, name in batch {
+      if slots[at] != 0 { @prefetch_name(slots[at], name.size) }
     }
 
-    if lead <= step < names.size + lead {
-      at = (step - lead) % (4 * lead)
-      slot = @likely_slot(hashes[at], homes[at])
-      slots[at] = slot
-      if slot != 0 {
-        bytes = @pages[@layout.page_of(slot)].bytes[..]
-        bytes.prefetch(offset_of(slot))
-        bytes.prefetch(offset_of(slot) + names[step - lead].size)
-      }
-    }
-
-    if step >= 2 * lead {
-      at = (step - 2 * lead) % (4 * lead)
-      name = names[step - 2 * lead]
+    for at, name in batch {
       likely = if slots[at] != 0 { @confirm(slots[at], name) } else { none }
       positions.push(u32(likely else @find(name, hashes[at]) else return false))
     }
   }
 
   true
+}
+
+// Looks in each hash's home, and then in the next few buckets for those that have overflowed.
+inline fn Table.find_likely_slots(self, hashes: [u64], edit slots: [Slot; batch_size]) {
+  var unfound = [(u32(0), u32(0)); batch_size], count = hashes.size
+  for at, hash in hashes { unfound[at] = (u32(at), u32(@home_of(hash))) }
+  for _ in 0..4 {
+    for (_, bucket) in unfound[..count] { @buckets[bucket].prefetch(0) }
+    for position in 0..replace(edit count, 0) {
+      (at, bucket) = unfound[position]
+      slots[at] = @likely_slot(hashes[at], bucket)
+      unfound[count] = (at, bucket + 1)
+      count += Int((slots[at] == 0) & (bucket + 1 < @buckets.size))
+    }
+  }
 }

@@ -9,7 +9,7 @@ type Offsets = [u16; block_size + 64]
 // The first word of each record whose line starts before `end`. The text starts with a line.
 pub simd fn first_words(text: [u8], end: Int) -> List<[u8]> {
   var starts: List<Int> = [0]
-  each_place(text[..end - 1], byte => byte == '\n', at => starts.push(at + 1))
+  each_place(2, text[..end - 1], byte => byte == '\n', at => starts.push(at + 1))
 
   var words = List<[u8]>()
   words.reserve(starts.size)
@@ -36,16 +36,30 @@ inline fn word_end(text: [u8], start: Size) -> Int {
   at
 }
 
+// The value of this word, if it's all digits and fits an Int. Up to eight digits take no branches.
+pub inline fn number_at(text: [u8], start: Int, end: Int) -> Int? {
+  require 0 <= start < end <= text.size
+  tested claim result == text[start..end].parse_digits(10)
+
+  if end - start > 8 or start + 8 > text.size { return text[start..end].parse_digits(10) }
+  digits = (text.load_le64(start) ^ 0x3030_3030_3030_3030) <<% (64 - 8 * (end - start))
+  if (digits | (digits +% 0x7676_7676_7676_7676)) & 0x8080_8080_8080_8080 != 0 { return none }
+  pairs = (digits *% 10 +% (digits >> 8)) & 0x00ff_00ff_00ff_00ff
+  fours = (pairs *% 100 +% (pairs >> 16)) & 0x0000_ffff_0000_ffff
+  Int(fours & 0xffff) * 10_000 + Int(fours >> 32)
+}
+
 // Calls `visit` for each word of each record, with its position in that record and where it starts
 // and ends. The text ends with a line break.
 pub inline fn each_word<E>(text: [u8], visit: fn(Int, Int, Int) fails E) {
   var start = 0, position = 0, is_comment = false
   each_place(
+    3,
     text,
     byte => byte <= ' ',
     at => {
       byte = text[at]
-      if not byte.is_space() { return }
+      if (byte != ' ') & (byte != '\n') and not byte.is_space() { return }
       if at > start and not is_comment {
         is_comment = position == 0 and text[start] == '#'
         if not is_comment { visit(position, start, at) }
@@ -58,16 +72,22 @@ pub inline fn each_word<E>(text: [u8], visit: fn(Int, Int, Int) fails E) {
   )
 }
 
-// Calls `visit` with the offset of each byte that `is_wanted`.
-inline fn each_place<E>(text: [u8], is_wanted: fn(u8) -> Bool, visit: fn(Int) fails E) {
+// Calls `visit` with the offset of each byte that `is_wanted`. It's quickest if there are no more
+// than `usual` of those in 64 bytes.
+inline fn each_place<E>(usual: Int, text: [u8], is_wanted: fn(u8) -> Bool, visit: fn(Int) fails E) {
   var offsets: Offsets = [0; block_size + 64]
   for start in 0..text.size by block_size {
-    count = find_in_block(text[start..].first_items(block_size), is_wanted, edit offsets)
+    count = find_in_block(usual, text[start..].first_items(block_size), is_wanted, edit offsets)
     for offset in offsets[..count] { visit(start + offset) }
   }
 }
 
-inline fn find_in_block(block: [u8], is_wanted: fn(u8) -> Bool, edit offsets: Offsets) -> Int {
+inline fn find_in_block(
+  usual: Int,
+  block: [u8],
+  is_wanted: fn(u8) -> Bool,
+  edit offsets: Offsets,
+) -> Int {
   require block.size <= block_size
 
   var count = 0, at = 0
@@ -76,13 +96,14 @@ inline fn find_in_block(block: [u8], is_wanted: fn(u8) -> Bool, edit offsets: Of
     total = found.count_ones()
     edit next = offsets[count..count + 64]
 
-    // Three are stored whether or not they're there, since a branch would be hard to predict.
-    for k in 0..3 {
+    // The usual number are stored whether or not they're there, since a branch would be hard to
+    // predict.
+    for k in 0..usual {
       next[k] = u16(at + masks.first_set_bit(found))
       found = masks.clear_first_set_bit(found)
     }
 
-    for k in 3..total {
+    for k in usual..total {
       next[k] = u16(at + masks.first_set_bit(found))
       found = masks.clear_first_set_bit(found)
     }

@@ -20,11 +20,16 @@ pub fn Source.size(self) -> Int {
   }
 }
 
-// Returns none if the file has become too short.
-pub fn Source.read(self, start: Int, end: Int) -> List<u8>? {
+// Copies `size` bytes from `start` to the front of the buffer, which grows to have at least one
+// more. Returns false if the file has become too short.
+pub fn Source.read(self, start: Int, size: Int, edit buffer: List<u8>) -> Bool {
+  buffer.grow_to(size + 1, 0)
   match self {
-    :file(file, _) => file.read_exact(start, end - start)
-    :memory(bytes) => bytes[start..end]
+    :file(file, _) => file.read_at(start, edit buffer[..size]) == size
+    :memory(bytes) => {
+      buffer[..size].copy_from(bytes[start..start + size])
+      true
+    }
   }
 }
 
