@@ -33,13 +33,9 @@ pub type Bundles {
 pub fn Bundles.of(objects: PackedObjects, captures: Rows) -> Bundles {
   heads = named_twice(objects, captures)
   var sizes = List<ByteCount>(), needs = Graph(), shared_members = List<Members>()
-  shared_groups = parallel.filled_by(heads.ids.size.ceil_div(group_size), number => {
-    own = heads.ids.chunk_up_to(number, group_size)
-    var walk = Walk {
-      members: Members { objects: own, owners: List.filled_by(own.size, at => u8(at)) },
-    }
-
-    Group { sizes: own_sizes, needs: rows, members } = walk.finish(objects, heads, own.size)
+  shared_groups = each_group(heads.ids.size, (edit walk, first, count) => {
+    for owner in 0..count { walk.queue.push((heads.ids[first + owner], u8(owner))) }
+    Group { sizes: own_sizes, needs: rows, members } = walk.finish(objects, heads, count)
     (own_sizes, rows.to_graph(), members)
   })
 
@@ -49,19 +45,38 @@ pub fn Bundles.of(objects: PackedObjects, captures: Rows) -> Bundles {
     shared_members.push(members)
   }
 
+  capture_groups = each_group(captures.count(), (edit walk, first, count) => {
+    for owner in 0..count { walk.follow(captures.at(first + owner), u8(owner), heads) }
+    walk.finish(objects, heads, count)
+  })
+
   Bundles {
     shared: Objects { sizes, needs },
     capture_count: captures.count(),
     object_count: objects.count(),
     shared_members,
-    captures: parallel.filled_by(captures.count().ceil_div(group_size), number => {
-      first = number * group_size
-      count = min(group_size, captures.count() - first)
-      var walk = Walk { members: Members { objects: [], owners: [] } }
-      for owner in 0..count { walk.follow(captures.at(first + owner), u8(owner), heads) }
-      walk.finish(objects, heads, count)
-    }),
+    captures: capture_groups,
   }
+}
+
+// Calls `make` with an empty walk, the first of each group of bundles, and how many it has.
+inline fn each_group<T: Owned>(
+  bundle_count: Size,
+  make: pure fn(edit Walk, Int, Size) -> T,
+) -> List<T> {
+  job_size = 16 * group_size
+  jobs = parallel.filled_by(bundle_count.ceil_div(job_size), job => {
+    var walk = Walk {}, made = List<T>()
+    for first in job * job_size..min((job + 1) * job_size, bundle_count) by group_size {
+      made.push(make(edit walk, first, min(group_size, bundle_count - first)))
+    }
+
+    made
+  })
+
+  var all = List<T>()
+  for made in take jobs { all.append(made) }
+  all
 }
 
 fn named_twice(objects: PackedObjects, captures: Rows) -> Repeats {
@@ -74,35 +89,49 @@ fn named_twice(objects: PackedObjects, captures: Rows) -> Repeats {
 }
 
 // A breadth-first walk of a group's objects. It needs no marks, since each is only named once.
-type Walk { members: Members, needs: List<(u32, BundleId)> = [] }
+type Walk { queue: List<(ObjectId, u8)> = [], needs: List<(u32, BundleId)> = [] }
 
 inline fn Walk.follow(edit self, needed: [ObjectId], owner: u8, heads: Repeats) {
   for object in needed {
     if heads.position(object) is some(bundle) {
       @needs.push((owner, bundle))
     } else {
-      @members.objects.push(object)
-      @members.owners.push(owner)
+      @queue.push((object, owner))
     }
   }
 }
 
-simd fn Walk.finish(take self, objects: PackedObjects, heads: Repeats, count: Size) -> Group {
-  var sizes = List<ByteCount>.filled(count, 0), at = 0
-  while at < @members.objects.size {
-    if @members.objects.get(at + 24) is some(later) { objects.prefetch(later) }
-    if @members.objects.get(at + 8) is some(soon) and not objects.needs_of(soon).is_empty() {
-      objects.needs_of(soon).prefetch(0)
-      objects.needs_of(soon).prefetch(objects.needs_of(soon).size - 1)
+// Visits all that the queue leads to, a batch at a time, and leaves the walk empty.
+simd fn Walk.finish(edit self, objects: PackedObjects, heads: Repeats, count: Size) -> Group {
+  var sizes = List<ByteCount>.filled(count, 0), done = 0, parents = [(u32(0), u8(0)); group_size]
+  while done < @queue.size {
+    batch = @queue[done..].first_items(group_size)
+    done += batch.size
+    for (object, _) in batch { objects.prefetch(object) }
+
+    var parent_count = 0
+    for (object, owner) in batch {
+      sizes[owner] += objects.size_of(object)
+      parents[parent_count] = (object, owner)
+      parent_count += Int(not objects.needs_of(object).is_empty())
     }
 
-    (object, owner) = (@members.objects[at], @members.owners[at])
-    sizes[owner] += objects.size_of(object)
-    @follow(objects.needs_of(object), owner, heads)
-    at += 1
+    for (object, _) in parents[..parent_count] {
+      needed = objects.needs_of(object)
+      needed.prefetch(0)
+      needed.prefetch(needed.size - 1)
+    }
+
+    for (object, owner) in parents[..parent_count] {
+      @follow(objects.needs_of(object), owner, heads)
+    }
   }
 
-  Group { sizes, needs: Rows.of_pairs(count, @needs), members: @members }
+  members = Members { objects: @queue.map(entry => entry.0), owners: @queue.map(entry => entry.1) }
+  needs = Rows.of_pairs(count, @needs)
+  @queue.clear()
+  @needs.clear()
+  Group { sizes, needs, members }
 }
 
 // The size of what only this capture needs. Here and below, ranks count from 0.

@@ -10,7 +10,7 @@ const lane_count = 64 * word_count
 type Mask = [u64; word_count]
 
 // Each worker has a mask for every part, so more of them would take more memory.
-const worker_count = 4
+const worker_count = 3
 
 // The size of the parts that each of these captures would have added at its turn. It's quickest if
 // captures that need the same parts are next to each other.
@@ -30,6 +30,9 @@ pub fn shared_costs(past: History, ranks: [Rank]) -> List<(Rank, ByteCount)> {
     .flatten()
 }
 
+// One for each value of a byte. The rest keeps the same value's sums from sharing a cache set.
+type Sums = [Int; 264]
+
 // All of this is zero between batches.
 type Sweeper {
   // For each part, the lanes that have reached it, and a bit that says whether any has.
@@ -38,14 +41,14 @@ type Sweeper {
 
   // For each byte of a mask and each of its values, the size of the parts whose masks had that. So
   // one addition charges eight lanes.
-  sums: List<[Int; 256]>,
+  sums: List<Sums>,
 }
 
 fn Sweeper.new(part_count: Size) -> Sweeper {
   Sweeper {
     reached_by: List.filled(part_count, [u64(0); word_count]),
     is_pending: List.filled(part_count.ceil_div(64), u64(0)),
-    sums: List.filled(lane_count / 8, [0; 256]),
+    sums: List.filled(lane_count / 8, [0; 264]),
   }
 }
 
@@ -105,7 +108,7 @@ inline fn keep_first_lanes(edit mask: Mask, count: Int) {
   }
 }
 
-inline fn charge(edit sums: [[Int; 256]], mask: Mask, size: ByteCount) {
+inline fn charge(edit sums: [Sums], mask: Mask, size: ByteCount) {
   require sums.size == lane_count / 8
 
   for k in 0..word_count {

@@ -42,6 +42,9 @@ pub type Entries { sorted: List<Entry>, shard_starts: [u32; shard_count + 1] }
 
 pub fn Page.count(self) -> Size { @widths.size }
 
+// The average size of a name with its tab.
+pub fn Page.mean_width(self) -> Int { @bytes.size.ceil_div(max(@count(), 1)) }
+
 // Calls `visit` with the index of each name that `is_wanted`, and the name with a tab after it.
 pub inline fn Page.each_with_tab(self, is_wanted: fn(Int) -> Bool, visit: fn(Int, [u8])) {
   // They're picked out first, with no branch, since one would be hard to predict.

@@ -57,10 +57,11 @@ fn without_cycles(shared: Objects, is_root: [Bool]) -> Outline? {
 
   var sizes: List<ByteCount> = [0], pairs = List<(PartId, BundleId)>(), at = 0
   while at < end {
-    look_ahead(shared.needs, queue[at..end], progress)
-    if at + 8 < end {
-      shared.sizes.prefetch(queue[at + 8])
-      progress.prefetch(queue[at + 8])
+    if at % batch_size == 0 {
+      batch = queue[at..end].first_items(batch_size)
+      prefetch_needs(shared.needs, batch, progress)
+      for waiting in batch { shared.sizes.prefetch(waiting) }
+      for waiting in batch { progress.prefetch(waiting) }
     }
 
     bundle = queue[at]
@@ -108,7 +109,10 @@ fn count_users(
   }
 
   while at < end {
-    look_ahead(needs, queue[at..end], progress)
+    if at % batch_size == 0 {
+      prefetch_needs(needs, queue[at..end].first_items(batch_size), progress)
+    }
+
     for needed in needs.successors(queue[at]) {
       queue[end] = needed
       end += Int(progress[needed].users == 0)
@@ -121,8 +125,11 @@ fn count_users(
   end
 }
 
-inline fn look_ahead(needs: Graph, waiting: [BundleId], progress: [Progress]) {
-  if waiting.size <= 16 { return }
-  needs.successors(waiting[16]).prefetch(0)
-  for needed in needs.successors(waiting[6]) { progress.prefetch(needed) }
+const batch_size = 64
+
+inline fn prefetch_needs(needs: Graph, batch: [BundleId], progress: [Progress]) {
+  for bundle in batch { needs.targets.prefetch(needs.first_edge(bundle)) }
+  for bundle in batch {
+    for needed in needs.successors(bundle).first_items(64) { progress.prefetch(needed) }
+  }
 }

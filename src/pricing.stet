@@ -16,7 +16,7 @@ pub data Tuning {
   min_heft: Int = 16,
 
   // A trace gives up after this many steps, unless it's shared by `min_sharers` captures.
-  max_steps: Int = 256,
+  max_steps: Int = 128,
   min_sharers: Size = 64,
 
   // The captures are split into this many jobs at most, for the cores to share.
