@@ -12,12 +12,9 @@ import ./scanner
 import ./source { Source }
 
 // An object's id is the position of its name. The captures are in order of rank, highest first.
-pub data Archive {
-  object_names: List<Page>,
-  objects: PackedObjects,
-  capture_names: List<Page>,
-  captures: Rows,
-}
+pub data Archive { named: Names, objects: PackedObjects, captures: Rows }
+
+pub data Names { objects: List<Page>, captures: List<Page> }
 
 pub type Mistake = in_objects(InvalidLine) | in_captures(InvalidLine)
 
@@ -56,7 +53,7 @@ fn read_in_pieces(objects_source: Source, captures_source: Source, tuning: Tunin
   captures = read_captures(captures_source, ranked, table)
 
   if objects_source.has_changed() or captures_source.has_changed() { fail Doubt {} }
-  Archive { object_names: listed.pages, objects, capture_names: ranked.pages, captures }
+  Archive { named: Names { objects: listed.pages, captures: ranked.pages }, objects, captures }
 }
 
 // An input's `count` names, and where each piece's first line starts.

@@ -30,12 +30,12 @@ fn names_in(pages: [Page]) -> List<List<u8>> {
 }
 
 fn contents_of(given: Archive) -> Contents {
-  object_names = names_in(given.object_names)
+  object_names = names_in(given.named.objects)
   Contents {
     sizes: given.objects.unpacked().sizes.map(size => Int(size)),
     needs: List.filled_by(object_names.size, at => copy given.objects.needs_of(at)),
     object_names,
-    capture_names: names_in(given.capture_names),
+    capture_names: names_in(given.named.captures),
     roots: List.filled_by(given.captures.count(), rank => copy given.captures.at(rank)),
   }
 }

@@ -30,7 +30,7 @@ pub type Bundles {
   captures: List<Group>,
 }
 
-pub fn Bundles.of(objects: PackedObjects, captures: Rows) -> Bundles {
+pub fn Bundles.of(objects: PackedObjects, take captures: Rows) -> Bundles {
   heads = named_twice(objects, captures)
   var sizes = List<ByteCount>(), needs = Graph(), shared_members = List<Members>()
   shared_groups = each_group(heads.ids.size, (edit walk, first, count) => {

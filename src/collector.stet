@@ -5,20 +5,21 @@ import ./marker { Marker }
 import ./memory { Memory }
 import ./objects { ByteCount, are_flagged }
 
-// `room` is what was left before the capture, and `charge` is what it added.
-pub data Turn { is_kept: Bool, charge: ByteCount, room: ByteCount }
+// Whether each capture was kept. `rooms` has what was left before each, and then after the last.
+pub data Turns { is_kept: List<Bool>, rooms: List<ByteCount> }
 
-// A turn for each capture. For each shared bundle, whether it's kept and at which turn.
-pub data Choice { turns: List<Turn>, is_kept: List<Bool>, kept_at: List<Rank> }
+// What the capture added.
+pub fn Turns.charge(self, rank: Size) -> Int { @rooms[rank] - @rooms[rank + 1] }
+
+// For each shared bundle, this has whether it's kept and at which turn.
+pub data Choice { turns: Turns, is_kept: List<Bool>, kept_at: List<Rank> }
 
 pub fn choose(bundled: Bundles, budget: ByteCount, take remembered: Memory) -> Choice {
-  var marker = Marker(bundled.shared, budget), turns = List<Turn>()
+  var marker = Marker(bundled.shared, budget), turns = Turns { is_kept: [], rooms: [budget] }
   var kept_at = List.filled(bundled.shared.sizes.size, never_kept)
-  turns.reserve(bundled.capture_count)
   for rank in 0..bundled.capture_count {
-    room = marker.room
-    is_kept = take_turn(bundled, rank, edit marker, edit remembered, edit kept_at)
-    turns.push(Turn { is_kept, charge: room - marker.room, room })
+    turns.is_kept.push(take_turn(bundled, rank, edit marker, edit remembered, edit kept_at))
+    turns.rooms.push(marker.room)
   }
 
   Choice { turns, is_kept: marker.is_kept, kept_at }

@@ -6,9 +6,12 @@ test "no tuning of the memory changes a turn" (seed: u64, shape: u8, max_steps: 
   sample = samples.of_shape(shape, seed)
   bundled = Bundles.of(packed_of(sample.objects), roots_of(sample.captures))
   choice = choose(bundled, sample.budget, Memory.with_max_steps(bundled, max_steps))
-  expect choice.turns == model.answer(sample).turns.map(((is_kept, cost, room)) => {
-    Turn { is_kept, charge: if is_kept { cost } else { 0 }, room }
-  })
+  expected = model.answer(sample).turns
+  expect choice.turns.is_kept == expected.map(turn => turn.0)
+  for rank, (is_kept, cost, room) in expected {
+    expect choice.turns.rooms[rank] == room
+      and choice.turns.charge(rank) == if is_kept { cost } else { 0 }
+  }
 
   expect choice.kept_at == samples.turns_of(bundled, sample.budget).0
 }

@@ -2,7 +2,6 @@
 // the order of its input.
 import ./names { Page }
 import ./objects { ByteCount }
-import ./packed { PackedObjects }
 import ./plan { Plan }
 
 pub table Verdict | is_kept: Bool {
@@ -11,20 +10,14 @@ pub table Verdict | is_kept: Bool {
 }
 
 // `first` is the position of the page's first name.
-pub simd fn Verdict.object_rows(
-  self,
-  page: Page,
-  first: Int,
-  objects: PackedObjects,
-  plan: Plan,
-) -> List<u8> {
+pub simd fn Verdict.object_rows(self, page: Page, first: Int, plan: Plan) -> List<u8> {
   is_kept = plan.is_kept[first..first + page.count()]
   var rows = room_for_rows(page, is_kept.count(flag => flag == @is_kept), 1)
   page.each_with_tab(
     index => is_kept[index] == @is_kept,
     (index, name) => {
       rows.extend(name)
-      add_number(edit rows, objects.size_of(first + index), '\n')
+      add_number(edit rows, plan.sizes.at(first + index), '\n')
     },
   )
 
@@ -38,15 +31,15 @@ pub simd fn Verdict.capture_rows(
   costs: [ByteCount],
   plan: Plan,
 ) -> List<u8> {
-  turns = plan.turns[first..first + page.count()]
-  var rows = room_for_rows(page, turns.count(turn => turn.is_kept == @is_kept), 3)
+  is_kept = plan.turns.is_kept[first..first + page.count()]
+  var rows = room_for_rows(page, is_kept.count(flag => flag == @is_kept), 3)
   page.each_with_tab(
-    index => turns[index].is_kept == @is_kept,
+    index => is_kept[index] == @is_kept,
     (index, name) => {
       rows.extend(name)
       add_number(edit rows, first + index + 1, '\t')
       add_number(edit rows, costs[first + index], '\t')
-      add_number(edit rows, turns[index].room, '\n')
+      add_number(edit rows, plan.turns.rooms[first + index], '\n')
     },
   )
 
@@ -84,10 +77,10 @@ inline fn add_number(edit rows: List<u8>, number: ByteCount, ending: u8) {
 }
 
 pub fn summary(plan: Plan, budget: Int) -> Text {
-  captures = plan.turns.count(turn => turn.is_kept)
+  captures = plan.turns.is_kept.count(is_kept => is_kept)
   objects = plan.is_kept.count(is_kept => is_kept)
-  bytes = plan.turns.sum(turn => turn.charge)
-  "kept {captures.with_commas()} of {plan.turns.size.with_noun("capture", "captures")}"
+  bytes = budget - plan.turns.rooms[plan.turns.is_kept.size]
+  "kept {captures.with_commas()} of {plan.turns.is_kept.size.with_noun("capture", "captures")}"
     + " and {objects.with_commas()} of {plan.is_kept.size.with_noun("object", "objects")},"
     + " in {bytes.with_commas()} of {budget.with_noun("byte", "bytes")}"
 }

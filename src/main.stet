@@ -55,9 +55,9 @@ fn invalid_input(file: cli.File, line: InvalidLine) -> Failure {
 
 fn run(options: Options, budget: Int) {
   cores.use_huge_pages()
-  given = read_archive(options)
-  plan = Plan.of(given.objects, given.captures, budget)
-  saving.save_lists(options.out.path(), given, plan) catch e {
+  Archive { named, objects, captures } = read_archive(options)
+  plan = Plan.of(objects, captures, budget)
+  saving.save_lists(options.out.path(), named, plan) catch e {
     fail Failure {
       cause: :write_failed,
       message: "couldn't save the lists: {e.operator_message()}",

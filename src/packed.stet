@@ -1,5 +1,6 @@
 // The object graph and the captures' roots, as they're held for a large archive.
 import graph { Graph }
+import parallel
 import ./objects { ByteCount, ObjectId, Objects }
 
 // Many short lists of ids, end to end.
@@ -91,6 +92,21 @@ pub fn PackedObjects.add_objects(
   }
 
   @references.extend(references)
+}
+
+// The objects' sizes alone, at 4 bytes each.
+pub type Sizes { small: List<u32>, large: Map<Int, ByteCount> }
+
+pub fn PackedObjects.into_sizes(take self) -> Sizes {
+  _ = take @references
+  Sizes {
+    small: parallel.map(@entries[..@entries.size - 1], entry => entry.size),
+    large: @large_sizes,
+  }
+}
+
+pub inline fn Sizes.at(self, object: Int) -> ByteCount {
+  if @small[object] == large_size { @large[object] } else { @small[object] }
 }
 
 // The same graph in its plain form, for claims and tests.

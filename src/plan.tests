@@ -5,7 +5,10 @@ fn answer(sample: Sample) -> Answer {
   made = Plan.of(packed_of(sample.objects), roots_of(sample.captures), sample.budget)
   costs = made.extra_costs()
   var turns = List<(Bool, Int, Int)>()
-  for rank, turn in made.turns { turns.push((turn.is_kept, costs[rank], turn.room)) }
+  for rank, is_kept in made.turns.is_kept {
+    turns.push((is_kept, costs[rank], made.turns.rooms[rank]))
+  }
+
   Answer { turns, is_kept: made.is_kept }
 }
 

@@ -113,6 +113,7 @@ fn trace_each(past: History, requests: [Request], tuning: Tuning) -> Outcome {
   for first in 0..requests.size by batch_size {
     batch = requests[first..].first_items(batch_size)
     roots = fetch_roots(past, batch)
+    for id in roots.ids { tracer.is_marked.prefetch(id) }
     for at, request in batch {
       if tracer.cost(requests[first + at..], roots.at(at), tuning) is some(bytes) {
         outcome.costs.push((request.rank, bytes))
@@ -125,7 +126,7 @@ fn trace_each(past: History, requests: [Request], tuning: Tuning) -> Outcome {
   Outcome { ..outcome, steps: tracer.steps }
 }
 
-const batch_size = 64
+const batch_size = 256
 
 // The parts that each capture starts from. Those are scattered, so each step of finding them is
 // taken for the whole batch, which lets its cache misses overlap.
@@ -133,14 +134,18 @@ fn fetch_roots(past: History, batch: [Request]) -> Rows {
   slices = batch.map(request => past.bundled.roots(request.rank))
   for roots in slices { roots.prefetch(0) }
 
-  var ids = List.filled(slices.sum(roots => roots.size), no_part), end = 0
+  var ids = List<u32>()
   ends = slices.map(roots => {
-    for at, root in roots { ids[end + at] = past.part_of[root] }
-    end += roots.size
-    end
+    ids.extend(roots)
+    ids.size
   })
 
-  for id in ids { past.parts.prefetch(id) }
+  for edit id in ids { id = past.part_of[id] }
+  for id in ids {
+    past.parts.prefetch(id)
+    past.parts.prefetch(Int(id) + 1)
+  }
+
   var found = Rows()
   found.add_rows(ends, ids)
   found

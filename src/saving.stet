@@ -5,7 +5,7 @@ import file_trees
 import queue
 import system
 import tasks
-import ./archive { Archive }
+import ./archive { Names }
 import ./early_sync
 import ./lists { Verdict }
 import ./names { Page }
@@ -19,7 +19,7 @@ table Subject | first_formatter: Int | formatter_count: Int {
 }
 
 const formatter_count = 3
-const queue_size = 4
+const queue_size = 16
 
 type Queues { by_formatter: List<queue.Queue<List<u8>>> }
 
@@ -37,20 +37,20 @@ locked port Formatted = Queues { handle }
 pub data Tuning { pages_per_round: Int = 96, min_sync_bytes: Int = 2_000_000 }
   where pages_per_round > 0
 
-pub fn save_lists(out: Path, given: Archive, plan: Plan, tuning: Tuning = Tuning {}) {
+pub fn save_lists(out: Path, named: Names, plan: Plan, tuning: Tuning = Tuning {}) {
   by_formatter = List.filled_by(formatter_count, _ => queue.Queue<List<u8>>.new(queue_size))
   with Formatted = Queues { by_formatter } {
     cores.each(1 + formatter_count, core => {
       formatter = core - 1
       if core == 0 {
-        write_lists(out, given, tuning)
+        write_lists(out, named, tuning)
       } else if formatter < Subject.captures.first_formatter {
-        send_rows(formatter, :objects, given, (verdict, page, first) => {
-          verdict.object_rows(page, first, given.objects, plan)
+        send_rows(formatter, :objects, named, (verdict, page, first) => {
+          verdict.object_rows(page, first, plan)
         })
       } else {
         costs = plan.extra_costs()
-        send_rows(formatter, :captures, given, (verdict, page, first) => {
+        send_rows(formatter, :captures, named, (verdict, page, first) => {
           verdict.capture_rows(page, first, costs, plan)
         })
       }
@@ -58,12 +58,12 @@ pub fn save_lists(out: Path, given: Archive, plan: Plan, tuning: Tuning = Tuning
   }
 }
 
-fn Subject.pages(self, given: Archive) -> [Page] {
-  from given
+fn Subject.pages(self, named: Names) -> [Page] {
+  from named
 
   match self {
-    :objects => given.object_names
-    :captures => given.capture_names
+    :objects => named.objects
+    :captures => named.captures
   }
 }
 
@@ -71,12 +71,12 @@ fn Subject.pages(self, given: Archive) -> [Page] {
 fn send_rows(
   formatter: Int,
   subject: Subject,
-  given: Archive,
+  named: Names,
   format: fn(Verdict, Page, Int) -> List<u8>,
 ) {
   for verdict in Verdict.all {
     var first = 0
-    for number, page in subject.pages(given) {
+    for number, page in subject.pages(named) {
       if subject.formatter_of(number) == formatter {
         rows = format(verdict, page, first)
         if not queue.put((take request) => Formatted.handle(formatter, request), rows) { return }
@@ -93,7 +93,7 @@ fn Subject.formatter_of(self, page_number: Int) -> Int {
 
 // The folder appears whole or not at all, since one run's evict list beside another's keep list
 // could remove what a kept capture needs.
-fn write_lists(out: Path, given: Archive, tuning: Tuning) {
+fn write_lists(out: Path, named: Names, tuning: Tuning) {
   options = system.TreeOptions {
     max_total_bytes: system.no_limit,
     mode: 0o666,
@@ -105,7 +105,7 @@ fn write_lists(out: Path, given: Archive, tuning: Tuning) {
     for subject in Subject.all {
       for verdict in Verdict.all {
         tree.add_file("{verdict.name}-{subject.name}.tsv", add => {
-          count = subject.pages(given).size
+          count = subject.pages(named).size
           for first in 0..count by tuning.pages_per_round {
             while_syncing(out, edit unsynced, tuning, () => {
               var bytes = 0

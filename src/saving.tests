@@ -15,7 +15,7 @@ fn save_eagerly() {
   }
 
   plan = Plan.of(given.objects, given.captures, 100)
-  save_lists("plan", given, plan, Tuning { pages_per_round: 3, min_sync_bytes: 1 })
+  save_lists("plan", given.named, plan, Tuning { pages_per_round: 3, min_sync_bytes: 1 })
 }
 
 fn eager_main() -> u8 {
