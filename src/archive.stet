@@ -5,7 +5,7 @@
 // reader in input.stet to say which comes first.
 import cores
 import ./input { InvalidLine, byte_order_mark, max_graph_size }
-import ./names { Entries, Page, Register, Table }
+import ./names { Packer, Page, PageSize, Register, Table }
 import ./objects { ByteCount, ObjectId }
 import ./packed { PackedObjects, Rows }
 import ./scanner
@@ -18,10 +18,9 @@ pub data Names { objects: List<Page>, captures: List<Page> }
 
 pub type Mistake = in_objects(InvalidLine) | in_captures(InvalidLine)
 
-pub type PieceSize = Int where 1 <= it <= names.max_page_size
-
 // These affect time and memory, and never a result.
-pub data Tuning { seed: u64, piece_size: PieceSize = names.max_page_size }
+pub data Tuning { seed: u64, piece_size: Int = 1 << 19, page_size: PageSize = names.max_page_size }
+  where piece_size > 0
 
 // An input has a mistake, or it changed while it was being read.
 type Doubt {}
@@ -61,7 +60,7 @@ type Listed { count: Int = 0, starts: List<Int> = [], pages: List<Page> = [] }
 
 // The pieces of one job share a buffer, since clearing a new one is a quarter of the cost of a
 // read.
-const pieces_per_job = 6
+const pieces_per_job = 12
 
 fn list_names(source: Source, tuning: Tuning) -> (Listed, Register) {
   var head = List<u8>()
@@ -77,27 +76,33 @@ fn list_names(source: Source, tuning: Tuning) -> (Listed, Register) {
     :in_order,
     (Listed {}, Register()),
     job => {
-      var buffer = List<u8>()
-      job.filter_map(cut => list_piece(source, cut, cut == first, tuning, edit buffer))
+      var buffer = List<u8>(), packer = Packer(tuning.seed, tuning.page_size)
+      starts = job.filter_map(
+        cut => list_piece(source, cut, cut == first, tuning, edit buffer, edit packer)
+      )
+      (starts, packer.finish())
     },
-    (edit all, take pieces) => for (start, page, entries) in take pieces {
-      all.0.count += page.count()
-      all.0.starts.push(start)
-      all.0.pages.push(page)
-      all.1.add_page(entries)
+    (edit all, take made) => {
+      all.0.starts.extend(made.0)
+      for (page, entries) in take made.1 {
+        all.0.count += page.count()
+        all.0.pages.push(page)
+        all.1.add_page(entries)
+      }
     },
   )
 }
 
-// A piece is the lines that start in the `piece_size` bytes from `cut`. This returns where the
-// first one does and their names, or none if there's no such line.
+// A piece is the lines that start in the `piece_size` bytes from `cut`. This packs their names, and
+// returns where the first one starts, or none if there's no such line.
 fn list_piece(
   source: Source,
   cut: Int,
   is_first: Bool,
   tuning: Tuning,
   edit buffer: List<u8>,
-) -> (Int, Page, Entries)? {
+  edit packer: Packer,
+) -> Int? {
   from = if is_first { cut } else { cut - 1 }
   end = min(cut + tuning.piece_size, source.size()) - from
 
@@ -109,9 +114,8 @@ fn list_piece(
     text = buffer[..size]
     start = if is_first { 0 } else { (try text[..end - 1].find('\n')) + 1 }
     if from + text.size == source.size() or ends_a_word(text[end..]) {
-      (page, entries) =
-        names.make_page(scanner.first_words(text[start..], end - start), tuning.seed)
-      return (from + start, page, entries)
+      packer.add_all(scanner.first_words(text[start..], end - start))
+      return from + start
     }
 
     overrun *= 8

@@ -83,7 +83,11 @@ fn odd_inputs(edit rng: random.Rng) -> (List<u8>, List<u8>) {
 }
 
 fn any_tuning(edit rng: random.Rng) -> Tuning {
-  Tuning { seed: u64(rng.below(1000)), piece_size: rng.between(1, [8, 200, 10_000][rng.below(3)]) }
+  Tuning {
+    seed: u64(rng.below(1000)),
+    page_size: rng.between(1, 1000),
+    piece_size: rng.between(1, [8, 200, 10_000][rng.below(3)]),
+  }
 }
 
 test "reads what the plain reader does, wherever the pieces are cut" (seed: u64) {

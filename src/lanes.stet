@@ -5,7 +5,7 @@ import parallel
 import ./history { History, Rank, never_kept }
 import ./objects { ByteCount }
 
-const word_count = 8
+const word_count = 4
 const lane_count = 64 * word_count
 type Mask = [u64; word_count]
 

@@ -1,13 +1,13 @@
 // The names in an input, and a hash table that finds a name's position among them.
 //
-// Names are kept in *pages*, one for each piece of the input, so that all cores can fill them. A
+// Names are kept in *pages*, which each core fills for itself. A
 // hash only says where to look: every match is confirmed byte for byte.
 import hint
 import masks
 import parallel
 
 // A page's names all start in its first `max_page_size` bytes, and each takes at least two.
-const offset_bits = 19
+const offset_bits = 18
 const index_bits = offset_bits - 1
 const place_bits = offset_bits + index_bits
 pub const max_page_size = 1 << offset_bits
@@ -88,28 +88,55 @@ inline fn are_same(one: [u8], other: [u8]) -> Bool {
   }) == u32.max_value()
 }
 
-pub simd fn make_page(names: [[u8]], seed: u64) -> (Page, Entries) {
-  var bytes = List<u8>(), shard_starts = [u32(0); shard_count + 1]
-  bytes.reserve_exact(names.sum(name => name.size + 1))
-  hashes = names.map(name => {
-    bytes.prefetch(bytes.size + 2048)
-    bytes.extend(name)
-    bytes.push(end_mark)
-    hash_of(name, seed)
-  })
+pub type PageSize = Int where 1 <= it <= max_page_size
 
-  for hash in hashes { shard_starts[shard_of(hash) + 1] += 1 }
+// Packs names into pages. The allocator rounds other sizes up, so it fills each to a power of two.
+pub type Packer {
+  seed: u64,
+  page_size: PageSize,
+  finished: List<(Page, Entries)> = [],
+  bytes: List<u8> = [],
+
+  // The hash of each name in `bytes`, and where it starts.
+  listed: List<(u64, Int)> = [],
+}
+
+pub fn Packer.new(seed: u64, page_size: PageSize) -> Packer { Packer { seed, page_size } }
+
+pub simd fn Packer.add_all(edit self, names: [[u8]]) {
+  for name in names {
+    if @bytes.size + name.size >= @page_size { @end_page() }
+    if @bytes.is_empty() { @bytes.reserve_exact(@page_size) }
+    @listed.push((hash_of(name, @seed), @bytes.size))
+    @bytes.prefetch(@bytes.size + 2048)
+    @bytes.extend(name)
+    @bytes.push(end_mark)
+  }
+}
+
+pub fn Packer.finish(take self) -> List<(Page, Entries)> {
+  @bytes.shrink_to_fit()
+  @end_page()
+  @finished
+}
+
+fn Packer.end_page(edit self) {
+  if @listed.is_empty() { return }
+  var shard_starts = [u32(0); shard_count + 1]
+  for (hash, _) in @listed { shard_starts[shard_of(hash)] += 1 }
   for shard in 0..shard_count { shard_starts[shard + 1] += shard_starts[shard] }
 
-  var sorted = List.filled(names.size, u64(0)), next = copy shard_starts, offset = 0
-  for index, hash in hashes {
-    sorted[next[shard_of(hash)]] = hash_part(hash) | u64((index << offset_bits) | offset)
-    next[shard_of(hash)] += 1
-    offset += names[index].size + 1
+  var sorted = List.filled(@listed.size, u64(0)), widths = List.filled(@listed.size, u8(0))
+  var end = @bytes.size
+  for index, (hash, offset) in reverse @listed {
+    shard_starts[shard_of(hash)] -= 1
+    sorted[shard_starts[shard_of(hash)]] = hash_part(hash) | u64((index << offset_bits) | offset)
+    widths[index] = u8.of(end - offset) else 0
+    end = offset
   }
 
-  widths = names.map(name => u8.of(name.size + 1) else 0)
-  (Page { bytes, widths }, Entries { sorted, shard_starts })
+  @finished.push((Page { bytes: @bytes.take(), widths }, Entries { sorted, shard_starts }))
+  @listed.clear()
 }
 
 inline fn mix(first: u64, second: u64) -> u64 { (first *% second) ^ first.mul_high(second) }

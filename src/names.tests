@@ -1,8 +1,14 @@
 import random
 
+fn packed(listed: [Text], page_size: Int, seed: u64) -> List<(Page, Entries)> {
+  var packer = Packer(seed, page_size)
+  packer.add_all(listed.map(name => name.bytes))
+  packer.finish()
+}
+
 // The position of each wanted name, or none if one is missing or a listed name is repeated.
 fn look_up(listed: [Text], page_size: Int, wanted: [Text], seed: u64) -> List<u32>? {
-  made = listed.chunks(page_size).map(chunk => make_page(chunk.map(name => name.bytes), seed))
+  made = packed(listed, page_size, seed)
   pages = made.map(pair => pair.0)
   var register = Register()
   for (_, entries) in made { register.add_page(entries) }
@@ -21,7 +27,7 @@ test "agrees with a Set" (seed: u64) {
   var rng = random.new(seed)
   drawn = List.filled_by(rng.below(100), _ => similar_name(edit rng))
   distinct = Set.of(drawn)
-  page_size = rng.between(1, 40)
+  page_size = rng.between(1, 1000)
   expect (look_up(drawn, page_size, [], seed) is none) == (distinct.size < drawn.size)
   expect look_up(distinct.keys(), page_size, drawn, seed)
     == drawn.filter_map(name => distinct.position(name).map(position => u32(position)))
@@ -35,9 +41,9 @@ test "names with the same hash are told apart, even when they overflow their buc
   seed = "same-key".bytes.load_le64(0) ^ 0x9e37_79b9_7f4a_7c15
   listed = List.filled_by(50, number => "same-key{number.zero_pad(8)}")
   expect listed.all(name => hash_of(name, seed) == 0)
-  expect look_up(listed, 7, listed, seed) == List.filled_by(50, position => u32(position))
-  expect look_up(listed, 7, ["same-key00000050"], seed) is none
-  expect look_up(listed + [listed[30]], 7, [], seed) is none
+  expect look_up(listed, 120, listed, seed) == List.filled_by(50, position => u32(position))
+  expect look_up(listed, 120, ["same-key00000050"], seed) is none
+  expect look_up(listed + [listed[30]], 120, [], seed) is none
 }
 
 test "a shard's last bucket overflows into its first" {
@@ -48,14 +54,19 @@ test "a shard's last bucket overflows into its first" {
     number += 1
   }
 
-  expect look_up(listed[..10], 4, listed[..10], 0) == List.filled_by(10, position => u32(position))
-  expect look_up(listed[..10], 4, listed[10..], 0) is none
+  expect look_up(listed[..10], 20, listed[..10], 0) == List.filled_by(10, position => u32(position))
+  expect look_up(listed[..10], 20, listed[10..], 0) is none
+}
+
+test "a name may be larger than a page, or end just at a page's end" {
+  listed: List<Text> = ["a", "b".repeat(max_page_size + each(-5..=1)), "c", "d"]
+  expect look_up(listed, max_page_size, listed, 0) == [0, 1, 2, 3]
 }
 
 test "a page gives back names of any size" {
   listed = [1, 254, 255, 256, 1000, 2].map(size => "n".repeat(size))
-  (page, _) = make_page(listed.map(name => name.bytes), 0)
+  made = packed(listed, max_page_size, 0)
   var given = List<Text>()
-  page.each_with_tab(_ => true, (_, name) => given.push(name.utf8_lossy()))
+  made[0].0.each_with_tab(_ => true, (_, name) => given.push(name.utf8_lossy()))
   expect given == listed.map(name => name + "\t")
 }

@@ -9,7 +9,7 @@ fn save_eagerly() {
   captures = "premiere film\nfront home\nrerun film\n"
   given = archive.read(:memory(objects.bytes), :memory(captures.bytes), archive.Tuning {
     seed: 0,
-    piece_size: 4,
+    page_size: 4,
   }) catch _ {
     panic("the inputs are valid")
   }
