@@ -15,9 +15,32 @@ pub fn Turns.charge(self, rank: Size) -> Int { @rooms[rank] - @rooms[rank + 1] }
 pub data Choice { turns: Turns, is_kept: List<Bool>, kept_at: List<Rank> }
 
 pub fn choose(bundled: Bundles, budget: ByteCount, take remembered: Memory) -> Choice {
+  claim result.turns.is_kept.size == bundled.capture_count
+
+  // A capture that's kept has its shared bundles, and everything that they need.
+  claim has_kept_roots(bundled, result.turns.is_kept, result.is_kept)
+  claim bundled.shared.is_self_contained(result.is_kept)
+
+  // The kept bundles, each counted once, add up to what the room has lost. So they're in budget.
+  claim result.turns.rooms.size == bundled.capture_count + 1 and result.turns.rooms[0] == budget
+  claim own_total(bundled, result.turns.is_kept) + bundled.shared.total_size(result.is_kept)
+    == budget - result.turns.rooms[bundled.capture_count]
+  claim own_total(bundled, result.turns.is_kept) + bundled.shared.total_size(result.is_kept)
+    <= budget
+
+  // No room is wasted on a bundle that only rejected captures need.
+  claim has_only_needed(bundled, result.turns.is_kept, result.is_kept)
+
   var marker = Marker(bundled.shared, budget), turns = Turns { is_kept: [], rooms: [budget] }
   var kept_at = List.filled(bundled.shared.sizes.size, never_kept)
   for rank in 0..bundled.capture_count {
+    invariant identical(marker.objects, bundled.shared) and marker.budget == budget
+    invariant turns.is_kept.size == rank and turns.rooms.size == rank + 1
+    invariant turns.rooms[0] == budget and turns.rooms[rank] == marker.room
+    invariant marker.own_bytes == own_total(bundled, turns.is_kept)
+    invariant has_kept_roots(bundled, turns.is_kept, marker.is_kept)
+    invariant has_only_needed(bundled, turns.is_kept, marker.is_kept)
+
     turns.is_kept.push(take_turn(bundled, rank, edit marker, edit remembered, edit kept_at))
     turns.rooms.push(marker.room)
   }
@@ -41,4 +64,26 @@ fn take_turn(
 
   for bundle in marker.trail { kept_at[bundle] = u32(rank) }
   true
+}
+
+// The size of the kept captures' own bundles.
+spec fn own_total(bundled: Bundles, kept_captures: [Bool]) -> Int {
+  range_list(0, kept_captures.size)
+    .sum(rank => if kept_captures[rank] { bundled.own_bytes(rank) } else { 0 })
+}
+
+spec fn has_kept_roots(bundled: Bundles, kept_captures: [Bool], kept_shared: [Bool]) -> Bool {
+  every rank, is_kept in kept_captures {
+    if is_kept { are_flagged(bundled.roots(rank), kept_shared) }
+  }
+}
+
+spec fn has_only_needed(bundled: Bundles, kept_captures: [Bool], kept_shared: [Bool]) -> Bool {
+  every bundle in 0..kept_shared.size {
+    if kept_shared[bundle] {
+      any rank in 0..kept_captures.size {
+        kept_captures[rank] and bundled.shared.is_needed(bundled.roots(rank), bundle)
+      }
+    }
+  }
 }
