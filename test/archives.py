@@ -23,10 +23,10 @@ class Archive:
         self.captures.append(self.add(needs))
 
     def write(self):
-        order = list(range(len(self.sizes)))
-        self.rng.shuffle(order)
+        self.order = list(range(len(self.sizes)))
+        self.rng.shuffle(self.order)
         with open("objects", "w") as out:
-            for at in order:
+            for at in self.order:
                 print(name(at), self.sizes[at], *map(name, self.needs[at]), file=out)
         with open("captures", "w") as out:
             for rank, root in enumerate(self.captures, 1):
@@ -45,6 +45,22 @@ def sites(archive, objects, captures):
     libraries = [archive.add(archive.add_assets(objects // 60)) for _ in range(30)]
     for _ in range(captures):
         shared = [rng.choice(themes)] + rng.sample(libraries, 3) if rng.random() < 0.9 else []
+        archive.capture_page(shared + rng.sample(assets, 3))
+
+
+def mashups(archive, objects, captures):
+    """Each page has 3 of 20 themes, which overlap, and 3 of 30 libraries whose files form cycles."""
+    rng = archive.rng
+    assets = archive.add_assets(objects // 2)
+    themes = [archive.add(rng.sample(assets, len(assets) // 8)) for _ in range(20)]
+    libraries = []
+    for _ in range(30):
+        files = archive.add_assets(objects // 60)
+        for file in files:
+            archive.needs[file].append(rng.choice(files))
+        libraries.append(archive.add(files))
+    for _ in range(captures):
+        shared = rng.sample(themes, 3) + rng.sample(libraries, 3) if rng.random() < 0.9 else []
         archive.capture_page(shared + rng.sample(assets, 3))
 
 
@@ -73,7 +89,8 @@ def tangle(archive, objects, captures):
 
 def make(shape, objects, captures):
     archive = Archive()
-    {"sites": sites, "chain": chain, "ring": ring, "tangle": tangle}[shape](archive, objects, captures)
+    shapes = {"sites": sites, "mashups": mashups, "chain": chain, "ring": ring, "tangle": tangle}
+    shapes[shape](archive, objects, captures)
     archive.write()
     return archive
 

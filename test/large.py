@@ -47,13 +47,13 @@ def check(shape, objects, captures, budget):
             room -= cost
 
     for list_name, is_kept in [("keep-objects", True), ("evict-objects", False)]:
-        rows = read_list(shape, list_name)
-        sizes = enumerate(archive.sizes)
-        expected = {(archives.name(at), size) for at, size in sizes if (at in kept) == is_kept}
-        assert len(rows) == len(expected) and set(rows) == expected, list_name
+        listed = [at for at in archive.order if (at in kept) == is_kept]
+        expected = [(archives.name(at), archive.sizes[at]) for at in listed]
+        assert read_list(shape, list_name) == expected, list_name
 
 
 check("sites", 300_000, 50_000, budget=100_000_000)
+check("mashups", 100_000, 20_000, budget=50_000_000)
 check("chain", 300_000, 100_000, budget=20_000_000)
 check("ring", 300_000, 100_000, budget=20_000_000)
 check("tangle", 50_000, 2_000, budget=2_000_000)
