@@ -58,8 +58,7 @@ fn read_in_pieces(objects_source: Source, captures_source: Source, tuning: Tunin
 // An input's `count` names, and where each piece's first line starts.
 type Listed { count: Int = 0, starts: List<Int> = [], pages: List<Page> = [] }
 
-// The pieces of one job share a buffer, since clearing a new one is a quarter of the cost of a
-// read.
+// The pieces of one job share a buffer, which saves clearing a new one for each.
 const pieces_per_job = 12
 
 fn list_names(source: Source, tuning: Tuning) -> (Listed, Register) {

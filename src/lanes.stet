@@ -9,7 +9,8 @@ const word_count = 4
 const lane_count = 64 * word_count
 type Mask = [u64; word_count]
 
-// Each worker has a mask for every part, so more of them would take more memory.
+// Each worker has a mask for every part, so more of them would take more memory. Three is also what
+// four cores have to spare while one of them saves the lists.
 const worker_count = 3
 
 // The size of the parts that each of these captures would have added at its turn. It's quickest if

@@ -4,12 +4,12 @@ import cores
 import io
 import settings
 import system
-import ./plan { Plan }
 import ./archive { Archive, Mistake }
 import ./input { InvalidLine }
-import ./source
 import ./lists
+import ./plan { Plan }
 import ./saving
+import ./source
 
 // Chooses the web captures that fit a storage budget, in order of rank.
 data Options {

@@ -1,8 +1,7 @@
 // The names in an input, and a hash table that finds a name's position among them.
 //
-// Names are kept in *pages*, which each core fills for itself. A
-// hash only says where to look: every match is confirmed byte for byte.
-import hint
+// Names are kept in *pages*, which each core fills for itself. A hash only says where to look:
+// every match is confirmed byte for byte.
 import masks
 import parallel
 
@@ -303,7 +302,6 @@ inline fn Table.confirm(self, slot: Slot, name: [u8]) -> Int? {
 }
 
 fn Table.find(self, name: [u8], hash: u64) -> Int? {
-  hint.no_inline()
   shard = shard_of(hash)
   var at = @home_of(hash)
   loop {
@@ -319,8 +317,7 @@ fn Table.find(self, name: [u8], hash: u64) -> Int? {
   }
 }
 
-// The first slot in this bucket with the hash's tag, which is nearly always the right one, or
-// else 0.
+// The bucket's first slot with the hash's tag, which is nearly always the right one, or else 0.
 inline fn Table.likely_slot(self, hash: u64, bucket: Int) -> Slot {
   found = @layout.matches(@buckets[bucket], @layout.tag_for(hash))
   @buckets[bucket][masks.first_set_bit(found) % bucket_size] * u64(found != 0)
@@ -339,7 +336,6 @@ const batch_size = 256
 // A lookup misses the cache for its bucket and again for its name. So each step is taken for a
 // whole batch, and the prefetches have loops to themselves, where the most of them can overlap.
 pub simd fn Table.find_all(self, names: [[u8]], edit positions: List<u32>) -> Bool {
-  hint.no_inline()
   var hashes = [u64(0); batch_size], slots = [u64(0); batch_size]
   for batch in names.chunks(batch_size) {
     for at, name in batch { hashes[at] = hash_of(name, @seed) }

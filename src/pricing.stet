@@ -87,8 +87,7 @@ fn hefts_of(past: History) -> List<u32> {
   hefts
 }
 
-// `is_large` has a flag for each bundle. Of two parts with the same heft, the outer one comes
-// first.
+// `is_large` has a flag for each bundle. Of two parts with the same heft, the outer one is first.
 inline fn largest_roots(past: History, rank: Rank, is_large: [Bool], hefts: [u32]) -> [PartId; 2] {
   var first = no_part, second = no_part
   for root in past.bundled.roots(rank) {
