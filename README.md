@@ -36,37 +36,55 @@ can't be read, and 3 if the lists couldn't be saved.
 
 ## How it avoids retracing
 
-A trace never enters what's kept, so only rejected captures can repeat work. Large parts of the
-graph that keep being rolled back are remembered as sets, and later traces stop at them. The sets
-are bitmap tries with cached unions and sizes, so a cost stays exact when parts overlap, or when
-some of a part has since been kept. The memory can only reject a capture: one that fits is always
-marked in full. Start reading at src/collector.stet.
+Start reading at src/plan.stet.
+1. An object that's named just once joins a *bundle* with whatever names it, so a gallery or a page
+   with its images is added up once, and is one step in any trace (src/bundles.stet).
+2. Each capture in turn marks its bundles, and is rolled back as soon as it overflows
+   (src/collector.stet). What doesn't fit never will, so that's remembered (src/memory.stet). The
+   memory can only reject a capture: one that fits is always marked in full.
+3. The rejected captures' exact costs are worked out afterward, from the turn at which each bundle
+   was kept. Captures with the same large parts share one trace of them (src/pricing.stet). Where
+   the traces are large and all differ, 256 are made at once, a bit for each (src/lanes.stet).
 
-These times are for archives from test/archives.py, on four cores.
+## Speed
 
-| Archive | Objects | Captures | Time | Memory | Time with no remembering |
-|-|-:|-:|-:|-:|-:|
-| sites that share themes and libraries | 1.1 million | 100,000 | 2 s | 210 MB | 113 s |
-| the same, larger | 11 million | 1 million | 25 s | 2 GB | |
-| a chain of revisions | 1.1 million | 100,000 | 4 s | 190 MB | |
-| one huge cycle | 1.1 million | 100,000 | 2 s | 210 MB | |
-| a random tangle | 1.1 million | 10,000 | 43 s | 310 MB | 12 s |
+These times are on four cores, from reading cached files to syncing the lists, and vary by about a
+fifth. `bench/time.sh shuffled tmp/rankmark` makes and times the first two archives, and the others
+are from test/archives.py.
 
-As the last row shows, remembering is a loss where no two captures need the same large parts. Its
-work is limited to a small multiple of the tracing that gets rolled back.
+| Archive | Objects | Captures | Time | Memory |
+|-|-:|-:|-:|-:|
+| 4,000 sites (1.75 GB of input), at 1%, 10% or 60% of its bytes | 10 million | 1 million | 1.5 s | 1,070 MB |
+| cross-linked (320 MB of input), at 2% | 1 million | 10,000 | 0.36 s | 170 MB |
+| sites that share themes and libraries | 1.1 million | 100,000 | 0.3 s | 100 MB |
+| pages that each mix several overlapping themes | 1.1 million | 100,000 | 2 s | 170 MB |
+| one huge cycle | 1.1 million | 100,000 | 1 s | 120 MB |
+| a chain of revisions | 1.1 million | 100,000 | 0.7 s | 90 MB |
+| the same, larger | 11 million | 1 million | 37 s | 640 MB |
+
+As the last row shows, where rejected captures each need a different large part, the time still
+grows with their number times its size.
+
+Most of the memory is the names. An input file is read twice and isn't held, but a pipe is held
+whole. An input with a mistake is read again by a plain reader, which is far slower and larger.
 
 ## What's proved
 
-These hold for any graph, ranking and budget, in any plan that the collector returns.
-- A kept capture has everything it needs, and an object is kept only if a kept capture needs it.
-- The charges add up to the size of the kept objects, each counted once, and that's within budget.
-- A capture is kept just when its stated cost fits in the room that higher-ranked ones left.
-- Adding, removing or changing captures changes nothing about the turns of those ranked above them.
+These hold for any bundles, ranking and budget, in any choice that the collector returns.
+- A kept capture has every bundle it needs, and a shared bundle is kept only if a kept capture
+  needs it.
+- The charges add up to the size of the kept bundles, each counted once, and that's within budget.
+- A capture that's traced is kept just when all that it would add fits in the room that's left, and
+  otherwise leaves nothing marked.
 
 ## What's only tested
 
-- That a rejected capture's stated cost is exact, and so that no capture which fits is rejected. A
-  full trace is proved to find the exact cost, but the memory isn't. Whole plans are compared with a
-  plain model's, on generated graphs.
-- Reading the inputs, writing the plan as lists, and saving those together through a crash.
+Whole plans are compared with a plain model's, on generated graphs. That covers the first three.
+- That the bundles have the right objects, sizes and needs, and so that the rules above hold for
+  the objects on the lists.
+- That a capture which is rejected without a trace didn't fit, and that a rejected capture's stated
+  cost is exact.
+- That adding a capture changes nothing about the turns of those ranked above it.
+- Reading the inputs, which is compared with the plain reader, writing the plan as lists, and saving
+  those together through a crash.
 - That a run finishes, and how fast. Indexes and sums are checked at run time.
