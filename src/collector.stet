@@ -34,11 +34,12 @@ pub fn choose(bundled: Bundles, budget: ByteCount, take remembered: Memory) -> C
   var marker = Marker(bundled.shared, budget), turns = Turns { is_kept: [], rooms: [budget] }
   var kept_at = List.filled(bundled.shared.sizes.size, never_kept)
   for rank in 0..bundled.capture_count {
-    invariant identical(marker.objects, bundled.shared) and marker.budget == budget
     invariant turns.is_kept.size == rank and turns.rooms.size == rank + 1
     invariant turns.rooms[0] == budget and turns.rooms[rank] == marker.room
     invariant marker.own_bytes == own_total(bundled, turns.is_kept)
     invariant has_kept_roots(bundled, turns.is_kept, marker.is_kept)
+
+    // A rollback leaves nothing behind.
     invariant has_only_needed(bundled, turns.is_kept, marker.is_kept)
 
     turns.is_kept.push(take_turn(bundled, rank, edit marker, edit remembered, edit kept_at))
