@@ -18,7 +18,7 @@ for load in web:1 web:10 web:60 cross-linked:2; do
   budget=$(($(cat "$folder/total") * ${load#*:} / 100))
   for program in "$@"; do
     rm -rf "$folder/plan"
-    env time -f "$load% $program: %e s, %M KB" \
+    env time -f "$load%% $program: %e s, %M KB" \
       "$program" "$folder/objects" "$folder/captures" -b "$budget" -o "$folder/plan" > /dev/null
     cat "$folder"/plan/* | cksum
   done
