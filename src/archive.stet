@@ -7,7 +7,8 @@ import cores
 import ./input { InvalidLine, byte_order_mark, max_graph_size }
 import ./names { Packer, Page, PageSize, Register, Table }
 import ./objects { ByteCount, ObjectId }
-import ./packed { PackedObjects, Rows }
+import ./packed { PackedObjects }
+import ./rows { Rows }
 import ./scanner
 import ./source { Source }
 

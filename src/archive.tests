@@ -16,8 +16,8 @@ fn read_plainly(objects: [u8], captures: [u8]) -> Contents? {
   ranking = input.parse_ranking(captures, catalog) catch _ { return none }
   Contents {
     object_names: catalog.names.map(name => concat([name, "\t"])),
-    sizes: catalog.objects.sizes.map(size => Int(size)),
-    needs: List.filled_by(catalog.names.size, at => copy catalog.objects.needs.successors(at)),
+    sizes: catalog.sizes.map(size => Int(size)),
+    needs: List.filled_by(catalog.names.size, at => copy catalog.needs.successors(at)),
     capture_names: ranking.names.map(name => concat([name, "\t"])),
     roots: ranking.captures,
   }
@@ -32,7 +32,7 @@ fn names_in(pages: [Page]) -> List<List<u8>> {
 fn contents_of(given: Archive) -> Contents {
   object_names = names_in(given.named.objects)
   Contents {
-    sizes: given.objects.unpacked().sizes.map(size => Int(size)),
+    sizes: List.filled_by(given.objects.count(), at => Int(given.objects.size_of(at))),
     needs: List.filled_by(object_names.size, at => copy given.objects.needs_of(at)),
     object_names,
     capture_names: names_in(given.named.captures),

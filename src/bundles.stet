@@ -4,10 +4,10 @@
 // So each capture, and each object that's named more than once, takes all such objects below it
 // into a *bundle*, whose size is added up once. A page's images join the page, and a gallery its
 // index.
-import graph { Graph }
 import parallel
 import ./objects { ByteCount, ObjectId, Objects }
-import ./packed { PackedObjects, Rows }
+import ./packed { PackedObjects }
+import ./rows { Rows }
 import ./tally { Repeats, Tally }
 
 // A shared bundle's position in `Bundles.shared`.
@@ -32,17 +32,16 @@ pub type Bundles {
 
 pub fn Bundles.of(objects: PackedObjects, take captures: Rows) -> Bundles {
   heads = named_twice(objects, captures)
-  var sizes = List<ByteCount>(), needs = Graph(), shared_members = List<Members>()
+  var sizes = List<ByteCount>(), needs = Rows(), shared_members = List<Members>()
   shared_groups = each_group(heads.ids.size, (edit walk, first, count) => {
     for owner in 0..count { walk.queue.push((heads.ids[first + owner], u8(owner))) }
-    Group { sizes: own_sizes, needs: rows, members } = walk.finish(objects, heads, count)
-    (own_sizes, rows.to_graph(), members)
+    walk.finish(objects, heads, count)
   })
 
-  for (own_sizes, own_needs, members) in take shared_groups {
-    sizes.append(own_sizes)
-    needs.append(own_needs)
-    shared_members.push(members)
+  for group in take shared_groups {
+    sizes.extend(group.sizes)
+    needs.append(group.needs)
+    shared_members.push(take group.members)
   }
 
   capture_groups = each_group(captures.count(), (edit walk, first, count) => {

@@ -3,7 +3,8 @@ import ./bundles { Bundles }
 import ./history { Rank, never_kept }
 import ./marker { Marker }
 import ./memory { Memory }
-import ./objects { ByteCount, are_flagged }
+import ./objects { ByteCount }
+import ./web { are_flagged }
 
 // Whether each capture was kept. `rooms` has what was left before each, and then after the last.
 pub data Turns { is_kept: List<Bool>, rooms: List<ByteCount> }
@@ -19,13 +20,13 @@ pub fn choose(bundled: Bundles, budget: ByteCount, take remembered: Memory) -> C
 
   // A capture that's kept has its shared bundles, and everything that they need.
   claim has_kept_roots(bundled, result.turns.is_kept, result.is_kept)
-  claim bundled.shared.is_self_contained(result.is_kept)
+  claim bundled.shared.web().is_self_contained(result.is_kept)
 
   // The kept bundles, each counted once, add up to what the room has lost. So they're in budget.
   claim result.turns.rooms.size == bundled.capture_count + 1 and result.turns.rooms[0] == budget
-  claim own_total(bundled, result.turns.is_kept) + bundled.shared.total_size(result.is_kept)
+  claim own_total(bundled, result.turns.is_kept) + bundled.shared.web().total_size(result.is_kept)
     == budget - result.turns.rooms[bundled.capture_count]
-  claim own_total(bundled, result.turns.is_kept) + bundled.shared.total_size(result.is_kept)
+  claim own_total(bundled, result.turns.is_kept) + bundled.shared.web().total_size(result.is_kept)
     <= budget
 
   // No room is wasted on a bundle that only rejected captures need.
@@ -83,7 +84,7 @@ spec fn has_only_needed(bundled: Bundles, kept_captures: [Bool], kept_shared: [B
   every bundle in 0..kept_shared.size {
     if kept_shared[bundle] {
       any rank in 0..kept_captures.size {
-        kept_captures[rank] and bundled.shared.is_needed(bundled.roots(rank), bundle)
+        kept_captures[rank] and bundled.shared.web().is_needed(bundled.roots(rank), bundle)
       }
     }
   }

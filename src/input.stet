@@ -6,7 +6,7 @@
 import codec
 import graph { Graph }
 import parallel
-import ./objects { ByteCount, ObjectId, Objects }
+import ./objects { ByteCount, ObjectId }
 
 // The most nodes, and the most edges, that the graph library can hold.
 pub const max_graph_size = 1 << 30
@@ -14,7 +14,7 @@ pub const max_graph_size = 1 << 30
 pub const byte_order_mark: [u8; 3] = [0xef, 0xbb, 0xbf]
 
 // An object's id is the position of its name.
-pub data Catalog { names: Set<[u8]>, objects: Objects }
+pub data Catalog { names: Set<[u8]>, sizes: List<ByteCount>, needs: Graph }
 
 // The objects that a capture starts from, such as its page.
 pub type Roots = List<ObjectId>
@@ -66,7 +66,7 @@ pub fn parse_catalog(text: [u8], batch_size: Int = 1024) -> Catalog {
     needs.append(piece)
   }
 
-  Catalog { names, objects: Objects { sizes, needs } }
+  Catalog { names, sizes, needs }
 }
 
 fn parse_needs(take unread: Records, max_objects: Int, names: Set<[u8]>) -> Graph {

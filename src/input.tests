@@ -5,14 +5,14 @@ fn complaint(objects: [u8], captures: [u8] = "") -> Text {
 
 test "an object may need a later one, or itself" {
   catalog = parse_catalog("page 10 style page\nstyle 0 font\nfont 007")
-  expect catalog.objects.sizes == [10, 0, 7]
-  expect catalog.objects.needs.to_lists() == [[1, 0], [2], []]
+  expect catalog.sizes == [10, 0, 7]
+  expect catalog.needs.to_lists() == [[1, 0], [2], []]
   expect parse_ranking("first font page\nsecond style\n", catalog).captures == [[2, 0], [1]]
 }
 
 test "comments, blank lines, tabs, CR LF and a byte order mark are skipped" {
   text = concat([byte_order_mark, "a\t1\tb#top\r\n\r\n  # b 2\n \t\n  b#top  2 a \r\n"])
-  expect parse_catalog(text).objects.needs.to_lists() == [[1], [0]]
+  expect parse_catalog(text).needs.to_lists() == [[1], [0]]
 }
 
 test "each mistake is reported with its line and its word" {
@@ -51,8 +51,7 @@ test "damaged input is read or refused, without a panic" (position: u8, byte: u8
 
 test "the size of a batch changes neither the graph nor which mistake is reported" {
   batch_size = each(1..=5)
-  expect parse_catalog("a 1 d\n# note\nb 1\n\nc 1 a b\nd 1 c\n", batch_size).objects.needs
-      .to_lists()
+  expect parse_catalog("a 1 d\n# note\nb 1\n\nc 1 a b\nd 1 c\n", batch_size).needs.to_lists()
     == [[3], [], [0, 1], [2]]
   expect parse_catalog("a 1\n\nb 1\nc 1 x\nd 1 y\n", batch_size) fails InvalidLine {
     line_number: 4,

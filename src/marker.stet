@@ -1,6 +1,7 @@
 // Marks what a capture needs, and then either charges it to the budget or rolls it back. Its
 // objects are the shared bundles, and no other module can mark one as kept.
-import ./objects { ByteCount, ObjectId, Objects, are_flagged, is_flagged }
+import ./objects { ByteCount, ObjectId, Objects }
+import ./web { are_flagged }
 
 pub type Marker {
   pub readonly objects: read Objects,
@@ -13,9 +14,9 @@ pub type Marker {
   pub readonly trail: List<ObjectId>,
 }
   // Whatever a kept object needs is kept too.
-  claim @objects.is_self_contained(@is_kept)
+  claim @objects.web().is_self_contained(@is_kept)
   // Each kept object is charged once. As the room is never negative, the budget holds them all.
-  claim @objects.total_size(@is_kept) + @own_bytes + @room == @budget
+  claim @objects.web().total_size(@is_kept) + @own_bytes + @room == @budget
 
 pub fn Marker.new(objects: Objects, budget: ByteCount) -> Marker {
   claim identical(result.objects, objects) and result.budget == budget and result.room == budget
@@ -35,11 +36,11 @@ pub fn Marker.new(objects: Objects, budget: ByteCount) -> Marker {
 // keeps none of it and returns false.
 pub fn Marker.try_to_keep(edit self, roots: [ObjectId], own_bytes: ByteCount) -> Bool {
   claim identical(@objects, old @objects) and @budget == old @budget
-  claim result == (own_bytes + @objects.extra_cost(roots, old @is_kept) <= old @room)
+  claim result == (own_bytes + @objects.web().extra_cost(roots, old @is_kept) <= old @room)
   claim if result {
     are_flagged(roots, @is_kept)
       and adds_needed(@objects, roots, old @is_kept, @is_kept)
-      and @room == old @room - own_bytes - @objects.extra_cost(roots, old @is_kept)
+      and @room == old @room - own_bytes - @objects.web().extra_cost(roots, old @is_kept)
       and @own_bytes == old @own_bytes + own_bytes
   } else {
     @is_kept == old @is_kept and @room == old @room and @own_bytes == old @own_bytes
@@ -58,7 +59,7 @@ pub fn Marker.try_to_keep(edit self, roots: [ObjectId], own_bytes: ByteCount) ->
 // Whether there's room for all that the roots need. It keeps none of it.
 pub fn Marker.would_fit(edit self, roots: [ObjectId]) -> Bool {
   claim identical(@objects, old @objects) and @budget == old @budget
-  claim result == (@objects.extra_cost(roots, old @is_kept) <= @room)
+  claim result == (@objects.web().extra_cost(roots, old @is_kept) <= @room)
   claim @is_kept == old @is_kept and @room == old @room and @own_bytes == old @own_bytes
 
   bytes = trace_from(@objects, roots, edit @is_kept, edit @trail, @room)
@@ -74,7 +75,7 @@ pub spec fn adds_needed(
   after: [Bool],
 ) -> Bool {
   after.size == before.size and every object in 0..before.size {
-    after[object] == (before[object] or objects.is_needed(roots, object))
+    after[object] == (before[object] or objects.web().is_needed(roots, object))
   }
 }
 
@@ -99,29 +100,36 @@ fn trace_from(
   edit trail: List<ObjectId>,
   max_bytes: Int,
 ) -> ByteCount? {
-  proved require objects.is_self_contained(marks)
+  proved require objects.web().is_self_contained(marks)
   claim adds_trail(old marks, marks, trail)
   claim if result is some(bytes) {
-    bytes == objects.total_size(marks) - objects.total_size(old marks)
+    bytes == objects.web().total_size(marks) - objects.web().total_size(old marks)
       and are_flagged(roots, marks)
-      and objects.is_self_contained(marks)
+      and objects.web().is_self_contained(marks)
   }
 
-  claim (result is not none) == (objects.extra_cost(roots, old marks) <= max_bytes)
+  claim (result is not none) == (objects.web().extra_cost(roots, old marks) <= max_bytes)
   claim if result is not none { adds_needed(objects, roots, old marks, marks) }
-  claim if result is some(bytes) { bytes == objects.extra_cost(roots, old marks) }
+  claim if result is some(bytes) { bytes == objects.web().extra_cost(roots, old marks) }
 
   trail.clear()
   if max_bytes < 0 { return none }
   var bytes = mark_each(objects, roots, edit marks, edit trail), scanned = 0
   while bytes <= max_bytes and scanned < trail.size {
     invariant adds_trail(old marks, marks, trail) and are_flagged(roots, marks)
-    invariant bytes == objects.total_size(marks) - objects.total_size(old marks)
-    invariant every object in trail { objects.is_needed(roots, object) }
+    invariant bytes == objects.web().total_size(marks) - objects.web().total_size(old marks)
+    invariant every object in trail { objects.web().is_needed(roots, object) }
     invariant 0 <= scanned <= trail.size
-    invariant every at in 0..scanned { are_flagged(objects.needs.successors(trail[at]), marks) }
+    invariant every at in 0..scanned { are_flagged(objects.web().needs[trail[at]], marks) }
 
-    bytes += mark_each(objects, objects.needs.successors(trail[scanned]), edit marks, edit trail)
+    needed = objects.needs.at(trail[scanned])
+    prove every object in needed {
+      if object < marks.size {
+        objects.web().names(trail[scanned], object) and objects.web().is_needed(roots, object)
+      }
+    }
+
+    bytes += mark_each(objects, needed, edit marks, edit trail)
     scanned += 1
   }
 
@@ -139,13 +147,14 @@ inline fn mark_each(
   claim (old trail).is_prefix_of(trail) and adds_trail(old marks, marks, trail[old trail.size..])
   claim are_flagged(found, marks)
   claim every at in old trail.size..trail.size { found.has(trail[at]) }
-  claim result == objects.total_size(marks) - objects.total_size(old marks)
+  claim result == objects.web().total_size(marks) - objects.web().total_size(old marks)
 
   var bytes: ByteCount = 0
   for object in found {
-    invariant bytes == objects.total_size(marks) - objects.total_size(old marks)
+    invariant bytes == objects.web().total_size(marks) - objects.web().total_size(old marks)
 
     if marks[object] { continue }
+    proof objects.web().flagging_adds_size(marks, object)
     marks[object] = true
     trail.push(object)
     bytes += objects.sizes[object]

@@ -20,10 +20,7 @@ pub type Memory {
 
 pub fn Memory.new(bundled: Bundles) -> Memory {
   needs = bundled.shared.needs
-  Memory.with_max_steps(
-    bundled,
-    4 * (needs.node_count + needs.targets.size + bundled.capture_count),
-  )
+  Memory.with_max_steps(bundled, 4 * (needs.count() + needs.ids.size + bundled.capture_count))
 }
 
 pub fn Memory.with_max_steps(bundled: Bundles, max_steps: Int) -> Memory {
@@ -44,7 +41,7 @@ pub fn Memory.rules_out(self, rank: Size) -> Bool {
 pub fn Memory.note_rollback(edit self, rank: Size, edit marker: Marker, kept_at: [Rank]) {
   needs = @bundled.shared.needs
   @steps_rolled_back += steps_of_trail(marker)
-  if @bundled.roots(rank).max_by(root => needs.successors(root).size) is some(suspect) {
+  if @bundled.roots(rank).max_by(root => needs.at(root).size) is some(suspect) {
     @is_bundle_too_large[suspect] = not marker.would_fit([suspect])
     @steps_rolled_back += steps_of_trail(marker)
   }
@@ -56,7 +53,7 @@ pub fn Memory.note_rollback(edit self, rank: Size, edit marker: Marker, kept_at:
 }
 
 fn steps_of_trail(marker: Marker) -> Int {
-  marker.trail.sum(bundle => 1 + marker.objects.needs.successors(bundle).size)
+  marker.trail.sum(bundle => 1 + marker.objects.needs.at(bundle).size)
 }
 
 // Finds all of the captures from `first_rank` down that wouldn't fit if their turn came now.

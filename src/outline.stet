@@ -2,10 +2,9 @@
 //
 // Bundles that need each other are one part. A bundle that only one part needs joins that part, so
 // a library is one part however its files are linked. All of a part is kept at the same turn.
-import graph { Graph }
 import ./bundles { BundleId, Bundles }
 import ./objects { ByteCount, Objects }
-import ./packed { Rows }
+import ./rows { Rows }
 
 // A part has a lower number than those that it needs.
 pub type PartId = u32
@@ -21,18 +20,18 @@ pub fn Outline.of(bundled: Bundles) -> Outline {
 }
 
 fn with_cycles(shared: Objects, is_root: [Bool]) -> Outline {
-  components = shared.needs.strongly_connected_components()
+  components = shared.needs.to_graph().strongly_connected_components()
   var sizes = List<ByteCount>.filled(components.count, 0), pairs = List<(u32, u32)>()
   var has_root = List.filled(components.count, false)
   for bundle, label in components.labels {
     sizes[label] += shared.sizes[bundle]
     if is_root[bundle] { has_root[label] = true }
-    for needed in shared.needs.successors(bundle) {
+    for needed in shared.needs.at(bundle) {
       if components.labels[needed] != label { pairs.push((label, components.labels[needed])) }
     }
   }
 
-  merged = Objects { sizes, needs: Rows.of_pairs(components.count, pairs).to_graph() }
+  merged = Objects { sizes, needs: Rows.of_pairs(components.count, pairs) }
   outlined = without_cycles(merged, has_root) else panic("the cycles have been merged")
   Outline { ..outlined, part_of: components.labels.map(label => outlined.part_of[label]) }
 }
@@ -73,7 +72,7 @@ fn without_cycles(shared: Objects, is_root: [Bool]) -> Outline? {
 
     id = progress[bundle].part
     sizes[id] += shared.sizes[bundle]
-    for needed in shared.needs.successors(bundle) {
+    for needed in shared.needs.at(bundle) {
       edit below = progress[needed]
       if below.part != id {
         below.users |= heads_part * u32(below.part != no_part)
@@ -96,7 +95,7 @@ fn without_cycles(shared: Objects, is_root: [Bool]) -> Outline? {
 
 // Only counts references from the bundles that captures need, and returns the number of those.
 fn count_users(
-  needs: Graph,
+  needs: Rows,
   is_root: [Bool],
   edit progress: [Progress],
   edit queue: [BundleId],
@@ -113,7 +112,7 @@ fn count_users(
       prefetch_needs(needs, queue[at..end].first_items(batch_size), progress)
     }
 
-    for needed in needs.successors(queue[at]) {
+    for needed in needs.at(queue[at]) {
       queue[end] = needed
       end += Int(progress[needed].users == 0)
       progress[needed].users += 1
@@ -127,9 +126,9 @@ fn count_users(
 
 const batch_size = 64
 
-inline fn prefetch_needs(needs: Graph, batch: [BundleId], progress: [Progress]) {
-  for bundle in batch { needs.targets.prefetch(needs.first_edge(bundle)) }
+inline fn prefetch_needs(needs: Rows, batch: [BundleId], progress: [Progress]) {
+  for bundle in batch { needs.ids.prefetch(needs.starts[bundle]) }
   for bundle in batch {
-    for needed in needs.successors(bundle).first_items(64) { progress.prefetch(needed) }
+    for needed in needs.at(bundle).first_items(64) { progress.prefetch(needed) }
   }
 }

@@ -32,7 +32,8 @@ test "a root's parts hold just the bundles that it needs" (seed: u64, is_dense: 
   for rank in 0..bundled.capture_count {
     for root in bundled.roots(rank) {
       is_reached = parts.needs.to_graph().reached([Int(part_of[root])])
-      expect part_of.map(id => is_reached[id]) == bundled.shared.needs.reached([Int(root)])
+      expect part_of.map(id => is_reached[id])
+        == bundled.shared.needs.to_graph().reached([Int(root)])
     }
   }
 }

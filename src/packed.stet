@@ -1,47 +1,6 @@
-// The object graph and the captures' roots, as they're held for a large archive.
-import graph { Graph }
+// The object graph, as it's held for a large archive.
 import parallel
-import ./objects { ByteCount, ObjectId, Objects }
-
-// Many short lists of ids, end to end.
-pub type Rows { pub readonly starts: List<Size> = [0], pub readonly ids: List<u32> = [] }
-
-pub fn Rows.new() -> Rows { Rows {} }
-
-pub fn Rows.of(lists: [List<u32>]) -> Rows {
-  var rows = Rows()
-  for list in lists { rows.add_rows([list.size], list) }
-  rows
-}
-
-// Makes `count` rows, and puts each id in the row that's paired with it.
-pub fn Rows.of_pairs(count: Size, pairs: [(u32, u32)]) -> Rows {
-  var starts = List<Size>.filled(count + 1, 0), ids = List.filled(pairs.size, u32(0))
-  for (row, _) in pairs { starts[row] += 1 }
-  for row in 0..count { starts[row + 1] += starts[row] }
-  for (row, id) in reverse pairs {
-    starts[row] -= 1
-    ids[starts[row]] = id
-  }
-
-  Rows { starts, ids }
-}
-
-pub fn Rows.count(self) -> Size { @starts.size - 1 }
-
-pub inline fn Rows.at(self, row: Int) -> [u32] { @ids[@starts[row]..@starts[row + 1]] }
-
-pub fn Rows.to_graph(self) -> Graph {
-  Graph.filled_by(@count(), (edit built, row) => {
-    for id in @at(row) { built.add(id) }
-  })
-}
-
-// Adds a row for each of `ends`, which are positions in `ids`.
-pub fn Rows.add_rows(edit self, ends: [Int], ids: [u32]) {
-  for end in ends { @starts.push(@ids.size + end) }
-  @ids.extend(ids)
-}
+import ./objects { ByteCount, ObjectId }
 
 // An entry has this in place of any size from here up.
 const large_size = u32.max_value()
@@ -107,12 +66,4 @@ pub fn PackedObjects.into_sizes(take self) -> Sizes {
 
 pub inline fn Sizes.at(self, object: Int) -> ByteCount {
   if @small[object] == large_size { @large[object] } else { @small[object] }
-}
-
-// The same graph in its plain form, for claims and tests.
-pub fn PackedObjects.unpacked(self) -> Objects {
-  Objects {
-    sizes: List.filled_by(@count(), object => @size_of(object)),
-    needs: Graph.of_u32_lists(List.filled_by(@count(), object => copy @needs_of(object))),
-  }
 }

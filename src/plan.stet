@@ -4,7 +4,8 @@ import ./collector { Turns }
 import ./history { History, Rank }
 import ./memory { Memory }
 import ./objects { ByteCount }
-import ./packed { PackedObjects, Rows, Sizes }
+import ./packed { PackedObjects, Sizes }
+import ./rows { Rows }
 import ./pricing
 
 // A turn for each capture, and a flag and a size for each object.

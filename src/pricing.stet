@@ -8,7 +8,7 @@ import ./history { History, Rank, never_kept }
 import ./lanes
 import ./objects { ByteCount }
 import ./outline { PartId, no_part }
-import ./packed { Rows }
+import ./rows { Rows }
 
 // These affect time, and never a result. A step is a reference that a trace follows.
 pub data Tuning {

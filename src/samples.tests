@@ -1,18 +1,15 @@
 // Object graphs for tests.
-import graph { Graph }
 import random
 import ./bundles { Bundles }
 import ./history { Rank, never_kept }
 import ./model { Sample }
 import ./objects { ByteCount, Objects }
-import ./packed { PackedObjects, Rows }
+import ./packed { PackedObjects }
+import ./rows { Rows }
 
 // Each row is an object's size, and the objects that it needs.
 pub fn objects_of(rows: [(Int, List<Int>)]) -> Objects {
-  Objects {
-    sizes: rows.map(row => ByteCount(row.0)),
-    needs: Graph.of_lists(rows.map(row => row.1)),
-  }
+  Objects { sizes: rows.map(row => ByteCount(row.0)), needs: roots_of(rows.map(row => row.1)) }
 }
 
 pub fn packed_of(rows: [(Int, List<Int>)]) -> PackedObjects {
@@ -86,9 +83,10 @@ fn some_below(edit rng: random.Rng, max_count: Int, limit: Int) -> List<Int> {
 pub fn turns_of(bundled: Bundles, budget: Int) -> (List<Rank>, List<Int>) {
   var is_marked = List.filled(bundled.shared.sizes.size, false), room = budget
   var kept_at = List.filled(is_marked.size, never_kept), costs = List<Int>()
+  needs = bundled.shared.needs.to_graph()
   for rank in 0..bundled.capture_count {
     roots = bundled.roots(rank).map(root => Int(root))
-    added = bundled.shared.needs.mark_reached(edit is_marked, roots, (_, _) => true)
+    added = needs.mark_reached(edit is_marked, roots, (_, _) => true)
     cost = bundled.own_bytes(rank) + added.sum(bundle => bundled.shared.sizes[bundle])
     for bundle in added {
       if cost <= room { kept_at[bundle] = u32(rank) } else { is_marked[bundle] = false }

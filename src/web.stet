@@ -1,0 +1,120 @@
+// The words that claims use for a graph of sized things that need each other. Its *nodes* may be
+// objects, bundles or parts. None of this is built into the program.
+
+pub spec data Web { sizes: List<Int>, needs: List<List<u32>> }
+  where sizes.size == needs.size, every size in sizes { size >= 0 }
+
+// Whether `user` needs `used` directly.
+pub spec fn Web.names(self, user: Int, used: Int) -> Bool {
+  0 <= user < @sizes.size and 0 <= used < @sizes.size and any id in @needs[user] { id == used }
+}
+
+// Whether the flagged nodes include everything that any of them needs.
+pub spec fn Web.is_self_contained(self, flags: [Bool]) -> Bool {
+  flags.size == @sizes.size and every user in 0..flags.size {
+    every used in 0..flags.size {
+      if flags[user] and @names(user, used) { flags[used] }
+    }
+  }
+}
+
+spec data Selection { flags: List<Bool> }
+
+// Whether `start` is `end` or needs it, however indirectly: no self-contained selection has the one
+// without the other.
+pub spec fn Web.reaches(self, start: Int, end: Int) -> Bool {
+  opaque
+
+  claim if result { 0 <= start < @sizes.size and 0 <= end < @sizes.size }
+  claim if 0 <= start < @sizes.size and start == end or @names(start, end) { result }
+
+  0 <= start < @sizes.size and 0 <= end < @sizes.size and every selection: Selection {
+    if @is_self_contained(selection.flags) and selection.flags[start] { selection.flags[end] }
+  }
+}
+
+// Whether any of the roots is this node or needs it, however indirectly.
+pub spec fn Web.is_needed(self, roots: [u32], node: Int) -> Bool {
+  any root in roots { @reaches(root, node) }
+}
+
+// The size of the flagged nodes together, with each counted once.
+pub spec fn Web.total_size(self, flags: [Bool]) -> Int {
+  range_list(0, @sizes.size).sum(node => if is_flagged(node, flags) { @sizes[node] } else { 0 })
+}
+
+// The size of what the roots need that isn't kept yet.
+pub spec fn Web.extra_cost(self, roots: [u32], is_kept: [Bool]) -> Int {
+  range_list(0, @sizes.size).sum(node => {
+    if @is_needed(roots, node) and not is_flagged(node, is_kept) { @sizes[node] } else { 0 }
+  })
+}
+
+pub spec fn is_flagged(node: Int, flags: [Bool]) -> Bool { 0 <= node < flags.size and flags[node] }
+
+pub spec fn are_flagged(nodes: [u32], flags: [Bool]) -> Bool {
+  every node in nodes { is_flagged(node, flags) }
+}
+
+pub proof fn Web.reaching_is_transitive(self, start: Int, middle: Int, end: Int) {
+  about @reaches(start, middle), @reaches(middle, end)
+  claim if @reaches(start, middle) and @reaches(middle, end) { @reaches(start, end) }
+}
+
+pub proof fn Web.reaches_what_is_named(self, start: Int, user: Int, used: Int) {
+  about @reaches(start, user), @names(user, used)
+  claim if @reaches(start, user) and @names(user, used) { @reaches(start, used) }
+}
+
+pub proof fn Web.stays_within(self, flags: [Bool], start: Int, end: Int) {
+  about @is_self_contained(flags), @reaches(start, end)
+  claim if @is_self_contained(flags) and @reaches(start, end) and flags[start] { flags[end] }
+
+  prove Selection { flags }.flags == flags
+}
+
+// What passes from each node to those that it names passes to all that it reaches.
+pub proof fn Web.passes_down(self, holds: fn(Int) -> Bool) {
+  require every user in 0..@sizes.size {
+    every used in 0..@sizes.size {
+      if holds(user) and @names(user, used) { holds(used) }
+    }
+  }
+
+  claim every start in 0..@sizes.size {
+    every end in 0..@sizes.size {
+      if holds(start) and @reaches(start, end) { holds(end) }
+    }
+  }
+
+  selection = Selection { flags: range_list(0, @sizes.size).map(node => holds(node)) }
+  prove @is_self_contained(selection.flags)
+}
+
+// A node is only reached by way of one that names it.
+pub proof fn Web.has_last_step(self, start: Int, end: Int) {
+  require @reaches(start, end), start != end
+  claim any user in 0..@sizes.size { @reaches(start, user) and @names(user, end) }
+
+  if not any user in 0..@sizes.size { @reaches(start, user) and @names(user, end) } {
+    prove every user in 0..@sizes.size {
+      every used in 0..@sizes.size {
+        if @reaches(start, user) and @names(user, used) { @reaches(start, used) }
+      }
+    }
+
+    @passes_down(node => node != end and @reaches(start, node))
+  }
+}
+
+pub proof fn Web.flagging_adds_size(self, flags: [Bool], node: Int) {
+  require flags.size == @sizes.size, 0 <= node < flags.size, not flags[node]
+  claim @total_size(flags.with_item_at(node, true)) == @total_size(flags) + @sizes[node]
+
+  sum_differs_at(
+    range_list(0, @sizes.size),
+    node,
+    other => if is_flagged(other, flags.with_item_at(node, true)) { @sizes[other] } else { 0 },
+    other => if is_flagged(other, flags) { @sizes[other] } else { 0 },
+  )
+}
