@@ -1,11 +1,11 @@
 import ./model
-import ./samples { packed_of, roots_of }
+import ./samples { graph_of, packed_of, roots_of }
 
 test "what's named once joins the capture or the shared object above it" {
   // Pages 0 and 1 embed the gallery 2, which has the pictures 3 and 4. Page 0 also has an image, 5.
   objects = packed_of([(1, [2, 5]), (2, [2]), (4, [3, 4]), (8, []), (16, []), (32, []), (64, [])])
   bundles = Bundles.of(objects, roots_of([[0], [1]]))
-  expect bundles.shared.sizes == [28] and bundles.shared.needs.to_graph().to_lists() == [[]]
+  expect bundles.shared.sizes == [28] and graph_of(bundles.shared.needs).to_lists() == [[]]
   expect bundles.own_bytes(0) == 33 and bundles.roots(0) == [0]
   expect bundles.own_bytes(1) == 2 and bundles.roots(1) == [0]
   expect bundles.kept_objects([false, true], [true])
@@ -21,7 +21,7 @@ test "a capture's bundles hold just what it needs" (seed: u64, position: u16) {
   sample = samples.sparse(seed, 3 * group_size)
   bundles = Bundles.of(packed_of(sample.objects), roots_of(sample.captures))
   rank = Int(position) % sample.captures.size
-  is_reached = bundles.shared.needs.to_graph().reached(bundles.roots(rank).map(root => Int(root)))
+  is_reached = graph_of(bundles.shared.needs).reached(bundles.roots(rank).map(root => Int(root)))
   var bytes = bundles.own_bytes(rank)
   for bundle, size in bundles.shared.sizes {
     if is_reached[bundle] { bytes += size }

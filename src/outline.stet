@@ -3,6 +3,7 @@
 // Bundles that need each other are one part. A bundle that only one part needs joins that part, so
 // a library is one part however its files are linked. All of a part is kept at the same turn.
 import ./bundles { BundleId, Bundles }
+import ./cycles
 import ./objects { ByteCount, Objects }
 import ./rows { Rows }
 
@@ -20,20 +21,20 @@ pub fn Outline.of(bundled: Bundles) -> Outline {
 }
 
 fn with_cycles(shared: Objects, is_root: [Bool]) -> Outline {
-  components = shared.needs.to_graph().strongly_connected_components()
-  var sizes = List<ByteCount>.filled(components.count, 0), pairs = List<(u32, u32)>()
-  var has_root = List.filled(components.count, false)
-  for bundle, label in components.labels {
-    sizes[label] += shared.sizes[bundle]
-    if is_root[bundle] { has_root[label] = true }
+  leaders = cycles.leaders(shared)
+  var sizes = List<ByteCount>.filled(leaders.size, 0), pairs = List<(u32, u32)>()
+  var has_root = List.filled(leaders.size, false)
+  for bundle, leader in leaders {
+    sizes[leader] += shared.sizes[bundle]
+    if is_root[bundle] { has_root[leader] = true }
     for needed in shared.needs.at(bundle) {
-      if components.labels[needed] != label { pairs.push((label, components.labels[needed])) }
+      if leaders[needed] != leader { pairs.push((leader, leaders[needed])) }
     }
   }
 
-  merged = Objects { sizes, needs: Rows.of_pairs(components.count, pairs) }
+  merged = Objects { sizes, needs: Rows.of_pairs(leaders.size, pairs) }
   outlined = without_cycles(merged, has_root) else panic("the cycles have been merged")
-  Outline { ..outlined, part_of: components.labels.map(label => outlined.part_of[label]) }
+  Outline { ..outlined, part_of: leaders.map(leader => outlined.part_of[leader]) }
 }
 
 // Until a bundle is placed, `part` is that of the latest one that needed it. `users` counts the

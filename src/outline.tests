@@ -1,8 +1,8 @@
-import ./samples { packed_of, roots_of }
+import ./samples { graph_of, packed_of, roots_of }
 
 fn parts_of(objects: [(Int, List<Int>)], captures: [List<Int>]) -> (List<Int>, List<List<Int>>) {
   parts = Outline.of(Bundles.of(packed_of(objects), roots_of(captures)))
-  (parts.sizes.map(size => Int(size)), parts.needs.to_graph().to_lists())
+  (parts.sizes.map(size => Int(size)), graph_of(parts.needs).to_lists())
 }
 
 test "all of a cycle is one part, wherever captures enter it" {
@@ -27,13 +27,13 @@ test "a root's parts hold just the bundles that it needs" (seed: u64, is_dense: 
   var sizes = List<ByteCount>.filled(parts.sizes.size, 0)
   for bundle, id in part_of { sizes[id] += bundled.shared.sizes[bundle] }
   expect sizes[1..] == parts.sizes[1..]
-  for id, needs in parts.needs.to_graph().to_lists() { expect needs.all(needed => needed > id) }
+  for id, needs in graph_of(parts.needs).to_lists() { expect needs.all(needed => needed > id) }
 
   for rank in 0..bundled.capture_count {
     for root in bundled.roots(rank) {
-      is_reached = parts.needs.to_graph().reached([Int(part_of[root])])
+      is_reached = graph_of(parts.needs).reached([Int(part_of[root])])
       expect part_of.map(id => is_reached[id])
-        == bundled.shared.needs.to_graph().reached([Int(root)])
+        == graph_of(bundled.shared.needs).reached([Int(root)])
     }
   }
 }

@@ -1,5 +1,4 @@
 // Many short lists of ids, end to end.
-import graph { Graph }
 
 pub type Rows { pub readonly starts: List<Size> = [0], pub readonly ids: List<u32> = [] }
   claim are_bounds(@starts, @ids.size)
@@ -158,10 +157,4 @@ pub fn Rows.append(edit self, other: Rows) {
   }
 
   @ids.extend(other.ids)
-}
-
-pub fn Rows.to_graph(self) -> Graph {
-  Graph.filled_by(@count(), (edit built, row) => {
-    for id in @at(row) { built.add(id) }
-  })
 }

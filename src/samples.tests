@@ -1,4 +1,5 @@
 // Object graphs for tests.
+import graph { Graph }
 import random
 import ./bundles { Bundles }
 import ./history { Rank, never_kept }
@@ -23,6 +24,10 @@ pub fn packed_of(rows: [(Int, List<Int>)]) -> PackedObjects {
 
 pub fn roots_of(captures: [List<Int>]) -> Rows {
   Rows.of(captures.map(roots => roots.map(root => u32(root))))
+}
+
+pub fn graph_of(rows: Rows) -> Graph {
+  Graph.of_u32_lists(List.filled_by(rows.count(), row => copy rows.at(row)))
 }
 
 // Any object may need any other, so there are cycles, repeats, and objects that nothing needs.
@@ -83,7 +88,7 @@ fn some_below(edit rng: random.Rng, max_count: Int, limit: Int) -> List<Int> {
 pub fn turns_of(bundled: Bundles, budget: Int) -> (List<Rank>, List<Int>) {
   var is_marked = List.filled(bundled.shared.sizes.size, false), room = budget
   var kept_at = List.filled(is_marked.size, never_kept), costs = List<Int>()
-  needs = bundled.shared.needs.to_graph()
+  needs = graph_of(bundled.shared.needs)
   for rank in 0..bundled.capture_count {
     roots = bundled.roots(rank).map(root => Int(root))
     added = needs.mark_reached(edit is_marked, roots, (_, _) => true)
