@@ -24,7 +24,7 @@ pub type History {
 pub fn History.new(bundled: Bundles, kept_at: [Rank]) -> History {
   from bundled
 
-  Outline { sizes, needs, part_of } = Outline.of(bundled)
+  Outline { sizes, needs, part_of } = Outline.of(bundled.shared, bundled.root_flags())
   var parts = List.filled_by(sizes.size + 1, id => {
     Part { size: sizes.get(id) else 0, kept_at: never_kept, first_need: u32(needs.starts[id]) }
   })

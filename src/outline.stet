@@ -2,10 +2,14 @@
 //
 // Bundles that need each other are one part. A bundle that only one part needs joins that part, so
 // a library is one part however its files are linked. All of a part is kept at the same turn.
-import ./bundles { BundleId, Bundles }
+import ./bundles { BundleId }
 import ./cycles
+import ./merging { has_node, part_at, stands_for }
 import ./objects { ByteCount, Objects }
 import ./rows { Rows }
+import ./web { Web, is_flagged }
+
+part proofs/outline
 
 // A part has a lower number than those that it needs.
 pub type PartId = u32
@@ -14,49 +18,169 @@ pub type PartId = u32
 pub const no_part: PartId = 0
 
 pub data Outline { sizes: List<ByteCount>, needs: Rows, part_of: List<PartId> }
+  where sizes.size == needs.count()
 
-pub fn Outline.of(bundled: Bundles) -> Outline {
-  is_root = bundled.root_flags()
-  without_cycles(bundled.shared, is_root) else with_cycles(bundled.shared, is_root)
+pub spec fn Outline.web(self) -> Web { Web { sizes: @sizes, needs: @needs.lists() } }
+
+pub spec fn Outline.describes(self, shared: Web, is_root: [Bool]) -> Bool {
+  is_ordered(@web()) and stands_for(@web(), shared, @part_of, is_root)
+}
+
+pub spec fn is_ordered(parts: Web) -> Bool {
+  every id in 0..parts.sizes.size {
+    every below in 0..parts.sizes.size {
+      if parts.names(id, below) { id < below }
+    }
+  }
+}
+
+// `is_root` flags the bundles that captures name.
+pub fn Outline.of(shared: Objects, is_root: [Bool]) -> Outline {
+  require is_root.size == shared.sizes.size
+  claim result.describes(shared.web(), is_root)
+
+  without_cycles(shared, is_root) else with_cycles(shared, is_root)
 }
 
 fn with_cycles(shared: Objects, is_root: [Bool]) -> Outline {
+  proved require is_root.size == shared.sizes.size
+  claim result.describes(shared.web(), is_root)
+
   leaders = cycles.leaders(shared)
-  var sizes = List<ByteCount>.filled(leaders.size, 0), pairs = List<(u32, u32)>()
+  merged = merged_by(leaders, shared, is_root)
   var has_root = List.filled(leaders.size, false)
   for bundle, leader in leaders {
-    sizes[leader] += shared.sizes[bundle]
+    invariant every done in 0..bundle {
+      if is_root[done] { has_root[leaders[done]] }
+    }
+
     if is_root[bundle] { has_root[leader] = true }
-    for needed in shared.needs.at(bundle) {
-      if leaders[needed] != leader { pairs.push((leader, leaders[needed])) }
+  }
+
+  outlined = without_cycles(merged, has_root) else panic("the cycles have been merged")
+  part_of = leaders.map(leader => outlined.part_of[leader])
+  proof merging.merges_combine(
+    outlined.web(),
+    merged.web(),
+    shared.web(),
+    outlined.part_of,
+    leaders,
+    part_of,
+    has_root,
+    is_root,
+  )
+  Outline { ..outlined, part_of }
+}
+
+// Each leader takes over the sizes and the needs of those that it leads.
+fn merged_by(leaders: [BundleId], shared: Objects, is_root: [Bool]) -> Objects {
+  proved require cycles.are_leaders(shared, leaders)
+  claim result.sizes.size == leaders.size
+    and stands_for(result.web(), shared.web(), leaders, is_root)
+
+  spec fine = shared.web()
+  var sizes = List<ByteCount>.filled(leaders.size, 0), pairs = List<(u32, u32)>()
+  for bundle, leader in leaders {
+    invariant sizes.size == leaders.size
+    invariant every id, size in sizes {
+      size == range_list(0, bundle)
+        .sum(node => if part_at(leaders, node) == id { fine.size_of(node) } else { 0 })
+    }
+
+    invariant every pair in pairs { fine.reaches(pair.0, pair.1) and has_node(leaders, pair.1) }
+    invariant every user in 0..bundle {
+      every used in fine.needs[user] {
+        used < leaders.size and is_paired(pairs, leaders[user], leaders[used])
+      }
+    }
+
+    sizes[leader] += shared.sizes[bundle]
+    spec before = pairs
+    needs = shared.needs.at(bundle)
+    for at, needed in needs {
+      invariant before.is_prefix_of(pairs)
+      invariant every pair in pairs { fine.reaches(pair.0, pair.1) and has_node(leaders, pair.1) }
+      invariant every used in needs[..at] {
+        used < leaders.size and is_paired(pairs, leader, leaders[used])
+      }
+
+      other = leaders[needed]
+      prove fine.names(bundle, needed) and fine.reaches(leader, needed)
+      if other != leader { pairs.push((leader, other)) }
     }
   }
 
   merged = Objects { sizes, needs: Rows.of_pairs(leaders.size, pairs) }
-  outlined = without_cycles(merged, has_root) else panic("the cycles have been merged")
-  Outline { ..outlined, part_of: leaders.map(leader => outlined.part_of[leader]) }
+  proof merging.heads_suffice(merged.web(), fine, leaders, is_root, range_list(0, leaders.size), 0)
+  merged
 }
 
-// Until a bundle is placed, `part` is that of the latest one that needed it. `users` counts the
-// references that it's still waiting for, plus `heads_part` if a capture or two parts need it.
+// Until a bundle is placed, `part` is that of the latest one that needed it. `users` has `one_user`
+// for each reference that it's still waiting for, plus `heads_part` if a capture or two parts need
+// it.
 type Progress { users: u32 = 0, part: PartId = no_part }
 
-const heads_part: u32 = 1 << 31
+const heads_part: u32 = 1
+const one_user: u32 = 2
+
+inline fn Progress.is_head(self) -> Bool { @users % one_user == heads_part }
+inline fn Progress.is_waiting(self) -> Bool { @users >= one_user }
+
+// A bundle in this part has been placed, so there's one reference fewer to wait for.
+inline fn Progress.note_user(edit self, id: PartId) {
+  claim (old self).is_waiting() and @part == id
+  claim @is_head() == ((old self).is_head() or (old @part != no_part and old @part != id))
+
+  @users = (@users | (heads_part * u32((@part != no_part) & (@part != id)))) - one_user
+  @part = id
+}
 
 // Places each bundle after all of those that need it, or returns none if a cycle prevents that.
 // Both of its walks are breadth-first, so that they can prefetch.
 fn without_cycles(shared: Objects, is_root: [Bool]) -> Outline? {
+  proved require is_root.size == shared.sizes.size
+  claim if result is some(outline) { outline.describes(shared.web(), is_root) }
+
   var progress = List.filled(is_root.size, Progress {})
   var queue = List.filled(is_root.size + 1, u32(0))
-  needed_count = count_users(shared.needs, is_root, edit progress, edit queue)
-  var end = 0
+  count_users(shared.needs, is_root, edit progress, edit queue)
+  var end = 0, at = 0
   for bundle, state in progress {
+    invariant 0 <= end <= bundle and queue.size == is_root.size + 1
+    invariant every later in 0..end {
+      queue[later] < bundle
+        and progress[queue[later]].users == heads_part
+        and every earlier in 0..later { queue[earlier] < queue[later] }
+    }
+
+    invariant every done in 0..bundle {
+      if progress[done].users == heads_part {
+        any place in 0..end { queue[place] == done }
+      }
+    }
+
     queue[end] = u32(bundle)
     end += Int(state.users == heads_part)
   }
 
-  var sizes: List<ByteCount> = [0], pairs = List<(PartId, BundleId)>(), at = 0
+  // A pair is a part and a bundle that it needs.
+  var sizes: List<ByteCount> = [0], pairs = List<(PartId, BundleId)>()
+  spec fine = shared.web()
+  spec var heads: List<Int> = [-1]
+  spec var is_placed = range_list(0, is_root.size).map(_ => false)
   while at < end {
+    invariant progress.size == is_root.size and heads.size == sizes.size and sizes.size > 0
+    invariant is_queue(queue, at, end, progress, is_placed)
+    invariant has_heads(fine, is_root, progress, is_placed, heads)
+    invariant are_pairs(fine, pairs, progress, is_placed, heads)
+    invariant every user in 0..is_root.size {
+      if is_placed[user] {
+        every used in fine.needs[user] { has_pair(pairs, progress[user].part, used) }
+      }
+    }
+
+    invariant every id in 1..sizes.size { sizes[id] == placed_size(fine, progress, is_placed, id) }
+
     if at % batch_size == 0 {
       batch = queue[at..end].first_items(batch_size)
       prefetch_needs(shared.needs, batch, progress)
@@ -66,44 +190,96 @@ fn without_cycles(shared: Objects, is_root: [Bool]) -> Outline? {
 
     bundle = queue[at]
     at += 1
-    if progress[bundle].users == heads_part {
+    spec was_placed = is_placed
+    spec earlier = progress
+    if progress[bundle].is_head() {
       progress[bundle].part = u32(sizes.size)
       sizes.push(0)
+      spec heads = heads + [bundle]
     }
 
     id = progress[bundle].part
     sizes[id] += shared.sizes[bundle]
-    for needed in shared.needs.at(bundle) {
-      edit below = progress[needed]
-      if below.part != id {
-        below.users |= heads_part * u32(below.part != no_part)
-        below.part = id
-        pairs.push((id, needed))
+    spec is_placed = is_placed.with_item_at(bundle, true)
+    spec placed = progress
+    spec before = pairs
+    needs = shared.needs.at(bundle)
+    for done, needed in needs {
+      invariant progress.size == is_root.size and before.is_prefix_of(pairs)
+      invariant every other, state in progress {
+        if is_placed[other] { state.part == placed[other].part }
       }
 
-      below.users -= 1
+      invariant is_queue(queue, at, end, progress, is_placed)
+      invariant has_heads(fine, is_root, progress, is_placed, heads)
+      invariant are_pairs(fine, pairs, progress, is_placed, heads)
+      invariant every used in needs[..done] { has_pair(pairs, id, used) }
+
+      prove if needed < progress.size {
+        fine.names(bundle, needed) and fine.reaches(heads[id], needed)
+      }
+
+      if progress[needed].part != id { pairs.push((id, needed)) }
+      progress[needed].note_user(id)
       queue[end] = needed
-      end += Int(below.users % heads_part == 0)
+      end += Int(not progress[needed].is_waiting())
+    }
+
+    prove every other in 1..sizes.size {
+      placed_size(fine, progress, is_placed, other)
+        == placed_size(fine, earlier, was_placed, other)
+          + if other == id { fine.sizes[bundle] } else { 0 }
+    } by {
+      placing_adds_size(fine, earlier, was_placed, progress, bundle, other)
     }
   }
 
-  if end < needed_count { return none }
+  if progress.any(state => state.is_waiting()) { return none }
   part_of = progress.map(state => state.part)
-  for edit pair in pairs { pair.1 = part_of[pair.1] }
-  pairs.retain(pair => pair.0 != pair.1)
-  Outline { needs: Rows.of_pairs(sizes.size, pairs), sizes, part_of }
+  prove every bundle, id in part_of { is_placed[bundle] == (id != no_part) }
+  outline = Outline { needs: links_between(sizes.size, pairs, part_of), sizes, part_of }
+  prove every id in 1..outline.sizes.size {
+    outline.sizes[id] == merging.size_of_part(fine, outline.part_of, id)
+  }
+
+  proof merging.heads_suffice(outline.web(), fine, outline.part_of, is_root, heads, 1)
+  outline
 }
 
-// Only counts references from the bundles that captures need, and returns the number of those.
-fn count_users(
-  needs: Rows,
-  is_root: [Bool],
-  edit progress: [Progress],
-  edit queue: [BundleId],
-) -> Int {
+// The other parts that each part needs, given the bundles that it needs.
+fn links_between(
+  part_count: Size,
+  take pairs: List<(PartId, BundleId)>,
+  part_of: [PartId],
+) -> Rows {
+  claim result.lists().size == part_count
+  claim every (id, bundle) in pairs {
+    bundle < part_of.size
+      and (id == part_of[bundle] or (id < part_count and result.lists()[id].has(part_of[bundle])))
+  }
+
+  claim every id in 0..part_count {
+    every below in result.lists()[id] {
+      id != below and any pair in pairs { pair.0 == id and part_of[pair.1] == below }
+    }
+  }
+
+  for edit pair in pairs { pair.1 = part_of[pair.1] }
+  pairs.retain(pair => pair.0 != pair.1)
+  Rows.of_pairs(part_count, pairs)
+}
+
+// Only counts references from the bundles that captures need. No claim rests on the counts, since
+// one that's too low fails a guard, and one that's too high looks like a cycle.
+fn count_users(needs: Rows, is_root: [Bool], edit progress: [Progress], edit queue: [BundleId]) {
+  proved require progress.size == is_root.size
+  claim every bundle, state in progress {
+    state.part == no_part and state.is_head() == is_root[bundle]
+  }
+
   var at = 0, end = 0
   for bundle, flag in is_root {
-    progress[bundle].users = heads_part * u32(flag)
+    progress[bundle] = Progress { users: heads_part * u32(flag) }
     queue[end] = u32(bundle)
     end += Int(flag)
   }
@@ -116,13 +292,11 @@ fn count_users(
     for needed in needs.at(queue[at]) {
       queue[end] = needed
       end += Int(progress[needed].users == 0)
-      progress[needed].users += 1
+      progress[needed].users += one_user
     }
 
     at += 1
   }
-
-  end
 }
 
 const batch_size = 64

@@ -1,7 +1,9 @@
+import ./bundles { Bundles }
 import ./samples { graph_of, packed_of, roots_of }
 
 fn parts_of(objects: [(Int, List<Int>)], captures: [List<Int>]) -> (List<Int>, List<List<Int>>) {
-  parts = Outline.of(Bundles.of(packed_of(objects), roots_of(captures)))
+  bundled = Bundles.of(packed_of(objects), roots_of(captures))
+  parts = Outline.of(bundled.shared, bundled.root_flags())
   (parts.sizes.map(size => Int(size)), graph_of(parts.needs).to_lists())
 }
 
@@ -22,7 +24,7 @@ test "what two parts share is a part of its own, which each needs once" {
 test "a root's parts hold just the bundles that it needs" (seed: u64, is_dense: Bool) {
   sample = if is_dense { samples.tangle(seed, 30) } else { samples.sparse(seed, 60) }
   bundled = Bundles.of(packed_of(sample.objects), roots_of(sample.captures))
-  parts = Outline.of(bundled)
+  parts = Outline.of(bundled.shared, bundled.root_flags())
   part_of = parts.part_of
   var sizes = List<ByteCount>.filled(parts.sizes.size, 0)
   for bundle, id in part_of { sizes[id] += bundled.shared.sizes[bundle] }

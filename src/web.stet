@@ -38,16 +38,20 @@ pub spec fn Web.is_needed(self, roots: [u32], node: Int) -> Bool {
   any root in roots { @reaches(root, node) }
 }
 
-// The size of the flagged nodes together, with each counted once.
+pub spec fn Web.size_of(self, node: Int) -> Int { @sizes.get(node) else 0 }
+
+// The size of the chosen nodes together, with each counted once.
+pub spec fn Web.size_where(self, is_chosen: fn(Int) -> Bool) -> Int {
+  range_list(0, @sizes.size).sum(node => if is_chosen(node) { @size_of(node) } else { 0 })
+}
+
 pub spec fn Web.total_size(self, flags: [Bool]) -> Int {
-  range_list(0, @sizes.size).sum(node => if is_flagged(node, flags) { @sizes[node] } else { 0 })
+  @size_where(node => is_flagged(node, flags))
 }
 
 // The size of what the roots need that isn't kept yet.
 pub spec fn Web.extra_cost(self, roots: [u32], is_kept: [Bool]) -> Int {
-  range_list(0, @sizes.size).sum(node => {
-    if @is_needed(roots, node) and not is_flagged(node, is_kept) { @sizes[node] } else { 0 }
-  })
+  @size_where(node => @is_needed(roots, node) and not is_flagged(node, is_kept))
 }
 
 pub spec fn is_flagged(node: Int, flags: [Bool]) -> Bool { 0 <= node < flags.size and flags[node] }
@@ -114,7 +118,7 @@ pub proof fn Web.flagging_adds_size(self, flags: [Bool], node: Int) {
   sum_differs_at(
     range_list(0, @sizes.size),
     node,
-    other => if is_flagged(other, flags.with_item_at(node, true)) { @sizes[other] } else { 0 },
-    other => if is_flagged(other, flags) { @sizes[other] } else { 0 },
+    other => if is_flagged(other, flags.with_item_at(node, true)) { @size_of(other) } else { 0 },
+    other => if is_flagged(other, flags) { @size_of(other) } else { 0 },
   )
 }
