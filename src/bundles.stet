@@ -5,10 +5,12 @@
 // into a *bundle*, whose size is added up once. A page's images join the page, and a gallery its
 // index.
 import parallel
+import ./demand { Demand }
 import ./objects { ByteCount, ObjectId, Objects }
 import ./packed { PackedObjects }
 import ./rows { Rows }
 import ./tally { Repeats, Tally }
+import ./web { are_flagged }
 
 // A shared bundle's position in `Bundles.shared`.
 pub type BundleId = u32
@@ -133,21 +135,69 @@ simd fn Walk.finish(edit self, objects: PackedObjects, heads: Repeats, count: Si
   Group { sizes, needs, members }
 }
 
+// The shared bundles, and those that each capture's own objects need.
+pub spec fn Bundles.demand(self) -> Demand {
+  opaque
+
+  claim result.web == @shared.web() and result.captures.size == @capture_count
+  claim every rank, roots in result.captures { roots == row_in(@captures, rank) }
+
+  Demand {
+    web: @shared.web(),
+    captures: range_list(0, @capture_count).map(rank => row_in(@captures, rank)),
+  }
+}
+
+pub spec fn Bundles.own_size(self, rank: Int) -> Int {
+  opaque
+
+  claim result >= 0 and result == size_in(@captures, rank)
+
+  size_in(@captures, rank)
+}
+
+spec fn row_in(groups: [Group], bundle: Int) -> List<BundleId> {
+  group = groups.get(bundle / group_size) else return []
+  group.needs.lists().get(bundle % group_size) else []
+}
+
+spec fn size_in(groups: [Group], bundle: Int) -> Int {
+  group = groups.get(bundle / group_size) else return 0
+  group.sizes.get(bundle % group_size) else 0
+}
+
 // The size of what only this capture needs. Here and below, ranks count from 0.
 pub inline fn Bundles.own_bytes(self, rank: Size) -> ByteCount {
+  claim result == @own_size(rank)
+
   @captures[rank / group_size].sizes[rank % group_size]
 }
 
 // The shared bundles that this capture's own objects need.
 pub inline fn Bundles.roots(self, rank: Size) -> [BundleId] {
+  claim if rank < @capture_count { result == @demand().captures[rank] }
+
   @captures[rank / group_size].needs.at(rank % group_size)
 }
 
 // Flags each shared bundle that's a root of any capture.
 pub fn Bundles.root_flags(self) -> List<Bool> {
+  claim result.size == @shared.sizes.size
+  claim every roots in @demand().captures { are_flagged(roots, result) }
+
   var is_root = List.filled(@shared.sizes.size, false)
-  for group in @captures {
-    for root in group.needs.ids { is_root[root] = true }
+  for number, group in @captures {
+    invariant is_root.size == @shared.sizes.size
+    invariant every done in 0..number { are_flagged(@captures[done].needs.ids, is_root) }
+
+    spec before = is_root
+    for at, root in group.needs.ids {
+      invariant is_root.size == before.size
+        and every bundle, was in before { is_root[bundle] or not was }
+      invariant are_flagged(group.needs.ids[..at], is_root)
+
+      is_root[root] = true
+    }
   }
 
   is_root

@@ -1,6 +1,6 @@
 // Gives each capture its turn at the budget, in order of rank.
-import ./bundles { Bundles }
-import ./history { Rank, never_kept }
+import ./bundles { BundleId, Bundles }
+import ./history { Rank, never_kept, tells_turns }
 import ./marker { Marker }
 import ./memory { Memory }
 import ./objects { ByteCount }
@@ -16,6 +16,8 @@ pub fn Turns.charge(self, rank: Size) -> Int { @rooms[rank] - @rooms[rank + 1] }
 pub data Choice { turns: Turns, is_kept: List<Bool>, kept_at: List<Rank> }
 
 pub fn choose(bundled: Bundles, budget: ByteCount, take remembered: Memory) -> Choice {
+  require bundled.capture_count <= never_kept
+  proved require identical(remembered.bundled, bundled)
   claim result.turns.is_kept.size == bundled.capture_count
 
   // A capture that's kept has its shared bundles, and everything that they need.
@@ -32,6 +34,8 @@ pub fn choose(bundled: Bundles, budget: ByteCount, take remembered: Memory) -> C
   // No room is wasted on a bundle that only rejected captures need.
   claim has_only_needed(bundled, result.turns.is_kept, result.is_kept)
 
+  claim tells_turns(bundled.demand(), result.turns.is_kept, result.kept_at, result.is_kept)
+
   var marker = Marker(bundled.shared, budget), turns = Turns { is_kept: [], rooms: [budget] }
   var kept_at = List.filled(bundled.shared.sizes.size, never_kept)
   for rank in 0..bundled.capture_count {
@@ -40,10 +44,22 @@ pub fn choose(bundled: Bundles, budget: ByteCount, take remembered: Memory) -> C
     invariant marker.own_bytes == own_total(bundled, turns.is_kept)
     invariant has_kept_roots(bundled, turns.is_kept, marker.is_kept)
 
+    invariant identical(marker.objects, bundled.shared) and identical(remembered.bundled, bundled)
+    invariant tells_turns(bundled.demand(), turns.is_kept, kept_at, marker.is_kept)
+
     // A rollback leaves nothing behind.
     invariant has_only_needed(bundled, turns.is_kept, marker.is_kept)
 
-    turns.is_kept.push(take_turn(bundled, rank, edit marker, edit remembered, edit kept_at))
+    turns.is_kept.push(
+      take_turn(
+        bundled,
+        rank,
+        edit marker,
+        edit remembered,
+        edit kept_at,
+        proof_only(turns.is_kept),
+      )
+    )
     turns.rooms.push(marker.room)
   }
 
@@ -57,15 +73,39 @@ fn take_turn(
   edit marker: Marker,
   edit remembered: Memory,
   edit kept_at: [Rank],
+  verdicts: ProofOnly<List<Bool>>,
 ) -> Bool {
+  proved require identical(marker.objects, bundled.shared)
+    and identical(remembered.bundled, bundled)
+  proved require rank == verdicts.size and rank < bundled.capture_count <= never_kept
+  proved require tells_turns(bundled.demand(), verdicts, kept_at, marker.is_kept)
+  claim tells_turns(bundled.demand(), verdicts + [result], kept_at, marker.is_kept)
+
   if bundled.own_bytes(rank) > marker.room or remembered.rules_out(rank) { return false }
   if not marker.try_to_keep(bundled.roots(rank), bundled.own_bytes(rank)) {
     remembered.note_rollback(rank, edit marker, kept_at)
     return false
   }
 
-  for bundle in marker.trail { kept_at[bundle] = u32(rank) }
+  note_turn(edit kept_at, marker.trail, u32(rank))
+  prove every bundle, turn in kept_at {
+    turn
+      == if bundled.demand().needs(rank, bundle) and not (old marker.is_kept)[bundle] {
+        rank
+      } else {
+        (old kept_at)[bundle]
+      }
+  }
+
   true
+}
+
+fn note_turn(edit kept_at: [Rank], trail: [BundleId], rank: Rank) {
+  claim every bundle, turn in kept_at {
+    turn == if any marked in trail { marked == bundle } { rank } else { (old kept_at)[bundle] }
+  }
+
+  for bundle in trail { kept_at[bundle] = rank }
 }
 
 // The size of the kept captures' own bundles.

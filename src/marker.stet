@@ -40,6 +40,7 @@ pub fn Marker.try_to_keep(edit self, roots: [ObjectId], own_bytes: ByteCount) ->
   claim if result {
     are_flagged(roots, @is_kept)
       and adds_needed(@objects, roots, old @is_kept, @is_kept)
+      and adds_trail(old @is_kept, @is_kept, @trail)
       and @room == old @room - own_bytes - @objects.web().extra_cost(roots, old @is_kept)
       and @own_bytes == old @own_bytes + own_bytes
   } else {

@@ -3,12 +3,12 @@
 // Whatever doesn't fit now never will: a later capture may pay for some of it, but takes at least
 // as much from the room. So nothing here goes stale.
 import ./bundles { Bundles }
-import ./history { History, Rank }
+import ./history { History, Rank, are_turns }
 import ./marker { Marker }
 import ./pricing
 
 pub type Memory {
-  bundled: read Bundles,
+  pub readonly bundled: read Bundles,
   is_bundle_too_large: List<Bool>,
   is_capture_too_large: List<Bool>,
 
@@ -39,6 +39,9 @@ pub fn Memory.rules_out(self, rank: Size) -> Bool {
 
 // Learns from the trace that the marker has just rolled back.
 pub fn Memory.note_rollback(edit self, rank: Size, edit marker: Marker, kept_at: [Rank]) {
+  proved require are_turns(@bundled.demand(), kept_at)
+  claim identical(@bundled, old @bundled)
+
   needs = @bundled.shared.needs
   @steps_rolled_back += steps_of_trail(marker)
   if @bundled.roots(rank).max_by(root => needs.at(root).size) is some(suspect) {
@@ -58,6 +61,9 @@ fn steps_of_trail(marker: Marker) -> Int {
 
 // Finds all of the captures from `first_rank` down that wouldn't fit if their turn came now.
 fn Memory.screen(edit self, first_rank: Size, room: Int, kept_at: [Rank]) {
+  proved require are_turns(@bundled.demand(), kept_at)
+  claim identical(@bundled, old @bundled)
+
   is_open =
     List.filled_by(@bundled.capture_count, rank => rank >= first_rank and not @rules_out(rank))
   for rank, cost in pricing.extra_costs(History(@bundled, kept_at), is_open, pricing.Tuning {}) {

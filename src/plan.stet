@@ -1,7 +1,7 @@
 // Works out all that the lists say, from an archive and a budget.
 import ./bundles { Bundles }
 import ./collector { Turns }
-import ./history { History, Rank }
+import ./history { History, Rank, are_turns }
 import ./memory { Memory }
 import ./objects { ByteCount }
 import ./packed { PackedObjects, Sizes }
@@ -16,6 +16,7 @@ pub type Plan {
   bundled: Bundles,
   kept_at: List<Rank>,
 }
+  claim are_turns(@bundled.demand(), @kept_at)
 
 // The captures are in order of rank, with the highest first.
 pub fn Plan.of(take objects: PackedObjects, take captures: Rows, budget: ByteCount) -> Plan {
