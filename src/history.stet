@@ -155,6 +155,11 @@ pub fn History.new(bundled: Bundles, kept_at: [Rank]) -> History {
 // The size of the parts that the capture would have added at its turn.
 pub spec fn History.cost(self, rank: Int) -> Int { owed_size(@demand, @kept_at, rank) }
 
+// Whether each of these ranks is paired with its cost.
+pub spec fn History.has_costs(self, costs: [(Rank, ByteCount)]) -> Bool {
+  every entry in costs { entry.1 == @cost(entry.0) }
+}
+
 pub spec fn History.owes(self, rank: Int, id: Int) -> Bool { is_owed(@demand, @kept_at, rank, id) }
 
 pub inline fn History.needs_of(self, id: Int) -> [PartId] {
