@@ -175,7 +175,8 @@ pub inline fn Bundles.own_bytes(self, rank: Size) -> ByteCount {
 
 // The shared bundles that this capture's own objects need.
 pub inline fn Bundles.roots(self, rank: Size) -> [BundleId] {
-  claim if rank < @capture_count { result == @demand().captures[rank] }
+  require rank < @capture_count
+  claim result == @demand().captures[rank]
 
   @captures[rank / group_size].needs.at(rank % group_size)
 }

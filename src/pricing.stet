@@ -9,6 +9,9 @@ import ./lanes
 import ./objects { ByteCount }
 import ./outline { PartId, no_part }
 import ./rows { Rows }
+import ./web { are_distinct, is_flagged, is_listed }
+
+part proofs/pricing
 
 // These affect time, and never a result. A step is a reference that a trace follows.
 pub data Tuning {
@@ -23,43 +26,83 @@ pub data Tuning {
   job_count: Size = 16,
 }
 
+const layer_count = 2
+
 // A capture, and the largest two of its parts, each of which may be `no_part`.
-type Request { largest: [PartId; 2], rank: Rank }
+type Request { largest: [PartId; layer_count], rank: Rank }
 
 // For each rank, what that capture would have added at its turn if it `is_wanted`, or else 0.
 pub fn extra_costs(past: History, is_wanted: [Bool], tuning: Tuning) -> List<ByteCount> {
+  claim result.size == is_wanted.size
+  claim every rank, cost in result {
+    cost == if is_wanted[rank] { past.bundled.own_size(rank) + past.cost(rank) } else { 0 }
+  }
+
   requests = sorted_requests(past, is_wanted, tuning)
   job_size = max(requests.size.ceil_div(tuning.job_count), 1)
-  outcomes = parallel.map(requests.chunks(job_size).list(), job => trace_each(past, job, tuning))
+  outcomes = parallel.filled_by(requests.size.ceil_div(job_size), job => {
+    trace_each(past, requests.chunk_up_to(job, job_size), tuning)
+  })
 
   var costs = List<ByteCount>.filled(is_wanted.size, 0), unfinished = List<Rank>()
+  var is_priced = List.filled(is_wanted.size, false)
   for outcome in outcomes {
-    for (rank, bytes) in outcome.costs { costs[rank] = bytes }
+    invariant are_priced(past, costs, is_priced)
+
+    fill_in(past, outcome.costs, edit costs, edit is_priced)
     unfinished.extend(outcome.unfinished)
   }
 
-  for (rank, bytes) in lanes.shared_costs(past, unfinished) { costs[rank] = bytes }
+  fill_in(past, lanes.shared_costs(past, unfinished), edit costs, edit is_priced)
+  if is_priced != is_wanted { panic("just the wanted captures have been priced") }
+  spec shared = costs
   costs.parallel_each((rank, edit cost) => {
+    invariant every other, was in shared {
+      costs[other]
+        == was + if other < rank and is_wanted[other] { past.bundled.own_size(other) } else { 0 }
+    }
+
     if is_wanted[rank] { cost += past.bundled.own_bytes(rank) }
   })
 
   costs
 }
 
+fn fill_in(
+  past: History,
+  found: [(Rank, ByteCount)],
+  edit costs: [ByteCount],
+  edit is_priced: [Bool],
+) {
+  proved require past.has_costs(found) and are_priced(past, costs, is_priced)
+  claim are_priced(past, costs, is_priced)
+
+  for (rank, bytes) in found {
+    invariant are_priced(past, costs, is_priced)
+
+    (costs[rank], is_priced[rank]) = (bytes, true)
+  }
+}
+
 // Sorts them by their largest parts, with a counting sort for the first.
 fn sorted_requests(past: History, is_wanted: [Bool], tuning: Tuning) -> List<Request> {
+  claim are_requests(past, result)
+
   hefts = hefts_of(past)
   is_large = past.part_of.map(id => hefts[id] >= tuning.min_heft)
   largest = parallel.filled_by(is_wanted.size, rank => {
     if is_wanted[rank] { largest_roots(past, u32(rank), is_large, hefts) } else { [no_part; 2] }
   })
 
+  prove every rank, heads in largest { are_heads(past, heads, rank) }
   var starts = List.filled(past.parts.size + 1, u32(0))
   for rank, heads in largest { starts[heads[0] + 1] += u32(is_wanted[rank]) }
   for id in 0..past.parts.size { starts[id + 1] += starts[id] }
 
   var requests = List.filled(starts[past.parts.size], Request { largest: [no_part; 2], rank: 0 })
   for rank, heads in largest {
+    invariant are_requests(past, requests)
+
     if not is_wanted[rank] { continue }
     requests[starts[heads[0]]] = Request { largest: heads, rank: u32(rank) }
     starts[heads[0]] += 1
@@ -67,6 +110,8 @@ fn sorted_requests(past: History, is_wanted: [Bool], tuning: Tuning) -> List<Req
 
   var start: u32 = 0
   for end in starts {
+    invariant are_requests(past, requests)
+
     if not requests[start..end].is_sorted_by(request => request.largest[1]) {
       requests[start..end].sort_by_int(request => request.largest[1])
     }
@@ -89,10 +134,15 @@ fn hefts_of(past: History) -> List<u32> {
 
 // `is_large` has a flag for each bundle. Of two parts with the same heft, the outer one is first.
 inline fn largest_roots(past: History, rank: Rank, is_large: [Bool], hefts: [u32]) -> [PartId; 2] {
+  claim are_heads(past, result, rank)
+
   var first = no_part, second = no_part
-  for root in past.bundled.roots(rank) {
+  for at, root in past.bundled.roots(rank) {
+    invariant are_heads(past, [first, second], rank)
+
     if not is_large[root] { continue }
     id = past.part_of[root]
+    prove id == past.demand.captures[rank][at]
     if id == first or not past.is_unkept(id, rank) { continue }
     if (hefts[id], first) > (hefts[first], id) {
       (first, second) = (id, first)
@@ -108,12 +158,21 @@ inline fn largest_roots(past: History, rank: Rank, is_large: [Bool], hefts: [u32
 type Outcome { costs: List<(Rank, ByteCount)> = [], unfinished: List<Rank> = [], steps: Int = 0 }
 
 fn trace_each(past: History, requests: [Request], tuning: Tuning) -> Outcome {
-  var tracer = Tracer { past, is_marked: List.filled(past.parts.size, false) }, outcome = Outcome {}
+  proved require are_requests(past, requests)
+  claim past.has_costs(result.costs)
+
+  var tracer = Tracer { past, marks: Marks(past.parts.size - 1) }, outcome = Outcome {}
   for first in 0..requests.size by batch_size {
+    invariant identical(tracer.past, past) and tracer.has_layers() and past.has_costs(outcome.costs)
+
     batch = requests[first..].first_items(batch_size)
     roots = fetch_roots(past, batch)
-    for id in roots.ids { tracer.is_marked.prefetch(id) }
+    for id in roots.ids { tracer.marks.is_marked.prefetch(id) }
     for at, request in batch {
+      invariant identical(tracer.past, past)
+        and tracer.has_layers()
+        and past.has_costs(outcome.costs)
+
       if tracer.cost(requests[first + at..], roots.at(at), tuning) is some(bytes) {
         outcome.costs.push((request.rank, bytes))
       } else {
@@ -130,23 +189,21 @@ const batch_size = 256
 // The parts that each capture starts from. Those are scattered, so each step of finding them is
 // taken for the whole batch, which lets its cache misses overlap.
 fn fetch_roots(past: History, batch: [Request]) -> Rows {
+  claim result.lists().size == batch.size
+  claim every at, request in batch {
+    request.rank < past.demand.captures.size
+      and result.lists()[at] == past.demand.captures[request.rank]
+  }
+
   slices = batch.map(request => past.bundled.roots(request.rank))
   for roots in slices { roots.prefetch(0) }
 
-  var ids = List<u32>()
-  ends = slices.map(roots => {
-    ids.extend(roots)
-    ids.size
-  })
-
-  for edit id in ids { id = past.part_of[id] }
-  for id in ids {
+  found = Rows.of(slices).renamed(past.part_of)
+  for id in found.ids {
     past.parts.prefetch(id)
     past.parts.prefetch(Int(id) + 1)
   }
 
-  var found = Rows()
-  found.add_rows(ends, ids)
   found
 }
 
@@ -157,25 +214,68 @@ type Layer {
 
   // In order, each turn at which some of it was kept, and how much of it wasn't before then.
   unkept_until: List<(Rank, ByteCount)>,
+
+  // The parts in this layer and those below it.
+  trail: ProofOnly<List<PartId>>,
 }
 
 fn Layer.cost_at(self, rank: Rank) -> ByteCount {
+  claim any at in 0..@unkept_until.size {
+    is_entry_for(rank, @unkept_until, at) and result == @unkept_until[at].1
+  }
+
   @unkept_until[@unkept_until.partition_point(entry => entry.0 < rank)].1
 }
 
-// The trail has the marked parts, with those of the lowest layer first.
-type Tracer {
-  past: read History,
-  is_marked: List<Bool>,
-  trail: List<PartId> = [],
-  layers: List<Layer> = [],
-  steps: Int = 0,
+// The trail has the marked parts, in the order that they were marked.
+type Marks { is_marked: List<Bool>, trail: List<PartId> = [] }
+  claim are_distinct(@trail) and every id in @trail { is_flagged(id, @is_marked) }
+  claim every id, is_marked in @is_marked { not is_marked or is_listed(id, @trail) }
+
+fn Marks.new(part_count: Size) -> Marks { Marks { is_marked: List.filled(part_count, false) } }
+
+inline fn Marks.add(edit self, id: PartId) {
+  claim @is_marked.size == old @is_marked.size and id < @is_marked.size
+  claim @trail == if is_listed(id, old @trail) { old @trail } else { old @trail + [id] }
+
+  if not replace(edit @is_marked[id], true) { @trail.push(id) }
 }
+
+inline fn Marks.roll_back(edit self, trail_size: Size) {
+  claim @is_marked.size == old @is_marked.size
+  claim trail_size <= old @trail.size and @trail == (old @trail)[..trail_size]
+
+  undone = @trail[trail_size..]
+  for at, id in undone {
+    invariant @is_marked.size == old @is_marked.size
+    invariant every other, was in old @is_marked {
+      @is_marked[other] == (was and not is_listed(other, undone[..at]))
+    }
+
+    @is_marked[id] = false
+  }
+
+  @trail.truncate(trail_size)
+}
+
+// The parts of the lowest layer are marked first.
+type Tracer { past: read History, marks: Marks, layers: List<Layer> = [], steps: Int = 0 }
+  claim @marks.is_marked.size == @past.kept_at.size
 
 // The size of the parts that the first of these would have added, or none if that takes too long.
 fn Tracer.cost(edit self, upcoming: [Request], roots: [PartId], tuning: Tuning) -> ByteCount? {
+  proved require @has_layers()
+    and upcoming.size > 0
+    and are_heads(@past, upcoming[0].largest, upcoming[0].rank)
+  proved require @past.demand.captures.get(upcoming[0].rank) == roots
+  claim identical(@past, old @past) and @has_layers()
+  claim if result is some(bytes) { bytes == @past.cost(upcoming[0].rank) }
+
   Request { largest, rank } = upcoming[0]
   for depth, head in largest {
+    invariant identical(@past, old @past) and @has_layers() and @layers.size >= depth
+    invariant every lower in 0..depth { @layers[lower].head == largest[lower] }
+
     if @layers.get(depth)?.head == head { continue }
     is_common = upcoming.get(tuning.min_sharers) is some(later)
       and later.largest[..=depth] == largest[..=depth]
@@ -184,72 +284,135 @@ fn Tracer.cost(edit self, upcoming: [Request], roots: [PartId], tuning: Tuning) 
     }
   }
 
-  start = @trail.size
-  for id in roots {
-    if @past.is_unkept(id, rank) { @mark(id) }
-  }
-
-  is_finished = @trace(start, rank, tuning.max_steps)
-  bytes = @trail[start..].sum(id => @past.parts[id].size)
-  @roll_back(start)
-  if is_finished { bytes + @layers.sum(layer => layer.cost_at(rank)) } else { none }
+  start = @marks.trail.size
+  spec layered = @marks.trail
+  proof layers_add_up(@past, @layers, layered, largest, rank)
+  is_finished = @trace(roots, rank, tuning.max_steps)
+  proof if is_finished { trace_is_exact(@past, @marks.trail, start, rank) }
+  bytes = @marks.trail[start..].sum(id => @past.parts[id].size)
+  prove bytes == unkept_size(@past, @marks.trail[start..], rank)
+  @marks.roll_back(start)
+  if is_finished { bytes + @layers[0].cost_at(rank) + @layers[1].cost_at(rank) } else { none }
 }
 
 // Replaces the layers from this depth up, or only removes them and returns false.
 fn Tracer.set_layer(edit self, depth: Size, head: PartId, max_steps: Int) -> Bool {
-  if depth < @layers.size { @roll_back(@layers[depth].trail_start) }
+  proved require @has_layers() and depth <= @layers.size and depth < layer_count
+  claim identical(@past, old @past) and @has_layers()
+  claim if result {
+    @layers.size == depth + 1
+      and @layers[depth].head == head
+      and every lower in 0..depth { @layers[lower].head == (old @layers)[lower].head }
+  }
+
+  if depth < @layers.size { @marks.roll_back(@layers[depth].trail_start) }
   @layers.truncate(depth)
+  prove @has_layers()
 
   // A layer serves captures of any rank, so it's traced as at the first turn.
-  trail_start = @trail.size
-  @mark(head)
-  if not @trace(trail_start, 0, max_steps) {
-    @roll_back(trail_start)
+  trail_start = @marks.trail.size
+  if head != no_part and not @trace([head], 0, max_steps) {
+    @marks.roll_back(trail_start)
     return false
   }
 
-  var unkept_until = List<(Rank, ByteCount)>(), unkept = 0
-  for id in @trail[trail_start..] {
-    found = @past.parts[id]
-    if found.kept_at == never_kept {
-      unkept += found.size
-    } else {
-      unkept_until.push((found.kept_at, found.size))
-    }
-  }
-
-  unkept_until.sort_by_int(entry => entry.0)
-  unkept_until.push((never_kept, unkept))
-  for at in reverse 1..unkept_until.size { unkept_until[at - 1].1 += unkept_until[at].1 }
-  @layers.push(Layer { head, trail_start, unkept_until })
+  unkept_until = unkept_by_turn(@past, @marks.trail[trail_start..])
+  layer = Layer { head, trail_start, unkept_until, trail: proof_only(@marks.trail) }
+  prove layer.is_traced(@past)
+  @layers.push(layer)
   true
 }
 
-// Marks what the trail needs from `start` on, apart from what was kept before this rank's turn.
+fn unkept_by_turn(past: History, ids: [PartId]) -> List<(Rank, ByteCount)> {
+  proved require every id in ids { id < past.kept_at.size }
+  claim tells_unkept_sizes(result, past, ids)
+
+  var entries = List<(Rank, ByteCount)>(), unkept: ByteCount = 0
+  for at, id in ids {
+    invariant every rank: Rank {
+      size_from(rank, entries) + unkept == unkept_size(past, ids[..at], rank)
+    }
+
+    found = past.parts[id]
+    if found.kept_at == never_kept {
+      unkept += found.size
+    } else {
+      entries.push((found.kept_at, found.size))
+    }
+  }
+
+  spec unsorted = entries
+  entries.sort_by_int(entry => entry.0)
+  prove every rank: Rank { size_from(rank, entries) == size_from(rank, unsorted) } by {
+    permutation_sum(entries, unsorted, entry => if entry.0 >= rank { entry.1 } else { 0 })
+  }
+
+  entries.push((never_kept, unkept))
+  spec sorted = entries
+  prove every rank: Rank { size_from(rank, sorted) == unkept_size(past, ids, rank) }
+  for at in reverse 1..entries.size {
+    invariant entries.size == sorted.size
+    invariant every other, entry in entries {
+      entry.0 == sorted[other].0
+        and entry.1
+          == if other < at - 1 { sorted[other].1 } else { sorted[other..].sum(later => later.1) }
+    }
+
+    entries[at - 1].1 += entries[at].1
+  }
+
+  proof later_entries_add_up(sorted)
+  entries
+}
+
+// Marks what the roots need, apart from what's marked already or was kept before this rank's turn.
 // Returns false if it gave up.
-inline fn Tracer.trace(edit self, start: Size, rank: Rank, max_steps: Int) -> Bool {
+inline fn Tracer.trace(edit self, roots: [PartId], rank: Rank, max_steps: Int) -> Bool {
+  spec start = old @marks.trail.size
+  claim identical(@past, old @past) and identical(@layers, old @layers)
+  claim adds_owed(@past, old @marks.trail, @marks.trail, roots, rank)
+  claim if result {
+    has_unkept(@past, @marks.trail, roots, rank)
+      and every at in start..@marks.trail.size { is_scanned(@past, @marks.trail, at, rank) }
+  }
+
   past = @past
   steps_before = @steps
-  var scanned = start
-  while scanned < @trail.size {
-    id = @trail[scanned]
+  var scanned = @marks.trail.size
+  mark_unkept(past, roots, rank, edit @marks)
+  while scanned < @marks.trail.size {
+    invariant @marks.is_marked.size == past.kept_at.size and start <= scanned <= @marks.trail.size
+    invariant adds_owed(past, old @marks.trail, @marks.trail, roots, rank)
+    invariant has_unkept(past, @marks.trail, roots, rank)
+    invariant every at in start..scanned { is_scanned(past, @marks.trail, at, rank) }
+
+    id = @marks.trail[scanned]
     scanned += 1
     needs = past.needs_of(id)
     if @steps - steps_before + needs.size > max_steps { return false }
     @steps += needs.size
-    for needed in needs {
-      if past.is_unkept(needed, rank) { @mark(needed) }
+    prove every needed in needs {
+      if needed < past.kept_at.size {
+        past.demand.web.names(id, needed) and past.demand.web.is_needed(roots, needed)
+      }
     }
+
+    mark_unkept(past, needs, rank, edit @marks)
   }
 
   true
 }
 
-inline fn Tracer.mark(edit self, id: PartId) {
-  if not replace(edit @is_marked[id], true) { @trail.push(id) }
-}
+inline fn mark_unkept(past: History, ids: [PartId], rank: Rank, edit marks: Marks) {
+  proved require marks.is_marked.size == past.kept_at.size
+  claim marks.is_marked.size == past.kept_at.size and has_unkept(past, marks.trail, ids, rank)
+  claim adds_unkept(past, old marks.trail, marks.trail, ids, rank)
 
-inline fn Tracer.roll_back(edit self, trail_size: Size) {
-  for id in @trail[trail_size..] { @is_marked[id] = false }
-  @trail.truncate(trail_size)
+  for at, id in ids {
+    invariant marks.is_marked.size == past.kept_at.size
+      and has_unkept(past, marks.trail, ids[..at], rank)
+    invariant adds_unkept(past, old marks.trail, marks.trail, ids, rank)
+
+    if past.is_unkept(id, rank) { marks.add(id) }
+  }
 }

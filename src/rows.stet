@@ -30,10 +30,30 @@ pub fn Rows.new() -> Rows {
   Rows {}
 }
 
-pub fn Rows.of(lists: [List<u32>]) -> Rows {
-  var rows = Rows()
-  for list in lists { rows.add_rows([list.size], list) }
-  rows
+pub fn Rows.of(lists: [[u32]]) -> Rows {
+  claim result.lists() == lists
+
+  var starts: List<Size> = [0], ids = List<u32>()
+  for at, list in lists {
+    invariant starts.size == at + 1 and are_bounds(starts, ids.size)
+    invariant every row in 0..at { ids[starts[row]..starts[row + 1]] == lists[row] }
+
+    ids.extend(list)
+    starts.push(ids.size)
+  }
+
+  Rows { starts, ids }
+}
+
+// The same rows, with `names[id]` in place of each id.
+pub fn Rows.renamed(take self, names: [u32]) -> Rows {
+  claim result.lists().size == @lists().size
+  claim every row, ids in @lists() {
+    result.lists()[row].size == ids.size
+      and every at, id in ids { names.get(id) == result.lists()[row][at] }
+  }
+
+  Rows { ids: @ids.map(id => names[id]), starts: @starts }
 }
 
 // Makes `count` rows, and puts each id in the row that's paired with it.

@@ -23,7 +23,8 @@ pub fn packed_of(rows: [(Int, List<Int>)]) -> PackedObjects {
 }
 
 pub fn roots_of(captures: [List<Int>]) -> Rows {
-  Rows.of(captures.map(roots => roots.map(root => u32(root))))
+  lists = captures.map(roots => roots.map(root => u32(root)))
+  Rows.of(lists.map(list => list[..]))
 }
 
 pub fn graph_of(rows: Rows) -> Graph {

@@ -60,6 +60,16 @@ pub spec fn are_flagged(nodes: [u32], flags: [Bool]) -> Bool {
   every node in nodes { is_flagged(node, flags) }
 }
 
+pub spec fn is_listed(node: Int, nodes: [u32]) -> Bool {
+  any other in nodes { other == node }
+}
+
+pub spec fn are_distinct(nodes: [u32]) -> Bool {
+  every later, node in nodes {
+    every earlier in 0..later { nodes[earlier] != node }
+  }
+}
+
 pub proof fn Web.reaching_is_transitive(self, start: Int, middle: Int, end: Int) {
   about @reaches(start, middle), @reaches(middle, end)
   claim if @reaches(start, middle) and @reaches(middle, end) { @reaches(start, end) }
@@ -121,4 +131,38 @@ pub proof fn Web.flagging_adds_size(self, flags: [Bool], node: Int) {
     other => if is_flagged(other, flags.with_item_at(node, true)) { @size_of(other) } else { 0 },
     other => if is_flagged(other, flags) { @size_of(other) } else { 0 },
   )
+}
+
+// Adding up a list counts each node once, if none is on it twice.
+pub proof fn Web.lists_each_once(self, nodes: [u32], is_counted: [Bool]) {
+  require are_distinct(nodes)
+  decreases nodes.size
+  claim nodes.sum(node => if is_flagged(node, is_counted) { @size_of(node) } else { 0 })
+    == @size_where(node => is_flagged(node, is_counted) and is_listed(node, nodes))
+
+  if nodes.last() is some(last) {
+    rest = nodes[..nodes.size - 1]
+    @lists_each_once(rest, is_counted)
+    prove not is_listed(last, rest)
+    prove every node in 0..@sizes.size {
+      is_listed(node, nodes) == (is_listed(node, rest) or node == last)
+    }
+
+    if last < @sizes.size {
+      sum_differs_at(
+        range_list(0, @sizes.size),
+        last,
+        node => if is_flagged(node, is_counted) and is_listed(node, nodes) {
+          @size_of(node)
+        } else {
+          0
+        },
+        node => if is_flagged(node, is_counted) and is_listed(node, rest) {
+          @size_of(node)
+        } else {
+          0
+        },
+      )
+    }
+  }
 }

@@ -1,0 +1,180 @@
+// What holds of the layers and of a trace, and why they add up to a capture's cost.
+part of pricing
+
+spec fn are_priced(past: History, costs: [ByteCount], is_priced: [Bool]) -> Bool {
+  costs.size == is_priced.size and every rank, cost in costs {
+    cost == if is_priced[rank] { past.cost(rank) } else { 0 }
+  }
+}
+
+// Whether each of the heads is a root of this capture, if it's a part at all.
+spec fn are_heads(past: History, heads: [PartId; 2], rank: Int) -> Bool {
+  roots = past.demand.captures.get(rank) else []
+  (heads[0] == no_part or is_listed(heads[0], roots))
+    and (heads[1] == no_part or is_listed(heads[1], roots))
+}
+
+spec fn are_requests(past: History, requests: [Request]) -> Bool {
+  every request in requests { are_heads(past, request.largest, request.rank) }
+}
+
+spec fn is_unkept(past: History, id: Int, rank: Int) -> Bool {
+  0 <= id < past.kept_at.size and past.kept_at[id] >= rank
+}
+
+spec fn unkept_size(past: History, ids: [PartId], rank: Int) -> Int {
+  ids.sum(id => if is_unkept(past, id, rank) { past.demand.web.size_of(id) } else { 0 })
+}
+
+// Whether the trail has each of these parts that wasn't kept before this rank's turn.
+spec fn has_unkept(past: History, trail: [PartId], ids: [PartId], rank: Int) -> Bool {
+  every id in ids {
+    if is_unkept(past, id, rank) { is_listed(id, trail) }
+  }
+}
+
+spec fn is_scanned(past: History, trail: [PartId], at: Int, rank: Int) -> Bool {
+  0 <= at < trail.size
+    and trail[at] < past.kept_at.size
+    and has_unkept(past, trail, past.demand.web.needs[trail[at]], rank)
+}
+
+spec fn adds_unkept(
+  past: History,
+  before: [PartId],
+  after: [PartId],
+  ids: [PartId],
+  rank: Int,
+) -> Bool {
+  before.is_prefix_of(after) and every at in before.size..after.size {
+    is_unkept(past, after[at], rank) and is_listed(after[at], ids)
+  }
+}
+
+spec fn adds_owed(
+  past: History,
+  before: [PartId],
+  after: [PartId],
+  roots: [PartId],
+  rank: Int,
+) -> Bool {
+  before.is_prefix_of(after) and every at in before.size..after.size {
+    is_unkept(past, after[at], rank) and past.demand.web.is_needed(roots, after[at])
+  }
+}
+
+// Whether this is the first entry whose turn isn't before the rank's.
+spec fn is_entry_for(rank: Int, entries: [(Rank, ByteCount)], at: Int) -> Bool {
+  0 <= at < entries.size and entries[at].0 >= rank and (at == 0 or entries[at - 1].0 < rank)
+}
+
+spec fn tells_unkept_sizes(entries: [(Rank, ByteCount)], past: History, ids: [PartId]) -> Bool {
+  opaque
+  every rank: Rank {
+    every at, entry in entries {
+      if is_entry_for(rank, entries, at) { entry.1 == unkept_size(past, ids, rank) }
+    }
+  }
+}
+
+spec fn size_from(rank: Int, entries: [(Rank, ByteCount)]) -> Int {
+  entries.sum(entry => if entry.0 >= rank { entry.1 } else { 0 })
+}
+
+proof fn later_entries_add_up(entries: [(Rank, ByteCount)]) {
+  require every later, entry in entries {
+    every earlier in 0..later { entries[earlier].0 <= entry.0 }
+  }
+
+  claim every rank: Rank {
+    every at in 0..entries.size {
+      if is_entry_for(rank, entries, at) {
+        entries[at..].sum(later => later.1) == size_from(rank, entries)
+      }
+    }
+  } by {
+    prove size_from(rank, entries[..at]) == 0
+    prove size_from(rank, entries[at..]) == entries[at..].sum(later => later.1)
+  }
+}
+
+// A layer adds only what its head needs, and leaves no marked part with a need that isn't marked.
+spec fn Layer.is_traced(self, past: History) -> Bool {
+  @trail_start <= @trail.size
+    and (every at in 0..@trail.size { is_scanned(past, @trail, at, 0) })
+    and (every at in @trail_start..@trail.size {
+      @head != no_part and past.demand.web.reaches(@head, @trail[at])
+    })
+    and tells_unkept_sizes(@unkept_until, past, @trail[@trail_start..])
+}
+
+// The parts in the layers below this depth.
+spec fn trail_below(depth: Int, layers: [Layer]) -> List<PartId> {
+  if 0 < depth <= layers.size { layers[depth - 1].trail } else { [] }
+}
+
+spec fn are_layers(past: History, layers: [Layer], trail: [PartId]) -> Bool {
+  layers.size <= layer_count
+    and trail == trail_below(layers.size, layers)
+    and every depth, layer in layers {
+      layer.is_traced(past)
+        and layer.trail_start == trail_below(depth, layers).size
+        and layer.trail[..layer.trail_start] == trail_below(depth, layers)
+    }
+}
+
+spec fn Tracer.has_layers(self) -> Bool { are_layers(@past, @layers, @marks.trail) }
+
+proof fn layers_add_up(
+  past: History,
+  layers: [Layer],
+  trail: [PartId],
+  heads: [PartId; 2],
+  rank: Rank,
+) {
+  require are_layers(past, layers, trail), are_heads(past, heads, rank)
+  require layers.size == 2, layers[0].head == heads[0], layers[1].head == heads[1]
+  claim every at, id in trail {
+    past.demand.needs(rank, id) and is_scanned(past, trail, at, 0)
+  }
+
+  claim every low, low_entry in layers[0].unkept_until {
+    every high, high_entry in layers[1].unkept_until {
+      if is_entry_for(rank, layers[0].unkept_until, low)
+          and is_entry_for(rank, layers[1].unkept_until, high) {
+        low_entry.1 + high_entry.1 == unkept_size(past, trail, rank)
+      }
+    }
+  }
+
+  prove trail == layers[0].trail[layers[0].trail_start..] + layers[1].trail[layers[1].trail_start..]
+}
+
+// A trail that has only what a capture needs, and leaves nothing unkept to follow, has its cost.
+proof fn trace_is_exact(past: History, trail: [PartId], start: Int, rank: Rank) {
+  require 0 <= start <= trail.size, rank < past.demand.captures.size, are_distinct(trail)
+  require every at, id in trail {
+    past.demand.needs(rank, id) and is_scanned(past, trail, at, rank)
+  }
+
+  require has_unkept(past, trail, past.demand.captures[rank], rank)
+  claim past.cost(rank)
+    == unkept_size(past, trail[..start], rank) + unkept_size(past, trail[start..], rank)
+
+  prove every id in 0..past.kept_at.size {
+    if past.owes(rank, id) { is_listed(id, trail) }
+  } by {
+    past.owes_by_way_of(rank, id)
+  }
+
+  flags = past.kept_at.map(turn => turn >= rank)
+  past.demand.web.lists_each_once(trail, flags)
+  prove every id in 0..flags.size {
+    past.owes(rank, id) == (is_flagged(id, flags) and is_listed(id, trail))
+  }
+
+  prove past.cost(rank)
+    == past.demand.web.size_where(id => is_flagged(id, flags) and is_listed(id, trail))
+  prove unkept_size(past, trail, rank)
+    == trail.sum(id => if is_flagged(id, flags) { past.demand.web.size_of(id) } else { 0 })
+}
