@@ -156,6 +156,11 @@ pub spec fn Bundles.own_size(self, rank: Int) -> Int {
   size_in(@captures, rank)
 }
 
+// The size of the bundles that this capture needs and no kept capture above it does.
+pub spec fn Bundles.extra_cost(self, verdicts: [Bool], rank: Int) -> Int {
+  @own_size(rank) + @demand().extra_cost(verdicts, rank)
+}
+
 spec fn row_in(groups: [Group], bundle: Int) -> List<BundleId> {
   group = groups.get(bundle / group_size) else return []
   group.needs.lists().get(bundle % group_size) else []

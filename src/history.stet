@@ -182,3 +182,20 @@ pub proof fn History.owes_by_way_of(self, rank: Int, id: Int) {
     @demand.web.has_last_step(root, id)
   }
 }
+
+pub proof fn owes_extra_cost(
+  demand: Demand,
+  verdicts: [Bool],
+  kept_at: [Rank],
+  is_kept: [Bool],
+  rank: Int,
+) {
+  require tells_turns(demand, verdicts, kept_at, is_kept),
+    0 <= rank < demand.captures.size <= never_kept
+  claim owed_size(demand, kept_at, rank) == demand.extra_cost(verdicts, rank)
+  claim if rank >= verdicts.size {
+    owed_size(demand, kept_at, rank) == demand.web.extra_cost(demand.captures[rank], is_kept)
+  }
+
+  prove every node, turn in kept_at { (turn < rank) == demand.is_kept_before(verdicts, rank, node) }
+}

@@ -3,9 +3,10 @@
 // Whatever doesn't fit now never will: a later capture may pay for some of it, but takes at least
 // as much from the room. So nothing here goes stale.
 import ./bundles { Bundles }
-import ./history { History, Rank, are_turns }
+import ./history { History, Rank, are_turns, never_kept, owed_size }
 import ./marker { Marker }
 import ./pricing
+import ./web { is_flagged }
 
 pub type Memory {
   pub readonly bundled: read Bundles,
@@ -18,7 +19,35 @@ pub type Memory {
   max_steps: Int,
 }
 
+// Whether all that's remembered as too large is too large for this marker's room.
+pub spec fn Memory.is_true_of(self, marker: Marker) -> Bool {
+  identical(marker.objects, @bundled.shared) and @are_too_large(marker.is_kept, marker.room)
+}
+
+spec fn Memory.are_too_large(self, is_kept: [Bool], room: Int) -> Bool {
+  (every bundle: u32 {
+    if is_flagged(bundle, @is_bundle_too_large) {
+      @bundled.shared.web().extra_cost([bundle], is_kept) > room
+    }
+  })
+    and every rank in 0..@bundled.capture_count {
+      if is_flagged(rank, @is_capture_too_large) { cost_now(@bundled, rank, is_kept) > room }
+    }
+}
+
+// What the capture would add to these bundles.
+pub spec fn cost_now(bundled: Bundles, rank: Int, is_kept: [Bool]) -> Int {
+  bundled.own_size(rank)
+    + bundled.shared.web().extra_cost(bundled.demand().captures.get(rank) else [], is_kept)
+}
+
+pub spec fn Memory.is_blank(self) -> Bool {
+  not @is_bundle_too_large.has(true) and not @is_capture_too_large.has(true)
+}
+
 pub fn Memory.new(bundled: Bundles) -> Memory {
+  claim identical(result.bundled, bundled) and result.is_blank()
+
   needs = bundled.shared.needs
   Memory.with_max_steps(bundled, 4 * (needs.count() + needs.ids.size + bundled.capture_count))
 }
@@ -37,10 +66,52 @@ pub fn Memory.rules_out(self, rank: Size) -> Bool {
   @is_capture_too_large[rank] or @bundled.roots(rank).any(root => @is_bundle_too_large[root])
 }
 
+// A capture that's ruled out doesn't fit.
+pub proof fn Memory.rules_out_rightly(self, marker: Marker, rank: Size) {
+  require @is_true_of(marker), rank < @bundled.capture_count
+  claim if @rules_out(rank) returns true { cost_now(@bundled, rank, marker.is_kept) > marker.room }
+
+  roots = @bundled.demand().captures[rank]
+  if roots.first_where(root => is_flagged(root, @is_bundle_too_large)) is some(root) {
+    @bundled.shared.web().more_roots_cost_more(roots, root, marker.is_kept)
+  }
+}
+
+// What's remembered stays true when more is kept.
+pub proof fn Memory.never_goes_stale(self, before: Marker, after: Marker) {
+  require @is_true_of(before), identical(after.objects, before.objects)
+  require after.budget == before.budget, after.own_bytes >= before.own_bytes
+  require every bundle, was_kept in before.is_kept {
+    is_flagged(bundle, after.is_kept) or not was_kept
+  }
+
+  claim @is_true_of(after)
+
+  shared = @bundled.shared.web()
+  prove every bundle: u32 {
+    if is_flagged(bundle, @is_bundle_too_large) {
+      shared.extra_cost([bundle], after.is_kept) > after.room
+    }
+  } by {
+    shared.saves_no_more_than_it_keeps([bundle], before.is_kept, after.is_kept)
+  }
+
+  prove every rank, roots in @bundled.demand().captures {
+    if is_flagged(rank, @is_capture_too_large) {
+      cost_now(@bundled, rank, after.is_kept) > after.room
+    }
+  } by {
+    shared.saves_no_more_than_it_keeps(roots, before.is_kept, after.is_kept)
+  }
+}
+
 // Learns from the trace that the marker has just rolled back.
 pub fn Memory.note_rollback(edit self, rank: Size, edit marker: Marker, kept_at: [Rank]) {
-  proved require are_turns(@bundled.demand(), kept_at)
-  claim identical(@bundled, old @bundled)
+  proved require @is_true_of(marker) and are_turns_before(rank, @bundled, kept_at, marker.is_kept)
+  claim identical(@bundled, old @bundled) and @is_true_of(marker)
+  claim identical(marker.objects, old marker.objects) and marker.budget == old marker.budget
+  claim marker.is_kept == old marker.is_kept and marker.room == old marker.room
+  claim marker.own_bytes == old marker.own_bytes
 
   needs = @bundled.shared.needs
   @steps_rolled_back += steps_of_trail(marker)
@@ -50,23 +121,50 @@ pub fn Memory.note_rollback(edit self, rank: Size, edit marker: Marker, kept_at:
   }
 
   if @steps_rolled_back > @max_steps {
-    @screen(rank + 1, marker.room, kept_at)
+    @screen(rank, marker, kept_at)
     @max_steps = 2 * @steps_rolled_back
   }
+}
+
+// Whether the flagged bundles were kept at these turns, all of which came before this rank's.
+pub spec fn are_turns_before(
+  rank: Int,
+  bundled: Bundles,
+  kept_at: [Rank],
+  is_kept: [Bool],
+) -> Bool {
+  are_turns(bundled.demand(), kept_at)
+    and bundled.capture_count <= never_kept
+    and every bundle, turn in kept_at {
+      if is_flagged(bundle, is_kept) { turn < rank } else { turn == never_kept }
+    }
 }
 
 fn steps_of_trail(marker: Marker) -> Int {
   marker.trail.sum(bundle => 1 + marker.objects.needs.at(bundle).size)
 }
 
-// Finds all of the captures from `first_rank` down that wouldn't fit if their turn came now.
-fn Memory.screen(edit self, first_rank: Size, room: Int, kept_at: [Rank]) {
-  proved require are_turns(@bundled.demand(), kept_at)
-  claim identical(@bundled, old @bundled)
+// Finds all of the captures below this rank that wouldn't fit if their turn came now.
+fn Memory.screen(edit self, rank: Size, marker: Marker, kept_at: [Rank]) {
+  proved require @is_true_of(marker) and are_turns_before(rank, @bundled, kept_at, marker.is_kept)
+  claim identical(@bundled, old @bundled) and @is_true_of(marker)
 
-  is_open =
-    List.filled_by(@bundled.capture_count, rank => rank >= first_rank and not @rules_out(rank))
-  for rank, cost in pricing.extra_costs(History(@bundled, kept_at), is_open, pricing.Tuning {}) {
-    if cost > room { @is_capture_too_large[rank] = true }
+  is_open = List.filled_by(@bundled.capture_count, lower => lower > rank and not @rules_out(lower))
+  costs = pricing.extra_costs(History(@bundled, kept_at), is_open, pricing.Tuning {})
+  prove every lower, roots in @bundled.demand().captures {
+    if lower > rank {
+      owed_size(@bundled.demand(), kept_at, lower)
+        == @bundled.shared.web().extra_cost(roots, marker.is_kept)
+    }
+  }
+
+  for lower, cost in costs {
+    invariant every other in 0..@bundled.capture_count {
+      if is_flagged(other, @is_capture_too_large) {
+        cost_now(@bundled, other, marker.is_kept) > marker.room
+      }
+    }
+
+    if cost > marker.room { @is_capture_too_large[lower] = true }
   }
 }

@@ -166,3 +166,15 @@ pub proof fn Web.lists_each_once(self, nodes: [u32], is_counted: [Bool]) {
     }
   }
 }
+
+// Keeping more lowers a cost by no more than the size of what's been kept.
+pub proof fn Web.saves_no_more_than_it_keeps(self, roots: [u32], before: [Bool], after: [Bool]) {
+  require every node, was_kept in before { is_flagged(node, after) or not was_kept }
+  claim @extra_cost(roots, before) + @total_size(before)
+    <= @extra_cost(roots, after) + @total_size(after)
+}
+
+pub proof fn Web.more_roots_cost_more(self, roots: [u32], root: u32, is_kept: [Bool]) {
+  require roots.has(root)
+  claim @extra_cost([root], is_kept) <= @extra_cost(roots, is_kept)
+}
