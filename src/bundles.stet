@@ -81,12 +81,7 @@ inline fn each_group<T: Owned>(
 }
 
 fn named_twice(objects: PackedObjects, captures: Rows) -> Repeats {
-  jobs = objects.references.chunks(1 << 16).list() + captures.ids.chunks(1 << 16).list()
-  Tally
-    .of(objects.count(), jobs.size, (edit tally, job) => {
-      for object in jobs[job] { tally.add(object) }
-    })
-    .repeats()
+  Tally.of(objects.count(), objects.references, captures.ids).repeats()
 }
 
 // A breadth-first walk of a group's objects. It needs no marks, since each is only named once.
@@ -211,21 +206,25 @@ pub fn Bundles.root_flags(self) -> List<Bool> {
 
 // Flags each object that's in the bundle of a kept capture, or in a shared one that's kept.
 pub fn Bundles.kept_objects(self, kept_captures: [Bool], kept_shared: [Bool]) -> List<Bool> {
-  kept = Tally.of(@object_count, @captures.size + @shared_members.size, (edit tally, job) => {
-    if job < @captures.size {
-      @captures[job].members.add_kept(kept_captures.chunk_up_to(job, group_size), edit tally)
-    } else {
-      number = job - @captures.size
-      @shared_members[number].add_kept(kept_shared.chunk_up_to(number, group_size), edit tally)
+  kept = Tally.sum(parallel.filled_by(tally.worker_count, worker => {
+    var found = Tally(@object_count)
+    for number in worker..@captures.size by tally.worker_count {
+      @captures[number].members.add_kept(kept_captures.chunk_up_to(number, group_size), edit found)
     }
-  })
+
+    for number in worker..@shared_members.size by tally.worker_count {
+      @shared_members[number].add_kept(kept_shared.chunk_up_to(number, group_size), edit found)
+    }
+
+    found
+  }))
 
   parallel.filled_by(@object_count, object => kept.has(object))
 }
 
-fn Members.add_kept(self, is_owner_kept: [Bool], edit tally: Tally) {
+fn Members.add_kept(self, is_owner_kept: [Bool], edit found: Tally) {
   if not is_owner_kept.has(true) { return }
   for at, object in @objects {
-    if is_owner_kept[@owners[at]] { tally.add(object) }
+    if is_owner_kept[@owners[at]] { found.add(object) }
   }
 }

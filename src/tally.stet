@@ -1,81 +1,267 @@
 // Finds which ids come up once or more in a long job, on several cores.
 import parallel
+import ./web { are_distinct, is_listed }
 
 // Each worker has a tally of its own, so more of them would cost more to add together.
-const worker_count = 4
+pub const worker_count = 4
 
 // A bit for each of 64 ids.
 type Word { once: u64 = 0, twice: u64 = 0 }
+  claim @twice & ~@once == 0
+
+spec fn Word.count(self, bit: Int) -> Int { Int(has_bit(@once, bit)) + Int(has_bit(@twice, bit)) }
+
+inline fn Word.plus(self, other: Word) -> Word {
+  claim every bit in 0..64 { result.count(bit) == min(@count(bit) + other.count(bit), 2) }
+
+  Word { once: @once | other.once, twice: @twice | other.twice | (@once & other.once) }
+}
+
+inline fn Word.only(bit: u32) -> Word {
+  require bit < 64
+  claim every other in 0..64 { result.count(other) == Int(other == bit) }
+
+  Word { once: u64(1) << bit }
+}
 
 pub type Tally { words: List<Word> }
 
-// Calls `add_ids` for each of `job_count` jobs, to add ids that are below `limit`.
-pub inline fn Tally.of(limit: Size, job_count: Size, add_ids: pure fn(edit Tally, Int)) -> Tally {
-  var tallies = parallel.filled_by(worker_count, worker => {
-    var tally = Tally { words: List.filled(limit.ceil_div(64), Word {}) }
-    for job in worker..job_count by worker_count { add_ids(edit tally, job) }
+// How many times the id has come up, but no more than 2.
+pub spec fn Tally.count(self, id: Int) -> Int {
+  claim 0 <= result <= 2
+
+  if 0 <= id < 64 * @words.size { @words[id / 64].count(id % 64) } else { 0 }
+}
+
+// It has room for the ids below `limit`.
+pub fn Tally.new(limit: Size) -> Tally {
+  claim every id: u32 { result.count(id) == 0 }
+
+  proof zero_has_no_bits()
+  Tally { words: List.filled(limit.ceil_div(64), Word {}) }
+}
+
+// Counts the ids in both lists.
+pub fn Tally.of(limit: Size, one: [u32], other: [u32]) -> Tally {
+  claim every id: u32 {
+    result.count(id) == min(one.count_of(id) + other.count_of(id), 2)
+  }
+
+  tallies = parallel.filled_by(worker_count, worker => {
+    var tally = Tally(limit)
+    tally.add_all(share_of(worker, one))
+    tally.add_all(share_of(worker, other))
     tally
   })
 
-  var total = tallies.remove(0)
-  for other in tallies {
-    for at, edit word in total.words {
-      word.twice |= other.words[at].twice | (other.words[at].once & word.once)
-      word.once |= other.words[at].once
-    }
+  proof shares_add_up(one)
+  proof shares_add_up(other)
+  Tally.sum(tallies)
+}
+
+fn share_of(worker: Int, ids: [u32]) -> [u32] {
+  require 0 <= worker < worker_count
+
+  ids[ids.size * worker / worker_count..ids.size * (worker + 1) / worker_count]
+}
+
+proof fn shares_add_up(ids: [u32]) {
+  claim every id: u32 {
+    ids.count_of(id)
+      == share_of(0, ids).count_of(id)
+        + share_of(1, ids).count_of(id)
+        + share_of(2, ids).count_of(id)
+        + share_of(3, ids).count_of(id)
   }
 
+  prove ids == share_of(0, ids) + share_of(1, ids) + share_of(2, ids) + share_of(3, ids)
+}
+
+// Adds up the workers' tallies.
+pub fn Tally.sum(take tallies: List<Tally>) -> Tally {
+  require tallies.size == worker_count
+  claim every id: u32 {
+    result.count(id) == min(
+      tallies[0].count(id) + tallies[1].count(id) + tallies[2].count(id) + tallies[3].count(id),
+      2,
+    )
+  }
+
+  var total = tallies.remove(0)
+  total.add_tally(tallies[0])
+  total.add_tally(tallies[1])
+  total.add_tally(tallies[2])
   total
 }
 
-pub inline fn Tally.add(edit self, id: u32) {
-  edit word = @words[id / 64]
-  word.twice |= word.once & (u64(1) << (id % 64))
-  word.once |= u64(1) << (id % 64)
+fn Tally.add_tally(edit self, other: Tally) {
+  require @words.size == other.words.size
+  claim every id: u32 { @count(id) == min((old self).count(id) + other.count(id), 2) }
+
+  for at, edit word in @words { word = word.plus(other.words[at]) }
 }
 
-pub inline fn Tally.has(self, id: Size) -> Bool { (@words[id / 64].once >> (id % 64)) & 1 == 1 }
+pub inline fn Tally.add(edit self, id: u32) {
+  claim every other: u32 {
+    @count(other) == min((old self).count(other) + Int(other == id), 2)
+  }
+
+  @words[id / 64] = @words[id / 64].plus(Word.only(id % 64))
+}
+
+fn Tally.add_all(edit self, ids: [u32]) {
+  claim every id: u32 {
+    @count(id) == min((old self).count(id) + ids.count_of(id), 2)
+  }
+
+  for at, id in ids {
+    invariant every other: u32 {
+      @count(other) == min((old self).count(other) + ids[..at].count_of(other), 2)
+    }
+
+    @add(id)
+  }
+}
+
+pub inline fn Tally.has(self, id: Size) -> Bool {
+  claim result == (@count(id) > 0)
+
+  (@words[id / 64].once >> (id % 64)) & 1 == 1
+}
 
 // The ids that came up more than once, numbered in ascending order.
 pub fn Tally.repeats(self) -> Repeats {
-  var ids = List<u32>(), words = List<RepeatWord>()
-  for word in @words {
-    for half in [u32.wrap(word.twice), u32(word.twice >> 32)] {
-      first = 32 * words.size
-      words.push(RepeatWord { bits: half, count_before: u32(ids.size) })
-      var rest = half
-      while rest != 0 {
-        ids.push(u32(first + rest.trailing_zeros()))
-        rest &= rest - 1
-      }
+  claim every id: u32 { is_listed(id, result.ids) == (@count(id) == 2) }
+
+  var repeats = Repeats {}
+  for at, word in @words {
+    invariant repeats.words.size == 2 * at
+    invariant every id: u32 {
+      is_repeat(repeats.words, id) == (id < 64 * at and @count(id) == 2)
     }
+
+    (low, high) = word.repeated_halves()
+    repeats.add_word(low)
+    repeats.add_word(high)
   }
 
-  Repeats { ids, words }
+  repeats
+}
+
+inline fn Word.repeated_halves(self) -> (u32, u32) {
+  claim every bit in 0..32 {
+    has_bit32(result.0, bit) == (@count(bit) == 2)
+      and has_bit32(result.1, bit) == (@count(32 + bit) == 2)
+  }
+
+  (u32.wrap(@twice), u32(@twice >> 32))
 }
 
 type RepeatWord { bits: u32, count_before: u32 }
 
-pub type Repeats { pub readonly ids: List<u32>, words: List<RepeatWord> }
+pub type Repeats { pub readonly ids: List<u32> = [], words: List<RepeatWord> = [] }
+  claim are_numbered(@ids, @words, 32 * @words.size)
+
+spec fn is_repeat(words: [RepeatWord], id: Int) -> Bool {
+  0 <= id < 32 * words.size and has_bit32(words[id / 32].bits, id % 32)
+}
+
+spec fn bits_below(bits: u32, end: Int) -> Int {
+  range_list(0, end).count(bit => has_bit32(bits, bit))
+}
+
+spec fn place_of(words: [RepeatWord], id: Int) -> Int {
+  word = words.get(id / 32) else return 0
+  word.count_before + bits_below(word.bits, id % 32)
+}
+
+// Whether `ids` has just the repeats below `end`, each in the place that its word gives.
+spec fn are_numbered(ids: [u32], words: [RepeatWord], end: Int) -> Bool {
+  (every at, id in ids {
+    id < end and is_repeat(words, id) and place_of(words, id) == at
+  })
+    and every id in 0..end {
+      if is_repeat(words, id) {
+        0 <= place_of(words, id) < ids.size and ids[place_of(words, id)] == id
+      }
+    }
+}
+
+inline fn Repeats.add_word(edit self, bits: u32) {
+  claim @words.size == old @words.size + 1
+  claim every id: u32 {
+    is_repeat(@words, id)
+      == if id / 32 == old @words.size {
+        has_bit32(bits, id % 32)
+      } else {
+        is_repeat(old @words, id)
+      }
+  }
+
+  first = 32 * @words.size
+  @words.push(RepeatWord { bits, count_before: u32(@ids.size) })
+  var rest = bits
+  spec var next = 0
+  while rest != 0 {
+    invariant 0 <= next <= 32 and are_numbered(@ids, @words, first + next)
+    invariant @ids.size == old @ids.size + bits_below(bits, next)
+    invariant every bit in 0..32 {
+      has_bit32(rest, bit) == (bit >= next and has_bit32(bits, bit))
+    }
+
+    bit = take_lowest(edit rest)
+    proof range_list_join(0, next, bit)
+    prove bits_below(bits, bit) == bits_below(bits, next)
+    @ids.push(u32(first + bit))
+    spec next = bit + 1
+  }
+
+  proof zero_has_no_bits()
+}
+
+inline fn take_lowest(edit bits: u32) -> Int {
+  require bits != 0
+  claim 0 <= result < 32 and has_bit32(old bits, result)
+  claim every bit in 0..32 {
+    has_bit32(bits, bit) == (bit > result and has_bit32(old bits, bit))
+  }
+
+  claim every bit in 0..result { not has_bit32(old bits, bit) }
+
+  lowest = bits.trailing_zeros()
+  bits &= bits - 1
+  lowest
+}
 
 // Where this id is in `ids`.
 pub inline fn Repeats.position(self, id: u32) -> u32? {
+  claim if result is some(at) { @ids.get(at) == id } else { not is_listed(id, @ids) }
+
   word = @words[id / 32]
   bit = u32(1) << (id % 32)
+  prove (word.bits & bit != 0) == has_bit32(word.bits, id % 32)
   if word.bits & bit == 0 { return none }
+  proof counts_bits_below(word.bits, id % 32)
   word.count_before + u32((word.bits & (bit - 1)).count_ones())
 }
 
-test "finds the ids that come up once, and those that come up again" (jobs: List<List<u8>>) {
-  tally = Tally.of(256, jobs.size, (edit own, job) => {
-    for id in jobs[job] { own.add(id) }
-  })
+proof fn counts_bits_below(bits: u32, end: u32) {
+  require end < 32
+  decreases end
+  claim (bits & ((u32(1) << end) - 1)).count_ones() == bits_below(bits, end)
 
-  all = jobs.flatten()
-  repeats = tally.repeats()
-  for id in 0..256 {
-    count = all.count(other => other == id)
-    expect tally.has(id) == (count > 0) and repeats.ids.has(u32(id)) == (count > 1)
-    expect repeats.position(u32(id)).map(at => Int(at)) == repeats.ids.find(u32(id))
+  if end > 0 {
+    counts_bits_below(bits, end - 1)
+    counts_one_more(bits, end - 1)
   }
 }
+
+proof fn counts_one_more(bits: u32, bit: u32) {
+  require bit < 31
+  claim (bits & ((u32(1) << (bit + 1)) - 1)).count_ones()
+      == (bits & ((u32(1) << bit) - 1)).count_ones() + Int(has_bit32(bits, bit)) by {
+    cases bit
+  }
+}
+
+pub proof fn Repeats.has_each_once(self) { claim are_distinct(@ids) }
