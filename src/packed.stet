@@ -1,6 +1,8 @@
 // The object graph, as it's held for a large archive.
 import parallel
 import ./objects { ByteCount, ObjectId }
+import ./rows { are_bounds, are_ends }
+import ./web { Web }
 
 // An entry has this in place of any size from here up.
 const large_size = u32.max_value()
@@ -13,17 +15,57 @@ pub type PackedObjects {
   large_sizes: Map<Int, ByteCount> = Map(),
   pub readonly references: List<ObjectId> = [],
 }
+  claim are_bounds(starts_of(@entries), @references.size)
+
+spec fn starts_of(entries: [Entry]) -> List<Int> { entries.map(entry => Int(entry.first_need)) }
+
+spec fn full_size(small: u32, object: Int, large_sizes: Map<Int, ByteCount>) -> Int {
+  if small == large_size { large_sizes.get(object) else 0 } else { small }
+}
+
+// Where each object's needs start in `references`, and then where the last one's end.
+pub spec fn PackedObjects.starts(self) -> List<Int> { starts_of(@entries) }
+
+// The same graph in its plain form.
+pub spec fn PackedObjects.web(self) -> Web {
+  opaque
+
+  claim result.sizes.size == @entries.size - 1
+  claim every object, size in result.sizes {
+    size == full_size(@entries[object].size, object, @large_sizes)
+  }
+
+  claim every object, needs in result.needs {
+    needs == @references[@starts()[object]..@starts()[object + 1]]
+  }
+
+  objects = range_list(0, @entries.size - 1)
+  Web {
+    sizes: objects.map(object => full_size(@entries[object].size, object, @large_sizes)),
+    needs: objects.map(
+      object => @references[@entries[object].first_need..@entries[object + 1].first_need]
+    ),
+  }
+}
 
 pub fn PackedObjects.new() -> PackedObjects { PackedObjects {} }
 
-pub fn PackedObjects.count(self) -> Size { @entries.size - 1 }
+pub fn PackedObjects.count(self) -> Size {
+  claim result == @web().sizes.size
+
+  @entries.size - 1
+}
 
 pub inline fn PackedObjects.size_of(self, object: Int) -> ByteCount {
+  claim if object < @web().sizes.size { result == @web().size_of(object) }
+
   size = @entries[object].size
   if size == large_size { @large_sizes[object] } else { size }
 }
 
 pub inline fn PackedObjects.needs_of(self, object: Int) -> [ObjectId] {
+  claim 0 <= object < @web().sizes.size and result == @web().needs[object]
+
   @references[@entries[object].first_need..@entries[object + 1].first_need]
 }
 
@@ -39,12 +81,15 @@ pub fn PackedObjects.add_objects(
   ends: [Int],
   references: [ObjectId],
 ) {
-  require ends.size == sizes.size
+  require ends.size == sizes.size and are_ends(ends, references.size)
 
   first = @count()
   @entries.grow_by(sizes.size, Entry { size: 0, first_need: 0 })
   edit added = @entries[first..]
   for at, size in sizes {
+    invariant added.size == sizes.size + 1 and added[0].first_need == @references.size
+    invariant every done in 0..at { added[done + 1].first_need == @references.size + ends[done] }
+
     if size >= large_size { @large_sizes[first + at] = size }
     added[at].size = u32(min(size, large_size))
     added[at + 1].first_need = u32(@references.size + ends[at])
@@ -56,7 +101,13 @@ pub fn PackedObjects.add_objects(
 // The objects' sizes alone, at 4 bytes each.
 pub type Sizes { small: List<u32>, large: Map<Int, ByteCount> }
 
+pub spec fn Sizes.list(self) -> List<Int> {
+  range_list(0, @small.size).map(object => full_size(@small[object], object, @large))
+}
+
 pub fn PackedObjects.into_sizes(take self) -> Sizes {
+  claim result.list() == @web().sizes
+
   _ = take @references
   Sizes {
     small: parallel.map(@entries[..@entries.size - 1], entry => entry.size),
@@ -65,5 +116,7 @@ pub fn PackedObjects.into_sizes(take self) -> Sizes {
 }
 
 pub inline fn Sizes.at(self, object: Int) -> ByteCount {
+  claim @list().get(object) == result
+
   if @small[object] == large_size { @large[object] } else { @small[object] }
 }
