@@ -5,24 +5,19 @@
 // into a *bundle*, whose size is added up once. A page's images join the page, and a gallery its
 // index.
 import parallel
+import ./cut { Cut, only_repeats, only_share }
 import ./demand { Demand }
-import ./objects { ByteCount, ObjectId, Objects }
+import ./objects { ByteCount, Objects }
 import ./packed { PackedObjects }
-import ./rows { Rows }
-import ./tally { Repeats, Tally }
-import ./web { are_flagged }
+import ./rows { Rows, are_bounds }
+import ./tally { Tally }
+import ./walk { Group, Members, Walk, group_size }
+import ./web { are_distinct, are_flagged, is_listed }
+
+part proofs/bundles
 
 // A shared bundle's position in `Bundles.shared`.
 pub type BundleId = u32
-
-// Bundles are made in groups, so that the cache misses of many can overlap.
-const group_size = 256
-
-// The objects in a group of bundles, and which of those each is in.
-type Members { objects: List<ObjectId>, owners: List<u8> }
-
-// Each bundle's size, and the shared bundles that it needs.
-type Group { sizes: List<ByteCount>, needs: Rows, members: Members }
 
 pub type Bundles {
   pub readonly shared: Objects,
@@ -33,102 +28,67 @@ pub type Bundles {
 }
 
 pub fn Bundles.of(objects: PackedObjects, take captures: Rows) -> Bundles {
-  heads = named_twice(objects, captures)
-  var sizes = List<ByteCount>(), needs = Rows(), shared_members = List<Members>()
-  shared_groups = each_group(heads.ids.size, (edit walk, first, count) => {
-    for owner in 0..count { walk.queue.push((heads.ids[first + owner], u8(owner))) }
-    walk.finish(objects, heads, count)
-  })
+  heads = Tally.of(objects.count(), objects.references, captures.ids).repeats()
+  spec cut = Cut {
+    demand: Demand { web: objects.web(), captures: captures.lists() },
+    heads: heads.ids,
+  }
 
-  for group in take shared_groups {
+  proof heads.has_each_once()
+  proof repeats_are_enough(cut, objects.starts(), objects.references, captures.starts, captures.ids)
+  walk = Walk(objects, heads, proof_only(cut))
+
+  var sizes = List<ByteCount>(), needs = Rows(), shared_members = List<Members>()
+  for group in take each_group(heads.ids.size, walk, none) {
     sizes.extend(group.sizes)
     needs.append(group.needs)
     shared_members.push(take group.members)
   }
-
-  capture_groups = each_group(captures.count(), (edit walk, first, count) => {
-    for owner in 0..count { walk.follow(captures.at(first + owner), u8(owner), heads) }
-    walk.finish(objects, heads, count)
-  })
 
   Bundles {
     shared: Objects { sizes, needs },
     capture_count: captures.count(),
     object_count: objects.count(),
     shared_members,
-    captures: capture_groups,
+    captures: each_group(captures.count(), walk, captures),
   }
 }
 
-// Calls `make` with an empty walk, the first of each group of bundles, and how many it has.
-inline fn each_group<T: Owned>(
-  bundle_count: Size,
-  make: pure fn(edit Walk, Int, Size) -> T,
-) -> List<T> {
-  job_size = 16 * group_size
-  jobs = parallel.filled_by(bundle_count.ceil_div(job_size), job => {
-    var walk = Walk {}, made = List<T>()
-    for first in job * job_size..min((job + 1) * job_size, bundle_count) by group_size {
-      made.push(make(edit walk, first, min(group_size, bundle_count - first)))
+// Makes the bundles of these captures, or else the shared ones.
+fn each_group(bundle_count: Size, blank: Walk, captures: read Rows?) -> List<Group> {
+  proved require if captures is some(roots) {
+    roots.lists() == blank.cut.demand.captures
+  } else {
+    bundle_count == blank.cut.heads.size
+  }
+
+  group_count = bundle_count.ceil_div(group_size)
+  jobs = parallel.filled_by(group_count.ceil_div(job_size), job => {
+    var walk = copy blank, made = List<Group>()
+    for number in job * job_size..min((job + 1) * job_size, group_count) {
+      invariant walk.cut == blank.cut
+
+      first = number * group_size
+      count = min(group_size, bundle_count - first)
+      made.push(
+        if captures is some(roots) {
+          walk.capture_group(roots, first, count)
+        } else {
+          walk.shared_group(first, count)
+        }
+      )
     }
 
     made
   })
 
-  var all = List<T>()
+  var all = List<Group>()
   for made in take jobs { all.append(made) }
   all
 }
 
-fn named_twice(objects: PackedObjects, captures: Rows) -> Repeats {
-  Tally.of(objects.count(), objects.references, captures.ids).repeats()
-}
-
-// A breadth-first walk of a group's objects. It needs no marks, since each is only named once.
-type Walk { queue: List<(ObjectId, u8)> = [], needs: List<(u32, BundleId)> = [] }
-
-inline fn Walk.follow(edit self, needed: [ObjectId], owner: u8, heads: Repeats) {
-  for object in needed {
-    if heads.position(object) is some(bundle) {
-      @needs.push((owner, bundle))
-    } else {
-      @queue.push((object, owner))
-    }
-  }
-}
-
-// Visits all that the queue leads to, a batch at a time, and leaves the walk empty.
-simd fn Walk.finish(edit self, objects: PackedObjects, heads: Repeats, count: Size) -> Group {
-  var sizes = List<ByteCount>.filled(count, 0), done = 0, parents = [(u32(0), u8(0)); group_size]
-  while done < @queue.size {
-    batch = @queue[done..].first_items(group_size)
-    done += batch.size
-    for (object, _) in batch { objects.prefetch(object) }
-
-    var parent_count = 0
-    for (object, owner) in batch {
-      sizes[owner] += objects.size_of(object)
-      parents[parent_count] = (object, owner)
-      parent_count += Int(not objects.needs_of(object).is_empty())
-    }
-
-    for (object, _) in parents[..parent_count] {
-      needed = objects.needs_of(object)
-      needed.prefetch(0)
-      needed.prefetch(needed.size - 1)
-    }
-
-    for (object, owner) in parents[..parent_count] {
-      @follow(objects.needs_of(object), owner, heads)
-    }
-  }
-
-  members = Members { objects: @queue.map(entry => entry.0), owners: @queue.map(entry => entry.1) }
-  needs = Rows.of_pairs(count, @needs)
-  @queue.clear()
-  @needs.clear()
-  Group { sizes, needs, members }
-}
+// The groups of one job share a walk, and so its buffers.
+const job_size = 16
 
 // The shared bundles, and those that each capture's own objects need.
 pub spec fn Bundles.demand(self) -> Demand {
@@ -209,11 +169,11 @@ pub fn Bundles.kept_objects(self, kept_captures: [Bool], kept_shared: [Bool]) ->
   kept = Tally.sum(parallel.filled_by(tally.worker_count, worker => {
     var found = Tally(@object_count)
     for number in worker..@captures.size by tally.worker_count {
-      @captures[number].members.add_kept(kept_captures.chunk_up_to(number, group_size), edit found)
+      add_kept(@captures[number].members, kept_captures.chunk_up_to(number, group_size), edit found)
     }
 
     for number in worker..@shared_members.size by tally.worker_count {
-      @shared_members[number].add_kept(kept_shared.chunk_up_to(number, group_size), edit found)
+      add_kept(@shared_members[number], kept_shared.chunk_up_to(number, group_size), edit found)
     }
 
     found
@@ -222,9 +182,9 @@ pub fn Bundles.kept_objects(self, kept_captures: [Bool], kept_shared: [Bool]) ->
   parallel.filled_by(@object_count, object => kept.has(object))
 }
 
-fn Members.add_kept(self, is_owner_kept: [Bool], edit found: Tally) {
+fn add_kept(members: Members, is_owner_kept: [Bool], edit found: Tally) {
   if not is_owner_kept.has(true) { return }
-  for at, object in @objects {
-    if is_owner_kept[@owners[at]] { found.add(object) }
+  for at, object in members.objects {
+    if is_owner_kept[members.owners[at]] { found.add(object) }
   }
 }
