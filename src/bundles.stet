@@ -12,7 +12,7 @@ import ./packed { PackedObjects }
 import ./rows { Rows, are_bounds }
 import ./tally { Tally }
 import ./walk { Group, Members, Walk, group_size }
-import ./web { are_distinct, are_flagged, is_listed }
+import ./web { are_distinct, are_flagged, is_flagged, is_listed }
 
 part proofs/bundles
 
@@ -25,9 +25,19 @@ pub type Bundles {
   object_count: Size,
   shared_members: List<Members>,
   captures: List<Group>,
+
+  // The objects and captures that these were made from, and where they were cut.
+  pub readonly cut: ProofOnly<Cut>,
 }
+  claim @cut.is_sound() and @object_count == @cut.object_count()
+  claim @shared.sizes.size == @cut.heads.size and @capture_count == @cut.demand.captures.size
+  claim are_shared(@shared.sizes, @shared.needs.lists(), @cut)
+  claim are_members(@shared_members, @cut, 0, @cut.heads.size)
+  claim are_groups(@captures, @cut, @cut.heads.size, @capture_count)
 
 pub fn Bundles.of(objects: PackedObjects, take captures: Rows) -> Bundles {
+  claim result.cut.demand == Demand { web: objects.web(), captures: captures.lists() }
+
   heads = Tally.of(objects.count(), objects.references, captures.ids).repeats()
   spec cut = Cut {
     demand: Demand { web: objects.web(), captures: captures.lists() },
@@ -37,54 +47,92 @@ pub fn Bundles.of(objects: PackedObjects, take captures: Rows) -> Bundles {
   proof heads.has_each_once()
   proof repeats_are_enough(cut, objects.starts(), objects.references, captures.starts, captures.ids)
   walk = Walk(objects, heads, proof_only(cut))
-
-  var sizes = List<ByteCount>(), needs = Rows(), shared_members = List<Members>()
-  for group in take each_group(heads.ids.size, walk, none) {
-    sizes.extend(group.sizes)
-    needs.append(group.needs)
-    shared_members.push(take group.members)
-  }
-
+  (shared, shared_members) = join_shared(each_group(heads.ids.size, walk, none), proof_only(cut))
   Bundles {
-    shared: Objects { sizes, needs },
+    shared,
     capture_count: captures.count(),
     object_count: objects.count(),
     shared_members,
     captures: each_group(captures.count(), walk, captures),
+    cut: proof_only(cut),
   }
+}
+
+fn join_shared(take groups: List<Group>, cut: ProofOnly<Cut>) -> (Objects, List<Members>) {
+  proved require are_groups(groups, cut, 0, cut.heads.size)
+  claim result.0.sizes.size == cut.heads.size
+    and are_shared(result.0.sizes, result.0.needs.lists(), cut)
+  claim are_members(result.1, cut, 0, cut.heads.size)
+
+  var sizes = List<ByteCount>(), needs = Rows()
+  for number, group in groups {
+    invariant sizes.size == min(number * group_size, cut.heads.size)
+      and are_shared(sizes, needs.lists(), cut)
+
+    prove group.is_of(cut, sizes.size, size_of_group(number, cut.heads.size))
+    sizes.extend(group.sizes)
+    needs.append(group.needs)
+  }
+
+  var members = List<Members>()
+  for number, group in take groups {
+    invariant members.size == number
+      and every done in 0..number { members[done] == (old groups)[done].members }
+
+    members.push(take group.members)
+  }
+
+  (Objects { sizes, needs }, members)
 }
 
 // Makes the bundles of these captures, or else the shared ones.
 fn each_group(bundle_count: Size, blank: Walk, captures: read Rows?) -> List<Group> {
-  proved require if captures is some(roots) {
-    roots.lists() == blank.cut.demand.captures
-  } else {
-    bundle_count == blank.cut.heads.size
-  }
+  spec first = if captures is none { 0 } else { blank.cut.heads.size }
+  proved require can_walk(blank.cut, bundle_count, captures)
+  claim are_groups(result, blank.cut, first, bundle_count)
 
   group_count = bundle_count.ceil_div(group_size)
-  jobs = parallel.filled_by(group_count.ceil_div(job_size), job => {
-    var walk = copy blank, made = List<Group>()
-    for number in job * job_size..min((job + 1) * job_size, group_count) {
-      invariant walk.cut == blank.cut
-
-      first = number * group_size
-      count = min(group_size, bundle_count - first)
-      made.push(
-        if captures is some(roots) {
-          walk.capture_group(roots, first, count)
-        } else {
-          walk.shared_group(first, count)
-        }
-      )
-    }
-
-    made
-  })
+  jobs = parallel.filled_by(
+    group_count.ceil_div(job_size),
+    job => run_job(job, bundle_count, blank, captures),
+  )
 
   var all = List<Group>()
-  for made in take jobs { all.append(made) }
+  spec planned = jobs
+  for job, made in take jobs {
+    invariant all.size == min(job * job_size, group_count)
+      and are_groups_from(0, all, blank.cut, first, bundle_count)
+
+    prove made == planned[job] and are_groups_from(all.size, made, blank.cut, first, bundle_count)
+    all.append(made)
+  }
+
   all
+}
+
+fn run_job(job: Size, bundle_count: Size, take walk: Walk, captures: read Rows?) -> List<Group> {
+  spec first = if captures is none { 0 } else { (old walk).cut.heads.size }
+  proved require can_walk(walk.cut, bundle_count, captures)
+  claim result.size == max(min(job_size, bundle_count.ceil_div(group_size) - job * job_size), 0)
+  claim are_groups_from(job * job_size, result, walk.cut, first, bundle_count)
+
+  var made = List<Group>()
+  for at in 0..min(job_size, bundle_count.ceil_div(group_size) - job * job_size) {
+    invariant walk.cut == old walk.cut and made.size == at
+    invariant are_groups_from(job * job_size, made, walk.cut, first, bundle_count)
+
+    start = (job * job_size + at) * group_size
+    count = min(group_size, bundle_count - start)
+    made.push(
+      if captures is some(roots) {
+        walk.capture_group(roots, start, count)
+      } else {
+        walk.shared_group(start, count)
+      }
+    )
+  }
+
+  made
 }
 
 // The groups of one job share a walk, and so its buffers.
@@ -166,25 +214,118 @@ pub fn Bundles.root_flags(self) -> List<Bool> {
 
 // Flags each object that's in the bundle of a kept capture, or in a shared one that's kept.
 pub fn Bundles.kept_objects(self, kept_captures: [Bool], kept_shared: [Bool]) -> List<Bool> {
-  kept = Tally.sum(parallel.filled_by(tally.worker_count, worker => {
-    var found = Tally(@object_count)
-    for number in worker..@captures.size by tally.worker_count {
-      add_kept(@captures[number].members, kept_captures.chunk_up_to(number, group_size), edit found)
-    }
+  require kept_captures.size == @capture_count and kept_shared.size == @shared.sizes.size
+  claim result.size == @cut.object_count()
+  claim every object, is_kept in result {
+    is_kept == @cut.is_in_kept(kept_shared, kept_captures, object)
+  }
 
-    for number in worker..@shared_members.size by tally.worker_count {
-      add_kept(@shared_members[number], kept_shared.chunk_up_to(number, group_size), edit found)
-    }
-
-    found
-  }))
+  tallies = parallel.filled_by(
+    tally.worker_count,
+    worker => @tally_kept(worker, kept_captures, kept_shared),
+  )
+  kept = Tally.sum(tallies)
+  prove every object in 0..@object_count {
+    (kept.count(object) > 0) == @cut.is_in_kept(kept_shared, kept_captures, object)
+  }
 
   parallel.filled_by(@object_count, object => kept.has(object))
 }
 
-fn add_kept(members: Members, is_owner_kept: [Bool], edit found: Tally) {
+// The workers take the groups in turn.
+fn Bundles.tally_kept(self, worker: Size, kept_captures: [Bool], kept_shared: [Bool]) -> Tally {
+  proved require kept_captures.size == @capture_count and kept_shared.size == @shared.sizes.size
+  claim has_only_kept(result, @cut, kept_shared, kept_captures)
+  claim has_share(result, @cut, 0, kept_shared, worker, @shared_members.size)
+  claim has_share(result, @cut, @cut.heads.size, kept_captures, worker, @captures.size)
+
+  var found = Tally(@object_count)
+  for number, members in @shared_members {
+    invariant has_only_kept(found, @cut, kept_shared, kept_captures)
+    invariant has_share(found, @cut, 0, kept_shared, worker, number)
+
+    if number % tally.worker_count == worker {
+      add_kept(members, number, kept_shared, edit found, @cut, proof_only(0))
+    }
+  }
+
+  for number, group in @captures {
+    invariant has_only_kept(found, @cut, kept_shared, kept_captures)
+    invariant has_share(found, @cut, 0, kept_shared, worker, @shared_members.size)
+    invariant has_share(found, @cut, @cut.heads.size, kept_captures, worker, number)
+
+    if number % tally.worker_count == worker {
+      add_kept(
+        group.members,
+        number,
+        kept_captures,
+        edit found,
+        @cut,
+        proof_only(@shared.sizes.size),
+      )
+    }
+  }
+
+  found
+}
+
+// `is_kept` has a flag for each bundle from `first` on, and `number` is the group's among those.
+fn add_kept(
+  members: Members,
+  number: Size,
+  is_kept: [Bool],
+  edit found: Tally,
+  cut: ProofOnly<Cut>,
+  first: ProofOnly<Int>,
+) {
+  proved require members.are_of(
+    cut,
+    first + number * group_size,
+    size_of_group(number, is_kept.size),
+  )
+  claim every object in 0..cut.object_count() {
+    (found.count(object) > 0)
+      == ((old found).count(object) > 0 or any bundle, flag in is_kept {
+        flag and bundle / group_size == number and cut.holds(first + bundle, object)
+      })
+  }
+
+  is_owner_kept = is_kept.chunk_up_to(number, group_size)
   if not is_owner_kept.has(true) { return }
   for at, object in members.objects {
+    invariant every other in 0..cut.object_count() {
+      (found.count(other) > 0)
+        == ((old found).count(other) > 0 or any done in 0..at {
+          members.objects[done] == other and is_flagged(members.owners[done], is_owner_kept)
+        })
+    }
+
     if is_owner_kept[members.owners[at]] { found.add(object) }
   }
+}
+
+// The bundles give each capture the cost that its objects would.
+pub proof fn Bundles.keeps_costs(self, verdicts: [Bool]) {
+  claim every rank in 0..@capture_count {
+    @extra_cost(verdicts, rank) == @cut.demand.extra_cost(verdicts, rank)
+  } by {
+    @follows_the_cut()
+    @cut.keeps_costs(@demand(), @own_sizes(), verdicts, rank)
+  }
+}
+
+// The objects in the kept bundles are just those that the kept captures need.
+pub proof fn Bundles.keeps_what_is_needed(self, verdicts: [Bool], kept_shared: [Bool]) {
+  require verdicts.size == @capture_count, kept_shared.size == @shared.sizes.size
+  require every bundle, is_kept in kept_shared {
+    is_kept == @demand().is_kept_before(verdicts, verdicts.size, bundle)
+  }
+
+  claim every object in 0..@cut.object_count() {
+    @cut.is_in_kept(kept_shared, verdicts, object)
+      == @cut.demand.is_kept_before(verdicts, verdicts.size, object)
+  }
+
+  @follows_the_cut()
+  @cut.keeps_whole_bundles(@demand(), @own_sizes(), verdicts, kept_shared)
 }

@@ -35,7 +35,7 @@ pub spec fn Tally.count(self, id: Int) -> Int {
 
 // It has room for the ids below `limit`.
 pub fn Tally.new(limit: Size) -> Tally {
-  claim every id: u32 { result.count(id) == 0 }
+  claim every id: Int { result.count(id) == 0 }
 
   proof zero_has_no_bits()
   Tally { words: List.filled(limit.ceil_div(64), Word {}) }
@@ -80,7 +80,7 @@ proof fn shares_add_up(ids: [u32]) {
 // Adds up the workers' tallies.
 pub fn Tally.sum(take tallies: List<Tally>) -> Tally {
   require tallies.size == worker_count
-  claim every id: u32 {
+  claim every id: Int {
     result.count(id) == min(
       tallies[0].count(id) + tallies[1].count(id) + tallies[2].count(id) + tallies[3].count(id),
       2,
@@ -96,13 +96,13 @@ pub fn Tally.sum(take tallies: List<Tally>) -> Tally {
 
 fn Tally.add_tally(edit self, other: Tally) {
   require @words.size == other.words.size
-  claim every id: u32 { @count(id) == min((old self).count(id) + other.count(id), 2) }
+  claim every id: Int { @count(id) == min((old self).count(id) + other.count(id), 2) }
 
   for at, edit word in @words { word = word.plus(other.words[at]) }
 }
 
 pub inline fn Tally.add(edit self, id: u32) {
-  claim every other: u32 {
+  claim every other: Int {
     @count(other) == min((old self).count(other) + Int(other == id), 2)
   }
 
