@@ -31,6 +31,8 @@ pub simd fn Verdict.capture_rows(
   costs: [ByteCount],
   plan: Plan,
 ) -> List<u8> {
+  proved require plan.has_costs(costs)
+
   is_kept = plan.turns.is_kept[first..first + page.count()]
   var rows = room_for_rows(page, is_kept.count(flag => flag == @is_kept), 3)
   page.each_with_tab(
@@ -76,11 +78,11 @@ inline fn add_number(edit rows: List<u8>, number: ByteCount, ending: u8) {
   rows.truncate(rows.size - leading_zeros)
 }
 
-pub fn summary(plan: Plan, budget: Int) -> Text {
+pub fn summary(plan: Plan) -> Text {
   captures = plan.turns.is_kept.count(is_kept => is_kept)
   objects = plan.is_kept.count(is_kept => is_kept)
-  bytes = budget - plan.turns.rooms[plan.turns.is_kept.size]
+  bytes = plan.budget - plan.turns.rooms[plan.turns.is_kept.size]
   "kept {captures.with_commas()} of {plan.turns.is_kept.size.with_noun("capture", "captures")}"
     + " and {objects.with_commas()} of {plan.is_kept.size.with_noun("object", "objects")},"
-    + " in {bytes.with_commas()} of {budget.with_noun("byte", "bytes")}"
+    + " in {bytes.with_commas()} of {plan.budget.with_noun("byte", "bytes")}"
 }

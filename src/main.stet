@@ -11,6 +11,9 @@ import ./plan { Plan }
 import ./saving
 import ./source
 
+claim never uses files except [files.read, saving.save_lists]
+claim never uses saving.save_lists except [run]
+
 // Chooses the web captures that fit a storage budget, in order of rank.
 data Options {
   objects: cli.File,   // a line for each object: NAME SIZE [NEEDED-OBJECT...]
@@ -54,6 +57,11 @@ fn invalid_input(file: cli.File, line: InvalidLine) -> Failure {
 }
 
 fn run(options: Options, budget: Int) {
+  // The plan that's saved is the one for this budget, and for the archive that was read.
+  claim before saving.save_lists(_, _, saved, _) {
+    any read_archive(_) returned given { saved.is_for(given.objects, given.captures, budget) }
+  }
+
   cores.use_huge_pages()
   Archive { named, objects, captures } = read_archive(options)
   plan = Plan.of(objects, captures, budget)
@@ -64,7 +72,7 @@ fn run(options: Options, budget: Int) {
     }
   }
 
-  Console.print(lists.summary(plan, budget))
+  Console.print(lists.summary(plan))
 }
 
 fn main() -> u8 {
