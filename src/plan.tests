@@ -1,3 +1,4 @@
+import random
 import ./model { Answer, Sample }
 import ./samples { packed_of, roots_of }
 
@@ -47,6 +48,25 @@ test "a capture added at any rank changes no turn above it" (seed: u64, position
   rank = Int(position) % (sample.captures.size + 1)
   sample.captures.insert(rank, [Int(root) % sample.objects.size])
   expect answer(sample).turns[..rank] == before.turns[..rank]
+}
+
+// These name old objects again, which splits their bundles, and give the memory more to screen.
+test "new captures with objects of their own change no turn above them in a large graph" (
+  seed: u64,
+  is_site: Bool,
+) {
+  var sample = if is_site { samples.site(seed) } else { samples.sparse(seed, 400) }
+  before = answer(sample)
+  var rng = random.new(seed)
+  for _ in 0..rng.between(1, 300) {
+    needs = List.filled_by(rng.below(4), _ => rng.below(sample.objects.size))
+    sample.captures.push([sample.objects.size])
+    sample.objects.push((rng.below(6), needs))
+  }
+
+  after = answer(sample)
+  expect after.turns[..before.turns.size] == before.turns
+  expect every object, was_kept in before.is_kept { after.is_kept[object] or not was_kept }
 }
 
 test "matches the model on sites with large shared parts" (seed: u64) {
