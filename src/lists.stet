@@ -1,5 +1,6 @@
 // Formats a plan's lists, a page of names at a time. Each list is tab-separated, with no header, in
 // the order of its input.
+import ./digits
 import ./names { Page }
 import ./objects { ByteCount }
 import ./plan { Plan }
@@ -55,27 +56,15 @@ fn room_for_rows(page: Page, row_count: Int, numbers_per_row: Int) -> List<u8> {
   rows
 }
 
-// A number of up to seven digits is made in one word, along with the byte that follows it.
 inline fn add_number(edit rows: List<u8>, number: ByteCount, ending: u8) {
-  tested claim rows == concat([old rows, "{number}", [ending]])
+  claim rows == old rows + signed_decimal(number) + [ending]
 
-  if number >= 10_000_000 {
+  if number < 10_000_000 {
+    digits.add(edit rows, number, ending)
+  } else {
     rows.extend_number(number, 10)
     rows.push(ending)
-    return
   }
-
-  // Ten times the number has a 0 where the ending goes. Each step splits every group of digits.
-  tenfold = u64(number) * 10
-  fours = tenfold / 10_000 + ((tenfold % 10_000) << 32)
-  high_pairs = ((fours * 10_486) >> 20) & 0x7f_0000_007f
-  pairs = high_pairs + ((fours - 100 * high_pairs) << 16)
-  high_digits = ((pairs * 103) >> 10) & 0x000f_000f_000f_000f
-  digits = high_digits + ((pairs - 10 * high_digits) << 8)
-
-  leading_zeros = (digits | (1 << 48)).trailing_zeros() / 8
-  rows.put_le64((digits | 0x30_3030_3030_3030 | (u64(ending) << 56)) >> (8 * leading_zeros))
-  rows.truncate(rows.size - leading_zeros)
 }
 
 pub fn summary(plan: Plan) -> Text {

@@ -1,6 +1,7 @@
 // Finds the words in a piece of an input, 64 bytes at a time. A *record* is a line that's neither
 // blank nor a comment.
 import masks
+import ./digits
 
 // Text is scanned in blocks that stay in the nearest cache.
 const block_size = 4096
@@ -39,14 +40,10 @@ inline fn word_end(text: [u8], start: Size) -> Int {
 // The value of this word, if it's all digits and fits an Int. Up to eight digits take no branches.
 pub inline fn number_at(text: [u8], start: Int, end: Int) -> Int? {
   require 0 <= start < end <= text.size
-  tested claim result == text[start..end].parse_digits(10)
+  claim result == text[start..end].parse_digits(10)
 
   if end - start > 8 or start + 8 > text.size { return text[start..end].parse_digits(10) }
-  digits = (text.load_le64(start) ^ 0x3030_3030_3030_3030) <<% (64 - 8 * (end - start))
-  if (digits | (digits +% 0x7676_7676_7676_7676)) & 0x8080_8080_8080_8080 != 0 { return none }
-  pairs = (digits *% 10 +% (digits >> 8)) & 0x00ff_00ff_00ff_00ff
-  fours = (pairs *% 100 +% (pairs >> 16)) & 0x0000_ffff_0000_ffff
-  Int(fours & 0xffff) * 10_000 + Int(fours >> 32)
+  digits.read(text, start, end - start)
 }
 
 // Calls `visit` for each word of each record, with its position in that record and where it starts
