@@ -25,7 +25,11 @@ fn read_plainly(objects: [u8], captures: [u8]) -> Contents? {
 
 fn names_in(pages: [Page]) -> List<List<u8>> {
   var all = List<List<u8>>()
-  for page in pages { page.each_with_tab(_ => true, (_, name) => all.push(name)) }
+  for page in pages {
+    places = page.places_where(List.filled(page.count(), true), true)
+    for at in 0..places.size { all.push(page.with_tab(places, at)) }
+  }
+
   all
 }
 

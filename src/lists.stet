@@ -1,7 +1,7 @@
 // Formats a plan's lists, a page of names at a time. Each list is tab-separated, with no header, in
 // the order of its input.
 import ./digits
-import ./names { Page }
+import ./names { Page, indexes_where }
 import ./objects { ByteCount }
 import ./plan { Plan }
 
@@ -10,43 +10,75 @@ pub table Verdict | is_kept: Bool {
   keep            | true
 }
 
-// `first` is the position of the page's first name.
-pub simd fn Verdict.object_rows(self, page: Page, first: Int, plan: Plan) -> List<u8> {
-  is_kept = plan.is_kept[first..first + page.count()]
-  var rows = room_for_rows(page, is_kept.count(flag => flag == @is_kept), 1)
-  page.each_with_tab(
-    index => is_kept[index] == @is_kept,
-    (index, name) => {
-      rows.extend(name)
-      add_number(edit rows, plan.sizes.at(first + index), '\n')
-    },
-  )
+// A row for each object on the page that has this verdict, and for no other. `first` is the
+// position of the page's first name.
+pub simd fn Verdict.object_rows(self, page: Page, first: Size, plan: Plan) -> List<u8> {
+  claim first + page.names.size <= plan.is_kept.size
+  claim result == indexes_where(plan.is_kept[first..first + page.names.size], @is_kept)
+    .flat_map(index => object_row(page, first, index, plan))
+
+  places = page.places_where(plan.is_kept[first..first + page.count()], @is_kept)
+  spec indexes = places.map(place => Int(place.index))
+  var rows = room_for_rows(page, places.size, 1)
+  for at, place in places {
+    invariant rows == indexes[..at].flat_map(index => object_row(page, first, index, plan))
+
+    rows.extend(page.with_tab(places, at))
+    add_number(edit rows, plan.sizes.at(first + place.index), '\n')
+  }
 
   rows
 }
 
+// Its name and its size.
+spec fn object_row(page: Page, first: Int, index: Int, plan: Plan) -> List<u8> {
+  (page.names.get(index) else [])
+    + ['\t']
+    + signed_decimal(plan.demand.web.size_of(first + index))
+    + ['\n']
+}
+
+// The same for captures.
 pub simd fn Verdict.capture_rows(
   self,
   page: Page,
-  first: Int,
+  first: Size,
   costs: [ByteCount],
   plan: Plan,
 ) -> List<u8> {
   proved require plan.has_costs(costs)
+  claim first + page.names.size <= plan.turns.is_kept.size
+  claim result
+    == indexes_where(plan.turns.is_kept[first..first + page.names.size], @is_kept)
+      .flat_map(index => capture_row(page, first, index, plan))
 
-  is_kept = plan.turns.is_kept[first..first + page.count()]
-  var rows = room_for_rows(page, is_kept.count(flag => flag == @is_kept), 3)
-  page.each_with_tab(
-    index => is_kept[index] == @is_kept,
-    (index, name) => {
-      rows.extend(name)
-      add_number(edit rows, first + index + 1, '\t')
-      add_number(edit rows, costs[first + index], '\t')
-      add_number(edit rows, plan.turns.rooms[first + index], '\n')
-    },
-  )
+  places = page.places_where(plan.turns.is_kept[first..first + page.count()], @is_kept)
+  spec indexes = places.map(place => Int(place.index))
+  var rows = room_for_rows(page, places.size, 3)
+  for at, place in places {
+    invariant rows == indexes[..at].flat_map(index => capture_row(page, first, index, plan))
+
+    rank = first + place.index
+    rows.extend(page.with_tab(places, at))
+    add_number(edit rows, rank + 1, '\t')
+    add_number(edit rows, costs[rank], '\t')
+    add_number(edit rows, plan.turns.rooms[rank], '\n')
+  }
 
   rows
+}
+
+// Its name, its rank from 1, its extra cost at its turn, and the room before that.
+spec fn capture_row(page: Page, first: Int, index: Int, plan: Plan) -> List<u8> {
+  rank = first + index
+  (page.names.get(index) else [])
+    + ['\t']
+    + signed_decimal(rank + 1)
+    + ['\t']
+    + signed_decimal(plan.demand.extra_cost(plan.turns.is_kept, rank))
+    + ['\t']
+    + signed_decimal(plan.turns.rooms.get(rank) else 0)
+    + ['\n']
 }
 
 // An empty list that will probably hold this many rows without growing.

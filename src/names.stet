@@ -34,6 +34,28 @@ pub type Page {
 
   // The size of each name with its end mark, or 0 if that's too large.
   widths: List<u8>,
+
+  pub readonly names: ProofOnly<List<List<u8>>>,
+}
+  claim holds_names(@bytes, @names) and @widths.size == @names.size
+  claim every index, width in @widths { width == 0 or width == @names[index].size + 1 }
+
+// Where this name starts, if each has an end mark after it.
+spec fn start_of(index: Int, names: [List<u8>]) -> Int {
+  decreases index
+  claim result >= 0
+
+  if 0 < index <= names.size { start_of(index - 1, names) + names[index - 1].size + 1 } else { 0 }
+}
+
+spec fn holds_names(bytes: [u8], names: [List<u8>]) -> Bool {
+  start_of(names.size, names) == bytes.size and every index, name in names {
+    start = start_of(index, names)
+    start + name.size < bytes.size
+      and bytes[start..start + name.size] == name
+      and bytes[start + name.size] == end_mark
+      and not name.has(end_mark)
+  }
 }
 
 // A page's entries, sorted by shard.
@@ -44,27 +66,62 @@ pub fn Page.count(self) -> Size { @widths.size }
 // The average size of a name with its tab.
 pub fn Page.mean_width(self) -> Int { @bytes.size.ceil_div(max(@count(), 1)) }
 
-// Calls `visit` with the index of each name that `is_wanted`, and the name with a tab after it.
-pub inline fn Page.each_with_tab(self, is_wanted: fn(Int) -> Bool, visit: fn(Int, [u8])) {
-  // They're picked out first, with no branch, since one would be hard to predict.
-  var wanted = List.filled(@count(), (u32(0), u32(0))), count = 0, offset = 0
-  for index in 0..@count() {
-    wanted[count] = (u32(index), u32(offset))
-    count += Int(is_wanted(index))
-    offset += @width_of(index, offset)
-  }
+// A name's index in its page, and where it starts.
+pub type Place { pub readonly index: u32, start: u32 }
 
-  for at, (index, start) in wanted[..count] {
-    if at + 16 < count {
-      @bytes.prefetch(wanted[at + 16].1)
-      @bytes.prefetch(Int(wanted[at + 16].1) + 64)
-    }
-
-    visit(index, @bytes[start..start + @width_of(index, start)])
+pub spec fn Page.has_places(self, places: [Place]) -> Bool {
+  every place in places {
+    place.index < @names.size and place.start == start_of(place.index, @names)
   }
 }
 
-inline fn Page.width_of(self, index: Int, offset: Int) -> Int {
+// The positions whose flag is the wanted one, in order.
+pub spec fn indexes_where(flags: [Bool], wanted: Bool) -> List<Int> {
+  range_list(0, flags.size).filter(index => flags[index] == wanted)
+}
+
+// Picks out the names whose flag is the wanted one, with no branch, as one would be hard to
+// predict.
+pub inline fn Page.places_where(self, flags: [Bool], wanted: Bool) -> List<Place> {
+  require flags.size == @count()
+  claim @has_places(result)
+    and result.map(place => Int(place.index)) == indexes_where(flags, wanted)
+
+  var places = List.filled(@count(), Place { index: 0, start: 0 }), count = 0, start = 0
+  for index, flag in flags {
+    invariant 0 <= count <= index and places.size == flags.size and start == start_of(index, @names)
+    invariant @has_places(places[..count])
+    invariant places[..count].map(place => Int(place.index))
+      == range_list(0, index).filter(done => flags[done] == wanted)
+
+    places[count] = Place { index: u32(index), start: u32(start) }
+    count += Int(flag == wanted)
+    start += @width_of(index, start)
+  }
+
+  places.truncate(count)
+  places
+}
+
+// The name in one of these places, with a tab after it. It prefetches a later one.
+pub inline fn Page.with_tab(self, places: [Place], at: Size) -> [u8] {
+  from self
+  proved require @has_places(places)
+  claim at < places.size and result == @names[places[at].index] + ['\t']
+
+  if at + 16 < places.size {
+    @bytes.prefetch(places[at + 16].start)
+    @bytes.prefetch(Int(places[at + 16].start) + 64)
+  }
+
+  Place { index, start } = places[at]
+  @bytes[start..start + @width_of(index, start)]
+}
+
+inline fn Page.width_of(self, index: Size, offset: Int) -> Int {
+  proved require index < @names.size and offset == start_of(index, @names)
+  claim result == @names[index].size + 1
+
   if @widths[index] > 0 { @widths[index] } else { @name_at(offset).size + 1 }
 }
 
@@ -98,28 +155,62 @@ pub type Packer {
 
   // The hash of each name in `bytes`, and where it starts.
   listed: List<(u64, Int)> = [],
+  unfinished: ProofOnly<List<List<u8>>> = proof_only([]),
 }
+  claim holds_names(@bytes, @unfinished) and @listed.size == @unfinished.size
+  claim every index, (_, start) in @listed { start == start_of(index, @unfinished) }
+
+pub spec fn names_of(pages: [(Page, Entries)]) -> List<List<u8>> {
+  pages.flat_map(pair => pair.0.names)
+}
+
+// All that it has been given.
+pub spec fn Packer.names(self) -> List<List<u8>> { names_of(@finished) + @unfinished }
 
 pub fn Packer.new(seed: u64, page_size: PageSize) -> Packer { Packer { seed, page_size } }
 
 pub simd fn Packer.add_all(edit self, names: [[u8]]) {
-  for name in names {
+  proved require every name in names { not name.has(end_mark) }
+  claim @names() == (old self).names() + names
+
+  for at, name in names {
+    invariant @names() == (old self).names() + names[..at]
+
     if @bytes.size + name.size >= @page_size { @end_page() }
-    if @bytes.is_empty() { @bytes.reserve_exact(@page_size) }
-    @listed.push((hash_of(name, @seed), @bytes.size))
-    @bytes.prefetch(@bytes.size + 2048)
-    @bytes.extend(name)
-    @bytes.push(end_mark)
+    @add(name)
+  }
+}
+
+inline fn Packer.add(edit self, name: [u8]) {
+  proved require not name.has(end_mark)
+  claim @names() == (old self).names() + [name]
+
+  proof keeps_starts(@unfinished, name)
+  if @bytes.is_empty() { @bytes.reserve_exact(@page_size) }
+  @listed.push((hash_of(name, @seed), @bytes.size))
+  @bytes.prefetch(@bytes.size + 2048)
+  @bytes.extend(name)
+  @bytes.push(end_mark)
+  @unfinished = proof_only(@unfinished + [name])
+}
+
+proof fn keeps_starts(names: [List<u8>], more: [u8]) {
+  claim every index in 0..names.size + 1 {
+    start_of(index, names + [more]) == start_of(index, names)
   }
 }
 
 pub fn Packer.finish(take self) -> List<(Page, Entries)> {
+  claim names_of(result) == @names()
+
   @bytes.shrink_to_fit()
   @end_page()
   @finished
 }
 
 fn Packer.end_page(edit self) {
+  claim @names() == (old self).names() and @unfinished.size == 0
+
   if @listed.is_empty() { return }
   var shard_starts = [u32(0); shard_count + 1]
   for (hash, _) in @listed { shard_starts[shard_of(hash)] += 1 }
@@ -128,14 +219,20 @@ fn Packer.end_page(edit self) {
   var sorted = List.filled(@listed.size, u64(0)), widths = List.filled(@listed.size, u8(0))
   var end = @bytes.size
   for index, (hash, offset) in reverse @listed {
+    invariant end == start_of(index, @unfinished) and widths.size == @listed.size
+    invariant every other, width in widths { width == 0 or width == @unfinished[other].size + 1 }
+
     shard_starts[shard_of(hash)] -= 1
     sorted[shard_starts[shard_of(hash)]] = hash_part(hash) | u64((index << offset_bits) | offset)
     widths[index] = u8.of(end - offset) else 0
     end = offset
   }
 
-  @finished.push((Page { bytes: @bytes.take(), widths }, Entries { sorted, shard_starts }))
+  @finished.push(
+    (Page { bytes: @bytes.take(), widths, names: @unfinished }, Entries { sorted, shard_starts })
+  )
   @listed.clear()
+  @unfinished = proof_only([])
 }
 
 inline fn mix(first: u64, second: u64) -> u64 { (first *% second) ^ first.mul_high(second) }

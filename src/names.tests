@@ -66,7 +66,7 @@ test "a name may be larger than a page, or end just at a page's end" {
 test "a page gives back names of any size" {
   listed = [1, 254, 255, 256, 1000, 2].map(size => "n".repeat(size))
   made = packed(listed, max_page_size, 0)
-  var given = List<Text>()
-  made[0].0.each_with_tab(_ => true, (_, name) => given.push(name.utf8_lossy()))
+  places = made[0].0.places_where(List.filled(listed.size, true), true)
+  given = List.filled_by(places.size, at => made[0].0.with_tab(places, at).utf8_lossy())
   expect given == listed.map(name => name + "\t")
 }
