@@ -45,19 +45,23 @@ fn check(objects: [u8], captures: [u8]) {
 fn read_in_pieces(objects_source: Source, captures_source: Source, tuning: Tuning) -> Archive {
   (listed, listed_register) = list_names(objects_source, tuning)
   if listed.count > max_graph_size { fail Doubt {} }
-  table = Table.of(listed.pages, listed_register, tuning.seed) else fail Doubt {}
+  table = Table.of(listed_register, tuning.seed) else fail Doubt {}
   objects = read_objects(objects_source, listed, table)
 
   (ranked, ranked_register) = list_names(captures_source, tuning)
-  if Table.of(ranked.pages, ranked_register, tuning.seed) is none { fail Doubt {} }
+  capture_names = (Table.of(ranked_register, tuning.seed) else fail Doubt {}).into_pages()
   captures = read_captures(captures_source, ranked, table)
 
   if objects_source.has_changed() or captures_source.has_changed() { fail Doubt {} }
-  Archive { named: Names { objects: listed.pages, captures: ranked.pages }, objects, captures }
+  Archive {
+    named: Names { objects: table.into_pages(), captures: capture_names },
+    objects,
+    captures,
+  }
 }
 
-// An input's `count` names, and where each piece's first line starts.
-type Listed { count: Int = 0, starts: List<Int> = [], pages: List<Page> = [] }
+// How many names an input has, and where each piece's first line starts.
+type Listed { count: Int = 0, starts: List<Int> = [] }
 
 // The pieces of one job share a buffer, which saves clearing a new one for each.
 const pieces_per_job = 12
@@ -84,10 +88,9 @@ fn list_names(source: Source, tuning: Tuning) -> (Listed, Register) {
     },
     (edit all, take made) => {
       all.0.starts.extend(made.0)
-      for (page, entries) in take made.1 {
-        all.0.count += page.count()
-        all.0.pages.push(page)
-        all.1.add_page(entries)
+      for packed in take made.1 {
+        all.0.count += packed.page.count()
+        all.1.add_page(packed)
       }
     },
   )

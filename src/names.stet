@@ -58,8 +58,20 @@ spec fn holds_names(bytes: [u8], names: [List<u8>]) -> Bool {
   }
 }
 
-// A page's entries, sorted by shard.
-pub type Entries { sorted: List<Entry>, shard_starts: [u32; shard_count + 1] }
+// Whether the entry or slot has the index and the offset of one of these names.
+spec fn points_into(names: [List<u8>], entry: u64) -> Bool {
+  opaque
+  index_of(entry) < names.size and offset_of(entry) == start_of(index_of(entry), names)
+}
+
+// A page with its entries, which are sorted by shard.
+pub type Packed {
+  pub readonly page: Page,
+  entries: List<Entry>,
+  shard_starts: [u32; shard_count + 1],
+}
+  claim @entries.size == @page.names.size > 0
+    and every entry in @entries { points_into(@page.names, entry) }
 
 pub fn Page.count(self) -> Size { @widths.size }
 
@@ -128,6 +140,11 @@ inline fn Page.width_of(self, index: Size, offset: Int) -> Int {
 fn Page.name_at(self, offset: Int) -> [u8] { @bytes[offset..].cut(end_mark).0 }
 
 inline fn Page.has_at(self, offset: Int, name: [u8]) -> Bool {
+  claim result
+    == (offset + name.size < @bytes.size
+      and @bytes[offset + name.size] == end_mark
+      and @bytes[offset..offset + name.size] == name)
+
   end = offset + name.size
   end < @bytes.size and @bytes[end] == end_mark and are_same(@bytes[offset..end], name)
 }
@@ -135,6 +152,7 @@ inline fn Page.has_at(self, offset: Int, name: [u8]) -> Bool {
 // Most URLs take three vectors, which may overlap, with no call or loop.
 inline fn are_same(one: [u8], other: [u8]) -> Bool {
   require one.size == other.size
+  claim result == (one == other)
 
   if not (32 <= one.size <= 96) { return one == other }
   (middle, last) = ((one.size - 32) / 2, one.size - 32)
@@ -150,7 +168,7 @@ pub type PageSize = Int where 1 <= it <= max_page_size
 pub type Packer {
   seed: u64,
   page_size: PageSize,
-  finished: List<(Page, Entries)> = [],
+  finished: List<Packed> = [],
   bytes: List<u8> = [],
 
   // The hash of each name in `bytes`, and where it starts.
@@ -158,10 +176,13 @@ pub type Packer {
   unfinished: ProofOnly<List<List<u8>>> = proof_only([]),
 }
   claim holds_names(@bytes, @unfinished) and @listed.size == @unfinished.size
-  claim every index, (_, start) in @listed { start == start_of(index, @unfinished) }
+  claim every index, (_, start) in @listed {
+    start == start_of(index, @unfinished) and 2 * index <= start < max_page_size
+  }
+  claim 2 * @listed.size <= @bytes.size
 
-pub spec fn names_of(pages: [(Page, Entries)]) -> List<List<u8>> {
-  pages.flat_map(pair => pair.0.names)
+pub spec fn names_of(pages: [Packed]) -> List<List<u8>> {
+  pages.flat_map(packed => packed.page.names)
 }
 
 // All that it has been given.
@@ -170,7 +191,7 @@ pub spec fn Packer.names(self) -> List<List<u8>> { names_of(@finished) + @unfini
 pub fn Packer.new(seed: u64, page_size: PageSize) -> Packer { Packer { seed, page_size } }
 
 pub simd fn Packer.add_all(edit self, names: [[u8]]) {
-  proved require every name in names { not name.has(end_mark) }
+  proved require every name in names { name.size > 0 and not name.has(end_mark) }
   claim @names() == (old self).names() + names
 
   for at, name in names {
@@ -182,7 +203,7 @@ pub simd fn Packer.add_all(edit self, names: [[u8]]) {
 }
 
 inline fn Packer.add(edit self, name: [u8]) {
-  proved require not name.has(end_mark)
+  proved require name.size > 0 and not name.has(end_mark) and @bytes.size < max_page_size
   claim @names() == (old self).names() + [name]
 
   proof keeps_starts(@unfinished, name)
@@ -200,7 +221,7 @@ proof fn keeps_starts(names: [List<u8>], more: [u8]) {
   }
 }
 
-pub fn Packer.finish(take self) -> List<(Page, Entries)> {
+pub fn Packer.finish(take self) -> List<Packed> {
   claim names_of(result) == @names()
 
   @bytes.shrink_to_fit()
@@ -218,19 +239,21 @@ fn Packer.end_page(edit self) {
 
   var sorted = List.filled(@listed.size, u64(0)), widths = List.filled(@listed.size, u8(0))
   var end = @bytes.size
+  prove points_into(@unfinished, 0)
   for index, (hash, offset) in reverse @listed {
     invariant end == start_of(index, @unfinished) and widths.size == @listed.size
+    invariant sorted.size == @listed.size
+      and every entry in sorted { points_into(@unfinished, entry) }
     invariant every other, width in widths { width == 0 or width == @unfinished[other].size + 1 }
 
     shard_starts[shard_of(hash)] -= 1
-    sorted[shard_starts[shard_of(hash)]] = hash_part(hash) | u64((index << offset_bits) | offset)
+    sorted[shard_starts[shard_of(hash)]] = entry_for(hash, index, offset)
     widths[index] = u8.of(end - offset) else 0
     end = offset
   }
 
-  @finished.push(
-    (Page { bytes: @bytes.take(), widths, names: @unfinished }, Entries { sorted, shard_starts })
-  )
+  page = Page { bytes: @bytes.take(), widths, names: @unfinished }
+  @finished.push(Packed { page, entries: sorted, shard_starts })
   @listed.clear()
   @unfinished = proof_only([])
 }
@@ -260,6 +283,13 @@ inline fn hash_part(entry: Entry) -> u64 { entry & ~u64((1 << place_bits) - 1) }
 inline fn offset_of(slot: Slot) -> Int { Int(slot % (1 << offset_bits)) }
 inline fn index_of(slot: Slot) -> Int { Int((slot >> offset_bits) % (1 << index_bits)) }
 
+inline fn entry_for(hash: u64, index: Int, offset: Int) -> Entry {
+  proved require 0 <= index < 1 << index_bits and 0 <= offset < max_page_size
+  claim index_of(result) == index and offset_of(result) == offset
+
+  hash_part(hash) | (u64(index) << offset_bits) | u64(offset)
+}
+
 // Where to start looking, among a shard's buckets.
 inline fn home_of(entry: Entry, bucket_count: Int) -> Int {
   Int(hash_part(entry).mul_high(u64(bucket_count)))
@@ -277,6 +307,16 @@ inline fn Layout.page_of(self, slot: Slot) -> Int {
   Int(slot >> place_bits) & ((1 << @page_bits) - 1)
 }
 
+inline fn Layout.slot_for(self, entry: Entry, page: Int) -> Slot {
+  proved require 0 <= page < 1 << @page_bits
+  claim @page_of(result) == page by { cases @page_bits }
+  claim index_of(result) == index_of(entry) and offset_of(result) == offset_of(entry) by {
+    cases @page_bits
+  }
+
+  @tag_for(entry) | (u64(page) << place_bits) | (entry % (1 << place_bits))
+}
+
 // A bit for each slot that has this tag.
 inline fn Layout.matches(self, bucket: Bucket, tag: u64) -> u64 {
   tag_mask = u64.max_value() <<% (place_bits + @page_bits)
@@ -288,39 +328,100 @@ inline fn Layout.matches(self, bucket: Bucket, tag: u64) -> u64 {
   found
 }
 
-// The entries of an input's pages, from which its table is built. They're in one list, since
-// freeing many small ones from between the pages would break up the huge pages of memory that hold
-// those.
+// An input's pages and their entries, from which its table is built. The entries are in one list,
+// since freeing many small ones from between the pages would break up the huge pages of memory that
+// hold those.
 pub type Register {
+  pages: List<Page> = [],
   entries: List<Entry> = [],
-  first_positions: List<Int> = [],
+  first_positions: List<Int> = [0],
   shard_starts: List<[u32; shard_count + 1]> = [],
+}
+  claim are_numbered(@pages, @first_positions) and @first_positions[@pages.size] == @entries.size
+  claim every number, page in @pages {
+    @first_positions[number + 1] <= @entries.size
+      and every at in @first_positions[number]..@first_positions[number + 1] {
+        points_into(page.names, @entries[at])
+      }
+  }
+
+pub spec fn names_in(pages: [Page]) -> List<List<u8>> { pages.flat_map(page => page.names) }
+
+// Whether these count the names before each page, and then all of them.
+spec fn are_numbered(pages: [Page], first_positions: [Int]) -> Bool {
+  first_positions.size == pages.size + 1
+    and first_positions[0] == 0
+    and every number, page in pages {
+      page.names.size > 0
+        and first_positions[number] >= 0
+        and first_positions[number + 1] == first_positions[number] + page.names.size
+    }
+}
+
+proof fn finds_by_page(pages: [Page], first_positions: [Int], number: Int) {
+  require are_numbered(pages, first_positions), 0 <= number < pages.size
+  claim every index, name in pages[number].names {
+    names_in(pages).get(first_positions[number] + index) == name
+  }
+
+  prove every count in 0..pages.size + 1 { names_in(pages[..count]).size == first_positions[count] }
+  prove names_in(pages)
+    == names_in(pages[..number]) + pages[number].names + names_in(pages[number + 1..])
 }
 
 pub fn Register.new() -> Register { Register {} }
 
-pub fn Register.add_page(edit self, entries: Entries) {
+pub fn Register.add_page(edit self, take packed: Packed) {
+  claim names_in(@pages) == names_in(old @pages) + packed.page.names
+
+  @entries.extend(packed.entries)
   @first_positions.push(@entries.size)
-  @shard_starts.push(entries.shard_starts)
-  @entries.extend(entries.sorted)
+  @shard_starts.push(packed.shard_starts)
+  @pages.push(packed.page)
 }
 
 inline fn Register.in_shard(self, page: Int, shard: Int) -> [Entry] {
-  @entries[@first_positions[page]..][@shard_starts[page][shard]..@shard_starts[page][shard + 1]]
+  claim 0 <= page < @pages.size and every entry in result { points_into(@pages[page].names, entry) }
+
+  entries = @entries[@first_positions[page]..@first_positions[page + 1]]
+  entries[@shard_starts[page][shard]..@shard_starts[page][shard + 1]]
 }
 
 pub type Table {
-  pages: [Page],
+  pub readonly pages: List<Page>,
   first_positions: List<Int>,
   seed: u64,
   layout: Layout,
   buckets: List<Bucket>,
   shard_starts: [Int; shard_count + 1],
 }
+  claim are_numbered(@pages, @first_positions) and are_buckets(@buckets, @pages, @layout)
+
+spec fn is_slot(slot: Slot, pages: [Page], layout: Layout) -> Bool {
+  opaque
+
+  claim if slot == 0 and every page in pages { page.names.size > 0 } { result }
+
+  if pages.get(layout.page_of(slot)) is some(page) { points_into(page.names, slot) }
+}
+
+spec fn are_buckets(buckets: [Bucket], pages: [Page], layout: Layout) -> Bool {
+  every bucket in buckets {
+    every slot in bucket { is_slot(slot, pages, layout) }
+  }
+}
+
+// Whether the name is the one at this position. That's not known of a name with a tab, which no
+// word of an input has.
+pub spec fn Table.has_name(self, position: Int, name: [u8]) -> Bool {
+  name.has(end_mark) or names_in(@pages).get(position) == name
+}
+
+pub fn Table.into_pages(take self) -> List<Page> { @pages }
 
 // Returns none if a name is repeated. `seed` is the one that the pages were made with.
-pub fn Table.of(pages: [Page], take register: Register, seed: u64) -> Table? {
-  from pages
+pub fn Table.of(take register: Register, seed: u64) -> Table? {
+  claim if result is some(table) { table.pages == register.pages }
 
   var names_before = [0; shard_count + 1]
   for starts in register.shard_starts {
@@ -334,28 +435,32 @@ pub fn Table.of(pages: [Page], take register: Register, seed: u64) -> Table? {
     shard_starts[shard + 1] = shard_starts[shard] + count / names_per_bucket + 1
   }
 
-  layout = Layout { page_bits: u64(pages.size).bit_width() }
+  layout = Layout { page_bits: u64(register.pages.size).bit_width() }
   var buckets = List.filled(shard_starts[shard_count], [u64(0); bucket_size])
   are_distinct = parallel.map_parts(edit buckets, shard_starts, (shard, edit own) => {
-    fill_shard(edit own, shard, pages, register, layout)
+    invariant are_buckets(buckets, register.pages, layout)
+
+    fill_shard(edit own, shard, register, layout)
   })
 
   if are_distinct.has(false) { return none }
-  Table { pages, first_positions: register.first_positions, seed, layout, buckets, shard_starts }
+  Register { pages, first_positions, .. } = take register
+  Table { pages, first_positions, seed, layout, buckets, shard_starts }
 }
 
 // Returns false if a name is repeated.
-simd fn fill_shard(
-  edit buckets: [Bucket],
-  shard: Int,
-  pages: [Page],
-  register: Register,
-  layout: Layout,
-) -> Bool {
+simd fn fill_shard(edit buckets: [Bucket], shard: Int, register: Register, layout: Layout) -> Bool {
+  proved require register.pages.size <= 1 << layout.page_bits
+  claim are_buckets(buckets, register.pages, layout)
+
+  pages = register.pages[..]
+
   // They're empty already, but this brings them into the cache in order.
   buckets.fill([0; bucket_size])
   var counts = List.filled(buckets.size, u8(0))
   for page in 0..pages.size {
+    invariant are_buckets(buckets, pages, layout)
+
     if page + 4 < pages.size {
       register.shard_starts[page + 4].prefetch(shard)
       upcoming = register.in_shard(page + 2, shard)
@@ -363,6 +468,8 @@ simd fn fill_shard(
     }
 
     for entry in register.in_shard(page, shard) {
+      invariant are_buckets(buckets, pages, layout)
+
       tag = layout.tag_for(entry)
       var at = home_of(entry, buckets.size)
       loop {
@@ -378,7 +485,9 @@ simd fn fill_shard(
         at = if at + 1 == buckets.size { 0 } else { at + 1 }
       }
 
-      buckets[at][counts[at]] = tag | (u64(page) << place_bits) | (entry % (1 << place_bits))
+      slot = layout.slot_for(entry, page)
+      prove points_into(pages[page].names, slot) and is_slot(slot, pages, layout)
+      buckets[at][counts[at]] = slot
       counts[at] += 1
     }
   }
@@ -393,12 +502,20 @@ inline fn Table.home_of(self, hash: u64) -> Int {
 
 // The name's position, if it's the one in this slot.
 inline fn Table.confirm(self, slot: Slot, name: [u8]) -> Int? {
+  proved require is_slot(slot, @pages, @layout)
+  claim if result is some(position) { @has_name(position, name) }
+
   page = @layout.page_of(slot)
   if not @pages[page].has_at(offset_of(slot), name) { return none }
+  proof finds_by_page(@pages, @first_positions, page)
+  prove points_into(@pages[page].names, slot)
+  prove name.has(end_mark) or @pages[page].names[index_of(slot)] == name
   @first_positions[page] + index_of(slot)
 }
 
 fn Table.find(self, name: [u8], hash: u64) -> Int? {
+  claim if result is some(position) { @has_name(position, name) }
+
   shard = shard_of(hash)
   var at = @home_of(hash)
   loop {
@@ -416,6 +533,8 @@ fn Table.find(self, name: [u8], hash: u64) -> Int? {
 
 // The bucket's first slot with the hash's tag, which is nearly always the right one, or else 0.
 inline fn Table.likely_slot(self, hash: u64, bucket: Int) -> Slot {
+  claim is_slot(result, @pages, @layout)
+
   found = @layout.matches(@buckets[bucket], @layout.tag_for(hash))
   @buckets[bucket][masks.first_set_bit(found) % bucket_size] * u64(found != 0)
 }
@@ -433,8 +552,14 @@ const batch_size = 256
 // A lookup misses the cache for its bucket and again for its name. So each step is taken for a
 // whole batch, and the prefetches have loops to themselves, where the most of them can overlap.
 pub simd fn Table.find_all(self, names: [[u8]], edit positions: List<u32>) -> Bool {
-  var hashes = [u64(0); batch_size], slots = [u64(0); batch_size]
-  for batch in names.chunks(batch_size) {
+  claim if result { @adds_positions(old positions, positions, names) }
+
+  var hashes = [u64(0); batch_size], slots = [u64(0); batch_size], done = 0
+  while done < names.size {
+    invariant 0 <= done <= names.size and @adds_positions(old positions, positions, names[..done])
+    invariant every slot in slots { is_slot(slot, @pages, @layout) }
+
+    batch = names[done..].first_items(batch_size)
     for at, name in batch { hashes[at] = hash_of(name, @seed) }
     @find_likely_slots(hashes[..batch.size], edit slots)
     for at, name in batch {
@@ -442,16 +567,30 @@ pub simd fn Table.find_all(self, names: [[u8]], edit positions: List<u32>) -> Bo
     }
 
     for at, name in batch {
+      invariant @adds_positions(old positions, positions, names[..done + at])
+
       likely = if slots[at] != 0 { @confirm(slots[at], name) } else { none }
       positions.push(u32(likely else @find(name, hashes[at]) else return false))
     }
+
+    done += batch.size
   }
 
   true
 }
 
+// Whether `after` is `before` and then the position of each name.
+pub spec fn Table.adds_positions(self, before: [u32], after: [u32], names: [List<u8>]) -> Bool {
+  before.is_prefix_of(after)
+    and after.size == before.size + names.size
+    and every at, name in names { @has_name(after[before.size + at], name) }
+}
+
 // Looks in each hash's home, and then in the next few buckets for those that have overflowed.
 inline fn Table.find_likely_slots(self, hashes: [u64], edit slots: [Slot; batch_size]) {
+  proved require every slot in slots { is_slot(slot, @pages, @layout) }
+  claim every slot in slots { is_slot(slot, @pages, @layout) }
+
   var unfound = [(u32(0), u32(0)); batch_size], count = hashes.size
   for at, hash in hashes { unfound[at] = (u32(at), u32(@home_of(hash))) }
   for _ in 0..4 {

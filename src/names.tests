@@ -1,6 +1,6 @@
 import random
 
-fn packed(listed: [Text], page_size: Int, seed: u64) -> List<(Page, Entries)> {
+fn packed(listed: [Text], page_size: Int, seed: u64) -> List<Packed> {
   var packer = Packer(seed, page_size)
   packer.add_all(listed.map(name => name.bytes))
   packer.finish()
@@ -8,11 +8,9 @@ fn packed(listed: [Text], page_size: Int, seed: u64) -> List<(Page, Entries)> {
 
 // The position of each wanted name, or none if one is missing or a listed name is repeated.
 fn look_up(listed: [Text], page_size: Int, wanted: [Text], seed: u64) -> List<u32>? {
-  made = packed(listed, page_size, seed)
-  pages = made.map(pair => pair.0)
   var register = Register()
-  for (_, entries) in made { register.add_page(entries) }
-  table = try Table.of(pages, register, seed)
+  for page in packed(listed, page_size, seed) { register.add_page(page) }
+  table = try Table.of(register, seed)
   var positions = List<u32>()
   if table.find_all(wanted.map(name => name.bytes), edit positions) { positions } else { none }
 }
@@ -66,7 +64,7 @@ test "a name may be larger than a page, or end just at a page's end" {
 test "a page gives back names of any size" {
   listed = [1, 254, 255, 256, 1000, 2].map(size => "n".repeat(size))
   made = packed(listed, max_page_size, 0)
-  places = made[0].0.places_where(List.filled(listed.size, true), true)
-  given = List.filled_by(places.size, at => made[0].0.with_tab(places, at).utf8_lossy())
+  places = made[0].page.places_where(List.filled(listed.size, true), true)
+  given = List.filled_by(places.size, at => made[0].page.with_tab(places, at).utf8_lossy())
   expect given == listed.map(name => name + "\t")
 }

@@ -9,7 +9,7 @@ type Offsets = [u16; block_size + 64]
 
 // The first word of each record whose line starts before `end`. The text starts with a line.
 pub simd fn first_words(text: [u8], end: Int) -> List<[u8]> {
-  claim every word in result { not word.has('\t') }
+  claim every word in result { word.size > 0 and not word.has('\t') }
 
   var starts: List<Int> = [0]
   each_place(2, text[..end - 1], byte => byte == '\n', at => starts.push(at + 1))
@@ -17,7 +17,7 @@ pub simd fn first_words(text: [u8], end: Int) -> List<[u8]> {
   var words = List<[u8]>()
   words.reserve(starts.size)
   for start in starts {
-    invariant every word in words { not word.has('\t') }
+    invariant every word in words { word.size > 0 and not word.has('\t') }
 
     var at = start
     while at < text.size and text[at] != '\n' and text[at].is_space() { at += 1 }
@@ -30,6 +30,7 @@ pub simd fn first_words(text: [u8], end: Int) -> List<[u8]> {
 
 inline fn word_end(text: [u8], start: Size) -> Int {
   claim every at in start..min(result, text.size) { not text[at].is_space() }
+  claim result >= start and (result >= text.size or text[result].is_space())
 
   var at = start
   while at + 96 <= text.size {
