@@ -64,21 +64,16 @@ fn join_shared(take groups: List<Group>, cut: ProofOnly<Cut>) -> (Objects, List<
     and are_shared(result.0.sizes, result.0.needs.lists(), cut)
   claim are_members(result.1, cut, 0, cut.heads.size)
 
-  var sizes = List<ByteCount>(), needs = Rows()
-  for number, group in groups {
+  var sizes = List<ByteCount>(), needs = Rows(), members = List<Members>()
+  for number, group in take groups {
     invariant sizes.size == min(number * group_size, cut.heads.size)
       and are_shared(sizes, needs.lists(), cut)
+    invariant members.size == number
+      and every done in 0..number { members[done] == (old groups)[done].members }
 
     prove group.is_of(cut, sizes.size, size_of_group(number, cut.heads.size))
     sizes.extend(group.sizes)
     needs.append(group.needs)
-  }
-
-  var members = List<Members>()
-  for number, group in take groups {
-    invariant members.size == number
-      and every done in 0..number { members[done] == (old groups)[done].members }
-
     members.push(take group.members)
   }
 
