@@ -1,0 +1,107 @@
+#!/usr/bin/env python3
+"""Runs the built program on a large, untidy archive, and compares every byte of its lists.
+
+The tests in src/ shrink the pieces and pages to reach their edges. This leaves them at full size.
+"""
+import collections
+import os
+import random
+import subprocess
+
+OBJECT_COUNT, CAPTURE_COUNT, BUDGET = 300_000, 100_000, 10**13
+LETTERS = bytes(byte for byte in range(256) if byte not in b" \t\n\r\f#")
+rng = random.Random(1)
+
+
+def make_names(count):
+    """The first half are as short as can be, to crowd their pages. A few outgrow a piece."""
+    names = []
+    for at in range(count):
+        short = bytes(LETTERS[at // len(LETTERS) ** place % len(LETTERS)] for place in range(3))
+        width = rng.choice([0, 5, 13, 29, 61, 93, 251]) + rng.randrange(3) if at > count // 2 else 0
+        width = 600_000 if at % 80_000 == 79_999 else width
+        cut = rng.randint(0, width)
+        names.append(b"x" * cut + short + b"#" * (width - cut))
+    return names
+
+
+def any_size():
+    if rng.random() < 0.01:
+        return rng.choice([2**32 - 2, 2**32 - 1, 2**32])
+    return rng.randrange(10 ** rng.randint(1, 9))
+
+
+def lay_out(records):
+    lines = [
+        rng.choice([b"", b"", b"", b" ", b"\n", b"\r\n\t", b"# a 1\n"])
+        + rng.choice([b" ", b" ", b"\t", b" \f "]).join(words)
+        + rng.choice([b"\n", b"\n", b"\r\n", b" \n"])
+        for words in records
+    ]
+    return b"\xef\xbb\xbf" + b"".join(lines).rstrip(b"\n")
+
+
+def expected_lists():
+    lists, kept, room = collections.defaultdict(list), set(), BUDGET
+    for rank, (name, pending) in enumerate(zip(capture_names, map(list, roots)), 1):
+        added = set()
+        while pending:
+            at = pending.pop()
+            if at not in kept and at not in added:
+                added.add(at)
+                pending += needs[at]
+        cost = sum(sizes[at] for at in added)
+        row = b"%b\t%d\t%d\t%d\n" % (name, rank, cost, room)
+        lists["keep-captures.tsv" if cost <= room else "evict-captures.tsv"].append(row)
+        if cost <= room:
+            kept |= added
+            room -= cost
+    for at, name in enumerate(names):
+        row = b"%b\t%d\n" % (name, sizes[at])
+        lists["keep-objects.tsv" if at in kept else "evict-objects.tsv"].append(row)
+    assert len(lists) == 4 and all(len(rows) > 10_000 for rows in lists.values())
+    return {name: b"".join(rows) for name, rows in lists.items()}
+
+
+def run(objects, captures, out, is_piped=False):
+    for name, text in [("objects", objects), ("captures", captures)]:
+        with open(name, "wb") as file:
+            file.write(text)
+    first, piped = ("/dev/stdin", objects) if is_piped else ("objects", b"")
+    command = [os.environ["PROGRAM"], first, "captures", "-b", str(BUDGET), "-o", out]
+    return subprocess.run(command, input=piped, capture_output=True, timeout=60)
+
+
+names, capture_names = make_names(OBJECT_COUNT), make_names(CAPTURE_COUNT)
+sizes = [any_size() for _ in names]
+needs = [rng.choices(range(OBJECT_COUNT), k=rng.choice([0, 0, 0, 1, 3])) for _ in names]
+roots = [rng.choices(range(OBJECT_COUNT), k=rng.randint(1, 3)) for _ in capture_names]
+objects = lay_out(
+    [name, b"%d" % size, *(names[at] for at in needed)]
+    for name, size, needed in zip(names, sizes, needs)
+)
+captures = lay_out([name, *(names[at] for at in ids)] for name, ids in zip(capture_names, roots))
+
+expected = expected_lists()
+for out, is_piped in [("from-file", False), ("from-pipe", True)]:
+    result = run(objects, captures, out, is_piped)
+    assert result.returncode == 0, result.stderr
+    assert sorted(os.listdir(out)) == sorted(expected)
+    for name, text in expected.items():
+        with open(f"{out}/{name}", "rb") as file:
+            assert file.read() == text, f"{out}/{name}"
+
+# Each mistake is on the last line, far from anything that it repeats.
+for subject, line, message in [
+    ("objects", names[7] + b" 1", "there's already an object with this name"),
+    ("objects", b"last 1 " + names[-1] + b"?", "there's no object with this name"),
+    ("objects", b"last %d" % (2**63 - sum(sizes)), "the sizes add up to 2^63 bytes or more"),
+    ("captures", capture_names[7] + b" " + names[0], "there's already a capture with this name"),
+    ("captures", b"last", "this capture names no objects"),
+]:
+    texts = {"objects": objects, "captures": captures}
+    texts[subject] += b"\n" + line
+    result = run(texts["objects"], texts["captures"], "refused")
+    line_number = texts[subject].count(b"\n") + 1
+    assert result.returncode == 1 and not os.path.exists("refused"), result.stderr
+    assert f"{subject}: line {line_number}: {message}".encode() in result.stderr, result.stderr
