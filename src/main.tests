@@ -28,31 +28,14 @@ test "writes the four lists and a summary" with scenarios {
   })
 }
 
-fn object_names(ids: [Int]) -> Text { ids.map(id => "o{id}").join(" ") }
-
 test "the lists match the model" (seed: u64) with scenarios {
   sample = samples.tangle(seed, 12)
-  answer = model.answer(sample)
-  var objects = "", captures = "", expected = Map<Text, Text>()
-  for id, (size, needs) in sample.objects {
-    objects.add("o{id} {size} {object_names(needs)}\n")
-    list = if answer.is_kept[id] { "keep-objects" } else { "evict-objects" }
-    expected.get_or_insert(list, "").add("o{id}\t{size}\n")
-  }
-
-  for id, (is_kept, cost, room) in answer.turns {
-    captures.add("c{id} {object_names(sample.captures[id])}\n")
-    list = if is_kept { "keep-captures" } else { "evict-captures" }
-    expected.get_or_insert(list, "").add("c{id}\t{id + 1}\t{cost}\t{room}\n")
-  }
-
+  (objects, captures) = model.texts(sample)
   with_tool(() => {
     write_file("objects", objects)
     write_file("captures", captures)
     expect run_command("objects captures -b {sample.budget} -o plan").exit_code == 0
-    for list in ["keep-objects", "evict-objects", "keep-captures", "evict-captures"] {
-      expect read_file("plan/{list}.tsv") == (expected.get(list) else "")
-    }
+    for name, text in model.lists(sample) { expect read_file("plan/{name}") == text }
   })
 }
 

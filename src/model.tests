@@ -39,3 +39,36 @@ fn size_of(sample: Sample, flags: [Bool]) -> Int {
 
   total
 }
+
+// The two input files.
+pub fn texts(sample: Sample) -> (Text, Text) {
+  var objects = "", captures = ""
+  for id, (size, needs) in sample.objects { objects.add("o{id} {size} {object_names(needs)}\n") }
+  for id, roots in sample.captures { captures.add("c{id} {object_names(roots)}\n") }
+  (objects, captures)
+}
+
+fn object_names(ids: [Int]) -> Text { ids.map(id => "o{id}").join(" ") }
+
+// Each list's file name and text.
+pub fn lists(sample: Sample) -> Map<Text, Text> {
+  Answer { turns, is_kept } = answer(sample)
+  var expected = Map<Text, Text>()
+  for list in ["keep-objects", "evict-objects", "keep-captures", "evict-captures"] {
+    expected["{list}.tsv"] = ""
+  }
+
+  for id, (size, _) in sample.objects {
+    expected[if is_kept[id] { "keep-objects.tsv" } else { "evict-objects.tsv" }].add(
+      "o{id}\t{size}\n"
+    )
+  }
+
+  for id, (fits, cost, room) in turns {
+    expected[if fits { "keep-captures.tsv" } else { "evict-captures.tsv" }].add(
+      "c{id}\t{id + 1}\t{cost}\t{room}\n"
+    )
+  }
+
+  expected
+}

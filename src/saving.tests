@@ -2,6 +2,8 @@ import io
 import system { FakeDisk }
 import unix
 import server/scenarios { check_all_or_nothing, read_file, run_command }
+import ./model
+import ./samples
 
 // Each line is a page of its own, and there's a sync beside every round of writes but the first.
 fn save_eagerly() {
@@ -31,6 +33,27 @@ test "rows from several cores are saved in order" with scenarios {
     expect read_file("plan/keep-objects.tsv") == "home\t20\nstyle\t5\n"
     expect read_file("plan/evict-objects.tsv") == "film\t10\nvideo\t900\nstray\t1\n"
   })
+}
+
+test "the lists match the model, however they're cut into pages and rounds" (
+  seed: u64,
+  limits: [u8; 4],
+) with Fs, Disk, FileInfo, FileControl = FakeDisk.new(), Process = unix.FakeProcess.new() {
+  sample = samples.sparse(seed, 100)
+  (objects, captures) = model.texts(sample)
+  given = archive.read(:memory(objects.bytes), :memory(captures.bytes), archive.Tuning {
+    seed,
+    piece_size: 1 + Int(limits[0]),
+    page_size: 1 + limits[1] % 32,
+  })
+
+  plan = Plan.of(given.objects, given.captures, sample.budget)
+  save_lists("plan", given.named, plan, Tuning {
+    pages_per_round: 1 + limits[2] % 8,
+    min_sync_bytes: limits[3],
+  })
+
+  for name, text in model.lists(sample) { expect io.read_text("plan/{name}") == text }
 }
 
 test "with early syncs too, whatever fails, there are all of the lists or none" with scenarios {
