@@ -1,6 +1,11 @@
 import random
 
+// The scanner is proved to give the packer nothing else.
+fn are_words(listed: [Text]) -> Bool { listed.all(name => name.size > 0 and not name.has('\t')) }
+
 fn packed(listed: [Text], page_size: Int, seed: u64) -> List<Packed> {
+  require are_words(listed)
+
   var packer = Packer(seed, page_size)
   packer.add_all(listed.map(name => name.bytes))
   packer.finish()
@@ -8,6 +13,8 @@ fn packed(listed: [Text], page_size: Int, seed: u64) -> List<Packed> {
 
 // The position of each wanted name, or none if one is missing or a listed name is repeated.
 fn look_up(listed: [Text], page_size: Int, wanted: [Text], seed: u64) -> List<u32>? {
+  require are_words(listed)
+
   var register = Register()
   for page in packed(listed, page_size, seed) { register.add_page(page) }
   table = try Table.of(register, seed)
