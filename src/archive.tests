@@ -1,6 +1,7 @@
 import io
 import random
 import system { FakeDisk }
+import tasks
 
 // All that's read from a pair of inputs.
 data Contents {
@@ -145,14 +146,50 @@ test "a line may be longer than a piece, and need more than a batch" {
     == read_plainly(objects, "c b")
 }
 
+test "a piece may have many lines, which together need several batches" {
+  objects = List.filled_by(batch_size, at => "o{at} 1 o{at / 2} o{at / 3} o0").join("\n")
+  expect read_quickly(objects, "c o1", Tuning { seed: 0 }) == read_plainly(objects, "c o1")
+}
+
+// Opens a file that has `before`, which then has `after`.
+fn changed_source(before: Str, after: Str) -> Source {
+  file = io.open_to_write("input")
+  file.add(before)
+  opened = source.open("input", 0)
+  _ = tasks.sleep(1s)
+  file.resize(0)
+  file.add(after)
+  opened
+}
+
 test "a file that changes after it's opened is read as it is now"
     with Fs, Disk, FileInfo, FileControl = FakeDisk.new() {
-  file = io.open_to_write("objects")
-  file.add("a 1 b\nb 2\n")
-  opened = source.open("objects", 0)
   now = each("a 7\n", "a 1 b\nb 25 c\nc 3\n")
-  file.resize(0)
-  file.add(now)
-  given = read(opened, :memory("c a".bytes), Tuning { seed: 0, piece_size: 4 })
+  given = read(changed_source("a 1 b\nb 2\n", now), :memory("c a".bytes), Tuning {
+    seed: 0,
+    piece_size: 4,
+  })
+
   expect contents_of(given) == read_plainly(now, "c a")
+}
+
+test "so is a file of captures" with Fs, Disk, FileInfo, FileControl = FakeDisk.new() {
+  now = each("c a\n", "c a\nd a\ne a\n")
+  given =
+    read(:memory("a 1".bytes), changed_source("c a\nd a\n", now), Tuning { seed: 0, piece_size: 4 })
+  expect contents_of(given) == read_plainly("a 1", now)
+}
+
+test "a change is noticed even if it keeps the size"
+    with Fs, Disk, FileInfo, FileControl = FakeDisk.new() {
+  expect changed_source("a 1\n", "b 2\n").has_changed()
+}
+
+test "records that don't line up with the names from the first reading are refused" {
+  tuning = Tuning { seed: 0 }
+  (listed, register) = list_names(:memory("1 1\n2 1\n".bytes), tuning)
+  table = Table.of(register, tuning.seed) else panic("the names differ")
+  later = Source.memory(each("1 1 2 1\n", "1 1\n2 1\n3 1\n").bytes)
+  expect read_objects(later, listed, table) fails Doubt {}
+  expect read_captures(later, listed, table) fails Doubt {}
 }

@@ -39,6 +39,14 @@ test "the lists match the model" (seed: u64) with scenarios {
   })
 }
 
+test "each number in the summary counts its own thing" with scenarios {
+  with_tool(() => {
+    write_file("captures", "a film\nb home\nc film\nd style\ne home\nf video\n")
+    expect run_command("objects captures --budget 100 --out plan").stdout
+      == "kept 3 of 6 captures and 2 of 5 objects, in 25 of 100 bytes\n"
+  })
+}
+
 test "a budget may have a unit" with scenarios {
   with_tool(() => {
     expect run_command("objects captures -b 1.5KB -o a").stdout.ends_with("935 of 1,500 bytes\n")
