@@ -44,7 +44,6 @@ pub fn Bundles.of(objects: PackedObjects, take captures: Rows) -> Bundles {
     heads: heads.ids,
   }
 
-  proof heads.has_each_once()
   proof repeats_are_enough(cut, objects.starts(), objects.references, captures.starts, captures.ids)
   walk = Walk(objects, heads, proof_only(cut))
   (shared, shared_members) = join_shared(each_group(heads.ids.size, walk, none), proof_only(cut))
@@ -71,7 +70,6 @@ fn join_shared(take groups: List<Group>, cut: ProofOnly<Cut>) -> (Objects, List<
     invariant members.size == number
       and every done in 0..number { members[done] == (old groups)[done].members }
 
-    prove group.is_of(cut, sizes.size, size_of_group(number, cut.heads.size))
     sizes.extend(group.sizes)
     needs.append(group.needs)
     members.push(take group.members)
@@ -93,12 +91,10 @@ fn each_group(bundle_count: Size, blank: Walk, captures: read Rows?) -> List<Gro
   )
 
   var all = List<Group>()
-  spec planned = jobs
   for job, made in take jobs {
     invariant all.size == min(job * job_size, group_count)
       and are_groups_from(0, all, blank.cut, first, bundle_count)
 
-    prove made == planned[job] and are_groups_from(all.size, made, blank.cut, first, bundle_count)
     all.append(made)
   }
 
@@ -114,7 +110,6 @@ fn run_job(job: Size, bundle_count: Size, take walk: Walk, captures: read Rows?)
   var made = List<Group>()
   for at in 0..min(job_size, bundle_count.ceil_div(group_size) - job * job_size) {
     invariant walk.cut == old walk.cut and made.size == at
-    invariant are_groups_from(job * job_size, made, walk.cut, first, bundle_count)
 
     start = (job * job_size + at) * group_size
     count = min(group_size, bundle_count - start)
@@ -191,14 +186,12 @@ pub fn Bundles.root_flags(self) -> List<Bool> {
 
   var is_root = List.filled(@shared.sizes.size, false)
   for number, group in @captures {
-    invariant is_root.size == @shared.sizes.size
     invariant every done in 0..number { are_flagged(@captures[done].needs.ids, is_root) }
 
     spec before = is_root
-    for at, root in group.needs.ids {
+    for root in group.needs.ids {
       invariant is_root.size == before.size
         and every bundle, was in before { is_root[bundle] or not was }
-      invariant are_flagged(group.needs.ids[..at], is_root)
 
       is_root[root] = true
     }
@@ -220,10 +213,6 @@ pub fn Bundles.kept_objects(self, kept_captures: [Bool], kept_shared: [Bool]) ->
     worker => @tally_kept(worker, kept_captures, kept_shared),
   )
   kept = Tally.sum(tallies)
-  prove every object in 0..@object_count {
-    (kept.count(object) > 0) == @cut.is_in_kept(kept_shared, kept_captures, object)
-  }
-
   parallel.filled_by(@object_count, object => kept.has(object))
 }
 
@@ -236,17 +225,12 @@ fn Bundles.tally_kept(self, worker: Size, kept_captures: [Bool], kept_shared: [B
 
   var found = Tally(@object_count)
   for number, members in @shared_members {
-    invariant has_only_kept(found, @cut, kept_shared, kept_captures)
-    invariant has_share(found, @cut, 0, kept_shared, worker, number)
-
     if number % tally.worker_count == worker {
       add_kept(members, number, kept_shared, edit found, @cut, proof_only(0))
     }
   }
 
   for number, group in @captures {
-    invariant has_only_kept(found, @cut, kept_shared, kept_captures)
-    invariant has_share(found, @cut, 0, kept_shared, worker, @shared_members.size)
     invariant has_share(found, @cut, @cut.heads.size, kept_captures, worker, number)
 
     if number % tally.worker_count == worker {
@@ -304,7 +288,6 @@ pub proof fn Bundles.keeps_costs(self, verdicts: [Bool]) {
   claim every rank in 0..@capture_count {
     @extra_cost(verdicts, rank) == @cut.demand.extra_cost(verdicts, rank)
   } by {
-    @follows_the_cut()
     @cut.keeps_costs(@demand(), @own_sizes(), verdicts, rank)
   }
 }
@@ -321,6 +304,5 @@ pub proof fn Bundles.keeps_what_is_needed(self, verdicts: [Bool], kept_shared: [
       == @cut.demand.is_kept_before(verdicts, verdicts.size, object)
   }
 
-  @follows_the_cut()
   @cut.keeps_whole_bundles(@demand(), @own_sizes(), verdicts, kept_shared)
 }

@@ -54,17 +54,15 @@ pub fn choose(bundled: Bundles, budget: ByteCount, take remembered: Memory) -> C
   var marker = Marker(bundled.shared, budget), turns = Turns { is_kept: [], rooms: [budget] }
   var kept_at = List.filled(bundled.shared.sizes.size, never_kept)
   for rank in 0..bundled.capture_count {
-    invariant turns.is_kept.size == rank and turns.rooms.size == rank + 1
     invariant turns.rooms[0] == budget and turns.rooms[rank] == marker.room
     invariant marker.own_bytes == own_total(bundled, turns.is_kept)
-    invariant has_kept_roots(bundled, turns.is_kept, marker.is_kept)
 
-    invariant identical(remembered.bundled, bundled) and remembered.is_true_of(marker)
+    // Each turn so far has been fair, and the memory is still right.
     invariant every done in 0..rank {
       turns.keeps_what_fits(done, bundled.extra_cost(turns.is_kept, done))
     }
 
-    invariant tells_turns(bundled.demand(), turns.is_kept, kept_at, marker.is_kept)
+    invariant remembered.is_true_of(marker)
 
     // A rollback leaves nothing behind.
     invariant has_only_needed(bundled, turns.is_kept, marker.is_kept)
@@ -112,15 +110,6 @@ fn take_turn(
 
   proof remembered.never_goes_stale(old marker, marker)
   note_turn(edit kept_at, marker.trail, u32(rank))
-  prove every bundle, turn in kept_at {
-    turn
-      == if bundled.demand().needs(rank, bundle) and not (old marker.is_kept)[bundle] {
-        rank
-      } else {
-        (old kept_at)[bundle]
-      }
-  }
-
   true
 }
 

@@ -14,8 +14,6 @@ pub fn leaders(objects: Objects) -> List<ObjectId> {
   }
 
   for first in 0..count {
-    invariant identical(search.objects, objects) and search.open.is_empty()
-
     if search.positions[first] == unseen { search.explore(u32(first)) }
   }
 
@@ -67,8 +65,6 @@ fn Search.explore(edit self, first: ObjectId) {
   // Each step of the path is an open object's position, and how many of its needs have been seen.
   var path: List<(u32, u32)> = [(@enter(first), 0)]
   while path.last() is some((position, seen)) {
-    invariant identical(@objects, old @objects)
-
     if @cuts[@cuts.size - 1] > position {
       @close_run()
       continue
@@ -92,11 +88,7 @@ fn Search.explore(edit self, first: ObjectId) {
     }
   }
 
-  while not @open.is_empty() {
-    invariant identical(@objects, old @objects)
-
-    @close_run()
-  }
+  while not @open.is_empty() { @close_run() }
 }
 
 // Opens the object, in a run of its own, and returns its position.
@@ -119,15 +111,7 @@ inline fn Search.join_runs(edit self, position: u32) {
   claim identical(@objects, old @objects)
 
   var count = @cuts.size
-  while @cuts[count - 1] > position {
-    invariant 0 < count <= @cuts.size and every at in count..@cuts.size { @cuts[at] > position }
-
-    count -= 1
-  }
-
-  prove every later in position..@open.size {
-    @objects.web().reaches(@open[later], @open[position])
-  }
+  while @cuts[count - 1] > position { count -= 1 }
 
   @cuts.truncate(count)
 }
@@ -140,12 +124,6 @@ inline fn Search.close_run(edit self) {
   leader = @open[start]
   prove every at in start..@open.size { @objects.web().reaches(@open[at], leader) }
   for at in start..@open.size {
-    invariant are_leaders(@objects, @leaders)
-    invariant every object, position in @positions {
-      position >= closed
-        or ((position < start or at <= position < @open.size) and @open[position] == object)
-    }
-
     @leaders[@open[at]] = leader
     @positions[@open[at]] = closed
   }

@@ -18,8 +18,6 @@ inline fn digits_of(word: u64, size: Int) -> u64 {
   require 1 <= size <= 8
   claim every at in 0..8 {
     byte_of(result, at) == if at < 8 - size { 0 } else { byte_of(word, at + size - 8) ^ '0' }
-  } by {
-    cases size
   }
 
   (word ^ 0x3030_3030_3030_3030) <<% (64 - 8 * size)
@@ -36,10 +34,7 @@ inline fn value_of(digits: u64) -> Int {
   claim result == 10_000 * four_digits(digits, 0) + four_digits(digits, 4)
 
   pairs = (digits *% 10 +% (digits >> 8)) & 0x00ff_00ff_00ff_00ff
-  prove every at in 0..4 { (pairs >> (16 * at)) & 0xffff == two_digits(digits, 2 * at) } by bits
   fours = (pairs *% 100 +% (pairs >> 16)) & 0x0000_ffff_0000_ffff
-  prove fours & 0xffff == 100 * (pairs & 0xffff) + ((pairs >> 16) & 0xffff) by bits
-  prove fours >> 32 == 100 * ((pairs >> 32) & 0xffff) + ((pairs >> 48) & 0xffff) by bits
   Int(fours & 0xffff) * 10_000 + Int(fours >> 32)
 }
 
@@ -54,7 +49,6 @@ pub inline fn add(edit text: List<u8>, number: Int, ending: u8) {
   word = as_text(digits, zeros, ending)
   text.put_le64(word)
   text.truncate(text.size - zeros)
-  prove every at in 0..8 - zeros { text[old text.size + at] == byte_of(word, at) } by { cases at }
   proof spells(text[old text.size..text.size - 1], digits, number)
 }
 
@@ -100,11 +94,9 @@ inline fn as_text(digits: u64, zeros: Int, ending: u8) -> u64 {
   proved require byte_of(digits, 7) == 0 and every at in 0..8 { byte_of(digits, at) < 10 }
   claim every at in 0..7 {
     at + zeros >= 7 or byte_of(result, at) == '0' + byte_of(digits, at + zeros)
-  } by {
-    cases zeros
   }
 
-  claim byte_of(result, 7 - zeros) == ending by { cases zeros }
+  claim byte_of(result, 7 - zeros) == ending
 
   (digits | 0x30_3030_3030_3030 | (u64(ending) << 56)) >> (8 * zeros)
 }

@@ -122,15 +122,7 @@ pub fn History.new(bundled: Bundles, kept_at: [Rank]) -> History {
     }
   })
 
-  spec blank = parts
   for bundle, turn in kept_at {
-    invariant parts.size == blank.size
-    invariant every id, part in parts {
-      part.size == blank[id].size and part.first_need == blank[id].first_need
-    }
-
-    invariant takes_turns(parts.map(part => part.kept_at), outline.part_of, kept_at, bundle)
-
     if turn != never_kept { parts[outline.part_of[bundle]].kept_at = turn }
   }
 
@@ -196,6 +188,4 @@ pub proof fn owes_extra_cost(
   claim if rank >= verdicts.size {
     owed_size(demand, kept_at, rank) == demand.web.extra_cost(demand.captures[rank], is_kept)
   }
-
-  prove every node, turn in kept_at { (turn < rank) == demand.is_kept_before(verdicts, rank, node) }
 }

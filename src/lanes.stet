@@ -34,8 +34,6 @@ fn share_of(worker: Int, past: History, ranks: [Rank]) -> List<(Rank, ByteCount)
 
   var sweeper = Sweeper(past), costs = List<(Rank, ByteCount)>()
   for number in worker..ranks.size.ceil_div(lane_count) by worker_count {
-    invariant sweeper.is_clear(past) and past.has_costs(costs)
-
     batch = ranks.chunk_up_to(number, lane_count).sorted()
     sweeper.sweep(past, batch)
     sweeper.take_costs(batch, edit costs)
@@ -62,7 +60,6 @@ type Sweeper {
 fn Sweeper.new(past: History) -> Sweeper {
   claim result.is_clear(past)
 
-  proof no_lanes_has_none()
   part_count = past.parts.size - 1
   Sweeper {
     reached_by: List.filled(part_count, no_lanes),
@@ -82,8 +79,6 @@ simd fn Sweeper.sweep(edit self, past: History, batch: [Rank]) {
   edit sums = @sums[..]
   mark_roots(past, batch, edit reached_by, edit is_pending)
   for block in 0..is_pending.size {
-    invariant sums.size == lane_count / 8
-    invariant is_swept_to(64 * block, past, batch, reached_by, is_pending)
     invariant is_charged_to(64 * block, past, batch, sums)
 
     each_pending(is_pending, block + 3, id => past.parts.prefetch(id))
@@ -96,6 +91,8 @@ simd fn Sweeper.sweep(edit self, past: History, batch: [Rank]) {
     spec var next = 64 * block
     while is_pending[block] != 0 {
       invariant sums.size == lane_count / 8 and 64 * block <= next <= 64 * block + 64
+
+      // The parts before `next` have passed their masks down, and been charged.
       invariant is_swept_to(next, past, batch, reached_by, is_pending)
       invariant is_charged_to(next, past, batch, sums)
       invariant every done in 64 * block..next { not is_set(is_pending, done) }
@@ -110,7 +107,6 @@ simd fn Sweeper.sweep(edit self, past: History, batch: [Rank]) {
       spec next = id + 1
     }
 
-    proof zero_has_no_bits()
     proof skips_to(next, 64 * block + 64, past, batch, reached_by, is_pending, sums)
   }
 
@@ -128,9 +124,6 @@ inline fn mark_roots(
 
   for lane, rank in batch {
     invariant has_true_lanes(0, past, batch, reached_by, is_pending)
-    invariant every done in 0..lane {
-      have_lane(past.demand.captures[batch[done]], reached_by, done)
-    }
 
     roots = past.bundled.roots(rank)
     for at, root in roots {
@@ -142,10 +135,6 @@ inline fn mark_roots(
       invariant have_lane(past.demand.captures[rank][..at], reached_by, lane)
 
       id = past.part_of[root]
-      prove id == past.demand.captures[rank][at]
-      prove if id < reached_by.size {
-        past.demand.web.reaches(id, id) and past.demand.needs(rank, id)
-      }
 
       add_lane(edit reached_by[id], lane)
       set_bit(edit is_pending, id)
@@ -196,7 +185,6 @@ inline fn pass_down(
   needs = past.needs_of(id)
   for at, needed in needs {
     invariant has_true_lanes(id + 1, past, batch, reached_by, is_pending)
-    invariant every done in 0..id + 1 { is_set(is_pending, done) == is_set(old is_pending, done) }
     invariant every other, was in before {
       every lane in 0..lane_count {
         if has_lane(was, lane) { has_lane(reached_by[other], lane) }
@@ -224,7 +212,6 @@ inline fn set_bit(edit words: [u64], id: u32) {
     is_set(words, other) == (is_set(old words, other) or other == id)
   }
 
-  proof set_bit_if(words.get(id / 64) else 0, id % 64, true)
   words[id / 64] |= u64(1) << (id % 64)
 }
 
@@ -247,7 +234,6 @@ inline fn add_lane(edit mask: Mask, lane: Size) {
     has_lane(mask, other) == (has_lane(old mask, other) or other == lane)
   }
 
-  proof set_bit_if(mask.get(lane / 64) else 0, lane % 64, true)
   mask[lane / 64] |= u64(1) << (lane % 64)
 }
 
@@ -291,7 +277,6 @@ inline fn charge(edit sums: [Sums], mask: Mask, size: ByteCount) {
     invariant is_charged_for(64 * k, mask, size, old sums, sums)
 
     word = mask[k]
-    proof zero_has_no_bits()
     if word == 0 { continue }
     for byte in 0..8 {
       invariant is_charged_for(64 * k + 8 * byte, mask, size, old sums, sums)
@@ -335,14 +320,8 @@ fn Sweeper.take_costs(edit self, batch: [Rank], edit costs: List<(Rank, ByteCoun
   claim adds_charges(old costs, costs, batch, old @sums)
 
   for byte in 0..@sums.size {
-    invariant @sums.size == lane_count / 8 and adds_charges(old costs, costs, batch, old @sums)
-    invariant every other, sums in @sums {
-      sums == if other < byte { no_sums } else { (old @sums)[other] }
-    }
-
     var sums = replace(edit @sums[byte], no_sums)
     for bit in reverse 0..8 {
-      invariant adds_charges(old costs, costs, batch, old @sums)
       invariant every lower in 0..bit {
         total_with(lower, sums, 1 << bit) == charged(old @sums, 8 * byte + lower)
       }
@@ -364,11 +343,8 @@ inline fn fold_top_half(edit sums: Sums, bit: Int) -> Int {
   half = 1 << bit
   var top = 0
   for value in 0..half {
-    invariant every other in value..256 { sums[other] == (old sums)[other] }
     invariant total_with(bit, old sums, half + value) == top
-    invariant every done in 0..value { sums[done] == (old sums)[done] + (old sums)[half + done] }
 
-    proof halves_agree(u8(value), bit)
     top += sums[half + value]
     sums[value] += sums[half + value]
   }

@@ -152,8 +152,6 @@ inline fn mark_each(
 
   var bytes: ByteCount = 0
   for object in found {
-    invariant bytes == objects.web().total_size(marks) - objects.web().total_size(old marks)
-
     if marks[object] { continue }
     proof objects.web().flagging_adds_size(marks, object)
     marks[object] = true

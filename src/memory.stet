@@ -159,12 +159,6 @@ fn Memory.screen(edit self, rank: Size, marker: Marker, kept_at: [Rank]) {
   }
 
   for lower, cost in costs {
-    invariant every other in 0..@bundled.capture_count {
-      if is_flagged(other, @is_capture_too_large) {
-        cost_now(@bundled, other, marker.is_kept) > marker.room
-      }
-    }
-
     if cost > marker.room { @is_capture_too_large[lower] = true }
   }
 }

@@ -108,12 +108,6 @@ pub proof fn parts_add_up(coarse: Web, fine: Web, part_of: [u32], is_chosen: [Bo
 
   ids = range_list(0, coarse.sizes.size)
   nodes = range_list(0, fine.sizes.size)
-  prove every id in ids {
-    nodes.sum(node => share(fine, part_of, is_chosen, id, node))
-      == if is_flagged(id, is_chosen) { coarse.size_of(id) } else { 0 }
-  } by {
-    cases is_chosen[id]
-  }
 
   prove every node in nodes {
     ids.sum(id => share(fine, part_of, is_chosen, id, node))

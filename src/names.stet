@@ -101,8 +101,6 @@ pub inline fn Page.places_where(self, flags: [Bool], wanted: Bool) -> List<Place
 
   var places = List.filled(@count(), Place { index: 0, start: 0 }), count = 0, start = 0
   for index, flag in flags {
-    invariant 0 <= count <= index and places.size == flags.size and start == start_of(index, @names)
-    invariant @has_places(places[..count])
     invariant places[..count].map(place => Int(place.index))
       == range_list(0, index).filter(done => flags[done] == wanted)
 
@@ -194,9 +192,7 @@ pub simd fn Packer.add_all(edit self, names: [[u8]]) {
   proved require every name in names { name.size > 0 and not name.has(end_mark) }
   claim @names() == (old self).names() + names
 
-  for at, name in names {
-    invariant @names() == (old self).names() + names[..at]
-
+  for name in names {
     if @bytes.size + name.size >= @page_size { @end_page() }
     @add(name)
   }
@@ -239,12 +235,8 @@ fn Packer.end_page(edit self) {
 
   var sorted = List.filled(@listed.size, u64(0)), widths = List.filled(@listed.size, u8(0))
   var end = @bytes.size
-  prove points_into(@unfinished, 0)
   for index, (hash, offset) in reverse @listed {
     invariant end == start_of(index, @unfinished) and widths.size == @listed.size
-    invariant sorted.size == @listed.size
-      and every entry in sorted { points_into(@unfinished, entry) }
-    invariant every other, width in widths { width == 0 or width == @unfinished[other].size + 1 }
 
     shard_starts[shard_of(hash)] -= 1
     sorted[shard_starts[shard_of(hash)]] = entry_for(hash, index, offset)
@@ -309,10 +301,8 @@ inline fn Layout.page_of(self, slot: Slot) -> Int {
 
 inline fn Layout.slot_for(self, entry: Entry, page: Int) -> Slot {
   proved require 0 <= page < 1 << @page_bits
-  claim @page_of(result) == page by { cases @page_bits }
-  claim index_of(result) == index_of(entry) and offset_of(result) == offset_of(entry) by {
-    cases @page_bits
-  }
+  claim @page_of(result) == page
+  claim index_of(result) == index_of(entry) and offset_of(result) == offset_of(entry)
 
   @tag_for(entry) | (u64(page) << place_bits) | (entry % (1 << place_bits))
 }
@@ -365,8 +355,6 @@ proof fn finds_by_page(pages: [Page], first_positions: [Int], number: Int) {
   }
 
   prove every count in 0..pages.size + 1 { names_in(pages[..count]).size == first_positions[count] }
-  prove names_in(pages)
-    == names_in(pages[..number]) + pages[number].names + names_in(pages[number + 1..])
 }
 
 pub fn Register.new() -> Register { Register {} }
@@ -438,8 +426,6 @@ pub fn Table.of(take register: Register, seed: u64) -> Table? {
   layout = Layout { page_bits: u64(register.pages.size).bit_width() }
   var buckets = List.filled(shard_starts[shard_count], [u64(0); bucket_size])
   are_distinct = parallel.map_parts(edit buckets, shard_starts, (shard, edit own) => {
-    invariant are_buckets(buckets, register.pages, layout)
-
     fill_shard(edit own, shard, register, layout)
   })
 
@@ -459,8 +445,6 @@ simd fn fill_shard(edit buckets: [Bucket], shard: Int, register: Register, layou
   buckets.fill([0; bucket_size])
   var counts = List.filled(buckets.size, u8(0))
   for page in 0..pages.size {
-    invariant are_buckets(buckets, pages, layout)
-
     if page + 4 < pages.size {
       register.shard_starts[page + 4].prefetch(shard)
       upcoming = register.in_shard(page + 2, shard)
@@ -468,8 +452,6 @@ simd fn fill_shard(edit buckets: [Bucket], shard: Int, register: Register, layou
     }
 
     for entry in register.in_shard(page, shard) {
-      invariant are_buckets(buckets, pages, layout)
-
       tag = layout.tag_for(entry)
       var at = home_of(entry, buckets.size)
       loop {
@@ -508,8 +490,6 @@ inline fn Table.confirm(self, slot: Slot, name: [u8]) -> Int? {
   page = @layout.page_of(slot)
   if not @pages[page].has_at(offset_of(slot), name) { return none }
   proof finds_by_page(@pages, @first_positions, page)
-  prove points_into(@pages[page].names, slot)
-  prove name.has(end_mark) or @pages[page].names[index_of(slot)] == name
   @first_positions[page] + index_of(slot)
 }
 
@@ -556,9 +536,6 @@ pub simd fn Table.find_all(self, names: [[u8]], edit positions: List<u32>) -> Bo
 
   var hashes = [u64(0); batch_size], slots = [u64(0); batch_size], done = 0
   while done < names.size {
-    invariant 0 <= done <= names.size and @adds_positions(old positions, positions, names[..done])
-    invariant every slot in slots { is_slot(slot, @pages, @layout) }
-
     batch = names[done..].first_items(batch_size)
     for at, name in batch { hashes[at] = hash_of(name, @seed) }
     @find_likely_slots(hashes[..batch.size], edit slots)

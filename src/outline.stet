@@ -50,10 +50,6 @@ fn with_cycles(shared: Objects, is_root: [Bool]) -> Outline {
   merged = merged_by(leaders, shared, is_root)
   var has_root = List.filled(leaders.size, false)
   for bundle, leader in leaders {
-    invariant every done in 0..bundle {
-      if is_root[done] { has_root[leaders[done]] }
-    }
-
     if is_root[bundle] { has_root[leader] = true }
   }
 

@@ -87,7 +87,6 @@ pub fn PackedObjects.add_objects(
   @entries.grow_by(sizes.size, Entry { size: 0, first_need: 0 })
   edit added = @entries[first..]
   for at, size in sizes {
-    invariant added.size == sizes.size + 1 and added[0].first_need == @references.size
     invariant every done in 0..at { added[done + 1].first_need == @references.size + ends[done] }
 
     if size >= large_size { @large_sizes[first + at] = size }

@@ -92,12 +92,6 @@ pub fn Plan.extra_costs(self) -> List<ByteCount> {
   var costs =
     pricing.extra_costs(past, @turns.is_kept.map(is_kept => not is_kept), pricing.Tuning {})
   for rank, is_kept in @turns.is_kept {
-    invariant costs.size == @turns.is_kept.size and every other, cost in costs {
-      if other < rank or not @turns.is_kept[other] {
-        cost == @demand.extra_cost(@turns.is_kept, other)
-      }
-    }
-
     if is_kept { costs[rank] = @turns.charge(rank) }
   }
 

@@ -47,21 +47,13 @@ pub fn extra_costs(past: History, is_wanted: [Bool], tuning: Tuning) -> List<Byt
   var costs = List<ByteCount>.filled(is_wanted.size, 0), unfinished = List<Rank>()
   var is_priced = List.filled(is_wanted.size, false)
   for outcome in outcomes {
-    invariant are_priced(past, costs, is_priced)
-
     fill_in(past, outcome.costs, edit costs, edit is_priced)
     unfinished.extend(outcome.unfinished)
   }
 
   fill_in(past, lanes.shared_costs(past, unfinished), edit costs, edit is_priced)
   if is_priced != is_wanted { panic("just the wanted captures have been priced") }
-  spec shared = costs
   costs.parallel_each((rank, edit cost) => {
-    invariant every other, was in shared {
-      costs[other]
-        == was + if other < rank and is_wanted[other] { past.bundled.own_size(other) } else { 0 }
-    }
-
     if is_wanted[rank] { cost += past.bundled.own_bytes(rank) }
   })
 
@@ -77,11 +69,7 @@ fn fill_in(
   proved require past.has_costs(found) and are_priced(past, costs, is_priced)
   claim are_priced(past, costs, is_priced)
 
-  for (rank, bytes) in found {
-    invariant are_priced(past, costs, is_priced)
-
-    (costs[rank], is_priced[rank]) = (bytes, true)
-  }
+  for (rank, bytes) in found { (costs[rank], is_priced[rank]) = (bytes, true) }
 }
 
 // Sorts them by their largest parts, with a counting sort for the first.
@@ -94,7 +82,6 @@ fn sorted_requests(past: History, is_wanted: [Bool], tuning: Tuning) -> List<Req
     if is_wanted[rank] { largest_roots(past, u32(rank), is_large, hefts) } else { [no_part; 2] }
   })
 
-  prove every rank, heads in largest { are_heads(past, heads, rank) }
   var starts = List.filled(past.parts.size + 1, u32(0))
   for rank, heads in largest { starts[heads[0] + 1] += u32(is_wanted[rank]) }
   for id in 0..past.parts.size { starts[id + 1] += starts[id] }
@@ -110,8 +97,6 @@ fn sorted_requests(past: History, is_wanted: [Bool], tuning: Tuning) -> List<Req
 
   var start: u32 = 0
   for end in starts {
-    invariant are_requests(past, requests)
-
     if not requests[start..end].is_sorted_by(request => request.largest[1]) {
       requests[start..end].sort_by_int(request => request.largest[1])
     }
@@ -137,12 +122,9 @@ inline fn largest_roots(past: History, rank: Rank, is_large: [Bool], hefts: [u32
   claim are_heads(past, result, rank)
 
   var first = no_part, second = no_part
-  for at, root in past.bundled.roots(rank) {
-    invariant are_heads(past, [first, second], rank)
-
+  for root in past.bundled.roots(rank) {
     if not is_large[root] { continue }
     id = past.part_of[root]
-    prove id == past.demand.captures[rank][at]
     if id == first or not past.is_unkept(id, rank) { continue }
     if (hefts[id], first) > (hefts[first], id) {
       (first, second) = (id, first)
@@ -169,10 +151,6 @@ fn trace_each(past: History, requests: [Request], tuning: Tuning) -> Outcome {
     roots = fetch_roots(past, batch)
     for id in roots.ids { tracer.marks.is_marked.prefetch(id) }
     for at, request in batch {
-      invariant identical(tracer.past, past)
-        and tracer.has_layers()
-        and past.has_costs(outcome.costs)
-
       if tracer.cost(requests[first + at..], roots.at(at), tuning) is some(bytes) {
         outcome.costs.push((request.rank, bytes))
       } else {
@@ -246,14 +224,7 @@ inline fn Marks.roll_back(edit self, trail_size: Size) {
   claim trail_size <= old @trail.size and @trail == (old @trail)[..trail_size]
 
   undone = @trail[trail_size..]
-  for at, id in undone {
-    invariant @is_marked.size == old @is_marked.size
-    invariant every other, was in old @is_marked {
-      @is_marked[other] == (was and not is_listed(other, undone[..at]))
-    }
-
-    @is_marked[id] = false
-  }
+  for id in undone { @is_marked[id] = false }
 
   @trail.truncate(trail_size)
 }
@@ -273,7 +244,6 @@ fn Tracer.cost(edit self, upcoming: [Request], roots: [PartId], tuning: Tuning) 
 
   Request { largest, rank } = upcoming[0]
   for depth, head in largest {
-    invariant identical(@past, old @past) and @has_layers() and @layers.size >= depth
     invariant every lower in 0..depth { @layers[lower].head == largest[lower] }
 
     if @layers.get(depth)?.head == head { continue }
@@ -341,17 +311,12 @@ fn unkept_by_turn(past: History, ids: [PartId]) -> List<(Rank, ByteCount)> {
     }
   }
 
-  spec unsorted = entries
   entries.sort_by_int(entry => entry.0)
-  prove every rank: Rank { size_from(rank, entries) == size_from(rank, unsorted) } by {
-    permutation_sum(entries, unsorted, entry => if entry.0 >= rank { entry.1 } else { 0 })
-  }
 
   entries.push((never_kept, unkept))
   spec sorted = entries
   prove every rank: Rank { size_from(rank, sorted) == unkept_size(past, ids, rank) }
   for at in reverse 1..entries.size {
-    invariant entries.size == sorted.size
     invariant every other, entry in entries {
       entry.0 == sorted[other].0
         and entry.1
@@ -381,9 +346,7 @@ inline fn Tracer.trace(edit self, roots: [PartId], rank: Rank, max_steps: Int) -
   var scanned = @marks.trail.size
   mark_unkept(past, roots, rank, edit @marks)
   while scanned < @marks.trail.size {
-    invariant @marks.is_marked.size == past.kept_at.size and start <= scanned <= @marks.trail.size
     invariant adds_owed(past, old @marks.trail, @marks.trail, roots, rank)
-    invariant has_unkept(past, @marks.trail, roots, rank)
     invariant every at in start..scanned { is_scanned(past, @marks.trail, at, rank) }
 
     id = @marks.trail[scanned]
@@ -408,11 +371,7 @@ inline fn mark_unkept(past: History, ids: [PartId], rank: Rank, edit marks: Mark
   claim marks.is_marked.size == past.kept_at.size and has_unkept(past, marks.trail, ids, rank)
   claim adds_unkept(past, old marks.trail, marks.trail, ids, rank)
 
-  for at, id in ids {
-    invariant marks.is_marked.size == past.kept_at.size
-      and has_unkept(past, marks.trail, ids[..at], rank)
-    invariant adds_unkept(past, old marks.trail, marks.trail, ids, rank)
-
+  for id in ids {
     if past.is_unkept(id, rank) { marks.add(id) }
   }
 }

@@ -118,13 +118,8 @@ proof fn needs_agree(earlier: Demand, later: Demand, places: [u32], rank: Int) {
     }
   }
 
-  prove every root in earlier.captures[rank] {
-    earlier.web.reaches(root, root) and later.web.reaches(places[root], places[root])
-  }
-
   earlier.web.passes_down(object => places.get(object) is some(place) and later.needs(rank, place))
   later.web.passes_down(place => was_needed(earlier, places, rank, place))
-  prove every root in later.captures[rank] { was_needed(earlier, places, rank, root) }
 }
 
 spec fn was_needed(earlier: Demand, places: [u32], rank: Int, place: Int) -> Bool {

@@ -34,10 +34,7 @@ pub fn Rows.of(lists: [[u32]]) -> Rows {
   claim result.lists() == lists
 
   var starts: List<Size> = [0], ids = List<u32>()
-  for at, list in lists {
-    invariant starts.size == at + 1 and are_bounds(starts, ids.size)
-    invariant every row in 0..at { ids[starts[row]..starts[row + 1]] == lists[row] }
-
+  for list in lists {
     ids.extend(list)
     starts.push(ids.size)
   }
@@ -151,11 +148,7 @@ pub inline fn Rows.at(self, row: Int) -> [u32] {
 pub fn Rows.add_rows(edit self, ends: [Int], ids: [u32]) {
   require are_ends(ends, ids.size)
 
-  for at, end in ends {
-    invariant are_bounds(@starts, @ids.size + if at == 0 { 0 } else { ends[at - 1] })
-
-    @starts.push(@ids.size + end)
-  }
+  for end in ends { @starts.push(@ids.size + end) }
 
   @ids.extend(ids)
 }
@@ -170,11 +163,7 @@ pub fn are_ends(ends: [Int], size: Size) -> Bool {
 pub fn Rows.append(edit self, other: Rows) {
   claim @lists() == (old self).lists() + other.lists()
 
-  for at, end in other.starts[1..] {
-    invariant @starts == old @starts + other.starts[1..at + 1].map(end => @ids.size + end)
-
-    @starts.push(@ids.size + end)
-  }
+  for end in other.starts[1..] { @starts.push(@ids.size + end) }
 
   @ids.extend(other.ids)
 }

@@ -17,8 +17,6 @@ pub simd fn first_words(text: [u8], end: Int) -> List<[u8]> {
   var words = List<[u8]>()
   words.reserve(starts.size)
   for start in starts {
-    invariant every word in words { word.size > 0 and not word.has('\t') }
-
     var at = start
     while at < text.size and text[at] != '\n' and text[at].is_space() { at += 1 }
     if at == text.size or text[at] is '\n' | '#' { continue }

@@ -37,7 +37,6 @@ pub spec fn Tally.count(self, id: Int) -> Int {
 pub fn Tally.new(limit: Size) -> Tally {
   claim every id: Int { result.count(id) == 0 }
 
-  proof zero_has_no_bits()
   Tally { words: List.filled(limit.ceil_div(64), Word {}) }
 }
 
@@ -73,8 +72,6 @@ proof fn shares_add_up(ids: [u32]) {
         + share_of(2, ids).count_of(id)
         + share_of(3, ids).count_of(id)
   }
-
-  prove ids == share_of(0, ids) + share_of(1, ids) + share_of(2, ids) + share_of(3, ids)
 }
 
 // Adds up the workers' tallies.
@@ -114,13 +111,7 @@ fn Tally.add_all(edit self, ids: [u32]) {
     @count(id) == min((old self).count(id) + ids.count_of(id), 2)
   }
 
-  for at, id in ids {
-    invariant every other: u32 {
-      @count(other) == min((old self).count(other) + ids[..at].count_of(other), 2)
-    }
-
-    @add(id)
-  }
+  for id in ids { @add(id) }
 }
 
 pub inline fn Tally.has(self, id: Size) -> Bool {
@@ -215,8 +206,6 @@ inline fn Repeats.add_word(edit self, bits: u32) {
     @ids.push(u32(first + bit))
     spec next = bit + 1
   }
-
-  proof zero_has_no_bits()
 }
 
 inline fn take_lowest(edit bits: u32) -> Int {
@@ -239,7 +228,6 @@ pub inline fn Repeats.position(self, id: u32) -> u32? {
 
   word = @words[id / 32]
   bit = u32(1) << (id % 32)
-  prove (word.bits & bit != 0) == has_bit32(word.bits, id % 32)
   if word.bits & bit == 0 { return none }
   proof counts_bits_below(word.bits, id % 32)
   word.count_before + u32((word.bits & (bit - 1)).count_ones())
@@ -259,9 +247,7 @@ proof fn counts_bits_below(bits: u32, end: u32) {
 proof fn counts_one_more(bits: u32, bit: u32) {
   require bit < 31
   claim (bits & ((u32(1) << (bit + 1)) - 1)).count_ones()
-      == (bits & ((u32(1) << bit) - 1)).count_ones() + Int(has_bit32(bits, bit)) by {
-    cases bit
-  }
+    == (bits & ((u32(1) << bit) - 1)).count_ones() + Int(has_bit32(bits, bit))
 }
 
 pub proof fn Repeats.has_each_once(self) { claim are_distinct(@ids) }

@@ -64,9 +64,6 @@ pub fn Walk.shared_group(edit self, first: Size, count: Size) -> Group {
   @found.clear()
   for owner in 0..count {
     invariant @found.needs.is_empty() and @found.queue.size == owner
-    invariant every at, entry in @found.queue {
-      entry.0 == @cut.heads[first + at] and entry.1 == at
-    }
 
     @found.queue.push((@heads.ids[first + owner], u8(owner)))
   }
@@ -83,8 +80,6 @@ pub fn Walk.capture_group(edit self, captures: Rows, first_rank: Size, count: Si
   first = @heads.ids.size + first_rank
   @found.clear()
   for owner in 0..count {
-    invariant @found.has_started(@cut, first, owner)
-
     spec before = @found
     roots = captures.at(first_rank + owner)
     @found.follow(roots, u8(owner), @heads)
@@ -103,9 +98,7 @@ inline fn Found.follow(edit self, needed: [ObjectId], owner: u8, heads: Repeats)
   proved require has_each_once(needed, heads.ids)
   claim @follows(old self, needed, owner, heads.ids)
 
-  for at, object in needed {
-    invariant @follows(old self, needed[..at], owner, heads.ids)
-
+  for object in needed {
     if heads.position(object) is some(bundle) {
       @needs.push((owner, bundle))
     } else {
@@ -127,9 +120,6 @@ simd fn Walk.finish(edit self, first: Size, count: Size) -> Group {
   var done: Size = 0
   var parents: [Size; group_size] = [0; group_size]
   while done < found.queue.size {
-    invariant found.is_walked_to(done, cut, first, count)
-    invariant sizes.size == count and are_sizes(sizes, found.queue[..done], cut.demand.web)
-
     end = min(done + group_size, found.queue.size)
     for (object, _) in found.queue[done..end] { objects.prefetch(object) }
     parent_count = add_sizes(objects, found.queue, done, end, edit sizes, edit parents)
@@ -139,10 +129,8 @@ simd fn Walk.finish(edit self, first: Size, count: Size) -> Group {
       needed.prefetch(needed.size - 1)
     }
 
-    spec batch = found.queue[..end]
     spec var next = done
     for number, at in parents[..parent_count] {
-      invariant batch.is_prefix_of(found.queue) and found.is_walked_to(next, cut, first, count)
       invariant next == if number == 0 { done } else { parents[number - 1] + 1 }
 
       proof skips_leaves(found, next, at, cut, first, count)
@@ -154,7 +142,6 @@ simd fn Walk.finish(edit self, first: Size, count: Size) -> Group {
     }
 
     proof skips_leaves(found, next, end, cut, first, count)
-    prove found.queue[..end] == batch
     done = end
   }
 
@@ -185,7 +172,6 @@ inline fn add_sizes(
   var count: Size = 0
   for at in start..end {
     invariant are_sizes(sizes, queue[..at], objects.web())
-    invariant count <= group_size and are_parents(parents, count, queue, start, at, objects.web())
 
     (object, owner) = queue[at]
     sizes[owner] += objects.size_of(object)

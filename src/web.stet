@@ -83,8 +83,6 @@ pub proof fn Web.reaches_what_is_named(self, start: Int, user: Int, used: Int) {
 pub proof fn Web.stays_within(self, flags: [Bool], start: Int, end: Int) {
   about @is_self_contained(flags), @reaches(start, end)
   claim if @is_self_contained(flags) and @reaches(start, end) and flags[start] { flags[end] }
-
-  prove Selection { flags }.flags == flags
 }
 
 // What passes from each node to those that it names passes to all that it reaches.
@@ -111,12 +109,6 @@ pub proof fn Web.has_last_step(self, start: Int, end: Int) {
   claim any user in 0..@sizes.size { @reaches(start, user) and @names(user, end) }
 
   if not any user in 0..@sizes.size { @reaches(start, user) and @names(user, end) } {
-    prove every user in 0..@sizes.size {
-      every used in 0..@sizes.size {
-        if @reaches(start, user) and @names(user, used) { @reaches(start, used) }
-      }
-    }
-
     @passes_down(node => node != end and @reaches(start, node))
   }
 }
@@ -124,13 +116,6 @@ pub proof fn Web.has_last_step(self, start: Int, end: Int) {
 pub proof fn Web.flagging_adds_size(self, flags: [Bool], node: Int) {
   require flags.size == @sizes.size, 0 <= node < flags.size, not flags[node]
   claim @total_size(flags.with_item_at(node, true)) == @total_size(flags) + @sizes[node]
-
-  sum_differs_at(
-    range_list(0, @sizes.size),
-    node,
-    other => if is_flagged(other, flags.with_item_at(node, true)) { @size_of(other) } else { 0 },
-    other => if is_flagged(other, flags) { @size_of(other) } else { 0 },
-  )
 }
 
 // Adding up a list counts each node once, if none is on it twice.
@@ -143,10 +128,6 @@ pub proof fn Web.lists_each_once(self, nodes: [u32], is_counted: [Bool]) {
   if nodes.last() is some(last) {
     rest = nodes[..nodes.size - 1]
     @lists_each_once(rest, is_counted)
-    prove not is_listed(last, rest)
-    prove every node in 0..@sizes.size {
-      is_listed(node, nodes) == (is_listed(node, rest) or node == last)
-    }
 
     if last < @sizes.size {
       sum_differs_at(

@@ -23,29 +23,6 @@ proof fn repeats_are_enough(
   }
 
   claim cut.is_sound()
-
-  rows_repeat_only(cut.demand.web.needs, starts, references, cut.heads)
-  rows_repeat_only(cut.demand.captures, root_starts, roots, cut.heads)
-  prove every id in references { is_listed(id, cut.heads) or not roots.has(id) } by {
-    count_of_positive(references, id)
-    count_of_positive(roots, id)
-  }
-
-  prove only_share(cut.demand.web.needs, cut.demand.captures, cut.heads)
-}
-
-proof fn rows_repeat_only(lists: [List<u32>], starts: [Int], ids: [u32], heads: [u32]) {
-  require are_rows(lists, starts, ids),
-    every id: u32 { is_listed(id, heads) or ids.count_of(id) < 2 }
-  claim only_repeats(lists, heads)
-
-  prove every later, id in ids {
-    every earlier in 0..later {
-      if ids[earlier] == id { is_listed(id, heads) }
-    }
-  } by {
-    count_of_repeated(ids, earlier, later)
-  }
 }
 
 spec fn size_of_group(number: Int, bundle_count: Int) -> Int {
@@ -112,19 +89,4 @@ spec fn has_share(
 
 spec fn Bundles.own_sizes(self) -> List<Int> {
   range_list(0, @capture_count).map(rank => @own_size(rank))
-}
-
-proof fn Bundles.follows_the_cut(self) {
-  claim @cut.gives(@demand(), @own_sizes())
-
-  prove every rank, roots in @demand().captures {
-    @cut.has_bundle(@cut.heads.size + rank, @own_size(rank), roots)
-  } by {
-    number = rank / group_size
-    prove @captures[number].is_of(
-      @cut,
-      @cut.heads.size + number * group_size,
-      size_of_group(number, @capture_count),
-    )
-  }
 }

@@ -6,8 +6,6 @@ pub proof fn Cut.holds_what_is_named(self, bundle: Int, user: Int, used: Int) {
   claim if @holds(bundle, user) and @demand.web.names(user, used) and not @is_head(used) {
     @holds(bundle, used)
   }
-
-  prove if @demand.web.names(user, used) and not @is_head(used) { @inside().names(user, used) }
 }
 
 // No object is in two bundles.
@@ -35,9 +33,6 @@ proof fn Cut.has_one_way_down(self, one: Int, other: Int, first: Int, second: In
   claim first == second
 
   inside = @inside()
-  prove every user in 0..@object_count() {
-    not inside.names(user, first) and not inside.names(user, second)
-  }
 
   if first != second {
     if inside.reaches(second, first) { inside.has_last_step(second, first) }
@@ -80,42 +75,21 @@ proof fn Cut.brings_enough(self, bundled: Demand, own_sizes: [Int], rank: Int) {
 
   own = @heads.size + rank
   prove @has_bundle(own, own_sizes[rank], bundled.captures[rank])
-  prove every shared, head in @heads {
-    if head < @object_count() { @holds(shared, head) }
-  } by {
-    prove @inside().reaches(head, head)
-  }
 
   prove every shared, head in @heads {
     if @uses_head(own, head) { bundled.needs(rank, shared) }
-  } by {
-    prove bundled.web.reaches(shared, shared)
   }
 
   prove every bundle in 0..@heads.size {
     every shared, head in @heads {
       if bundled.needs(rank, bundle) and @uses_head(bundle, head) { bundled.needs(rank, shared) }
     }
-  } by {
-    prove @has_bundle(bundle, bundled.web.sizes[bundle], bundled.web.needs[bundle])
-    prove bundled.web.names(bundle, shared)
   }
 
   prove every root in @demand.captures[rank] {
     if root < @object_count() { @brings(bundled, rank, root) }
   } by {
     prove @inside().reaches(root, root)
-    cases @is_head(root)
-  }
-
-  prove every user in 0..@object_count() {
-    every used in 0..@object_count() {
-      if @brings(bundled, rank, user) and @demand.web.names(user, used) {
-        @brings(bundled, rank, used)
-      }
-    }
-  } by {
-    cases @is_head(used)
   }
 
   @demand.web.passes_down(object => @brings(bundled, rank, object))
@@ -129,26 +103,9 @@ proof fn Cut.brings_no_more(self, bundled: Demand, own_sizes: [Int], rank: Int) 
 
   own = @heads.size + rank
   @inside().passes_down(object => @demand.needs(rank, object))
-  prove every object in 0..@object_count() {
-    if @holds(own, object) { @demand.needs(rank, object) }
-  }
 
   prove every root in bundled.captures[rank] { @is_head_needed(rank, root) } by {
-    prove @has_bundle(own, own_sizes[rank], bundled.captures[rank])
-    prove @uses_head(own, @heads[root])
     @needs_the_head(own, @heads[root], rank)
-  }
-
-  prove every bundle in 0..@heads.size {
-    every shared in 0..@heads.size {
-      if @is_head_needed(rank, bundle) and bundled.web.names(bundle, shared) {
-        @is_head_needed(rank, shared)
-      }
-    }
-  } by {
-    prove @has_bundle(bundle, bundled.web.sizes[bundle], bundled.web.needs[bundle])
-    prove @uses_head(bundle, @heads[shared])
-    @needs_the_head(bundle, @heads[shared], rank)
   }
 
   bundled.web.passes_down(bundle => @is_head_needed(rank, bundle))
@@ -166,13 +123,6 @@ proof fn Cut.needs_the_head(self, bundle: Int, head: u32, rank: Int) {
   }
 
   claim head >= @object_count() or @demand.needs(rank, head)
-
-  if head < @object_count() {
-    prove @demand.web.reaches(head, head)
-    prove every object, needs in @demand.web.needs {
-      if is_listed(head, needs) { @demand.web.names(object, head) }
-    }
-  }
 }
 
 // Whether the object is in one of the first `count` bundles that are chosen.
@@ -241,15 +191,10 @@ pub proof fn Cut.keeps_costs(self, bundled: Demand, own_sizes: [Int], verdicts: 
       == (@holds(own, object) or @is_in_chosen(is_new, @heads.size, object))
   }
 
-  prove every object in 0..@object_count() {
-    not (@holds(own, object) and @is_in_chosen(is_new, @heads.size, object))
-  }
-
   prove @demand.extra_cost(verdicts, rank)
     == @size_of(own) + @demand.web.size_where(object => @is_in_chosen(is_new, @heads.size, object))
 
   prove @has_bundle(own, own_sizes[rank], bundled.captures[rank])
-  prove bundled.extra_cost(verdicts, rank) == bundled.web.total_size(is_new)
   @bundles_add_up(bundled, own_sizes, is_new, @heads.size)
 }
 
@@ -269,7 +214,6 @@ proof fn Cut.bundles_add_up(
   if count > 0 {
     last = count - 1
     @bundles_add_up(bundled, own_sizes, is_chosen, last)
-    prove @has_bundle(last, bundled.web.sizes[last], bundled.web.needs[last])
     prove every bundle in 0..last {
       every object in 0..@object_count() { not (@holds(bundle, object) and @holds(last, object)) }
     } by {
@@ -277,9 +221,7 @@ proof fn Cut.bundles_add_up(
     }
 
     prove @demand.web.size_where(object => @is_in_chosen(is_chosen, count, object))
-        == @demand.web.size_where(object => @is_in_chosen(is_chosen, last, object))
-          + if is_flagged(last, is_chosen) { @size_of(last) } else { 0 } by {
-      cases is_flagged(last, is_chosen)
-    }
+      == @demand.web.size_where(object => @is_in_chosen(is_chosen, last, object))
+        + if is_flagged(last, is_chosen) { @size_of(last) } else { 0 }
   }
 }

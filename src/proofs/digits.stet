@@ -21,7 +21,7 @@ spec fn four_digits(digits: u64, at: Int) -> Int {
 
 proof fn reads_bytes(text: [u8], start: Int) {
   require 0 <= start, start + 8 <= text.size
-  claim every at in 0..8 { byte_of(text.load_le64(start), at) == text[start + at] } by { cases at }
+  claim every at in 0..8 { byte_of(text.load_le64(start), at) == text[start + at] }
 }
 
 proof fn pads_with_zeros(word: [u8], digits: u64) {
@@ -46,7 +46,6 @@ proof fn pads_with_zeros(word: [u8], digits: u64) {
   prove if every at in 0..8 { byte_of(digits, at) < 10 } {
     value_of_digits(word, 10) == 10_000 * four_digits(digits, 0) + four_digits(digits, 4)
   } by {
-    cases word.size
     unfold value_of_digits(word, 10) 9
   }
 }
@@ -70,10 +69,7 @@ proof fn spells(word: [u8], digits: u64, number: Int) {
 
   claim word == signed_decimal(number)
 
-  prove value_of_digits(word, 10) == number by {
-    cases word.size
-    unfold value_of_digits(word, 10) 8
-  }
+  prove value_of_digits(word, 10) == number
 
   one_decimal(word)
 }

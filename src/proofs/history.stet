@@ -54,15 +54,9 @@ proof fn parts_keep_costs(
     every other, other_id in part_of {
       if coarse.web.reaches(id, other_id) { kept_at[other] <= kept_at[one] }
     }
-  } by {
-    prove if fine.needs(kept_at[one], one) {
-      coarse.needs(kept_at[one], other_id) and fine.needs(kept_at[one], other)
-    }
   }
 
-  prove every bundle, id in part_of { turns[id] == kept_at[bundle] } by {
-    prove coarse.web.reaches(id, id)
-  }
+  prove every bundle, id in part_of { turns[id] == kept_at[bundle] }
 
   prove every rank in 0..fine.captures.size {
     owed_size(coarse, turns, rank) == owed_size(fine, kept_at, rank)

@@ -16,8 +16,6 @@ spec fn have_lane(ids: [u32], reached_by: [Mask], lane: Int) -> Bool {
 
 proof fn no_lanes_has_none() {
   claim every lane in 0..lane_count { not has_lane(no_lanes, lane) }
-
-  zero_has_no_bits()
 }
 
 spec fn term(bit: Int, sums: Sums, value: Int) -> Int {
@@ -82,12 +80,6 @@ proof fn folding_keeps_totals(before: Sums, after: Sums, bit: Int, lower: Int, c
     halves_agree(u8(count - 1), bit)
     prove term(lower, after, count - 1)
       == term(lower, before, count - 1) + term(lower, before, half + count - 1)
-    prove total_with(lower, after, count)
-      == total_with(lower, after, count - 1) + term(lower, after, count - 1)
-    prove total_with(lower, before, count)
-      == total_with(lower, before, count - 1) + term(lower, before, count - 1)
-    prove total_with(lower, before, half + count)
-      == total_with(lower, before, half + count - 1) + term(lower, before, half + count - 1)
   }
 }
 

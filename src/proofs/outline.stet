@@ -105,15 +105,4 @@ proof fn placing_adds_size(
   claim placed_size(fine, after, was_placed.with_item_at(bundle, true), id)
     == placed_size(fine, before, was_placed, id)
       + if after[bundle].part == id { fine.sizes[bundle] } else { 0 }
-
-  sum_differs_at(
-    range_list(0, fine.sizes.size),
-    bundle,
-    other => if is_placed_in(after, was_placed.with_item_at(bundle, true), other, id) {
-      fine.size_of(other)
-    } else {
-      0
-    },
-    other => if is_placed_in(before, was_placed, other, id) { fine.size_of(other) } else { 0 },
-  )
 }

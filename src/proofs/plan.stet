@@ -51,14 +51,8 @@ proof fn charges_add_up(demand: Demand, turns: Turns, count: Int) {
     rank = count - 1
     charges_add_up(demand, turns, rank)
     prove demand.web.size_where(object => demand.is_kept_before(turns.is_kept, count, object))
-        == demand.web.size_where(object => demand.is_kept_before(turns.is_kept, rank, object))
-          + if is_flagged(rank, turns.is_kept) {
-            demand.extra_cost(turns.is_kept, rank)
-          } else {
-            0
-          } by {
-      cases is_flagged(rank, turns.is_kept)
-    }
+      == demand.web.size_where(object => demand.is_kept_before(turns.is_kept, rank, object))
+        + if is_flagged(rank, turns.is_kept) { demand.extra_cost(turns.is_kept, rank) } else { 0 }
   }
 }
 
@@ -73,7 +67,5 @@ proof fn leaves_nothing_out(demand: Demand, verdicts: [Bool], is_kept: [Bool]) {
     every object, flag in is_kept {
       if verdicts[rank] and is_listed(object, roots) { flag }
     }
-  } by {
-    prove demand.web.reaches(object, object)
   }
 }

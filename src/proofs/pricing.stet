@@ -92,9 +92,6 @@ proof fn later_entries_add_up(entries: [(Rank, ByteCount)]) {
         entries[at..].sum(later => later.1) == size_from(rank, entries)
       }
     }
-  } by {
-    prove size_from(rank, entries[..at]) == 0
-    prove size_from(rank, entries[at..]) == entries[at..].sum(later => later.1)
   }
 }
 
@@ -175,6 +172,4 @@ proof fn trace_is_exact(past: History, trail: [PartId], start: Int, rank: Rank) 
 
   prove past.cost(rank)
     == past.demand.web.size_where(id => is_flagged(id, flags) and is_listed(id, trail))
-  prove unkept_size(past, trail, rank)
-    == trail.sum(id => if is_flagged(id, flags) { past.demand.web.size_of(id) } else { 0 })
 }

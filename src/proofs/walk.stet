@@ -137,12 +137,6 @@ proof fn starts_from_roots(
     cut.demand.captures.get(first + owner - cut.heads.size) == roots
   require before.has_started(cut, first, owner), after.follows(before, roots, owner, cut.heads)
   claim after.has_started(cut, first, owner + 1)
-
-  prove every root in roots {
-    root >= cut.object_count() or cut.inside().reaches(root, root)
-  }
-
-  prove every (object, _) in before.queue { not is_listed(object, roots) }
 }
 
 proof fn skips_leaves(found: Found, start: Int, end: Int, cut: Cut, first: Int, count: Int) {
@@ -164,10 +158,6 @@ proof fn follows_one_more(before: Found, after: Found, at: Int, cut: Cut, first:
 
   (user, owner) = before.queue[at]
   needs = cut.demand.web.needs[user]
-  prove cut.holds(first + owner, user)
-  prove every used in needs {
-    used >= cut.object_count() or cut.demand.web.names(user, used)
-  }
 
   // Nothing else names what this object does, so none of that has been found yet.
   prove every (object, _) in before.queue { cut.is_head(object) or not is_listed(object, needs) }
