@@ -6,14 +6,14 @@ import ./history { History, Rank, are_turns, never_kept, owed_size, tells_turns 
 import ./memory { Memory }
 import ./objects { ByteCount }
 import ./packed { PackedObjects, Sizes }
-import ./rows { Rows }
 import ./pricing
+import ./rows { Rows }
 import ./web { is_flagged, is_listed }
 
 part proofs/plan
 
 // A turn for each capture, and a flag and a size for each object. Its claims are about the objects
-// and captures that it was made from, which `demand` gives, and mention no bundle.
+// and captures that it was made from, which `demand` gives.
 pub type Plan {
   pub readonly budget: ByteCount,
   pub readonly turns: Turns,
@@ -47,6 +47,7 @@ pub type Plan {
   claim @demand.web.total_size(@is_kept) == @budget - @turns.rooms[@turns.is_kept.size]
   claim @demand.web.total_size(@is_kept) <= @budget
 
+  // The bundles that costs are worked out from give the same costs as the objects.
   claim @pricer.serves(@demand, @turns.is_kept)
 
 // What it takes to work out the rejected captures' costs.
