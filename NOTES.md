@@ -25,6 +25,7 @@
 - A capture that adds nothing is kept, even when there's no room left.
 - Names are compared byte for byte, and needn't be UTF-8. A capture may share an object's name.
 - If an input file changes while it's being read, both inputs are read once more, as they are then.
+  A change that keeps the file's size and modification time may be missed.
 - A rank is a capture's position, from 1, so there are no ties. Each list is in its input's order.
 - The sizes have to add up to less than 2^63 bytes, and there can be at most 2^30 objects and 2^30
   references between them.

@@ -36,7 +36,7 @@ can't be read, and 3 if the lists couldn't be saved.
 
 ## How it avoids retracing
 
-Start reading at src/plan.stet.
+Start reading at src/plan.stet. `stet doc FILE --code` prints a file without its proofs.
 1. An object that's named just once joins a *bundle* with whatever names it, so a gallery or a page
    with its images is added up once, and is one step in any trace (src/bundles.stet).
 2. Each capture in turn marks its bundles, and is rolled back as soon as it overflows
@@ -70,21 +70,47 @@ whole. An input with a mistake is read again by a plain reader, which is far slo
 
 ## What's proved
 
-These hold for any bundles, ranking and budget, in any choice that the collector returns.
-- A kept capture has every bundle it needs, and a shared bundle is kept only if a kept capture
-  needs it.
-- The charges add up to the size of the kept bundles, each counted once, and that's within budget.
-- A capture that's traced is kept just when all that it would add fits in the room that's left, and
-  otherwise leaves nothing marked.
+These hold for any objects, ranking and budget, in every plan that's made, and the command can only
+save the plan for the archive that its reader returned. They're the claims on `Plan`
+(src/plan.stet), in words that src/web.stet and src/demand.stet define.
+- A kept capture has every object it needs, and an object is kept only if a kept capture needs it.
+- The charges add up to the size of the kept objects, each counted once, and that's within budget.
+- A capture is kept just when its extra cost fits in the room that higher-ranked ones left, whether
+  it was traced or the memory ruled it out.
+- Every capture's stated cost is exact, even if it was rejected: it's the size of the objects that
+  it needs and no kept capture above it does.
+- Adding, removing or changing captures changes nothing about the turns of those ranked above them.
+  That's so even if a new capture brings objects of its own, wherever they're listed
+  (src/priority.stet).
+
+These are proved of single steps in reading and writing, and the code that joins them is only
+tested.
+- A size is read as its digits say, or refused if it isn't a whole number below 2^63.
+- The pages hold just the names that they were given, in order, and a lookup never gives the
+  position of a different name.
+- Given a page of names and the position of its first, a list gets one row for each of them that
+  belongs on it, in order and with the plan's numbers, and no other rows.
+
+The proofs are about runs that finish. They ignore a reference to an object that doesn't exist,
+which it's the reader's job to refuse.
+
+## What's checked as it runs
+
+If one of these failed, the run would panic and save nothing.
+- Every capture that needs a price gets one.
+- No cycle is left among the parts, and no bundle is placed before one that needs it.
+- Indexes are in range, and sums don't overflow.
 
 ## What's only tested
 
-Whole plans are compared with a plain model's, on generated graphs. That covers the first three.
-- That the bundles have the right objects, sizes and needs, and so that the rules above hold for
-  the objects on the lists.
-- That a capture which is rejected without a trace didn't fit, and that a rejected capture's stated
-  cost is exact.
-- That adding a capture changes nothing about the turns of those ranked above it.
-- Reading the inputs, which is compared with the plain reader, writing the plan as lists, and saving
-  those together through a crash.
-- That a run finishes, and how fast. Indexes and sums are checked at run time.
+- Splitting the inputs into pieces, lines and words, storing each name's size and needs, finding
+  every name that's there, and refusing each kind of mistake. All of that is compared with the plain
+  reader, and test/untidy.py tries it at full size.
+- Noticing that an input has changed, which goes by the size and time that the system reports.
+- Putting each page's rows in the right place in the right file, and saving the four files together
+  through a crash. The lists are compared with a plain model's, on generated graphs.
+- Reading the budget, the summary, the messages and the exit codes.
+- That a run finishes, and how fast. test/large.py runs the built program on five large archives,
+  and traces again every kept capture and about 2,000 of the rejected ones in each.
+
+The limit of 2^30 objects and references isn't tested, since reaching it takes gigabytes.
