@@ -76,6 +76,7 @@ fn Search.explore(edit self, first: ObjectId) {
       continue
     }
 
+    if seen == 0 { @prefetch(needs) }
     needed = needs[seen]
     path[path.size - 1].1 += 1
     found_at = @positions[needed]
@@ -89,6 +90,14 @@ fn Search.explore(edit self, first: ObjectId) {
   }
 
   while not @open.is_empty() { @close_run() }
+}
+
+// The search can't go on until it has each of these, so this lets their cache misses overlap.
+inline fn Search.prefetch(self, needs: [ObjectId]) {
+  for needed in needs.first_items(16) {
+    @positions.prefetch(needed)
+    @objects.needs.starts.prefetch(needed)
+  }
 }
 
 // Opens the object, in a run of its own, and returns its position.
