@@ -38,12 +38,7 @@ pub fn extra_costs(past: History, is_wanted: [Bool], tuning: Tuning) -> List<Byt
     cost == if is_wanted[rank] { past.bundled.own_size(rank) + past.cost(rank) } else { 0 }
   }
 
-  requests = sorted_requests(past, is_wanted, tuning)
-  job_size = max(requests.size.ceil_div(tuning.job_count), 1)
-  outcomes = parallel.filled_by(requests.size.ceil_div(job_size), job => {
-    trace_each(past, requests.chunk_up_to(job, job_size), tuning)
-  })
-
+  outcomes = trace_all(past, sorted_requests(past, is_wanted, tuning), tuning)
   var costs = List<ByteCount>.filled(is_wanted.size, 0), unfinished = List<Rank>()
   var is_priced = List.filled(is_wanted.size, false)
   for outcome in outcomes {
@@ -138,6 +133,16 @@ inline fn largest_roots(past: History, rank: Rank, is_large: [Bool], hefts: [u32
 
 // `costs` leave out each capture's own objects.
 type Outcome { costs: List<(Rank, ByteCount)> = [], unfinished: List<Rank> = [], steps: Int = 0 }
+
+fn trace_all(past: History, requests: [Request], tuning: Tuning) -> List<Outcome> {
+  proved require are_requests(past, requests)
+  claim every outcome in result { past.has_costs(outcome.costs) }
+
+  job_size = max(requests.size.ceil_div(tuning.job_count), 1)
+  parallel.filled_by(requests.size.ceil_div(job_size), job => {
+    trace_each(past, requests.chunk_up_to(job, job_size), tuning)
+  })
+}
 
 fn trace_each(past: History, requests: [Request], tuning: Tuning) -> Outcome {
   proved require are_requests(past, requests)
