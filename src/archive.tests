@@ -1,3 +1,4 @@
+import file_details
 import io
 import random
 import system { FakeDisk }
@@ -178,6 +179,24 @@ test "so is a file of captures" with Fs, Disk, FileInfo, FileControl = FakeDisk.
   given =
     read(:memory("a 1".bytes), changed_source("c a\nd a\n", now), Tuning { seed: 0, piece_size: 4 })
   expect contents_of(given) == read_plainly("a 1", now)
+}
+
+test "captures that are being written again aren't taken for the whole ranking"
+    with Fs, Disk, FileInfo, FileControl = FakeDisk.new() {
+  captures = changed_source("c a\nd b\n", "c a\n")
+  expect read(:memory("a 1\nb 2\n".bytes), captures, Tuning { seed: 0 }) fails _
+}
+
+test "a change is noticed even if it keeps the size and the modification time"
+    with Fs, Disk, FileInfo, FileControl = FakeDisk.new() {
+  file = io.open_to_write("input")
+  file.add("a 1\n")
+  modified = file.stat().modified
+  opened = source.open("input", each(0, 100))
+  _ = tasks.sleep(1s)
+  file.write_at(0, "b 2\n")
+  file_details.set_metadata(file, modified: modified)
+  expect opened.has_changed()
 }
 
 test "a change is noticed even if it keeps the size"
