@@ -1,8 +1,10 @@
 import file_details
 import io
 import random
+import sim
 import system { FakeDisk }
 import tasks
+import server/scenarios { run_command }
 
 // All that's read from a pair of inputs.
 data Contents {
@@ -202,6 +204,66 @@ test "a change is noticed even if it keeps the size and the modification time"
 test "a change is noticed even if it keeps the size"
     with Fs, Disk, FileInfo, FileControl = FakeDisk.new() {
   expect changed_source("a 1\n", "b 2\n").has_changed()
+}
+
+// Each input as it's opened, and then with as many bytes, with fewer, with none and with more.
+const object_versions: List<Text> = [
+  "a 1 b\nb 2\n", "b 3 a\na 4\n", "a 5\n", "", "a 1 b\nb 2\nc 3\n",
+]
+
+const capture_versions: List<Text> = ["c a\nd b\n", "e b\nf a\n", "c a\n", "", "c a\nd b\ne a\n"]
+
+// Opens both inputs, reads them 2 s later, and prints all that it read.
+fn slow_main() -> u8 {
+  given = {
+    (objects, captures) = (source.open("objects", 0), source.open("captures", 0))
+    _ = tasks.sleep(2s)
+    read(objects, captures, Tuning { seed: 0, piece_size: 6 })
+  } catch e {
+    return if e is Mistake(_) { 1 } else { 2 }
+  }
+
+  Console.print("{contents_of(given)}")
+  0
+}
+
+fn rewrite(name: Str, text: Str, keeps_time: Bool) {
+  {
+    file = io.open_to_write("./{name}")
+    modified = file.stat().modified
+    file.write_at(0, text)
+    file.resize(text.size)
+    if keeps_time { file_details.set_metadata(file, modified: modified) }
+  } catch e {
+    panic("the file can be written: {e}")
+  }
+}
+
+test "whenever and however an input changes, it's read as it was opened or not at all"
+    with scenarios {
+  (name, versions) = each(("objects", object_versions), ("captures", capture_versions))
+  (version, keeps_time, operation) = (each(1..versions.size), each(false, true), each(1..=16))
+  files: List<(Str, [u8])> = [("objects", object_versions[0]), ("captures", capture_versions[0])]
+  scenarios.run(slow_main, autostart: false, files: files, () => {
+    undisturbed = run_command("")
+    expect undisturbed.exit_code == 0
+    (result, (_, change)) = tasks.all(
+      () => run_command(""),
+      () => {
+        _ = tasks.sleep(1s)
+        sim.pause_at_file_operation(
+          operation,
+          1m,
+          () => tasks.sleep(1m),
+          _ => { rewrite(name, versions[version], keeps_time) },
+        )
+      },
+    )
+
+    expect result == undisturbed or (change is not none and result.exit_code == 2)
+    if operation == 1 { expect result.exit_code == 2 }
+    if operation == 16 { expect change is none }  // So no operation was left out.
+  })
 }
 
 test "records that don't line up with the names from the first reading are refused" {
