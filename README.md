@@ -32,7 +32,7 @@ with `#`, are skipped. The budget is in bytes, or has a unit: KB is 1,000 and Ki
 
 The output folder has to be new or empty, and gets all four lists or none. The exit code is 0 even
 if captures were rejected. It's 1 for a mistake in an input, 2 for a wrong option or an input that
-can't be read, and 3 if the lists couldn't be saved.
+can't be read or that changes meanwhile, and 3 if the lists couldn't be saved.
 
 ## How it avoids retracing
 
@@ -106,7 +106,7 @@ If one of these failed, the run would panic and save nothing.
 - Splitting the inputs into pieces, lines and words, storing each name's size and needs, finding
   every name that's there, and refusing each kind of mistake. All of that is compared with the plain
   reader, and test/untidy.py tries it at full size.
-- Noticing that an input has changed, which goes by the size and time that the system reports.
+- Noticing that an input has changed, which goes by the size and times that the system reports.
 - Putting each page's rows in the right place in the right file, and saving the four files together
   through a crash. The lists are compared with a plain model's, on generated graphs.
 - Reading the budget, the summary, the messages and the exit codes.

@@ -10,7 +10,7 @@ import ./objects { ByteCount, ObjectId }
 import ./packed { PackedObjects }
 import ./rows { Rows }
 import ./scanner
-import ./source { Source }
+import ./source { Changed, Source }
 
 // An object's id is the position of its name. The captures are in order of rank, highest first.
 pub data Archive { named: Names, objects: PackedObjects, captures: Rows }
@@ -26,14 +26,21 @@ pub data Tuning { seed: u64, piece_size: Int = 1 << 19, page_size: PageSize = na
 // An input has a mistake, or it changed while it was being read.
 type Doubt {}
 
+// An input that changes is refused and not read again, since there's no telling when its writer has
+// finished, and half of a ranking would evict what the other half needs.
 pub fn read(take objects: Source, take captures: Source, tuning: Tuning) -> Archive {
   read_in_pieces(objects, captures, tuning) catch Doubt(_) {
+    if objects.has_changed() or captures.has_changed() { fail Changed {} }
     objects_text = objects.into_bytes()
     captures_text = captures.into_bytes()
     check(objects_text, captures_text)
-    read_in_pieces(:memory(objects_text), :memory(captures_text), tuning) catch Doubt(_) {
+
+    // There's no mistake, so either a change left no trace or the quick reader has a bug.
+    _ = read_in_pieces(:memory(objects_text), :memory(captures_text), tuning) catch Doubt(_) {
       panic("the two readers accept the same inputs")
     }
+
+    fail Changed {}
   }
 }
 

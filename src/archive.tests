@@ -165,28 +165,23 @@ fn changed_source(before: Str, after: Str) -> Source {
   opened
 }
 
-test "a file that changes after it's opened is read as it is now"
+test "a file that changes after it's opened is refused, even if it now has a mistake"
     with Fs, Disk, FileInfo, FileControl = FakeDisk.new() {
-  now = each("a 7\n", "a 1 b\nb 25 c\nc 3\n")
-  given = read(changed_source("a 1 b\nb 2\n", now), :memory("c a".bytes), Tuning {
-    seed: 0,
-    piece_size: 4,
-  })
-
-  expect contents_of(given) == read_plainly(now, "c a")
+  now = each("a 7\n", "a 1 b\nb 25 c\nc 3\n", "a 1 b\n")
+  tuning = Tuning { seed: 0, piece_size: 4 }
+  expect read(changed_source("a 1 b\nb 2\n", now), :memory("c a".bytes), tuning) fails Changed {}
 }
 
 test "so is a file of captures" with Fs, Disk, FileInfo, FileControl = FakeDisk.new() {
   now = each("c a\n", "c a\nd a\ne a\n")
-  given =
-    read(:memory("a 1".bytes), changed_source("c a\nd a\n", now), Tuning { seed: 0, piece_size: 4 })
-  expect contents_of(given) == read_plainly("a 1", now)
+  tuning = Tuning { seed: 0, piece_size: 4 }
+  expect read(:memory("a 1".bytes), changed_source("c a\nd a\n", now), tuning) fails Changed {}
 }
 
 test "captures that are being written again aren't taken for the whole ranking"
     with Fs, Disk, FileInfo, FileControl = FakeDisk.new() {
   captures = changed_source("c a\nd b\n", "c a\n")
-  expect read(:memory("a 1\nb 2\n".bytes), captures, Tuning { seed: 0 }) fails _
+  expect read(:memory("a 1\nb 2\n".bytes), captures, Tuning { seed: 0 }) fails Changed {}
 }
 
 test "a change is noticed even if it keeps the size and the modification time"

@@ -46,6 +46,10 @@ fn read_archive(options: Options) -> Archive {
   ) catch e {
     fail match e {
       io.Error(error) => Failure { cause: :read_failed, message: error.unquoted() }
+      source.Changed(_) => Failure {
+        cause: :read_failed,
+        message: "an input changed while it was being read, so try again when both are finished",
+      }
       Mistake(:in_objects(line)) => invalid_input(options.objects, line)
       Mistake(:in_captures(line)) => invalid_input(options.captures, line)
     }

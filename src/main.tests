@@ -1,4 +1,5 @@
 // These tests run the real main on a simulated machine.
+import sim
 import server/scenarios {
   CommandResult, check_all_or_nothing, check_concurrent, read_file, run_command, write_file,
 }
@@ -76,6 +77,31 @@ test "input that's missing or wrong is reported, and no list is written" with sc
     }
 
     expect read_file("plan/evict-objects.tsv") is none
+  })
+}
+
+test "a small input that changes is reported too, and no list is written" with scenarios {
+  with_tool(() => {
+    var exit_codes = List<Int>()
+    for operation in 1..=20 {
+      write_file("objects", objects_text)
+      (result, _) = sim.pause_at_file_operation(
+        operation,
+        1m,
+        () => run_command("objects captures -b 100 -o plan{operation}"),
+        _ => write_file("objects", objects_text + "late 1\n"),
+      )
+
+      exit_codes.push(result.exit_code)
+      if result.exit_code != 0 {
+        expect result.stderr.starts_with("rankmark: an input changed while it was being read")
+        expect read_file("plan{operation}/evict-objects.tsv") is none
+      }
+    }
+
+    // The first changes come before the file is opened, and the last after it has been read.
+    exit_codes.dedup()
+    expect exit_codes == [0, 2, 0]
   })
 }
 
