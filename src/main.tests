@@ -80,6 +80,17 @@ test "input that's missing or wrong is reported, and no list is written" with sc
   })
 }
 
+test "lines that end in CR alone aren't taken for one long comment" with scenarios {
+  with_tool(() => {
+    write_file("captures", "# best first\rpremiere film\rfront home\r")
+    expect run_command("objects captures -b 100 -o plan") == CommandResult {
+      exit_code: 1,
+      stderr: "rankmark: captures: line 1: a line has to end in LF, but only a CR comes before"
+        + " this: premiere\n",
+    }
+  })
+}
+
 test "a small input that changes is reported too, and no list is written" with scenarios {
   with_tool(() => {
     var exit_codes = List<Int>()
