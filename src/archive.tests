@@ -106,6 +106,38 @@ test "reads what the plain reader does, wherever the pieces are cut" (seed: u64)
   expect read_quickly(objects, captures, any_tuning(edit rng)) == expected
 }
 
+// Each line ends in its own way, and the last may have no ending.
+fn with_endings(edit rng: random.Rng, lines: [Str]) -> Text {
+  var text = ""
+  for line in lines {
+    text.add(line)
+    text.add(one_of(edit rng, ["\n", "\n", "\r\n", "\r\r\n", "\r \n", "\r", "\r\t", "\r\r"]))
+  }
+
+  if rng.chance(0.5) { text.trim_end() } else { text }
+}
+
+test "however the lines end, each is a record of its own or the input is refused" (seed: u64) {
+  var rng = random.new(seed)
+
+  // The names are numbers, so that lines which run together would still make sense.
+  objects: List<Str> = ["# objects", "1 1", "2 2 1"]
+  captures: List<Str> = ["# captures", "1 1", "", "2 2"]
+  (objects_text, captures_text) =
+    (with_endings(edit rng, objects), with_endings(edit rng, captures))
+  given = read_quickly(objects_text, captures_text, any_tuning(edit rng))
+  expect given == read_plainly(objects_text, captures_text)
+  if given is not none {
+    expect given == read_plainly(objects.join("\n"), captures.join("\n"))
+  }
+}
+
+test "a CR is harmless if nothing follows it on its line" {
+  ending = each("\r\n", "\r\r\n", "\r \n")
+  expect read_quickly("#{ending}a 1{ending}b 2 a\r", "c b{ending}", Tuning { seed: 0 })
+    == read_plainly("a 1\nb 2 a", "c b")
+}
+
 fn damage(edit rng: random.Rng, edit text: List<u8>) {
   at = rng.below(text.size)
   match rng.below(3) {
