@@ -21,6 +21,7 @@
 ## Other rules
 - An unknown object, a repeated name or a capture with no objects is a mistake, and nothing is
   written. That holds even if no capture needs the object that refers to the unknown one.
+- A CR with a word after it on the same line is a mistake too, even in a comment.
 - An object that no capture needs is evicted, so an empty captures file evicts everything.
 - A capture that adds nothing is kept, even when there's no room left.
 - Names are compared byte for byte, and needn't be UTF-8. A capture may share an object's name.

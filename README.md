@@ -22,8 +22,9 @@ It writes keep and evict lists, and deletes nothing itself.
 | [objects](example/objects) | `NAME BYTES [NEEDED-OBJECT...]`, in any order. Cycles are allowed. |
 | [captures](example/captures) | `NAME ROOT-OBJECT...`, with the highest rank first |
 
-Spaces or tabs separate the fields, so a name can't have them. Blank lines, and lines that begin
-with `#`, are skipped. The budget is in bytes, or has a unit: KB is 1,000 and KiB is 1,024.
+Spaces or tabs separate the fields, so a name can't have them. Lines end in LF or CR LF. Blank
+lines, and lines that begin with `#`, are skipped. The budget is in bytes, or has a unit: KB is
+1,000 and KiB is 1,024.
 
 | Output | Columns |
 |-|-|

@@ -157,6 +157,7 @@ fn read_pieces(source: Source, ranges: [(Int, Int)], has_sizes: Bool, table: Tab
 const batch_size = 1024
 
 simd fn parse_piece(text: [u8], has_sizes: Bool, table: Table) -> Piece {
+  if scanner.has_bare_return(text) { fail Doubt {} }
   var sizes = List<ByteCount>(), bytes = 0, ends = List<Int>()
   var targets = List<ObjectId>(), wanted = List<[u8]>(), count = 0
   scanner.each_word(text, (position, start, end) => {

@@ -66,7 +66,7 @@ fn odd_layout(edit rng: random.Rng, records: [List<Text>]) -> List<u8> {
   var text = one_of(edit rng, ["", "\u{feff}"])
   for record in records {
     text.add(one_of(edit rng, ["", "", "", " ", "\n", "\r\n\t", "# 0 1\n", " #\n", wide]))
-    text.add(record.join(one_of(edit rng, [" ", " ", " ", "\t", "\r", "\u{c}", " \t ", wide])))
+    text.add(record.join(one_of(edit rng, [" ", " ", " ", "\t", "\u{c}", " \t ", wide])))
     text.add(one_of(edit rng, ["\n", "\n", "\r\n", " \n"]))
   }
 
@@ -142,7 +142,7 @@ fn damage(edit rng: random.Rng, edit text: List<u8>) {
   at = rng.below(text.size)
   match rng.below(3) {
     0 => text.truncate(at)
-    1 => text[at] = " \n#01x"[rng.below(6)]
+    1 => text[at] = " \n\r#01x"[rng.below(7)]
     else => text.append(copy text[at..])
   }
 }

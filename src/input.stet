@@ -31,6 +31,7 @@ pub table Problem  | message: Str {
   no_size          | "this object has no size"
   bad_size         | "a size has to be a whole number of bytes, below 2^63"
   no_roots         | "this capture names no objects"
+  bare_return      | "a line has to end in LF, but only a CR comes before this"
   too_many_bytes   | "the sizes add up to 2^63 bytes or more with this object"
   too_many_entries | "there are more than 2^30 objects or references with this object"
 }
@@ -44,6 +45,7 @@ pub fn InvalidLine.message(self) -> Text {
 pub fn parse_catalog(text: [u8], batch_size: Int = 1024) -> Catalog {
   require batch_size > 0
 
+  check_line_endings(text)
   var names = Set<[u8]>(), sizes = List<ByteCount>(), total = 0, references = 0
   var unread = records(text), batch_starts: List<Records> = [unread]
   while unread.next() is some(record) {
@@ -83,6 +85,7 @@ fn parse_needs(take unread: Records, max_objects: Int, names: Set<[u8]>) -> Grap
 }
 
 pub fn parse_ranking(text: [u8], catalog: Catalog) -> Ranking {
+  check_line_endings(text)
   var names = Set<[u8]>(), captures = List<Roots>()
   for record in records(text) {
     var words = record.line.words()
@@ -94,6 +97,15 @@ pub fn parse_ranking(text: [u8], catalog: Catalog) -> Ranking {
   }
 
   Ranking { names, captures }
+}
+
+// Lines that end in CR alone would run together, and a comment would hide all of those after it.
+fn check_line_endings(text: [u8]) {
+  for index, line in text.split('\n') {
+    if line.cut('\r').1 is some(rest) and rest.words().first() is some(word) {
+      fail InvalidLine { line_number: index + 1, problem: :bare_return, word }
+    }
+  }
 }
 
 // A line that's neither blank nor a comment.

@@ -51,6 +51,19 @@ pub inline fn number_at(text: [u8], start: Int, end: Int) -> Int? {
   digits.read(text, start, end - start)
 }
 
+const blanks = ascii_set(" \t\r\u{c}")
+
+// Whether a word follows a CR on any line, even in a comment. The text ends with a line break.
+pub fn has_bare_return(text: [u8]) -> Bool {
+  var at = 0
+  while text[at..].find('\r') is some(offset) {
+    at = text.skip(at + offset, blanks)
+    if text[at] != '\n' { return true }
+  }
+
+  false
+}
+
 // Calls `visit` for each word of each record, with its position in that record and where it starts
 // and ends. The text ends with a line break.
 pub inline fn each_word<E>(text: [u8], visit: fn(Int, Int, Int) fails E) {
