@@ -32,6 +32,15 @@ mkdir piped
 cat objects | expect_exit 0 "$PROGRAM" /dev/stdin captures --budget 100 --out piped/
 diff plan piped
 
+# One pipe can't be both inputs, since the objects would leave nothing of it for the captures.
+cat objects | expect_exit 2 "$PROGRAM" /dev/stdin /dev/fd/0 --budget 100 --out drained
+expect_text err 'have to be different files'
+test ! -e drained
+
+# Two pipes can.
+cat captures | { cat objects | expect_exit 0 "$PROGRAM" /dev/stdin /dev/fd/3 -b 100 -o both; } 3<&0
+diff plan both
+
 expect_exit 1 "$PROGRAM" captures objects --budget 100 --out swapped
 test ! -e swapped
 
