@@ -27,6 +27,7 @@
 - Names are compared byte for byte, and needn't be UTF-8. A capture may share an object's name.
 - If either input file changes between being opened and both being read, nothing is written, and
   the exit code is 2. Renaming or replacing it, or changing its permissions, may count as a change.
+- The two inputs can't be the same file or pipe.
 - A rank is a capture's position, from 1, so there are no ties. Each list is in its input's order.
 - The sizes have to add up to less than 2^63 bytes, and there can be at most 2^30 objects and 2^30
   references between them.

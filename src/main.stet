@@ -38,6 +38,15 @@ table Cause     | exit_code: u8 {
 type Failure { cause: Cause, message: Text }
 
 fn read_archive(options: Options) -> Archive {
+  // The objects would use up a pipe, and with no captures everything would be evicted.
+  are_same = io.is_same_file(options.objects.path(), options.captures.path()) catch error {
+    fail Failure { cause: :read_failed, message: error.unquoted() }
+  }
+
+  if are_same {
+    fail Failure { cause: :read_failed, message: "OBJECTS and CAPTURES have to be different files" }
+  }
+
   tuning = archive.Tuning { seed: Random.bytes(8).load_le64(0) }
   archive.read(
     source.open(options.objects.path(), tuning.piece_size),
