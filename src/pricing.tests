@@ -51,3 +51,18 @@ test "a remembered part gets cheaper as some of it is kept" {
 test "a long trace that few captures share is left for the lanes" {
   expect outcome_of([[1500, 1501], [1501, 1500], [3]], 0).unfinished == [0, 1]
 }
+
+test "a large part that's already kept isn't traced again for each site that needs it" {
+  // The first theme is kept. Then come ten sites that need it and don't fit, with 70 captures each.
+  objects = two_themes() + List.filled(10, (1, List.filled(1, 1500)))
+  captures = List.filled_by(702, rank => {
+    List.filled(1, if rank < 2 { 1500 + rank } else { 1502 + rank % 10 })
+  })
+
+  bundled = Bundles.of(packed_of(objects), roots_of(captures))
+  past = History(bundled, samples.turns_of(bundled, 1000).0)
+  is_wanted = List.filled_by(captures.size, rank => rank >= 2)
+  outcome = trace_each(past, sorted_requests(past, is_wanted, Tuning {}), Tuning {})
+  expect outcome.costs.size == 700 and outcome.costs.all(entry => entry.1 == 1)
+  expect outcome.steps == 10
+}
