@@ -66,3 +66,26 @@ test "a large part that's already kept isn't traced again for each site that nee
   expect outcome.costs.size == 700 and outcome.costs.all(entry => entry.1 == 1)
   expect outcome.steps == 10
 }
+
+test "a part is only traced and remembered if a capture that shares the trace has to pay for it" (
+  seed: u64,
+  shape: u8,
+  limits: [u8; 3],
+) {
+  sample = samples.of_shape(shape, seed)
+  bundled = Bundles.of(packed_of(sample.objects), roots_of(sample.captures))
+  past = History(bundled, samples.turns_of(bundled, sample.budget).0)
+  tuning = Tuning { min_heft: limits[0] % 16, max_steps: limits[1], min_sharers: limits[2] % 4 }
+  requests = sorted_requests(past, List.filled(sample.captures.size, true), tuning)
+  roots = fetch_roots(past, requests)
+  var tracer = Tracer { past, marks: Marks(past.parts.size - 1) }
+  for at, request in requests {
+    _ = tracer.cost(requests[at..], roots.at(at), tuning)
+    for depth, layer in tracer.layers {
+      sharers = requests.filter(other => other.largest[..=depth] == request.largest[..=depth])
+      for id in tracer.marks.trail[layer.trail_start..] {
+        expect sharers.any(sharer => past.is_unkept(id, sharer.rank))
+      }
+    }
+  }
+}
