@@ -195,12 +195,17 @@ type Layer {
   head: PartId,
   trail_start: Size,
 
+  // It serves captures from this rank on, so it leaves out what was kept before then.
+  first_rank: Rank,
+
   // In order, each turn at which some of it was kept, and how much of it wasn't before then.
   unkept_until: List<(Rank, ByteCount)>,
 
   // The parts in this layer and those below it.
   trail: ProofOnly<List<PartId>>,
 }
+
+fn Layer.serves(self, head: PartId, rank: Rank) -> Bool { @head == head and @first_rank <= rank }
 
 fn Layer.cost_at(self, rank: Rank) -> ByteCount {
   claim any at in 0..@unkept_until.size {
@@ -249,14 +254,12 @@ fn Tracer.cost(edit self, upcoming: [Request], roots: [PartId], tuning: Tuning) 
 
   Request { largest, rank } = upcoming[0]
   for depth, head in largest {
-    invariant every lower in 0..depth { @layers[lower].head == largest[lower] }
+    invariant every lower in 0..depth { @layers[lower].serves(largest[lower], rank) }
 
-    if @layers.get(depth)?.head == head { continue }
-    is_common = upcoming.get(tuning.min_sharers) is some(later)
-      and later.largest[..=depth] == largest[..=depth]
-    if not @set_layer(depth, head, if is_common { Int.max_value() } else { tuning.max_steps }) {
-      return none
-    }
+    if @layers.get(depth) is some(layer) and layer.serves(head, rank) { continue }
+    (sharer_count, first_rank) = sharers_of(upcoming, depth)
+    max_steps = if sharer_count > tuning.min_sharers { Int.max_value() } else { tuning.max_steps }
+    if not @set_layer(depth, head, first_rank, max_steps) { return none }
   }
 
   start = @marks.trail.size
@@ -270,29 +273,52 @@ fn Tracer.cost(edit self, upcoming: [Request], roots: [PartId], tuning: Tuning) 
   if is_finished { bytes + @layers[0].cost_at(rank) + @layers[1].cost_at(rank) } else { none }
 }
 
+// How many requests in a row share the first one's layers up to this depth, and whose turn of
+// theirs comes first.
+fn sharers_of(upcoming: [Request], depth: Size) -> (Int, Rank) {
+  require upcoming.size > 0
+  claim result.1 <= upcoming[0].rank
+
+  var count = 0, first_rank = upcoming[0].rank
+  for request in upcoming {
+    if request.largest[..=depth] != upcoming[0].largest[..=depth] { break }
+    count += 1
+    first_rank = min(first_rank, request.rank)
+  }
+
+  (count, first_rank)
+}
+
 // Replaces the layers from this depth up, or only removes them and returns false.
-fn Tracer.set_layer(edit self, depth: Size, head: PartId, max_steps: Int) -> Bool {
+fn Tracer.set_layer(
+  edit self,
+  depth: Size,
+  head: PartId,
+  first_rank: Rank,
+  max_steps: Int,
+) -> Bool {
   proved require @has_layers() and depth <= @layers.size and depth < layer_count
   claim identical(@past, old @past) and @has_layers()
   claim if result {
     @layers.size == depth + 1
-      and @layers[depth].head == head
-      and every lower in 0..depth { @layers[lower].head == (old @layers)[lower].head }
+      and @layers[depth].serves(head, first_rank)
+      and every lower in 0..depth {
+        @layers[lower].serves((old @layers)[lower].head, (old @layers)[lower].first_rank)
+      }
   }
 
   if depth < @layers.size { @marks.roll_back(@layers[depth].trail_start) }
   @layers.truncate(depth)
   prove @has_layers()
 
-  // A layer serves captures of any rank, so it's traced as at the first turn.
   trail_start = @marks.trail.size
-  if head != no_part and not @trace([head], 0, max_steps) {
+  if head != no_part and not @trace([head], first_rank, max_steps) {
     @marks.roll_back(trail_start)
     return false
   }
 
   unkept_until = unkept_by_turn(@past, @marks.trail[trail_start..])
-  layer = Layer { head, trail_start, unkept_until, trail: proof_only(@marks.trail) }
+  layer = Layer { head, trail_start, first_rank, unkept_until, trail: proof_only(@marks.trail) }
   prove layer.is_traced(@past)
   @layers.push(layer)
   true

@@ -95,10 +95,11 @@ proof fn later_entries_add_up(entries: [(Rank, ByteCount)]) {
   }
 }
 
-// A layer adds only what its head needs, and leaves no marked part with a need that isn't marked.
+// A layer adds only what its head needs, and all that those parts need which wasn't kept before its
+// first rank's turn.
 spec fn Layer.is_traced(self, past: History) -> Bool {
   @trail_start <= @trail.size
-    and (every at in 0..@trail.size { is_scanned(past, @trail, at, 0) })
+    and (every at in @trail_start..@trail.size { is_scanned(past, @trail, at, @first_rank) })
     and (every at in @trail_start..@trail.size {
       @head != no_part and past.demand.web.reaches(@head, @trail[at])
     })
@@ -130,9 +131,9 @@ proof fn layers_add_up(
   rank: Rank,
 ) {
   require are_layers(past, layers, trail), are_heads(past, heads, rank)
-  require layers.size == 2, layers[0].head == heads[0], layers[1].head == heads[1]
+  require layers.size == 2, layers[0].serves(heads[0], rank), layers[1].serves(heads[1], rank)
   claim every at, id in trail {
-    past.demand.needs(rank, id) and is_scanned(past, trail, at, 0)
+    past.demand.needs(rank, id) and is_scanned(past, trail, at, rank)
   }
 
   claim every low, low_entry in layers[0].unkept_until {
