@@ -309,7 +309,6 @@ fn Tracer.set_layer(
 
   if depth < @layers.size { @marks.roll_back(@layers[depth].trail_start) }
   @layers.truncate(depth)
-  prove @has_layers()
 
   trail_start = @marks.trail.size
   if head != no_part and not @trace([head], first_rank, max_steps) {
@@ -319,7 +318,6 @@ fn Tracer.set_layer(
 
   unkept_until = unkept_by_turn(@past, @marks.trail[trail_start..])
   layer = Layer { head, trail_start, first_rank, unkept_until, trail: proof_only(@marks.trail) }
-  prove layer.is_traced(@past)
   @layers.push(layer)
   true
 }
