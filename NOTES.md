@@ -8,6 +8,12 @@
 - Is a rejected capture's "extra cost" all that it would have added, or only the part over the
   budget? Here it's all that it would have added. The room that was left is written beside it.
 - Do the keep and evict lists name captures or objects? Here there's a pair of lists for each.
+- Should an input that may have been cut short be refused? Here a last line needs no line ending,
+  and a captures file may be empty. So `page 10 style`, cut from `page 10 style font`, keeps the
+  page without its font, and a pipe whose writer failed at once evicts everything. Refusing both
+  would catch most cuts, but also some files that were written by hand.
+- Can a name begin with `#`? Here a capture named `#metoo` is a comment, so it's on neither list and
+  its objects may be evicted. A comment could need a space after its `#` instead.
 
 ## Rules that must always hold
 1. A capture that's listed as kept has everything it needs, however indirectly.
@@ -28,6 +34,10 @@
 - If either input file changes between being opened and both being read, nothing is written, and
   the exit code is 2. Renaming or replacing it, or changing its permissions, may count as a change.
 - The two inputs can't be the same file or pipe.
+- An empty output folder is replaced by a new one, which doesn't keep its group or access list. It
+  can't be named as `.` or by a link, and the folder above it has to exist. An output folder that
+  can't be used is only reported once the plan has been worked out.
+- If the summary can't be printed, the exit code isn't 0, though the lists have been saved.
 - A rank is a capture's position, from 1, so there are no ties. Each list is in its input's order.
 - The sizes have to add up to less than 2^63 bytes, and there can be at most 2^30 objects and 2^30
   references between them.

@@ -35,6 +35,9 @@ The output folder has to be new or empty, and gets all four lists or none. The e
 if captures were rejected. It's 1 for a mistake in an input, 2 for a wrong option or an input that
 can't be read or that changes meanwhile, and 3 if the lists couldn't be saved.
 
+Let whatever writes the inputs finish first, and check that it succeeded. An input that was cut
+short can look like a smaller archive, and what only its lost lines needed would be evicted.
+
 ## How it avoids retracing
 
 Start reading at src/plan.stet. `stet doc FILE --code` prints a file without its proofs.
@@ -58,13 +61,17 @@ are from test/archives.py.
 | 4,000 sites (1.75 GB of input), at 1%, 10% or 60% of its bytes | 10 million | 1 million | 1.5 s | 1,070 MB |
 | cross-linked (320 MB of input), at 2% | 1 million | 10,000 | 0.36 s | 170 MB |
 | sites that share themes and libraries | 1.1 million | 100,000 | 0.3 s | 100 MB |
-| pages that each mix several overlapping themes | 1.1 million | 100,000 | 2 s | 170 MB |
+| pages that each mix several overlapping themes | 1.1 million | 100,000 | 2 to 8 s, by budget | 170 MB |
 | one huge cycle | 1.1 million | 100,000 | 1 s | 120 MB |
 | a chain of revisions | 1.1 million | 100,000 | 0.7 s | 90 MB |
 | the same, larger | 11 million | 1 million | 37 s | 640 MB |
 
-As the last row shows, where rejected captures each need a different large part, the time still
-grows with their number times its size.
+In three cases the time still grows with the number of rejected captures times the size of a part.
+- They each need a different large part, as in the last row.
+- They need the same one, but reach it through many different shared objects, and its files are
+  also needed separately. With a million such files, 100,000 captures take about 10 s.
+- They need the same such part, and each only stops fitting shortly before its turn. An input that's
+  built for that takes a minute for 4,000 rejections.
 
 Most of the memory is the names. An input file is read twice and isn't held, but a pipe is held
 whole. An input with a mistake is read again by a plain reader, which is far slower and larger.
@@ -107,11 +114,13 @@ If one of these failed, the run would panic and save nothing.
 - Splitting the inputs into pieces, lines and words, storing each name's size and needs, finding
   every name that's there, and refusing each kind of mistake. All of that is compared with the plain
   reader, and test/untidy.py tries it at full size.
-- Noticing that an input has changed, which goes by the size and times that the system reports.
+- Noticing that an input has changed, which goes by the size and times that the system reports. So
+  it can miss a write through a memory mapping, or one within a tick of the disk's clock.
 - Putting each page's rows in the right place in the right file, and saving the four files together
   through a crash. The lists are compared with a plain model's, on generated graphs.
 - Reading the budget, the summary, the messages and the exit codes.
 - That a run finishes, and how fast. test/large.py runs the built program on five large archives,
   and traces again every kept capture and about 2,000 of the rejected ones in each.
 
-The limit of 2^30 objects and references isn't tested, since reaching it takes gigabytes.
+The limits of 2^30 objects and references have no test, since reaching them takes gigabytes. The one
+on references has been tried by hand, on both sides of it.
