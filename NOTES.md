@@ -1,13 +1,6 @@
 # Notes
 
 ## Open questions
-- Does marking stop at the first capture that won't fit? The spec says "until a storage budget is
-  spent", but also speaks of "each rejected capture". Here every capture gets its turn, so a small
-  capture can be kept after a larger, higher-ranked one was rejected. It follows that a larger
-  budget can lose a low-ranked capture, by letting in a higher-ranked one.
-- Is a rejected capture's "extra cost" all that it would have added, or only the part over the
-  budget? Here it's all that it would have added. The room that was left is written beside it.
-- Do the keep and evict lists name captures or objects? Here there's a pair of lists for each.
 - Should an input that may have been cut short be refused? Here a last line needs no line ending,
   and a captures file may be empty. So `page 10 style`, cut from `page 10 style font`, keeps the
   page without its font, and a pipe whose writer failed at once evicts everything. Refusing both
@@ -25,6 +18,12 @@
 7. Every capture and every object is on just one list, and I never get half of the lists.
 
 ## Other rules
+- Marking goes on after a rejection, so a small capture can be kept after a larger, higher-ranked
+  one was rejected. It follows that a larger budget can lose a low-ranked capture, by letting in a
+  higher-ranked one.
+- A rejected capture's extra cost is all that it would have added, and not just the part that's over
+  the budget.
+- There are keep and evict lists for both captures and objects.
 - An unknown object, a repeated name or a capture with no objects is a mistake, and nothing is
   written. That holds even if no capture needs the object that refers to the unknown one.
 - A CR with a word after it on the same line is a mistake too, even in a comment.
