@@ -91,6 +91,46 @@ test "lines that end in CR alone aren't taken for one long comment" with scenari
   })
 }
 
+// The run has to give just this message, exit with 1 and write nothing.
+fn expect_mistake(objects: Str, captures: Str, message: Str) {
+  write_file("objects", objects)
+  write_file("captures", captures)
+  expect run_command("objects captures -b 100 -o plan")
+    == CommandResult { exit_code: 1, stderr: "rankmark: {message}\n" }
+  expect read_file("plan/evict-objects.tsv") is none
+}
+
+const cut_short =
+  "this line has no ending, so the file may have been cut short; if it's whole, end the line"
+
+test "a page isn't kept without the font that was cut from its line" with scenarios {
+  with_tool(() => {
+    expect_mistake("style 5\nfont 20\npage 10 style", "home page\n", "objects: line 3: {cut_short}")
+    write_file("objects", "style 5\nfont 20\npage 10 style font\n")
+    expect run_command("objects captures -b 100 -o plan")
+      == CommandResult { stdout: "kept 1 of 1 capture and 3 of 3 objects, in 35 of 100 bytes\n" }
+  })
+}
+
+test "a last line needs its ending, whatever is on it" with scenarios {
+  captures = each("x a\ny ban", "x a\r\n# next site\r", "x a\n#", "x a\n  ", "x a\n\r")
+  with_tool(() => expect_mistake("a 5\r\nbanner 6\r\n", captures, "captures: line 2: {cut_short}"))
+}
+
+test "a cut is reported after a word that follows a CR, and before its input's other mistakes"
+    with scenarios {
+  with_tool(() => {
+    expect_mistake(
+      "a 5\nb 6\rc",
+      "x a\n",
+      "objects: line 2: a line has to end in LF, but only a CR comes before this: c",
+    )
+    expect_mistake("a\nb 6 c\nd 7", "x a\ry a\n", "objects: line 3: {cut_short}")
+    expect_mistake("a 5\n", "x\nx b\ny a", "captures: line 3: {cut_short}")
+    expect_mistake("a 5 b\n", "x a", "objects: line 1: there's no object with this name: b")
+  })
+}
+
 test "a small input that changes is reported too, and no list is written" with scenarios {
   with_tool(() => {
     var exit_codes = List<Int>()
