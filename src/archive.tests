@@ -154,6 +154,41 @@ test "refuses just the damaged inputs that the plain reader does" (seed: u64) {
   expect read_quickly(objects, captures, any_tuning(edit rng)) == read_plainly(objects, captures)
 }
 
+// Which input is refused, and why.
+fn complaint(objects: [u8], captures: [u8], tuning: Tuning) -> Text {
+  _ = read(:memory(objects), :memory(captures), tuning) catch Mistake(mistake) {
+    return match mistake {
+      :in_objects(invalid) => "objects: {invalid.message()}"
+      :in_captures(invalid) => "captures: {invalid.message()}"
+    }
+  }
+
+  "none"
+}
+
+test "an input that stops partway through any line is refused as cut short there" (seed: u64)
+    with Fs, Disk, FileInfo, FileControl = FakeDisk.new() {
+  var rng = random.new(seed)
+  var (objects, captures) = odd_inputs(edit rng)
+  name = one_of(edit rng, ["objects", "captures"])
+  edit text = if name == "objects" { objects } else { captures }
+
+  // A line can be cut after any of its bytes but its LF.
+  var cuts = List<(Int, Int)>(), start = if text.starts_with("\u{feff}") { 3 } else { 0 }
+  for index, line in text[start..].split('\n') {
+    if not line.is_empty() {
+      for size in [1, rng.between(1, line.size), line.size] { cuts.push((start + size, index + 1)) }
+    }
+
+    start += line.size + 1
+  }
+
+  (size, line_number) = cuts[rng.below(cuts.size)]
+  text.truncate(size)
+  message = complaint(objects, captures, any_tuning(edit rng))
+  expect message.starts_with("{name}: line {line_number}: ") and message.contains("cut short")
+}
+
 test "agrees with the plain reader on each kind of mistake, and on inputs with no records" {
   objects = each(
     "",
