@@ -1,10 +1,6 @@
 # Notes
 
 ## Open questions
-- Should an input that may have been cut short be refused? Here a last line needs no line ending,
-  and a captures file may be empty. So `page 10 style`, cut from `page 10 style font`, keeps the
-  page without its font, and a pipe whose writer failed at once evicts everything. Refusing both
-  would catch most cuts, but also some files that were written by hand.
 - Can a name begin with `#`? Here a capture named `#metoo` is a comment, so it's on neither list and
   its objects may be evicted. A comment could need a space after its `#` instead.
 
@@ -16,6 +12,7 @@
 5. A capture is rejected only if it didn't fit at its turn, and the cost given for it is exact.
 6. A rejected capture leaves nothing behind: an object is kept only if a kept capture needs it.
 7. Every capture and every object is on just one list, and I never get half of the lists.
+8. No lists are written from an input that stops partway through a line.
 
 ## Other rules
 - Marking goes on after a rejection, so a small capture can be kept after a larger, higher-ranked
@@ -27,6 +24,8 @@
 - An unknown object, a repeated name or a capture with no objects is a mistake, and nothing is
   written. That holds even if no capture needs the object that refers to the unknown one.
 - A CR with a word after it on the same line is a mistake too, even in a comment.
+- Just one mistake is reported, and one in the objects comes before one in the captures. Within an
+  input, a word after a CR comes first, and then a missing last line ending.
 - An object that no capture needs is evicted, so an empty captures file evicts everything.
 - A capture that adds nothing is kept, even when there's no room left.
 - Names are compared byte for byte, and needn't be UTF-8. A capture may share an object's name.

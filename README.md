@@ -26,6 +26,11 @@ Spaces or tabs separate the fields, so a name can't have them. Lines end in LF o
 lines, and lines that begin with `#`, are skipped. The budget is in bytes, or has a unit: KB is
 1,000 and KiB is 1,024.
 
+These are mistakes, since each could lose part of an input unnoticed:
+- A last line with no ending, even if it's a comment or only spaces. The file may have been cut
+  short, so end the line only if it's whole. An input that's empty, or has only a byte order mark,
+  has no line to end.
+
 | Output | Columns |
 |-|-|
 | keep-captures.tsv, evict-captures.tsv | name, rank, extra cost at its turn, room left before its turn |
@@ -35,8 +40,9 @@ The output folder has to be new or empty, and gets all four lists or none. The e
 if captures were rejected. It's 1 for a mistake in an input, 2 for a wrong option or an input that
 can't be read or that changes meanwhile, and 3 if the lists couldn't be saved.
 
-Let whatever writes the inputs finish first, and check that it succeeded. An input that was cut
-short can look like a smaller archive, and what only its lost lines needed would be evicted.
+Let whatever writes the inputs finish first, and check that it succeeded. A cut that falls exactly
+at the end of a line can't be seen. What's left can look like a smaller archive, and what only its
+lost lines needed would be evicted.
 
 ## How it avoids retracing
 

@@ -4,7 +4,7 @@
 // and once for what they need. This code only notices that there's a mistake. It leaves the plain
 // reader in input.stet to say which comes first.
 import cores
-import ./input { InvalidLine, byte_order_mark, max_graph_size }
+import ./input { InvalidInput, byte_order_mark, max_graph_size }
 import ./names { Packer, Page, PageSize, Register, Table }
 import ./objects { ByteCount, ObjectId }
 import ./packed { PackedObjects }
@@ -17,7 +17,7 @@ pub data Archive { named: Names, objects: PackedObjects, captures: Rows }
 
 pub data Names { objects: List<Page>, captures: List<Page> }
 
-pub type Mistake = in_objects(InvalidLine) | in_captures(InvalidLine)
+pub type Mistake = in_objects(InvalidInput) | in_captures(InvalidInput)
 
 // These affect time and memory, and never a result.
 pub data Tuning { seed: u64, piece_size: Int = 1 << 19, page_size: PageSize = names.max_page_size }
@@ -45,8 +45,8 @@ pub fn read(take objects: Source, take captures: Source, tuning: Tuning) -> Arch
 }
 
 fn check(objects: [u8], captures: [u8]) {
-  catalog = input.parse_catalog(objects) catch line { fail Mistake.in_objects(line) }
-  _ = input.parse_ranking(captures, catalog) catch line { fail Mistake.in_captures(line) }
+  catalog = input.parse_catalog(objects) catch e { fail Mistake.in_objects(e) }
+  _ = input.parse_ranking(captures, catalog) catch e { fail Mistake.in_captures(e) }
 }
 
 fn read_in_pieces(objects_source: Source, captures_source: Source, tuning: Tuning) -> Archive {
@@ -145,11 +145,10 @@ fn Listed.ranges(self, source: Source) -> List<(Int, Int)> {
 type Piece { sizes: List<ByteCount>, bytes: ByteCount, ends: List<Int>, targets: List<ObjectId> }
 
 fn read_pieces(source: Source, ranges: [(Int, Int)], has_sizes: Bool, table: Table) -> List<Piece> {
-  var buffer = List.filled((ranges.map(((start, end)) => end - start).max() else 0) + 1, u8(0))
+  var buffer = List.filled(ranges.map(((start, end)) => end - start).max() else 0, u8(0))
   ranges.map(((start, end)) => {
     if not source.read(start, end - start, edit buffer) { fail Doubt {} }
-    buffer[end - start] = '\n'
-    parse_piece(buffer[..end - start + 1], has_sizes, table)
+    parse_piece(buffer[..end - start], has_sizes, table)
   })
 }
 
@@ -157,7 +156,7 @@ fn read_pieces(source: Source, ranges: [(Int, Int)], has_sizes: Bool, table: Tab
 const batch_size = 1024
 
 simd fn parse_piece(text: [u8], has_sizes: Bool, table: Table) -> Piece {
-  if scanner.has_bare_return(text) { fail Doubt {} }
+  if not text.ends_with("\n") or scanner.has_bare_return(text) { fail Doubt {} }
   var sizes = List<ByteCount>(), bytes = 0, ends = List<Int>()
   var targets = List<ObjectId>(), wanted = List<[u8]>(), count = 0
   scanner.each_word(text, (position, start, end) => {

@@ -70,7 +70,6 @@ fn odd_layout(edit rng: random.Rng, records: [List<Text>]) -> List<u8> {
     text.add(one_of(edit rng, ["\n", "\n", "\r\n", " \n"]))
   }
 
-  if rng.chance(0.5) { _ = text.pop() }
   text.into_bytes()
 }
 
@@ -114,7 +113,7 @@ fn with_endings(edit rng: random.Rng, lines: [Str]) -> Text {
     text.add(one_of(edit rng, ["\n", "\n", "\r\n", "\r\r\n", "\r \n", "\r", "\r\t", "\r\r"]))
   }
 
-  if rng.chance(0.5) { text.trim_end() } else { text }
+  if rng.chance(0.1) { text.trim_end() } else { text }
 }
 
 test "however the lines end, each is a record of its own or the input is refused" (seed: u64) {
@@ -128,14 +127,14 @@ test "however the lines end, each is a record of its own or the input is refused
   given = read_quickly(objects_text, captures_text, any_tuning(edit rng))
   expect given == read_plainly(objects_text, captures_text)
   if given is not none {
-    expect given == read_plainly(objects.join("\n"), captures.join("\n"))
+    expect given == read_plainly(objects.join("\n") + "\n", captures.join("\n") + "\n")
   }
 }
 
 test "a CR is harmless if nothing follows it on its line" {
   ending = each("\r\n", "\r\r\n", "\r \n")
-  expect read_quickly("#{ending}a 1{ending}b 2 a\r", "c b{ending}", Tuning { seed: 0 })
-    == read_plainly("a 1\nb 2 a", "c b")
+  expect read_quickly("#{ending}a 1{ending}b 2 a{ending}", "c b{ending}", Tuning { seed: 0 })
+    == read_plainly("a 1\nb 2 a\n", "c b\n")
 }
 
 fn damage(edit rng: random.Rng, edit text: List<u8>) {
@@ -204,21 +203,21 @@ test "agrees with the plain reader on each kind of mistake, and on inputs with n
     "a 9223372036854775808",
     "a 9223372036854775806\nb 1",
     "a 9223372036854775806\nb 2",
-  )
-  captures = each("", "c a", "c", "c\nd a", "c a\nc a", "c z")
+  ) + each("\n", "")
+  captures = each("", "c a", "c", "c\nd a", "c a\nc a", "c z") + each("\n", "")
   tuning = Tuning { seed: 0, piece_size: each(1, 100) }
   expect read_quickly(objects, captures, tuning) == read_plainly(objects, captures)
 }
 
 test "a line may be longer than a piece, and need more than a batch" {
-  objects = "a 1\nindex 2{" a b index".repeat(batch_size)}\nb 3"
-  expect read_quickly(objects, "c b", Tuning { seed: 0, piece_size: 1000 })
-    == read_plainly(objects, "c b")
+  objects = "a 1\nindex 2{" a b index".repeat(batch_size)}\nb 3\n"
+  expect read_quickly(objects, "c b\n", Tuning { seed: 0, piece_size: 1000 })
+    == read_plainly(objects, "c b\n")
 }
 
 test "a piece may have many lines, which together need several batches" {
-  objects = List.filled_by(batch_size, at => "o{at} 1 o{at / 2} o{at / 3} o0").join("\n")
-  expect read_quickly(objects, "c o1", Tuning { seed: 0 }) == read_plainly(objects, "c o1")
+  objects = List.filled_by(batch_size, at => "o{at} 1 o{at / 2} o{at / 3} o0\n").join("")
+  expect read_quickly(objects, "c o1\n", Tuning { seed: 0 }) == read_plainly(objects, "c o1\n")
 }
 
 // Opens a file that has `before`, which then has `after`.
@@ -236,13 +235,13 @@ test "a file that changes after it's opened is refused, even if it now has a mis
     with Fs, Disk, FileInfo, FileControl = FakeDisk.new() {
   now = each("a 7\n", "a 1 b\nb 25 c\nc 3\n", "a 1 b\n")
   tuning = Tuning { seed: 0, piece_size: 4 }
-  expect read(changed_source("a 1 b\nb 2\n", now), :memory("c a".bytes), tuning) fails Changed {}
+  expect read(changed_source("a 1 b\nb 2\n", now), :memory("c a\n".bytes), tuning) fails Changed {}
 }
 
 test "so is a file of captures" with Fs, Disk, FileInfo, FileControl = FakeDisk.new() {
   now = each("c a\n", "c a\nd a\ne a\n")
   tuning = Tuning { seed: 0, piece_size: 4 }
-  expect read(:memory("a 1".bytes), changed_source("c a\nd a\n", now), tuning) fails Changed {}
+  expect read(:memory("a 1\n".bytes), changed_source("c a\nd a\n", now), tuning) fails Changed {}
 }
 
 test "captures that are being written again aren't taken for the whole ranking"

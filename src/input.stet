@@ -22,7 +22,9 @@ pub type Roots = List<ObjectId>
 // Both are in order of rank, with the highest first.
 pub data Ranking { names: Set<[u8]>, captures: List<Roots> }
 
-pub data InvalidLine { line_number: Int, problem: Problem, word: List<u8> }
+pub type InvalidInput =
+  | bad_word(line_number: Int, problem: Problem, word: List<u8>)
+  | cut_short(line_number: Int)
 
 pub table Problem  | message: Str {
   repeated_object  | "there's already an object with this name"
@@ -36,8 +38,14 @@ pub table Problem  | message: Str {
   too_many_entries | "there are more than 2^30 objects or references with this object"
 }
 
-pub fn InvalidLine.message(self) -> Text {
-  "line {@line_number}: {@problem.message}: {codec.escape_bytes(@word)}"
+pub fn InvalidInput.message(self) -> Text {
+  match self {
+    :bad_word(line_number, problem, word) =>
+      "line {line_number}: {problem.message}: {codec.escape_bytes(word)}"
+    :cut_short(line_number) =>
+      "line {line_number}: this line has no ending, so the file may have been cut short;"
+        + " if it's whole, end the line"
+  }
 }
 
 // An object may need one that's listed after it, so the first pass only reads names and sizes. The
@@ -99,20 +107,30 @@ pub fn parse_ranking(text: [u8], catalog: Catalog) -> Ranking {
   Ranking { names, captures }
 }
 
-// Lines that end in CR alone would run together, and a comment would hide all of those after it.
+// Lines that end in CR alone would run together, and a comment would hide all of those after it. A
+// line that was cut short may have lost what it needs. Both can cause other mistakes, so come
+// first.
 fn check_line_endings(text: [u8]) {
-  for index, line in text.split('\n') {
+  var line_number = 0
+  for line in text.split('\n') {
+    line_number += 1
     if line.cut('\r').1 is some(rest) and rest.words().first() is some(word) {
-      fail InvalidLine { line_number: index + 1, problem: :bare_return, word }
+      fail InvalidInput.bad_word(line_number, :bare_return, word)
     }
   }
+
+  if without_mark(text).last() is some(last) and last != '\n' {
+    fail InvalidInput.cut_short(line_number)
+  }
 }
+
+fn without_mark(text: [u8]) -> [u8] { text.strip_prefix(byte_order_mark) else text }
 
 // A line that's neither blank nor a comment.
 type Record { line_number: Int, line: [u8] }
 
-fn Record.invalid(self, problem: Problem, word: [u8]) -> InvalidLine {
-  InvalidLine { line_number: @line_number, problem, word }
+fn Record.invalid(self, problem: Problem, word: [u8]) -> InvalidInput {
+  :bad_word(@line_number, problem, word)
 }
 
 fn Record.look_up(self, name: [u8], names: Set<[u8]>) -> ObjectId {
@@ -121,9 +139,7 @@ fn Record.look_up(self, name: [u8], names: Set<[u8]>) -> ObjectId {
 
 type Records { rest: [u8], line_number: Int = 0 }
 
-fn records(text: [u8]) -> Records {
-  Records { rest: text.strip_prefix(byte_order_mark) else text }
-}
+fn records(text: [u8]) -> Records { Records { rest: without_mark(text) } }
 
 Records is Iterator {
   fn next(edit self) -> Record? {

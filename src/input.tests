@@ -4,7 +4,7 @@ fn complaint(objects: [u8], captures: [u8] = "") -> Text {
 }
 
 test "an object may need a later one, or itself" {
-  catalog = parse_catalog("page 10 style page\nstyle 0 font\nfont 007")
+  catalog = parse_catalog("page 10 style page\nstyle 0 font\nfont 007\n")
   expect catalog.sizes == [10, 0, 7]
   expect catalog.needs.to_lists() == [[1, 0], [2], []]
   expect parse_ranking("first font page\nsecond style\n", catalog).captures == [[2, 0], [1]]
@@ -16,45 +16,48 @@ test "comments, blank lines, tabs, CR LF and a byte order mark are skipped" {
 }
 
 test "each mistake is reported with its line and its word" {
-  expect complaint("a 1\n\n# note\na 1") == "line 4: there's already an object with this name: a"
-  expect complaint("a 1\nb 1 a A") == "line 2: there's no object with this name: A"
-  expect complaint("a") == "line 1: this object has no size: a"
-  expect complaint("a 1", "c a\nc a") == "line 2: there's already a capture with this name: c"
-  expect complaint("a 1", "c a b") == "line 1: there's no object with this name: b"
-  expect complaint("a 1", "a") == "line 1: this capture names no objects: a"
+  expect complaint("a 1\n\n# note\na 1\n") == "line 4: there's already an object with this name: a"
+  expect complaint("a 1\nb 1 a A\n") == "line 2: there's no object with this name: A"
+  expect complaint("a\n") == "line 1: this object has no size: a"
+  expect complaint("a 1\n", "c a\nc a\n") == "line 2: there's already a capture with this name: c"
+  expect complaint("a 1\n", "c a b\n") == "line 1: there's no object with this name: b"
+  expect complaint("a 1\n", "a\n") == "line 1: this capture names no objects: a"
+}
+
+test "an input needs no line ending if it's empty, or has only a whole byte order mark" {
+  expect parse_catalog(each("", "\u{feff}")).sizes.is_empty()
+  expect parse_catalog(byte_order_mark[..each(1, 2)]) fails :cut_short(1)
+  expect parse_catalog("\n\u{feff}") fails :cut_short(2)
 }
 
 test "a size is digits alone" {
   size = each("-1", "+1", "1.5", "1K", "b", "9223372036854775808")
-  expect parse_catalog("a {size}") fails InvalidLine { problem: :bad_size, .. }
+  expect parse_catalog("a {size}\n") fails :bad_word(_, :bad_size, _)
 }
 
 test "the sizes have to add up without overflow" {
-  expect complaint("a 9223372036854775806\nb 1") == "none"
-  expect complaint("a 9223372036854775806\nb 2")
+  expect complaint("a 9223372036854775806\nb 1\n") == "none"
+  expect complaint("a 9223372036854775806\nb 2\n")
     == "line 2: the sizes add up to 2^63 bytes or more with this object: b"
 }
 
 test "a name needn't be UTF-8, and is escaped in a message" {
   name: List<u8> = [0xe9, 0x1b]
-  expect complaint(concat([name, " 1"]), concat(["c ", name])) == "none"
-  expect complaint("", concat(["c ", name])).ends_with(`: \xe9\x1b`)
+  expect complaint(concat([name, " 1\n"]), concat(["c ", name, "\n"])) == "none"
+  expect complaint("", concat(["c ", name, "\n"])).ends_with(`: \xe9\x1b`)
 }
 
 test "damaged input is read or refused, without a panic" (position: u8, byte: u8?) {
   var text = copy "# note\npage 10 style\r\n\nstyle 5 page style\n".bytes
   at = Int(position) % text.size
   if byte is some(new_byte) { text[at] = new_byte } else { text.truncate(at) }
-  _ = complaint(text, "c page")
-  _ = complaint("page 1\nstyle 1\n10 1\n5 1", text)
+  _ = complaint(text, "c page\n")
+  _ = complaint("page 1\nstyle 1\n10 1\n5 1\n", text)
 }
 
 test "the size of a batch changes neither the graph nor which mistake is reported" {
   batch_size = each(1..=5)
   expect parse_catalog("a 1 d\n# note\nb 1\n\nc 1 a b\nd 1 c\n", batch_size).needs.to_lists()
     == [[3], [], [0, 1], [2]]
-  expect parse_catalog("a 1\n\nb 1\nc 1 x\nd 1 y\n", batch_size) fails InvalidLine {
-    line_number: 4,
-    ..,
-  }
+  expect parse_catalog("a 1\n\nb 1\nc 1 x\nd 1 y\n", batch_size) fails :bad_word(4, _, _)
 }

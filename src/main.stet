@@ -5,7 +5,7 @@ import io
 import settings
 import system
 import ./archive { Archive, Mistake }
-import ./input { InvalidLine }
+import ./input { InvalidInput }
 import ./lists
 import ./plan { Plan }
 import ./saving
@@ -59,14 +59,14 @@ fn read_archive(options: Options) -> Archive {
         cause: :read_failed,
         message: "an input changed while it was being read, so try again when both are finished",
       }
-      Mistake(:in_objects(line)) => invalid_input(options.objects, line)
-      Mistake(:in_captures(line)) => invalid_input(options.captures, line)
+      Mistake(:in_objects(invalid)) => invalid_input(options.objects, invalid)
+      Mistake(:in_captures(invalid)) => invalid_input(options.captures, invalid)
     }
   }
 }
 
-fn invalid_input(file: cli.File, line: InvalidLine) -> Failure {
-  Failure { cause: :invalid_input, message: "{file.text()}: {line.message()}" }
+fn invalid_input(file: cli.File, invalid: InvalidInput) -> Failure {
+  Failure { cause: :invalid_input, message: "{file.text()}: {invalid.message()}" }
 }
 
 fn run(options: Options, budget: Int) {

@@ -38,10 +38,10 @@ pub fn Source.size(self) -> Int {
   }
 }
 
-// Copies `size` bytes from `start` to the front of the buffer, which grows to have at least one
-// more. Returns false if the file has become too short.
+// Copies `size` bytes from `start` to the front of the buffer, which grows to hold them. Returns
+// false if the file has become too short.
 pub fn Source.read(self, start: Int, size: Int, edit buffer: List<u8>) -> Bool {
-  buffer.grow_to(size + 1, 0)
+  buffer.grow_to(size, 0)
   match self {
     :file(watched) => watched.file.read_at(start, edit buffer[..size]) == size
     :held(_, bytes) | :memory(bytes) => {

@@ -38,7 +38,7 @@ def lay_out(records):
         + rng.choice([b"\n", b"\n", b"\r\n", b" \n"])
         for words in records
     ]
-    return b"\xef\xbb\xbf" + b"".join(lines).rstrip(b"\n")
+    return b"\xef\xbb\xbf" + b"".join(lines)
 
 
 def expected_lists():
@@ -63,13 +63,21 @@ def expected_lists():
     return {name: b"".join(rows) for name, rows in lists.items()}
 
 
-def run(objects, captures, out, is_piped=False):
-    for name, text in [("objects", objects), ("captures", captures)]:
+def run(texts, out, piped=None):
+    for name, text in texts.items():
         with open(name, "wb") as file:
             file.write(text)
-    first, piped = ("/dev/stdin", objects) if is_piped else ("objects", b"")
-    command = [os.environ["PROGRAM"], first, "captures", "-b", str(BUDGET), "-o", out]
-    return subprocess.run(command, input=piped, capture_output=True, timeout=60)
+    paths = ["/dev/stdin" if name == piped else name for name in texts]
+    command = [os.environ["PROGRAM"], *paths, "-b", str(BUDGET), "-o", out]
+    return subprocess.run(command, input=texts.get(piped, b""), capture_output=True, timeout=60)
+
+
+def expect_mistake(subject, text, message):
+    for path, piped in [(subject, None), ("/dev/stdin", subject)]:
+        result = run(inputs | {subject: text}, "refused", piped)
+        assert result.returncode == 1 and not result.stdout, result
+        assert not os.path.exists("refused")
+        assert result.stderr.startswith(f"rankmark: {path}: {message}".encode()), result.stderr
 
 
 names, capture_names = make_names(OBJECT_COUNT), make_names(CAPTURE_COUNT)
@@ -81,10 +89,11 @@ objects = lay_out(
     for name, size, needed in zip(names, sizes, needs)
 )
 captures = lay_out([name, *(names[at] for at in ids)] for name, ids in zip(capture_names, roots))
+inputs = {"objects": objects, "captures": captures}
 
 expected = expected_lists()
-for out, is_piped in [("from-file", False), ("from-pipe", True)]:
-    result = run(objects, captures, out, is_piped)
+for out, piped in [("from-file", None), ("from-pipe", "objects")]:
+    result = run(inputs, out, piped)
     assert result.returncode == 0, result.stderr
     assert sorted(os.listdir(out)) == sorted(expected)
     for name, text in expected.items():
@@ -93,15 +102,13 @@ for out, is_piped in [("from-file", False), ("from-pipe", True)]:
 
 # Each mistake is on the last line, far from anything that it repeats.
 for subject, line, message in [
-    ("objects", names[7] + b" 1", "there's already an object with this name"),
-    ("objects", b"last 1 " + names[-1] + b"?", "there's no object with this name"),
-    ("objects", b"last %d" % (2**63 - sum(sizes)), "the sizes add up to 2^63 bytes or more"),
-    ("captures", capture_names[7] + b" " + names[0], "there's already a capture with this name"),
-    ("captures", b"last", "this capture names no objects"),
+    ("objects", b"%b 1\n" % names[7], "there's already an object with this name"),
+    ("objects", b"last 1 %b?\n" % names[-1], "there's no object with this name"),
+    ("objects", b"last %d\n" % (2**63 - sum(sizes)), "the sizes add up to 2^63 bytes or more"),
+    ("objects", b"last 1", "this line has no ending"),
+    ("captures", b"%b %b\n" % (capture_names[7], names[0]), "there's already a capture with this name"),
+    ("captures", b"last\n", "this capture names no objects"),
+    ("captures", b"last " + names[0], "this line has no ending"),
 ]:
-    texts = {"objects": objects, "captures": captures}
-    texts[subject] += b"\n" + line
-    result = run(texts["objects"], texts["captures"], "refused")
-    line_number = texts[subject].count(b"\n") + 1
-    assert result.returncode == 1 and not os.path.exists("refused"), result.stderr
-    assert f"{subject}: line {line_number}: {message}".encode() in result.stderr, result.stderr
+    line_number = inputs[subject].count(b"\n") + 1
+    expect_mistake(subject, inputs[subject] + line, f"line {line_number}: {message}")
