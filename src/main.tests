@@ -131,6 +131,21 @@ test "a cut is reported after a word that follows a CR, and before its input's o
   })
 }
 
+const no_captures = "captures: this input names no captures, so every object would be evicted"
+
+test "a ranking with nothing in it doesn't evict everything" with scenarios {
+  objects = each("a 5\nb 6\n", "")
+  captures = each("", "# name roots\n\n", " \r\n", "\u{feff}")
+  with_tool(() => expect_mistake(objects, captures, no_captures))
+}
+
+test "a cut, or a mistake in the objects, is reported before an empty ranking" with scenarios {
+  with_tool(() => {
+    expect_mistake("a 5\n", "# name ro", "captures: line 1: {cut_short}")
+    expect_mistake("a 5 b\n", "", "objects: line 1: there's no object with this name: b")
+  })
+}
+
 test "a small input that changes is reported too, and no list is written" with scenarios {
   with_tool(() => {
     var exit_codes = List<Int>()

@@ -41,6 +41,12 @@ test ! -e drained
 cat captures | { cat objects | expect_exit 0 "$PROGRAM" /dev/stdin /dev/fd/3 -b 100 -o both; } 3<&0
 diff plan both
 
+# A writer that fails at once leaves an empty pipe.
+false | expect_exit 1 "$PROGRAM" objects /dev/stdin --budget 100 --out unranked
+expect_text err '/dev/stdin: this input names no captures'
+test ! -s out
+test ! -e unranked
+
 expect_exit 1 "$PROGRAM" captures objects --budget 100 --out swapped
 test ! -e swapped
 
