@@ -75,6 +75,9 @@ fn run(options: Options, budget: Int) {
     any read_archive(_) returned given { saved.is_for(given.objects, given.captures, budget) }
   }
 
+  // With no captures, it would evict everything.
+  claim before saving.save_lists(_, _, saved, _) { saved.demand.captures.size > 0 }
+
   cores.use_huge_pages()
   Archive { named, objects, captures } = read_archive(options)
   plan = Plan.of(objects, captures, budget)
