@@ -12,7 +12,8 @@
 5. A capture is rejected only if it didn't fit at its turn, and the cost given for it is exact.
 6. A rejected capture leaves nothing behind: an object is kept only if a kept capture needs it.
 7. Every capture and every object is on just one list, and I never get half of the lists.
-8. No lists are written from an input that stops partway through a line.
+8. No lists are written from an input that stops partway through a line, or from a ranking with no
+   captures.
 
 ## Other rules
 - Marking goes on after a rejection, so a small capture can be kept after a larger, higher-ranked
@@ -26,7 +27,7 @@
 - A CR with a word after it on the same line is a mistake too, even in a comment.
 - Just one mistake is reported, and one in the objects comes before one in the captures. Within an
   input, a word after a CR comes first, and then a missing last line ending.
-- An object that no capture needs is evicted, so an empty captures file evicts everything.
+- An object that no capture needs is evicted.
 - A capture that adds nothing is kept, even when there's no room left.
 - Names are compared byte for byte, and needn't be UTF-8. A capture may share an object's name.
 - If either input file changes between being opened and both being read, nothing is written, and

@@ -30,6 +30,7 @@ These are mistakes, since each could lose part of an input unnoticed:
 - A last line with no ending, even if it's a comment or only spaces. The file may have been cut
   short, so end the line only if it's whole. An input that's empty, or has only a byte order mark,
   has no line to end.
+- A captures input that names no capture, whether it's empty or has only comments and blank lines.
 
 | Output | Columns |
 |-|-|
@@ -96,6 +97,8 @@ save the plan for the archive that its reader returned. They're the claims on `P
 - Adding, removing or changing captures changes nothing about the turns of those ranked above them.
   That's so even if a new capture brings objects of its own, wherever they're listed
   (src/priority.stet).
+
+It's also proved that the command never saves a plan with no captures in it (src/main.stet).
 
 These are proved of single steps in reading and writing, and the code that joins them is only
 tested.

@@ -50,12 +50,15 @@ fn check(objects: [u8], captures: [u8]) {
 }
 
 fn read_in_pieces(objects_source: Source, captures_source: Source, tuning: Tuning) -> Archive {
+  claim if succeeds { result.captures.count() > 0 }
+
   (listed, listed_register) = list_names(objects_source, tuning)
   if listed.count > max_graph_size { fail Doubt {} }
   table = Table.of(listed_register, tuning.seed) else fail Doubt {}
   objects = read_objects(objects_source, listed, table)
 
   (ranked, ranked_register) = list_names(captures_source, tuning)
+  if ranked.count == 0 { fail Doubt {} }
   capture_names = (Table.of(ranked_register, tuning.seed) else fail Doubt {}).into_pages()
   captures = read_captures(captures_source, ranked, table)
 

@@ -25,6 +25,7 @@ pub data Ranking { names: Set<[u8]>, captures: List<Roots> }
 pub type InvalidInput =
   | bad_word(line_number: Int, problem: Problem, word: List<u8>)
   | cut_short(line_number: Int)
+  | no_captures
 
 pub table Problem  | message: Str {
   repeated_object  | "there's already an object with this name"
@@ -45,6 +46,7 @@ pub fn InvalidInput.message(self) -> Text {
     :cut_short(line_number) =>
       "line {line_number}: this line has no ending, so the file may have been cut short;"
         + " if it's whole, end the line"
+    :no_captures => "this input names no captures, so every object would be evicted"
   }
 }
 
@@ -104,6 +106,7 @@ pub fn parse_ranking(text: [u8], catalog: Catalog) -> Ranking {
     captures.push(roots)
   }
 
+  if captures.is_empty() { fail InvalidInput.no_captures }
   Ranking { names, captures }
 }
 

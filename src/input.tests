@@ -1,4 +1,4 @@
-fn complaint(objects: [u8], captures: [u8] = "") -> Text {
+fn complaint(objects: [u8], captures: [u8] = "c a\n") -> Text {
   _ = parse_ranking(captures, parse_catalog(objects)) catch e { return e.message() }
   "none"
 }

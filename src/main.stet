@@ -38,7 +38,7 @@ table Cause     | exit_code: u8 {
 type Failure { cause: Cause, message: Text }
 
 fn read_archive(options: Options) -> Archive {
-  // The objects would use up a pipe, and with no captures everything would be evicted.
+  // The objects would use up a pipe, and leave nothing of it for the captures.
   are_same = io.is_same_file(options.objects.path(), options.captures.path()) catch error {
     fail Failure { cause: :read_failed, message: error.unquoted() }
   }

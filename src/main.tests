@@ -33,6 +33,7 @@ test "the lists match the model" (seed: u64) with scenarios {
   sample = samples.tangle(seed, 12)
   (objects, captures) = model.texts(sample)
   with_tool(() => {
+    if sample.captures.is_empty() { return expect_mistake(objects, captures, no_captures) }
     write_file("objects", objects)
     write_file("captures", captures)
     expect run_command("objects captures -b {sample.budget} -o plan").exit_code == 0
