@@ -147,6 +147,26 @@ test "a cut, or a mistake in the objects, is reported before an empty ranking" w
   })
 }
 
+test "a name that begins with # isn't taken for a comment" with scenarios {
+  problem = "a name can't begin with #, and a comment needs a space after it"
+  with_tool(() => {
+    expect_mistake("a 5\nb 6\n", "#metoo a\ny b\n", "captures: line 1: {problem}: #metoo")
+    expect_mistake("a 5\n ##b 6\n", "#metoo a\n", "objects: line 2: {problem}: ##b")
+    expect_mistake("#note\na 5\n", "x a\n", "objects: line 1: {problem}: #note")
+    expect_mistake("a 5\n", "#note\n", "captures: line 1: {problem}: #note")
+    expect_mistake("a 5\n", "#metoo a\ny a", "captures: line 2: {cut_short}")
+  })
+}
+
+test "a comment may start with any number of #, and a name may have one later" with scenarios {
+  with_tool(() => {
+    write_file("objects", "####\n# name bytes\n#\na#1 5\n  ## b 9\nb 6\n")
+    write_file("captures", "#\told b\nme#too a#1\n")
+    expect run_command("objects captures -b 100 -o plan")
+      == CommandResult { stdout: "kept 1 of 1 capture and 1 of 2 objects, in 5 of 100 bytes\n" }
+  })
+}
+
 test "a small input that changes is reported too, and no list is written" with scenarios {
   with_tool(() => {
     var exit_codes = List<Int>()
