@@ -1,3 +1,4 @@
+import codec
 import file_details
 import io
 import random
@@ -186,6 +187,48 @@ test "an input that stops partway through any line is refused as cut short there
   text.truncate(size)
   message = complaint(objects, captures, any_tuning(edit rng))
   expect message.starts_with("{name}: line {line_number}: ") and message.contains("cut short")
+}
+
+test "every line is blank, a comment or a record that's read, or else it's refused" (seed: u64)
+    with Fs, Disk, FileInfo, FileControl = FakeDisk.new() {
+  var rng = random.new(seed)
+
+  // The one size is also an object's name, so that the lines make sense in either input.
+  var text = "1 1\n", listed: List<Text> = ["1"], unclear = List<(Int, Text)>()
+  for line_number in 2..rng.between(3, 9) {
+    marks = "#".repeat([1, 2, 70, 300][rng.below(4)])
+    stem = one_of(edit rng, ["n", "!", "\0", "\u{b}", "\u{a0}"]).repeat(line_number - 1)
+    name = stem + one_of(edit rng, ["", marks])
+    rest = one_of(edit rng, ["", " 1", "\t1", "\u{c}1", " #1"])
+    text.add(one_of(edit rng, ["", "", " ", "\t"]))
+    match rng.below(6) {
+      0 => {}
+      1 | 2 => text.add(marks + rest)
+      3 | 4 => {
+        text.add("{name} 1")
+        listed.push(name)
+      }
+      else => {
+        text.add(marks + name + rest)
+        unclear.push((line_number, marks + name))
+      }
+    }
+
+    text.add(one_of(edit rng, ["\n", "\r\n"]))
+  }
+
+  tuning = any_tuning(edit rng)
+  if unclear.first() is some((line_number, word)) {
+    message = "line {line_number}: a name can't begin with #, and a comment needs a space after it:"
+      + " {codec.escape_bytes(word)}"
+    expect complaint(text, "1 1\n", tuning) == "objects: {message}"
+    expect complaint("1 1\n", text, tuning) == "captures: {message}"
+  } else {
+    expected = listed.map(name => concat([name, "\t"]))
+    given = contents_of(read(:memory(text.bytes), :memory(text.bytes), tuning))
+    expect given.object_names == expected and given.capture_names == expected
+    expect read_plainly(text, text) == given
+  }
 }
 
 test "agrees with the plain reader on each kind of mistake, and on inputs with no records" {
