@@ -1,8 +1,7 @@
 # Notes
 
 ## Open questions
-- Can a name begin with `#`? Here a capture named `#metoo` is a comment, so it's on neither list and
-  its objects may be evicted. A comment could need a space after its `#` instead.
+None.
 
 ## Rules that must always hold
 1. A capture that's listed as kept has everything it needs, however indirectly.
@@ -14,6 +13,8 @@
 7. Every capture and every object is on just one list, and I never get half of the lists.
 8. No lists are written from an input that stops partway through a line, or from a ranking with no
    captures.
+9. Whenever lists are written, every line that's neither blank nor a comment has its row on exactly
+   one of them.
 
 ## Other rules
 - Marking goes on after a rejection, so a small capture can be kept after a larger, higher-ranked

@@ -23,14 +23,16 @@ It writes keep and evict lists, and deletes nothing itself.
 | [captures](example/captures) | `NAME ROOT-OBJECT...`, with the highest rank first |
 
 Spaces or tabs separate the fields, so a name can't have them. Lines end in LF or CR LF. Blank
-lines, and lines that begin with `#`, are skipped. The budget is in bytes, or has a unit: KB is
-1,000 and KiB is 1,024.
+lines and comments are skipped. A line is a comment if its first word has nothing but `#`, as in
+`# note`, `## note` or `####`. The budget is in bytes, or has a unit: KB is 1,000 and KiB is 1,024.
 
 These are mistakes, since each could lose part of an input unnoticed:
 - A last line with no ending, even if it's a comment or only spaces. The file may have been cut
   short, so end the line only if it's whole. An input that's empty, or has only a byte order mark,
   has no line to end.
 - A captures input that names no capture, whether it's empty or has only comments and blank lines.
+- A line such as `#metoo a`, which begins with `#` but isn't a comment. A name can't begin with `#`,
+  though it can have one later, and a comment needs a space after its `#`.
 
 | Output | Columns |
 |-|-|

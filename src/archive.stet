@@ -164,7 +164,7 @@ simd fn parse_piece(text: [u8], has_sizes: Bool, table: Table) -> Piece {
   var targets = List<ObjectId>(), wanted = List<[u8]>(), count = 0
   scanner.each_word(text, (position, start, end) => {
     if position == 0 {
-      if count == 1 { fail Doubt {} }
+      if count == 1 or text[start] == '#' { fail Doubt {} }
       if count > 0 { ends.push(targets.size + wanted.size) }
     } else if position == 1 and has_sizes {
       size = scanner.number_at(text, start, end) else fail Doubt {}

@@ -35,6 +35,7 @@ pub table Problem  | message: Str {
   bad_size         | "a size has to be a whole number of bytes, below 2^63"
   no_roots         | "this capture names no objects"
   bare_return      | "a line has to end in LF, but only a CR comes before this"
+  unclear_comment  | "a name can't begin with #, and a comment needs a space after it"
   too_many_bytes   | "the sizes add up to 2^63 bytes or more with this object"
   too_many_entries | "there are more than 2^30 objects or references with this object"
 }
@@ -61,6 +62,7 @@ pub fn parse_catalog(text: [u8], batch_size: Int = 1024) -> Catalog {
   while unread.next() is some(record) {
     var words = record.line.words()
     name = words.next() else panic("a record isn't blank")
+    if name.starts_with("#") { fail record.invalid(:unclear_comment, name) }
     digits = words.next() else fail record.invalid(:no_size, name)
     size = digits.parse_digits(10) else fail record.invalid(:bad_size, digits)
 
@@ -100,6 +102,7 @@ pub fn parse_ranking(text: [u8], catalog: Catalog) -> Ranking {
   for record in records(text) {
     var words = record.line.words()
     name = words.next() else panic("a record isn't blank")
+    if name.starts_with("#") { fail record.invalid(:unclear_comment, name) }
     if not names.put(name) { fail record.invalid(:repeated_capture, name) }
     roots = (take words).map(word => record.look_up(word, catalog.names))
     if roots.is_empty() { fail record.invalid(:no_roots, name) }
@@ -111,8 +114,7 @@ pub fn parse_ranking(text: [u8], catalog: Catalog) -> Ranking {
 }
 
 // Lines that end in CR alone would run together, and a comment would hide all of those after it. A
-// line that was cut short may have lost what it needs. Both can cause other mistakes, so come
-// first.
+// last line with no ending may have lost some of its words.
 fn check_line_endings(text: [u8]) {
   var line_number = 0
   for line in text.split('\n') {
@@ -129,7 +131,7 @@ fn check_line_endings(text: [u8]) {
 
 fn without_mark(text: [u8]) -> [u8] { text.strip_prefix(byte_order_mark) else text }
 
-// A line that's neither blank nor a comment.
+// A line that's neither blank nor a comment. A comment's first word has nothing but #.
 type Record { line_number: Int, line: [u8] }
 
 fn Record.invalid(self, problem: Problem, word: [u8]) -> InvalidInput {
@@ -148,10 +150,10 @@ Records is Iterator {
   fn next(edit self) -> Record? {
     while not @rest.is_empty() {
       end = @rest.find_or_end('\n')
-      line = @rest[..end].trim_start()
+      line = @rest[..end]
       @rest = @rest[min(end + 1, @rest.size)..]
       @line_number += 1
-      if line.first() is some(first) and first != '#' {
+      if line.words().first() is some(word) and word.any(byte => byte != '#') {
         return Record { line_number: @line_number, line }
       }
     }

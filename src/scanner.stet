@@ -1,5 +1,5 @@
 // Finds the words in a piece of an input, 64 bytes at a time. A *record* is a line that's neither
-// blank nor a comment.
+// blank nor a comment, and a comment's first word has nothing but #.
 import masks
 import ./digits
 
@@ -7,7 +7,8 @@ import ./digits
 const block_size = 4096
 type Offsets = [u16; block_size + 64]
 
-// The first word of each record whose line starts before `end`. The text starts with a line.
+// The first word of each record whose line starts before `end`, unless it begins with # and so
+// can't be a name. The text starts with a line.
 pub simd fn first_words(text: [u8], end: Int) -> List<[u8]> {
   claim every word in result { word.size > 0 and not word.has('\t') }
 
@@ -76,7 +77,7 @@ pub inline fn each_word<E>(text: [u8], visit: fn(Int, Int, Int) fails E) {
       byte = text[at]
       if (byte != ' ') & (byte != '\n') and not byte.is_space() { return }
       if at > start and not is_comment {
-        is_comment = position == 0 and text[start] == '#'
+        is_comment = position == 0 and text[start..at].all(mark => mark == '#')
         if not is_comment { visit(position, start, at) }
         position += 1
       }

@@ -33,7 +33,7 @@ def any_size():
 
 def lay_out(records):
     lines = [
-        rng.choice([b"", b"", b"", b" ", b"\n", b"\r\n\t", b"# a 1\n"])
+        rng.choice([b"", b"", b"", b" ", b"\n", b"\r\n\t", b"# a 1\n", b"###\r\n"])
         + rng.choice([b" ", b" ", b"\t", b" \f "]).join(words)
         + rng.choice([b"\n", b"\n", b"\r\n", b" \n"])
         for words in records
@@ -105,10 +105,15 @@ for subject, line, message in [
     ("objects", b"%b 1\n" % names[7], "there's already an object with this name"),
     ("objects", b"last 1 %b?\n" % names[-1], "there's no object with this name"),
     ("objects", b"last %d\n" % (2**63 - sum(sizes)), "the sizes add up to 2^63 bytes or more"),
+    ("objects", b"#last 1\n", "a name can't begin with #"),
     ("objects", b"last 1", "this line has no ending"),
     ("captures", b"%b %b\n" % (capture_names[7], names[0]), "there's already a capture with this name"),
     ("captures", b"last\n", "this capture names no objects"),
+    ("captures", b"#last %b\n" % names[0], "a name can't begin with #"),
     ("captures", b"last " + names[0], "this line has no ending"),
 ]:
     line_number = inputs[subject].count(b"\n") + 1
     expect_mistake(subject, inputs[subject] + line, f"line {line_number}: {message}")
+
+commented_out = b"".join(b"# %b\n" % name for name in capture_names)
+expect_mistake("captures", commented_out, "this input names no captures")
