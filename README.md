@@ -83,7 +83,8 @@ In three cases the time still grows with the number of rejected captures times t
   built for that takes a minute for 4,000 rejections.
 
 Most of the memory is the names. An input file is read twice and isn't held, but a pipe is held
-whole. An input with a mistake is read again by a plain reader, which is far slower and larger.
+whole. An input with a mistake is read again by a plain reader, which is far slower and larger:
+up to 9 s and 2.6 GB for the first archive.
 
 ## What's proved
 
@@ -124,7 +125,8 @@ If one of these failed, the run would panic and save nothing.
 
 - Splitting the inputs into pieces, lines and words, storing each name's size and needs, finding
   every name that's there, and refusing each kind of mistake. All of that is compared with the plain
-  reader, and test/untidy.py tries it at full size.
+  reader, and test/untidy.py tries it at full size. So it's only tested that an input which stops
+  partway through a line is refused, and that only blank lines and comments are skipped.
 - Noticing that an input has changed, which goes by the size and times that the system reports. So
   it can miss a write through a memory mapping, or one within a tick of the disk's clock.
 - Putting each page's rows in the right place in the right file, and saving the four files together
