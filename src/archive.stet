@@ -1,4 +1,4 @@
-// Reads the two inputs on all cores, a piece at a time, and keeps none of their text but the names.
+// Reads the inputs on all cores, a piece at a time, and keeps none of their text but the names.
 //
 // An object may need one that's listed after it, so each input is read twice: once for its names,
 // and once for what they need. This code only notices that there's a mistake. It leaves the plain
@@ -6,18 +6,18 @@
 import cores
 import ./input { InvalidInput, byte_order_mark, max_graph_size }
 import ./names { Packer, Page, PageSize, Register, Table }
-import ./objects { ByteCount, ObjectId }
+import ./objects { ByteCount, Entry, ObjectId }
 import ./packed { PackedObjects }
 import ./rows { Rows }
 import ./scanner
 import ./source { Changed, Source }
 
 // An object's id is the position of its name. The captures are in order of rank, highest first.
-pub data Archive { named: Names, objects: PackedObjects, captures: Rows }
+pub data Archive { named: Names, objects: PackedObjects, captures: Rows, mirror: List<Entry>? }
 
-pub data Names { objects: List<Page>, captures: List<Page> }
+pub data Names { objects: List<Page>, captures: List<Page>, mirror: List<Page> }
 
-pub type Mistake = in_objects(InvalidInput) | in_captures(InvalidInput)
+pub type Mistake = in_objects(InvalidInput) | in_captures(InvalidInput) | in_mirror(InvalidInput)
 
 // These affect time and memory, and never a result.
 pub data Tuning { seed: u64, piece_size: Int = 1 << 19, page_size: PageSize = names.max_page_size }
@@ -28,15 +28,26 @@ type Doubt {}
 
 // An input that changes is refused and not read again, since there's no telling when its writer has
 // finished, and half of a ranking would evict what the other half needs.
-pub fn read(take objects: Source, take captures: Source, tuning: Tuning) -> Archive {
-  read_in_pieces(objects, captures, tuning) catch Doubt(_) {
-    if objects.has_changed() or captures.has_changed() { fail Changed {} }
+pub fn read(
+  take objects: Source,
+  take captures: Source,
+  tuning: Tuning,
+  take mirror: Source? = none,
+) -> Archive {
+  read_in_pieces(objects, captures, tuning, mirror) catch Doubt(_) {
+    if has_any_changed(objects, captures, mirror) { fail Changed {} }
     objects_text = objects.into_bytes()
     captures_text = captures.into_bytes()
-    check(objects_text, captures_text)
+    mirror_text = if take mirror is some(listing) { listing.into_bytes() } else { [] }
+    check(objects_text, captures_text, mirror_text)
 
     // There's no mistake, so either a change left no trace or the quick reader has a bug.
-    _ = read_in_pieces(:memory(objects_text), :memory(captures_text), tuning) catch Doubt(_) {
+    _ = read_in_pieces(
+      :memory(objects_text),
+      :memory(captures_text),
+      tuning,
+      Source.memory(mirror_text),
+    ) catch Doubt(_) {
       panic("the two readers accept the same inputs")
     }
 
@@ -44,12 +55,24 @@ pub fn read(take objects: Source, take captures: Source, tuning: Tuning) -> Arch
   }
 }
 
-fn check(objects: [u8], captures: [u8]) {
-  catalog = input.parse_catalog(objects) catch e { fail Mistake.in_objects(e) }
-  _ = input.parse_ranking(captures, catalog) catch e { fail Mistake.in_captures(e) }
+fn has_any_changed(objects: Source, captures: Source, mirror: Source?) -> Bool {
+  objects.has_changed()
+    or captures.has_changed()
+    or (mirror is some(listing) and listing.has_changed())
 }
 
-fn read_in_pieces(objects_source: Source, captures_source: Source, tuning: Tuning) -> Archive {
+fn check(objects: [u8], captures: [u8], mirror: [u8]) {
+  catalog = input.parse_catalog(objects) catch e { fail Mistake.in_objects(e) }
+  _ = input.parse_ranking(captures, catalog) catch e { fail Mistake.in_captures(e) }
+  _ = input.parse_listing(mirror, catalog) catch e { fail Mistake.in_mirror(e) }
+}
+
+fn read_in_pieces(
+  objects_source: Source,
+  captures_source: Source,
+  tuning: Tuning,
+  mirror_source: Source? = none,
+) -> Archive {
   claim if succeeds { result.captures.count() > 0 }
 
   (listed, listed_register) = list_names(objects_source, tuning)
@@ -62,11 +85,19 @@ fn read_in_pieces(objects_source: Source, captures_source: Source, tuning: Tunin
   capture_names = (Table.of(ranked_register, tuning.seed) else fail Doubt {}).into_pages()
   captures = read_captures(captures_source, ranked, table)
 
-  if objects_source.has_changed() or captures_source.has_changed() { fail Doubt {} }
+  var mirror_names = List<Page>(), mirror: List<Entry>? = none
+  if mirror_source is some(listing) {
+    (entered, entered_register) = list_names(listing, tuning)
+    mirror_names = (Table.of(entered_register, tuning.seed) else fail Doubt {}).into_pages()
+    mirror = read_mirror(listing, entered, table)
+  }
+
+  if has_any_changed(objects_source, captures_source, mirror_source) { fail Doubt {} }
   Archive {
-    named: Names { objects: table.into_pages(), captures: capture_names },
+    named: Names { objects: table.into_pages(), captures: capture_names, mirror: mirror_names },
     objects,
     captures,
+    mirror,
   }
 }
 
@@ -147,11 +178,15 @@ fn Listed.ranges(self, source: Source) -> List<(Int, Int)> {
 // A piece's records. Each has a size if it's an object's, and needs `targets` up to its end.
 type Piece { sizes: List<ByteCount>, bytes: ByteCount, ends: List<Int>, targets: List<ObjectId> }
 
-fn read_pieces(source: Source, ranges: [(Int, Int)], has_sizes: Bool, table: Table) -> List<Piece> {
+fn read_pieces<T: Owned>(
+  source: Source,
+  ranges: [(Int, Int)],
+  parse: fn([u8]) -> T fails Doubt,
+) -> List<T> {
   var buffer = List.filled(ranges.map(((start, end)) => end - start).max() else 0, u8(0))
   ranges.map(((start, end)) => {
     if not source.read(start, end - start, edit buffer) { fail Doubt {} }
-    parse_piece(buffer[..end - start], has_sizes, table)
+    parse(buffer[..end - start])
   })
 }
 
@@ -191,7 +226,7 @@ fn read_objects(source: Source, listed: Listed, table: Table) -> PackedObjects {
     listed.ranges(source).chunks(pieces_per_job).list(),
     :in_order,
     (PackedObjects(), 0),
-    job => read_pieces(source, job, true, table),
+    job => read_pieces(source, job, text => parse_piece(text, true, table)),
     (edit all, take pieces) => for piece in pieces {
       // No cost can be more than this total, so no later sum can overflow.
       all.1 = all.1.checked_add(piece.bytes) else fail Doubt {}
@@ -209,10 +244,47 @@ fn read_captures(source: Source, ranked: Listed, table: Table) -> Rows {
     ranked.ranges(source).chunks(pieces_per_job).list(),
     :in_order,
     Rows(),
-    job => read_pieces(source, job, false, table),
+    job => read_pieces(source, job, text => parse_piece(text, false, table)),
     (edit all, take pieces) => for piece in pieces { all.add_rows(piece.ends, piece.targets) },
   )
 
   if captures.count() != ranked.count { fail Doubt {} }
   captures
+}
+
+// Unlike the other inputs, a mirror may have names that aren't in the table.
+simd fn parse_entries(text: [u8], table: Table) -> List<Entry> {
+  if not text.ends_with("\n") or scanner.has_bare_return(text) { fail Doubt {} }
+  var entries = List<Entry>(), object: ObjectId? = none, count = 0
+  scanner.each_word(text, (position, start, end) => {
+    if position == 0 {
+      if count == 1 or text[start] == '#' { fail Doubt {} }
+      object = table.position_of(text[start..end]).map(id => u32(id))
+    } else if position == 1 {
+      entries.push(Entry { object, size: scanner.number_at(text, start, end) else fail Doubt {} })
+    } else {
+      fail Doubt {}
+    }
+
+    count = position + 1
+  })
+
+  if count == 1 { fail Doubt {} }
+  entries
+}
+
+fn read_mirror(source: Source, entered: Listed, table: Table) -> List<Entry> {
+  (entries, _) = cores.fold(
+    entered.ranges(source).chunks(pieces_per_job).list(),
+    :in_order,
+    (List<Entry>(), 0),
+    job => read_pieces(source, job, text => parse_entries(text, table)),
+    (edit all, take pieces) => for piece in pieces {
+      for entry in piece { all.1 = all.1.checked_add(entry.size) else fail Doubt {} }
+      all.0.extend(piece)
+    },
+  )
+
+  if entries.size != entered.count { fail Doubt {} }
+  entries
 }

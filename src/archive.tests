@@ -155,11 +155,12 @@ test "refuses just the damaged inputs that the plain reader does" (seed: u64) {
 }
 
 // Which input is refused, and why.
-fn complaint(objects: [u8], captures: [u8], tuning: Tuning) -> Text {
-  _ = read(:memory(objects), :memory(captures), tuning) catch Mistake(mistake) {
+fn complaint(objects: [u8], captures: [u8], tuning: Tuning, take mirror: Source? = none) -> Text {
+  _ = read(:memory(objects), :memory(captures), tuning, mirror) catch Mistake(mistake) {
     return match mistake {
       :in_objects(invalid) => "objects: {invalid.message()}"
       :in_captures(invalid) => "captures: {invalid.message()}"
+      :in_mirror(invalid) => "mirror: {invalid.message()}"
     }
   }
 
@@ -377,4 +378,77 @@ test "records that don't line up with the names from the first reading are refus
   later = Source.memory(each("1 1 2 1\n", "1 1\n2 1\n3 1\n").bytes)
   expect read_objects(later, listed, table) fails Doubt {}
   expect read_captures(later, listed, table) fails Doubt {}
+}
+
+// Both readers have to give the same mirror, or both refuse it. Returns whether they accepted it.
+fn expect_same_mirror(objects: [u8], captures: [u8], mirror: [u8], tuning: Tuning) -> Bool {
+  catalog = input.parse_catalog(objects)
+  given = read_in_pieces(
+    :memory(objects),
+    :memory(captures),
+    tuning,
+    Source.memory(mirror),
+  ) catch Doubt(_) {
+    expect input.parse_listing(mirror, catalog) fails _
+    return false
+  }
+
+  listing = input.parse_listing(mirror, catalog)
+  expect given.mirror == listing.entries
+  expect names_in(given.named.mirror) == listing.names.map(name => concat([name, "\t"]))
+  true
+}
+
+test "reads or refuses a mirror as the plain reader does, wherever the pieces are cut" (seed: u64) {
+  var rng = random.new(seed)
+  (objects, captures) = odd_inputs(edit rng)
+  var records = List<List<Text>>()
+  for number, name in input.parse_catalog(objects).names.keys() {
+    size = one_of(edit rng, ["0", "007", "54321", "99999999999999"])
+    if rng.chance(0.7) { records.push([name.utf8_lossy(), size]) }
+    if number == 0 or rng.chance(0.3) { records.push([odd_name(edit rng, 100 + number), size]) }
+  }
+
+  rng.shuffle(edit records)
+  var mirror = odd_layout(edit rng, records)
+  expect expect_same_mirror(objects, captures, mirror, any_tuning(edit rng))
+  damage(edit rng, edit mirror)
+  _ = expect_same_mirror(objects, captures, mirror, any_tuning(edit rng))
+}
+
+test "agrees with the plain reader on each kind of mistake in a mirror, and on an empty one" {
+  mirror = each(
+    "",
+    "\u{feff}",
+    "\n#",
+    "#a 1",
+    "#\ra 1",
+    "a",
+    "a\nb 1",
+    "a x",
+    "a 1 a",
+    "a 1 2",
+    "a 1\na 2",
+    "z 1\nz 1",
+    "a 9223372036854775808",
+    "a 9223372036854775806\nz 1",
+    "a 9223372036854775806\nz 2",
+  ) + each("\n", "")
+  _ = expect_same_mirror("a 1\n", "c a\n", mirror, Tuning { seed: 0, piece_size: each(1, 100) })
+}
+
+test "a mirror's mistake comes after the captures'"
+    with Fs, Disk, FileInfo, FileControl = FakeDisk.new() {
+  tuning = Tuning { seed: 0 }
+  expect complaint("a 1\n", "c b\n", tuning, Source.memory("a".bytes)).starts_with("captures: ")
+  expect complaint("a 1\n", "", tuning, Source.memory("a".bytes)).starts_with("captures: ")
+  expect complaint("a 1\n", "c a\n", tuning, Source.memory("a".bytes)).starts_with("mirror: ")
+}
+
+test "a mirror that changes after it's opened is refused, even if it now has a mistake"
+    with Fs, Disk, FileInfo, FileControl = FakeDisk.new() {
+  mirror =
+    changed_source("a 1\nb 2\n", each("", "a 1\n", "a 2\nb 1\n", "a 1 b 2\n", "a 1\nb 2\nc 3\n"))
+  tuning = Tuning { seed: 0, piece_size: 4 }
+  expect read(:memory("a 1\n".bytes), :memory("c a\n".bytes), tuning, mirror) fails Changed {}
 }

@@ -1,12 +1,13 @@
-// Reads the two input files plainly, to find their first mistake. archive.stet reads them quickly.
+// Reads the input files plainly, to find their first mistake. archive.stet reads them quickly.
 // Names are borrowed from the input, and may be in any encoding.
 //
 //     objects:   NAME SIZE [NEEDED-OBJECT...]
 //     captures:  NAME ROOT-OBJECT...
+//     mirror:    NAME SIZE
 import codec
 import graph { Graph }
 import parallel
-import ./objects { ByteCount, ObjectId }
+import ./objects { ByteCount, Entry, ObjectId }
 
 // The most nodes, and the most edges, that the graph library can hold.
 pub const max_graph_size = 1 << 30
@@ -22,6 +23,8 @@ pub type Roots = List<ObjectId>
 // Both are in order of rank, with the highest first.
 pub data Ranking { names: Set<[u8]>, captures: List<Roots> }
 
+pub data Listing { names: Set<[u8]>, entries: List<Entry> }
+
 pub type InvalidInput =
   | bad_word(line_number: Int, problem: Problem, word: List<u8>)
   | cut_short(line_number: Int)
@@ -34,6 +37,7 @@ pub table Problem  | message: Str {
   no_size          | "this object has no size"
   bad_size         | "a size has to be a whole number of bytes, below 2^63"
   no_roots         | "this capture names no objects"
+  third_word       | "a line of the mirror has only a name and a size, but this follows"
   bare_return      | "a line has to end in LF, but only a CR comes before this"
   unclear_comment  | "a name can't begin with #, and a comment needs a space after it"
   too_many_bytes   | "the sizes add up to 2^63 bytes or more with this object"
@@ -111,6 +115,24 @@ pub fn parse_ranking(text: [u8], catalog: Catalog) -> Ranking {
 
   if captures.is_empty() { fail InvalidInput.no_captures }
   Ranking { names, captures }
+}
+
+pub fn parse_listing(text: [u8], catalog: Catalog) -> Listing {
+  check_line_endings(text)
+  var names = Set<[u8]>(), entries = List<Entry>(), total = 0
+  for record in records(text) {
+    var words = record.line.words()
+    name = words.next() else panic("a record isn't blank")
+    if name.starts_with("#") { fail record.invalid(:unclear_comment, name) }
+    digits = words.next() else fail record.invalid(:no_size, name)
+    size = digits.parse_digits(10) else fail record.invalid(:bad_size, digits)
+    if words.next() is some(word) { fail record.invalid(:third_word, word) }
+    total = total.checked_add(size) else fail record.invalid(:too_many_bytes, name)
+    if not names.put(name) { fail record.invalid(:repeated_object, name) }
+    entries.push(Entry { object: catalog.names.position(name).map(id => u32(id)), size })
+  }
+
+  Listing { names, entries }
 }
 
 // Lines that end in CR alone would run together, and a comment would hide all of those after it. A

@@ -61,3 +61,30 @@ test "the size of a batch changes neither the graph nor which mistake is reporte
     == [[3], [], [0, 1], [2]]
   expect parse_catalog("a 1\n\nb 1\nc 1 x\nd 1 y\n", batch_size) fails :bad_word(4, _, _)
 }
+
+test "a mirror may list unknown names and other sizes, or nothing" {
+  catalog = parse_catalog("a 1\nb 2\n")
+  expect parse_listing("# name bytes\nb\t7\r\n\nold 0\n", catalog).entries
+    == [Entry { object: 1, size: 7 }, Entry { object: none, size: 0 }]
+  expect parse_listing(each("", "\u{feff}", "#\n"), catalog).entries.is_empty()
+}
+
+test "each mistake in a mirror is reported with its line and its word" {
+  catalog = parse_catalog("a 1\nb 2\n")
+  (text, problem, word) = each(
+    ("a 1\na 1\n", Problem.repeated_object, "a"),
+    ("old 1\nold 2\n", Problem.repeated_object, "old"),
+    ("a 1\nb 2 a\n", Problem.third_word, "a"),
+    ("a 1\nb 2 # note\n", Problem.third_word, "#"),
+    ("a 1\nb\n", Problem.no_size, "b"),
+    ("a 1\nb 2KB\n", Problem.bad_size, "2KB"),
+    ("a 1\n#b 2\n", Problem.unclear_comment, "#b"),
+    ("a\n#\rb 2\n", Problem.bare_return, "b"),
+    ("old 9223372036854775807\nb 1\n", Problem.too_many_bytes, "b"),
+  )
+
+  expect parse_listing(text, catalog) fails InvalidInput.bad_word(2, given_problem, given_word)
+    and given_problem == problem
+    and given_word == word.bytes
+  expect parse_listing("a\nb 2", catalog) fails :cut_short(2)
+}

@@ -61,6 +61,7 @@ fn read_archive(options: Options) -> Archive {
       }
       Mistake(:in_objects(invalid)) => invalid_input(options.objects, invalid)
       Mistake(:in_captures(invalid)) => invalid_input(options.captures, invalid)
+      Mistake(:in_mirror(_)) => panic("no mirror was given")
     }
   }
 }
@@ -79,7 +80,7 @@ fn run(options: Options, budget: Int) {
   claim before saving.save_lists(_, _, saved, _) { saved.demand.captures.size > 0 }
 
   cores.use_huge_pages()
-  Archive { named, objects, captures } = read_archive(options)
+  Archive { named, objects, captures, .. } = read_archive(options)
   plan = Plan.of(objects, captures, budget)
   saving.save_lists(options.out.path(), named, plan) catch e {
     fail Failure {

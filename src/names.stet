@@ -493,6 +493,12 @@ inline fn Table.confirm(self, slot: Slot, name: [u8]) -> Int? {
   @first_positions[page] + index_of(slot)
 }
 
+pub fn Table.position_of(self, name: [u8]) -> Int? {
+  claim if result is some(position) { @has_name(position, name) }
+
+  @find(name, hash_of(name, @seed))
+}
+
 fn Table.find(self, name: [u8], hash: u64) -> Int? {
   claim if result is some(position) { @has_name(position, name) }
 

@@ -11,3 +11,7 @@ pub type ObjectId = u32
 pub data Objects { sizes: List<ByteCount>, needs: Rows } where sizes.size == needs.count()
 
 pub spec fn Objects.web(self) -> Web { Web { sizes: @sizes, needs: @needs.lists() } }
+
+// A line of a mirror's listing: the object that has its name, if any does, and the size that it
+// gives.
+pub data Entry { object: ObjectId?, size: ByteCount }
