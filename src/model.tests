@@ -21,7 +21,7 @@ pub fn answer(sample: Sample) -> Answer {
   Answer { turns, is_kept }
 }
 
-fn needed_by(sample: Sample, take pending: List<Int>) -> List<Bool> {
+pub fn needed_by(sample: Sample, take pending: List<Int>) -> List<Bool> {
   var is_needed = List.filled(sample.objects.size, false)
   while pending.pop() is some(object) {
     if not is_needed[object] { pending.extend(sample.objects[object].1) }
@@ -71,4 +71,20 @@ pub fn lists(sample: Sample) -> Map<Text, Text> {
   }
 
   expected
+}
+
+// Each entry is a name's number and a size. A number past the last object's is an unknown name.
+pub type Mirror = List<(Int, Int)>
+
+pub fn held(sample: Sample, mirror: Mirror) -> List<Bool> {
+  List.filled_by(sample.objects.size, object => mirror.has((object, sample.objects[object].0)))
+}
+
+// Whether the mirror holds everything that these roots need.
+pub fn is_whole(sample: Sample, mirror: Mirror, roots: List<Int>) -> Bool {
+  for object, is_needed in needed_by(sample, roots) {
+    if is_needed and not mirror.has((object, sample.objects[object].0)) { return false }
+  }
+
+  true
 }

@@ -3,10 +3,11 @@ import graph { Graph }
 import random
 import ./bundles { Bundles }
 import ./history { Rank, never_kept }
-import ./model { Sample }
-import ./objects { ByteCount, Objects }
+import ./model { Mirror, Sample }
+import ./objects { ByteCount, Entry, Objects }
 import ./packed { PackedObjects }
 import ./rows { Rows }
+import ./survey { Survey }
 
 // Each row is an object's size, and the objects that it needs.
 pub fn objects_of(rows: [(Int, List<Int>)]) -> Objects {
@@ -111,4 +112,32 @@ pub fn of_shape(shape: u8, seed: u64) -> Sample {
     1 => sparse(seed, 100)
     else => site(seed)
   }
+}
+
+// A mirror that was filled for some of the captures, in any order. It may since have lost objects,
+// and gained wrong sizes, stray objects and unknown names.
+pub fn mirror_for(sample: Sample, seed: u64) -> Mirror {
+  var rng = random.new(seed ^ 1), roots = List<Int>(), mirror = Mirror()
+  (share, damage) = ([0.0, 0.2, 0.5, 1.0][rng.below(4)], [0.0, 0.01, 0.1][rng.below(3)])
+  for capture in sample.captures {
+    if rng.chance(share) { roots.extend(capture) }
+  }
+
+  for object, is_needed in model.needed_by(sample, roots) {
+    size = if rng.chance(damage) { rng.below(9) } else { sample.objects[object].0 }
+    if is_needed != rng.chance(damage) { mirror.push((object, size)) }
+  }
+
+  for unknown in 0..rng.below(3) { mirror.push((sample.objects.size + unknown, rng.below(9))) }
+  rng.shuffle(edit mirror)
+  mirror
+}
+
+pub fn survey_of(sample: Sample, mirror: Mirror) -> Survey {
+  entries = mirror.map(((number, size)) => Entry {
+    object: if number < sample.objects.size { u32(number) } else { none },
+    size,
+  })
+
+  Survey.of(objects_of(sample.objects), roots_of(sample.captures), entries)
 }
