@@ -88,3 +88,74 @@ pub fn is_whole(sample: Sample, mirror: Mirror, roots: List<Int>) -> Bool {
 
   true
 }
+
+// A step, with the number in its object's or its capture's name.
+pub data Row { verb: Text, number: Int, bytes: Int }
+
+// `serving` has the evicted live captures that aren't yet withdrawn, with the lowest-ranked last.
+pub data Night { rows: List<Row>, mirror: Mirror, serving: List<Int> }
+
+pub fn update(sample: Sample, mirror: Mirror) -> Night {
+  turns = answer(sample).turns
+  ranks = List.filled_by(turns.size, rank => rank)
+  kept = ranks.filter(rank => turns[rank].0)
+  live = ranks.filter(rank => is_whole(sample, mirror, sample.captures[rank]))
+  var night = Night { rows: [], mirror, serving: live.filter(rank => not kept.has(rank)) }
+
+  is_held = held(sample, mirror)
+  is_wanted = needed_by_any(sample, live + kept)
+  for (number, _) in mirror {
+    if not (number < is_held.size and is_held[number] and is_wanted[number]) {
+      night.delete(number)
+    }
+  }
+
+  while night.bytes() > sample.budget { night.retire(sample, kept) }
+  for rank in kept {
+    for object, is_needed in needed_by_any(sample, [rank]) {
+      size = sample.objects[object].0
+      if not is_needed or night.mirror.has((object, size)) { continue }
+      while night.bytes() + size > sample.budget { night.retire(sample, kept) }
+      night.mirror.push((object, size))
+      night.note("copy", object)
+    }
+
+    night.note("publish", rank)
+  }
+
+  while not night.serving.is_empty() { night.retire(sample, kept) }
+  night
+}
+
+fn needed_by_any(sample: Sample, ranks: [Int]) -> List<Bool> {
+  needed_by(sample, ranks.flat_map(rank => sample.captures[rank]))
+}
+
+fn Night.bytes(self) -> Int { @mirror.sum(entry => entry.1) }
+
+fn Night.note(edit self, verb: Str, number: Int) {
+  @rows.push(Row { verb, number, bytes: @bytes() })
+}
+
+fn Night.delete(edit self, number: Int) {
+  @mirror.retain(entry => entry.0 != number)
+  @note("delete", number)
+}
+
+fn Night.retire(edit self, sample: Sample, kept: [Int]) {
+  rank = @serving.pop() else panic("there's a capture to retire")
+  @note("withdraw", rank)
+  is_needed = needed_by_any(sample, @serving + kept)
+  for (object, _) in @mirror.sorted() {
+    if not is_needed[object] { @delete(object) }
+  }
+}
+
+pub fn steps_text(rows: [Row]) -> Text {
+  rows
+    .map(row => {
+      letter = if row.verb is "copy" | "delete" { "o" } else { "c" }
+      "{row.verb}\t{letter}{row.number}\t{row.bytes}\n"
+    })
+    .join("")
+}
