@@ -12,12 +12,27 @@ pub table Verdict | is_kept: Bool {
 
 // A row for each object on the page that has this verdict, and for no other. `first` is the
 // position of the page's first name.
-pub simd fn Verdict.object_rows(self, page: Page, first: Size, plan: Plan) -> List<u8> {
+pub fn Verdict.object_rows(self, page: Page, first: Size, plan: Plan) -> List<u8> {
   claim first + page.names.size <= plan.is_kept.size
   claim result == indexes_where(plan.is_kept[first..first + page.names.size], @is_kept)
     .flat_map(index => object_row(page, first, index, plan))
 
-  places = page.places_where(plan.is_kept[first..first + page.count()], @is_kept)
+  object_rows_where(page, first, plan.is_kept, @is_kept, plan)
+}
+
+// The same for the objects whose flag is the wanted one.
+pub simd fn object_rows_where(
+  page: Page,
+  first: Size,
+  flags: [Bool],
+  wanted: Bool,
+  plan: Plan,
+) -> List<u8> {
+  claim first + page.names.size <= flags.size
+  claim result == indexes_where(flags[first..first + page.names.size], wanted)
+    .flat_map(index => object_row(page, first, index, plan))
+
+  places = page.places_where(flags[first..first + page.count()], wanted)
   spec indexes = places.map(place => Int(place.index))
   var rows = room_for_rows(page, places.size, 1)
   for at, place in places {
@@ -88,7 +103,7 @@ fn room_for_rows(page: Page, row_count: Int, numbers_per_row: Int) -> List<u8> {
   rows
 }
 
-inline fn add_number(edit rows: List<u8>, number: ByteCount, ending: u8) {
+pub inline fn add_number(edit rows: List<u8>, number: ByteCount, ending: u8) {
   claim rows == old rows + signed_decimal(number) + [ending]
 
   if number < 10_000_000 {

@@ -1,4 +1,4 @@
-// rankmark OBJECTS CAPTURES --budget SIZE --out FOLDER
+// rankmark OBJECTS CAPTURES --budget SIZE --out FOLDER [--mirror FILE]
 import cli
 import cores
 import io
@@ -10,6 +10,9 @@ import ./lists
 import ./plan { Plan }
 import ./saving
 import ./source
+import ./survey { Survey }
+import ./update
+import ./update_lists
 
 claim never uses files except [files.read, saving.save_lists]
 claim never uses saving.save_lists except [run]
@@ -20,13 +23,15 @@ data Options {
   captures: cli.File,  // a line for each capture, highest rank first: NAME ROOT-OBJECT...
   budget: Text,        // the bytes available, such as 5000, 1.5GB or 2TiB
   out: cli.File,       // a new or empty folder for the keep and evict lists
+  mirror: cli.File?,   // a line for each object that the mirror holds now: NAME SIZE
 }
 
 Options is cli.Cli {
   objects as "OBJECTS",
   captures as "CAPTURES",
   budget as "-b --budget SIZE",
-  out as "-o --out FOLDER"
+  out as "-o --out FOLDER",
+  mirror as "--mirror FILE"
 }
 
 table Cause     | exit_code: u8 {
@@ -37,14 +42,22 @@ table Cause     | exit_code: u8 {
 
 type Failure { cause: Cause, message: Text }
 
-fn read_archive(options: Options) -> Archive {
-  // The objects would use up a pipe, and leave nothing of it for the captures.
-  are_same = io.is_same_file(options.objects.path(), options.captures.path()) catch error {
+// The first would use up a pipe, and leave nothing of it for the second.
+fn refuse_if_same(first: cli.File, second: cli.File, labels: Str) {
+  are_same = io.is_same_file(first.path(), second.path()) catch error {
     fail Failure { cause: :read_failed, message: error.unquoted() }
   }
 
   if are_same {
-    fail Failure { cause: :read_failed, message: "OBJECTS and CAPTURES have to be different files" }
+    fail Failure { cause: :read_failed, message: "{labels} have to be different files" }
+  }
+}
+
+fn read_archive(options: Options) -> Archive {
+  refuse_if_same(options.objects, options.captures, "OBJECTS and CAPTURES")
+  if options.mirror is some(mirror) {
+    refuse_if_same(options.objects, mirror, "OBJECTS and --mirror")
+    refuse_if_same(options.captures, mirror, "CAPTURES and --mirror")
   }
 
   tuning = archive.Tuning { seed: Random.bytes(8).load_le64(0) }
@@ -52,16 +65,19 @@ fn read_archive(options: Options) -> Archive {
     source.open(options.objects.path(), tuning.piece_size),
     source.open(options.captures.path(), tuning.piece_size),
     tuning,
+    options.mirror.map(mirror => source.open(mirror.path(), tuning.piece_size)),
   ) catch e {
     fail match e {
       io.Error(error) => Failure { cause: :read_failed, message: error.unquoted() }
       source.Changed(_) => Failure {
         cause: :read_failed,
-        message: "an input changed while it was being read, so try again when both are finished",
+        message: "an input changed while it was being read, so try again when"
+          + " {if options.mirror is none { "both" } else { "all" }} are finished",
       }
       Mistake(:in_objects(invalid)) => invalid_input(options.objects, invalid)
       Mistake(:in_captures(invalid)) => invalid_input(options.captures, invalid)
-      Mistake(:in_mirror(_)) => panic("no mirror was given")
+      Mistake(:in_mirror(invalid)) =>
+        invalid_input(options.mirror else panic("a mirror was read"), invalid)
     }
   }
 }
@@ -72,17 +88,24 @@ fn invalid_input(file: cli.File, invalid: InvalidInput) -> Failure {
 
 fn run(options: Options, budget: Int) {
   // The plan that's saved is the one for this budget, and for the archive that was read.
-  claim before saving.save_lists(_, _, saved, _) {
+  claim before saving.save_lists(_, _, saved, _, _) {
     any read_archive(_) returned given { saved.is_for(given.objects, given.captures, budget) }
   }
 
   // With no captures, it would evict everything.
-  claim before saving.save_lists(_, _, saved, _) { saved.demand.captures.size > 0 }
+  claim before saving.save_lists(_, _, saved, _, _) { saved.demand.captures.size > 0 }
 
   cores.use_huge_pages()
-  Archive { named, objects, captures, .. } = read_archive(options)
+  Archive { named, objects, captures, mirror } = read_archive(options)
+  survey = if take mirror is some(entries) {
+    Survey.of(objects.unpacked(), captures, entries)
+  } else {
+    none
+  }
+
   plan = Plan.of(objects, captures, budget)
-  saving.save_lists(options.out.path(), named, plan) catch e {
+  steps = if survey is some(surveyed) { update.steps_for(surveyed, plan) } else { none }
+  saving.save_lists(options.out.path(), named, plan, update: steps) catch e {
     fail Failure {
       cause: :write_failed,
       message: "couldn't save the lists: {e.operator_message()}",
@@ -90,6 +113,7 @@ fn run(options: Options, budget: Int) {
   }
 
   Console.print(lists.summary(plan))
+  if steps is some(made) { Console.print(update_lists.summary(made, plan)) }
 }
 
 fn main() -> u8 {

@@ -217,3 +217,91 @@ test "two runs with one output folder don't mix their lists" with scenarios {
     )
   )
 }
+
+const ranked_again: List<(Str, [u8])> = [
+  ("objects", "css 10\na 20 css\nb 30 css\nc 25\nd 15\n"),
+  ("captures", "A a\nB b\nC c\nD d\n"),
+  ("mirror", "d 15\nc 25\nold 7\ncss 10\n"),
+]
+
+const kept_two = "kept 2 of 4 captures and 3 of 5 objects, in 60 of 60 bytes\n"
+
+fn with_mirror(scene: fn()) {
+  scenarios.run(main, autostart: false, files: ranked_again, scene)
+}
+
+fn update_with(flags: Str) -> CommandResult {
+  run_command("objects captures -b 60 -o plan --mirror {flags}")
+}
+
+fn tabbed(rows: [Str]) -> Text { rows.map(row => row.replace(" ", "\t") + "\n").join("") }
+
+test "gives the steps that update a mirror, and what they leave" with scenarios {
+  with_mirror(() => {
+    expect update_with("mirror") == CommandResult {
+      stdout: kept_two
+        + "copy 2 objects (50 bytes) and delete 3 objects (47 bytes), leaving 0 bytes to copy\n",
+    }
+
+    expect read_file("plan/steps.tsv") == tabbed([
+      "delete old 50", "withdraw D 50", "delete d 35", "copy a 55", "publish A 55", "withdraw C 55",
+      "delete c 30", "copy b 60", "publish B 60",
+    ])
+
+    expect read_file("plan/mirror.tsv") == "css\t10\na\t20\nb\t30\n"
+  })
+}
+
+test "without a mirror, there are only the four lists" with scenarios {
+  with_mirror(() => {
+    expect run_command("objects captures -b 60 -o plan") == CommandResult { stdout: kept_two }
+    expect read_file("plan/steps.tsv") is none and read_file("plan/mirror.tsv") is none
+  })
+}
+
+test "an object with the wrong size is deleted at that size, and copied again" with scenarios {
+  with_mirror(() => {
+    write_file("mirror", "# name bytes\nb 30\ncss 1\na 20\n")
+    expect update_with("mirror").stdout
+      == kept_two
+        + "copy 1 object (10 bytes) and delete 1 object (1 byte), leaving 0 bytes to copy\n"
+    expect read_file("plan/steps.tsv")
+      == tabbed(["delete css 50", "copy css 60", "publish A 60", "publish B 60"])
+  })
+}
+
+test "a mirror that's wrong, missing or another input is reported, and nothing is written"
+    with scenarios {
+  with_mirror(() => {
+    write_file("cut", "d 15\nc 2")
+    write_file("long", "d 15\nc 25 d\n")
+    for (path, exit_code, message) in [
+      ("cut", 1, "cut: line 2: {cut_short}"),
+      (
+        "long",
+        1,
+        "long: line 2: a line of the mirror has only a name and a size, but this follows: d",
+      ),
+      ("gone", 2, "gone: no such file or folder"),
+      ("objects", 2, "OBJECTS and --mirror have to be different files"),
+      ("./captures", 2, "CAPTURES and --mirror have to be different files"),
+    ] {
+      expect update_with(path) == CommandResult { exit_code, stderr: "rankmark: {message}\n" }
+      expect read_file("plan/evict-objects.tsv") is none
+    }
+  })
+}
+
+test "the next run finds an object whose name begins with a byte order mark" with scenarios {
+  with_mirror(() => {
+    write_file("objects", "a 1\n\u{feff}a 1\n\u{feff}b 2\n")
+    write_file("captures", "A \u{feff}a \u{feff}b\n")
+    expect update_with("mirror").exit_code == 0
+    expect run_command("objects captures -b 60 -o next --mirror plan/mirror.tsv").exit_code == 0
+    expect read_file("next/steps.tsv") == "publish\tA\t3\n"
+  })
+}
+
+test "whatever fails, there are all six files or none" with scenarios {
+  with_mirror(() => check_all_or_nothing("objects captures -b 60 -o plan --mirror mirror"))
+}

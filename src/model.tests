@@ -159,3 +159,7 @@ pub fn steps_text(rows: [Row]) -> Text {
     })
     .join("")
 }
+
+pub fn mirror_text(mirror: Mirror) -> Text {
+  mirror.map(((number, size)) => "o{number}\t{size}\n").join("")
+}

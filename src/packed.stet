@@ -1,7 +1,7 @@
 // The object graph, as it's held for a large archive.
 import parallel
-import ./objects { ByteCount, ObjectId }
-import ./rows { are_bounds, are_ends }
+import ./objects { ByteCount, ObjectId, Objects }
+import ./rows { Rows, are_bounds, are_ends }
 import ./web { Web }
 
 // An entry has this in place of any size from here up.
@@ -95,6 +95,13 @@ pub fn PackedObjects.add_objects(
   }
 
   @references.extend(references)
+}
+
+// A copy in the form that a `Marker` traces.
+pub fn PackedObjects.unpacked(self) -> Objects {
+  var needs = Rows()
+  needs.add_rows(@entries[1..].map(entry => Int(entry.first_need)), @references)
+  Objects { sizes: List.filled_by(@count(), object => @size_of(object)), needs }
 }
 
 // The objects' sizes alone, at 4 bytes each.

@@ -1,4 +1,5 @@
-// Saves the four lists. One core writes them, while others format the rows and work out the costs.
+// Saves the four lists, and an update's two files. One core writes them, while others format the
+// lists' rows and work out the costs.
 import cores
 import error
 import file_trees
@@ -10,6 +11,8 @@ import ./early_sync
 import ./lists { Verdict }
 import ./names { Page }
 import ./plan { Plan }
+import ./steps { Steps }
+import ./update_lists
 
 // Each *formatter* is a core that sends rows to the writer, by a queue of its own. A subject's
 // formatters take its pages in turn.
@@ -37,13 +40,19 @@ locked port Formatted = Queues { handle }
 pub data Tuning { pages_per_round: Int = 96, min_sync_bytes: Int = 2_000_000 }
   where pages_per_round > 0
 
-pub fn save_lists(out: Path, named: Names, plan: Plan, tuning: Tuning = Tuning {}) {
+pub fn save_lists(
+  out: Path,
+  named: Names,
+  plan: Plan,
+  tuning: Tuning = Tuning {},
+  update: Steps? = none,
+) {
   by_formatter = List.filled_by(formatter_count, _ => queue.Queue<List<u8>>.new(queue_size))
   with Formatted = Queues { by_formatter } {
     cores.each(1 + formatter_count, core => {
       formatter = core - 1
       if core == 0 {
-        write_lists(out, named, tuning)
+        write_lists(out, named, plan, update, tuning)
       } else if formatter < Subject.captures.first_formatter {
         send_rows(formatter, :objects, named, (verdict, page, first) => {
           verdict.object_rows(page, first, plan)
@@ -93,7 +102,7 @@ fn Subject.formatter_of(self, page_number: Int) -> Int {
 
 // The folder appears whole or not at all, since one run's evict list beside another's keep list
 // could remove what a kept capture needs.
-fn write_lists(out: Path, named: Names, tuning: Tuning) {
+fn write_lists(out: Path, named: Names, plan: Plan, update: Steps?, tuning: Tuning) {
   options = system.TreeOptions {
     max_total_bytes: system.no_limit,
     mode: 0o666,
@@ -120,6 +129,11 @@ fn write_lists(out: Path, named: Names, tuning: Tuning) {
           }
         })
       }
+    }
+
+    if update is some(steps) {
+      tree.add_file("steps.tsv", add => update_lists.write_steps(steps, named, add))
+      tree.add_file("mirror.tsv", add => update_lists.write_mirror(steps, named, plan, add))
     }
   })
 }

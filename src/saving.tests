@@ -4,6 +4,9 @@ import unix
 import server/scenarios { check_all_or_nothing, read_file, run_command }
 import ./model
 import ./samples
+import ./source
+import ./survey { Survey }
+import ./update
 
 // Each line is a page of its own, and there's a sync beside every round of writes but the first.
 fn save_eagerly() {
@@ -53,6 +56,31 @@ test "the lists match the model, however they're cut into pages and rounds" (
     min_sync_bytes: limits[3],
   })
 
+  for name, text in model.lists(sample) { expect io.read_text("plan/{name}") == text }
+}
+
+test "all six files match the model, however the names are cut into pages" (
+  seed: u64,
+  page_size: u8,
+) with Fs, Disk, FileInfo, FileControl = FakeDisk.new(), Process = unix.FakeProcess.new() {
+  sample = samples.sparse(seed, 100)
+  mirror = samples.mirror_for(sample, seed)
+  (objects, captures) = model.texts(sample)
+  given = archive.read(
+    :memory(objects.bytes),
+    :memory(captures.bytes),
+    archive.Tuning { seed, page_size: 1 + page_size % 32 },
+    source.Source.memory(model.mirror_text(mirror).bytes),
+  )
+
+  survey =
+    Survey.of(given.objects.unpacked(), given.captures, given.mirror else panic("it was given"))
+  plan = Plan.of(given.objects, given.captures, sample.budget)
+  save_lists("plan", given.named, plan, update: update.steps_for(survey, plan))
+
+  night = model.update(sample, mirror)
+  expect io.read_text("plan/steps.tsv") == model.steps_text(night.rows)
+  expect io.read_text("plan/mirror.tsv") == model.mirror_text(night.mirror.sorted())
   for name, text in model.lists(sample) { expect io.read_text("plan/{name}") == text }
 }
 

@@ -1,0 +1,74 @@
+// Formats the two files that an update adds to the lists, and its line of the summary.
+import ./archive { Names }
+import ./input { byte_order_mark }
+import ./lists
+import ./names { Page }
+import ./plan { Plan }
+import ./steps { Steps, Total }
+
+const steps_per_write = 1 << 14
+
+// A row for each step: its action, its name, and the bytes on the mirror after it.
+pub fn write_steps<E>(steps: Steps, named: Names, write: fn([u8]) fails E) {
+  objects = with_tabs(named.objects)
+  captures = with_tabs(named.captures)
+  entries = with_tabs(named.mirror)
+  var rows = List<u8>()
+  for batch in steps.list.chunks(steps_per_write) {
+    rows.clear()
+    for step in batch {
+      (verb, name) = match step.action {
+        :discard(position) => ("delete\t", entries[position])
+        :delete(object) => ("delete\t", objects[object])
+        :upload(object) => ("copy\t", objects[object])
+        :withdraw(rank) => ("withdraw\t", captures[rank])
+        :publish(rank) => ("publish\t", captures[rank])
+      }
+
+      rows.extend(verb)
+      rows.extend(name)
+      lists.add_number(edit rows, step.bytes, '\n')
+    }
+
+    write(rows)
+  }
+}
+
+// Every name on these pages, with a tab after it.
+fn with_tabs(pages: [Page]) -> List<[u8]> {
+  var all = List<[u8]>()
+  for page in pages {
+    places = page.places_where(List.filled(page.count(), true), true)
+    for at in 0..places.size { all.push(page.with_tab(places, at)) }
+  }
+
+  all
+}
+
+// A row for each object that's held after the last step.
+pub fn write_mirror<E>(steps: Steps, named: Names, plan: Plan, write: fn([u8]) fails E) {
+  var first = 0, is_started = false
+  for page in named.objects {
+    rows = lists.object_rows_where(page, first, steps.is_held, true, plan)
+
+    // The next run reads this file, and would drop a mark that begins the first name.
+    if not is_started and rows.starts_with(byte_order_mark) { write(byte_order_mark) }
+    is_started = is_started or not rows.is_empty()
+    write(rows)
+    first += page.count()
+  }
+}
+
+pub fn summary(steps: Steps, plan: Plan) -> Text {
+  var left = 0
+  for object, is_kept in plan.is_kept {
+    if is_kept and not steps.is_held[object] { left += plan.sizes.at(object) }
+  }
+
+  "copy {described(steps.copied)} and delete {described(steps.deleted)},"
+    + " leaving {left.with_noun("byte", "bytes")} to copy"
+}
+
+fn described(total: Total) -> Text {
+  "{total.count.with_noun("object", "objects")} ({total.bytes.with_noun("byte", "bytes")})"
+}
