@@ -1,15 +1,17 @@
-// rankmark OBJECTS CAPTURES --budget SIZE --out FOLDER [--mirror FILE]
+// rankmark OBJECTS CAPTURES --budget SIZE --out FOLDER [--mirror FILE [--copy-limit SIZE]]
 import cli
+import codec
 import cores
 import io
 import settings
 import system
-import ./archive { Archive, Mistake }
+import ./archive { Archive, Mistake, Names }
 import ./input { InvalidInput }
 import ./lists
 import ./plan { Plan }
 import ./saving
 import ./source
+import ./steps { Steps }
 import ./survey { Survey }
 import ./update
 import ./update_lists
@@ -24,19 +26,22 @@ data Options {
   budget: Text,        // the bytes available, such as 5000, 1.5GB or 2TiB
   out: cli.File,       // a new or empty folder for the keep and evict lists
   mirror: cli.File?,   // a line for each object that the mirror holds now: NAME SIZE
-}
+  copy_limit: Text?,   // the most bytes to copy to the mirror in this run
+} where copy_limit is none or mirror is not none, "--copy-limit needs --mirror"
 
 Options is cli.Cli {
   objects as "OBJECTS",
   captures as "CAPTURES",
   budget as "-b --budget SIZE",
   out as "-o --out FOLDER",
-  mirror as "--mirror FILE"
+  mirror as "--mirror FILE",
+  copy_limit as "--copy-limit SIZE"
 }
 
 table Cause     | exit_code: u8 {
   invalid_input | 1
   read_failed   | 2
+  limit_too_low | 2
   write_failed  | 3
 }
 
@@ -86,7 +91,20 @@ fn invalid_input(file: cli.File, invalid: InvalidInput) -> Failure {
   Failure { cause: :invalid_input, message: "{file.text()}: {invalid.message()}" }
 }
 
-fn run(options: Options, budget: Int) {
+fn plan_update(survey: Survey, plan: Plan, copy_limit: Int?, named: Names) -> Steps {
+  from survey, plan
+
+  update.steps_for(survey, plan, copy_limit) catch update.OverLimit { object } {
+    fail Failure {
+      cause: :limit_too_low,
+      message: "the next object to copy has {plan.sizes.at(object).with_noun("byte", "bytes")},"
+        + " so --copy-limit has to be at least that: "
+        + codec.escape_bytes(update_lists.object_name(named, object)),
+    }
+  }
+}
+
+fn run(options: Options, budget: Int, copy_limit: Int?) {
   // The plan that's saved is the one for this budget, and for the archive that was read.
   claim before saving.save_lists(_, _, saved, _, _) {
     any read_archive(_) returned given { saved.is_for(given.objects, given.captures, budget) }
@@ -104,7 +122,12 @@ fn run(options: Options, budget: Int) {
   }
 
   plan = Plan.of(objects, captures, budget)
-  steps = if survey is some(surveyed) { update.steps_for(surveyed, plan) } else { none }
+  steps = if survey is some(surveyed) {
+    plan_update(surveyed, plan, copy_limit, named)
+  } else {
+    none
+  }
+
   saving.save_lists(options.out.path(), named, plan, update: steps) catch e {
     fail Failure {
       cause: :write_failed,
@@ -116,13 +139,21 @@ fn run(options: Options, budget: Int) {
   if steps is some(made) { Console.print(update_lists.summary(made, plan)) }
 }
 
+fn parse_size(text: Str, option: Str) -> Int {
+  settings.SizeBase.decimal.parse_size(text) else fail cli.invalid(
+    "rankmark",
+    "{system.unquoted_line(option)} has to be a size, such as 5000, 1.5GB or 2TiB",
+  )
+}
+
 fn main() -> u8 {
   options = cli.read<Options>("rankmark") catch e { return cli.report(e) }
-  budget = settings.SizeBase.decimal.parse_size(options.budget) else return cli.report(
-    cli.invalid("rankmark", "--budget has to be a size, such as 5000, 1.5GB or 2TiB")
-  )
+  budget = parse_size(options.budget, "--budget") catch e { return cli.report(e) }
+  copy_limit = options.copy_limit.map(text => parse_size(text, "--copy-limit")) catch e {
+    return cli.report(e)
+  }
 
-  run(options, budget) catch failure {
+  run(options, budget, copy_limit) catch failure {
     return io.report(failure.cause.exit_code, "rankmark: {system.unquoted_line(failure.message)}")
   }
 

@@ -305,3 +305,72 @@ test "the next run finds an object whose name begins with a byte order mark" wit
 test "whatever fails, there are all six files or none" with scenarios {
   with_mirror(() => check_all_or_nothing("objects captures -b 60 -o plan --mirror mirror"))
 }
+
+test "a limit ends the steps early, and the next night goes on from mirror.tsv" with scenarios {
+  with_mirror(() => {
+    expect update_with("mirror --copy-limit 49").stdout
+      == kept_two
+        + "copy 1 object (20 bytes) and delete 2 objects (22 bytes), leaving 30 bytes to copy\n"
+    expect read_file("plan/steps.tsv")
+      == tabbed(["delete old 50", "withdraw D 50", "delete d 35", "copy a 55", "publish A 55"])
+    expect read_file("plan/mirror.tsv") == "css\t10\na\t20\nc\t25\n"
+    expect read_file("plan/keep-objects.tsv") == "css\t10\na\t20\nb\t30\n"
+
+    expect run_command(
+      "objects captures -b 60 -o next --mirror plan/mirror.tsv --copy-limit 30"
+    ).stdout
+      == kept_two
+        + "copy 1 object (30 bytes) and delete 1 object (25 bytes), leaving 0 bytes to copy\n"
+    expect read_file("next/mirror.tsv") == read_file("plan/keep-objects.tsv")
+  })
+}
+
+test "a limit that stops the very first copy is refused, and nothing is written" with scenarios {
+  with_mirror(() => {
+    expect update_with("mirror --copy-limit 19") == CommandResult {
+      exit_code: 2,
+      stderr: "rankmark: the next object to copy has 20 bytes, so --copy-limit has to be at least that: a\n",
+    }
+
+    expect read_file("plan/evict-objects.tsv") is none
+  })
+}
+
+test "nothing is retired for the copy that the limit stops" with scenarios {
+  with_mirror(() => {
+    write_file("objects", "p 5 q\nq 30 p\nfont 20\nx 10 font\ny 10 font\nz 15\n")
+    write_file("captures", "P p\nX x\nY y\nZ z\n")
+    write_file("mirror", "z 15\ny 10\nx 10\nfont 20\n")
+    expect run_command("objects captures -b 40 -o plan --mirror mirror --copy-limit 5").stdout
+      == "kept 1 of 4 captures and 2 of 6 objects, in 35 of 40 bytes\n"
+        + "copy 1 object (5 bytes) and delete 2 objects (25 bytes), leaving 30 bytes to copy\n"
+  })
+}
+
+test "a mirror may be empty, and an empty object is copied like any other" with scenarios {
+  with_mirror(() => {
+    write_file("objects", "empty 0\npage 1000 empty film\nfilm 2500\n")
+    write_file("captures", "home page\n")
+    write_file("mirror", "")
+    expect run_command("objects captures -b 5000 -o plan --mirror mirror --copy-limit 1KB").stdout
+      == "kept 1 of 1 capture and 3 of 3 objects, in 3,500 of 5,000 bytes\n"
+        + "copy 2 objects (1,000 bytes) and delete 0 objects (0 bytes), leaving 2,500 bytes to copy\n"
+    expect run_command("objects captures -b 5000 -o zero --mirror mirror --copy-limit 0").exit_code
+      == 0
+    expect read_file("zero/steps.tsv") == "copy\tempty\t0\n"
+  })
+}
+
+test "a limit has to be a size, and needs a mirror" with scenarios {
+  with_mirror(() => {
+    for (flags, message) in [
+      ("--copy-limit 50", "--copy-limit needs --mirror"),
+      ("--mirror mirror --copy-limit lots", "--copy-limit has to be a size"),
+      ("--mirror mirror --copy-limit=-1", "--copy-limit has to be a size"),
+    ] {
+      result = run_command("objects captures -b 60 -o plan {flags}")
+      expect result.exit_code == 2 and result.stderr.contains(message)
+      expect read_file("plan/evict-objects.tsv") is none
+    }
+  })
+}

@@ -93,9 +93,10 @@ pub fn is_whole(sample: Sample, mirror: Mirror, roots: List<Int>) -> Bool {
 pub data Row { verb: Text, number: Int, bytes: Int }
 
 // `serving` has the evicted live captures that aren't yet withdrawn, with the lowest-ranked last.
-pub data Night { rows: List<Row>, mirror: Mirror, serving: List<Int> }
+// `stopped_at` is the object whose copy would have gone over the limit.
+pub data Night { rows: List<Row>, mirror: Mirror, serving: List<Int>, stopped_at: Int? = none }
 
-pub fn update(sample: Sample, mirror: Mirror) -> Night {
+pub fn update(sample: Sample, mirror: Mirror, copy_limit: Int? = none) -> Night {
   turns = answer(sample).turns
   ranks = List.filled_by(turns.size, rank => rank)
   kept = ranks.filter(rank => turns[rank].0)
@@ -115,6 +116,12 @@ pub fn update(sample: Sample, mirror: Mirror) -> Night {
     for object, is_needed in needed_by_any(sample, [rank]) {
       size = sample.objects[object].0
       if not is_needed or night.mirror.has((object, size)) { continue }
+      copied =
+        night.rows.sum(row => if row.verb == "copy" { sample.objects[row.number].0 } else { 0 })
+      if copy_limit is some(limit) and copied + size > limit {
+        return Night { ..night, stopped_at: object }
+      }
+
       while night.bytes() + size > sample.budget { night.retire(sample, kept) }
       night.mirror.push((object, size))
       night.note("copy", object)

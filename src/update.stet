@@ -1,12 +1,15 @@
 // Puts in order the steps that take a mirror in use to a plan.
-import ./objects { ByteCount }
+import ./objects { ByteCount, ObjectId }
 import ./plan { Plan }
 import ./shares { Shares, nobody }
 import ./steps { Steps }
 import ./survey { Survey, held_object }
 
+// The run's very first copy is larger than the limit, so no run could get further.
+pub data OverLimit { object: ObjectId }
+
 // The survey is of the archive that the plan is for.
-pub fn steps_for(survey: Survey, plan: Plan) -> Steps {
+pub fn steps_for(survey: Survey, plan: Plan, copy_limit: ByteCount? = none) -> Steps {
   verdicts = plan.turns.is_kept[..]
   var update = Update {
     verdicts,
@@ -18,7 +21,10 @@ pub fn steps_for(survey: Survey, plan: Plan) -> Steps {
   update.delete_unneeded()
   update.retire_down_to(plan.budget)
   for rank, is_kept in verdicts {
-    if is_kept { update.bring_in(rank, plan.budget) }
+    if is_kept and update.bring_in(rank, plan.budget, copy_limit) is some(object) {
+      if update.steps.copied.count == 0 { fail OverLimit { object } }
+      return update.steps
+    }
   }
 
   while update.retired_from > 0 { update.retire_next() }
@@ -39,14 +45,18 @@ fn Update.delete_unneeded(edit self) {
   }
 }
 
-fn Update.bring_in(edit self, rank: Size, budget: ByteCount) {
+// Copies what a kept capture lacks and publishes it, or returns the object that the limit stops.
+fn Update.bring_in(edit self, rank: Size, budget: ByteCount, copy_limit: ByteCount?) -> ObjectId? {
   for object in copy @shares.by_rank.at(rank) {
     if @steps.is_held[object] { continue }
-    @retire_down_to(budget - @steps.survey.objects.sizes[object])
+    size = @steps.survey.objects.sizes[object]
+    if copy_limit is some(limit) and size > limit - @steps.copied.bytes { return object }
+    @retire_down_to(budget - size)
     @steps.upload(object)
   }
 
   @steps.publish(u32(rank))
+  none
 }
 
 fn Update.retire_down_to(edit self, max_bytes: Int) {

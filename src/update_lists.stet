@@ -3,6 +3,7 @@ import ./archive { Names }
 import ./input { byte_order_mark }
 import ./lists
 import ./names { Page }
+import ./objects { ObjectId }
 import ./plan { Plan }
 import ./steps { Steps, Total }
 
@@ -43,6 +44,10 @@ fn with_tabs(pages: [Page]) -> List<[u8]> {
   }
 
   all
+}
+
+pub fn object_name(named: Names, object: ObjectId) -> [u8] {
+  with_tabs(named.objects)[object].cut('\t').0
 }
 
 // A row for each object that's held after the last step.
