@@ -41,6 +41,14 @@ test ! -e drained
 cat captures | { cat objects | expect_exit 0 "$PROGRAM" /dev/stdin /dev/fd/3 -b 100 -o both; } 3<&0
 diff plan both
 
+# A mirror may be a pipe too, but not another input's.
+printf 'video 900\nstyle 5\n' | expect_exit 0 "$PROGRAM" objects captures -b 100 -o update --mirror /dev/stdin
+printf 'delete\tvideo\t5\ncopy\thome\t25\npublish\tfront\t25\n' | diff - update/steps.tsv
+diff plan/keep-objects.tsv update/mirror.tsv
+cat objects | expect_exit 2 "$PROGRAM" /dev/stdin captures -b 100 -o drained --mirror /dev/fd/0
+expect_text err 'have to be different files'
+test ! -e drained
+
 # A writer that fails at once leaves an empty pipe.
 false | expect_exit 1 "$PROGRAM" objects /dev/stdin --budget 100 --out unranked
 expect_text err '/dev/stdin: this input names no captures'

@@ -68,6 +68,7 @@ def run(texts, out, piped=None):
         with open(name, "wb") as file:
             file.write(text)
     paths = ["/dev/stdin" if name == piped else name for name in texts]
+    paths[2:] = ["--mirror", paths[2]] if "mirror" in texts else []
     command = [os.environ["PROGRAM"], *paths, "-b", str(BUDGET), "-o", out]
     return subprocess.run(command, input=texts.get(piped, b""), capture_output=True, timeout=60)
 
@@ -117,3 +118,28 @@ for subject, line, message in [
 
 commented_out = b"".join(b"# %b\n" % name for name in capture_names)
 expect_mistake("captures", commented_out, "this input names no captures")
+
+# This mirror has every object but the first, in any order, and a few of them at the wrong size.
+entries = [[name, b"%d" % (sizes[at] + (at % 1000 == 1))] for at, name in enumerate(names)]
+lacking = {names[at] for at in range(OBJECT_COUNT) if at == 0 or at % 1000 == 1}
+inputs["mirror"] = lay_out(rng.sample(entries[1:], OBJECT_COUNT - 1))
+result = run(inputs, "update", "mirror")
+assert result.returncode == 0, result.stderr
+for name, text in (expected | {"mirror.tsv": expected["keep-objects.tsv"]}).items():
+    with open(f"update/{name}", "rb") as file:
+        assert file.read() == text, name
+
+with open("update/steps.tsv", "rb") as file:
+    steps = [row.split(b"\t") for row in file]
+kept = {row.split(b"\t")[0] for row in expected["keep-objects.tsv"].split(b"\n")[:-1]}
+for action, wanted in [(b"copy", kept & lacking), (b"delete", set(names[1:]) - (kept - lacking))]:
+    assert sorted(name for verb, name, _ in steps if verb == action) == sorted(wanted), action
+
+for line, message in [
+    (b"%b 1\n" % names[7], "there's already an object with this name"),
+    (b"last 1 1\n", "a line of the mirror has only a name and a size"),
+    (b"last %d\n" % (2**63 - 10**6), "the sizes add up to 2^63 bytes or more"),
+    (b"last 1", "this line has no ending"),
+]:
+    line_number = inputs["mirror"].count(b"\n") + 1
+    expect_mistake("mirror", inputs["mirror"] + line, f"line {line_number}: {message}")
