@@ -9,6 +9,13 @@ pub spec fn Demand.needs(self, rank: Int, node: Int) -> Bool {
   0 <= rank < @captures.size and @web.is_needed(@captures[rank], node)
 }
 
+// Whether the flagged nodes include everything that the capture needs.
+pub spec fn Demand.is_whole(self, rank: Int, flags: [Bool]) -> Bool {
+  every node in 0..@web.sizes.size {
+    if @needs(rank, node) { is_flagged(node, flags) }
+  }
+}
+
 // Whether a kept capture above this rank needs the node. `verdicts` says which captures were kept.
 pub spec fn Demand.is_kept_before(self, verdicts: [Bool], rank: Int, node: Int) -> Bool {
   any higher in 0..rank { is_flagged(higher, verdicts) and @needs(higher, node) }

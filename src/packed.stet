@@ -99,6 +99,8 @@ pub fn PackedObjects.add_objects(
 
 // A copy in the form that a `Marker` traces.
 pub fn PackedObjects.unpacked(self) -> Objects {
+  claim result.web() == @web()
+
   var needs = Rows()
   needs.add_rows(@entries[1..].map(entry => Int(entry.first_need)), @references)
   Objects { sizes: List.filled_by(@count(), object => @size_of(object)), needs }

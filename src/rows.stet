@@ -147,6 +147,7 @@ pub inline fn Rows.at(self, row: Int) -> [u32] {
 // Adds a row for each of `ends`, which are positions in `ids`.
 pub fn Rows.add_rows(edit self, ends: [Int], ids: [u32]) {
   require are_ends(ends, ids.size)
+  claim @starts == old @starts + ends.map(end => old @ids.size + end) and @ids == old @ids + ids
 
   for end in ends { @starts.push(@ids.size + end) }
 
