@@ -113,7 +113,7 @@ fn take_turn(
   true
 }
 
-fn note_turn(edit kept_at: [Rank], trail: [BundleId], rank: Rank) {
+pub fn note_turn(edit kept_at: [Rank], trail: [BundleId], rank: Rank) {
   claim every bundle, turn in kept_at {
     turn == if any marked in trail { marked == bundle } { rank } else { (old kept_at)[bundle] }
   }
