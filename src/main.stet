@@ -93,6 +93,10 @@ fn invalid_input(file: cli.File, invalid: InvalidInput) -> Failure {
 
 fn plan_update(survey: Survey, plan: Plan, copy_limit: Int?, named: Names) -> Steps {
   from survey, plan
+  proved require survey.demand() == plan.demand
+  claim if succeeds {
+    result.is_for(survey, plan, copy_limit) and update.goes_far_enough(result)
+  }
 
   update.steps_for(survey, plan, copy_limit) catch update.OverLimit { object } {
     fail Failure {
@@ -112,6 +116,19 @@ fn run(options: Options, budget: Int, copy_limit: Int?) {
 
   // With no captures, it would evict everything.
   claim before saving.save_lists(_, _, saved, _, _) { saved.demand.captures.size > 0 }
+
+  // Steps are saved just when a mirror was read. They take that mirror to that plan, in this limit.
+  claim before saving.save_lists(_, _, saved, _, saved_steps) {
+    any read_archive(_) returned given {
+      if saved_steps is some(made) {
+        given.mirror == made.survey.entries
+          and made.is_for(made.survey, saved, copy_limit)
+          and update.goes_far_enough(made)
+      } else {
+        given.mirror is none
+      }
+    }
+  }
 
   cores.use_huge_pages()
   Archive { named, objects, captures, mirror } = read_archive(options)
@@ -136,7 +153,7 @@ fn run(options: Options, budget: Int, copy_limit: Int?) {
   }
 
   Console.print(lists.summary(plan))
-  if steps is some(made) { Console.print(update_lists.summary(made, plan)) }
+  if steps is some(made) { Console.print(update_lists.summary(made)) }
 }
 
 fn parse_size(text: Str, option: Str) -> Int {

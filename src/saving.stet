@@ -52,7 +52,7 @@ pub fn save_lists(
     cores.each(1 + formatter_count, core => {
       formatter = core - 1
       if core == 0 {
-        write_lists(out, named, plan, update, tuning)
+        write_lists(out, named, update, tuning)
       } else if formatter < Subject.captures.first_formatter {
         send_rows(formatter, :objects, named, (verdict, page, first) => {
           verdict.object_rows(page, first, plan)
@@ -102,7 +102,7 @@ fn Subject.formatter_of(self, page_number: Int) -> Int {
 
 // The folder appears whole or not at all, since one run's evict list beside another's keep list
 // could remove what a kept capture needs.
-fn write_lists(out: Path, named: Names, plan: Plan, update: Steps?, tuning: Tuning) {
+fn write_lists(out: Path, named: Names, update: Steps?, tuning: Tuning) {
   options = system.TreeOptions {
     max_total_bytes: system.no_limit,
     mode: 0o666,
@@ -133,7 +133,7 @@ fn write_lists(out: Path, named: Names, plan: Plan, update: Steps?, tuning: Tuni
 
     if update is some(steps) {
       tree.add_file("steps.tsv", add => update_lists.write_steps(steps, named, add))
-      tree.add_file("mirror.tsv", add => update_lists.write_mirror(steps, named, plan, add))
+      tree.add_file("mirror.tsv", add => update_lists.write_mirror(steps, named, add))
     }
   })
 }

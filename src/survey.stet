@@ -32,6 +32,11 @@ pub spec fn holds(entry: Entry, object: Int, web: Web) -> Bool {
   entry.object is some(named) and named == object and web.sizes.get(object) == entry.size
 }
 
+// Whether the entry has an unknown name or a wrong size.
+pub spec fn is_stale(entry: Entry, web: Web) -> Bool {
+  not (entry.object is some(object) and holds(entry, object, web))
+}
+
 pub fn Survey.of(take objects: Objects, take captures: Rows, take entries: List<Entry>) -> Survey {
   claim result.demand() == Demand { web: objects.web(), captures: captures.lists() }
   claim result.entries == entries

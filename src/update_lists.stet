@@ -4,7 +4,6 @@ import ./input { byte_order_mark }
 import ./lists
 import ./names { Page }
 import ./objects { ObjectId }
-import ./plan { Plan }
 import ./steps { Steps, Total }
 
 const steps_per_write = 1 << 14
@@ -51,10 +50,10 @@ pub fn object_name(named: Names, object: ObjectId) -> [u8] {
 }
 
 // A row for each object that's held after the last step.
-pub fn write_mirror<E>(steps: Steps, named: Names, plan: Plan, write: fn([u8]) fails E) {
+pub fn write_mirror<E>(steps: Steps, named: Names, write: fn([u8]) fails E) {
   var first = 0, is_started = false
   for page in named.objects {
-    rows = lists.object_rows_where(page, first, steps.is_held, true, plan)
+    rows = lists.object_rows_where(page, first, steps.is_held, true, steps.plan)
 
     // The next run reads this file, and would drop a mark that begins the first name.
     if not is_started and rows.starts_with(byte_order_mark) { write(byte_order_mark) }
@@ -64,10 +63,10 @@ pub fn write_mirror<E>(steps: Steps, named: Names, plan: Plan, write: fn([u8]) f
   }
 }
 
-pub fn summary(steps: Steps, plan: Plan) -> Text {
+pub fn summary(steps: Steps) -> Text {
   var left = 0
-  for object, is_kept in plan.is_kept {
-    if is_kept and not steps.is_held[object] { left += plan.sizes.at(object) }
+  for object, is_kept in steps.plan.is_kept {
+    if is_kept and not steps.is_held[object] { left += steps.plan.sizes.at(object) }
   }
 
   "copy {described(steps.copied)} and delete {described(steps.deleted)},"
