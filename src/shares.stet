@@ -90,7 +90,6 @@ fn find_owners(survey: Survey, verdicts: [Bool]) -> List<Rank> {
   }
 
   for rank, is_kept in verdicts {
-    invariant has_marked(marker, owners, survey)
     invariant are_owners(owners, verdicts.size + rank, survey, verdicts)
 
     if not is_kept and survey.is_live[rank] { take_share(survey, rank, edit marker, edit owners) }

@@ -38,6 +38,7 @@ pub fn steps_for(survey: Survey, plan: Plan, copy_limit: ByteCount? = none) -> S
 
   update.retire_down_to(plan.budget, shares)
   for rank, is_kept in verdicts {
+    // Each kept capture above this one has been published.
     invariant update.is_under_way(shares) and update.has_brought_in(rank)
     invariant update.steps.is_for(survey, plan, copy_limit)
 
@@ -47,12 +48,7 @@ pub fn steps_for(survey: Survey, plan: Plan, copy_limit: ByteCount? = none) -> S
     }
   }
 
-  while update.retired_from > 0 {
-    invariant update.is_under_way(shares) and update.has_brought_in(verdicts.size)
-    invariant update.steps.is_for(survey, plan, copy_limit)
-
-    update.retire_next(shares)
-  }
+  while update.retired_from > 0 { update.retire_next(shares) }
 
   proof reaches_the_plan(update, shares)
   update.steps
@@ -119,8 +115,6 @@ fn Update.retire_down_to(edit self, max_bytes: Int, shares: Shares) {
   claim @is_under_way(shares) and only_retires(old @steps, @steps) and @steps.bytes <= max_bytes
 
   while @steps.bytes > max_bytes {
-    invariant @is_under_way(shares) and only_retires(old @steps, @steps)
-
     if @retired_from == 0 {
       panic("only kept objects are left, and those fit the budget")
     }

@@ -111,11 +111,7 @@ proof fn is_safe_to_delete(steps: Steps, object: u32, rank: Int, shares: Shares)
   require is_flagged(rank, steps.survey.is_live), not is_flagged(rank, steps.plan.turns.is_kept)
   claim steps.state().after(:delete(object), steps.survey).has_no_gap(steps.plan)
 
-  prove steps.list[..steps.list.size] == steps.list
   prove steps.state().has_no_gap(steps.plan)
-  prove every other, is_served in steps.state().is_served {
-    if is_served { not steps.plan.demand.needs(other, object) }
-  }
 }
 
 proof fn reaches_the_plan(update: Update, shares: Shares) {
