@@ -2,7 +2,8 @@
 
 Chooses which web captures go on a mirror that can't hold them all. It marks one capture at a time,
 in order of rank, charges it only for the objects that it adds, and rolls it back if they don't fit.
-It writes keep and evict lists, and deletes nothing itself.
+It writes keep and evict lists, and can give the steps that update a mirror in use. It copies and
+deletes nothing itself.
 
 ## Running it
 
@@ -21,6 +22,7 @@ It writes keep and evict lists, and deletes nothing itself.
 |-|-|
 | [objects](example/objects) | `NAME BYTES [NEEDED-OBJECT...]`, in any order. Cycles are allowed. |
 | [captures](example/captures) | `NAME ROOT-OBJECT...`, with the highest rank first |
+| [mirror](example/mirror), with `--mirror` | `NAME BYTES`, for what the mirror holds now. It may be empty. |
 
 Spaces or tabs separate the fields, so a name can't have them. Lines end in LF or CR LF. Blank
 lines and comments are skipped. A line is a comment if its first word has nothing but `#`, as in
@@ -38,14 +40,65 @@ These are mistakes, since each could lose part of an input unnoticed:
 |-|-|
 | keep-captures.tsv, evict-captures.tsv | name, rank, extra cost at its turn, room left before its turn |
 | keep-objects.tsv, evict-objects.tsv | name, bytes |
+| steps.tsv, with `--mirror` | action, name, bytes on the mirror after it |
+| mirror.tsv, with `--mirror` | name, bytes, for what the mirror holds after the last step |
 
-The output folder has to be new or empty, and gets all four lists or none. The exit code is 0 even
+The output folder has to be new or empty, and gets all of its files or none. The exit code is 0 even
 if captures were rejected. It's 1 for a mistake in an input, 2 for a wrong option or an input that
 can't be read or that changes meanwhile, and 3 if the lists couldn't be saved.
 
 Let whatever writes the inputs finish first, and check that it succeeded. A cut that falls exactly
 at the end of a line can't be seen. What's left can look like a smaller archive, and what only its
 lost lines needed would be evicted.
+
+## Updating a mirror in use
+
+Pass what the mirror holds as `--mirror`, and carry out steps.tsv from the top. An old
+keep-objects.tsv will do as the listing. `--copy-limit` is written like the budget, and is the most
+that one run will copy. The next night, pass the last mirror.tsv as the mirror.
+
+    $ tmp/rankmark example/objects example/captures --budget 100KB --out tmp/monday \
+        --mirror example/mirror --copy-limit 25KB
+    kept 2 of 3 captures and 5 of 7 objects, in 86,000 of 100,000 bytes
+    copy 2 objects (24,000 bytes) and delete 3 objects (903,700 bytes), leaving 2,000 bytes to copy
+    $ cat tmp/monday/steps.tsv
+    delete	old.png	963000
+    withdraw	film	963000
+    delete	film.html	960000
+    delete	film.mp4	60000
+    copy	news.html	64000
+    copy	logo.png	84000
+    publish	news	84000
+    $ tmp/rankmark example/objects example/captures --budget 100KB --out tmp/tuesday \
+        --mirror tmp/monday/mirror.tsv --copy-limit 25KB
+    kept 2 of 3 captures and 5 of 7 objects, in 86,000 of 100,000 bytes
+    copy 1 object (2,000 bytes) and delete 0 objects (0 bytes), leaving 0 bytes to copy
+    $ cat tmp/tuesday/steps.tsv
+    publish	news	84000
+    copy	about.html	86000
+    publish	about	86000
+
+An object is *held* if the mirror lists it with its size in the objects input. A capture is *live*
+if everything it needs is held at the start. To *retire* is to `withdraw` the lowest-ranked evicted
+capture that's live and not yet withdrawn, and then `delete` what no kept or remaining live capture
+needs. The steps come in this order:
+1. `delete` each of the mirror's entries, unless it's held and a live or kept capture needs it.
+2. Retire captures while the mirror is over budget.
+3. For each kept capture by rank, `copy` what it lacks and then `publish` it, even if it's live.
+   Before each copy, retire captures until it fits the budget.
+4. Retire all that remain.
+
+The steps end before the first copy that would go over `--copy-limit`, with nothing retired for it.
+If that's the run's very first copy, no run could get further, so the exit code is 2, the message
+names the object, and nothing is written.
+
+The listing follows the other inputs' rules, and a repeated name or a third word in it is a mistake.
+It's all that a run knows of the mirror:
+- Contents aren't compared, so an object that has changed but kept its size isn't copied again.
+- A capture that's damaged (it isn't live) or no longer ranked gets no `withdraw`, and its objects
+  may be deleted in the first stage. Take such captures down yourself.
+- What isn't listed is never deleted or counted, so a listing that's empty or cut by accident gives
+  steps that can overflow the real mirror. And mirror.tsv is only true once every step is done.
 
 ## How it avoids retracing
 
@@ -58,6 +111,10 @@ Start reading at src/plan.stet. `stet doc FILE --code` prints a file without its
 3. The rejected captures' exact costs are worked out afterward, from the turn at which each bundle
    was kept. Captures with the same large parts share one trace of them (src/pricing.stet). Where
    the traces are large and all differ, 256 are made at once, a bit for each (src/lanes.stet).
+
+An update (src/update.stet) makes two more traces, each of which visits an object at most once. One
+goes backward from what isn't held, to find the live captures (src/survey.stet). The other gives
+each object to the one capture that copies or deletes it (src/shares.stet).
 
 ## Speed
 
@@ -86,6 +143,9 @@ Most of the memory is the names. An input file is read twice and isn't held, but
 whole. An input with a mistake is read again by a plain reader, which is far slower and larger:
 up to 9 s and 2.6 GB for the first archive.
 
+With `--mirror`, the first archive at 60% takes about 5 s. It takes 1.5 GB if the mirror is empty,
+and 2.5 GB if it has every object. Refusing that listing for a mistake takes 11 s and 3.5 GB.
+
 ## What's proved
 
 These hold for any objects, ranking and budget, in every plan that's made, and the command can only
@@ -103,6 +163,18 @@ save the plan for the archive that its reader returned. They're the claims on `P
 
 It's also proved that the command never saves a plan with no captures in it (src/main.stet).
 
+These hold of an update's steps, for any listing that the reader returns, and the command can only
+save the steps for that listing, its plan and its limit. They're the claims on `Steps`
+(src/steps.stet) and `steps_for` (src/update.stet), in words that src/replay.stet defines.
+- After every step, each live or published capture that isn't withdrawn has everything it needs.
+- No copy takes the mirror over budget or the run over its limit, and each step's count of bytes is
+  the listing's total, with what's been copied added and what's been deleted taken away.
+- No held, kept object is deleted or copied, and no kept capture is withdrawn.
+- The steps leave exactly the kept objects and captures, unless a kept object that's still missing
+  is larger than what's left of the limit. Steps that stop early have made at least one copy.
+- A limit is only refused if a kept object that isn't held is larger than it.
+- The plan is the same with or without the two options.
+
 These are proved of single steps in reading and writing, and the code that joins them is only
 tested.
 - A size is read as its digits say, or refused if it isn't a whole number below 2^63.
@@ -119,6 +191,7 @@ which it's the reader's job to refuse.
 If one of these failed, the run would panic and save nothing.
 - Every capture that needs a price gets one.
 - No cycle is left among the parts, and no bundle is placed before one that needs it.
+- There's always a capture left to retire when room is needed, and no object is deleted twice.
 - Indexes are in range, and sums don't overflow.
 
 ## What's only tested
@@ -129,9 +202,13 @@ If one of these failed, the run would panic and save nothing.
   partway through a line is refused, and that only blank lines and comments are skipped.
 - Noticing that an input has changed, which goes by the size and times that the system reports. So
   it can miss a write through a memory mapping, or one within a tick of the disk's clock.
-- Putting each page's rows in the right place in the right file, and saving the four files together
+- Putting each page's rows in the right place in the right file, and saving the files together
   through a crash. The lists are compared with a plain model's, on generated graphs.
-- Reading the budget, the summary, the messages and the exit codes.
+- The exact order of an update's steps, such as which capture is retired and that it's no sooner
+  than need be, and the copy at which a limit ends them. So is writing steps.tsv and mirror.tsv, and
+  that one night follows on from another. They're compared with a plain model's, and
+  test/updates.py checks every step on four large mirrors.
+- Reading the budget and the limit, the summary, the messages and the exit codes.
 - That a run finishes, and how fast. test/large.py runs the built program on five large archives,
   and traces again every kept capture and about 2,000 of the rejected ones in each.
 
