@@ -1,11 +1,18 @@
 # Notes
 
 ## Open questions
-None.
+- What should happen when a repeated object's line names needs that its earlier lines don't, as in
+  `page 7 logo` and then `page 7 font`? The ticket says to skip a repeat, but that would keep the
+  page without its font, against rule 1. It also says that a repeat isn't a mistake. So the object
+  needs all that any of its lines names, and an unknown name there is a mistake as on any line.
+- Should a byte order mark be dropped where a joined list begins? It's only dropped at the start of
+  an input. Later it's part of a name, so that line isn't a repeat of one without the mark.
 
 ## Rules that must always hold
-1. A capture that's listed as kept has everything it needs, however indirectly.
-2. A shared object is charged once.
+1. A capture that's listed as kept has everything it needs, however indirectly, and whichever of an
+   object's lines names the need.
+2. A shared object is charged once. An object is charged once and has one row, however many lines
+   list it.
 3. What's kept never adds up to more than the budget.
 4. Adding a lower-ranked capture never displaces a higher-ranked one.
 5. A capture is rejected only if it didn't fit at its turn, and the cost given for it is exact.
@@ -15,13 +22,15 @@ None.
 8. No lists are written from an input that stops partway through a line, or from a ranking with no
    captures.
 9. Whenever lists are written, every line of the objects and the captures that's neither blank nor
-   a comment has its row on exactly one of the four.
+   a comment has its row on exactly one of the four. An object's lines share one row.
 10. After every step of an update, each live or published capture that isn't withdrawn has
     everything it needs.
 11. No copy takes the mirror over budget, or the run over its copy limit.
 12. Steps that run to the end, over however many nights, leave exactly the kept objects.
 13. No held, kept object is ever deleted or copied.
 14. Neither `--mirror` nor `--copy-limit` changes the four lists.
+15. Joining an objects input to a copy of its own records changes no file that's written, and no
+    summary.
 
 ## Other rules
 - Marking goes on after a rejection, so a small capture can be kept after a larger, higher-ranked
@@ -30,8 +39,11 @@ None.
 - A rejected capture's extra cost is all that it would have added, and not just the part that's over
   the budget.
 - There are keep and evict lists for both captures and objects.
-- An unknown object, a repeated name or a capture with no objects is a mistake, and nothing is
-  written. That holds even if no capture needs the object that refers to the unknown one.
+- An unknown object, a repeated capture, an object that's listed with two sizes or a capture with no
+  objects is a mistake, and nothing is written. That holds even if no capture needs the object that
+  has two sizes, or that refers to the unknown one.
+- A line with an earlier object's name and size is that object again, and it keeps its first line's
+  place. Line numbers in messages count repeats too.
 - A CR with a word after it on the same line is a mistake too, even in a comment.
 - Just one mistake is reported: the objects' come first, then the captures', and then the mirror's.
   Within an input, a word after a CR comes first, and then a missing last line ending.
@@ -47,7 +59,8 @@ None.
 - If the summary can't be printed, the exit code isn't 0, though the lists have been saved.
 - A rank is a capture's position, from 1, so there are no ties. Each list is in its input's order.
 - The sizes have to add up to less than 2^63 bytes, and there can be at most 2^30 objects and 2^30
-  references between them. The mirror's sizes have a sum of their own, with the same limit.
+  references between them. A repeat counts toward none of these, except for the needs that it adds.
+  The mirror's sizes have a sum of their own, with the same limit.
 - A copy of 0 bytes counts as a run's first copy. An object that's larger than `--copy-limit` is
   only refused on the night when it comes first.
 - A run knows nothing of earlier nights but the mirror's listing. So each night publishes the kept
