@@ -54,6 +54,7 @@ spec fn holds_names(bytes: [u8], names: [List<u8>]) -> Bool {
     start + name.size < bytes.size
       and bytes[start..start + name.size] == name
       and bytes[start + name.size] == end_mark
+      and name.size > 0
       and not name.has(end_mark)
   }
 }
@@ -411,6 +412,62 @@ pub fn Table.into_pages(take self) -> List<Page> { @pages }
 pub fn Table.of(take register: Register, seed: u64) -> Table? {
   claim if result is some(table) { table.pages == register.pages }
 
+  (table, repeats) = Table.with_repeats(register, seed)
+  if repeats.is_empty() { table } else { none }
+}
+
+// A table that has each name once, in the order of their first appearances. If any is repeated,
+// this also returns the position in that table of each of the register's names.
+pub fn Table.of_distinct(take register: Register, seed: u64) -> (Table, List<Int>?) {
+  (table, repeats) = Table.with_repeats(register, seed)
+  if repeats.is_empty() { return (table, none) }
+
+  Table { pages, first_positions, .. } = take table
+  (is_first, positions) = renumber(first_positions[pages.size], repeats)
+  repacked = parallel.filled_by(pages.size, number => {
+    pages[number].repack(is_first[first_positions[number]..first_positions[number + 1]], seed)
+  })
+
+  _ = take pages
+  var distinct = Register()
+  for made in take repacked {
+    for packed in take made { distinct.add_page(packed) }
+  }
+
+  (Table.of(distinct, seed) else panic("the repeats were left out"), positions)
+}
+
+// The positions of a name that has come up before, and of its first appearance.
+type Repeat { position: Int, first: Int }
+
+// Flags the names that aren't repeats, and gives every name its position among those.
+fn renumber(count: Int, repeats: [Repeat]) -> (List<Bool>, List<Int>) {
+  var is_first = List.filled(count, true), positions = List.filled(count, 0), next = 0
+  for repeat in repeats { is_first[repeat.position] = false }
+  for position, flag in is_first {
+    positions[position] = next
+    next += Int(flag)
+  }
+
+  for repeat in repeats { positions[repeat.position] = positions[repeat.first] }
+  (is_first, positions)
+}
+
+// Packs the flagged names alone.
+fn Page.repack(self, flags: [Bool], seed: u64) -> List<Packed> {
+  places = @places_where(flags, true)
+  var packer = Packer(seed, max_page_size)
+  packer.add_all(places.map(place => {
+    @bytes[place.start..place.start + @width_of(place.index, place.start) - 1]
+  }))
+
+  packer.finish()
+}
+
+// The repeats stay in the table's pages, but a lookup only finds a name's first appearance.
+fn Table.with_repeats(take register: Register, seed: u64) -> (Table, List<Repeat>) {
+  claim result.0.pages == register.pages
+
   var names_before = [0; shard_count + 1]
   for starts in register.shard_starts {
     for shard, start in starts { names_before[shard] += start }
@@ -425,17 +482,21 @@ pub fn Table.of(take register: Register, seed: u64) -> Table? {
 
   layout = Layout { page_bits: u64(register.pages.size).bit_width() }
   var buckets = List.filled(shard_starts[shard_count], [u64(0); bucket_size])
-  are_distinct = parallel.map_parts(edit buckets, shard_starts, (shard, edit own) => {
+  repeats = parallel.map_parts(edit buckets, shard_starts, (shard, edit own) => {
     fill_shard(edit own, shard, register, layout)
   })
 
-  if are_distinct.has(false) { return none }
   Register { pages, first_positions, .. } = take register
-  Table { pages, first_positions, seed, layout, buckets, shard_starts }
+  (Table { pages, first_positions, seed, layout, buckets, shard_starts }, repeats.join([]))
 }
 
-// Returns false if a name is repeated.
-simd fn fill_shard(edit buckets: [Bucket], shard: Int, register: Register, layout: Layout) -> Bool {
+// Returns the repeats, which get no slots. A shard's entries come in their names' order.
+simd fn fill_shard(
+  edit buckets: [Bucket],
+  shard: Int,
+  register: Register,
+  layout: Layout,
+) -> List<Repeat> {
   proved require register.pages.size <= 1 << layout.page_bits
   claim are_buckets(buckets, register.pages, layout)
 
@@ -443,7 +504,7 @@ simd fn fill_shard(edit buckets: [Bucket], shard: Int, register: Register, layou
 
   // They're empty already, but this brings them into the cache in order.
   buckets.fill([0; bucket_size])
-  var counts = List.filled(buckets.size, u8(0))
+  var counts = List.filled(buckets.size, u8(0)), repeats = List<Repeat>()
   for page in 0..pages.size {
     if page + 4 < pages.size {
       register.shard_starts[page + 4].prefetch(shard)
@@ -453,18 +514,30 @@ simd fn fill_shard(edit buckets: [Bucket], shard: Int, register: Register, layou
 
     for entry in register.in_shard(page, shard) {
       tag = layout.tag_for(entry)
-      var at = home_of(entry, buckets.size)
+      var at = home_of(entry, buckets.size), first: Int? = none
       loop {
         var found = layout.matches(buckets[at], tag)
         while found != 0 {
           other = buckets[at][masks.first_set_bit(found)]
           other_name = pages[layout.page_of(other)].name_at(offset_of(other))
-          if pages[page].has_at(offset_of(entry), other_name) { return false }
+          if pages[page].has_at(offset_of(entry), other_name) {
+            first = register.first_positions[layout.page_of(other)] + index_of(other)
+          }
+
           found = masks.clear_first_set_bit(found)
         }
 
         if counts[at] < bucket_size { break }
         at = if at + 1 == buckets.size { 0 } else { at + 1 }
+      }
+
+      if first is some(earlier) {
+        repeats.push(Repeat {
+          position: register.first_positions[page] + index_of(entry),
+          first: earlier,
+        })
+
+        continue
       }
 
       slot = layout.slot_for(entry, page)
@@ -474,7 +547,7 @@ simd fn fill_shard(edit buckets: [Bucket], shard: Int, register: Register, layou
     }
   }
 
-  true
+  repeats
 }
 
 inline fn Table.home_of(self, hash: u64) -> Int {

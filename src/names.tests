@@ -11,13 +11,19 @@ fn packed(listed: [Text], page_size: Int, seed: u64) -> List<Packed> {
   packer.finish()
 }
 
-// The position of each wanted name, or none if one is missing or a listed name is repeated.
-fn look_up(listed: [Text], page_size: Int, wanted: [Text], seed: u64) -> List<u32>? {
+fn register_of(listed: [Text], page_size: Int, seed: u64) -> Register {
   require are_words(listed)
 
   var register = Register()
   for page in packed(listed, page_size, seed) { register.add_page(page) }
-  table = try Table.of(register, seed)
+  register
+}
+
+// The position of each wanted name, or none if one is missing or a listed name is repeated.
+fn look_up(listed: [Text], page_size: Int, wanted: [Text], seed: u64) -> List<u32>? {
+  require are_words(listed)
+
+  table = try Table.of(register_of(listed, page_size, seed), seed)
   var positions = List<u32>()
   if table.find_all(wanted.map(name => name.bytes), edit positions) { positions } else { none }
 }
@@ -41,6 +47,27 @@ test "agrees with a Set" (seed: u64) {
   expect (look_up(distinct.keys(), page_size, [other], seed) is not none) == distinct.has(other)
 }
 
+// The table has to have the names that a Set would, in its order.
+fn expect_distinct(listed: [Text], page_size: Int, seed: u64) {
+  require are_words(listed)
+
+  distinct = Set.of(listed)
+  expected = listed.filter_map(name => distinct.position(name))
+  (table, positions) = Table.of_distinct(register_of(listed, page_size, seed), seed)
+  expect positions == if distinct.size < listed.size { expected } else { none }
+  expect table.pages.sum(page => page.count()) == distinct.size
+  var found = List<u32>()
+  expect table.find_all(listed.map(name => name.bytes), edit found)
+  expect found.map(position => Int(position)) == expected
+}
+
+test "a repeated name takes the position of its first appearance" (seed: u64) {
+  var rng = random.new(seed)
+  choices = List.filled_by(rng.between(1, 60), _ => similar_name(edit rng))
+  drawn = List.filled_by(rng.below(100), _ => copy choices[rng.below(choices.size)])
+  expect_distinct(drawn, rng.between(1, 1000), seed)
+}
+
 test "names with the same hash are told apart, even when they overflow their buckets" {
   // With this seed, every name that has 16 bytes and begins this way has the hash 0.
   seed = "same-key".bytes.load_le64(0) ^ 0x9e37_79b9_7f4a_7c15
@@ -49,6 +76,7 @@ test "names with the same hash are told apart, even when they overflow their buc
   expect look_up(listed, 120, listed, seed) == List.filled_by(50, position => u32(position))
   expect look_up(listed, 120, ["same-key00000050"], seed) is none
   expect look_up(listed + [listed[30]], 120, [], seed) is none
+  expect_distinct(listed[20..] + listed + listed.reversed(), 120, seed)
 }
 
 test "a shard's last bucket overflows into its first" {
@@ -66,6 +94,7 @@ test "a shard's last bucket overflows into its first" {
 test "a name may be larger than a page, or end just at a page's end" {
   listed: List<Text> = ["a", "b".repeat(max_page_size + each(-5..=1)), "c", "d"]
   expect look_up(listed, max_page_size, listed, 0) == [0, 1, 2, 3]
+  expect_distinct([listed[0]] + listed + listed, max_page_size, 0)
 }
 
 test "a page gives back names of any size" {
