@@ -144,6 +144,13 @@ pub inline fn Rows.at(self, row: Int) -> [u32] {
   @ids[@starts[row]..@starts[row + 1]]
 }
 
+pub fn Rows.add_row(edit self, ids: [u32]) {
+  claim @lists() == (old self).lists() + [ids]
+
+  @ids.extend(ids)
+  @starts.push(@ids.size)
+}
+
 // Adds a row for each of `ends`, which are positions in `ids`.
 pub fn Rows.add_rows(edit self, ends: [Int], ids: [u32]) {
   require are_ends(ends, ids.size)
