@@ -5,8 +5,9 @@
 // reader in input.stet to say which comes first.
 import cores
 import ./input { InvalidInput, byte_order_mark, max_graph_size }
+import ./joining
 import ./names { Packer, Page, PageSize, Register, Table }
-import ./objects { ByteCount, Entry, ObjectId }
+import ./objects { ByteCount, Entry, ObjectId, Objects }
 import ./packed { PackedObjects }
 import ./rows { Rows }
 import ./scanner
@@ -76,9 +77,13 @@ fn read_in_pieces(
   claim if succeeds { result.captures.count() > 0 }
 
   (listed, listed_register) = list_names(objects_source, tuning)
-  if listed.count > max_graph_size { fail Doubt {} }
-  table = Table.of(listed_register, tuning.seed) else fail Doubt {}
-  objects = read_objects(objects_source, listed, table)
+  (table, positions) = Table.of_distinct(listed_register, tuning.seed)
+  if table.pages.sum(page => page.count()) > max_graph_size { fail Doubt {} }
+  objects = if take positions is some(object_of) {
+    read_joined(objects_source, listed, table, object_of)
+  } else {
+    read_objects(objects_source, listed, table)
+  }
 
   (ranked, ranked_register) = list_names(captures_source, tuning)
   if ranked.count == 0 { fail Doubt {} }
@@ -176,7 +181,7 @@ fn Listed.ranges(self, source: Source) -> List<(Int, Int)> {
 }
 
 // A piece's records. Each has a size if it's an object's, and needs `targets` up to its end.
-type Piece { sizes: List<ByteCount>, bytes: ByteCount, ends: List<Int>, targets: List<ObjectId> }
+type Piece { sizes: List<ByteCount>, ends: List<Int>, targets: List<ObjectId> }
 
 fn read_pieces<T: Owned>(
   source: Source,
@@ -195,16 +200,14 @@ const batch_size = 1024
 
 simd fn parse_piece(text: [u8], has_sizes: Bool, table: Table) -> Piece {
   if not text.ends_with("\n") or scanner.has_bare_return(text) { fail Doubt {} }
-  var sizes = List<ByteCount>(), bytes = 0, ends = List<Int>()
+  var sizes = List<ByteCount>(), ends = List<Int>()
   var targets = List<ObjectId>(), wanted = List<[u8]>(), count = 0
   scanner.each_word(text, (position, start, end) => {
     if position == 0 {
       if count == 1 or text[start] == '#' { fail Doubt {} }
       if count > 0 { ends.push(targets.size + wanted.size) }
     } else if position == 1 and has_sizes {
-      size = scanner.number_at(text, start, end) else fail Doubt {}
-      bytes = bytes.checked_add(size) else fail Doubt {}
-      sizes.push(size)
+      sizes.push(scanner.number_at(text, start, end) else fail Doubt {})
     } else {
       wanted.push(text[start..end])
       if wanted.size == batch_size {
@@ -218,7 +221,7 @@ simd fn parse_piece(text: [u8], has_sizes: Bool, table: Table) -> Piece {
 
   if count == 1 or not table.find_all(wanted, edit targets) { fail Doubt {} }
   if count > 0 { ends.push(targets.size) }
-  Piece { sizes, bytes, ends, targets }
+  Piece { sizes, ends, targets }
 }
 
 fn read_objects(source: Source, listed: Listed, table: Table) -> PackedObjects {
@@ -228,15 +231,51 @@ fn read_objects(source: Source, listed: Listed, table: Table) -> PackedObjects {
     (PackedObjects(), 0),
     job => read_pieces(source, job, text => parse_piece(text, true, table)),
     (edit all, take pieces) => for piece in pieces {
-      // No cost can be more than this total, so no later sum can overflow.
-      all.1 = all.1.checked_add(piece.bytes) else fail Doubt {}
-      if all.0.references.size + piece.targets.size > max_graph_size { fail Doubt {} }
-      all.0.add_objects(piece.sizes, piece.ends, piece.targets)
+      add_within_limits(edit all.0, edit all.1, piece.sizes, piece.ends, piece.targets)
     },
   )
 
   if objects.count() != listed.count { fail Doubt {} }
   objects
+}
+
+// Reads an input that has repeats. The limits apply to its objects, and not to its lines.
+fn read_joined(source: Source, listed: Listed, table: Table, object_of: [Int]) -> PackedObjects {
+  (sizes, needs) = cores.fold(
+    listed.ranges(source).chunks(pieces_per_job).list(),
+    :in_order,
+    (List<ByteCount>(), Rows()),
+    job => read_pieces(source, job, text => parse_piece(text, true, table)),
+    (edit all, take pieces) => for piece in pieces {
+      all.0.extend(piece.sizes)
+      all.1.add_rows(piece.ends, piece.targets)
+    },
+  )
+
+  if sizes.size != listed.count { fail Doubt {} }
+  joined = joining.join(Objects { sizes, needs }, object_of) else fail Doubt {}
+  var objects = PackedObjects(), bytes = 0
+  add_within_limits(
+    edit objects,
+    edit bytes,
+    joined.sizes,
+    joined.needs.starts[1..],
+    joined.needs.ids,
+  )
+  objects
+}
+
+// `bytes` is the objects' total size. No cost can be more than that, so no later sum can overflow.
+fn add_within_limits(
+  edit objects: PackedObjects,
+  edit bytes: Int,
+  sizes: [ByteCount],
+  ends: [Int],
+  targets: [ObjectId],
+) {
+  for size in sizes { bytes = bytes.checked_add(size) else fail Doubt {} }
+  if objects.references.size + targets.size > max_graph_size { fail Doubt {} }
+  objects.add_objects(sizes, ends, targets)
 }
 
 fn read_captures(source: Source, ranked: Listed, table: Table) -> Rows {

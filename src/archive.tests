@@ -87,6 +87,15 @@ fn odd_inputs(edit rng: random.Rng) -> (List<u8>, List<u8>) {
     )
   }
 
+  // Half of the inputs have repeats, which may spell the size another way or have other needs.
+  for _ in 0..rng.below(2) * rng.between(1, 12) {
+    var again = copy objects[rng.below(objects.size)]
+    if rng.chance(0.3) { again[1] = "0" + again[1] }
+    if rng.chance(0.3) { again.truncate(rng.between(2, again.size)) }
+    if rng.chance(0.3) { again.push(listed[rng.below(listed.size)]) }
+    objects.insert(rng.between(0, objects.size), again)
+  }
+
   (odd_layout(edit rng, objects), odd_layout(edit rng, captures))
 }
 
@@ -104,6 +113,15 @@ test "reads what the plain reader does, wherever the pieces are cut" (seed: u64)
   expected = read_plainly(objects, captures)
   expect expected is not none
   expect read_quickly(objects, captures, any_tuning(edit rng)) == expected
+}
+
+test "objects that are joined to their own records are read the same" (seed: u64) {
+  var rng = random.new(seed)
+  (objects, captures) = odd_inputs(edit rng)
+  joined = concat([objects, objects.strip_prefix(byte_order_mark) else objects])
+  expected = read_plainly(objects, captures)
+  expect expected is not none and read_plainly(joined, captures) == expected
+  expect read_quickly(joined, captures, any_tuning(edit rng)) == expected
 }
 
 // Each line ends in its own way, and the last may have no ending.
@@ -243,6 +261,11 @@ test "agrees with the plain reader on each kind of mistake, and on inputs with n
     "a x",
     "a 1 b",
     "a 1\na 1",
+    "a 1\na 2",
+    "a 1\na",
+    "a 1\na 1 b",
+    "a 9223372036854775806\na 9223372036854775806\nb 1",
+    "a 9223372036854775806\na 9223372036854775806\nb 2",
     "a 1\n\u{feff}a 1",
     "a 9223372036854775808",
     "a 9223372036854775806\nb 1",
@@ -377,6 +400,7 @@ test "records that don't line up with the names from the first reading are refus
   table = Table.of(register, tuning.seed) else panic("the names differ")
   later = Source.memory(each("1 1 2 1\n", "1 1\n2 1\n3 1\n").bytes)
   expect read_objects(later, listed, table) fails Doubt {}
+  expect read_joined(later, listed, table, [0, 1]) fails Doubt {}
   expect read_captures(later, listed, table) fails Doubt {}
 }
 

@@ -8,6 +8,7 @@ import codec
 import graph { Graph }
 import parallel
 import ./objects { ByteCount, Entry, ObjectId }
+import ./rows { Rows }
 
 // The most nodes, and the most edges, that the graph library can hold.
 pub const max_graph_size = 1 << 30
@@ -32,6 +33,7 @@ pub type InvalidInput =
 
 pub table Problem  | message: Str {
   repeated_object  | "there's already an object with this name"
+  other_size       | "there's already an object with this name and a different size"
   repeated_capture | "there's already a capture with this name"
   unknown_object   | "there's no object with this name"
   no_size          | "this object has no size"
@@ -55,49 +57,96 @@ pub fn InvalidInput.message(self) -> Text {
   }
 }
 
+// A line that has an earlier one's name and size.
+type Repeat { record: Record, object: ObjectId }
+
 // An object may need one that's listed after it, so the first pass only reads names and sizes. The
-// second looks up what each object needs, on all cores, with `batch_size` objects in each job.
+// second looks up what each record needs, on all cores, with `batch_size` records in each job.
 pub fn parse_catalog(text: [u8], batch_size: Int = 1024) -> Catalog {
   require batch_size > 0
 
   check_line_endings(text)
   var names = Set<[u8]>(), sizes = List<ByteCount>(), total = 0, references = 0
   var unread = records(text), batch_starts: List<Records> = [unread]
+  var is_repeat = List<Bool>(), repeats = List<Repeat>()
   while unread.next() is some(record) {
     var words = record.line.words()
     name = words.next() else panic("a record isn't blank")
     if name.starts_with("#") { fail record.invalid(:unclear_comment, name) }
     digits = words.next() else fail record.invalid(:no_size, name)
     size = digits.parse_digits(10) else fail record.invalid(:bad_size, digits)
+    is_new = names.put(name)
+    is_repeat.push(not is_new)
+    if is_repeat.size % batch_size == 0 { batch_starts.push(unread) }
+    if not is_new {
+      object = record.look_up(name, names)
+      if size != sizes[object] { fail record.invalid(:other_size, name) }
+      repeats.push(Repeat { record, object })
+      continue
+    }
 
     // No cost can be more than this total, so no later sum can overflow.
     total = total.checked_add(size) else fail record.invalid(:too_many_bytes, name)
     references += (take words).count()
     sizes.push(size)
     if max(sizes.size, references) > max_graph_size { fail record.invalid(:too_many_entries, name) }
-    if not names.put(name) { fail record.invalid(:repeated_object, name) }
-    if sizes.size % batch_size == 0 { batch_starts.push(unread) }
   }
 
-  var needs = Graph()
-  for piece in parallel.map(batch_starts, start => parse_needs(start, batch_size, names)) {
-    needs.append(piece)
+  var needs = Graph(), repeated_needs = Rows()
+  for (firsts, others) in parallel.filled_by(batch_starts.size, batch => {
+    parse_needs(batch_starts[batch], is_repeat[batch * batch_size..].first_items(batch_size), names)
+  }) {
+    needs.append(firsts)
+    repeated_needs.append(others)
   }
 
-  Catalog { names, sizes, needs }
+  Catalog { needs: with_repeats(needs, repeats, repeated_needs), names, sizes }
 }
 
-fn parse_needs(take unread: Records, max_objects: Int, names: Set<[u8]>) -> Graph {
-  var needs = Graph()
-  while needs.node_count < max_objects and unread.next() is some(record) {
+// Reads a record for each flag. Returns the needs of those that aren't repeats, and of the rest.
+fn parse_needs(take unread: Records, flags: [Bool], names: Set<[u8]>) -> (Graph, Rows) {
+  var firsts = Graph(), others = Rows(), needed = List<ObjectId>()
+  for is_repeat in flags {
+    record = unread.next() else panic("each flag is a record's")
+    needed.clear()
     for position, word in record.line.words() {
-      if position >= 2 { needs.add(record.look_up(word, names)) }
+      if position >= 2 { needed.push(record.look_up(word, names)) }
     }
 
-    needs.end_node()
+    if is_repeat {
+      others.add_row(needed)
+    } else {
+      for need in needed { firsts.add(need) }
+      firsts.end_node()
+    }
   }
 
-  needs
+  (firsts, others)
+}
+
+// Gives each object the needs that only its repeats name, or a capture could be kept without them.
+fn with_repeats(take needs: Graph, repeats: [Repeat], repeated_needs: Rows) -> Graph {
+  var known = Map<ObjectId, Set<ObjectId>>(), added = List<(ObjectId, ObjectId)>()
+  for at, Repeat { record, object } in repeats {
+    if repeated_needs.at(at) == needs.successors(object) { continue }
+    edit named = known.get_or_insert_by(object, () => Set.of(needs.successors(object)))
+    for need in repeated_needs.at(at) {
+      if named.add(need) { added.push((object, need)) }
+    }
+
+    if needs.targets.size + added.size > max_graph_size {
+      fail record.invalid(
+        :too_many_entries,
+        record.line.words().first() else panic("a record isn't blank"),
+      )
+    }
+  }
+
+  if added.is_empty() { return needs }
+  later = Rows.of_pairs(needs.node_count, added)
+  Graph.filled_by(needs.node_count, (edit all, object) => {
+    for need in needs.successors(object) + later.at(object) { all.add(need) }
+  })
 }
 
 pub fn parse_ranking(text: [u8], catalog: Catalog) -> Ranking {

@@ -16,12 +16,30 @@ test "comments, blank lines, tabs, CR LF and a byte order mark are skipped" {
 }
 
 test "each mistake is reported with its line and its word" {
-  expect complaint("a 1\n\n# note\na 1\n") == "line 4: there's already an object with this name: a"
+  expect complaint("a 1\n\n# note\na 2\n")
+    == "line 4: there's already an object with this name and a different size: a"
   expect complaint("a 1\nb 1 a A\n") == "line 2: there's no object with this name: A"
   expect complaint("a\n") == "line 1: this object has no size: a"
   expect complaint("a 1\n", "c a\nc a\n") == "line 2: there's already a capture with this name: c"
   expect complaint("a 1\n", "c a b\n") == "line 1: there's no object with this name: b"
   expect complaint("a 1\n", "a\n") == "line 1: this capture names no objects: a"
+}
+
+test "a repeat is its first line's object, and adds the needs that are new" {
+  catalog = parse_catalog("a 5 c\na 05 c\nb 6\na 5\nc 7 a\na 5 b c b\nb 6\n", each(1..=8))
+  expect catalog.sizes == [5, 6, 7]
+  expect catalog.needs.to_lists() == [[2, 1], [], [0]]
+}
+
+test "a repeat counts in line numbers, and may have a mistake of its own" {
+  expect complaint("a 1\na 1\nb\n") == "line 3: this object has no size: b"
+  expect complaint("a 1\na 1\na\n") == "line 3: this object has no size: a"
+  expect parse_catalog("a 1\na 1\na 1 x\nb 1 y\n", each(1..=5)) fails :bad_word(
+    3,
+    :unknown_object,
+    _,
+  )
+  expect parse_catalog("a 1\nb 1 y\na 1 x\n", each(1..=4)) fails :bad_word(2, :unknown_object, _)
 }
 
 test "an input needs no line ending if it's empty, or has only a whole byte order mark" {
@@ -39,6 +57,9 @@ test "the sizes have to add up without overflow" {
   expect complaint("a 9223372036854775806\nb 1\n") == "none"
   expect complaint("a 9223372036854775806\nb 2\n")
     == "line 2: the sizes add up to 2^63 bytes or more with this object: b"
+  expect complaint("a 9223372036854775806\na 9223372036854775806\nb 1\nb 1\n") == "none"
+  expect complaint("a 9223372036854775806\na 9223372036854775806\nb 2\n")
+    == "line 3: the sizes add up to 2^63 bytes or more with this object: b"
 }
 
 test "a name needn't be UTF-8, and is escaped in a message" {

@@ -374,3 +374,92 @@ test "a limit has to be a size, and needs a mirror" with scenarios {
     }
   })
 }
+
+const two_crawls: List<(Str, [u8])> = [
+  ("objects", "font 20\nstyle 10 font\nnews 5 style\nfont 20\nstyle 10 font\nabout 3 style\n"),
+  ("captures", "N news\nA about\n"),
+]
+
+fn with_crawls(scene: fn()) {
+  scenarios.run(main, autostart: false, files: two_crawls, scene)
+}
+
+test "an object that two crawls list is charged once, and has its first line's place"
+    with scenarios {
+  with_crawls(() => {
+    expect run_command("objects captures -b 38 -o plan")
+      == CommandResult { stdout: "kept 2 of 2 captures and 4 of 4 objects, in 38 of 38 bytes\n" }
+    expect read_file("plan/keep-objects.tsv")
+      == tabbed(["font 20", "style 10", "news 5", "about 3"])
+    expect run_command("objects captures -b 37 -o less")
+      == CommandResult { stdout: "kept 1 of 2 captures and 3 of 4 objects, in 35 of 37 bytes\n" }
+    expect read_file("less/evict-captures.tsv") == tabbed(["A 2 3 2"])
+  })
+}
+
+test "a repeat's size is compared as a number, and counts once toward the limit" with scenarios {
+  with_crawls(() => {
+    write_file("objects", "a 5\nb 6\n# second crawl\n\ta  05\r\nb\t6\r\n# third crawl\na 5\n")
+    write_file("captures", "x a\n")
+    expect run_command("objects captures -b 100 -o plan")
+      == CommandResult { stdout: "kept 1 of 1 capture and 1 of 2 objects, in 5 of 100 bytes\n" }
+    write_file("objects", "big 5000000000000000000\nsmall 1\nbig 5000000000000000000\n")
+    write_file("captures", "x big\ny small\n")
+    expect run_command("objects captures -b 100 -o big")
+      == CommandResult { stdout: "kept 1 of 2 captures and 1 of 2 objects, in 1 of 100 bytes\n" }
+  })
+}
+
+test "an object that two crawls list is copied once" with scenarios {
+  with_crawls(() => {
+    write_file("mirror", "old 7\nfont 20\n")
+    expect run_command("objects captures -b 38 -o plan --mirror mirror") == CommandResult {
+      stdout: "kept 2 of 2 captures and 4 of 4 objects, in 38 of 38 bytes\n"
+        + "copy 3 objects (18 bytes) and delete 1 object (7 bytes), leaving 0 bytes to copy\n",
+    }
+
+    expect read_file("plan/steps.tsv") == tabbed([
+      "delete old 20", "copy style 30", "copy news 35", "publish N 35", "copy about 38",
+      "publish A 38",
+    ])
+
+    expect read_file("plan/mirror.tsv") == read_file("plan/keep-objects.tsv")
+  })
+}
+
+test "a second size is a mistake, and so is a repeat in the captures or the mirror" with scenarios {
+  with_crawls(() => {
+    write_file("mirror", "stray 7\nfont 20\nstray 7\n")
+    expect run_command("objects captures -b 38 -o plan --mirror mirror") == CommandResult {
+      exit_code: 1,
+      stderr: "rankmark: mirror: line 3: there's already an object with this name: stray\n",
+    }
+
+    expect_mistake(
+      "logo 5\npage 7 logo\nlogo 5\nlogo 6\n",
+      "home page\n",
+      "objects: line 4: there's already an object with this name and a different size: logo",
+    )
+    expect_mistake(
+      "page 7\npage 7\n",
+      "home page\nhome page\n",
+      "captures: line 2: there's already a capture with this name: home",
+    )
+  })
+}
+
+test "a page isn't kept without the font that only a later crawl saw it need" with scenarios {
+  with_crawls(() => {
+    write_file("objects", "logo 5\npage 7 logo\nfont 20\npage 7 font\n")
+    write_file("captures", "home page\n")
+    expect run_command("objects captures -b 32 -o roomy")
+      == CommandResult { stdout: "kept 1 of 1 capture and 3 of 3 objects, in 32 of 32 bytes\n" }
+    expect run_command("objects captures -b 31 -o tight").exit_code == 0
+    expect read_file("tight/evict-captures.tsv") == tabbed(["home 1 32 31"])
+    expect_mistake(
+      "page 7\npage 7 font\n",
+      "home page\n",
+      "objects: line 2: there's no object with this name: font",
+    )
+  })
+}

@@ -103,7 +103,7 @@ for out, piped in [("from-file", None), ("from-pipe", "objects")]:
 
 # Each mistake is on the last line, far from anything that it repeats.
 for subject, line, message in [
-    ("objects", b"%b 1\n" % names[7], "there's already an object with this name"),
+    ("objects", b"%b 1\n" % names[7], "there's already an object with this name and a different size"),
     ("objects", b"last 1 %b?\n" % names[-1], "there's no object with this name"),
     ("objects", b"last %d\n" % (2**63 - sum(sizes)), "the sizes add up to 2^63 bytes or more"),
     ("objects", b"#last 1\n", "a name can't begin with #"),
