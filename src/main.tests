@@ -463,3 +463,27 @@ test "a page isn't kept without the font that only a later crawl saw it need" wi
     )
   })
 }
+
+test "all six files match the model, however many lines list each object" (seed: u64)
+    with scenarios {
+  sample = samples.sparse(seed, 20)
+  mirror = samples.mirror_for(sample, seed)
+  night = model.update(sample, mirror)
+  (objects, captures) = model.texts(sample)
+  with_crawls(() => {
+    write_file("captures", captures)
+    write_file("mirror", model.mirror_text(mirror))
+    var summaries = Set<Text>()
+    for out, text in [objects, objects + objects, samples.joined_text(sample, seed)] {
+      write_file("objects", text)
+      summaries.add(
+        run_command("objects captures -b {sample.budget} -o {out} --mirror mirror").stdout
+      )
+      for name, rows in model.lists(sample) { expect read_file("{out}/{name}") == rows }
+      expect read_file("{out}/steps.tsv") == model.steps_text(night.rows)
+      expect read_file("{out}/mirror.tsv") == model.mirror_text(night.mirror.sorted())
+    }
+
+    expect summaries.size == 1
+  })
+}

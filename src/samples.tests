@@ -114,6 +114,23 @@ pub fn of_shape(shape: u8, seed: u64) -> Sample {
   }
 }
 
+// The objects input, as several crawls might list it. The objects first come up in order, and each
+// of an object's needs is on at least one of its lines.
+pub fn joined_text(sample: Sample, seed: u64) -> Text {
+  var rng = random.new(seed ^ 2), lines = List<Text>()
+  for id, (size, needs) in reverse sample.objects {
+    var own = List.filled_by(rng.between(1, 3), _ => "o{id} {"0".repeat(rng.below(2))}{size}")
+    for need in needs {
+      for _ in 0..rng.between(1, 3) { own[rng.below(own.size)].add(" o{need}") }
+    }
+
+    for line in own[1..] { lines.insert(rng.between(0, lines.size), line + "\n") }
+    lines.insert(0, own[0] + "\n")
+  }
+
+  lines.join("")
+}
+
 // A mirror that was filled for some of the captures, in any order. It may since have lost objects,
 // and gained wrong sizes, stray objects and unknown names.
 pub fn mirror_for(sample: Sample, seed: u64) -> Mirror {

@@ -93,8 +93,14 @@ captures = lay_out([name, *(names[at] for at in ids)] for name, ids in zip(captu
 inputs = {"objects": objects, "captures": captures}
 
 expected = expected_lists()
-for out, piped in [("from-file", None), ("from-pipe", "objects")]:
-    result = run(inputs, out, piped)
+twice = inputs | {"objects": objects + objects.removeprefix(b"\xef\xbb\xbf")}
+for texts, out, piped in [
+    (inputs, "from-file", None),
+    (inputs, "from-pipe", "objects"),
+    (twice, "twice-from-file", None),
+    (twice, "twice-from-pipe", "objects"),
+]:
+    result = run(texts, out, piped)
     assert result.returncode == 0, result.stderr
     assert sorted(os.listdir(out)) == sorted(expected)
     for name, text in expected.items():
