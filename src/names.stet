@@ -455,6 +455,8 @@ fn renumber(count: Int, repeats: [Repeat]) -> (List<Bool>, List<Int>) {
 
 // Packs the flagged names alone.
 fn Page.repack(self, flags: [Bool], seed: u64) -> List<Packed> {
+  claim names_of(result) == indexes_where(flags, true).map(index => @names.get(index) else [])
+
   places = @places_where(flags, true)
   var packer = Packer(seed, max_page_size)
   packer.add_all(places.map(place => {
