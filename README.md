@@ -20,7 +20,7 @@ deletes nothing itself.
 
 | Input | Each line |
 |-|-|
-| [objects](example/objects) | `NAME BYTES [NEEDED-OBJECT...]`, in any order. Cycles are allowed. |
+| [objects](example/objects) | `NAME BYTES [NEEDED-OBJECT...]`, in any order. Cycles and repeats are allowed. |
 | [captures](example/captures) | `NAME ROOT-OBJECT...`, with the highest rank first |
 | [mirror](example/mirror), with `--mirror` | `NAME BYTES`, for what the mirror holds now. It may be empty. |
 
@@ -50,6 +50,21 @@ can't be read or that changes meanwhile, and 3 if the lists couldn't be saved.
 Let whatever writes the inputs finish first, and check that it succeeded. A cut that falls exactly
 at the end of a line can't be seen. What's left can look like a smaller archive, and what only its
 lost lines needed would be evicted.
+
+## Joining several crawls
+
+Lists of objects can be joined, as in `cat crawl1/objects crawl2/objects > objects`. A line with the
+same name and the same size as an earlier one is a *repeat*: it's that object again, however often
+it comes. Sizes are compared as numbers, so `05` is `5`.
+- The object counts once in every cost, sum and limit. It has one row, in its first line's place.
+- It needs everything that any of its lines names. After `page 7 logo` and `page 7 font`, the page
+  is only kept with both. Otherwise a repeat changes nothing, though line numbers still count it.
+- The same name with a different size is a mistake, and the message gives the later line. A repeated
+  name in the captures or the mirror's listing is always a mistake.
+
+Where two lists meet can't be seen once they're joined. So each has to end its last line, or that
+line runs into the next list's first. And only the first may begin with a byte order mark, since a
+later one is read as part of a name.
 
 ## Updating a mirror in use
 
@@ -143,6 +158,10 @@ Most of the memory is the names. An input file is read twice and isn't held, but
 whole. An input with a mistake is read again by a plain reader, which is far slower and larger:
 up to 9 s and 2.6 GB for the first archive.
 
+Any repeat means a second table of names, and a pass to join the lines (src/joining.stet). The first
+archive takes about 1.5 times the time and memory with one repeat. Joined to itself, at 20 million
+lines, it takes about 2.5 s and 2.3 GB, and refusing that for a mistake takes up to 13 s and 4.7 GB.
+
 With `--mirror`, the first archive at 60% takes about 5 s. It takes 1.5 GB if the mirror is empty,
 and 2.5 GB if it has every object. Refusing that listing for a mistake takes 11 s and 3.5 GB.
 
@@ -180,6 +199,8 @@ tested.
 - A size is read as its digits say, or refused if it isn't a whole number below 2^63.
 - The pages hold just the names that they were given, in order, and a lookup never gives the
   position of a different name.
+- Given which object each line lists, joining the lines gives each object its lines' size and just
+  the needs that they name, and refuses them just when an object has two sizes (src/joining.stet).
 - Given a page of names and the position of its first, a list gets one row for each of them that
   belongs on it, in order and with the plan's numbers, and no other rows.
 
@@ -192,6 +213,7 @@ If one of these failed, the run would panic and save nothing.
 - Every capture that needs a price gets one.
 - No cycle is left among the parts, and no bundle is placed before one that needs it.
 - There's always a capture left to retire when room is needed, and no object is deleted twice.
+- No name is left in the objects' table twice, once the repeats have been taken out.
 - Indexes are in range, and sums don't overflow.
 
 ## What's only tested
@@ -200,6 +222,10 @@ If one of these failed, the run would panic and save nothing.
   every name that's there, and refusing each kind of mistake. All of that is compared with the plain
   reader, and test/untidy.py tries it at full size. So it's only tested that an input which stops
   partway through a line is refused, and that only blank lines and comments are skipped.
+- Finding which lines are repeats, giving an object its first line's place, and counting it once
+  toward the limit on sizes. So it's only tested that an input joined to itself gets the same
+  answer. All six files are compared with a plain model's, and test/joined.py tries millions of
+  lines.
 - Noticing that an input has changed, which goes by the size and times that the system reports. So
   it can miss a write through a memory mapping, or one within a tick of the disk's clock.
 - Putting each page's rows in the right place in the right file, and saving the files together
@@ -213,4 +239,4 @@ If one of these failed, the run would panic and save nothing.
   and traces again every kept capture and about 2,000 of the rejected ones in each.
 
 The limits of 2^30 objects and references have no test, since reaching them takes gigabytes. The one
-on references has been tried by hand, on both sides of it.
+on references has been tried by hand, on both sides of it, with repeats and without.
