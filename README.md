@@ -167,45 +167,46 @@ and 2.5 GB if it has every object. Refusing that listing for a mistake takes 11 
 
 ## What's proved
 
-These hold for any objects, ranking and budget, in every plan that's made, and the command can only
-save the plan for the archive that its reader returned. They're the claims on `Plan`
-(src/plan.stet), in words that src/web.stet and src/demand.stet define.
+The rules for plans and updates are proved of the inputs as they were read, and of the answer that's
+handed over to be saved. Reading and writing the files is mostly only tested. The proofs are about
+runs that finish, and rely on the reader to refuse an unknown object or a name that the mirror lists
+twice.
+
+**The plan**, for any objects, ranking and budget (src/plan.stet, with its terms in src/web.stet and
+src/demand.stet):
 - A kept capture has every object it needs, and an object is kept only if a kept capture needs it.
 - The charges add up to the size of the kept objects, each counted once, and that's within budget.
-- A capture is kept just when its extra cost fits in the room that higher-ranked ones left, whether
-  it was traced or the memory ruled it out.
+- A capture is kept just when its extra cost fits in the room that higher-ranked ones left.
 - Every capture's stated cost is exact, even if it was rejected: it's the size of the objects that
   it needs and no kept capture above it does.
-- Adding, removing or changing captures changes nothing about the turns of those ranked above them.
-  That's so even if a new capture brings objects of its own, wherever they're listed
-  (src/priority.stet).
+- Adding, removing or changing a capture never displaces one that's ranked above it, or changes its
+  cost. New objects may come with it, as long as the old ones keep their sizes and needs
+  (src/priority.stet). But a joined list can add a need to an old object, and that can evict a
+  capture of any rank.
+- A plan with no captures in it is never saved (src/main.stet).
 
-It's also proved that the command never saves a plan with no captures in it (src/main.stet).
-
-These hold of an update's steps, for any listing that the reader returns, and the command can only
-save the steps for that listing, its plan and its limit. They're the claims on `Steps`
-(src/steps.stet) and `steps_for` (src/update.stet), in words that src/replay.stet defines.
-- After every step, each live or published capture that isn't withdrawn has everything it needs.
-- No copy takes the mirror over budget or the run over its limit, and each step's count of bytes is
-  the listing's total, with what's been copied added and what's been deleted taken away.
+**An update**, for any mirror's listing (src/steps.stet and src/update.stet, with their terms in
+src/replay.stet). These rules cover the captures that are live at the start or that this run
+publishes. One that you published earlier, and that's now damaged or no longer ranked, can lose its
+objects without being withdrawn.
+- After every step, each of those captures has everything it needs, unless it's been withdrawn.
+- No copy takes the mirror over budget or the run over its limit.
+- Each step's count of bytes is the listing's total, plus what's been copied, less what's been
+  deleted.
 - No held, kept object is deleted or copied, and no kept capture is withdrawn.
-- The steps leave exactly the kept objects and captures, unless a kept object that's still missing
-  is larger than what's left of the limit. Steps that stop early have made at least one copy.
+- The steps leave exactly the kept objects and captures, unless they stop early. They only do that
+  after at least one copy, and when a kept object that's still missing won't fit in the limit.
 - A limit is only refused if a kept object that isn't held is larger than it.
-- The plan is the same with or without the two options.
+- The plan is the same with or without `--mirror` and `--copy-limit`.
 
-These are proved of single steps in reading and writing, and the code that joins them is only
-tested.
+**Parts of reading and writing**, each taken alone:
 - A size is read as its digits say, or refused if it isn't a whole number below 2^63.
-- The pages hold just the names that they were given, in order, and a lookup never gives the
-  position of a different name.
-- Given which object each line lists, joining the lines gives each object its lines' size and just
-  the needs that they name, and refuses them just when an object has two sizes (src/joining.stet).
-- Given a page of names and the position of its first, a list gets one row for each of them that
-  belongs on it, in order and with the plan's numbers, and no other rows.
-
-The proofs are about runs that finish. They ignore a reference to an object that doesn't exist,
-which it's the reader's job to refuse.
+- Names are stored unchanged and in order, in batches called *pages*. Looking one up never finds a
+  different name.
+- Once the repeats have been found, each object gets its lines' size and just the needs that they
+  name. Joining fails just when an object has two sizes (src/joining.stet).
+- From each page of names, a keep or evict list gets one row for each that belongs on it, in order
+  and with the plan's numbers, and no other rows.
 
 ## What's checked as it runs
 
