@@ -487,3 +487,49 @@ test "all six files match the model, however many lines list each object" (seed:
     expect summaries.size == 1
   })
 }
+
+test "a page isn't kept without its font when each joined list begins with a byte order mark"
+    with scenarios {
+  with_crawls(() => {
+    write_file("objects", "\u{feff}page 7 logo\nlogo 3\n\u{feff}page 7 font\nfont 20\n")
+    write_file("captures", "old page\n")
+    expect run_command("objects captures -b 100 -o plan")
+      == CommandResult { stdout: "kept 1 of 1 capture and 3 of 3 objects, in 30 of 100 bytes\n" }
+    expect read_file("plan/keep-objects.tsv") == tabbed(["page 7", "logo 3", "font 20"])
+  })
+}
+
+test "marks are dropped from the start of any line of any input, and stay later in a name"
+    with scenarios {
+  with_crawls(() => {
+    write_file("objects", "a 5\n\u{feff}\u{feff}# crawl 2\r\nb 6\nb\u{feff} 2\n\u{feff}")
+    write_file("captures", "x a\n\u{feff}\n\u{feff}y b\n")
+    write_file("mirror", "a 5\n\u{feff}b 6\n")
+    expect run_command("objects captures -b 100 -o plan --mirror mirror") == CommandResult {
+      stdout: "kept 2 of 2 captures and 2 of 3 objects, in 11 of 100 bytes\n"
+        + "copy 0 objects (0 bytes) and delete 0 objects (0 bytes), leaving 0 bytes to copy\n",
+    }
+
+    expect read_file("plan/evict-objects.tsv") == "b\u{feff}\t2\n"
+  })
+}
+
+test "a mark doesn't hide an object's second size" with scenarios {
+  with_crawls(
+    () => expect_mistake(
+      "logo 5\npage 7 logo\n\u{feff}logo 6\n",
+      "home page\n",
+      "objects: line 3: there's already an object with this name and a different size: logo",
+    )
+  )
+}
+
+test "a first word that still begins with a mark is a mistake" with scenarios {
+  with_crawls(
+    () => expect_mistake(
+      "a 5\n \u{feff}b 6\n",
+      "x a\n",
+      `objects: line 2: a name can't begin with a byte order mark: \xef\xbb\xbfb`,
+    )
+  )
+}
