@@ -118,7 +118,7 @@ test "reads what the plain reader does, wherever the pieces are cut" (seed: u64)
 test "objects that are joined to their own records are read the same" (seed: u64) {
   var rng = random.new(seed)
   (objects, captures) = odd_inputs(edit rng)
-  joined = concat([objects, objects.strip_prefix(byte_order_mark) else objects])
+  joined = concat([objects, objects])
   expected = read_plainly(objects, captures)
   expect expected is not none and read_plainly(joined, captures) == expected
   expect read_quickly(joined, captures, any_tuning(edit rng)) == expected
@@ -183,6 +183,60 @@ fn complaint(objects: [u8], captures: [u8], tuning: Tuning, take mirror: Source?
   }
 
   "none"
+}
+
+// A run of marks may be longer than a piece, and than what's first read beyond one.
+fn some_marks(edit rng: random.Rng) -> Text { "\u{feff}".repeat([1, 1, 2, 100][rng.below(4)]) }
+
+// Puts marks at the starts of about half of the lines, and perhaps after the last line ending.
+fn with_marks(edit rng: random.Rng, text: [u8]) -> List<u8> {
+  var lines = List<List<u8>>()
+  for line in text.split('\n') {
+    lines.push(concat([if rng.chance(0.5) { some_marks(edit rng) } else { "" }, line]))
+  }
+
+  lines.join("\n")
+}
+
+// All that's read from the objects, the captures and the mirror, or else their first mistake.
+fn reading_of(texts: [List<u8>], tuning: Tuning) -> Text {
+  mirror = Source.memory(texts[2])
+  given = read(:memory(texts[0]), :memory(texts[1]), tuning, mirror) catch Mistake(_) {
+    return complaint(texts[0], texts[1], tuning, Source.memory(texts[2]))
+  }
+
+  "{contents_of(given)} {names_in(given.named.mirror)} {given.mirror else []}"
+}
+
+fn three_odd_inputs(edit rng: random.Rng) -> List<List<u8>> {
+  (objects, captures) = odd_inputs(edit rng)
+  [objects, captures, odd_mirror(edit rng, objects)]
+}
+
+test "marks at the starts of lines change nothing that's read, and no mistake" (seed: u64)
+    with Fs, Disk, FileInfo, FileControl = FakeDisk.new() {
+  var rng = random.new(seed)
+  var texts = three_odd_inputs(edit rng)
+  if rng.chance(0.3) { damage(edit rng, edit texts[rng.below(3)]) }
+  marked = texts.map(text => with_marks(edit rng, text))
+  expect reading_of(marked, any_tuning(edit rng)) == reading_of(texts, any_tuning(edit rng))
+}
+
+test "a mark after the blanks that begin any line is refused there" (seed: u64)
+    with Fs, Disk, FileInfo, FileControl = FakeDisk.new() {
+  var rng = random.new(seed)
+  var texts = three_odd_inputs(edit rng)
+  which = rng.below(3)
+  var lines = texts[which].split('\n').map(line => copy line)
+  at = rng.below(lines.size)
+  start = one_of(edit rng, ["", "\u{feff}"]) + one_of(edit rng, [" ", "\t", "\u{c}", " \t "])
+  rest = one_of(edit rng, ["", "n 1", " 1", "# note", "0 0"])
+  lines.insert(at, concat([start, some_marks(edit rng), rest]))
+  texts[which] = lines.join("\n")
+  expect reading_of(texts, any_tuning(edit rng)).starts_with(
+    "{["objects", "captures", "mirror"][which]}: line {at + 1}:"
+      + " a name can't begin with a byte order mark"
+  )
 }
 
 test "an input that stops partway through any line is refused as cut short there" (seed: u64)
@@ -423,9 +477,7 @@ fn expect_same_mirror(objects: [u8], captures: [u8], mirror: [u8], tuning: Tunin
   true
 }
 
-test "reads or refuses a mirror as the plain reader does, wherever the pieces are cut" (seed: u64) {
-  var rng = random.new(seed)
-  (objects, captures) = odd_inputs(edit rng)
+fn odd_mirror(edit rng: random.Rng, objects: [u8]) -> List<u8> {
   var records = List<List<Text>>()
   for number, name in input.parse_catalog(objects).names.keys() {
     size = one_of(edit rng, ["0", "007", "54321", "99999999999999"])
@@ -434,7 +486,13 @@ test "reads or refuses a mirror as the plain reader does, wherever the pieces ar
   }
 
   rng.shuffle(edit records)
-  var mirror = odd_layout(edit rng, records)
+  odd_layout(edit rng, records)
+}
+
+test "reads or refuses a mirror as the plain reader does, wherever the pieces are cut" (seed: u64) {
+  var rng = random.new(seed)
+  (objects, captures) = odd_inputs(edit rng)
+  var mirror = odd_mirror(edit rng, objects)
   expect expect_same_mirror(objects, captures, mirror, any_tuning(edit rng))
   damage(edit rng, edit mirror)
   _ = expect_same_mirror(objects, captures, mirror, any_tuning(edit rng))

@@ -10,6 +10,7 @@ import subprocess
 
 OBJECT_COUNT, CAPTURE_COUNT, BUDGET = 300_000, 100_000, 10**13
 LETTERS = bytes(byte for byte in range(256) if byte not in b" \t\n\r\f#")
+MARK = b"\xef\xbb\xbf"
 rng = random.Random(1)
 
 
@@ -33,12 +34,13 @@ def any_size():
 
 def lay_out(records):
     lines = [
-        rng.choice([b"", b"", b"", b" ", b"\n", b"\r\n\t", b"# a 1\n", b"###\r\n"])
+        MARK * rng.choice([0, 0, 0, 0, 1, 2])
+        + rng.choice([b"", b"", b"", b" ", b"\n", b"\r\n\t", b"# a 1\n", b"###\r\n"])
         + rng.choice([b" ", b" ", b"\t", b" \f "]).join(words)
         + rng.choice([b"\n", b"\n", b"\r\n", b" \n"])
         for words in records
     ]
-    return b"\xef\xbb\xbf" + b"".join(lines)
+    return MARK + b"".join(lines) + MARK
 
 
 def expected_lists():
@@ -93,7 +95,7 @@ captures = lay_out([name, *(names[at] for at in ids)] for name, ids in zip(captu
 inputs = {"objects": objects, "captures": captures}
 
 expected = expected_lists()
-twice = inputs | {"objects": objects + objects.removeprefix(b"\xef\xbb\xbf")}
+twice = inputs | {"objects": objects + objects}
 for texts, out, piped in [
     (inputs, "from-file", None),
     (inputs, "from-pipe", "objects"),
@@ -113,6 +115,7 @@ for subject, line, message in [
     ("objects", b"last 1 %b?\n" % names[-1], "there's no object with this name"),
     ("objects", b"last %d\n" % (2**63 - sum(sizes)), "the sizes add up to 2^63 bytes or more"),
     ("objects", b"#last 1\n", "a name can't begin with #"),
+    ("objects", b" %blast 1\n" % MARK, "a name can't begin with a byte order mark"),
     ("objects", b"last 1", "this line has no ending"),
     ("captures", b"%b %b\n" % (capture_names[7], names[0]), "there's already a capture with this name"),
     ("captures", b"last\n", "this capture names no objects"),
