@@ -1,12 +1,7 @@
 # Notes
 
 ## Open questions
-- What should happen when a repeated object's line names needs that its earlier lines don't, as in
-  `page 7 logo` and then `page 7 font`? The ticket says to skip a repeat, but that would keep the
-  page without its font, against rule 1. It also says that a repeat isn't a mistake. So the object
-  needs all that any of its lines names, and an unknown name there is a mistake as on any line.
-- Should a byte order mark be dropped where a joined list begins? It's only dropped at the start of
-  an input. Later it's part of a name, so that line isn't a repeat of one without the mark.
+None.
 
 ## Rules that must always hold
 1. A capture that's listed as kept has everything it needs, however indirectly, and whichever of an
@@ -14,7 +9,8 @@
 2. A shared object is charged once. An object is charged once and has one row, however many lines
    list it.
 3. What's kept never adds up to more than the budget.
-4. Adding a lower-ranked capture never displaces a higher-ranked one.
+4. Adding a lower-ranked capture never displaces a higher-ranked one, as long as the objects that
+   were there keep their sizes and needs.
 5. A capture is rejected only if it didn't fit at its turn, and the cost given for it is exact.
 6. A rejected capture leaves nothing behind: an object is kept only if a kept capture needs it.
 7. Every capture and every object is on just one list, and I never get half of the lists. With
@@ -31,6 +27,7 @@
 14. Neither `--mirror` nor `--copy-limit` changes the four lists.
 15. Joining an objects input to a copy of its own records changes no file that's written, and no
     summary.
+16. Byte order marks at the starts of lines change no file that's written, and no summary.
 
 ## Other rules
 - Marking goes on after a rejection, so a small capture can be kept after a larger, higher-ranked
@@ -66,5 +63,5 @@
 - A run knows nothing of earlier nights but the mirror's listing. So each night publishes the kept
   captures again from the top, and may withdraw a capture that's already withdrawn or was never
   published, if all that it needs happens to be held.
-- If the first name in mirror.tsv begins with a byte order mark, the file gets another in front, or
-  the next night would read a different name. keep-objects.tsv doesn't get one.
+- A mark isn't dropped from a needed object's name or a root's, so one that begins with a mark is
+  an unknown object. A mark after leading blanks is a mistake even if it's alone or a `#` follows.

@@ -27,14 +27,16 @@ deletes nothing itself.
 Spaces or tabs separate the fields, so a name can't have them. Lines end in LF or CR LF. Blank
 lines and comments are skipped. A line is a comment if its first word has nothing but `#`, as in
 `# note`, `## note` or `####`. The budget is in bytes, or has a unit: KB is 1,000 and KiB is 1,024.
+Byte order marks are dropped from the very start of any line. One that's later in a name stays.
 
 These are mistakes, since each could lose part of an input unnoticed:
 - A last line with no ending, even if it's a comment or only spaces. The file may have been cut
-  short, so end the line only if it's whole. An input that's empty, or has only a byte order mark,
-  has no line to end.
+  short, so end the line only if it's whole. An empty input has no line to end, and byte order
+  marks alone aren't a line.
 - A captures input that names no capture, whether it's empty or has only comments and blank lines.
 - A line such as `#metoo a`, which begins with `#` but isn't a comment. A name can't begin with `#`,
   though it can have one later, and a comment needs a space after its `#`.
+- A line whose first word still begins with a byte order mark, as when a space comes before it.
 
 | Output | Columns |
 |-|-|
@@ -63,8 +65,8 @@ it comes. Sizes are compared as numbers, so `05` is `5`.
   name in the captures or the mirror's listing is always a mistake.
 
 Where two lists meet can't be seen once they're joined. So each has to end its last line, or that
-line runs into the next list's first. And only the first may begin with a byte order mark, since a
-later one is read as part of a name.
+line runs into the next list's first. If it's a comment, it hides that line with no warning. Each
+list may begin with a byte order mark.
 
 ## Updating a mirror in use
 

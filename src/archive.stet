@@ -4,7 +4,7 @@
 // and once for what they need. This code only notices that there's a mistake. It leaves the plain
 // reader in input.stet to say which comes first.
 import cores
-import ./input { InvalidInput, byte_order_mark, max_graph_size }
+import ./input { InvalidInput, max_graph_size }
 import ./joining
 import ./names { Packer, Page, PageSize, Register, Table }
 import ./objects { ByteCount, Entry, ObjectId, Objects }
@@ -113,23 +113,15 @@ type Listed { count: Int = 0, starts: List<Int> = [] }
 const pieces_per_job = 12
 
 fn list_names(source: Source, tuning: Tuning) -> (Listed, Register) {
-  var head = List<u8>()
-  if not source.read(0, min(source.size(), byte_order_mark.size), edit head) { fail Doubt {} }
-  first = if head.starts_with(byte_order_mark) { byte_order_mark.size } else { 0 }
-  cuts = List.filled_by(
-    (source.size() - first).ceil_div(tuning.piece_size),
-    piece => first + piece * tuning.piece_size,
-  )
-
+  cuts =
+    List.filled_by(source.size().ceil_div(tuning.piece_size), piece => piece * tuning.piece_size)
   cores.fold(
     cuts.chunks(pieces_per_job).list(),
     :in_order,
     (Listed {}, Register()),
     job => {
       var buffer = List<u8>(), packer = Packer(tuning.seed, tuning.page_size)
-      starts = job.filter_map(
-        cut => list_piece(source, cut, cut == first, tuning, edit buffer, edit packer)
-      )
+      starts = job.filter_map(cut => list_piece(source, cut, tuning, edit buffer, edit packer))
       (starts, packer.finish())
     },
     (edit all, take made) => {
@@ -147,12 +139,11 @@ fn list_names(source: Source, tuning: Tuning) -> (Listed, Register) {
 fn list_piece(
   source: Source,
   cut: Int,
-  is_first: Bool,
   tuning: Tuning,
   edit buffer: List<u8>,
   edit packer: Packer,
 ) -> Int? {
-  from = if is_first { cut } else { cut - 1 }
+  from = max(cut - 1, 0)
   end = min(cut + tuning.piece_size, source.size()) - from
 
   // The last name may run past the end.
@@ -161,8 +152,9 @@ fn list_piece(
     size = min(end + overrun, source.size() - from)
     if not source.read(from, size, edit buffer) { fail Doubt {} }
     text = buffer[..size]
-    start = if is_first { 0 } else { (try text[..end - 1].find('\n')) + 1 }
-    if from + text.size == source.size() or ends_a_word(text[end..]) {
+    start = if cut == 0 { 0 } else { (try text[..end - 1].find('\n')) + 1 }
+    last_start = (text[..end - 1].find_last('\n') else -1) + 1
+    if from + text.size == source.size() or ends_a_word(input.without_marks(text[last_start..])) {
       packer.add_all(scanner.first_words(text[start..], end - start))
       return from + start
     }
@@ -199,12 +191,12 @@ fn read_pieces<T: Owned>(
 const batch_size = 1024
 
 simd fn parse_piece(text: [u8], has_sizes: Bool, table: Table) -> Piece {
-  if not text.ends_with("\n") or scanner.has_bare_return(text) { fail Doubt {} }
+  if not input.is_ended(text) or scanner.has_bare_return(text) { fail Doubt {} }
   var sizes = List<ByteCount>(), ends = List<Int>()
   var targets = List<ObjectId>(), wanted = List<[u8]>(), count = 0
   scanner.each_word(text, (position, start, end) => {
     if position == 0 {
-      if count == 1 or text[start] == '#' { fail Doubt {} }
+      if count == 1 or not scanner.can_begin_name(text, start) { fail Doubt {} }
       if count > 0 { ends.push(targets.size + wanted.size) }
     } else if position == 1 and has_sizes {
       sizes.push(scanner.number_at(text, start, end) else fail Doubt {})
@@ -293,11 +285,11 @@ fn read_captures(source: Source, ranked: Listed, table: Table) -> Rows {
 
 // Unlike the other inputs, a mirror may have names that aren't in the table.
 simd fn parse_entries(text: [u8], table: Table) -> List<Entry> {
-  if not text.ends_with("\n") or scanner.has_bare_return(text) { fail Doubt {} }
+  if not input.is_ended(text) or scanner.has_bare_return(text) { fail Doubt {} }
   var entries = List<Entry>(), object: ObjectId? = none, count = 0
   scanner.each_word(text, (position, start, end) => {
     if position == 0 {
-      if count == 1 or text[start] == '#' { fail Doubt {} }
+      if count == 1 or not scanner.can_begin_name(text, start) { fail Doubt {} }
       object = table.position_of(text[start..end]).map(id => u32(id))
     } else if position == 1 {
       entries.push(Entry { object, size: scanner.number_at(text, start, end) else fail Doubt {} })

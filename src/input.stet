@@ -42,6 +42,7 @@ pub table Problem  | message: Str {
   third_word       | "a line of the mirror has only a name and a size, but this follows"
   bare_return      | "a line has to end in LF, but only a CR comes before this"
   unclear_comment  | "a name can't begin with #, and a comment needs a space after it"
+  stray_mark       | "a name can't begin with a byte order mark"
   too_many_bytes   | "the sizes add up to 2^63 bytes or more with this object"
   too_many_entries | "there are more than 2^30 objects or references with this object"
 }
@@ -72,7 +73,7 @@ pub fn parse_catalog(text: [u8], batch_size: Int = 1024) -> Catalog {
   while unread.next() is some(record) {
     var words = record.line.words()
     name = words.next() else panic("a record isn't blank")
-    if name.starts_with("#") { fail record.invalid(:unclear_comment, name) }
+    record.check_name(name)
     digits = words.next() else fail record.invalid(:no_size, name)
     size = digits.parse_digits(10) else fail record.invalid(:bad_size, digits)
     is_new = names.put(name)
@@ -155,7 +156,7 @@ pub fn parse_ranking(text: [u8], catalog: Catalog) -> Ranking {
   for record in records(text) {
     var words = record.line.words()
     name = words.next() else panic("a record isn't blank")
-    if name.starts_with("#") { fail record.invalid(:unclear_comment, name) }
+    record.check_name(name)
     if not names.put(name) { fail record.invalid(:repeated_capture, name) }
     roots = (take words).map(word => record.look_up(word, catalog.names))
     if roots.is_empty() { fail record.invalid(:no_roots, name) }
@@ -172,7 +173,7 @@ pub fn parse_listing(text: [u8], catalog: Catalog) -> Listing {
   for record in records(text) {
     var words = record.line.words()
     name = words.next() else panic("a record isn't blank")
-    if name.starts_with("#") { fail record.invalid(:unclear_comment, name) }
+    record.check_name(name)
     digits = words.next() else fail record.invalid(:no_size, name)
     size = digits.parse_digits(10) else fail record.invalid(:bad_size, digits)
     if words.next() is some(word) { fail record.invalid(:third_word, word) }
@@ -195,12 +196,18 @@ fn check_line_endings(text: [u8]) {
     }
   }
 
-  if without_mark(text).last() is some(last) and last != '\n' {
-    fail InvalidInput.cut_short(line_number)
-  }
+  if not is_ended(text) { fail InvalidInput.cut_short(line_number) }
 }
 
-fn without_mark(text: [u8]) -> [u8] { text.strip_prefix(byte_order_mark) else text }
+// Whether the last line has its ending. Marks alone aren't a line.
+pub fn is_ended(text: [u8]) -> Bool { without_marks(text.cut_last('\n').1 else text).is_empty() }
+
+// Any line may begin with byte order marks, since lists that each have one may have been joined.
+pub fn without_marks(line: [u8]) -> [u8] {
+  var rest = line
+  while rest.strip_prefix(byte_order_mark) is some(after) { rest = after }
+  rest
+}
 
 // A line that's neither blank nor a comment. A comment's first word has nothing but #.
 type Record { line_number: Int, line: [u8] }
@@ -209,19 +216,24 @@ fn Record.invalid(self, problem: Problem, word: [u8]) -> InvalidInput {
   :bad_word(@line_number, problem, word)
 }
 
+fn Record.check_name(self, name: [u8]) {
+  if name.starts_with("#") { fail @invalid(:unclear_comment, name) }
+  if name.starts_with(byte_order_mark) { fail @invalid(:stray_mark, name) }
+}
+
 fn Record.look_up(self, name: [u8], names: Set<[u8]>) -> ObjectId {
   u32(names.position(name) else fail @invalid(:unknown_object, name))
 }
 
 type Records { rest: [u8], line_number: Int = 0 }
 
-fn records(text: [u8]) -> Records { Records { rest: without_mark(text) } }
+fn records(text: [u8]) -> Records { Records { rest: text } }
 
 Records is Iterator {
   fn next(edit self) -> Record? {
     while not @rest.is_empty() {
       end = @rest.find_or_end('\n')
-      line = @rest[..end]
+      line = without_marks(@rest[..end])
       @rest = @rest[min(end + 1, @rest.size)..]
       @line_number += 1
       if line.words().first() is some(word) and word.any(byte => byte != '#') {

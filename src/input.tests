@@ -42,10 +42,10 @@ test "a repeat counts in line numbers, and may have a mistake of its own" {
   expect parse_catalog("a 1\nb 1 y\na 1 x\n", each(1..=4)) fails :bad_word(2, :unknown_object, _)
 }
 
-test "an input needs no line ending if it's empty, or has only a whole byte order mark" {
-  expect parse_catalog(each("", "\u{feff}")).sizes.is_empty()
+test "an input needs no line ending if it's empty, or after whole byte order marks alone" {
+  expect parse_catalog(each("", "\n") + each("", "\u{feff}", "\u{feff}\u{feff}")).sizes.is_empty()
   expect parse_catalog(byte_order_mark[..each(1, 2)]) fails :cut_short(1)
-  expect parse_catalog("\n\u{feff}") fails :cut_short(2)
+  expect parse_catalog("\n\u{feff}" + each(" ", "\r", "#")) fails :cut_short(2)
 }
 
 test "a size is digits alone" {

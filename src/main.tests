@@ -292,12 +292,15 @@ test "a mirror that's wrong, missing or another input is reported, and nothing i
   })
 }
 
-test "the next run finds an object whose name begins with a byte order mark" with scenarios {
+test "no written name begins with a byte order mark, so the next run reads the same names"
+    with scenarios {
   with_mirror(() => {
-    write_file("objects", "a 1\n\u{feff}a 1\n\u{feff}b 2\n")
-    write_file("captures", "A \u{feff}a \u{feff}b\n")
+    write_file("objects", "\u{feff}\u{feff}a 1\n\u{feff}b\u{feff} 2\n")
+    write_file("captures", "\u{feff}\u{feff}A a b\u{feff}\n")
     expect update_with("mirror").exit_code == 0
-    expect run_command("objects captures -b 60 -o next --mirror plan/mirror.tsv").exit_code == 0
+    listing = each("mirror.tsv", "keep-objects.tsv")
+    expect read_file("plan/{listing}") == "a\t1\nb\u{feff}\t2\n"
+    expect run_command("objects captures -b 60 -o next --mirror plan/{listing}").exit_code == 0
     expect read_file("next/steps.tsv") == "publish\tA\t3\n"
   })
 }

@@ -1,16 +1,19 @@
 // Finds the words in a piece of an input, 64 bytes at a time. A *record* is a line that's neither
-// blank nor a comment, and a comment's first word has nothing but #.
+// blank nor a comment, and a comment's first word has nothing but #. Byte order marks at the very
+// start of a line are no part of it.
 import masks
 import ./digits
+import ./input { byte_order_mark, without_marks }
 
 // Text is scanned in blocks that stay in the nearest cache.
 const block_size = 4096
 type Offsets = [u16; block_size + 64]
 
-// The first word of each record whose line starts before `end`, unless it begins with # and so
-// can't be a name. The text starts with a line.
+// The first word of each record whose line starts before `end`, unless it can't be a name. The
+// text starts with a line.
 pub simd fn first_words(text: [u8], end: Int) -> List<[u8]> {
   claim every word in result { word.size > 0 and not word.has('\t') }
+  claim every word in result { not word.starts_with(byte_order_mark) }
 
   var starts: List<Int> = [0]
   each_place(2, text[..end - 1], byte => byte == '\n', at => starts.push(at + 1))
@@ -18,13 +21,26 @@ pub simd fn first_words(text: [u8], end: Int) -> List<[u8]> {
   var words = List<[u8]>()
   words.reserve(starts.size)
   for start in starts {
-    var at = start
+    var at = after_marks(text, start)
     while at < text.size and text[at] != '\n' and text[at].is_space() { at += 1 }
-    if at == text.size or text[at] is '\n' | '#' { continue }
+    if at == text.size or text[at] == '\n' or not can_begin_name(text, at) { continue }
     words.push(text[at..word_end(text, at)])
   }
 
   words
+}
+
+inline fn after_marks(text: [u8], start: Int) -> Int {
+  if has_mark_at(text, start) { text.size - without_marks(text[start..]).size } else { start }
+}
+
+// The first byte nearly always settles it.
+inline fn has_mark_at(text: [u8], at: Int) -> Bool {
+  text.get(at) == byte_order_mark[0] and text[at..].starts_with(byte_order_mark)
+}
+
+pub inline fn can_begin_name(text: [u8], at: Int) -> Bool {
+  text[at] != '#' and not has_mark_at(text, at)
 }
 
 inline fn word_end(text: [u8], start: Size) -> Int {
@@ -54,7 +70,7 @@ pub inline fn number_at(text: [u8], start: Int, end: Int) -> Int? {
 
 const blanks = ascii_set(" \t\r\u{c}")
 
-// Whether a word follows a CR on any line, even in a comment. The text ends with a line break.
+// Whether a word follows a CR on any line, even in a comment. The last line has its ending.
 pub fn has_bare_return(text: [u8]) -> Bool {
   var at = 0
   while text[at..].find('\r') is some(offset) {
@@ -66,9 +82,9 @@ pub fn has_bare_return(text: [u8]) -> Bool {
 }
 
 // Calls `visit` for each word of each record, with its position in that record and where it starts
-// and ends. The text ends with a line break.
+// and ends. The last line has its ending.
 pub inline fn each_word<E>(text: [u8], visit: fn(Int, Int, Int) fails E) {
-  var start = 0, position = 0, is_comment = false
+  var start = after_marks(text, 0), position = 0, is_comment = false
   each_place(
     3,
     text,
@@ -83,7 +99,9 @@ pub inline fn each_word<E>(text: [u8], visit: fn(Int, Int, Int) fails E) {
       }
 
       start = at + 1
-      if byte == '\n' { (position, is_comment) = (0, false) }
+      if byte == '\n' {
+        (start, position, is_comment) = (after_marks(text, start), 0, false)
+      }
     },
   )
 }

@@ -1,6 +1,5 @@
 // Formats the two files that an update adds to the lists, and its line of the summary.
 import ./archive { Names }
-import ./input { byte_order_mark }
 import ./lists
 import ./names { Page }
 import ./objects { ObjectId }
@@ -51,14 +50,9 @@ pub fn object_name(named: Names, object: ObjectId) -> [u8] {
 
 // A row for each object that's held after the last step.
 pub fn write_mirror<E>(steps: Steps, named: Names, write: fn([u8]) fails E) {
-  var first = 0, is_started = false
+  var first = 0
   for page in named.objects {
-    rows = lists.object_rows_where(page, first, steps.is_held, true, steps.plan)
-
-    // The next run reads this file, and would drop a mark that begins the first name.
-    if not is_started and rows.starts_with(byte_order_mark) { write(byte_order_mark) }
-    is_started = is_started or not rows.is_empty()
-    write(rows)
+    write(lists.object_rows_where(page, first, steps.is_held, true, steps.plan))
     first += page.count()
   }
 }
