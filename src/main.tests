@@ -536,3 +536,33 @@ test "a first word that still begins with a mark is a mistake" with scenarios {
     )
   )
 }
+
+test "a capture whose font has changed size is withdrawn before the font is deleted"
+    with scenarios {
+  with_mirror(() => {
+    write_file("objects", "page 7 font\nfont 21\nnews 9\n")
+    write_file("captures", "N news\nP page\n")
+    write_file("mirror", "page 7\nfont 20\n")
+    expect run_command("objects captures -b 100 -o plan --mirror mirror --copy-limit 25").stdout
+      == "kept 2 of 2 captures and 3 of 3 objects, in 37 of 100 bytes\n"
+        + "copy 1 object (9 bytes) and delete 1 object (20 bytes), leaving 21 bytes to copy\n"
+    expect read_file("plan/steps.tsv")
+      == tabbed(["withdraw P 27", "delete font 7", "copy news 16", "publish N 16"])
+  })
+}
+
+test "broken captures are withdrawn from the lowest rank up, if any root is listed at any size"
+    with scenarios {
+  with_mirror(() => {
+    write_file("objects", "page 7 font\nfont 21\nnews 9\nquiz 4\nextra 2\nfresh 5 font\n")
+    write_file("captures", "N news\nP page\nQ extra quiz\nF fresh\n")
+    write_file("mirror", "page 7\nfont 20\nquiz 3\n")
+    expect run_command("objects captures -b 10 -o plan --mirror mirror").stdout
+      == "kept 1 of 4 captures and 1 of 6 objects, in 9 of 10 bytes\n"
+        + "copy 1 object (9 bytes) and delete 3 objects (30 bytes), leaving 0 bytes to copy\n"
+    expect read_file("plan/steps.tsv") == tabbed([
+      "withdraw Q 30", "withdraw P 30", "delete page 23", "delete font 3", "delete quiz 0",
+      "copy news 9", "publish N 9",
+    ])
+  })
+}
