@@ -5,11 +5,14 @@ import ./steps { Action, Step }
 import ./survey { Survey, is_stale }
 import ./web { is_flagged }
 
-// A capture is *served* if it's live or published, and isn't withdrawn. `has_stale` flags the
-// entries with an unknown name or a wrong size that are still there. `copied` is in bytes.
+// A capture is *served* if it's live or published, and isn't withdrawn. It's *exposed* if the mirror
+// listed one of its roots and it has had no `withdraw`, so visitors may reach it even if it's
+// damaged. `has_stale` flags the entries with an unknown name or a wrong size that are still there.
+// `copied` is in bytes.
 pub spec data State {
   is_held: List<Bool>,
   is_served: List<Bool>,
+  is_exposed: List<Bool>,
   has_stale: List<Bool>,
   bytes: Int,
   copied: Int,
@@ -18,11 +21,13 @@ pub spec data State {
 // The mirror after these steps.
 pub spec fn replay(steps: [Step], survey: Survey) -> State {
   claim result.is_held.size == survey.is_held.size and result.is_served.size == survey.is_live.size
+  claim result.is_exposed.size == survey.is_live.size
   claim result.has_stale.size == survey.entries.size
 
   last = steps.last() else return State {
     is_held: survey.is_held,
     is_served: survey.is_live,
+    is_exposed: range_list(0, survey.is_live.size).map(rank => survey.lists_a_root(rank)),
     has_stale: survey.entries.map(entry => is_stale(entry, survey.objects.web())),
     bytes: survey.entries.sum(entry => entry.size),
     copied: 0,
@@ -50,7 +55,7 @@ pub spec fn State.after(self, action: Action, survey: Survey) -> State {
       bytes: @bytes + web.size_of(object),
       copied: @copied + web.size_of(object),
     }
-    :withdraw(rank) => State { ..self, is_served: with_flag(@is_served, rank, false) }
+    :withdraw(rank) => State { ..self, is_served: with_flag(@is_served, rank, false), is_exposed: with_flag(@is_exposed, rank, false) }
     :publish(rank) => State { ..self, is_served: with_flag(@is_served, rank, true) }
   }
 }
@@ -64,6 +69,24 @@ pub spec fn State.has_no_gap(self, plan: Plan) -> Bool {
   every rank, is_served in @is_served {
     if is_served { plan.demand.is_whole(rank, @is_held) }
   }
+}
+
+// Whether every exposed capture is left with all that it needs and has. Discarding an entry takes
+// away its object, unless that's held all the same.
+pub spec fn State.spares_exposed(self, action: Action, survey: Survey) -> Bool {
+  match action {
+    :discard(position) => if survey.entries.get(position)?.object is some(object) {
+      is_flagged(object, @is_held) or not @is_needed_by_exposed(object, survey)
+    } else {
+      true
+    }
+    :delete(object) => not @is_needed_by_exposed(object, survey)
+    :upload(_) | :withdraw(_) | :publish(_) => true
+  }
+}
+
+spec fn State.is_needed_by_exposed(self, object: Int, survey: Survey) -> Bool {
+  any rank, is_exposed in @is_exposed { is_exposed and survey.demand().needs(rank, object) }
 }
 
 // Whether the action changes what it says, works toward the plan, and keeps within both limits.

@@ -43,6 +43,11 @@ pub type Steps {
   // At the start and after every step, each served capture has everything it needs.
   claim every count in 0..@list.size + 1 { replay(@list[..count], @survey).has_no_gap(@plan) }
 
+  // A capture with a root in the mirror's listing is withdrawn before anything it needs is deleted.
+  claim every at, step in @list {
+    replay(@list[..at], @survey).spares_exposed(step.action, @survey)
+  }
+
   // No copy goes over the budget or the limit, and no held, kept object is deleted or copied.
   claim every at, step in @list {
     replay(@list[..at], @survey).allows(step.action, @plan, @copy_limit)
@@ -66,6 +71,7 @@ pub fn Steps.new(survey: Survey, plan: Plan, copy_limit: ByteCount?) -> Steps {
 pub inline fn Steps.add(edit self, action: Action) {
   proved require @state().allows(action, @plan, @copy_limit)
   proved require @state().after(action, @survey).has_no_gap(@plan)
+  proved require @state().spares_exposed(action, @survey)
   claim @is_for(old @survey, old @plan, old @copy_limit)
   claim @state() == (old self).state().after(action, @survey)
 

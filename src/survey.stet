@@ -27,6 +27,13 @@ pub spec fn Survey.demand(self) -> Demand {
   Demand { web: @objects.web(), captures: @captures.lists() }
 }
 
+// Whether the mirror lists any of this capture's roots, at any size.
+pub spec fn Survey.lists_a_root(self, rank: Int) -> Bool {
+  any root in @captures.lists().get(rank) else [] {
+    any entry in @entries { entry.object == root }
+  }
+}
+
 // Whether the entry has this object's name and its size.
 pub spec fn holds(entry: Entry, object: Int, web: Web) -> Bool {
   entry.object is some(named) and named == object and web.sizes.get(object) == entry.size

@@ -81,6 +81,23 @@ fn carry_out(row: Row, sample: Sample, edit mirror: Mirror, edit served: List<In
   expect served.all(rank => model.is_whole(sample, mirror, sample.captures[rank]))
 }
 
+test "a capture with a listed root is withdrawn before anything that it needs is deleted" (
+  shape: u8,
+  seed: u64,
+) {
+  sample = samples.of_shape(shape, seed)
+  mirror = samples.mirror_for(sample, seed)
+  rows = rows_for(sample, mirror)
+  for rank, roots in sample.captures {
+    if not mirror.any(entry => roots.has(entry.0)) { continue }
+    is_needed = model.needed_by(sample, roots)
+    for row in rows {
+      if row.verb == "withdraw" and row.number == rank { break }
+      expect not (row.verb == "delete" and is_needed.get(row.number) == true)
+    }
+  }
+}
+
 test "night after night, no reader finds a gap, and the mirror ends with just what's kept" (
   seed: u64,
   limit: u8,
