@@ -28,6 +28,8 @@ None.
 15. Joining an objects input to a copy of its own records changes no file that's written, and no
     summary.
 16. Byte order marks at the starts of lines change no file that's written, and no summary.
+17. A ranked capture with a root in the mirror's listing is withdrawn before any object that it needs
+    is deleted.
 
 ## Other rules
 - Marking goes on after a rejection, so a small capture can be kept after a larger, higher-ranked
@@ -62,6 +64,6 @@ None.
   only refused on the night when it comes first.
 - A run knows nothing of earlier nights but the mirror's listing. So each night publishes the kept
   captures again from the top, and may withdraw a capture that's already withdrawn or was never
-  published, if all that it needs happens to be held.
+  published, if the mirror lists one of its roots. That includes one that's only partly copied.
 - A mark isn't dropped from a needed object's name or a root's, so one that begins with a mark is
   an unknown object. A mark after leading blanks is a mistake even if it's alone or a `#` follows.

@@ -96,14 +96,16 @@ that one run will copy. The next night, pass the last mirror.tsv as the mirror.
     publish	about	86000
 
 An object is *held* if the mirror lists it with its size in the objects input. A capture is *live*
-if everything it needs is held at the start. To *retire* is to `withdraw` the lowest-ranked evicted
-capture that's live and not yet withdrawn, and then `delete` what no kept or remaining live capture
-needs. The steps come in this order:
-1. `delete` each of the mirror's entries, unless it's held and a live or kept capture needs it.
-2. Retire captures while the mirror is over budget.
-3. For each kept capture by rank, `copy` what it lacks and then `publish` it, even if it's live.
+if everything it needs is held at the start, and *broken* if it isn't live but the mirror lists one
+of its roots, at any size. To *retire* is to `withdraw` the lowest-ranked evicted capture that's
+live and not yet withdrawn, and then `delete` what no kept or remaining live capture needs. The
+steps come in this order:
+1. `withdraw` each broken capture, kept or evicted, from the lowest rank up.
+2. `delete` each of the mirror's entries, unless it's held and a live or kept capture needs it.
+3. Retire captures while the mirror is over budget.
+4. For each kept capture by rank, `copy` what it lacks and then `publish` it, even if it's live.
    Before each copy, retire captures until it fits the budget.
-4. Retire all that remain.
+5. Retire all that remain.
 
 The steps end before the first copy that would go over `--copy-limit`, with nothing retired for it.
 If that's the run's very first copy, no run could get further, so the exit code is 2, the message
@@ -112,8 +114,8 @@ names the object, and nothing is written.
 The listing follows the other inputs' rules, and a repeated name or a third word in it is a mistake.
 It's all that a run knows of the mirror:
 - Contents aren't compared, so an object that has changed but kept its size isn't copied again.
-- A capture that's damaged (it isn't live) or no longer ranked gets no `withdraw`, and its objects
-  may be deleted in the first stage. Take such captures down yourself.
+- A capture gets no `withdraw` if it's no longer ranked, or if none of its roots is listed, and its
+  objects may be deleted at once. Take such captures down yourself.
 - What isn't listed is never deleted or counted, so a listing that's empty or cut by accident gives
   steps that can overflow the real mirror. And mirror.tsv is only true once every step is done.
 
@@ -188,14 +190,17 @@ src/demand.stet):
 - A plan with no captures in it is never saved (src/main.stet).
 
 **An update**, for any mirror's listing (src/steps.stet and src/update.stet, with their terms in
-src/replay.stet). These rules cover the captures that are live at the start or that this run
-publishes. One that you published earlier, and that's now damaged or no longer ranked, can lose its
-objects without being withdrawn.
-- After every step, each of those captures has everything it needs, unless it's been withdrawn.
+src/replay.stet). A capture that's no longer ranked, or has none of its roots listed, can still lose
+its objects without being withdrawn.
+- After every step, each capture that's live or that this run has published has everything it needs,
+  unless it's been withdrawn.
+- A ranked capture with a root in the listing is withdrawn before any object that it needs is
+  deleted.
 - No copy takes the mirror over budget or the run over its limit.
 - Each step's count of bytes is the listing's total, plus what's been copied, less what's been
   deleted.
-- No held, kept object is deleted or copied, and no kept capture is withdrawn.
+- No held, kept object is deleted or copied, and no kept capture is withdrawn if it's live or this
+  run has published it.
 - The steps leave exactly the kept objects and captures, unless they stop early. They only do that
   after at least one copy, and when a kept object that's still missing won't fit in the limit.
 - A limit is only refused if a kept object that isn't held is larger than it.

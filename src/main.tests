@@ -265,8 +265,10 @@ test "an object with the wrong size is deleted at that size, and copied again" w
     expect update_with("mirror").stdout
       == kept_two
         + "copy 1 object (10 bytes) and delete 1 object (1 byte), leaving 0 bytes to copy\n"
-    expect read_file("plan/steps.tsv")
-      == tabbed(["delete css 50", "copy css 60", "publish A 60", "publish B 60"])
+    expect read_file("plan/steps.tsv") == tabbed([
+      "withdraw B 51", "withdraw A 51", "delete css 50", "copy css 60", "publish A 60",
+      "publish B 60",
+    ])
   })
 }
 

@@ -103,6 +103,11 @@ pub fn update(sample: Sample, mirror: Mirror, copy_limit: Int? = none) -> Night 
   live = ranks.filter(rank => is_whole(sample, mirror, sample.captures[rank]))
   var night = Night { rows: [], mirror, serving: live.filter(rank => not kept.has(rank)) }
 
+  for rank in ranks.reversed() {
+    has_listed_root = mirror.any(entry => sample.captures[rank].has(entry.0))
+    if has_listed_root and not live.has(rank) { night.note("withdraw", rank) }
+  }
+
   is_held = held(sample, mirror)
   is_wanted = needed_by_any(sample, live + kept)
   for (number, _) in mirror {

@@ -2,13 +2,13 @@
 // into the program.
 import ./plan { Plan }
 import ./steps { Action, Step }
-import ./survey { Survey, is_stale }
+import ./survey { Survey, is_stale, lists_a_root }
 import ./web { is_flagged }
 
-// A capture is *served* if it's live or published, and isn't withdrawn. It's *exposed* if the mirror
-// listed one of its roots and it has had no `withdraw`, so visitors may reach it even if it's
-// damaged. `has_stale` flags the entries with an unknown name or a wrong size that are still there.
-// `copied` is in bytes.
+// A capture is *served* if it's live or published, and isn't withdrawn. It's *exposed* if the
+// mirror listed one of its roots and it has had no `withdraw`, so visitors may reach it even if
+// it's damaged. `has_stale` flags the entries with an unknown name or a wrong size that are still
+// there. `copied` is in bytes.
 pub spec data State {
   is_held: List<Bool>,
   is_served: List<Bool>,
@@ -27,7 +27,7 @@ pub spec fn replay(steps: [Step], survey: Survey) -> State {
   last = steps.last() else return State {
     is_held: survey.is_held,
     is_served: survey.is_live,
-    is_exposed: range_list(0, survey.is_live.size).map(rank => survey.lists_a_root(rank)),
+    is_exposed: survey.captures.lists().map(roots => lists_a_root(survey.entries, roots)),
     has_stale: survey.entries.map(entry => is_stale(entry, survey.objects.web())),
     bytes: survey.entries.sum(entry => entry.size),
     copied: 0,
@@ -55,7 +55,11 @@ pub spec fn State.after(self, action: Action, survey: Survey) -> State {
       bytes: @bytes + web.size_of(object),
       copied: @copied + web.size_of(object),
     }
-    :withdraw(rank) => State { ..self, is_served: with_flag(@is_served, rank, false), is_exposed: with_flag(@is_exposed, rank, false) }
+    :withdraw(rank) => State {
+      ..self,
+      is_served: with_flag(@is_served, rank, false),
+      is_exposed: with_flag(@is_exposed, rank, false),
+    }
     :publish(rank) => State { ..self, is_served: with_flag(@is_served, rank, true) }
   }
 }
@@ -98,7 +102,11 @@ pub spec fn State.allows(self, action: Action, plan: Plan, copy_limit: Int?) -> 
       and not is_flagged(object, @is_held)
       and @bytes + plan.demand.web.size_of(object) <= plan.budget
       and not is_over(@copied + plan.demand.web.size_of(object), copy_limit)
-    :withdraw(rank) => is_flagged(rank, @is_served) and not is_flagged(rank, plan.turns.is_kept)
+    :withdraw(rank) => if is_flagged(rank, @is_served) {
+      not is_flagged(rank, plan.turns.is_kept)
+    } else {
+      is_flagged(rank, @is_exposed)
+    }
     :publish(rank) => is_flagged(rank, plan.turns.is_kept)
   }
 }

@@ -6,13 +6,15 @@ import ./rows { Rows }
 import ./web { Web, is_flagged, is_listed }
 
 // An object is *held* if the mirror lists it with its size. A capture is *live* if everything that
-// it needs is held. This has its own copy of the graph, since a plan keeps none.
+// it needs is held, and *broken* if it isn't live but the mirror lists one of its roots. This has
+// its own copy of the graph, since a plan keeps none.
 pub type Survey {
   pub readonly objects: Objects,
   pub readonly captures: Rows,
   pub readonly entries: List<Entry>,
   pub readonly is_held: List<Bool>,
   pub readonly is_live: List<Bool>,
+  pub readonly is_broken: List<Bool>,
 }
   claim @is_held.size == @objects.sizes.size and @is_live.size == @captures.lists().size
   claim every object, is_held in @is_held {
@@ -23,14 +25,18 @@ pub type Survey {
     is_live == Demand { web: @objects.web(), captures: @captures.lists() }.is_whole(rank, @is_held)
   }
 
+  claim @is_broken.size == @is_live.size and every rank, is_broken in @is_broken {
+    is_broken == (not @is_live[rank] and lists_a_root(@entries, @captures.lists()[rank]))
+  }
+
 pub spec fn Survey.demand(self) -> Demand {
   Demand { web: @objects.web(), captures: @captures.lists() }
 }
 
-// Whether the mirror lists any of this capture's roots, at any size.
-pub spec fn Survey.lists_a_root(self, rank: Int) -> Bool {
-  any root in @captures.lists().get(rank) else [] {
-    any entry in @entries { entry.object == root }
+// Whether the mirror lists any of these, at any size.
+pub spec fn lists_a_root(entries: [Entry], roots: [ObjectId]) -> Bool {
+  any root in roots {
+    any entry in entries { entry.object == root }
   }
 }
 
@@ -56,7 +62,34 @@ pub fn Survey.of(take objects: Objects, take captures: Rows, take entries: List<
   is_damaged = damaged_objects(objects, is_held)
   is_live =
     List.filled_by(captures.count(), rank => captures.at(rank).all(root => not is_damaged[root]))
-  Survey { objects, captures, entries, is_held, is_live }
+  is_broken = broken_captures(objects, captures, entries, is_live)
+  Survey { objects, captures, entries, is_held, is_live, is_broken }
+}
+
+fn broken_captures(
+  objects: Objects,
+  captures: Rows,
+  entries: [Entry],
+  is_live: [Bool],
+) -> List<Bool> {
+  proved require is_live.size == captures.lists().size
+  claim result.size == is_live.size and every rank, is_broken in result {
+    is_broken == (not is_live[rank] and lists_a_root(entries, captures.lists()[rank]))
+  }
+
+  var has_entry = List.filled(objects.sizes.size, false)
+  for at, entry in entries {
+    invariant every object, flag in has_entry {
+      flag == any done in 0..at { entries[done].object is some(named) and named == object }
+    }
+
+    if entry.object is some(object) { has_entry[object] = true }
+  }
+
+  List.filled_by(
+    is_live.size,
+    rank => not is_live[rank] and captures.at(rank).any(root => has_entry[root]),
+  )
 }
 
 // Returns none for an unknown name or a wrong size.

@@ -32,7 +32,7 @@ pub fn steps_for(survey: Survey, plan: Plan, copy_limit: ByteCount? = none) -> S
   verdicts = plan.turns.is_kept[..]
   shares = Shares.of(survey, verdicts)
   var update = Update {
-    steps: delete_unneeded(Steps(survey, plan, copy_limit), shares),
+    steps: delete_unneeded(withdraw_broken(Steps(survey, plan, copy_limit)), shares),
     retired_from: verdicts.size,
   }
 
@@ -54,9 +54,26 @@ pub fn steps_for(survey: Survey, plan: Plan, copy_limit: ByteCount? = none) -> S
   update.steps
 }
 
+// Visitors may still reach these captures, so they go before any of their objects does.
+fn withdraw_broken(take steps: Steps) -> Steps {
+  from steps
+  proved require steps.list.is_empty()
+  claim result.is_for(steps.survey, steps.plan, steps.copy_limit) and has_withdrawn_from(result, 0)
+
+  survey = steps.survey
+  for rank, is_broken in reverse survey.is_broken {
+    invariant steps.is_for(old steps.survey, old steps.plan, old steps.copy_limit)
+    invariant has_withdrawn_from(steps, rank)
+
+    if is_broken { steps.add(:withdraw(u32(rank))) }
+  }
+
+  steps
+}
+
 fn delete_unneeded(take steps: Steps, shares: Shares) -> Steps {
   from steps
-  proved require steps.list.is_empty() and fits(shares, steps)
+  proved require has_withdrawn_from(steps, 0) and fits(shares, steps)
   claim result.is_for(steps.survey, steps.plan, steps.copy_limit)
   claim has_cleared(result, steps.survey.entries.size, shares)
 

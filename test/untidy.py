@@ -144,6 +144,11 @@ kept = {row.split(b"\t")[0] for row in expected["keep-objects.tsv"].split(b"\n")
 for action, wanted in [(b"copy", kept & lacking), (b"delete", set(names[1:]) - (kept - lacking))]:
     assert sorted(name for verb, name, _ in steps if verb == action) == sorted(wanted), action
 
+# Each capture with a root at the wrong size is withdrawn before anything is deleted.
+first_delete = [verb for verb, _, _ in steps].index(b"delete")
+broken = {name for name, ids in zip(capture_names, roots) if any(at % 1000 == 1 for at in ids)}
+assert broken and broken <= {name for verb, name, _ in steps[:first_delete] if verb == b"withdraw"}
+
 for line, message in [
     (b"%b 1\n" % names[7], "there's already an object with this name"),
     (b"last 1 1\n", "a line of the mirror has only a name and a size"),

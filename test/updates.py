@@ -58,6 +58,9 @@ def expected_steps(archive, mirror, kept, budget, limit):
         for at in shares[rank]:
             step("delete", names[at], -sizes[at])
 
+    for rank, root in reversed(list(enumerate(archive.captures, 1))):
+        if rank not in live and names[root] in mirror:
+            step("withdraw", f"capture-{rank}")
     staying = {names[at] for at in held & needed}
     for name, size in mirror.items():
         if name not in staying:

@@ -7,11 +7,28 @@ spec fn fits(shares: Shares, steps: Steps) -> Bool {
   }
 }
 
-// Whether the first stage has dealt with the first `count` entries, and done nothing else.
+// Whether just the broken captures from this rank on have been withdrawn, and nothing else is done.
+spec fn has_withdrawn_from(steps: Steps, first: Int) -> Bool {
+  start = replay([], steps.survey)
+  state = steps.state()
+  state == State { ..start, is_exposed: state.is_exposed } and every rank, was in start.is_exposed {
+    is_flagged(rank, state.is_exposed)
+      == (was and (rank < first or is_flagged(rank, start.is_served)))
+  }
+}
+
+spec fn exposes_only_served(steps: Steps) -> Bool {
+  every rank, is_exposed in steps.state().is_exposed {
+    if is_exposed { is_flagged(rank, steps.state().is_served) }
+  }
+}
+
+// Whether the first `count` entries have been dealt with since then, and nothing else.
 spec fn has_cleared(steps: Steps, count: Int, shares: Shares) -> Bool {
   survey = steps.survey
   state = steps.state()
   state.is_served == survey.is_live
+    and exposes_only_served(steps)
     and state.copied == 0
     and keeps_what_was_held(steps)
     and (every position, entry in survey.entries {
@@ -41,9 +58,10 @@ spec fn Update.is_under_way(self, shares: Shares) -> Bool {
     and holds_until(@steps, @retired_from, shares)
 }
 
-// Whether the evicted captures that are served are just the live ones above this rank.
+// Whether the evicted captures that are served are just the live ones above this rank, and no
+// broken one is exposed.
 spec fn serves_until(steps: Steps, end: Int) -> Bool {
-  every rank, is_kept in steps.plan.turns.is_kept {
+  exposes_only_served(steps) and every rank, is_kept in steps.plan.turns.is_kept {
     is_kept
       or is_flagged(rank, steps.state().is_served)
         == (rank < end and is_flagged(rank, steps.survey.is_live))
@@ -110,6 +128,7 @@ proof fn is_safe_to_delete(steps: Steps, object: u32, rank: Int, shares: Shares)
   require object < shares.owners.size, shares.owners[object] == rank
   require is_flagged(rank, steps.survey.is_live), not is_flagged(rank, steps.plan.turns.is_kept)
   claim steps.state().after(:delete(object), steps.survey).has_no_gap(steps.plan)
+  claim steps.state().spares_exposed(:delete(object), steps.survey)
 
   prove steps.state().has_no_gap(steps.plan)
 }
