@@ -568,3 +568,41 @@ test "broken captures are withdrawn from the lowest rank up, if any root is list
     ])
   })
 }
+
+test "a second listing doesn't silently replace the first" with scenarios {
+  with_mirror(() => {
+    write_file("objects", "page 7 font\nfont 20\nnews 9\n")
+    write_file("captures", "N news\nP page\n")
+    write_file("disk1", "old 90\n")
+    write_file("disk2", "font 20\n")
+    expect_repeat("-b 100 -o plan --mirror disk1 --mirror disk2", "--mirror")
+    expect_repeat("-b 100 -o plan --budget=100", "--budget")
+  })
+}
+
+test "any option that's given twice is refused by its long name, however it's spelled"
+    with scenarios {
+  options: List<(Str, List<Str>)> = [
+    ("--budget", ["--budget 60", "--budget=70", "-b 60", "-b70"]),
+    ("--out", ["--out plan", "--out=other", "-o plan", "-oother"]),
+    ("--mirror", ["--mirror mirror", "--mirror=gone"]),
+    ("--copy-limit", ["--copy-limit 50", "--copy-limit=1KB"]),
+  ]
+
+  with_mirror(
+    () => for (name, spellings) in options {
+      others = options.filter(option => option.0 != name).map(option => option.1[0]).join(" ")
+      for first in spellings {
+        for second in spellings { expect_repeat("{first} {others} {second}", name) }
+      }
+    }
+  )
+}
+
+fn expect_repeat(flags: Str, name: Str) {
+  result = run_command("objects captures {flags}")
+  expect result.exit_code == 2 and result.stdout == ""
+  expect result.stderr.contains("{name} was given twice")
+  expect read_file("plan/evict-objects.tsv") is none
+    and read_file("other/evict-objects.tsv") is none
+}
