@@ -30,6 +30,7 @@ None.
 16. Byte order marks at the starts of lines change no file that's written, and no summary.
 17. A ranked capture with a root in the mirror's listing is withdrawn before any object that it needs
     is deleted.
+18. No option that I give is silently ignored.
 
 ## Other rules
 - Marking goes on after a rejection, so a small capture can be kept after a larger, higher-ranked

@@ -47,7 +47,8 @@ These are mistakes, since each could lose part of an input unnoticed:
 
 The output folder has to be new or empty, and gets all of its files or none. The exit code is 0 even
 if captures were rejected. It's 1 for a mistake in an input, 2 for a wrong option or an input that
-can't be read or that changes meanwhile, and 3 if the lists couldn't be saved.
+can't be read or that changes meanwhile, and 3 if the lists couldn't be saved. An option that's
+given twice is wrong, in any spelling and even with the same value.
 
 Let whatever writes the inputs finish first, and check that it succeeded. A cut that falls exactly
 at the end of a line can't be seen. What's left can look like a smaller archive, and what only its

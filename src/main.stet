@@ -164,7 +164,7 @@ fn parse_size(text: Str, option: Str) -> Int {
 }
 
 fn main() -> u8 {
-  options = cli.read<Options>("rankmark") catch e { return cli.report(e) }
+  options = cli.read<Options>("rankmark", reject_repeats: true) catch e { return cli.report(e) }
   budget = parse_size(options.budget, "--budget") catch e { return cli.report(e) }
   copy_limit = options.copy_limit.map(text => parse_size(text, "--copy-limit")) catch e {
     return cli.report(e)
