@@ -1,0 +1,61 @@
+#!/usr/bin/env python3
+"""Runs the built program on archives that take minutes if it retraces their shared parts.
+
+Each is also run with room for everything, which takes one trace. The two are compared by CPU time,
+so the test holds on a slow or busy machine.
+"""
+import os
+import pathlib
+import resource
+import shutil
+import subprocess
+
+# They take up to about five times as long. Retracing takes fifty times or more.
+MAX_SLOWDOWN = 15
+
+
+def cpu_time(budget):
+    shutil.rmtree("plan", ignore_errors=True)
+    command = [os.environ["PROGRAM"], "objects", "captures", "-b", str(budget), "-o", "plan"]
+    before = resource.getrusage(resource.RUSAGE_CHILDREN)
+    subprocess.run(command, check=True, timeout=120, stdout=subprocess.DEVNULL)
+    after = resource.getrusage(resource.RUSAGE_CHILDREN)
+    return after.ru_utime + after.ru_stime - before.ru_utime - before.ru_stime
+
+
+def check(label, objects, roots, budget, rejected):
+    """`rejected` has the rank, cost and room of each capture that doesn't fit."""
+    pathlib.Path("objects").write_text("\n".join(objects) + "\n")
+    pathlib.Path("captures").write_text("".join(f"c{at} {root}\n" for at, root in enumerate(roots, 1)))
+    roomy, tight = cpu_time(10**18), cpu_time(budget)
+    print(f"{label}: {tight:.2f} s, and {roomy:.2f} s with room for everything")
+    rows = "".join(f"c{rank}\t{rank}\t{cost}\t{room}\n" for rank, cost, room in rejected)
+    is_right = pathlib.Path("plan/evict-captures.tsv").read_text() == rows
+    assert is_right and tight < MAX_SLOWDOWN * roomy, label
+
+
+def check_indexes(pages, index_count, library_count):
+    """Each page has its own image, and needs libraries of 50 files and indexes of all the images."""
+    objects, shared, files = [], [], []
+    for index in range(index_count):
+        images = " ".join(f"img{at}" for at in range(index, pages, index_count))
+        objects.append(f"index{index} 1000 {images}")
+        shared.append(f"index{index}")
+    for library in range(library_count):
+        names = [f"lib{library}.{at}" for at in range(50)]
+        objects += [" ".join([name, "10", *names[max(at - 2, 0) : at]]) for at, name in enumerate(names)]
+        shared.append(names[-1])
+        files += names
+
+    needs = " ".join(shared)
+    objects += [f"img{at} 1000\npage{at} 100 img{at} {needs}" for at in range(pages)]
+    objects.append(" ".join(["docs 1", *files]))
+    roots = [f"page{at}" for at in range(pages)] + ["docs"]
+    cost = 100 + 1000 * (pages + index_count) + 10 * len(files)
+    rejected = [(rank, cost, 10**7) for rank in range(1, pages + 1)]
+    check(f"{index_count} indexes and {library_count} libraries", objects, roots, 10**7, rejected)
+
+
+check_indexes(1_000_000, 3, 0)
+check_indexes(1_000_000, 8, 0)
+check_indexes(1_000_000, 1, 2)
