@@ -1,3 +1,4 @@
+import random
 import ./bundles { Bundles }
 import ./samples { packed_of, roots_of }
 
@@ -36,6 +37,49 @@ test "two large parts are traced once for all their captures, and their overlap 
   outcome = outcome_of(List.filled_by(100, _ => [1500, 1501] + List.filled_by(1, _ => 700)), 0)
   expect outcome.steps == 1000
   expect outcome.costs.size == 100 and outcome.costs.all(entry => entry.1 == 1500)
+}
+
+// Adds a library whose files each need the two before. Its last file is its root.
+fn add_library(edit objects: List<(Int, List<Int>)>, file_count: Int) -> Int {
+  first = objects.size
+  for file in first..first + file_count {
+    objects.push((1, [file - 1, file - 2].filter(needed => needed >= first)))
+  }
+
+  objects.size - 1
+}
+
+// Prices these with no room. Some other capture names each object, so each is a part of its own.
+fn outcome_among_parts(objects: [(Int, List<Int>)], captures: List<List<Int>>) -> Outcome {
+  everything = List.filled_by(objects.size, object => object)
+  bundled = Bundles.of(packed_of(objects), roots_of(captures + [everything]))
+  past = History(bundled, List.filled(bundled.shared.sizes.size, never_kept))
+  is_wanted = List.filled_by(bundled.capture_count, rank => rank < captures.size)
+  trace_each(past, sorted_requests(past, is_wanted, Tuning {}), Tuning {})
+}
+
+test "however many large parts captures share, in any order, each is traced once for all of them" (
+  seed: u64,
+) {
+  var rng = random.new(seed), objects = List.filled(400, (1, List<Int>()))
+  var large = List<Int>()
+  for _ in 0..rng.between(1, 20) {
+    if rng.chance(0.5) {
+      large.push(add_library(edit objects, rng.between(12, 100)))
+    } else {
+      large.push(objects.size)
+      objects.push((1, List.filled_by(rng.between(100, 400), _ => rng.below(400))))
+    }
+  }
+
+  // Each site needs some of the parts, and the sites' pages are mixed together in the ranking.
+  sites = List.filled_by(rng.between(1, 3), _ => large.filter(_ => rng.chance(0.8)))
+  var captures = List.filled_by(70 * sites.size, page => sites[page % sites.size] + [page])
+  for edit roots in captures { rng.shuffle(edit roots) }
+
+  outcome = outcome_among_parts(objects, captures)
+  expect outcome.unfinished.is_empty()
+  expect outcome.steps <= sites.size * objects.sum(object => object.1.size)
 }
 
 test "a remembered part gets cheaper as some of it is kept" {
