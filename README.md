@@ -129,8 +129,9 @@ Start reading at src/plan.stet. `stet doc FILE --code` prints a file without its
    (src/collector.stet). What doesn't fit never will, so that's remembered (src/memory.stet). The
    memory can only reject a capture: one that fits is always marked in full.
 3. The rejected captures' exact costs are worked out afterward, from the turn at which each bundle
-   was kept. Captures with the same large parts share one trace of them (src/pricing.stet). Where
-   the traces are large and all differ, 256 are made at once, a bit for each (src/lanes.stet).
+   was kept. Captures with the same large parts share one trace of them, however many there are
+   (src/pricing.stet). Where the traces are large and all differ, 256 are made at once, a bit for
+   each (src/lanes.stet).
 
 An update (src/update.stet) makes two more traces, each of which visits an object at most once. One
 goes backward from what isn't held, to find the live captures (src/survey.stet). The other gives

@@ -8,7 +8,7 @@ import ./objects { ByteCount }
 part proofs/lanes
 
 const word_count = 4
-const lane_count = 64 * word_count
+pub const lane_count = 64 * word_count
 type Mask = [u64; word_count]
 const no_lanes: Mask = [0; word_count]
 

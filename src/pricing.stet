@@ -1,8 +1,8 @@
 // Works out what rejected captures would have added, without retracing their large shared parts.
 //
-// Captures are sorted by the two largest parts that they need. Those stay marked, with their costs
-// remembered, for all of the captures that share them, so each capture only traces the rest. If
-// that still takes long, it's left for lanes.stet.
+// Captures are sorted by the large parts that they need, largest first. Those stay marked, with
+// their costs remembered, for all of the captures that share them, so each capture only traces the
+// rest. If that still takes long, it's left for lanes.stet.
 import parallel
 import ./history { History, Rank, never_kept }
 import ./lanes
@@ -22,14 +22,16 @@ pub data Tuning {
   max_steps: Int = 128,
   min_sharers: Size = 64,
 
+  // After this many of a capture's large parts, only those with `min_sharers` are remembered.
+  min_layers: Size = 2,
+
   // The captures are split into this many jobs at most, for the cores to share.
   job_count: Size = 16,
 }
 
-const layer_count = 2
-
-// A capture, and the largest two of its parts, each of which may be `no_part`.
-type Request { largest: [PartId; layer_count], rank: Rank }
+// A capture, and its *heads*, which are its large roots from the largest down. The first
+// `common_count` of them are the same as in the request before.
+type Request { heads: [PartId], rank: Rank, common_count: u32 = 0 }
 
 // For each rank, what that capture would have added at its turn if it `is_wanted`, or else 0.
 pub fn extra_costs(past: History, is_wanted: [Bool], tuning: Tuning) -> List<ByteCount> {
@@ -38,7 +40,8 @@ pub fn extra_costs(past: History, is_wanted: [Bool], tuning: Tuning) -> List<Byt
     cost == if is_wanted[rank] { past.bundled.own_size(rank) + past.cost(rank) } else { 0 }
   }
 
-  outcomes = trace_all(past, sorted_requests(past, is_wanted, tuning), tuning)
+  heads = heads_by_rank(past, is_wanted, tuning)
+  outcomes = trace_all(past, sorted_requests(past, is_wanted, heads), tuning)
   var costs = List<ByteCount>.filled(is_wanted.size, 0), unfinished = List<Rank>()
   var is_priced = List.filled(is_wanted.size, false)
   for outcome in outcomes {
@@ -67,68 +70,149 @@ fn fill_in(
   for (rank, bytes) in found { (costs[rank], is_priced[rank]) = (bytes, true) }
 }
 
-// Sorts them by their largest parts, with a counting sort for the first.
-fn sorted_requests(past: History, is_wanted: [Bool], tuning: Tuning) -> List<Request> {
+// Sorts them by their heads, with a counting sort for the first.
+fn sorted_requests(past: History, is_wanted: [Bool], heads: Rows) -> List<Request> {
+  from heads
+  proved require have_heads(past, heads, 0)
   claim are_requests(past, result)
 
-  hefts = hefts_of(past)
-  is_large = past.part_of.map(id => hefts[id] >= tuning.min_heft)
-  largest = parallel.filled_by(is_wanted.size, rank => {
-    if is_wanted[rank] { largest_roots(past, u32(rank), is_large, hefts) } else { [no_part; 2] }
-  })
-
   var starts = List.filled(past.parts.size + 1, u32(0))
-  for rank, heads in largest { starts[heads[0] + 1] += u32(is_wanted[rank]) }
+  for rank, flag in is_wanted {
+    starts[(heads.at(rank).first() else no_part) + 1] += u32(flag)
+  }
+
   for id in 0..past.parts.size { starts[id + 1] += starts[id] }
 
-  var requests = List.filled(starts[past.parts.size], Request { largest: [no_part; 2], rank: 0 })
-  for rank, heads in largest {
+  var requests = List.filled(starts[past.parts.size], Request { heads: heads.ids[..0], rank: 0 })
+  for rank, flag in is_wanted {
     invariant are_requests(past, requests)
 
-    if not is_wanted[rank] { continue }
-    requests[starts[heads[0]]] = Request { largest: heads, rank: u32(rank) }
-    starts[heads[0]] += 1
+    if not flag { continue }
+    edit start = starts[heads.at(rank).first() else no_part]
+    requests[start] = Request { heads: heads.at(rank), rank: u32(rank) }
+    start += 1
   }
 
   var start: u32 = 0
   for end in starts {
-    if not requests[start..end].is_sorted_by(request => request.largest[1]) {
-      requests[start..end].sort_by_int(request => request.largest[1])
-    }
+    invariant are_requests(past, requests)
 
+    sort_run(past, edit requests[start..end])
     start = end
   }
 
   requests
 }
 
-// A part's *heft* is how many steps a trace from it would take if it had no marks, up to a limit.
+// Sorts requests that have the same first head, and fills in their `common_count`.
+inline fn sort_run(past: History, edit run: [Request]) {
+  proved require are_requests(past, run)
+  claim are_requests(past, run)
+
+  if run.any(request => request.heads.size > 1) and not run.is_sorted_by(request => request.heads) {
+    run.sort_by(request => request.heads)
+  }
+
+  for at in 1..run.size {
+    run[at].common_count = u32(common_count(run[at - 1].heads, run[at].heads))
+  }
+}
+
+fn common_count(one: [PartId], other: [PartId]) -> Size {
+  var count = 0
+  while count < min(one.size, other.size) and one[count] == other[count] { count += 1 }
+  count
+}
+
+const ranks_per_job = 4096
+
+// The heads of each capture that's wanted, and none for the others.
+fn heads_by_rank(past: History, is_wanted: [Bool], tuning: Tuning) -> Rows {
+  claim have_heads(past, result, 0)
+
+  hefts = hefts_of(past)
+  is_large = past.part_of.map(id => hefts[id] >= tuning.min_heft)
+  jobs = parallel.filled_by(is_wanted.size.ceil_div(ranks_per_job), job => {
+    heads_from(
+      job * ranks_per_job,
+      past,
+      is_wanted.chunk_up_to(job, ranks_per_job),
+      is_large,
+      hefts,
+    )
+  })
+
+  var all = Rows()
+  for job, rows in jobs {
+    invariant all.lists().size == min(job * ranks_per_job, is_wanted.size)
+      and have_heads(past, all, 0)
+
+    all.append(rows)
+  }
+
+  all
+}
+
+// A part's *heft* is how many steps a trace from it would take if it had no marks, but no more than
+// all the references from there on. Without that, a small library whose files share each other
+// would seem larger than any index.
 fn hefts_of(past: History) -> List<u32> {
-  var hefts = List.filled(past.parts.size - 1, u32(0))
+  var hefts = List.filled(past.parts.size - 1, u32(0)), references = 0
   for id in reverse 0..hefts.size {
-    hefts[id] = u32.of(past.needs_of(id).sum(needed => 1 + Int(hefts[needed]))) else u32.max_value()
+    needs = past.needs_of(id)
+    references += needs.size
+    hefts[id] = u32(min(needs.sum(needed => 1 + Int(hefts[needed])), references))
   }
 
   hefts
 }
 
-// `is_large` has a flag for each bundle. Of two parts with the same heft, the outer one is first.
-inline fn largest_roots(past: History, rank: Rank, is_large: [Bool], hefts: [u32]) -> [PartId; 2] {
-  claim are_heads(past, result, rank)
+// `is_wanted` begins at the rank `first`, and `is_large` has a flag for each bundle. Of two parts
+// with the same heft, the outer one is first.
+fn heads_from(
+  first: Size,
+  past: History,
+  is_wanted: [Bool],
+  is_large: [Bool],
+  hefts: [u32],
+) -> Rows {
+  claim result.lists().size == is_wanted.size and have_heads(past, result, first)
 
-  var first = no_part, second = no_part
-  for root in past.bundled.roots(rank) {
-    if not is_large[root] { continue }
-    id = past.part_of[root]
-    if id == first or not past.is_unkept(id, rank) { continue }
-    if (hefts[id], first) > (hefts[first], id) {
-      (first, second) = (id, first)
-    } else if (hefts[id], second) > (hefts[second], id) {
-      second = id
+  var rows = Rows(), heads = List<PartId>()
+  for at, flag in is_wanted {
+    invariant rows.lists().size == at and have_heads(past, rows, first)
+
+    heads.clear()
+    if flag {
+      find_heads(past, u32(first + at), is_large, hefts, edit heads)
     }
+
+    rows.add_row(heads)
   }
 
-  [first, second]
+  rows
+}
+
+inline fn find_heads(
+  past: History,
+  rank: Rank,
+  is_large: [Bool],
+  hefts: [u32],
+  edit heads: List<PartId>,
+) {
+  proved require heads.is_empty()
+  claim are_heads(past, heads, rank)
+
+  for root in past.bundled.roots(rank) {
+    invariant are_heads(past, heads, rank)
+
+    if not is_large[root] { continue }
+    id = past.part_of[root]
+    if past.is_unkept(id, rank) { heads.push(id) }
+  }
+
+  if heads.size > 1 { heads.sort_by_int(id => Int(id) - (Int(hefts[id]) << 32)) }
+  heads.dedup()
 }
 
 // `costs` leave out each capture's own objects.
@@ -154,6 +238,7 @@ fn trace_each(past: History, requests: [Request], tuning: Tuning) -> Outcome {
 
     batch = requests[first..].first_items(batch_size)
     roots = fetch_roots(past, batch)
+    for request in batch { request.heads.prefetch(0) }
     for id in roots.ids { tracer.marks.is_marked.prefetch(id) }
     for at, request in batch {
       if tracer.cost(requests[first + at..], roots.at(at), tuning) is some(bytes) {
@@ -247,41 +332,67 @@ type Tracer { past: read History, marks: Marks, layers: List<Layer> = [], steps:
 fn Tracer.cost(edit self, upcoming: [Request], roots: [PartId], tuning: Tuning) -> ByteCount? {
   proved require @has_layers()
     and upcoming.size > 0
-    and are_heads(@past, upcoming[0].largest, upcoming[0].rank)
+    and are_heads(@past, upcoming[0].heads, upcoming[0].rank)
   proved require @past.demand.captures.get(upcoming[0].rank) == roots
   claim identical(@past, old @past) and @has_layers()
   claim if result is some(bytes) { bytes == @past.cost(upcoming[0].rank) }
 
-  Request { largest, rank } = upcoming[0]
-  for depth, head in largest {
-    invariant every lower in 0..depth { @layers[lower].serves(largest[lower], rank) }
-
-    if @layers.get(depth) is some(layer) and layer.serves(head, rank) { continue }
-    (sharer_count, first_rank) = sharers_of(upcoming, depth)
-    max_steps = if sharer_count > tuning.min_sharers { Int.max_value() } else { tuning.max_steps }
-    if not @set_layer(depth, head, first_rank, max_steps) { return none }
-  }
-
+  rank = upcoming[0].rank
+  if not @set_layers(upcoming, tuning) { return none }
+  layered_bytes = @layered_cost(rank)
   start = @marks.trail.size
-  spec layered = @marks.trail
-  proof layers_add_up(@past, @layers, layered, largest, rank)
-  is_finished = @trace(roots, rank, tuning.max_steps)
+  is_finished = @trace(roots, rank, @max_steps(tuning))
   proof if is_finished { trace_is_exact(@past, @marks.trail, start, rank) }
   bytes = @marks.trail[start..].sum(id => @past.parts[id].size)
   prove bytes == unkept_size(@past, @marks.trail[start..], rank)
   @marks.roll_back(start)
-  if is_finished { bytes + @layers[0].cost_at(rank) + @layers[1].cost_at(rank) } else { none }
+  if is_finished { layered_bytes + bytes } else { none }
 }
 
-// How many requests in a row share the first one's layers up to this depth, and whose turn of
-// theirs comes first.
+// The lanes would trace the layers again for each batch, so a trace on top of large ones may take a
+// quarter of its share of that.
+fn Tracer.max_steps(self, tuning: Tuning) -> Int {
+  tuning.max_steps + @marks.trail.size / (4 * lanes.lane_count)
+}
+
+// Leaves just layers that serve the first of these. Returns false if one of them took too long.
+fn Tracer.set_layers(edit self, upcoming: [Request], tuning: Tuning) -> Bool {
+  proved require @has_layers()
+    and upcoming.size > 0
+    and are_heads(@past, upcoming[0].heads, upcoming[0].rank)
+  claim identical(@past, old @past)
+    and @has_layers()
+    and all_serve(@past, @layers, upcoming[0].rank)
+
+  Request { heads, rank, .. } = upcoming[0]
+  var count = 0
+  while count < min(@layers.size, heads.size) and @layers[count].serves(heads[count], rank) {
+    count += 1
+  }
+
+  @keep_layers(count)
+  for depth in count..heads.size {
+    invariant identical(@past, old @past) and @has_layers() and all_serve(@past, @layers, rank)
+
+    (sharer_count, first_rank) = sharers_of(upcoming, depth)
+    is_popular = sharer_count > tuning.min_sharers
+    if depth >= tuning.min_layers and not is_popular { break }
+    max_steps = if is_popular { Int.max_value() } else { @max_steps(tuning) }
+    if not @add_layer(heads[depth], first_rank, max_steps) { return false }
+  }
+
+  true
+}
+
+// How many requests in a row share the first one's heads up to this depth, and whose turn of theirs
+// comes first.
 fn sharers_of(upcoming: [Request], depth: Size) -> (Int, Rank) {
   require upcoming.size > 0
   claim result.1 <= upcoming[0].rank
 
-  var count = 0, first_rank = upcoming[0].rank
-  for request in upcoming {
-    if request.largest[..=depth] != upcoming[0].largest[..=depth] { break }
+  var count = 1, first_rank = upcoming[0].rank
+  for request in upcoming[1..] {
+    if request.common_count <= depth { break }
     count += 1
     first_rank = min(first_rank, request.rank)
   }
@@ -289,29 +400,25 @@ fn sharers_of(upcoming: [Request], depth: Size) -> (Int, Rank) {
   (count, first_rank)
 }
 
-// Replaces the layers from this depth up, or only removes them and returns false.
-fn Tracer.set_layer(
-  edit self,
-  depth: Size,
-  head: PartId,
-  first_rank: Rank,
-  max_steps: Int,
-) -> Bool {
-  proved require @has_layers() and depth <= @layers.size and depth < layer_count
+fn Tracer.keep_layers(edit self, count: Size) {
+  proved require @has_layers() and count <= @layers.size
+  claim identical(@past, old @past) and @has_layers() and identical(@layers, (old @layers)[..count])
+
+  if count < @layers.size { @marks.roll_back(@layers[count].trail_start) }
+  @layers.truncate(count)
+}
+
+// Returns false, and changes nothing, if that takes too long.
+fn Tracer.add_layer(edit self, head: PartId, first_rank: Rank, max_steps: Int) -> Bool {
+  proved require @has_layers()
   claim identical(@past, old @past) and @has_layers()
-  claim if result {
-    @layers.size == depth + 1
-      and @layers[depth].serves(head, first_rank)
-      and every lower in 0..depth {
-        @layers[lower].serves((old @layers)[lower].head, (old @layers)[lower].first_rank)
-      }
+  claim every layer in @layers {
+    (layer.head == head and layer.first_rank == first_rank)
+      or any was in old @layers { identical(layer, was) }
   }
 
-  if depth < @layers.size { @marks.roll_back(@layers[depth].trail_start) }
-  @layers.truncate(depth)
-
   trail_start = @marks.trail.size
-  if head != no_part and not @trace([head], first_rank, max_steps) {
+  if not @trace([head], first_rank, max_steps) {
     @marks.roll_back(trail_start)
     return false
   }
@@ -320,6 +427,23 @@ fn Tracer.set_layer(
   layer = Layer { head, trail_start, first_rank, unkept_until, trail: proof_only(@marks.trail) }
   @layers.push(layer)
   true
+}
+
+// The size of the layers' parts that this capture would have added.
+fn Tracer.layered_cost(self, rank: Rank) -> ByteCount {
+  proved require @has_layers() and all_serve(@past, @layers, rank)
+  claim result == unkept_size(@past, @marks.trail, rank) and is_trail_of(@past, @marks.trail, rank)
+
+  var bytes: ByteCount = 0
+  for depth, layer in @layers {
+    invariant bytes == unkept_size(@past, trail_below(depth, @layers), rank)
+    invariant is_trail_of(@past, trail_below(depth, @layers), rank)
+
+    proof layer_adds_up(@past, layer, trail_below(depth, @layers), rank)
+    bytes += layer.cost_at(rank)
+  }
+
+  bytes
 }
 
 fn unkept_by_turn(past: History, ids: [PartId]) -> List<(Rank, ByteCount)> {

@@ -2,7 +2,7 @@ import random
 import ./bundles { Bundles }
 import ./samples { packed_of, roots_of }
 
-test "no tuning changes a cost" (seed: u64, shape: u8, limits: [u8; 4]) {
+test "no tuning changes a cost" (seed: u64, shape: u8, limits: [u8; 5]) {
   sample = samples.of_shape(shape, seed)
   bundled = Bundles.of(packed_of(sample.objects), roots_of(sample.captures))
   (kept_at, expected) = samples.turns_of(bundled, sample.budget)
@@ -11,6 +11,7 @@ test "no tuning changes a cost" (seed: u64, shape: u8, limits: [u8; 4]) {
     max_steps: limits[1],
     min_sharers: limits[2] % 4,
     job_count: 1 + limits[3] % 4,
+    min_layers: limits[4] % 4,
   }
 
   is_wanted = List.filled(expected.size, true)
@@ -27,10 +28,16 @@ fn two_themes() -> List<(Int, List<Int>)> {
   objects
 }
 
+// Traces them all in one job.
+fn outcome_for(past: History, is_wanted: [Bool]) -> Outcome {
+  heads = heads_by_rank(past, is_wanted, Tuning {})
+  trace_each(past, sorted_requests(past, is_wanted, heads), Tuning {})
+}
+
 fn outcome_of(captures: [List<Int>], budget: Int) -> Outcome {
   bundled = Bundles.of(packed_of(two_themes()), roots_of(captures))
   past = History(bundled, samples.turns_of(bundled, budget).0)
-  trace_each(past, sorted_requests(past, List.filled(captures.size, true), Tuning {}), Tuning {})
+  outcome_for(past, List.filled(captures.size, true))
 }
 
 test "two large parts are traced once for all their captures, and their overlap is counted once" {
@@ -55,7 +62,7 @@ fn outcome_among_parts(objects: [(Int, List<Int>)], captures: List<List<Int>>) -
   bundled = Bundles.of(packed_of(objects), roots_of(captures + [everything]))
   past = History(bundled, List.filled(bundled.shared.sizes.size, never_kept))
   is_wanted = List.filled_by(bundled.capture_count, rank => rank < captures.size)
-  trace_each(past, sorted_requests(past, is_wanted, Tuning {}), Tuning {})
+  outcome_for(past, is_wanted)
 }
 
 test "however many large parts captures share, in any order, each is traced once for all of them" (
@@ -82,6 +89,16 @@ test "however many large parts captures share, in any order, each is traced once
   expect outcome.steps <= sites.size * objects.sum(object => object.1.size)
 }
 
+test "an index is traced once, though its pages differ in which small libraries they need" {
+  var objects = List.filled(3000, (1, List<Int>()))
+  objects.push((1, List.filled_by(3000, image => image)))
+  libraries = List.filled_by(20, _ => add_library(edit objects, 50))
+  captures =
+    List<List<Int>>.filled_by(100, page => [3000, libraries[page % 10], libraries[10 + page / 10]])
+  outcome = outcome_among_parts(objects, captures)
+  expect outcome.unfinished.is_empty() and outcome.steps <= 3000 + 110 * 97
+}
+
 test "a remembered part gets cheaper as some of it is kept" {
   // Every other capture is of one image, which fits. The other images are in the theme's own part.
   captures = List.filled_by(600, rank => List.filled(1, if rank % 2 == 0 { 1500 } else { rank }))
@@ -106,7 +123,7 @@ test "a large part that's already kept isn't traced again for each site that nee
   bundled = Bundles.of(packed_of(objects), roots_of(captures))
   past = History(bundled, samples.turns_of(bundled, 1000).0)
   is_wanted = List.filled_by(captures.size, rank => rank >= 2)
-  outcome = trace_each(past, sorted_requests(past, is_wanted, Tuning {}), Tuning {})
+  outcome = outcome_for(past, is_wanted)
   expect outcome.costs.size == 700 and outcome.costs.all(entry => entry.1 == 1)
   expect outcome.steps == 10
 }
@@ -120,13 +137,16 @@ test "a part is only traced and remembered if a capture that shares the trace ha
   bundled = Bundles.of(packed_of(sample.objects), roots_of(sample.captures))
   past = History(bundled, samples.turns_of(bundled, sample.budget).0)
   tuning = Tuning { min_heft: limits[0] % 16, max_steps: limits[1], min_sharers: limits[2] % 4 }
-  requests = sorted_requests(past, List.filled(sample.captures.size, true), tuning)
+  is_wanted = List.filled(sample.captures.size, true)
+  heads = heads_by_rank(past, is_wanted, tuning)
+  requests = sorted_requests(past, is_wanted, heads)
   roots = fetch_roots(past, requests)
   var tracer = Tracer { past, marks: Marks(past.parts.size - 1) }
   for at, request in requests {
     _ = tracer.cost(requests[at..], roots.at(at), tuning)
     for depth, layer in tracer.layers {
-      sharers = requests.filter(other => other.largest[..=depth] == request.largest[..=depth])
+      sharers =
+        requests.filter(other => other.heads.first_items(depth + 1) == request.heads[..=depth])
       for id in tracer.marks.trail[layer.trail_start..] {
         expect sharers.any(sharer => past.is_unkept(id, sharer.rank))
       }

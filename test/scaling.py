@@ -59,3 +59,4 @@ def check_indexes(pages, index_count, library_count):
 check_indexes(1_000_000, 3, 0)
 check_indexes(1_000_000, 8, 0)
 check_indexes(1_000_000, 1, 2)
+check_indexes(500_000, 40, 20)

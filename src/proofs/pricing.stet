@@ -7,15 +7,18 @@ spec fn are_priced(past: History, costs: [ByteCount], is_priced: [Bool]) -> Bool
   }
 }
 
-// Whether each of the heads is a root of this capture, if it's a part at all.
-spec fn are_heads(past: History, heads: [PartId; 2], rank: Int) -> Bool {
-  roots = past.demand.captures.get(rank) else []
-  (heads[0] == no_part or is_listed(heads[0], roots))
-    and (heads[1] == no_part or is_listed(heads[1], roots))
+// Whether each of the heads is a root of this capture.
+spec fn are_heads(past: History, heads: [PartId], rank: Int) -> Bool {
+  every head in heads { is_listed(head, past.demand.captures.get(rank) else []) }
+}
+
+// Whether each row has heads of a capture, from this rank on.
+spec fn have_heads(past: History, rows: Rows, first: Int) -> Bool {
+  every at, heads in rows.lists() { are_heads(past, heads, first + at) }
 }
 
 spec fn are_requests(past: History, requests: [Request]) -> Bool {
-  every request in requests { are_heads(past, request.largest, request.rank) }
+  every request in requests { are_heads(past, request.heads, request.rank) }
 }
 
 spec fn is_unkept(past: History, id: Int, rank: Int) -> Bool {
@@ -100,9 +103,7 @@ proof fn later_entries_add_up(entries: [(Rank, ByteCount)]) {
 spec fn Layer.is_traced(self, past: History) -> Bool {
   @trail_start <= @trail.size
     and (every at in @trail_start..@trail.size { is_scanned(past, @trail, at, @first_rank) })
-    and (every at in @trail_start..@trail.size {
-      @head != no_part and past.demand.web.reaches(@head, @trail[at])
-    })
+    and (every at in @trail_start..@trail.size { past.demand.web.reaches(@head, @trail[at]) })
     and tells_unkept_sizes(@unkept_until, past, @trail[@trail_start..])
 }
 
@@ -112,50 +113,49 @@ spec fn trail_below(depth: Int, layers: [Layer]) -> List<PartId> {
 }
 
 spec fn are_layers(past: History, layers: [Layer], trail: [PartId]) -> Bool {
-  layers.size <= layer_count
-    and trail == trail_below(layers.size, layers)
-    and every depth, layer in layers {
-      layer.is_traced(past)
-        and layer.trail_start == trail_below(depth, layers).size
-        and layer.trail[..layer.trail_start] == trail_below(depth, layers)
-    }
+  trail == trail_below(layers.size, layers) and every depth, layer in layers {
+    layer.is_traced(past)
+      and layer.trail_start == trail_below(depth, layers).size
+      and layer.trail[..layer.trail_start] == trail_below(depth, layers)
+      and layer.trail.is_prefix_of(trail)
+      and every lower in 0..depth { layers[lower].trail.size <= layer.trail_start }
+  }
 }
 
 spec fn Tracer.has_layers(self) -> Bool { are_layers(@past, @layers, @marks.trail) }
 
-proof fn layers_add_up(
-  past: History,
-  layers: [Layer],
-  trail: [PartId],
-  heads: [PartId; 2],
-  rank: Rank,
-) {
-  require are_layers(past, layers, trail), are_heads(past, heads, rank)
-  require layers.size == 2, layers[0].serves(heads[0], rank), layers[1].serves(heads[1], rank)
-  claim every at, id in trail {
+// Whether each layer's head is a root of this capture, and was traced for its turn or an earlier
+// one.
+spec fn all_serve(past: History, layers: [Layer], rank: Int) -> Bool {
+  every layer in layers {
+    is_listed(layer.head, past.demand.captures.get(rank) else []) and layer.first_rank <= rank
+  }
+}
+
+// Whether the trail has only what this capture needs, and leaves nothing unkept to follow.
+spec fn is_trail_of(past: History, trail: [PartId], rank: Int) -> Bool {
+  every at, id in trail {
     past.demand.needs(rank, id) and is_scanned(past, trail, at, rank)
   }
+}
 
-  claim every low, low_entry in layers[0].unkept_until {
-    every high, high_entry in layers[1].unkept_until {
-      if is_entry_for(rank, layers[0].unkept_until, low)
-          and is_entry_for(rank, layers[1].unkept_until, high) {
-        low_entry.1 + high_entry.1 == unkept_size(past, trail, rank)
-      }
+proof fn layer_adds_up(past: History, layer: Layer, below: [PartId], rank: Rank) {
+  require layer.is_traced(past), layer.trail[..layer.trail_start] == below
+  require all_serve(past, [layer], rank), is_trail_of(past, below, rank)
+  claim is_trail_of(past, layer.trail, rank)
+  claim every at, entry in layer.unkept_until {
+    if is_entry_for(rank, layer.unkept_until, at) {
+      unkept_size(past, below, rank) + entry.1 == unkept_size(past, layer.trail, rank)
     }
   }
 
-  prove trail == layers[0].trail[layers[0].trail_start..] + layers[1].trail[layers[1].trail_start..]
+  prove layer.trail == below + layer.trail[layer.trail_start..]
 }
 
-// A trail that has only what a capture needs, and leaves nothing unkept to follow, has its cost.
+// Such a trail has the capture's cost, once it has the roots.
 proof fn trace_is_exact(past: History, trail: [PartId], start: Int, rank: Rank) {
   require 0 <= start <= trail.size, rank < past.demand.captures.size, are_distinct(trail)
-  require every at, id in trail {
-    past.demand.needs(rank, id) and is_scanned(past, trail, at, rank)
-  }
-
-  require has_unkept(past, trail, past.demand.captures[rank], rank)
+  require is_trail_of(past, trail, rank), has_unkept(past, trail, past.demand.captures[rank], rank)
   claim past.cost(rank)
     == unkept_size(past, trail[..start], rank) + unkept_size(past, trail[start..], rank)
 
