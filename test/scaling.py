@@ -56,6 +56,18 @@ def check_indexes(pages, index_count, library_count):
     check(f"{index_count} indexes and {library_count} libraries", objects, roots, 10**7, rejected)
 
 
+def check_chain(revisions, rejected_count):
+    """Each revision is a delta from the one before, and the newest rank highest."""
+    objects = ["r1 1000"] + [f"r{at} 1000 r{at - 1}" for at in range(2, revisions + 1)]
+    roots = [f"r{at}" for at in range(revisions, 0, -1)]
+    budget = 1000 * (revisions - rejected_count)
+    rejected = [(at + 1, 1000 * (revisions - at), budget) for at in range(rejected_count)]
+    check(f"a chain with {rejected_count} rejected", objects, roots, budget, rejected)
+
+
+check_chain(1_000_000, 10)
+check_chain(1_000_000, 100)
+
 check_indexes(1_000_000, 3, 0)
 check_indexes(1_000_000, 8, 0)
 check_indexes(1_000_000, 1, 2)
