@@ -6,6 +6,7 @@ so the test holds on a slow or busy machine.
 """
 import os
 import pathlib
+import random
 import resource
 import shutil
 import subprocess
@@ -64,6 +65,45 @@ def check_chain(revisions, rejected_count):
     rejected = [(at + 1, 1000 * (revisions - at), budget) for at in range(rejected_count)]
     check(f"a chain with {rejected_count} rejected", objects, roots, budget, rejected)
 
+
+def check_drawn_chain(seed):
+    """However a chain is linked and captured, what's paid for before its turn should cost no time."""
+    rng = random.Random(seed)
+    revisions, reach = 600_000, rng.randint(1, 3)
+    log = " ".join([f"log {10**12}", *(f"r{at}" for at in range(revisions))])
+    objects = ["note 0", "font 50", f"video {10**12}", log]
+    shared = rng.choice([[], ["font"]])
+    for at in range(revisions):
+        earlier = [f"r{before}" for before in range(max(at - reach, 0), at)]
+        objects.append(" ".join([f"r{at} 1000", *earlier, *shared]))
+
+    # Each capture is a revision's number, or None, and one more root. The last needs the log, which
+    # makes each revision a part of its own even if it isn't captured.
+    copies, video_share = rng.choice([1, 2, 100]), rng.choice([0, 0.1, 0.9])
+    captures = [
+        (at - at % copies, "video" if rng.random() < video_share else "note")
+        for at in reversed(range(revisions))
+    ]
+    for _ in range(rng.choice([0, 1, 3])):
+        place = rng.choice([0, 20 * copies, rng.randrange(len(captures))])
+        captures[place:place] = [(None, rng.choice(["note", "video"]))] * 100_000
+    captures.append((revisions - 1, "log"))
+
+    budget = 1000 * (revisions - copies * rng.choice([10, 30, 100]))
+    roots, rejected, paid = [], [], 0
+    for rank, (at, other) in enumerate(captures, 1):
+        roots.append(other if at is None else f"r{at} {other}")
+        cost = 0 if at is None else max(1000 * (at + 1) + 50 * len(shared) - paid, 0)
+        cost += 0 if other == "note" else 10**12
+        if paid + cost <= budget:
+            paid += cost
+        else:
+            rejected.append((rank, cost, budget - paid))
+    check(f"chain {seed}", objects, roots, budget, rejected)
+
+
+for seed in range(8):
+    check_drawn_chain(seed)
 
 check_chain(1_000_000, 10)
 check_chain(1_000_000, 100)
