@@ -127,7 +127,8 @@ Start reading at src/plan.stet. `stet doc FILE --code` prints a file without its
    with its images is added up once, and is one step in any trace (src/bundles.stet).
 2. Each capture in turn marks its bundles, and is rolled back as soon as it overflows
    (src/collector.stet). What doesn't fit never will, so that's remembered (src/memory.stet). The
-   memory can only reject a capture: one that fits is always marked in full.
+   memory can only reject a capture: one that fits is always marked in full. After many rollbacks,
+   later captures are priced together, down to a large one that may fit and so pay for the rest.
 3. The rejected captures' exact costs are worked out afterward, from the turn at which each bundle
    was kept. Captures with the same large parts share one trace of them, however many there are
    (src/pricing.stet). Where the traces are large and all differ, 256 are made at once, a bit for

@@ -4,6 +4,7 @@
 // as much from the room. So nothing here goes stale.
 import ./bundles { Bundles }
 import ./history { History, Rank, are_turns, never_kept, owed_size }
+import ./lanes
 import ./marker { Marker }
 import ./pricing
 import ./web { is_flagged }
@@ -14,7 +15,7 @@ pub type Memory {
   is_capture_too_large: List<Bool>,
 
   // A step is a bundle or a reference. Once more than `max_steps` have been rolled back, it's
-  // quicker to price all of the remaining captures together.
+  // quicker to price the remaining captures together.
   steps_rolled_back: Int = 0,
   max_steps: Int,
 }
@@ -109,9 +110,7 @@ pub proof fn Memory.never_goes_stale(self, before: Marker, after: Marker) {
 pub fn Memory.note_rollback(edit self, rank: Size, edit marker: Marker, kept_at: [Rank]) {
   proved require @is_true_of(marker) and are_turns_before(rank, @bundled, kept_at, marker.is_kept)
   claim identical(@bundled, old @bundled) and @is_true_of(marker)
-  claim identical(marker.objects, old marker.objects) and marker.budget == old marker.budget
-  claim marker.is_kept == old marker.is_kept and marker.room == old marker.room
-  claim marker.own_bytes == old marker.own_bytes
+  claim keeps_the_same(old marker, marker)
 
   needs = @bundled.shared.needs
   @steps_rolled_back += steps_of_trail(marker)
@@ -121,9 +120,18 @@ pub fn Memory.note_rollback(edit self, rank: Size, edit marker: Marker, kept_at:
   }
 
   if @steps_rolled_back > @max_steps {
-    @screen(rank, marker, kept_at)
+    @screen(rank, edit marker, kept_at)
     @max_steps = 2 * @steps_rolled_back
   }
+}
+
+// Whether they differ only in their trails.
+pub spec fn keeps_the_same(before: Marker, after: Marker) -> Bool {
+  identical(after.objects, before.objects)
+    and after.budget == before.budget
+    and after.is_kept == before.is_kept
+    and after.room == before.room
+    and after.own_bytes == before.own_bytes
 }
 
 // Whether the flagged bundles were kept at these turns, all of which came before this rank's.
@@ -144,13 +152,21 @@ fn steps_of_trail(marker: Marker) -> Int {
   marker.trail.sum(bundle => 1 + marker.objects.needs.at(bundle).size)
 }
 
-// Finds all of the captures below this rank that wouldn't fit if their turn came now.
-fn Memory.screen(edit self, rank: Size, marker: Marker, kept_at: [Rank]) {
+// Finds the captures below this rank that wouldn't fit if their turn came now, as far down as
+// that's worth doing.
+fn Memory.screen(edit self, rank: Size, edit marker: Marker, kept_at: [Rank]) {
   proved require @is_true_of(marker) and are_turns_before(rank, @bundled, kept_at, marker.is_kept)
   claim identical(@bundled, old @bundled) and @is_true_of(marker)
+  claim keeps_the_same(old marker, marker)
 
-  is_open = List.filled_by(@bundled.capture_count, lower => lower > rank and not @rules_out(lower))
-  costs = pricing.extra_costs(History(@bundled, kept_at), is_open, pricing.Tuning {})
+  past = History(@bundled, kept_at)
+  var is_open =
+    List.filled_by(@bundled.capture_count, lower => lower > rank and not @rules_out(lower))
+  if @end_of_screen(is_open, past, edit marker) is some(end) {
+    for lower in end..is_open.size { is_open[lower] = false }
+  }
+
+  costs = pricing.extra_costs(past, is_open, pricing.Tuning {})
   prove every lower, roots in @bundled.demand().captures {
     if lower > rank {
       owed_size(@bundled.demand(), kept_at, lower)
@@ -161,4 +177,59 @@ fn Memory.screen(edit self, rank: Size, marker: Marker, kept_at: [Rank]) {
   for lower, cost in costs {
     if cost > marker.room { @is_capture_too_large[lower] = true }
   }
+}
+
+// Samples begin this far down, and each is a 32nd further than the last. So a million captures have
+// one batch of them.
+const first_sample = 512
+const sample_spacing = 32
+
+// About how many captures the lanes, on all their cores, price in the time of one trace.
+const captures_per_trace = 4 * lanes.lane_count
+
+// A large capture that fits is likely to be kept, and to pay for much of what those below it need,
+// as in a chain of revisions. Pricing those now could take far longer than their turns will. This
+// looks for such a capture in a sample, and returns its rank.
+fn Memory.end_of_screen(self, is_open: [Bool], past: History, edit marker: Marker) -> Int? {
+  claim keeps_the_same(old marker, marker)
+
+  ranks = @slow_to_price(is_open)
+  var samples = List<Rank>(), at = first_sample
+  while at < ranks.size {
+    samples.push(ranks[at])
+    at += at / sample_spacing
+  }
+
+  var steps_traced = 0
+  for (rank, bytes) in lanes.shared_costs(past, samples).sorted() {
+    if bytes > marker.room - @bundled.own_bytes(rank) { continue }
+    _ = marker.would_fit(@bundled.roots(rank))
+    steps = steps_of_trail(marker)
+    steps_traced += steps
+    count_below = ranks.size - ranks.partition_point(other => other < rank)
+    if steps_traced + steps * (count_below / captures_per_trace) > @max_steps { return Int(rank) }
+  }
+
+  none
+}
+
+// The open captures that may need a long trace which few others share.
+fn Memory.slow_to_price(self, is_open: [Bool]) -> List<Rank> {
+  var user_counts = List.filled(@bundled.shared.sizes.size, 0), ranks = List<Rank>()
+  for rank, flag in is_open {
+    if flag {
+      for root in @bundled.roots(rank) { user_counts[root] += 1 }
+    }
+  }
+
+  needs = @bundled.shared.needs
+  for rank, flag in is_open {
+    if flag
+        and @bundled.roots(rank)
+          .any(root => user_counts[root] < captures_per_trace and not needs.at(root).is_empty()) {
+      ranks.push(u32(rank))
+    }
+  }
+
+  ranks
 }

@@ -31,3 +31,22 @@ test "captures that each enter a chain lower down don't each retrace it" {
   captures = List.filled_by(400, rank => List.filled(1, 3999 - 5 * rank))
   expect traced_ranks(chain, captures, 1000).size < 10
 }
+
+test "a screen rules out the top of a chain, and ends soon after the first revision that fits" {
+  length = 20_000
+  chain = List.filled_by(length, link => (1, List.filled(min(link, 1), link - 1)))
+  captures = List.filled_by(length, rank => List.filled(1, length - 1 - rank))
+  bundled = Bundles.of(packed_of(chain), roots_of(captures))
+  kept_at = List.filled(bundled.shared.sizes.size, history.never_kept)
+  rejected_count = each(10, 1000)
+  var marker = Marker(bundled.shared, length - rejected_count), remembered = Memory(bundled)
+
+  is_open = List.filled_by(length, rank => rank > 0)
+  end = remembered.end_of_screen(is_open, History(bundled, kept_at), edit marker)
+  expect end is some(rank) and rejected_count <= rank < 1100
+
+  remembered.screen(0, edit marker, kept_at)
+  for lower in 1..length {
+    expect remembered.rules_out(lower) == (lower < rejected_count)
+  }
+}
