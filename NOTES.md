@@ -54,8 +54,9 @@ None.
   the exit code is 2. Renaming or replacing it, or changing its permissions, may count as a change.
 - No two inputs can be the same file or pipe.
 - An empty output folder is replaced by a new one, which doesn't keep its group or access list. It
-  can't be named as `.` or by a link, and the folder above it has to exist. An output folder that
-  can't be used is only reported once the plan has been worked out.
+  can't be named as `.` or by a link, and the folder above it has to exist. One that another user
+  owns is refused with "it already exists". An output folder that can't be used is only reported
+  once the plan has been worked out.
 - If the summary can't be printed, the exit code isn't 0, though the lists have been saved.
 - A rank is a capture's position, from 1, so there are no ties. Each list is in its input's order.
 - The sizes have to add up to less than 2^63 bytes, and there can be at most 2^30 objects and 2^30

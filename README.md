@@ -24,10 +24,11 @@ deletes nothing itself.
 | [captures](example/captures) | `NAME ROOT-OBJECT...`, with the highest rank first |
 | [mirror](example/mirror), with `--mirror` | `NAME BYTES`, for what the mirror holds now. It may be empty. |
 
-Spaces or tabs separate the fields, so a name can't have them. Lines end in LF or CR LF. Blank
-lines and comments are skipped. A line is a comment if its first word has nothing but `#`, as in
-`# note`, `## note` or `####`. The budget is in bytes, or has a unit: KB is 1,000 and KiB is 1,024.
-Byte order marks are dropped from the very start of any line. One that's later in a name stays.
+Spaces, tabs or form feeds separate the fields, so a name can't have them. Lines end in LF or CR LF.
+Byte order marks are dropped from the very start of any line, but one that's later in a name stays.
+Blank lines and comments are skipped. A line is a comment if its first word has nothing but `#`, as
+in `# note`, `## note` or `####`. The budget is in bytes, or has a unit: KB is 1,000 and KiB is
+1,024.
 
 These are mistakes, since each could lose part of an input unnoticed:
 - A last line with no ending, even if it's a comment or only spaces. The file may have been cut
@@ -45,14 +46,16 @@ These are mistakes, since each could lose part of an input unnoticed:
 | steps.tsv, with `--mirror` | action, name, bytes on the mirror after it |
 | mirror.tsv, with `--mirror` | name, bytes, for what the mirror holds after the last step |
 
-The output folder has to be new or empty, and gets all of its files or none. The exit code is 0 even
-if captures were rejected. It's 1 for a mistake in an input, 2 for a wrong option or an input that
-can't be read or that changes meanwhile, and 3 if the lists couldn't be saved. An option that's
-given twice is wrong, in any spelling and even with the same value.
+The output folder has to be new, or empty and your own, and gets all of its files or none.
+
+The exit code is 0 even if captures were rejected. It's 1 for a mistake in an input, 2 for a wrong
+option or an input that can't be read or that changes meanwhile, and 3 if the lists couldn't be
+saved. An option that's given twice is wrong, in any spelling and even with the same value.
 
 Let whatever writes the inputs finish first, and check that it succeeded. A cut that falls exactly
 at the end of a line can't be seen. What's left can look like a smaller archive, and what only its
-lost lines needed would be evicted.
+lost lines needed would be evicted. So a command that fails in a pipe can pass for a whole input, or
+for an empty mirror.
 
 ## Joining several crawls
 
@@ -110,7 +113,8 @@ steps come in this order:
 
 The steps end before the first copy that would go over `--copy-limit`, with nothing retired for it.
 If that's the run's very first copy, no run could get further, so the exit code is 2, the message
-names the object, and nothing is written.
+names the object, and nothing is written. So one object that's larger than the limit holds up every
+copy after it, until the limit is raised.
 
 The listing follows the other inputs' rules, and a repeated name or a third word in it is a mistake.
 It's all that a run knows of the mirror:
@@ -142,16 +146,18 @@ each object to the one capture that copies or deletes it (src/shares.stet).
 
 These times are on four cores, from reading cached files to syncing the lists, and vary by about a
 fifth. `bench/time.sh shuffled tmp/rankmark` makes and times the first two archives, and the others
-are from test/archives.py.
+are from test/archives.py and test/scaling.py.
 
 | Archive | Objects | Captures | Time | Memory |
 |-|-:|-:|-:|-:|
 | 4,000 sites (1.75 GB of input), at 1%, 10% or 60% of its bytes | 10 million | 1 million | 1.5 s | 1,070 MB |
 | cross-linked (320 MB of input), at 2% | 1 million | 10,000 | 0.36 s | 170 MB |
 | sites that share themes and libraries | 1.1 million | 100,000 | 0.3 s | 100 MB |
-| pages that each mix several overlapping themes | 1.1 million | 100,000 | 2 to 8 s, by budget | 170 MB |
+| pages that each mix several overlapping themes | 1.1 million | 100,000 | 1 to 3 s, by budget | 150 MB |
+| pages that all need the same eight indexes | 2 million | 1 million | 0.6 s | 280 MB |
 | one huge cycle | 1.1 million | 100,000 | 1 s | 120 MB |
-| a chain of revisions | 1.1 million | 100,000 | 0.7 s | 90 MB |
+| a chain of revisions, with a hundred rejected | 1 million | 1 million | 0.6 s | 190 MB |
+| a chain of revisions, nearly all rejected | 1.1 million | 100,000 | 0.7 s | 90 MB |
 | the same, larger | 11 million | 1 million | 37 s | 640 MB |
 
 In three cases the time still grows with the number of rejected captures times the size of a part.
@@ -160,6 +166,9 @@ In three cases the time still grows with the number of rejected captures times t
   also needed separately. With a million such files, 100,000 captures take about 10 s.
 - They need the same such part, and each only stops fitting shortly before its turn. An input that's
   built for that takes a minute for 4,000 rejections.
+
+The memory finds a large capture that fits by sampling. If only one in hundreds does, it can miss
+them, and price the rest of a chain as if none of it were kept.
 
 Most of the memory is the names. An input file is read twice and isn't held, but a pipe is held
 whole. An input with a mistake is read again by a plain reader, which is far slower and larger:
@@ -211,6 +220,7 @@ its objects without being withdrawn.
 
 **Parts of reading and writing**, each taken alone:
 - A size is read as its digits say, or refused if it isn't a whole number below 2^63.
+- No name that's picked out of a piece of an input begins with a byte order mark.
 - Names are stored unchanged and in order, in batches called *pages*. Looking one up never finds a
   different name.
 - Once the repeats have been found, each object gets its lines' size and just the needs that they
@@ -232,7 +242,8 @@ If one of these failed, the run would panic and save nothing.
 - Splitting the inputs into pieces, lines and words, storing each name's size and needs, finding
   every name that's there, and refusing each kind of mistake. All of that is compared with the plain
   reader, and test/untidy.py tries it at full size. So it's only tested that an input which stops
-  partway through a line is refused, and that only blank lines and comments are skipped.
+  partway through a line is refused, that only blank lines and comments are skipped, and that byte
+  order marks at the starts of lines change nothing.
 - Finding which lines are repeats, giving an object its first line's place, and counting it once
   toward the limit on sizes. So it's only tested that an input joined to itself gets the same
   answer. All six files are compared with a plain model's, and test/joined.py tries millions of
@@ -242,12 +253,13 @@ If one of these failed, the run would panic and save nothing.
 - Putting each page's rows in the right place in the right file, and saving the files together
   through a crash. The lists are compared with a plain model's, on generated graphs.
 - The exact order of an update's steps, such as which capture is retired and that it's no sooner
-  than need be, and the copy at which a limit ends them. So is writing steps.tsv and mirror.tsv, and
-  that one night follows on from another. They're compared with a plain model's, and
-  test/updates.py checks every step on four large mirrors.
-- Reading the budget and the limit, the summary, the messages and the exit codes.
+  than need be, that broken captures are withdrawn first, and the copy at which a limit ends them.
+  So is writing steps.tsv and mirror.tsv, and that one night follows on from another. They're
+  compared with a plain model's, and test/updates.py checks every step on four large mirrors.
+- Reading the options and refusing a repeated one, the summary, the messages and the exit codes.
 - That a run finishes, and how fast. test/large.py runs the built program on five large archives,
-  and traces again every kept capture and about 2,000 of the rejected ones in each.
+  and traces again every kept capture and about 2,000 of the rejected ones in each. test/scaling.py
+  times it on shared indexes and on chains.
 
 The limits of 2^30 objects and references have no test, since reaching them takes gigabytes. The one
 on references has been tried by hand, on both sides of it, with repeats and without.
