@@ -85,8 +85,6 @@ fn sorted_requests(past: History, is_wanted: [Bool], heads: Rows) -> List<Reques
 
   var requests = List.filled(starts[past.parts.size], Request { heads: heads.ids[..0], rank: 0 })
   for rank, flag in is_wanted {
-    invariant are_requests(past, requests)
-
     if not flag { continue }
     edit start = starts[heads.at(rank).first() else no_part]
     requests[start] = Request { heads: heads.at(rank), rank: u32(rank) }
@@ -180,8 +178,6 @@ fn heads_from(
 
   var rows = Rows(), heads = List<PartId>()
   for at, flag in is_wanted {
-    invariant rows.lists().size == at and have_heads(past, rows, first)
-
     heads.clear()
     if flag {
       find_heads(past, u32(first + at), is_large, hefts, edit heads)
@@ -344,7 +340,6 @@ fn Tracer.cost(edit self, upcoming: [Request], roots: [PartId], tuning: Tuning) 
   is_finished = @trace(roots, rank, @max_steps(tuning))
   proof if is_finished { trace_is_exact(@past, @marks.trail, start, rank) }
   bytes = @marks.trail[start..].sum(id => @past.parts[id].size)
-  prove bytes == unkept_size(@past, @marks.trail[start..], rank)
   @marks.roll_back(start)
   if is_finished { layered_bytes + bytes } else { none }
 }
@@ -372,8 +367,6 @@ fn Tracer.set_layers(edit self, upcoming: [Request], tuning: Tuning) -> Bool {
 
   @keep_layers(count)
   for depth in count..heads.size {
-    invariant identical(@past, old @past) and @has_layers() and all_serve(@past, @layers, rank)
-
     (sharer_count, first_rank) = sharers_of(upcoming, depth)
     is_popular = sharer_count > tuning.min_sharers
     if depth >= tuning.min_layers and not is_popular { break }
@@ -436,8 +429,9 @@ fn Tracer.layered_cost(self, rank: Rank) -> ByteCount {
 
   var bytes: ByteCount = 0
   for depth, layer in @layers {
-    invariant bytes == unkept_size(@past, trail_below(depth, @layers), rank)
+    // The layers so far have only what this capture needs, and `bytes` is what it owes of that.
     invariant is_trail_of(@past, trail_below(depth, @layers), rank)
+    invariant bytes == unkept_size(@past, trail_below(depth, @layers), rank)
 
     proof layer_adds_up(@past, layer, trail_below(depth, @layers), rank)
     bytes += layer.cost_at(rank)

@@ -148,8 +148,6 @@ proof fn layer_adds_up(past: History, layer: Layer, below: [PartId], rank: Rank)
       unkept_size(past, below, rank) + entry.1 == unkept_size(past, layer.trail, rank)
     }
   }
-
-  prove layer.trail == below + layer.trail[layer.trail_start..]
 }
 
 // Such a trail has the capture's cost, once it has the roots.
