@@ -6,20 +6,63 @@ import server/scenarios {
 import ./model
 import ./samples
 
-const objects_text = "film 10 style video\nhome 20 style\nstyle 5\nvideo 900\nstray 1\n"
-const captures_text = "premiere film\nfront home\n"
+// The files that a test begins with, each under its field's name.
+pub data Inputs { objects: Text, captures: Text, mirror: Text? = none }
 
-fn with_tool(scene: fn()) {
-  scenarios.run(
-    main,
-    autostart: false,
-    files: [("objects", objects_text), ("captures", captures_text)],
-    scene,
+pub fn with_inputs(inputs: Inputs, scene: fn()) {
+  var files: List<(Str, [u8])> = [("objects", inputs.objects), ("captures", inputs.captures)]
+  if inputs.mirror is some(listing) { files.push(("mirror", listing)) }
+  scenarios.run(main, autostart: false, files: files, scene)
+}
+
+// In 100 bytes, the home page fits and the film doesn't.
+pub const film_site = Inputs {
+  objects: "film 10 style video\nhome 20 style\nstyle 5\nvideo 900\nstray 1\n",
+  captures: "premiere film\nfront home\n",
+}
+
+// In 60 bytes, A and B fit. The mirror was filled when C and D ranked higher.
+pub const four_pages = Inputs {
+  objects: "css 10\na 20 css\nb 30 css\nc 25\nd 15\n",
+  captures: "A a\nB b\nC c\nD d\n",
+  mirror: "d 15\nc 25\nold 7\ncss 10\n",
+}
+
+const two_crawls = Inputs {
+  objects: "font 20\nstyle 10 font\nnews 5 style\nfont 20\nstyle 10 font\nabout 3 style\n",
+  captures: "N news\nA about\n",
+}
+
+pub const cut_short =
+  "this line has no ending, so the file may have been cut short; if it's whole, end the line"
+
+pub const no_captures = "captures: this input names no captures, so every object would be evicted"
+
+pub fn tabbed(rows: [Str]) -> Text { rows.map(row => row.replace(" ", "\t") + "\n").join("") }
+
+// The run has to give just this message and exit code, and write nothing.
+pub fn expect_failure(arguments: Str, exit_code: Int, message: Str) {
+  expect run_command("{arguments} -o plan")
+    == CommandResult { exit_code, stderr: "rankmark: {message}\n" }
+  expect read_file("plan/evict-objects.tsv") is none
+}
+
+pub fn expect_mistake(objects: Str, captures: Str, message: Str) {
+  with_inputs(
+    Inputs { objects, captures },
+    () => expect_failure("objects captures -b 100", 1, message),
+  )
+}
+
+test "an input that's missing is reported, and no list is written" with scenarios {
+  with_inputs(
+    film_site,
+    () => expect_failure("gone captures -b 1", 2, "gone: no such file or folder"),
   )
 }
 
 test "writes the four lists and a summary" with scenarios {
-  with_tool(() => {
+  with_inputs(film_site, () => {
     expect run_command("objects captures --budget 100 --out plan")
       == CommandResult { stdout: "kept 1 of 2 captures and 2 of 5 objects, in 25 of 100 bytes\n" }
     expect read_file("plan/keep-captures.tsv") == "front\t2\t25\t100\n"
@@ -32,17 +75,15 @@ test "writes the four lists and a summary" with scenarios {
 test "the lists match the model" (seed: u64) with scenarios {
   sample = samples.tangle(seed, 12)
   (objects, captures) = model.texts(sample)
-  with_tool(() => {
-    if sample.captures.is_empty() { return expect_mistake(objects, captures, no_captures) }
-    write_file("objects", objects)
-    write_file("captures", captures)
+  if sample.captures.is_empty() { return expect_mistake(objects, captures, no_captures) }
+  with_inputs(Inputs { objects, captures }, () => {
     expect run_command("objects captures -b {sample.budget} -o plan").exit_code == 0
     for name, text in model.lists(sample) { expect read_file("plan/{name}") == text }
   })
 }
 
 test "each number in the summary counts its own thing" with scenarios {
-  with_tool(() => {
+  with_inputs(film_site, () => {
     write_file("captures", "a film\nb home\nc film\nd style\ne home\nf video\n")
     expect run_command("objects captures --budget 100 --out plan").stdout
       == "kept 3 of 6 captures and 2 of 5 objects, in 25 of 100 bytes\n"
@@ -50,7 +91,7 @@ test "each number in the summary counts its own thing" with scenarios {
 }
 
 test "a budget may have a unit" with scenarios {
-  with_tool(() => {
+  with_inputs(film_site, () => {
     expect run_command("objects captures -b 1.5KB -o a").stdout.ends_with("935 of 1,500 bytes\n")
     expect run_command("objects captures -b 1KiB -o b").stdout.ends_with("935 of 1,024 bytes\n")
     expect run_command("objects captures -b 0 -o c").stdout.ends_with(" 0 of 0 bytes\n")
@@ -61,122 +102,16 @@ test "a budget may have a unit" with scenarios {
   })
 }
 
-test "input that's missing or wrong is reported, and no list is written" with scenarios {
-  with_tool(() => {
-    expect run_command("gone captures -b 1 -o plan")
-      == CommandResult { exit_code: 2, stderr: "rankmark: gone: no such file or folder\n" }
-    write_file("captures", "front home\nnews paper\n")
-    expect run_command("objects captures -b 1 -o plan") == CommandResult {
-      exit_code: 1,
-      stderr: "rankmark: captures: line 2: there's no object with this name: paper\n",
-    }
-
-    write_file("objects", "home\n")
-    expect run_command("objects captures -b 1 -o plan") == CommandResult {
-      exit_code: 1,
-      stderr: "rankmark: objects: line 1: this object has no size: home\n",
-    }
-
-    expect read_file("plan/evict-objects.tsv") is none
-  })
-}
-
-test "lines that end in CR alone aren't taken for one long comment" with scenarios {
-  with_tool(() => {
-    write_file("captures", "# best first\rpremiere film\rfront home\r")
-    expect run_command("objects captures -b 100 -o plan") == CommandResult {
-      exit_code: 1,
-      stderr: "rankmark: captures: line 1: a line has to end in LF, but only a CR comes before"
-        + " this: premiere\n",
-    }
-  })
-}
-
-// The run has to give just this message, exit with 1 and write nothing.
-fn expect_mistake(objects: Str, captures: Str, message: Str) {
-  write_file("objects", objects)
-  write_file("captures", captures)
-  expect run_command("objects captures -b 100 -o plan")
-    == CommandResult { exit_code: 1, stderr: "rankmark: {message}\n" }
-  expect read_file("plan/evict-objects.tsv") is none
-}
-
-const cut_short =
-  "this line has no ending, so the file may have been cut short; if it's whole, end the line"
-
-test "a page isn't kept without the font that was cut from its line" with scenarios {
-  with_tool(() => {
-    expect_mistake("style 5\nfont 20\npage 10 style", "home page\n", "objects: line 3: {cut_short}")
-    write_file("objects", "style 5\nfont 20\npage 10 style font\n")
-    expect run_command("objects captures -b 100 -o plan")
-      == CommandResult { stdout: "kept 1 of 1 capture and 3 of 3 objects, in 35 of 100 bytes\n" }
-  })
-}
-
-test "a last line needs its ending, whatever is on it" with scenarios {
-  captures = each("x a\ny ban", "x a\r\n# next site\r", "x a\n#", "x a\n  ", "x a\n\r")
-  with_tool(() => expect_mistake("a 5\r\nbanner 6\r\n", captures, "captures: line 2: {cut_short}"))
-}
-
-test "a cut is reported after a word that follows a CR, and before its input's other mistakes"
-    with scenarios {
-  with_tool(() => {
-    expect_mistake(
-      "a 5\nb 6\rc",
-      "x a\n",
-      "objects: line 2: a line has to end in LF, but only a CR comes before this: c",
-    )
-    expect_mistake("a\nb 6 c\nd 7", "x a\ry a\n", "objects: line 3: {cut_short}")
-    expect_mistake("a 5\n", "x\nx b\ny a", "captures: line 3: {cut_short}")
-    expect_mistake("a 5 b\n", "x a", "objects: line 1: there's no object with this name: b")
-  })
-}
-
-const no_captures = "captures: this input names no captures, so every object would be evicted"
-
-test "a ranking with nothing in it doesn't evict everything" with scenarios {
-  objects = each("a 5\nb 6\n", "")
-  captures = each("", "# name roots\n\n", " \r\n", "\u{feff}")
-  with_tool(() => expect_mistake(objects, captures, no_captures))
-}
-
-test "a cut, or a mistake in the objects, is reported before an empty ranking" with scenarios {
-  with_tool(() => {
-    expect_mistake("a 5\n", "# name ro", "captures: line 1: {cut_short}")
-    expect_mistake("a 5 b\n", "", "objects: line 1: there's no object with this name: b")
-  })
-}
-
-test "a name that begins with # isn't taken for a comment" with scenarios {
-  problem = "a name can't begin with #, and a comment needs a space after it"
-  with_tool(() => {
-    expect_mistake("a 5\nb 6\n", "#metoo a\ny b\n", "captures: line 1: {problem}: #metoo")
-    expect_mistake("a 5\n ##b 6\n", "#metoo a\n", "objects: line 2: {problem}: ##b")
-    expect_mistake("#note\na 5\n", "x a\n", "objects: line 1: {problem}: #note")
-    expect_mistake("a 5\n", "#note\n", "captures: line 1: {problem}: #note")
-    expect_mistake("a 5\n", "#metoo a\ny a", "captures: line 2: {cut_short}")
-  })
-}
-
-test "a comment may start with any number of #, and a name may have one later" with scenarios {
-  with_tool(() => {
-    write_file("objects", "####\n# name bytes\n#\na#1 5\n  ## b 9\nb 6\n")
-    write_file("captures", "#\told b\nme#too a#1\n")
-    expect run_command("objects captures -b 100 -o plan")
-      == CommandResult { stdout: "kept 1 of 1 capture and 1 of 2 objects, in 5 of 100 bytes\n" }
-  })
-}
-
 test "a small input that changes is reported too, and no list is written" with scenarios {
-  with_tool(() => {
+  with_inputs(film_site, () => {
     var exit_codes = List<Int>()
     for operation in 1..=20 {
-      write_file("objects", objects_text)
+      write_file("objects", film_site.objects)
       (result, _) = sim.pause_at_file_operation(
         operation,
         1m,
         () => run_command("objects captures -b 100 -o plan{operation}"),
-        _ => write_file("objects", objects_text + "late 1\n"),
+        _ => write_file("objects", film_site.objects + "late 1\n"),
       )
 
       exit_codes.push(result.exit_code)
@@ -193,7 +128,7 @@ test "a small input that changes is reported too, and no list is written" with s
 }
 
 test "a folder that has something in it is left alone" with scenarios {
-  with_tool(() => {
+  with_inputs(film_site, () => {
     expect run_command("objects captures -b 100 -o plan").exit_code == 0
     expect run_command("objects captures -b 0 -o plan") == CommandResult {
       exit_code: 3,
@@ -205,39 +140,28 @@ test "a folder that has something in it is left alone" with scenarios {
 }
 
 test "whatever fails, there are all of the lists or none" with scenarios {
-  with_tool(() => check_all_or_nothing("objects captures -b 100 -o plan"))
+  with_inputs(film_site, () => check_all_or_nothing("objects captures -b 100 -o plan"))
 }
 
 test "two runs with one output folder don't mix their lists" with scenarios {
-  with_tool(
+  with_inputs(
+    film_site,
     () => check_concurrent(
       "objects captures -b 100 -o plan",
       "objects captures -b 1000 -o plan",
       busy: ["busy"],
-    )
+    ),
   )
 }
 
-const ranked_again: List<(Str, [u8])> = [
-  ("objects", "css 10\na 20 css\nb 30 css\nc 25\nd 15\n"),
-  ("captures", "A a\nB b\nC c\nD d\n"),
-  ("mirror", "d 15\nc 25\nold 7\ncss 10\n"),
-]
-
 const kept_two = "kept 2 of 4 captures and 3 of 5 objects, in 60 of 60 bytes\n"
-
-fn with_mirror(scene: fn()) {
-  scenarios.run(main, autostart: false, files: ranked_again, scene)
-}
 
 fn update_with(flags: Str) -> CommandResult {
   run_command("objects captures -b 60 -o plan --mirror {flags}")
 }
 
-fn tabbed(rows: [Str]) -> Text { rows.map(row => row.replace(" ", "\t") + "\n").join("") }
-
 test "gives the steps that update a mirror, and what they leave" with scenarios {
-  with_mirror(() => {
+  with_inputs(four_pages, () => {
     expect update_with("mirror") == CommandResult {
       stdout: kept_two
         + "copy 2 objects (50 bytes) and delete 3 objects (47 bytes), leaving 0 bytes to copy\n",
@@ -253,14 +177,14 @@ test "gives the steps that update a mirror, and what they leave" with scenarios 
 }
 
 test "without a mirror, there are only the four lists" with scenarios {
-  with_mirror(() => {
+  with_inputs(four_pages, () => {
     expect run_command("objects captures -b 60 -o plan") == CommandResult { stdout: kept_two }
     expect read_file("plan/steps.tsv") is none and read_file("plan/mirror.tsv") is none
   })
 }
 
 test "an object with the wrong size is deleted at that size, and copied again" with scenarios {
-  with_mirror(() => {
+  with_inputs(four_pages, () => {
     write_file("mirror", "# name bytes\nb 30\ncss 1\na 20\n")
     expect update_with("mirror").stdout
       == kept_two
@@ -274,7 +198,7 @@ test "an object with the wrong size is deleted at that size, and copied again" w
 
 test "a mirror that's wrong, missing or another input is reported, and nothing is written"
     with scenarios {
-  with_mirror(() => {
+  with_inputs(four_pages, () => {
     write_file("cut", "d 15\nc 2")
     write_file("long", "d 15\nc 25 d\n")
     for (path, exit_code, message) in [
@@ -294,25 +218,15 @@ test "a mirror that's wrong, missing or another input is reported, and nothing i
   })
 }
 
-test "no written name begins with a byte order mark, so the next run reads the same names"
-    with scenarios {
-  with_mirror(() => {
-    write_file("objects", "\u{feff}\u{feff}a 1\n\u{feff}b\u{feff} 2\n")
-    write_file("captures", "\u{feff}\u{feff}A a b\u{feff}\n")
-    expect update_with("mirror").exit_code == 0
-    listing = each("mirror.tsv", "keep-objects.tsv")
-    expect read_file("plan/{listing}") == "a\t1\nb\u{feff}\t2\n"
-    expect run_command("objects captures -b 60 -o next --mirror plan/{listing}").exit_code == 0
-    expect read_file("next/steps.tsv") == "publish\tA\t3\n"
-  })
-}
-
 test "whatever fails, there are all six files or none" with scenarios {
-  with_mirror(() => check_all_or_nothing("objects captures -b 60 -o plan --mirror mirror"))
+  with_inputs(
+    four_pages,
+    () => check_all_or_nothing("objects captures -b 60 -o plan --mirror mirror"),
+  )
 }
 
 test "a limit ends the steps early, and the next night goes on from mirror.tsv" with scenarios {
-  with_mirror(() => {
+  with_inputs(four_pages, () => {
     expect update_with("mirror --copy-limit 49").stdout
       == kept_two
         + "copy 1 object (20 bytes) and delete 2 objects (22 bytes), leaving 30 bytes to copy\n"
@@ -331,7 +245,7 @@ test "a limit ends the steps early, and the next night goes on from mirror.tsv" 
 }
 
 test "a limit that stops the very first copy is refused, and nothing is written" with scenarios {
-  with_mirror(() => {
+  with_inputs(four_pages, () => {
     expect update_with("mirror --copy-limit 19") == CommandResult {
       exit_code: 2,
       stderr: "rankmark: the next object to copy has 20 bytes, so --copy-limit has to be at least that: a\n",
@@ -342,7 +256,7 @@ test "a limit that stops the very first copy is refused, and nothing is written"
 }
 
 test "nothing is retired for the copy that the limit stops" with scenarios {
-  with_mirror(() => {
+  with_inputs(four_pages, () => {
     write_file("objects", "p 5 q\nq 30 p\nfont 20\nx 10 font\ny 10 font\nz 15\n")
     write_file("captures", "P p\nX x\nY y\nZ z\n")
     write_file("mirror", "z 15\ny 10\nx 10\nfont 20\n")
@@ -353,7 +267,7 @@ test "nothing is retired for the copy that the limit stops" with scenarios {
 }
 
 test "a mirror may be empty, and an empty object is copied like any other" with scenarios {
-  with_mirror(() => {
+  with_inputs(four_pages, () => {
     write_file("objects", "empty 0\npage 1000 empty film\nfilm 2500\n")
     write_file("captures", "home page\n")
     write_file("mirror", "")
@@ -367,7 +281,7 @@ test "a mirror may be empty, and an empty object is copied like any other" with 
 }
 
 test "a limit has to be a size, and needs a mirror" with scenarios {
-  with_mirror(() => {
+  with_inputs(four_pages, () => {
     for (flags, message) in [
       ("--copy-limit 50", "--copy-limit needs --mirror"),
       ("--mirror mirror --copy-limit lots", "--copy-limit has to be a size"),
@@ -380,18 +294,9 @@ test "a limit has to be a size, and needs a mirror" with scenarios {
   })
 }
 
-const two_crawls: List<(Str, [u8])> = [
-  ("objects", "font 20\nstyle 10 font\nnews 5 style\nfont 20\nstyle 10 font\nabout 3 style\n"),
-  ("captures", "N news\nA about\n"),
-]
-
-fn with_crawls(scene: fn()) {
-  scenarios.run(main, autostart: false, files: two_crawls, scene)
-}
-
 test "an object that two crawls list is charged once, and has its first line's place"
     with scenarios {
-  with_crawls(() => {
+  with_inputs(two_crawls, () => {
     expect run_command("objects captures -b 38 -o plan")
       == CommandResult { stdout: "kept 2 of 2 captures and 4 of 4 objects, in 38 of 38 bytes\n" }
     expect read_file("plan/keep-objects.tsv")
@@ -403,7 +308,7 @@ test "an object that two crawls list is charged once, and has its first line's p
 }
 
 test "a repeat's size is compared as a number, and counts once toward the limit" with scenarios {
-  with_crawls(() => {
+  with_inputs(two_crawls, () => {
     write_file("objects", "a 5\nb 6\n# second crawl\n\ta  05\r\nb\t6\r\n# third crawl\na 5\n")
     write_file("captures", "x a\n")
     expect run_command("objects captures -b 100 -o plan")
@@ -416,7 +321,7 @@ test "a repeat's size is compared as a number, and counts once toward the limit"
 }
 
 test "an object that two crawls list is copied once" with scenarios {
-  with_crawls(() => {
+  with_inputs(two_crawls, () => {
     write_file("mirror", "old 7\nfont 20\n")
     expect run_command("objects captures -b 38 -o plan --mirror mirror") == CommandResult {
       stdout: "kept 2 of 2 captures and 4 of 4 objects, in 38 of 38 bytes\n"
@@ -433,40 +338,41 @@ test "an object that two crawls list is copied once" with scenarios {
 }
 
 test "a second size is a mistake, and so is a repeat in the captures or the mirror" with scenarios {
-  with_crawls(() => {
+  with_inputs(two_crawls, () => {
     write_file("mirror", "stray 7\nfont 20\nstray 7\n")
     expect run_command("objects captures -b 38 -o plan --mirror mirror") == CommandResult {
       exit_code: 1,
       stderr: "rankmark: mirror: line 3: there's already an object with this name: stray\n",
     }
-
-    expect_mistake(
-      "logo 5\npage 7 logo\nlogo 5\nlogo 6\n",
-      "home page\n",
-      "objects: line 4: there's already an object with this name and a different size: logo",
-    )
-    expect_mistake(
-      "page 7\npage 7\n",
-      "home page\nhome page\n",
-      "captures: line 2: there's already a capture with this name: home",
-    )
   })
+
+  expect_mistake(
+    "logo 5\npage 7 logo\nlogo 5\nlogo 6\n",
+    "home page\n",
+    "objects: line 4: there's already an object with this name and a different size: logo",
+  )
+  expect_mistake(
+    "page 7\npage 7\n",
+    "home page\nhome page\n",
+    "captures: line 2: there's already a capture with this name: home",
+  )
 }
 
 test "a page isn't kept without the font that only a later crawl saw it need" with scenarios {
-  with_crawls(() => {
+  with_inputs(two_crawls, () => {
     write_file("objects", "logo 5\npage 7 logo\nfont 20\npage 7 font\n")
     write_file("captures", "home page\n")
     expect run_command("objects captures -b 32 -o roomy")
       == CommandResult { stdout: "kept 1 of 1 capture and 3 of 3 objects, in 32 of 32 bytes\n" }
     expect run_command("objects captures -b 31 -o tight").exit_code == 0
     expect read_file("tight/evict-captures.tsv") == tabbed(["home 1 32 31"])
-    expect_mistake(
-      "page 7\npage 7 font\n",
-      "home page\n",
-      "objects: line 2: there's no object with this name: font",
-    )
   })
+
+  expect_mistake(
+    "page 7\npage 7 font\n",
+    "home page\n",
+    "objects: line 2: there's no object with this name: font",
+  )
 }
 
 test "all six files match the model, however many lines list each object" (seed: u64)
@@ -475,7 +381,7 @@ test "all six files match the model, however many lines list each object" (seed:
   mirror = samples.mirror_for(sample, seed)
   night = model.update(sample, mirror)
   (objects, captures) = model.texts(sample)
-  with_crawls(() => {
+  with_inputs(two_crawls, () => {
     write_file("captures", captures)
     write_file("mirror", model.mirror_text(mirror))
     var summaries = Set<Text>()
@@ -493,55 +399,9 @@ test "all six files match the model, however many lines list each object" (seed:
   })
 }
 
-test "a page isn't kept without its font when each joined list begins with a byte order mark"
-    with scenarios {
-  with_crawls(() => {
-    write_file("objects", "\u{feff}page 7 logo\nlogo 3\n\u{feff}page 7 font\nfont 20\n")
-    write_file("captures", "old page\n")
-    expect run_command("objects captures -b 100 -o plan")
-      == CommandResult { stdout: "kept 1 of 1 capture and 3 of 3 objects, in 30 of 100 bytes\n" }
-    expect read_file("plan/keep-objects.tsv") == tabbed(["page 7", "logo 3", "font 20"])
-  })
-}
-
-test "marks are dropped from the start of any line of any input, and stay later in a name"
-    with scenarios {
-  with_crawls(() => {
-    write_file("objects", "a 5\n\u{feff}\u{feff}# crawl 2\r\nb 6\nb\u{feff} 2\n\u{feff}")
-    write_file("captures", "x a\n\u{feff}\n\u{feff}y b\n")
-    write_file("mirror", "a 5\n\u{feff}b 6\n")
-    expect run_command("objects captures -b 100 -o plan --mirror mirror") == CommandResult {
-      stdout: "kept 2 of 2 captures and 2 of 3 objects, in 11 of 100 bytes\n"
-        + "copy 0 objects (0 bytes) and delete 0 objects (0 bytes), leaving 0 bytes to copy\n",
-    }
-
-    expect read_file("plan/evict-objects.tsv") == "b\u{feff}\t2\n"
-  })
-}
-
-test "a mark doesn't hide an object's second size" with scenarios {
-  with_crawls(
-    () => expect_mistake(
-      "logo 5\npage 7 logo\n\u{feff}logo 6\n",
-      "home page\n",
-      "objects: line 3: there's already an object with this name and a different size: logo",
-    )
-  )
-}
-
-test "a first word that still begins with a mark is a mistake" with scenarios {
-  with_crawls(
-    () => expect_mistake(
-      "a 5\n \u{feff}b 6\n",
-      "x a\n",
-      `objects: line 2: a name can't begin with a byte order mark: \xef\xbb\xbfb`,
-    )
-  )
-}
-
 test "a capture whose font has changed size is withdrawn before the font is deleted"
     with scenarios {
-  with_mirror(() => {
+  with_inputs(four_pages, () => {
     write_file("objects", "page 7 font\nfont 21\nnews 9\n")
     write_file("captures", "N news\nP page\n")
     write_file("mirror", "page 7\nfont 20\n")
@@ -555,7 +415,7 @@ test "a capture whose font has changed size is withdrawn before the font is dele
 
 test "broken captures are withdrawn from the lowest rank up, if any root is listed at any size"
     with scenarios {
-  with_mirror(() => {
+  with_inputs(four_pages, () => {
     write_file("objects", "page 7 font\nfont 21\nnews 9\nquiz 4\nextra 2\nfresh 5 font\n")
     write_file("captures", "N news\nP page\nQ extra quiz\nF fresh\n")
     write_file("mirror", "page 7\nfont 20\nquiz 3\n")
@@ -570,7 +430,7 @@ test "broken captures are withdrawn from the lowest rank up, if any root is list
 }
 
 test "a second listing doesn't silently replace the first" with scenarios {
-  with_mirror(() => {
+  with_inputs(four_pages, () => {
     write_file("objects", "page 7 font\nfont 20\nnews 9\n")
     write_file("captures", "N news\nP page\n")
     write_file("disk1", "old 90\n")
@@ -589,13 +449,14 @@ test "any option that's given twice is refused by its long name, however it's sp
     ("--copy-limit", ["--copy-limit 50", "--copy-limit=1KB"]),
   ]
 
-  with_mirror(
+  with_inputs(
+    four_pages,
     () => for (name, spellings) in options {
       others = options.filter(option => option.0 != name).map(option => option.1[0]).join(" ")
       for first in spellings {
         for second in spellings { expect_repeat("{first} {others} {second}", name) }
       }
-    }
+    },
   )
 }
 
