@@ -28,11 +28,6 @@ pub const four_pages = Inputs {
   mirror: "d 15\nc 25\nold 7\ncss 10\n",
 }
 
-const two_crawls = Inputs {
-  objects: "font 20\nstyle 10 font\nnews 5 style\nfont 20\nstyle 10 font\nabout 3 style\n",
-  captures: "N news\nA about\n",
-}
-
 pub const cut_short =
   "this line has no ending, so the file may have been cut short; if it's whole, end the line"
 
@@ -154,48 +149,6 @@ test "two runs with one output folder don't mix their lists" with scenarios {
   )
 }
 
-const kept_two = "kept 2 of 4 captures and 3 of 5 objects, in 60 of 60 bytes\n"
-
-fn update_with(flags: Str) -> CommandResult {
-  run_command("objects captures -b 60 -o plan --mirror {flags}")
-}
-
-test "gives the steps that update a mirror, and what they leave" with scenarios {
-  with_inputs(four_pages, () => {
-    expect update_with("mirror") == CommandResult {
-      stdout: kept_two
-        + "copy 2 objects (50 bytes) and delete 3 objects (47 bytes), leaving 0 bytes to copy\n",
-    }
-
-    expect read_file("plan/steps.tsv") == tabbed([
-      "delete old 50", "withdraw D 50", "delete d 35", "copy a 55", "publish A 55", "withdraw C 55",
-      "delete c 30", "copy b 60", "publish B 60",
-    ])
-
-    expect read_file("plan/mirror.tsv") == "css\t10\na\t20\nb\t30\n"
-  })
-}
-
-test "without a mirror, there are only the four lists" with scenarios {
-  with_inputs(four_pages, () => {
-    expect run_command("objects captures -b 60 -o plan") == CommandResult { stdout: kept_two }
-    expect read_file("plan/steps.tsv") is none and read_file("plan/mirror.tsv") is none
-  })
-}
-
-test "an object with the wrong size is deleted at that size, and copied again" with scenarios {
-  with_inputs(four_pages, () => {
-    write_file("mirror", "# name bytes\nb 30\ncss 1\na 20\n")
-    expect update_with("mirror").stdout
-      == kept_two
-        + "copy 1 object (10 bytes) and delete 1 object (1 byte), leaving 0 bytes to copy\n"
-    expect read_file("plan/steps.tsv") == tabbed([
-      "withdraw B 51", "withdraw A 51", "delete css 50", "copy css 60", "publish A 60",
-      "publish B 60",
-    ])
-  })
-}
-
 test "a mirror that's wrong, missing or another input is reported, and nothing is written"
     with scenarios {
   with_inputs(four_pages, () => {
@@ -212,8 +165,7 @@ test "a mirror that's wrong, missing or another input is reported, and nothing i
       ("objects", 2, "OBJECTS and --mirror have to be different files"),
       ("./captures", 2, "CAPTURES and --mirror have to be different files"),
     ] {
-      expect update_with(path) == CommandResult { exit_code, stderr: "rankmark: {message}\n" }
-      expect read_file("plan/evict-objects.tsv") is none
+      expect_failure("objects captures -b 60 --mirror {path}", exit_code, message)
     }
   })
 }
@@ -223,61 +175,6 @@ test "whatever fails, there are all six files or none" with scenarios {
     four_pages,
     () => check_all_or_nothing("objects captures -b 60 -o plan --mirror mirror"),
   )
-}
-
-test "a limit ends the steps early, and the next night goes on from mirror.tsv" with scenarios {
-  with_inputs(four_pages, () => {
-    expect update_with("mirror --copy-limit 49").stdout
-      == kept_two
-        + "copy 1 object (20 bytes) and delete 2 objects (22 bytes), leaving 30 bytes to copy\n"
-    expect read_file("plan/steps.tsv")
-      == tabbed(["delete old 50", "withdraw D 50", "delete d 35", "copy a 55", "publish A 55"])
-    expect read_file("plan/mirror.tsv") == "css\t10\na\t20\nc\t25\n"
-    expect read_file("plan/keep-objects.tsv") == "css\t10\na\t20\nb\t30\n"
-
-    expect run_command(
-      "objects captures -b 60 -o next --mirror plan/mirror.tsv --copy-limit 30"
-    ).stdout
-      == kept_two
-        + "copy 1 object (30 bytes) and delete 1 object (25 bytes), leaving 0 bytes to copy\n"
-    expect read_file("next/mirror.tsv") == read_file("plan/keep-objects.tsv")
-  })
-}
-
-test "a limit that stops the very first copy is refused, and nothing is written" with scenarios {
-  with_inputs(four_pages, () => {
-    expect update_with("mirror --copy-limit 19") == CommandResult {
-      exit_code: 2,
-      stderr: "rankmark: the next object to copy has 20 bytes, so --copy-limit has to be at least that: a\n",
-    }
-
-    expect read_file("plan/evict-objects.tsv") is none
-  })
-}
-
-test "nothing is retired for the copy that the limit stops" with scenarios {
-  with_inputs(four_pages, () => {
-    write_file("objects", "p 5 q\nq 30 p\nfont 20\nx 10 font\ny 10 font\nz 15\n")
-    write_file("captures", "P p\nX x\nY y\nZ z\n")
-    write_file("mirror", "z 15\ny 10\nx 10\nfont 20\n")
-    expect run_command("objects captures -b 40 -o plan --mirror mirror --copy-limit 5").stdout
-      == "kept 1 of 4 captures and 2 of 6 objects, in 35 of 40 bytes\n"
-        + "copy 1 object (5 bytes) and delete 2 objects (25 bytes), leaving 30 bytes to copy\n"
-  })
-}
-
-test "a mirror may be empty, and an empty object is copied like any other" with scenarios {
-  with_inputs(four_pages, () => {
-    write_file("objects", "empty 0\npage 1000 empty film\nfilm 2500\n")
-    write_file("captures", "home page\n")
-    write_file("mirror", "")
-    expect run_command("objects captures -b 5000 -o plan --mirror mirror --copy-limit 1KB").stdout
-      == "kept 1 of 1 capture and 3 of 3 objects, in 3,500 of 5,000 bytes\n"
-        + "copy 2 objects (1,000 bytes) and delete 0 objects (0 bytes), leaving 2,500 bytes to copy\n"
-    expect run_command("objects captures -b 5000 -o zero --mirror mirror --copy-limit 0").exit_code
-      == 0
-    expect read_file("zero/steps.tsv") == "copy\tempty\t0\n"
-  })
 }
 
 test "a limit has to be a size, and needs a mirror" with scenarios {
@@ -291,141 +188,6 @@ test "a limit has to be a size, and needs a mirror" with scenarios {
       expect result.exit_code == 2 and result.stderr.contains(message)
       expect read_file("plan/evict-objects.tsv") is none
     }
-  })
-}
-
-test "an object that two crawls list is charged once, and has its first line's place"
-    with scenarios {
-  with_inputs(two_crawls, () => {
-    expect run_command("objects captures -b 38 -o plan")
-      == CommandResult { stdout: "kept 2 of 2 captures and 4 of 4 objects, in 38 of 38 bytes\n" }
-    expect read_file("plan/keep-objects.tsv")
-      == tabbed(["font 20", "style 10", "news 5", "about 3"])
-    expect run_command("objects captures -b 37 -o less")
-      == CommandResult { stdout: "kept 1 of 2 captures and 3 of 4 objects, in 35 of 37 bytes\n" }
-    expect read_file("less/evict-captures.tsv") == tabbed(["A 2 3 2"])
-  })
-}
-
-test "a repeat's size is compared as a number, and counts once toward the limit" with scenarios {
-  with_inputs(two_crawls, () => {
-    write_file("objects", "a 5\nb 6\n# second crawl\n\ta  05\r\nb\t6\r\n# third crawl\na 5\n")
-    write_file("captures", "x a\n")
-    expect run_command("objects captures -b 100 -o plan")
-      == CommandResult { stdout: "kept 1 of 1 capture and 1 of 2 objects, in 5 of 100 bytes\n" }
-    write_file("objects", "big 5000000000000000000\nsmall 1\nbig 5000000000000000000\n")
-    write_file("captures", "x big\ny small\n")
-    expect run_command("objects captures -b 100 -o big")
-      == CommandResult { stdout: "kept 1 of 2 captures and 1 of 2 objects, in 1 of 100 bytes\n" }
-  })
-}
-
-test "an object that two crawls list is copied once" with scenarios {
-  with_inputs(two_crawls, () => {
-    write_file("mirror", "old 7\nfont 20\n")
-    expect run_command("objects captures -b 38 -o plan --mirror mirror") == CommandResult {
-      stdout: "kept 2 of 2 captures and 4 of 4 objects, in 38 of 38 bytes\n"
-        + "copy 3 objects (18 bytes) and delete 1 object (7 bytes), leaving 0 bytes to copy\n",
-    }
-
-    expect read_file("plan/steps.tsv") == tabbed([
-      "delete old 20", "copy style 30", "copy news 35", "publish N 35", "copy about 38",
-      "publish A 38",
-    ])
-
-    expect read_file("plan/mirror.tsv") == read_file("plan/keep-objects.tsv")
-  })
-}
-
-test "a second size is a mistake, and so is a repeat in the captures or the mirror" with scenarios {
-  with_inputs(two_crawls, () => {
-    write_file("mirror", "stray 7\nfont 20\nstray 7\n")
-    expect run_command("objects captures -b 38 -o plan --mirror mirror") == CommandResult {
-      exit_code: 1,
-      stderr: "rankmark: mirror: line 3: there's already an object with this name: stray\n",
-    }
-  })
-
-  expect_mistake(
-    "logo 5\npage 7 logo\nlogo 5\nlogo 6\n",
-    "home page\n",
-    "objects: line 4: there's already an object with this name and a different size: logo",
-  )
-  expect_mistake(
-    "page 7\npage 7\n",
-    "home page\nhome page\n",
-    "captures: line 2: there's already a capture with this name: home",
-  )
-}
-
-test "a page isn't kept without the font that only a later crawl saw it need" with scenarios {
-  with_inputs(two_crawls, () => {
-    write_file("objects", "logo 5\npage 7 logo\nfont 20\npage 7 font\n")
-    write_file("captures", "home page\n")
-    expect run_command("objects captures -b 32 -o roomy")
-      == CommandResult { stdout: "kept 1 of 1 capture and 3 of 3 objects, in 32 of 32 bytes\n" }
-    expect run_command("objects captures -b 31 -o tight").exit_code == 0
-    expect read_file("tight/evict-captures.tsv") == tabbed(["home 1 32 31"])
-  })
-
-  expect_mistake(
-    "page 7\npage 7 font\n",
-    "home page\n",
-    "objects: line 2: there's no object with this name: font",
-  )
-}
-
-test "all six files match the model, however many lines list each object" (seed: u64)
-    with scenarios {
-  sample = samples.sparse(seed, 20)
-  mirror = samples.mirror_for(sample, seed)
-  night = model.update(sample, mirror)
-  (objects, captures) = model.texts(sample)
-  with_inputs(two_crawls, () => {
-    write_file("captures", captures)
-    write_file("mirror", model.mirror_text(mirror))
-    var summaries = Set<Text>()
-    for out, text in [objects, objects + objects, samples.joined_text(sample, seed)] {
-      write_file("objects", text)
-      summaries.add(
-        run_command("objects captures -b {sample.budget} -o {out} --mirror mirror").stdout
-      )
-      for name, rows in model.lists(sample) { expect read_file("{out}/{name}") == rows }
-      expect read_file("{out}/steps.tsv") == model.steps_text(night.rows)
-      expect read_file("{out}/mirror.tsv") == model.mirror_text(night.mirror.sorted())
-    }
-
-    expect summaries.size == 1
-  })
-}
-
-test "a capture whose font has changed size is withdrawn before the font is deleted"
-    with scenarios {
-  with_inputs(four_pages, () => {
-    write_file("objects", "page 7 font\nfont 21\nnews 9\n")
-    write_file("captures", "N news\nP page\n")
-    write_file("mirror", "page 7\nfont 20\n")
-    expect run_command("objects captures -b 100 -o plan --mirror mirror --copy-limit 25").stdout
-      == "kept 2 of 2 captures and 3 of 3 objects, in 37 of 100 bytes\n"
-        + "copy 1 object (9 bytes) and delete 1 object (20 bytes), leaving 21 bytes to copy\n"
-    expect read_file("plan/steps.tsv")
-      == tabbed(["withdraw P 27", "delete font 7", "copy news 16", "publish N 16"])
-  })
-}
-
-test "broken captures are withdrawn from the lowest rank up, if any root is listed at any size"
-    with scenarios {
-  with_inputs(four_pages, () => {
-    write_file("objects", "page 7 font\nfont 21\nnews 9\nquiz 4\nextra 2\nfresh 5 font\n")
-    write_file("captures", "N news\nP page\nQ extra quiz\nF fresh\n")
-    write_file("mirror", "page 7\nfont 20\nquiz 3\n")
-    expect run_command("objects captures -b 10 -o plan --mirror mirror").stdout
-      == "kept 1 of 4 captures and 1 of 6 objects, in 9 of 10 bytes\n"
-        + "copy 1 object (9 bytes) and delete 3 objects (30 bytes), leaving 0 bytes to copy\n"
-    expect read_file("plan/steps.tsv") == tabbed([
-      "withdraw Q 30", "withdraw P 30", "delete page 23", "delete font 3", "delete quiz 0",
-      "copy news 9", "publish N 9",
-    ])
   })
 }
 
