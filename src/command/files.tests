@@ -3,7 +3,7 @@ import sim
 import server/scenarios {
   CommandResult, check_all_or_nothing, check_concurrent, read_file, run_command, write_file,
 }
-import ../main { cut_short, expect_failure, film_site, four_pages, with_inputs }
+import ../main { Inputs, cut_short, expect_failure, film_site, four_pages, with_inputs }
 
 with scenarios
 
@@ -68,6 +68,14 @@ test "a folder that has something in it is left alone" {
     }
 
     expect read_file("plan/keep-objects.tsv") == "home\t20\nstyle\t5\n"
+  })
+}
+
+test "a folder with a file that no run wrote is left alone" {
+  with_inputs(Inputs { objects: "a 5\n", captures: "x a\n" }, () => {
+    write_file("plan/notes", "mine\n")
+    expect_failure("objects captures -b 100", 3, "couldn't save the lists: plan: it already exists")
+    expect read_file("plan/notes") == "mine\n"
   })
 }
 

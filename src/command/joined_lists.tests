@@ -49,7 +49,8 @@ test "a page isn't kept without the font that only a later crawl saw it need" {
   with_inputs(inputs, () => {
     expect run_command("objects captures -b 32 -o roomy")
       == CommandResult { stdout: "kept 1 of 1 capture and 3 of 3 objects, in 32 of 32 bytes\n" }
-    expect run_command("objects captures -b 31 -o tight").exit_code == 0
+    expect run_command("objects captures -b 31 -o tight")
+      == CommandResult { stdout: "kept 0 of 1 capture and 0 of 3 objects, in 0 of 31 bytes\n" }
     expect read_file("tight/evict-captures.tsv") == tabbed(["home 1 32 31"])
   })
 

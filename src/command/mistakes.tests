@@ -14,11 +14,24 @@ test "a mistake is reported with its file, its line and its word" {
   expect_mistake("home\n", captures, "objects: line 1: this object has no size: home")
 }
 
+test "a mistake in an object that no capture needs is reported, and before the captures' mistakes" {
+  expect_mistake(
+    "a 5\nstray 1 ghost\n",
+    "x a\nx a\n",
+    "objects: line 2: there's no object with this name: ghost",
+  )
+}
+
 test "lines that end in CR alone aren't taken for one long comment" {
   expect_mistake(
     film_site.objects,
     "# best first\rpremiere film\rfront home\r",
     "captures: line 1: a line has to end in LF, but only a CR comes before this: premiere",
+  )
+  expect_mistake(
+    "a 5\n",
+    "x a\n# next\rhidden a\n",
+    "captures: line 2: a line has to end in LF, but only a CR comes before this: hidden",
   )
 }
 

@@ -24,7 +24,7 @@ test "a limit has to be a size, and needs a mirror" {
       ("--mirror mirror --copy-limit=-1", "--copy-limit has to be a size"),
     ] {
       result = run_command("objects captures -b 60 -o plan {flags}")
-      expect result.exit_code == 2 and result.stderr.contains(message)
+      expect result.exit_code == 2 and result.stdout == "" and result.stderr.contains(message)
       expect read_file("plan/evict-objects.tsv") is none
     }
   })

@@ -123,6 +123,24 @@ test "nothing is retired for the copy that the limit stops" {
   })
 }
 
+test "a limit of 0 is enough if nothing has to be copied" {
+  inputs = Inputs {
+    objects: "font 20\nx 10 font\ny 10 font\n",
+    captures: "X x\nY y\n",
+    mirror: "y 10\nx 10\nfont 20\n",
+  }
+
+  with_inputs(inputs, () => {
+    result = run_command("objects captures -b 30 -o plan --mirror mirror --copy-limit 0")
+    expect result == CommandResult {
+      stdout: "kept 1 of 2 captures and 2 of 3 objects, in 30 of 30 bytes\n"
+        + "copy 0 objects (0 bytes) and delete 1 object (10 bytes), leaving 0 bytes to copy\n",
+    }
+
+    expect read_file("plan/steps.tsv") == tabbed(["withdraw Y 40", "delete y 30", "publish X 30"])
+  })
+}
+
 test "a mirror may be empty, and an empty object is copied like any other" {
   inputs = Inputs {
     objects: "empty 0\npage 1000 empty film\nfilm 2500\n",
