@@ -1,10 +1,12 @@
 import ./model
-import ./samples { graph_of, packed_of, roots_of }
+import ./samples { bundles_of, graph_of }
 
 test "what's named once joins the capture or the shared object above it" {
   // Pages 0 and 1 embed the gallery 2, which has the pictures 3 and 4. Page 0 also has an image, 5.
-  objects = packed_of([(1, [2, 5]), (2, [2]), (4, [3, 4]), (8, []), (16, []), (32, []), (64, [])])
-  bundles = Bundles.of(objects, roots_of([[0], [1]]))
+  bundles = bundles_of(
+    [(1, [2, 5]), (2, [2]), (4, [3, 4]), (8, []), (16, []), (32, []), (64, [])],
+    [[0], [1]],
+  )
   expect bundles.shared.sizes == [28] and graph_of(bundles.shared.needs).to_lists() == [[]]
   expect bundles.own_bytes(0) == 33 and bundles.roots(0) == [0]
   expect bundles.own_bytes(1) == 2 and bundles.roots(1) == [0]
@@ -13,13 +15,13 @@ test "what's named once joins the capture or the shared object above it" {
 }
 
 test "a cycle that nothing enters is in no bundle" {
-  bundles = Bundles.of(packed_of([(1, [1]), (2, [0]), (4, [2]), (8, [])]), roots_of([[3]]))
+  bundles = bundles_of([(1, [1]), (2, [0]), (4, [2]), (8, [])], [[3]])
   expect bundles.kept_objects([true], []) == [false, false, false, true]
 }
 
 test "a capture's bundles hold just what it needs" (seed: u64, position: u16) {
   sample = samples.sparse(seed, 3 * group_size)
-  bundles = Bundles.of(packed_of(sample.objects), roots_of(sample.captures))
+  bundles = bundles_of(sample.objects, sample.captures)
   rank = Int(position) % sample.captures.size
   is_reached = graph_of(bundles.shared.needs).reached(bundles.roots(rank).map(root => Int(root)))
   var bytes = bundles.own_bytes(rank)

@@ -1,10 +1,10 @@
 import ./model
-import ./samples { packed_of, roots_of }
+import ./samples { bundles_of }
 
 // A small limit makes the memory screen the captures of a small graph, several times.
 test "no tuning of the memory changes a turn" (seed: u64, shape: u8, max_steps: u8) {
   sample = samples.of_shape(shape, seed)
-  bundled = Bundles.of(packed_of(sample.objects), roots_of(sample.captures))
+  bundled = bundles_of(sample.objects, sample.captures)
   choice = choose(bundled, sample.budget, Memory.with_max_steps(bundled, max_steps))
   expected = model.answer(sample).turns
   expect choice.turns.is_kept == expected.map(turn => turn.0)

@@ -1,8 +1,8 @@
-import ./samples { packed_of, roots_of }
+import ./samples { bundles_of }
 
 // The ranks that the memory doesn't rule out, each of which is then traced.
 fn traced_ranks(objects: [(Int, List<Int>)], captures: [List<Int>], budget: Int) -> List<Int> {
-  bundled = Bundles.of(packed_of(objects), roots_of(captures))
+  bundled = bundles_of(objects, captures)
   kept_at = List.filled(bundled.shared.sizes.size, history.never_kept)
   var marker = Marker(bundled.shared, budget), remembered = Memory(bundled), traced = List<Int>()
   for rank in 0..captures.size {
@@ -36,7 +36,7 @@ test "a screen rules out the top of a chain, and ends soon after the first revis
   length = 20_000
   chain = List.filled_by(length, link => (1, List.filled(min(link, 1), link - 1)))
   captures = List.filled_by(length, rank => List.filled(1, length - 1 - rank))
-  bundled = Bundles.of(packed_of(chain), roots_of(captures))
+  bundled = bundles_of(chain, captures)
   kept_at = List.filled(bundled.shared.sizes.size, history.never_kept)
   rejected_count = each(10, 1000)
   var marker = Marker(bundled.shared, length - rejected_count), remembered = Memory(bundled)

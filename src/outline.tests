@@ -1,8 +1,7 @@
-import ./bundles { Bundles }
-import ./samples { graph_of, packed_of, roots_of }
+import ./samples { bundles_of, graph_of }
 
 fn parts_of(objects: [(Int, List<Int>)], captures: [List<Int>]) -> (List<Int>, List<List<Int>>) {
-  bundled = Bundles.of(packed_of(objects), roots_of(captures))
+  bundled = bundles_of(objects, captures)
   parts = Outline.of(bundled.shared, bundled.root_flags())
   (parts.sizes.map(size => Int(size)), graph_of(parts.needs).to_lists())
 }
@@ -23,7 +22,7 @@ test "what two parts share is a part of its own, which each needs once" {
 
 test "a root's parts hold just the bundles that it needs" (seed: u64, is_dense: Bool) {
   sample = if is_dense { samples.tangle(seed, 30) } else { samples.sparse(seed, 60) }
-  bundled = Bundles.of(packed_of(sample.objects), roots_of(sample.captures))
+  bundled = bundles_of(sample.objects, sample.captures)
   parts = Outline.of(bundled.shared, bundled.root_flags())
   part_of = parts.part_of
   var sizes = List<ByteCount>.filled(parts.sizes.size, 0)

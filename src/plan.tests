@@ -1,9 +1,9 @@
 import random
 import ./model { Answer, Sample }
-import ./samples { packed_of, roots_of }
+import ./samples
 
 fn answer(sample: Sample) -> Answer {
-  made = Plan.of(packed_of(sample.objects), roots_of(sample.captures), sample.budget)
+  made = samples.plan_of(sample)
   costs = made.extra_costs()
   var turns = List<(Bool, Int, Int)>()
   for rank, is_kept in made.turns.is_kept {

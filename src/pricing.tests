@@ -1,10 +1,9 @@
 import random
-import ./bundles { Bundles }
-import ./samples { packed_of, roots_of }
+import ./samples { bundles_of }
 
 test "no tuning changes a cost" (seed: u64, shape: u8, limits: [u8; 5]) {
   sample = samples.of_shape(shape, seed)
-  bundled = Bundles.of(packed_of(sample.objects), roots_of(sample.captures))
+  bundled = bundles_of(sample.objects, sample.captures)
   (kept_at, expected) = samples.turns_of(bundled, sample.budget)
   tuning = Tuning {
     min_heft: limits[0] % 16,
@@ -35,7 +34,7 @@ fn outcome_for(past: History, is_wanted: [Bool]) -> Outcome {
 }
 
 fn outcome_of(captures: [List<Int>], budget: Int) -> Outcome {
-  bundled = Bundles.of(packed_of(two_themes()), roots_of(captures))
+  bundled = bundles_of(two_themes(), captures)
   past = History(bundled, samples.turns_of(bundled, budget).0)
   outcome_for(past, List.filled(captures.size, true))
 }
@@ -59,7 +58,7 @@ fn add_library(edit objects: List<(Int, List<Int>)>, file_count: Int) -> Int {
 // Prices these with no room. Some other capture names each object, so each is a part of its own.
 fn outcome_among_parts(objects: [(Int, List<Int>)], captures: List<List<Int>>) -> Outcome {
   everything = List.filled_by(objects.size, object => object)
-  bundled = Bundles.of(packed_of(objects), roots_of(captures + [everything]))
+  bundled = bundles_of(objects, captures + [everything])
   past = History(bundled, List.filled(bundled.shared.sizes.size, never_kept))
   is_wanted = List.filled_by(bundled.capture_count, rank => rank < captures.size)
   outcome_for(past, is_wanted)
@@ -120,7 +119,7 @@ test "a large part that's already kept isn't traced again for each site that nee
     List.filled(1, if rank < 2 { 1500 + rank } else { 1502 + rank % 10 })
   })
 
-  bundled = Bundles.of(packed_of(objects), roots_of(captures))
+  bundled = bundles_of(objects, captures)
   past = History(bundled, samples.turns_of(bundled, 1000).0)
   is_wanted = List.filled_by(captures.size, rank => rank >= 2)
   outcome = outcome_for(past, is_wanted)
@@ -134,7 +133,7 @@ test "a part is only traced and remembered if a capture that shares the trace ha
   limits: [u8; 3],
 ) {
   sample = samples.of_shape(shape, seed)
-  bundled = Bundles.of(packed_of(sample.objects), roots_of(sample.captures))
+  bundled = bundles_of(sample.objects, sample.captures)
   past = History(bundled, samples.turns_of(bundled, sample.budget).0)
   tuning = Tuning { min_heft: limits[0] % 16, max_steps: limits[1], min_sharers: limits[2] % 4 }
   is_wanted = List.filled(sample.captures.size, true)

@@ -6,6 +6,7 @@ import ./history { Rank, never_kept }
 import ./model { Mirror, Sample }
 import ./objects { ByteCount, Entry, Objects }
 import ./packed { PackedObjects }
+import ./plan { Plan }
 import ./rows { Rows }
 import ./survey { Survey }
 
@@ -14,7 +15,7 @@ pub fn objects_of(rows: [(Int, List<Int>)]) -> Objects {
   Objects { sizes: rows.map(row => ByteCount(row.0)), needs: roots_of(rows.map(row => row.1)) }
 }
 
-pub fn packed_of(rows: [(Int, List<Int>)]) -> PackedObjects {
+fn packed_of(rows: [(Int, List<Int>)]) -> PackedObjects {
   var objects = PackedObjects()
   for (size, needs) in rows {
     objects.add_objects([size], [needs.size], needs.map(id => u32(id)))
@@ -26,6 +27,14 @@ pub fn packed_of(rows: [(Int, List<Int>)]) -> PackedObjects {
 pub fn roots_of(captures: [List<Int>]) -> Rows {
   lists = captures.map(roots => roots.map(root => u32(root)))
   Rows.of(lists.map(list => list[..]))
+}
+
+pub fn bundles_of(objects: [(Int, List<Int>)], captures: [List<Int>]) -> Bundles {
+  Bundles.of(packed_of(objects), roots_of(captures))
+}
+
+pub fn plan_of(sample: Sample) -> Plan {
+  Plan.of(packed_of(sample.objects), roots_of(sample.captures), sample.budget)
 }
 
 pub fn graph_of(rows: Rows) -> Graph {

@@ -1,9 +1,9 @@
 import ./model { Mirror, Row, Sample }
-import ./samples { packed_of, roots_of }
+import ./samples
 
 fn rows_for(sample: Sample, mirror: Mirror, copy_limit: ByteCount? = none) -> List<Row> {
   survey = samples.survey_of(sample, mirror)
-  plan = Plan.of(packed_of(sample.objects), roots_of(sample.captures), sample.budget)
+  plan = samples.plan_of(sample)
   steps_for(survey, plan, copy_limit).list.map(step => match step.action {
     :discard(position) => Row { verb: "delete", number: mirror[position].0, bytes: step.bytes }
     :delete(object) => Row { verb: "delete", number: object, bytes: step.bytes }
