@@ -3,14 +3,12 @@
 
 Each has to give the same files and summary as the input that lists its objects once.
 """
-import os
 import pathlib
-import subprocess
 
 import archives
+import program
 
-# Each run takes a second or two. Searching an object's needs for each of its lines takes minutes.
-TIME_LIMIT = 60
+BUDGET = "200MB"
 
 archive = archives.make("sites", 1_000_000, 500)
 index = archive.add(range(len(archive.sizes)))
@@ -26,16 +24,9 @@ def crawl(order, part):
     return "".join(line(at, part(archive.needs[at])) for at in order)
 
 
-def run(objects, out):
-    pathlib.Path("objects").write_text(objects)
-    command = [os.environ["PROGRAM"], "objects", "captures", "-b", "200MB", "--mirror", "mirror"]
-    return subprocess.run([*command, "-o", out], capture_output=True, text=True, timeout=TIME_LIMIT)
-
-
 def answer(objects, out):
-    result = run(objects, out)
-    assert result.returncode == 0, result.stderr
-    return result.stdout, {path.name: path.read_bytes() for path in pathlib.Path(out).iterdir()}
+    pathlib.Path("objects").write_text(objects)
+    return program.run(BUDGET, out, "--mirror", "mirror"), program.files_in(out)
 
 
 # The last capture needs every object, so its cost shows if the index loses a need.
@@ -63,7 +54,7 @@ for last_line, message in [
     (f"{names[7]} 2000", f"there's already an object with this name and a different size: {names[7]}"),
     (f"{names[7]} {archive.sizes[7]} gone", "there's no object with this name: gone"),
 ]:
-    result = run(f"{scattered}{last_line}\n", "refused")
+    pathlib.Path("objects").write_text(f"{scattered}{last_line}\n")
     line_number = scattered.count("\n") + 1
-    assert result.returncode == 1 and not result.stdout and not os.path.exists("refused"), result
-    assert result.stderr == f"rankmark: objects: line {line_number}: {message}\n", result.stderr
+    given = program.mistake(BUDGET, "--mirror", "mirror")
+    assert given == f"rankmark: objects: line {line_number}: {message}\n".encode(), given

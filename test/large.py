@@ -2,13 +2,10 @@
 """Runs the built program on large archives, and checks its lists by tracing them again."""
 import bisect
 import math
-import os
-import subprocess
 
 import archives
+import program
 
-# Each run takes a second or two. Retracing the ring or the chain for each capture takes minutes.
-TIME_LIMIT = 60
 REJECTIONS_TO_CHECK = 2000
 
 
@@ -58,8 +55,7 @@ def costs_at_turns(archive, ranks, kept_at):
 
 def check(shape, objects, captures, budget):
     archive = archives.make(shape, objects, captures)
-    command = [os.environ["PROGRAM"], "objects", "captures", "-b", str(budget), "-o", shape]
-    subprocess.run(command, check=True, timeout=TIME_LIMIT)
+    program.run(budget, shape)
 
     turns = [(row, True) for row in read_list(shape, "keep-captures")]
     turns += [(row, False) for row in read_list(shape, "evict-captures")]

@@ -4,12 +4,12 @@
 Each is also run with room for everything, which takes one trace. The two are compared by CPU time,
 so the test holds on a slow or busy machine.
 """
-import os
 import pathlib
 import random
 import resource
 import shutil
-import subprocess
+
+import program
 
 # They take up to about five times as long. Retracing takes fifty times or more.
 MAX_SLOWDOWN = 15
@@ -17,9 +17,8 @@ MAX_SLOWDOWN = 15
 
 def cpu_time(budget):
     shutil.rmtree("plan", ignore_errors=True)
-    command = [os.environ["PROGRAM"], "objects", "captures", "-b", str(budget), "-o", "plan"]
     before = resource.getrusage(resource.RUSAGE_CHILDREN)
-    subprocess.run(command, check=True, timeout=120, stdout=subprocess.DEVNULL)
+    program.run(budget, "plan", limit=120)
     after = resource.getrusage(resource.RUSAGE_CHILDREN)
     return after.ru_utime + after.ru_stime - before.ru_utime - before.ru_stime
 

@@ -4,9 +4,10 @@
 The tests in src/ shrink the pieces and pages to reach their edges. This leaves them at full size.
 """
 import collections
-import os
+import pathlib
 import random
-import subprocess
+
+import program
 
 OBJECT_COUNT, CAPTURE_COUNT, BUDGET = 300_000, 100_000, 10**13
 LETTERS = bytes(byte for byte in range(256) if byte not in b" \t\n\r\f#")
@@ -65,22 +66,26 @@ def expected_lists():
     return {name: b"".join(rows) for name, rows in lists.items()}
 
 
-def run(texts, out, piped=None):
+def write_inputs(texts, piped):
+    """Returns the options and the settings for a run that reads them, one of them by a pipe."""
     for name, text in texts.items():
-        with open(name, "wb") as file:
-            file.write(text)
-    paths = ["/dev/stdin" if name == piped else name for name in texts]
-    paths[2:] = ["--mirror", paths[2]] if "mirror" in texts else []
-    command = [os.environ["PROGRAM"], *paths, "-b", str(BUDGET), "-o", out]
-    return subprocess.run(command, input=texts.get(piped, b""), capture_output=True, timeout=60)
+        pathlib.Path(name).write_bytes(text)
+    paths = {name: "/dev/stdin" if name == piped else name for name in texts}
+    options = ["--mirror", paths.pop("mirror")] if "mirror" in paths else []
+    return options, paths | {"stdin": texts.get(piped, b"")}
+
+
+def files_from(texts, out, piped):
+    options, settings = write_inputs(texts, piped)
+    program.run(BUDGET, out, *options, **settings)
+    return program.files_in(out)
 
 
 def expect_mistake(subject, text, message):
     for path, piped in [(subject, None), ("/dev/stdin", subject)]:
-        result = run(inputs | {subject: text}, "refused", piped)
-        assert result.returncode == 1 and not result.stdout, result
-        assert not os.path.exists("refused")
-        assert result.stderr.startswith(f"rankmark: {path}: {message}".encode()), result.stderr
+        options, settings = write_inputs(inputs | {subject: text}, piped)
+        given = program.mistake(BUDGET, *options, **settings)
+        assert given.startswith(f"rankmark: {path}: {message}".encode()), given
 
 
 names, capture_names = make_names(OBJECT_COUNT), make_names(CAPTURE_COUNT)
@@ -102,12 +107,7 @@ for texts, out, piped in [
     (twice, "twice-from-file", None),
     (twice, "twice-from-pipe", "objects"),
 ]:
-    result = run(texts, out, piped)
-    assert result.returncode == 0, result.stderr
-    assert sorted(os.listdir(out)) == sorted(expected)
-    for name, text in expected.items():
-        with open(f"{out}/{name}", "rb") as file:
-            assert file.read() == text, f"{out}/{name}"
+    assert files_from(texts, out, piped) == expected, out
 
 # Each mistake is on the last line, far from anything that it repeats.
 for subject, line, message in [
@@ -132,14 +132,10 @@ expect_mistake("captures", commented_out, "this input names no captures")
 entries = [[name, b"%d" % (sizes[at] + (at % 1000 == 1))] for at, name in enumerate(names)]
 lacking = {names[at] for at in range(OBJECT_COUNT) if at == 0 or at % 1000 == 1}
 inputs["mirror"] = lay_out(rng.sample(entries[1:], OBJECT_COUNT - 1))
-result = run(inputs, "update", "mirror")
-assert result.returncode == 0, result.stderr
-for name, text in (expected | {"mirror.tsv": expected["keep-objects.tsv"]}).items():
-    with open(f"update/{name}", "rb") as file:
-        assert file.read() == text, name
+files = files_from(inputs, "update", "mirror")
+steps = [row.split(b"\t") for row in files.pop("steps.tsv").splitlines()]
+assert files == expected | {"mirror.tsv": expected["keep-objects.tsv"]}
 
-with open("update/steps.tsv", "rb") as file:
-    steps = [row.split(b"\t") for row in file]
 kept = {row.split(b"\t")[0] for row in expected["keep-objects.tsv"].split(b"\n")[:-1]}
 for action, wanted in [(b"copy", kept & lacking), (b"delete", set(names[1:]) - (kept - lacking))]:
     assert sorted(name for verb, name, _ in steps if verb == action) == sorted(wanted), action

@@ -2,12 +2,9 @@
 """Updates large mirrors with the built program, night after night, and checks every step."""
 import filecmp
 import os
-import subprocess
 
 import archives
-
-# Each run takes a second or two. Retracing the ring or the chain for each capture takes minutes.
-TIME_LIMIT = 60
+import program
 
 
 def read_rows(path):
@@ -82,28 +79,23 @@ def expected_steps(archive, mirror, kept, budget, limit):
     return steps, True
 
 
-def run(ranking, budget, out, *options):
-    command = [os.environ["PROGRAM"], "objects", ranking, "-b", str(budget), "-o", out, *options]
-    subprocess.run(command, check=True, timeout=TIME_LIMIT)
-
-
 def check(shape, objects, captures, old_budget, budget, limit):
     """The mirror was filled for the opposite ranking, and has one unknown name."""
     archive = archives.make(shape, objects, captures)
     with open("captures") as ranking, open("old-captures", "w") as out:
         out.writelines(reversed(ranking.readlines()))
-    run("old-captures", old_budget, f"{shape}-old")
+    program.run(old_budget, f"{shape}-old", captures="old-captures")
     listing = f"{shape}-old/keep-objects.tsv"
     with open(listing, "a") as out:
         print("unknown", 7, file=out)
 
-    run("captures", budget, shape)
+    program.run(budget, shape)
     kept = [int(row[1]) for row in read_rows(f"{shape}/keep-captures.tsv")]
     actions, is_finished, night = set(), False, 0
     while not is_finished:
         night += 1
         folder = f"{shape}-{night}"
-        run("captures", budget, folder, "--mirror", listing, "--copy-limit", str(limit))
+        program.run(budget, folder, "--mirror", listing, "--copy-limit", str(limit))
         for name in os.listdir(shape):
             assert filecmp.cmp(f"{shape}/{name}", f"{folder}/{name}", shallow=False), name
 
