@@ -5,10 +5,12 @@ import cores
 import io
 import settings
 import system
-import ./archive { Archive, Mistake, Names }
-import ./input { InvalidInput }
+import ./archive { Archive, Names }
 import ./lists
+import ./plain_reader { InvalidInput }
 import ./plan { Plan }
+import ./quick_reader
+import ./reading { Mistake }
 import ./saving
 import ./source
 import ./steps { Steps }
@@ -65,8 +67,8 @@ fn read_archive(options: Options) -> Archive {
     refuse_if_same(options.captures, mirror, "CAPTURES and --mirror")
   }
 
-  tuning = archive.Tuning { seed: Random.bytes(8).load_le64(0) }
-  archive.read(
+  tuning = quick_reader.Tuning { seed: Random.bytes(8).load_le64(0) }
+  reading.read(
     source.open(options.objects.path(), tuning.piece_size),
     source.open(options.captures.path(), tuning.piece_size),
     tuning,

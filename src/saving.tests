@@ -3,6 +3,8 @@ import system { FakeDisk }
 import unix
 import server/scenarios { check_all_or_nothing, read_file, run_command }
 import ./model
+import ./quick_reader
+import ./reading
 import ./samples
 import ./source
 import ./survey { Survey }
@@ -12,7 +14,7 @@ import ./update
 fn save_eagerly() {
   objects = "film 10 style video\nhome 20 style\nstyle 5\nvideo 900\nstray 1\n"
   captures = "premiere film\nfront home\nrerun film\n"
-  given = archive.read(:memory(objects.bytes), :memory(captures.bytes), archive.Tuning {
+  given = reading.read(:memory(objects.bytes), :memory(captures.bytes), quick_reader.Tuning {
     seed: 0,
     page_size: 4,
   }) catch _ {
@@ -44,7 +46,7 @@ test "the lists match the model, however they're cut into pages and rounds" (
 ) with Fs, Disk, FileInfo, FileControl = FakeDisk.new(), Process = unix.FakeProcess.new() {
   sample = samples.sparse(seed, 100)
   (objects, captures) = model.texts(sample)
-  given = archive.read(:memory(objects.bytes), :memory(captures.bytes), archive.Tuning {
+  given = reading.read(:memory(objects.bytes), :memory(captures.bytes), quick_reader.Tuning {
     seed,
     piece_size: 1 + Int(limits[0]),
     page_size: 1 + limits[1] % 32,
@@ -66,10 +68,10 @@ test "all six files match the model, however the names are cut into pages" (
   sample = samples.sparse(seed, 100)
   mirror = samples.mirror_for(sample, seed)
   (objects, captures) = model.texts(sample)
-  given = archive.read(
+  given = reading.read(
     :memory(objects.bytes),
     :memory(captures.bytes),
-    archive.Tuning { seed, page_size: 1 + page_size % 32 },
+    quick_reader.Tuning { seed, page_size: 1 + page_size % 32 },
     source.Source.memory(model.mirror_text(mirror).bytes),
   )
 

@@ -3,7 +3,7 @@
 // start of a line are no part of it.
 import masks
 import ./digits
-import ./input { byte_order_mark, without_marks }
+import ./plain_reader { byte_order_mark, without_marks }
 
 // Text is scanned in blocks that stay in the nearest cache.
 const block_size = 4096

@@ -71,3 +71,9 @@ pub fn Source.into_bytes(take self) -> List<u8> {
     :held(_, bytes) | :memory(bytes) => bytes
   }
 }
+
+pub fn has_any_changed(objects: Source, captures: Source, mirror: Source?) -> Bool {
+  objects.has_changed()
+    or captures.has_changed()
+    or (mirror is some(listing) and listing.has_changed())
+}

@@ -1,5 +1,5 @@
-// Reads the input files plainly, to find their first mistake. archive.stet reads them quickly.
-// Names are borrowed from the input, and may be in any encoding.
+// Reads the input files plainly, to find their first mistake. The tests hold quick_reader.stet to
+// the same answers. Names are borrowed from the input, and may be in any encoding.
 //
 //     objects:   NAME SIZE [NEEDED-OBJECT...]
 //     captures:  NAME ROOT-OBJECT...
