@@ -5,6 +5,9 @@ import ./packed { PackedObjects }
 import ./rows { Rows }
 
 // An object's id is the position of its name. The captures are in order of rank, highest first.
-pub data Archive { named: Names, objects: PackedObjects, captures: Rows, mirror: List<Entry>? }
+pub data Archive { named: Names, objects: PackedObjects, captures: Rows, mirror: Mirror? }
 
-pub data Names { objects: List<Page>, captures: List<Page>, mirror: List<Page> }
+pub data Names { objects: List<Page>, captures: List<Page> }
+
+// A name and an entry for each line of the mirror's listing.
+pub data Mirror { names: List<Page>, entries: List<Entry> }

@@ -5,18 +5,18 @@ import cores
 import io
 import settings
 import system
-import ./archive { Archive, Names }
+import ./archive { Archive, Mirror, Names }
 import ./lists
 import ./plain_reader { InvalidInput }
 import ./plan { Plan }
 import ./quick_reader
 import ./reading { Mistake }
 import ./saving
-import ./source
+import ./source { Sources }
 import ./steps { Steps }
 import ./survey { Survey }
 import ./update
-import ./update_lists
+import ./update_lists { NamedSteps }
 
 claim never uses files except [files.read, saving.save_lists]
 claim never uses saving.save_lists except [run]
@@ -60,6 +60,14 @@ fn refuse_if_same(first: cli.File, second: cli.File, labels: Str) {
   }
 }
 
+fn open_inputs(options: Options, small_size: Int) -> Sources {
+  Sources {
+    objects: source.open(options.objects.path(), small_size),
+    captures: source.open(options.captures.path(), small_size),
+    mirror: options.mirror.map(mirror => source.open(mirror.path(), small_size)),
+  }
+}
+
 fn read_archive(options: Options) -> Archive {
   refuse_if_same(options.objects, options.captures, "OBJECTS and CAPTURES")
   if options.mirror is some(mirror) {
@@ -68,12 +76,7 @@ fn read_archive(options: Options) -> Archive {
   }
 
   tuning = quick_reader.Tuning { seed: Random.bytes(8).load_le64(0) }
-  reading.read(
-    source.open(options.objects.path(), tuning.piece_size),
-    source.open(options.captures.path(), tuning.piece_size),
-    tuning,
-    options.mirror.map(mirror => source.open(mirror.path(), tuning.piece_size)),
-  ) catch e {
+  reading.read(open_inputs(options, tuning.piece_size), tuning) catch e {
     fail match e {
       io.Error(error) => Failure { cause: :read_failed, message: error.unquoted() }
       source.Changed(_) => Failure {
@@ -122,8 +125,8 @@ fn run(options: Options, budget: Int, copy_limit: Int?) {
   // Steps are saved just when a mirror was read. They take that mirror to that plan, in this limit.
   claim before saving.save_lists(_, _, saved, _, saved_steps) {
     any read_archive(_) returned given {
-      if saved_steps is some(made) {
-        given.mirror == made.survey.entries
+      if saved_steps is some(NamedSteps { steps: made, .. }) {
+        given.mirror?.entries == made.survey.entries
           and made.is_for(made.survey, saved, copy_limit)
           and update.goes_far_enough(made)
       } else {
@@ -134,15 +137,15 @@ fn run(options: Options, budget: Int, copy_limit: Int?) {
 
   cores.use_huge_pages()
   Archive { named, objects, captures, mirror } = read_archive(options)
-  survey = if take mirror is some(entries) {
-    Survey.of(objects.unpacked(), captures, entries)
+  surveyed = if take mirror is some(Mirror { names, entries }) {
+    (Survey.of(objects.unpacked(), captures, entries), names)
   } else {
     none
   }
 
   plan = Plan.of(objects, captures, budget)
-  steps = if survey is some(surveyed) {
-    plan_update(surveyed, plan, copy_limit, named)
+  steps = if surveyed is some((survey, mirror_names)) {
+    NamedSteps { steps: plan_update(survey, plan, copy_limit, named), mirror_names }
   } else {
     none
   }
@@ -155,7 +158,7 @@ fn run(options: Options, budget: Int, copy_limit: Int?) {
   }
 
   Console.print(lists.summary(plan))
-  if steps is some(made) { Console.print(update_lists.summary(made)) }
+  if steps is some(made) { Console.print(update_lists.summary(made.steps)) }
 }
 
 fn parse_size(text: Str, option: Str) -> Int {

@@ -4,7 +4,7 @@
 // and once for what they need. This code only notices that there's a mistake. It leaves
 // plain_reader.stet to say which comes first.
 import cores
-import ./archive { Archive, Names }
+import ./archive { Archive, Mirror, Names }
 import ./joining
 import ./names { Packer, Page, PageSize, Register, Table }
 import ./objects { ByteCount, Entry, ObjectId, Objects }
@@ -12,7 +12,7 @@ import ./packed { PackedObjects }
 import ./plain_reader { max_graph_size }
 import ./rows { Rows }
 import ./scanner
-import ./source { Source }
+import ./source { Source, Sources }
 
 // These affect time and memory, and never a result.
 pub data Tuning { seed: u64, piece_size: Int = 1 << 19, page_size: PageSize = names.max_page_size }
@@ -21,42 +21,34 @@ pub data Tuning { seed: u64, piece_size: Int = 1 << 19, page_size: PageSize = na
 // An input has a mistake, or it changed while it was being read.
 pub data Doubt {}
 
-pub fn read(
-  objects_source: Source,
-  captures_source: Source,
-  tuning: Tuning,
-  mirror_source: Source? = none,
-) -> Archive {
+pub fn read(sources: Sources, tuning: Tuning) -> Archive {
   claim if succeeds { result.captures.count() > 0 }
 
-  (listed, listed_register) = list_names(objects_source, tuning)
+  (listed, listed_register) = list_names(sources.objects, tuning)
   (table, positions) = Table.of_distinct(listed_register, tuning.seed)
   if table.pages.sum(page => page.count()) > max_graph_size { fail Doubt {} }
   objects = if take positions is some(object_of) {
-    read_joined(objects_source, listed, table, object_of)
+    read_joined(sources.objects, listed, table, object_of)
   } else {
-    read_objects(objects_source, listed, table)
+    read_objects(sources.objects, listed, table)
   }
 
-  (ranked, ranked_register) = list_names(captures_source, tuning)
+  (ranked, ranked_register) = list_names(sources.captures, tuning)
   if ranked.count == 0 { fail Doubt {} }
   capture_names = (Table.of(ranked_register, tuning.seed) else fail Doubt {}).into_pages()
-  captures = read_captures(captures_source, ranked, table)
+  captures = read_captures(sources.captures, ranked, table)
 
-  var mirror_names = List<Page>(), mirror: List<Entry>? = none
-  if mirror_source is some(listing) {
+  mirror = if sources.mirror is some(listing) {
     (entered, entered_register) = list_names(listing, tuning)
     mirror_names = (Table.of(entered_register, tuning.seed) else fail Doubt {}).into_pages()
-    mirror = read_mirror(listing, entered, table)
+    Mirror { names: mirror_names, entries: read_mirror(listing, entered, table) }
+  } else {
+    none
   }
 
-  if source.has_any_changed(objects_source, captures_source, mirror_source) { fail Doubt {} }
-  Archive {
-    named: Names { objects: table.into_pages(), captures: capture_names, mirror: mirror_names },
-    objects,
-    captures,
-    mirror,
-  }
+  if sources.have_changed() { fail Doubt {} }
+  named = Names { objects: table.into_pages(), captures: capture_names }
+  Archive { named, objects, captures, mirror }
 }
 
 // How many names an input has, and where each piece's first line starts.

@@ -44,7 +44,7 @@ pub fn contents_of(given: Archive) -> Contents {
 }
 
 fn read_quickly(objects: [u8], captures: [u8], tuning: Tuning) -> Contents? {
-  given = read(:memory(objects), :memory(captures), tuning) catch Doubt(_) { return none }
+  given = read(Sources.in_memory(objects, captures), tuning) catch Doubt(_) { return none }
   contents_of(given)
 }
 
@@ -133,14 +133,15 @@ test "a piece may have many lines, which together need several batches" {
 // Both readers have to give the same mirror, or both refuse it. Returns whether they accepted it.
 fn expect_same_mirror(objects: [u8], captures: [u8], mirror: [u8], tuning: Tuning) -> Bool {
   catalog = plain_reader.parse_catalog(objects)
-  given = read(:memory(objects), :memory(captures), tuning, Source.memory(mirror)) catch Doubt(_) {
+  given = read(Sources.in_memory(objects, captures, mirror), tuning) catch Doubt(_) {
     expect plain_reader.parse_listing(mirror, catalog) fails _
     return false
   }
 
   listing = plain_reader.parse_listing(mirror, catalog)
-  expect given.mirror == listing.entries
-  expect names_in(given.named.mirror) == listing.names.map(name => concat([name, "\t"]))
+  Mirror { names, entries } = given.mirror else panic("it was given")
+  expect entries == listing.entries
+  expect names_in(names) == listing.names.map(name => concat([name, "\t"]))
   true
 }
 

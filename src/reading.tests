@@ -13,8 +13,9 @@ import ./untidy { any_tuning, damage, odd_inputs, one_of, some_marks, three_odd_
 // Mistakes
 
 // Which input is refused, and why.
-fn complaint(objects: [u8], captures: [u8], tuning: Tuning, take mirror: Source? = none) -> Text {
-  _ = read(:memory(objects), :memory(captures), tuning, mirror) catch Mistake(mistake) {
+fn complaint(objects: [u8], captures: [u8], mirror: List<u8>?, tuning: Tuning) -> Text {
+  sources = Sources.in_memory(objects, captures, mirror)
+  _ = read(sources, tuning) catch Mistake(mistake) {
     return match mistake {
       :in_objects(invalid) => "objects: {invalid.message()}"
       :in_captures(invalid) => "captures: {invalid.message()}"
@@ -28,9 +29,9 @@ fn complaint(objects: [u8], captures: [u8], tuning: Tuning, take mirror: Source?
 test "a mirror's mistake comes after the captures'"
     with Fs, Disk, FileInfo, FileControl = FakeDisk.new() {
   tuning = Tuning { seed: 0 }
-  expect complaint("a 1\n", "c b\n", tuning, Source.memory("a".bytes)).starts_with("captures: ")
-  expect complaint("a 1\n", "", tuning, Source.memory("a".bytes)).starts_with("captures: ")
-  expect complaint("a 1\n", "c a\n", tuning, Source.memory("a".bytes)).starts_with("mirror: ")
+  expect complaint("a 1\n", "c b\n", "a".bytes, tuning).starts_with("captures: ")
+  expect complaint("a 1\n", "", "a".bytes, tuning).starts_with("captures: ")
+  expect complaint("a 1\n", "c a\n", "a".bytes, tuning).starts_with("mirror: ")
 }
 
 test "an input that stops partway through any line is refused as cut short there" (seed: u64)
@@ -52,7 +53,7 @@ test "an input that stops partway through any line is refused as cut short there
 
   (size, line_number) = cuts[rng.below(cuts.size)]
   text.truncate(size)
-  message = complaint(objects, captures, any_tuning(edit rng))
+  message = complaint(objects, captures, none, any_tuning(edit rng))
   expect message.starts_with("{name}: line {line_number}: ") and message.contains("cut short")
 }
 
@@ -88,11 +89,11 @@ test "every line is blank, a comment or a record that's read, or else it's refus
   if unclear.first() is some((line_number, word)) {
     message = "line {line_number}: a name can't begin with #, and a comment needs a space after it:"
       + " {codec.escape_bytes(word)}"
-    expect complaint(text, "1 1\n", tuning) == "objects: {message}"
-    expect complaint("1 1\n", text, tuning) == "captures: {message}"
+    expect complaint(text, "1 1\n", none, tuning) == "objects: {message}"
+    expect complaint("1 1\n", text, none, tuning) == "captures: {message}"
   } else {
     expected = listed.map(name => concat([name, "\t"]))
-    given = contents_of(read(:memory(text.bytes), :memory(text.bytes), tuning))
+    given = contents_of(read(Sources.in_memory(text.bytes, text.bytes), tuning))
     expect given.object_names == expected and given.capture_names == expected
     expect read_plainly(text, text) == given
   }
@@ -102,12 +103,12 @@ test "every line is blank, a comment or a record that's read, or else it's refus
 
 // All that's read from the objects, the captures and the mirror, or else their first mistake.
 fn reading_of(texts: [List<u8>], tuning: Tuning) -> Text {
-  mirror = Source.memory(texts[2])
-  given = read(:memory(texts[0]), :memory(texts[1]), tuning, mirror) catch Mistake(_) {
-    return complaint(texts[0], texts[1], tuning, Source.memory(texts[2]))
+  given = read(Sources.in_memory(texts[0], texts[1], texts[2]), tuning) catch Mistake(_) {
+    return complaint(texts[0], texts[1], texts[2], tuning)
   }
 
-  "{contents_of(given)} {names_in(given.named.mirror)} {given.mirror else []}"
+  mirror = given.mirror else panic("it was given")
+  "{contents_of(given)} {names_in(mirror.names)} {mirror.entries}"
 }
 
 test "marks at the starts of lines change nothing that's read, and no mistake" (seed: u64)
@@ -142,14 +143,20 @@ test "a file of objects that changes after it's opened is refused, even if it no
     with Fs, Disk, FileInfo, FileControl = FakeDisk.new() {
   now = each("a 7\n", "a 1 b\nb 25 c\nc 3\n", "a 1 b\n")
   tuning = Tuning { seed: 0, piece_size: 4 }
-  expect read(changed_source("a 1 b\nb 2\n", now), :memory("c a\n".bytes), tuning) fails Changed {}
+  sources = Sources {
+    objects: changed_source("a 1 b\nb 2\n", now),
+    captures: :memory("c a\n".bytes),
+  }
+
+  expect read(sources, tuning) fails Changed {}
 }
 
 test "a file of captures that changes after it's opened is refused"
     with Fs, Disk, FileInfo, FileControl = FakeDisk.new() {
   now = each("c a\n", "c a\nd a\ne a\n")
   tuning = Tuning { seed: 0, piece_size: 4 }
-  expect read(:memory("a 1\n".bytes), changed_source("c a\nd a\n", now), tuning) fails Changed {}
+  sources = Sources { objects: :memory("a 1\n".bytes), captures: changed_source("c a\nd a\n", now) }
+  expect read(sources, tuning) fails Changed {}
 }
 
 test "a mirror that changes after it's opened is refused, even if it now has a mistake"
@@ -157,13 +164,15 @@ test "a mirror that changes after it's opened is refused, even if it now has a m
   mirror =
     changed_source("a 1\nb 2\n", each("", "a 1\n", "a 2\nb 1\n", "a 1 b 2\n", "a 1\nb 2\nc 3\n"))
   tuning = Tuning { seed: 0, piece_size: 4 }
-  expect read(:memory("a 1\n".bytes), :memory("c a\n".bytes), tuning, mirror) fails Changed {}
+  sources = Sources { objects: :memory("a 1\n".bytes), captures: :memory("c a\n".bytes), mirror }
+  expect read(sources, tuning) fails Changed {}
 }
 
 test "captures that are being written again aren't taken for the whole ranking"
     with Fs, Disk, FileInfo, FileControl = FakeDisk.new() {
   captures = changed_source("c a\nd b\n", "c a\n")
-  expect read(:memory("a 1\nb 2\n".bytes), captures, Tuning { seed: 0 }) fails Changed {}
+  sources = Sources { objects: :memory("a 1\nb 2\n".bytes), captures }
+  expect read(sources, Tuning { seed: 0 }) fails Changed {}
 }
 
 // Each input as it's opened, and then with as many bytes, with fewer, with none and with more.
@@ -176,9 +185,9 @@ const capture_versions: List<Text> = ["c a\nd b\n", "e b\nf a\n", "c a\n", "", "
 // Opens both inputs, reads them 2 s later, and prints all that it read.
 fn slow_main() -> u8 {
   given = {
-    (objects, captures) = (source.open("objects", 0), source.open("captures", 0))
+    sources = Sources { objects: source.open("objects", 0), captures: source.open("captures", 0) }
     _ = tasks.sleep(2s)
-    read(objects, captures, Tuning { seed: 0, piece_size: 6 })
+    read(sources, Tuning { seed: 0, piece_size: 6 })
   } catch e {
     return if e is Mistake(_) { 1 } else { 2 }
   }

@@ -11,8 +11,7 @@ import ./early_sync
 import ./lists { Verdict }
 import ./names { Page }
 import ./plan { Plan }
-import ./steps { Steps }
-import ./update_lists
+import ./update_lists { NamedSteps }
 
 // Each *formatter* is a core that sends rows to the writer, by a queue of its own. A subject's
 // formatters take its pages in turn.
@@ -45,7 +44,7 @@ pub fn save_lists(
   named: Names,
   plan: Plan,
   tuning: Tuning = Tuning {},
-  update: Steps? = none,
+  update: NamedSteps? = none,
 ) {
   by_formatter = List.filled_by(formatter_count, _ => queue.Queue<List<u8>>.new(queue_size))
   with Formatted = Queues { by_formatter } {
@@ -102,7 +101,7 @@ fn Subject.formatter_of(self, page_number: Int) -> Int {
 
 // The folder appears whole or not at all, since one run's evict list beside another's keep list
 // could remove what a kept capture needs.
-fn write_lists(out: Path, named: Names, update: Steps?, tuning: Tuning) {
+fn write_lists(out: Path, named: Names, update: NamedSteps?, tuning: Tuning) {
   options = system.TreeOptions {
     max_total_bytes: system.no_limit,
     mode: 0o666,
@@ -131,9 +130,9 @@ fn write_lists(out: Path, named: Names, update: Steps?, tuning: Tuning) {
       }
     }
 
-    if update is some(steps) {
-      tree.add_file("steps.tsv", add => update_lists.write_steps(steps, named, add))
-      tree.add_file("mirror.tsv", add => update_lists.write_mirror(steps, named, add))
+    if update is some(made) {
+      tree.add_file("steps.tsv", add => update_lists.write_steps(made, named, add))
+      tree.add_file("mirror.tsv", add => update_lists.write_mirror(made.steps, named, add))
     }
   })
 }

@@ -6,7 +6,7 @@ import ./model
 import ./quick_reader
 import ./reading
 import ./samples
-import ./source
+import ./source { Sources }
 import ./survey { Survey }
 import ./update
 
@@ -14,7 +14,7 @@ import ./update
 fn save_eagerly() {
   objects = "film 10 style video\nhome 20 style\nstyle 5\nvideo 900\nstray 1\n"
   captures = "premiere film\nfront home\nrerun film\n"
-  given = reading.read(:memory(objects.bytes), :memory(captures.bytes), quick_reader.Tuning {
+  given = reading.read(Sources.in_memory(objects.bytes, captures.bytes), quick_reader.Tuning {
     seed: 0,
     page_size: 4,
   }) catch _ {
@@ -46,7 +46,7 @@ test "the lists match the model, however they're cut into pages and rounds" (
 ) with Fs, Disk, FileInfo, FileControl = FakeDisk.new(), Process = unix.FakeProcess.new() {
   sample = samples.sparse(seed, 100)
   (objects, captures) = model.texts(sample)
-  given = reading.read(:memory(objects.bytes), :memory(captures.bytes), quick_reader.Tuning {
+  given = reading.read(Sources.in_memory(objects.bytes, captures.bytes), quick_reader.Tuning {
     seed,
     piece_size: 1 + Int(limits[0]),
     page_size: 1 + limits[1] % 32,
@@ -69,16 +69,15 @@ test "all six files match the model, however the names are cut into pages" (
   mirror = samples.mirror_for(sample, seed)
   (objects, captures) = model.texts(sample)
   given = reading.read(
-    :memory(objects.bytes),
-    :memory(captures.bytes),
+    Sources.in_memory(objects.bytes, captures.bytes, copy model.mirror_text(mirror).bytes),
     quick_reader.Tuning { seed, page_size: 1 + page_size % 32 },
-    source.Source.memory(model.mirror_text(mirror).bytes),
   )
 
-  survey =
-    Survey.of(given.objects.unpacked(), given.captures, given.mirror else panic("it was given"))
+  listing = given.mirror else panic("it was given")
+  survey = Survey.of(given.objects.unpacked(), given.captures, listing.entries)
   plan = Plan.of(given.objects, given.captures, sample.budget)
-  save_lists("plan", given.named, plan, update: update.steps_for(survey, plan))
+  steps = NamedSteps { steps: update.steps_for(survey, plan), mirror_names: listing.names }
+  save_lists("plan", given.named, plan, update: steps)
 
   night = model.update(sample, mirror)
   expect io.read_text("plan/steps.tsv") == model.steps_text(night.rows)

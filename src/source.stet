@@ -72,8 +72,23 @@ pub fn Source.into_bytes(take self) -> List<u8> {
   }
 }
 
-pub fn has_any_changed(objects: Source, captures: Source, mirror: Source?) -> Bool {
-  objects.has_changed()
-    or captures.has_changed()
-    or (mirror is some(listing) and listing.has_changed())
+// The inputs of one run.
+pub data Sources { objects: Source, captures: Source, mirror: Source? = none }
+
+pub fn Sources.in_memory(
+  take objects: List<u8>,
+  take captures: List<u8>,
+  take mirror: List<u8>? = none,
+) -> Sources {
+  Sources {
+    objects: :memory(objects),
+    captures: :memory(captures),
+    mirror: if take mirror is some(listing) { Source.memory(listing) } else { none },
+  }
+}
+
+pub fn Sources.have_changed(self) -> Bool {
+  @objects.has_changed()
+    or @captures.has_changed()
+    or (@mirror is some(listing) and listing.has_changed())
 }

@@ -5,15 +5,18 @@ import ./names { Page }
 import ./objects { ObjectId }
 import ./steps { Steps, Total }
 
+// The steps may delete names that only the mirror's listing has, so those come with them.
+pub data NamedSteps { steps: Steps, mirror_names: [Page] }
+
 const steps_per_write = 1 << 14
 
 // A row for each step: its action, its name, and the bytes on the mirror after it.
-pub fn write_steps<E>(steps: Steps, named: Names, write: fn([u8]) fails E) {
+pub fn write_steps<E>(update: NamedSteps, named: Names, write: fn([u8]) fails E) {
   objects = with_tabs(named.objects)
   captures = with_tabs(named.captures)
-  entries = with_tabs(named.mirror)
+  entries = with_tabs(update.mirror_names)
   var rows = List<u8>()
-  for batch in steps.list.chunks(steps_per_write) {
+  for batch in update.steps.list.chunks(steps_per_write) {
     rows.clear()
     for step in batch {
       (verb, name) = match step.action {
