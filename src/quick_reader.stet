@@ -24,24 +24,22 @@ pub data Doubt {}
 pub fn read(sources: Sources, tuning: Tuning) -> Archive {
   claim if succeeds { result.captures.count() > 0 }
 
-  (listed, listed_register) = list_names(sources.objects, tuning)
-  (table, positions) = Table.of_distinct(listed_register, tuning.seed)
+  FirstReading { pieces: object_pieces, register } = list_names(sources.objects, tuning)
+  (table, positions) = Table.of_distinct(register, tuning.seed)
   if table.pages.sum(page => page.count()) > max_graph_size { fail Doubt {} }
   objects = if take positions is some(object_of) {
-    read_joined(sources.objects, listed, table, object_of)
+    read_joined(sources.objects, object_pieces, table, object_of)
   } else {
-    read_objects(sources.objects, listed, table)
+    read_objects(sources.objects, object_pieces, table)
   }
 
-  (ranked, ranked_register) = list_names(sources.captures, tuning)
-  if ranked.count == 0 { fail Doubt {} }
-  capture_names = (Table.of(ranked_register, tuning.seed) else fail Doubt {}).into_pages()
-  captures = read_captures(sources.captures, ranked, table)
+  (capture_pieces, capture_names) = list_distinct_names(sources.captures, tuning)
+  captures = read_captures(sources.captures, capture_pieces, table)
+  if captures.count() == 0 { fail Doubt {} }
 
   mirror = if sources.mirror is some(listing) {
-    (entered, entered_register) = list_names(listing, tuning)
-    mirror_names = (Table.of(entered_register, tuning.seed) else fail Doubt {}).into_pages()
-    Mirror { names: mirror_names, entries: read_mirror(listing, entered, table) }
+    (mirror_pieces, names) = list_distinct_names(listing, tuning)
+    Mirror { names, entries: read_entries(listing, mirror_pieces, table) }
   } else {
     none
   }
@@ -51,32 +49,44 @@ pub fn read(sources: Sources, tuning: Tuning) -> Archive {
   Archive { named, objects, captures, mirror }
 }
 
-// How many names an input has, and where each piece's first line starts.
-type Listed { count: Int = 0, starts: List<Int> = [] }
+// The first reading
+
+// Where each piece's first line starts, and how many records the pieces have in all.
+type Pieces { starts: List<Int> = [], record_count: Int = 0 }
+
+type FirstReading { pieces: Pieces = Pieces {}, register: Register = Register() }
 
 // The pieces of one job share a buffer, which saves clearing a new one for each.
 const pieces_per_job = 12
 
-fn list_names(source: Source, tuning: Tuning) -> (Listed, Register) {
+fn list_names(source: Source, tuning: Tuning) -> FirstReading {
   cuts =
     List.filled_by(source.size().ceil_div(tuning.piece_size), piece => piece * tuning.piece_size)
   cores.fold(
     cuts.chunks(pieces_per_job).list(),
     :in_order,
-    (Listed {}, Register()),
+    FirstReading {},
     job => {
       var buffer = List<u8>(), packer = Packer(tuning.seed, tuning.page_size)
       starts = job.filter_map(cut => list_piece(source, cut, tuning, edit buffer, edit packer))
       (starts, packer.finish())
     },
     (edit all, take made) => {
-      all.0.starts.extend(made.0)
-      for packed in take made.1 {
-        all.0.count += packed.page.count()
-        all.1.add_page(packed)
+      (starts, pages) = take made
+      all.pieces.starts.extend(starts)
+      for packed in take pages {
+        all.pieces.record_count += packed.page.count()
+        all.register.add_page(packed)
       }
     },
   )
+}
+
+// For an input in which a repeated name is a mistake, and whose names are never looked up.
+fn list_distinct_names(source: Source, tuning: Tuning) -> (Pieces, List<Page>) {
+  FirstReading { pieces, register } = list_names(source, tuning)
+  table = Table.of(register, tuning.seed) else fail Doubt {}
+  (pieces, table.into_pages())
 }
 
 // A piece is the lines that start in the `piece_size` bytes from `cut`. This packs their names, and
@@ -113,38 +123,82 @@ fn ends_a_word(text: [u8]) -> Bool {
   text.has('\n') or text.trim_start().any(byte => byte.is_space())
 }
 
-// Where each piece's lines start and end.
-fn Listed.ranges(self, source: Source) -> List<(Int, Int)> {
-  List.filled_by(@starts.size, piece => (@starts[piece], @starts.get(piece + 1) else source.size()))
-}
+// The second reading
 
-// A piece's records. Each has a size if it's an object's, and needs `targets` up to its end.
-type Piece { sizes: List<ByteCount>, ends: List<Int>, targets: List<ObjectId> }
+// What one piece's records say.
+type Parsed<T> { record_count: Int, records: T }
 
-fn read_pieces<T: Owned>(
+// Parses the pieces on all cores, and adds what each says to `initial`, in order. The records have
+// to be as many as the names from the first reading.
+inline fn fold_pieces<S: Owned, T: Copy + Owned>(
   source: Source,
-  ranges: [(Int, Int)],
-  parse: fn([u8]) -> T fails Doubt,
-) -> List<T> {
-  var buffer = List.filled(ranges.map(((start, end)) => end - start).max() else 0, u8(0))
-  ranges.map(((start, end)) => {
-    if not source.read(start, end - start, edit buffer) { fail Doubt {} }
-    parse(buffer[..end - start])
+  pieces: Pieces,
+  take initial: S,
+  parse: concurrent fn([u8]) -> Parsed<T> fails Doubt,
+  add: concurrent fn(edit S, T) fails Doubt,
+) -> S {
+  ranges = List.filled_by(pieces.starts.size, piece => {
+    (pieces.starts[piece], pieces.starts.get(piece + 1) else source.size())
   })
+
+  whole = cores.fold(
+    ranges.chunks(pieces_per_job).list(),
+    :in_order,
+    Parsed { record_count: 0, records: initial },
+    job => {
+      var buffer = List.filled(job.map(((start, end)) => end - start).max() else 0, u8(0))
+      job.map(((start, end)) => {
+        if not source.read(start, end - start, edit buffer) { fail Doubt {} }
+        parse(buffer[..end - start])
+      })
+    },
+    (edit so_far, take made) => for piece in made {
+      so_far.record_count += piece.record_count
+      add(edit so_far.records, piece.records)
+    },
+  )
+
+  if whole.record_count != pieces.record_count { fail Doubt {} }
+  whole.records
 }
+
+// Visits the words as `scanner.each_word` does, and returns how many records there are. It checks
+// what every input's records share: a proper line ending, a proper name and at least one more word.
+inline fn each_checked_word(text: [u8], visit: fn(Int, Int, Int) fails Doubt) -> Int {
+  if not plain_reader.is_ended(text) or scanner.has_bare_return(text) { fail Doubt {} }
+  var record_count = 0, word_count = 0
+  scanner.each_word(text, (position, start, end) => {
+    if position == 0 {
+      if word_count == 1 or not scanner.can_begin_name(text, start) { fail Doubt {} }
+      record_count += 1
+    }
+
+    visit(position, start, end)
+    word_count = position + 1
+  })
+
+  if word_count == 1 { fail Doubt {} }
+  record_count
+}
+
+// What follows the name on an object's line, and on a capture's.
+type Form = size_and_needs | roots
+
+// Each record has a size if its form does, and names the `targets` from its start to the next.
+type Records { sizes: List<ByteCount>, starts: List<Int>, targets: List<ObjectId> }
+
+fn Records.ends(self) -> [Int] { @starts[1..] }
 
 // The most names that wait to be looked up, however long a line is.
 const batch_size = 1024
 
-simd fn parse_piece(text: [u8], has_sizes: Bool, table: Table) -> Piece {
-  if not plain_reader.is_ended(text) or scanner.has_bare_return(text) { fail Doubt {} }
-  var sizes = List<ByteCount>(), ends = List<Int>()
-  var targets = List<ObjectId>(), wanted = List<[u8]>(), count = 0
-  scanner.each_word(text, (position, start, end) => {
+simd fn parse_records(text: [u8], form: Form, table: Table) -> Parsed<Records> {
+  var sizes = List<ByteCount>(), starts = List<Int>()
+  var targets = List<ObjectId>(), wanted = List<[u8]>()
+  record_count = each_checked_word(text, (position, start, end) => {
     if position == 0 {
-      if count == 1 or not scanner.can_begin_name(text, start) { fail Doubt {} }
-      if count > 0 { ends.push(targets.size + wanted.size) }
-    } else if position == 1 and has_sizes {
+      starts.push(targets.size + wanted.size)
+    } else if position == 1 and form is :size_and_needs {
       sizes.push(scanner.number_at(text, start, end) else fail Doubt {})
     } else {
       wanted.push(text[start..end])
@@ -153,115 +207,98 @@ simd fn parse_piece(text: [u8], has_sizes: Bool, table: Table) -> Piece {
         wanted.clear()
       }
     }
-
-    count = position + 1
   })
 
-  if count == 1 or not table.find_all(wanted, edit targets) { fail Doubt {} }
-  if count > 0 { ends.push(targets.size) }
-  Piece { sizes, ends, targets }
-}
-
-fn read_objects(source: Source, listed: Listed, table: Table) -> PackedObjects {
-  (objects, _) = cores.fold(
-    listed.ranges(source).chunks(pieces_per_job).list(),
-    :in_order,
-    (PackedObjects(), 0),
-    job => read_pieces(source, job, text => parse_piece(text, true, table)),
-    (edit all, take pieces) => for piece in pieces {
-      add_within_limits(edit all.0, edit all.1, piece.sizes, piece.ends, piece.targets)
-    },
-  )
-
-  if objects.count() != listed.count { fail Doubt {} }
-  objects
-}
-
-// Reads an input that has repeats. The limits apply to its objects, and not to its lines.
-fn read_joined(source: Source, listed: Listed, table: Table, object_of: [Int]) -> PackedObjects {
-  (sizes, needs) = cores.fold(
-    listed.ranges(source).chunks(pieces_per_job).list(),
-    :in_order,
-    (List<ByteCount>(), Rows()),
-    job => read_pieces(source, job, text => parse_piece(text, true, table)),
-    (edit all, take pieces) => for piece in pieces {
-      all.0.extend(piece.sizes)
-      all.1.add_rows(piece.ends, piece.targets)
-    },
-  )
-
-  if sizes.size != listed.count { fail Doubt {} }
-  joined = joining.join(Objects { sizes, needs }, object_of) else fail Doubt {}
-  var objects = PackedObjects(), bytes = 0
-  add_within_limits(
-    edit objects,
-    edit bytes,
-    joined.sizes,
-    joined.needs.starts[1..],
-    joined.needs.ids,
-  )
-  objects
-}
-
-// `bytes` is the objects' total size. No cost can be more than that, so no later sum can overflow.
-fn add_within_limits(
-  edit objects: PackedObjects,
-  edit bytes: Int,
-  sizes: [ByteCount],
-  ends: [Int],
-  targets: [ObjectId],
-) {
-  for size in sizes { bytes = bytes.checked_add(size) else fail Doubt {} }
-  if objects.references.size + targets.size > max_graph_size { fail Doubt {} }
-  objects.add_objects(sizes, ends, targets)
-}
-
-fn read_captures(source: Source, ranked: Listed, table: Table) -> Rows {
-  captures = cores.fold(
-    ranked.ranges(source).chunks(pieces_per_job).list(),
-    :in_order,
-    Rows(),
-    job => read_pieces(source, job, text => parse_piece(text, false, table)),
-    (edit all, take pieces) => for piece in pieces { all.add_rows(piece.ends, piece.targets) },
-  )
-
-  if captures.count() != ranked.count { fail Doubt {} }
-  captures
+  if not table.find_all(wanted, edit targets) { fail Doubt {} }
+  starts.push(targets.size)
+  Parsed { record_count, records: Records { sizes, starts, targets } }
 }
 
 // Unlike the other inputs, a mirror may have names that aren't in the table.
-simd fn parse_entries(text: [u8], table: Table) -> List<Entry> {
-  if not plain_reader.is_ended(text) or scanner.has_bare_return(text) { fail Doubt {} }
-  var entries = List<Entry>(), object: ObjectId? = none, count = 0
-  scanner.each_word(text, (position, start, end) => {
+simd fn parse_entries(text: [u8], table: Table) -> Parsed<List<Entry>> {
+  var entries = List<Entry>(), object: ObjectId? = none
+  record_count = each_checked_word(text, (position, start, end) => {
     if position == 0 {
-      if count == 1 or not scanner.can_begin_name(text, start) { fail Doubt {} }
       object = table.position_of(text[start..end]).map(id => u32(id))
     } else if position == 1 {
       entries.push(Entry { object, size: scanner.number_at(text, start, end) else fail Doubt {} })
     } else {
       fail Doubt {}
     }
-
-    count = position + 1
   })
 
-  if count == 1 { fail Doubt {} }
-  entries
+  Parsed { record_count, records: entries }
 }
 
-fn read_mirror(source: Source, entered: Listed, table: Table) -> List<Entry> {
-  (entries, _) = cores.fold(
-    entered.ranges(source).chunks(pieces_per_job).list(),
-    :in_order,
-    (List<Entry>(), 0),
-    job => read_pieces(source, job, text => parse_entries(text, table)),
-    (edit all, take pieces) => for piece in pieces {
-      for entry in piece { all.1 = all.1.checked_add(entry.size) else fail Doubt {} }
-      all.0.extend(piece)
+// No cost can be more than the objects' total `bytes`, so if that fits, no later sum can overflow.
+type CheckedObjects { objects: PackedObjects = PackedObjects(), bytes: Int = 0 }
+
+fn CheckedObjects.add(edit self, sizes: [ByteCount], ends: [Int], targets: [ObjectId]) {
+  for size in sizes { @bytes = @bytes.checked_add(size) else fail Doubt {} }
+  if @objects.references.size + targets.size > max_graph_size { fail Doubt {} }
+  @objects.add_objects(sizes, ends, targets)
+}
+
+fn read_objects(source: Source, pieces: Pieces, table: Table) -> PackedObjects {
+  checked = fold_pieces(
+    source,
+    pieces,
+    CheckedObjects {},
+    text => parse_records(text, :size_and_needs, table),
+    (edit all, records) => all.add(records.sizes, records.ends(), records.targets),
+  )
+
+  checked.objects
+}
+
+// A size and needs for each line, before the repeats are joined.
+type Lines { sizes: List<ByteCount> = [], needs: Rows = Rows() }
+
+// Reads an input that has repeats. The limits apply to its objects, and not to its lines.
+fn read_joined(source: Source, pieces: Pieces, table: Table, object_of: [Int]) -> PackedObjects {
+  Lines { sizes, needs } = fold_pieces(
+    source,
+    pieces,
+    Lines {},
+    text => parse_records(text, :size_and_needs, table),
+    (edit all, records) => {
+      all.sizes.extend(records.sizes)
+      all.needs.add_rows(records.ends(), records.targets)
     },
   )
 
-  if entries.size != entered.count { fail Doubt {} }
-  entries
+  joined = joining.join(Objects { sizes, needs }, object_of) else fail Doubt {}
+  var checked = CheckedObjects {}
+  checked.add(joined.sizes, joined.needs.starts[1..], joined.needs.ids)
+  checked.objects
+}
+
+fn read_captures(source: Source, pieces: Pieces, table: Table) -> Rows {
+  fold_pieces(
+    source,
+    pieces,
+    Rows(),
+    text => parse_records(text, :roots, table),
+    (edit all, records) => all.add_rows(records.ends(), records.targets),
+  )
+}
+
+// The mirror's sizes have a total of their own, which has to fit too.
+type CheckedEntries { entries: List<Entry> = [], bytes: Int = 0 }
+
+fn CheckedEntries.add(edit self, entries: [Entry]) {
+  for entry in entries { @bytes = @bytes.checked_add(entry.size) else fail Doubt {} }
+  @entries.extend(entries)
+}
+
+fn read_entries(source: Source, pieces: Pieces, table: Table) -> List<Entry> {
+  checked = fold_pieces(
+    source,
+    pieces,
+    CheckedEntries {},
+    text => parse_entries(text, table),
+    (edit all, entries) => all.add(entries),
+  )
+
+  checked.entries
 }

@@ -177,10 +177,10 @@ test "agrees with the plain reader on each kind of mistake in a mirror, and on a
 
 test "records that don't line up with the names from the first reading are refused" {
   tuning = Tuning { seed: 0 }
-  (listed, register) = list_names(:memory("1 1\n2 1\n".bytes), tuning)
+  FirstReading { pieces, register } = list_names(:memory("1 1\n2 1\n".bytes), tuning)
   table = Table.of(register, tuning.seed) else panic("the names differ")
   later = Source.memory(each("1 1 2 1\n", "1 1\n2 1\n3 1\n").bytes)
-  expect read_objects(later, listed, table) fails Doubt {}
-  expect read_joined(later, listed, table, [0, 1]) fails Doubt {}
-  expect read_captures(later, listed, table) fails Doubt {}
+  expect read_objects(later, pieces, table) fails Doubt {}
+  expect read_joined(later, pieces, table, [0, 1]) fails Doubt {}
+  expect read_captures(later, pieces, table) fails Doubt {}
 }
