@@ -66,16 +66,11 @@ type Repeat { record: Record, object: ObjectId }
 pub fn parse_catalog(text: [u8], batch_size: Int = 1024) -> Catalog {
   require batch_size > 0
 
-  check_line_endings(text)
   var names = Set<[u8]>(), sizes = List<ByteCount>(), total = 0, references = 0
   var unread = records(text), batch_starts: List<Records> = [unread]
   var is_repeat = List<Bool>(), repeats = List<Repeat>()
   while unread.next() is some(record) {
-    var words = record.line.words()
-    name = words.next() else panic("a record isn't blank")
-    record.check_name(name)
-    digits = words.next() else fail record.invalid(:no_size, name)
-    size = digits.parse_digits(10) else fail record.invalid(:bad_size, digits)
+    (name, size, rest) = record.name_and_size()
     is_new = names.put(name)
     is_repeat.push(not is_new)
     if is_repeat.size % batch_size == 0 { batch_starts.push(unread) }
@@ -88,7 +83,7 @@ pub fn parse_catalog(text: [u8], batch_size: Int = 1024) -> Catalog {
 
     // No cost can be more than this total, so no later sum can overflow.
     total = total.checked_add(size) else fail record.invalid(:too_many_bytes, name)
-    references += (take words).count()
+    references += (take rest).count()
     sizes.push(size)
     if max(sizes.size, references) > max_graph_size { fail record.invalid(:too_many_entries, name) }
   }
@@ -136,10 +131,7 @@ fn with_repeats(take needs: Graph, repeats: [Repeat], repeated_needs: Rows) -> G
     }
 
     if needs.targets.size + added.size > max_graph_size {
-      fail record.invalid(
-        :too_many_entries,
-        record.line.words().first() else panic("a record isn't blank"),
-      )
+      fail record.invalid(:too_many_entries, record.name().0)
     }
   }
 
@@ -151,14 +143,11 @@ fn with_repeats(take needs: Graph, repeats: [Repeat], repeated_needs: Rows) -> G
 }
 
 pub fn parse_ranking(text: [u8], catalog: Catalog) -> Ranking {
-  check_line_endings(text)
   var names = Set<[u8]>(), captures = List<Roots>()
   for record in records(text) {
-    var words = record.line.words()
-    name = words.next() else panic("a record isn't blank")
-    record.check_name(name)
+    (name, rest) = record.name()
     if not names.put(name) { fail record.invalid(:repeated_capture, name) }
-    roots = (take words).map(word => record.look_up(word, catalog.names))
+    roots = (take rest).map(word => record.look_up(word, catalog.names))
     if roots.is_empty() { fail record.invalid(:no_roots, name) }
     captures.push(roots)
   }
@@ -168,15 +157,10 @@ pub fn parse_ranking(text: [u8], catalog: Catalog) -> Ranking {
 }
 
 pub fn parse_listing(text: [u8], catalog: Catalog) -> Listing {
-  check_line_endings(text)
   var names = Set<[u8]>(), entries = List<Entry>(), total = 0
   for record in records(text) {
-    var words = record.line.words()
-    name = words.next() else panic("a record isn't blank")
-    record.check_name(name)
-    digits = words.next() else fail record.invalid(:no_size, name)
-    size = digits.parse_digits(10) else fail record.invalid(:bad_size, digits)
-    if words.next() is some(word) { fail record.invalid(:third_word, word) }
+    (name, size, rest) = record.name_and_size()
+    if (take rest).first() is some(word) { fail record.invalid(:third_word, word) }
     total = total.checked_add(size) else fail record.invalid(:too_many_bytes, name)
     if not names.put(name) { fail record.invalid(:repeated_object, name) }
     entries.push(Entry { object: catalog.names.position(name).map(id => u32(id)), size })
@@ -216,9 +200,21 @@ fn Record.invalid(self, problem: Problem, word: [u8]) -> InvalidInput {
   :bad_word(@line_number, problem, word)
 }
 
-fn Record.check_name(self, name: [u8]) {
+// Every record begins with a name. This also returns the words after it.
+fn Record.name(self) -> ([u8], ByteWordParts) {
+  var words = @line.words()
+  name = words.next() else panic("a record isn't blank")
   if name.starts_with("#") { fail @invalid(:unclear_comment, name) }
   if name.starts_with(byte_order_mark) { fail @invalid(:stray_mark, name) }
+  (name, words)
+}
+
+// The same for a record of the objects or the mirror, which goes on with a size.
+fn Record.name_and_size(self) -> ([u8], ByteCount, ByteWordParts) {
+  var (name, words) = @name()
+  digits = words.next() else fail @invalid(:no_size, name)
+  size = digits.parse_digits(10) else fail @invalid(:bad_size, digits)
+  (name, size, words)
 }
 
 fn Record.look_up(self, name: [u8], names: Set<[u8]>) -> ObjectId {
@@ -227,7 +223,11 @@ fn Record.look_up(self, name: [u8], names: Set<[u8]>) -> ObjectId {
 
 type Records { rest: [u8], line_number: Int = 0 }
 
-fn records(text: [u8]) -> Records { Records { rest: text } }
+// A mistake in the line endings is reported before any in the records.
+fn records(text: [u8]) -> Records {
+  check_line_endings(text)
+  Records { rest: text }
+}
 
 Records is Iterator {
   fn next(edit self) -> Record? {
