@@ -7,6 +7,7 @@ import settings
 import system
 import ./archive { Archive, Mirror, Names }
 import ./lists
+import ./names { name_of }
 import ./plain_reader { InvalidInput }
 import ./plan { Plan }
 import ./quick_reader
@@ -108,7 +109,7 @@ fn plan_update(survey: Survey, plan: Plan, copy_limit: Int?, named: Names) -> St
       cause: :limit_too_low,
       message: "the next object to copy has {plan.sizes.at(object).with_noun("byte", "bytes")},"
         + " so --copy-limit has to be at least that: "
-        + codec.escape_bytes(update_lists.object_name(named, object)),
+        + codec.escape_bytes(name_of(named.objects, object)),
     }
   }
 }

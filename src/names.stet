@@ -79,6 +79,39 @@ pub fn Page.count(self) -> Size { @widths.size }
 // The average size of a name with its tab.
 pub fn Page.mean_width(self) -> Int { @bytes.size.ceil_div(max(@count(), 1)) }
 
+pub fn Page.list(self) -> List<[u8]> {
+  claim result == @names
+
+  var all = List<[u8]>(), start = 0
+  for index in 0..@count() {
+    invariant start == start_of(index, @names) and all == @names[..index]
+
+    width = @width_of(index, start)
+    all.push(@bytes[start..start + width - 1])
+    start += width
+  }
+
+  all
+}
+
+// Every name on these pages, in order.
+pub fn all_names(pages: [Page]) -> List<[u8]> {
+  claim result == names_in(pages)
+
+  pages.flat_map(page => page.list())
+}
+
+// The name at this position among them all.
+pub fn name_of(pages: [Page], position: Int) -> [u8] {
+  var first = 0
+  for page in pages {
+    if position < first + page.count() { return page.list()[position - first] }
+    first += page.count()
+  }
+
+  panic("the position is a name's")
+}
+
 // A name's index in its page, and where it starts.
 pub type Place { pub readonly index: u32, start: u32 }
 

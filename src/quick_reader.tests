@@ -1,4 +1,5 @@
 import random
+import ./names { all_names }
 import ./untidy { any_tuning, damage, odd_inputs, odd_mirror, with_endings }
 
 // All that's read from a pair of inputs.
@@ -10,35 +11,27 @@ pub data Contents {
   roots: List<List<u32>>,
 }
 
+fn copies_of(names: [[u8]]) -> List<List<u8>> { names.map(name => copy name) }
+
 pub fn read_plainly(objects: [u8], captures: [u8]) -> Contents? {
   catalog = plain_reader.parse_catalog(objects) catch _ { return none }
   ranking = plain_reader.parse_ranking(captures, catalog) catch _ { return none }
   Contents {
-    object_names: catalog.names.map(name => concat([name, "\t"])),
+    object_names: copies_of(catalog.names.keys()),
     sizes: catalog.sizes.map(size => Int(size)),
     needs: List.filled_by(catalog.names.size, at => copy catalog.needs.successors(at)),
-    capture_names: ranking.names.map(name => concat([name, "\t"])),
+    capture_names: copies_of(ranking.names.keys()),
     roots: ranking.captures,
   }
 }
 
-pub fn names_in(pages: [Page]) -> List<List<u8>> {
-  var all = List<List<u8>>()
-  for page in pages {
-    places = page.places_where(List.filled(page.count(), true), true)
-    for at in 0..places.size { all.push(page.with_tab(places, at)) }
-  }
-
-  all
-}
-
 pub fn contents_of(given: Archive) -> Contents {
-  object_names = names_in(given.named.objects)
+  object_names = copies_of(all_names(given.named.objects))
   Contents {
     sizes: List.filled_by(given.objects.count(), at => Int(given.objects.size_of(at))),
     needs: List.filled_by(object_names.size, at => copy given.objects.needs_of(at)),
     object_names,
-    capture_names: names_in(given.named.captures),
+    capture_names: copies_of(all_names(given.named.captures)),
     roots: List.filled_by(given.captures.count(), rank => copy given.captures.at(rank)),
   }
 }
@@ -141,7 +134,7 @@ fn expect_same_mirror(objects: [u8], captures: [u8], mirror: [u8], tuning: Tunin
   listing = plain_reader.parse_listing(mirror, catalog)
   Mirror { names, entries } = given.mirror else panic("it was given")
   expect entries == listing.entries
-  expect names_in(names) == listing.names.map(name => concat([name, "\t"]))
+  expect all_names(names) == listing.names.keys()
   true
 }
 

@@ -6,7 +6,8 @@ import sim
 import system { FakeDisk }
 import tasks
 import server/scenarios { run_command }
-import ./quick_reader { contents_of, names_in, read_plainly }
+import ./names { all_names }
+import ./quick_reader { contents_of, read_plainly }
 import ./source { changed_source }
 import ./untidy { any_tuning, damage, odd_inputs, one_of, some_marks, three_odd_inputs, with_marks }
 
@@ -92,7 +93,7 @@ test "every line is blank, a comment or a record that's read, or else it's refus
     expect complaint(text, "1 1\n", none, tuning) == "objects: {message}"
     expect complaint("1 1\n", text, none, tuning) == "captures: {message}"
   } else {
-    expected = listed.map(name => concat([name, "\t"]))
+    expected = listed.map(name => copy name.bytes)
     given = contents_of(read(Sources.in_memory(text.bytes, text.bytes), tuning))
     expect given.object_names == expected and given.capture_names == expected
     expect read_plainly(text, text) == given
@@ -108,7 +109,7 @@ fn reading_of(texts: [List<u8>], tuning: Tuning) -> Text {
   }
 
   mirror = given.mirror else panic("it was given")
-  "{contents_of(given)} {names_in(mirror.names)} {mirror.entries}"
+  "{contents_of(given)} {all_names(mirror.names)} {mirror.entries}"
 }
 
 test "marks at the starts of lines change nothing that's read, and no mistake" (seed: u64)

@@ -1,8 +1,7 @@
 // Formats the two files that an update adds to the lists, and its line of the summary.
 import ./archive { Names }
 import ./lists
-import ./names { Page }
-import ./objects { ObjectId }
+import ./names { Page, all_names }
 import ./steps { Steps, Total }
 
 // The steps may delete names that only the mirror's listing has, so those come with them.
@@ -12,15 +11,15 @@ const steps_per_write = 1 << 14
 
 // A row for each step: its action, its name, and the bytes on the mirror after it.
 pub fn write_steps<E>(update: NamedSteps, named: Names, write: fn([u8]) fails E) {
-  objects = with_tabs(named.objects)
-  captures = with_tabs(named.captures)
-  entries = with_tabs(update.mirror_names)
+  objects = all_names(named.objects)
+  captures = all_names(named.captures)
+  listed = all_names(update.mirror_names)
   var rows = List<u8>()
   for batch in update.steps.list.chunks(steps_per_write) {
     rows.clear()
     for step in batch {
       (verb, name) = match step.action {
-        :discard(position) => ("delete\t", entries[position])
+        :discard(position) => ("delete\t", listed[position])
         :delete(object) => ("delete\t", objects[object])
         :upload(object) => ("copy\t", objects[object])
         :withdraw(rank) => ("withdraw\t", captures[rank])
@@ -29,26 +28,12 @@ pub fn write_steps<E>(update: NamedSteps, named: Names, write: fn([u8]) fails E)
 
       rows.extend(verb)
       rows.extend(name)
+      rows.push('\t')
       lists.add_number(edit rows, step.bytes, '\n')
     }
 
     write(rows)
   }
-}
-
-// Every name on these pages, with a tab after it.
-fn with_tabs(pages: [Page]) -> List<[u8]> {
-  var all = List<[u8]>()
-  for page in pages {
-    places = page.places_where(List.filled(page.count(), true), true)
-    for at in 0..places.size { all.push(page.with_tab(places, at)) }
-  }
-
-  all
-}
-
-pub fn object_name(named: Names, object: ObjectId) -> [u8] {
-  with_tabs(named.objects)[object].cut('\t').0
 }
 
 // A row for each object that's held after the last step.
