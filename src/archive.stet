@@ -1,5 +1,5 @@
 // All that the inputs say, once they've been read.
-import ./names { Page }
+import ./names/pages { Page }
 import ./objects { Entry }
 import ./packed { PackedObjects }
 import ./rows { Rows }

@@ -1,7 +1,7 @@
 // Formats a plan's lists, a page of names at a time. Each list is tab-separated, with no header, in
 // the order of its input.
 import ./digits
-import ./names { Page, indexes_where }
+import ./names/pages { Page, indexes_where }
 import ./objects { ByteCount }
 import ./plan { Plan }
 

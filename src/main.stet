@@ -7,7 +7,7 @@ import settings
 import system
 import ./archive { Archive, Mirror, Names }
 import ./lists
-import ./names { name_of }
+import ./names/pages { name_of }
 import ./plain_reader { InvalidInput }
 import ./plan { Plan }
 import ./quick_reader

@@ -6,7 +6,11 @@
 import cores
 import ./archive { Archive, Mirror, Names }
 import ./joining
-import ./names { Packer, Page, PageSize, Register, Table }
+import ./names/hashing { max_page_size }
+import ./names/packer { Packer, PageSize }
+import ./names/pages { Page }
+import ./names/repeats
+import ./names/table { Register, Table }
 import ./objects { ByteCount, Entry, ObjectId, Objects }
 import ./packed { PackedObjects }
 import ./plain_reader { max_graph_size }
@@ -15,7 +19,7 @@ import ./scanner
 import ./source { Source, Sources }
 
 // These affect time and memory, and never a result.
-pub data Tuning { seed: u64, piece_size: Int = 1 << 19, page_size: PageSize = names.max_page_size }
+pub data Tuning { seed: u64, piece_size: Int = 1 << 19, page_size: PageSize = max_page_size }
   where piece_size > 0
 
 // An input has a mistake, or it changed while it was being read.
@@ -25,7 +29,7 @@ pub fn read(sources: Sources, tuning: Tuning) -> Archive {
   claim if succeeds { result.captures.count() > 0 }
 
   FirstReading { pieces: object_pieces, register } = list_names(sources.objects, tuning)
-  (table, positions) = Table.of_distinct(register, tuning.seed)
+  (table, positions) = repeats.distinct_table(register, tuning.seed)
   if table.pages.sum(page => page.count()) > max_graph_size { fail Doubt {} }
   objects = if take positions is some(object_of) {
     read_joined(sources.objects, object_pieces, table, object_of)

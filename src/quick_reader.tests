@@ -1,5 +1,5 @@
 import random
-import ./names { all_names }
+import ./names/pages { all_names }
 import ./untidy { any_tuning, damage, odd_inputs, odd_mirror, with_endings }
 
 // All that's read from a pair of inputs.

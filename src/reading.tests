@@ -6,7 +6,7 @@ import sim
 import system { FakeDisk }
 import tasks
 import server/scenarios { run_command }
-import ./names { all_names }
+import ./names/pages { all_names }
 import ./quick_reader { contents_of, read_plainly }
 import ./source { changed_source }
 import ./untidy { any_tuning, damage, odd_inputs, one_of, some_marks, three_odd_inputs, with_marks }

@@ -9,7 +9,7 @@ import tasks
 import ./archive { Names }
 import ./early_sync
 import ./lists { Verdict }
-import ./names { Page }
+import ./names/pages { Page }
 import ./plan { Plan }
 import ./update_lists { NamedSteps }
 

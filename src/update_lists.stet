@@ -1,7 +1,7 @@
 // Formats the two files that an update adds to the lists, and its line of the summary.
 import ./archive { Names }
 import ./lists
-import ./names { Page, all_names }
+import ./names/pages { Page, all_names }
 import ./steps { Steps, Total }
 
 // The steps may delete names that only the mirror's listing has, so those come with them.

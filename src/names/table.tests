@@ -1,17 +1,9 @@
 import random
+import ./hashing { max_page_size }
+import ./packer { are_words, packed }
+import ./repeats { expect_distinct }
 
-// The scanner is proved to give the packer nothing else.
-fn are_words(listed: [Text]) -> Bool { listed.all(name => name.size > 0 and not name.has('\t')) }
-
-fn packed(listed: [Text], page_size: Int, seed: u64) -> List<Packed> {
-  require are_words(listed)
-
-  var packer = Packer(seed, page_size)
-  packer.add_all(listed.map(name => name.bytes))
-  packer.finish()
-}
-
-fn register_of(listed: [Text], page_size: Int, seed: u64) -> Register {
+pub fn register_of(listed: [Text], page_size: Int, seed: u64) -> Register {
   require are_words(listed)
 
   var register = Register()
@@ -29,7 +21,7 @@ fn look_up(listed: [Text], page_size: Int, wanted: [Text], seed: u64) -> List<u3
 }
 
 // These differ only in their size or in one byte.
-fn similar_name(edit rng: random.Rng) -> Text {
+pub fn similar_name(edit rng: random.Rng) -> Text {
   longest = if rng.chance(0.2) { 300 } else { 20 }
   "a".repeat(rng.below(longest)) + ["a", "b", "\0"][rng.below(3)] + "a".repeat(rng.below(longest))
 }
@@ -45,27 +37,6 @@ test "agrees with a Set" (seed: u64) {
 
   other = similar_name(edit rng)
   expect (look_up(distinct.keys(), page_size, [other], seed) is not none) == distinct.has(other)
-}
-
-// The table has to have the names that a Set would, in its order.
-fn expect_distinct(listed: [Text], page_size: Int, seed: u64) {
-  require are_words(listed)
-
-  distinct = Set.of(listed)
-  expected = listed.filter_map(name => distinct.position(name))
-  (table, positions) = Table.of_distinct(register_of(listed, page_size, seed), seed)
-  expect positions == if distinct.size < listed.size { expected } else { none }
-  expect table.pages.sum(page => page.count()) == distinct.size
-  var found = List<u32>()
-  expect table.find_all(listed.map(name => name.bytes), edit found)
-  expect found.map(position => Int(position)) == expected
-}
-
-test "a repeated name takes the position of its first appearance" (seed: u64) {
-  var rng = random.new(seed)
-  choices = List.filled_by(rng.between(1, 60), _ => similar_name(edit rng))
-  drawn = List.filled_by(rng.below(100), _ => copy choices[rng.below(choices.size)])
-  expect_distinct(drawn, rng.between(1, 1000), seed)
 }
 
 test "names with the same hash are told apart, even when they overflow their buckets" {
@@ -95,20 +66,4 @@ test "a name may be larger than a page, or end just at a page's end" {
   listed: List<Text> = ["a", "b".repeat(max_page_size + each(-5..=1)), "c", "d"]
   expect look_up(listed, max_page_size, listed, 0) == [0, 1, 2, 3]
   expect_distinct([listed[0]] + listed + listed, max_page_size, 0)
-}
-
-test "pages give back names of any size, all together or one at a time" {
-  listed = [1, 254, 255, 256, 1000, 2].map(size => "n".repeat(size))
-  pages = packed(listed, each(1, 600, max_page_size), 0).map(made => made.page)
-  expect all_names(pages) == listed.map(name => name.bytes)
-  for position, name in listed { expect name_of(pages, position) == name.bytes }
-}
-
-test "a page gives back the flagged names or the others, each with a tab" {
-  listed = [1, 254, 255, 256, 1000, 2].map(size => "n".repeat(size))
-  page = packed(listed, max_page_size, 0)[0].page
-  wanted = each(false, true)
-  places = page.places_where(listed.map(name => name.size % 2 == 0), wanted)
-  given = List.filled_by(places.size, at => page.with_tab(places, at).utf8_lossy())
-  expect given == listed.filter(name => (name.size % 2 == 0) == wanted).map(name => name + "\t")
 }
