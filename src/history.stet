@@ -149,7 +149,7 @@ pub spec fn History.cost(self, rank: Int) -> Int { owed_size(@demand, @kept_at, 
 
 // Whether each of these ranks is paired with its cost.
 pub spec fn History.has_costs(self, costs: [(Rank, ByteCount)]) -> Bool {
-  every entry in costs { entry.1 == @cost(entry.0) }
+  every priced in costs { priced.1 == @cost(priced.0) }
 }
 
 pub spec fn History.owes(self, rank: Int, id: Int) -> Bool { is_owed(@demand, @kept_at, rank, id) }

@@ -44,7 +44,7 @@ pub table Problem  | message: Str {
   unclear_comment  | "a name can't begin with #, and a comment needs a space after it"
   stray_mark       | "a name can't begin with a byte order mark"
   too_many_bytes   | "the sizes add up to 2^63 bytes or more with this object"
-  too_many_entries | "there are more than 2^30 objects or references with this object"
+  graph_too_large  | "there are more than 2^30 objects or references with this object"
 }
 
 pub fn InvalidInput.message(self) -> Text {
@@ -85,7 +85,7 @@ pub fn parse_catalog(text: [u8], batch_size: Int = 1024) -> Catalog {
     total = total.checked_add(size) else fail record.invalid(:too_many_bytes, name)
     references += (take rest).count()
     sizes.push(size)
-    if max(sizes.size, references) > max_graph_size { fail record.invalid(:too_many_entries, name) }
+    if max(sizes.size, references) > max_graph_size { fail record.invalid(:graph_too_large, name) }
   }
 
   var needs = Graph(), repeated_needs = Rows()
@@ -131,7 +131,7 @@ fn with_repeats(take needs: Graph, repeats: [Repeat], repeated_needs: Rows) -> G
     }
 
     if needs.targets.size + added.size > max_graph_size {
-      fail record.invalid(:too_many_entries, record.name().0)
+      fail record.invalid(:graph_too_large, record.name().0)
     }
   }
 

@@ -290,10 +290,10 @@ fn Layer.serves(self, head: PartId, rank: Rank) -> Bool { @head == head and @fir
 
 fn Layer.cost_at(self, rank: Rank) -> ByteCount {
   claim any at in 0..@unkept_until.size {
-    is_entry_for(rank, @unkept_until, at) and result == @unkept_until[at].1
+    is_pair_for(rank, @unkept_until, at) and result == @unkept_until[at].1
   }
 
-  @unkept_until[@unkept_until.partition_point(entry => entry.0 < rank)].1
+  @unkept_until[@unkept_until.partition_point(pair => pair.0 < rank)].1
 }
 
 // The trail has the marked parts, in the order that they were marked.
@@ -444,37 +444,37 @@ fn unkept_by_turn(past: History, ids: [PartId]) -> List<(Rank, ByteCount)> {
   proved require every id in ids { id < past.kept_at.size }
   claim tells_unkept_sizes(result, past, ids)
 
-  var entries = List<(Rank, ByteCount)>(), unkept: ByteCount = 0
+  var by_turn = List<(Rank, ByteCount)>(), unkept: ByteCount = 0
   for at, id in ids {
     invariant every rank: Rank {
-      size_from(rank, entries) + unkept == unkept_size(past, ids[..at], rank)
+      size_from(rank, by_turn) + unkept == unkept_size(past, ids[..at], rank)
     }
 
     found = past.parts[id]
     if found.kept_at == never_kept {
       unkept += found.size
     } else {
-      entries.push((found.kept_at, found.size))
+      by_turn.push((found.kept_at, found.size))
     }
   }
 
-  entries.sort_by_int(entry => entry.0)
+  by_turn.sort_by_int(pair => pair.0)
 
-  entries.push((never_kept, unkept))
-  spec sorted = entries
+  by_turn.push((never_kept, unkept))
+  spec sorted = by_turn
   prove every rank: Rank { size_from(rank, sorted) == unkept_size(past, ids, rank) }
-  for at in reverse 1..entries.size {
-    invariant every other, entry in entries {
-      entry.0 == sorted[other].0
-        and entry.1
+  for at in reverse 1..by_turn.size {
+    invariant every other, pair in by_turn {
+      pair.0 == sorted[other].0
+        and pair.1
           == if other < at - 1 { sorted[other].1 } else { sorted[other..].sum(later => later.1) }
     }
 
-    entries[at - 1].1 += entries[at].1
+    by_turn[at - 1].1 += by_turn[at].1
   }
 
-  proof later_entries_add_up(sorted)
-  entries
+  proof later_sizes_add_up(sorted)
+  by_turn
 }
 
 // Marks what the roots need, apart from what's marked already or was kept before this rank's turn.

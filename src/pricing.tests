@@ -42,7 +42,7 @@ fn outcome_of(captures: [List<Int>], budget: Int) -> Outcome {
 test "two large parts are traced once for all their captures, and their overlap is counted once" {
   outcome = outcome_of(List.filled_by(100, _ => [1500, 1501] + List.filled_by(1, _ => 700)), 0)
   expect outcome.steps == 1000
-  expect outcome.costs.size == 100 and outcome.costs.all(entry => entry.1 == 1500)
+  expect outcome.costs.size == 100 and outcome.costs.all(priced => priced.1 == 1500)
 }
 
 // Adds a library whose files each need the two before. Its last file is its root.
@@ -123,7 +123,7 @@ test "a large part that's already kept isn't traced again for each site that nee
   past = History(bundled, samples.turns_of(bundled, 1000).0)
   is_wanted = List.filled_by(captures.size, rank => rank >= 2)
   outcome = outcome_for(past, is_wanted)
-  expect outcome.costs.size == 700 and outcome.costs.all(entry => entry.1 == 1)
+  expect outcome.costs.size == 700 and outcome.costs.all(priced => priced.1 == 1)
   expect outcome.steps == 10
 }
 

@@ -78,9 +78,9 @@ fn list_names(source: Source, tuning: Tuning) -> FirstReading {
     (edit all, take made) => {
       (starts, pages) = take made
       all.pieces.starts.extend(starts)
-      for packed in take pages {
-        all.pieces.record_count += packed.page.count()
-        all.register.add_page(packed)
+      for hashed in take pages {
+        all.pieces.record_count += hashed.page.count()
+        all.register.add_page(hashed)
       }
     },
   )

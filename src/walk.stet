@@ -146,8 +146,8 @@ simd fn Walk.finish(edit self, first: Size, count: Size) -> Group {
   }
 
   members = Members {
-    objects: found.queue.map(entry => entry.0),
-    owners: found.queue.map(entry => entry.1),
+    objects: found.queue.map(queued => queued.0),
+    owners: found.queue.map(queued => queued.1),
   }
 
   group = Group { sizes, needs: Rows.of_pairs(count, found.needs), members }

@@ -1,5 +1,5 @@
-// Hashes a name, and packs the hash into one word with where the name is in its page. A hash only
-// says where to look: every match is confirmed byte for byte.
+// Hashes a name, and makes its *locator*, which has the hash and where the name is in its page. A
+// hash only says where to look: every match is confirmed byte for byte.
 import ./pages { start_of }
 
 // A page's names all start in its first `max_page_size` bytes, and each takes at least two.
@@ -12,13 +12,13 @@ pub const max_page_size = 1 << offset_bits
 const shard_bits = 7
 internal const shard_count = 1 << shard_bits
 
-// From the top, an entry has part of a name's hash, and then its index and offset in its page.
-internal type Entry = u64
+// From the top, a locator has part of a name's hash, and then its index and offset in its page.
+internal type Locator = u64
 
-// Whether the entry or slot has the index and the offset of one of these names.
-internal spec fn points_into(names: [List<u8>], entry: u64) -> Bool {
+// Whether the locator or slot has the index and the offset of one of these names.
+internal spec fn points_into(names: [List<u8>], locator: u64) -> Bool {
   opaque
-  index_of(entry) < names.size and offset_of(entry) == start_of(index_of(entry), names)
+  index_of(locator) < names.size and offset_of(locator) == start_of(index_of(locator), names)
 }
 
 inline fn mix(first: u64, second: u64) -> u64 { (first *% second) ^ first.mul_high(second) }
@@ -42,11 +42,11 @@ internal inline fn hash_of(name: [u8], seed: u64) -> u64 {
 }
 
 internal inline fn shard_of(hash: u64) -> Int { Int(hash % shard_count) }
-internal inline fn hash_part(entry: Entry) -> u64 { entry & ~u64((1 << place_bits) - 1) }
+internal inline fn hash_part(locator: Locator) -> u64 { locator & ~u64((1 << place_bits) - 1) }
 internal inline fn offset_of(word: u64) -> Int { Int(word % (1 << offset_bits)) }
 internal inline fn index_of(word: u64) -> Int { Int((word >> offset_bits) % (1 << index_bits)) }
 
-internal inline fn entry_for(hash: u64, index: Int, offset: Int) -> Entry {
+internal inline fn locator_for(hash: u64, index: Int, offset: Int) -> Locator {
   proved require 0 <= index < 1 << index_bits and 0 <= offset < max_page_size
   claim index_of(result) == index and offset_of(result) == offset
 

@@ -1,15 +1,17 @@
 // Packs names into pages, and hashes them on the way.
-import ./hashing { Entry, entry_for, hash_of, max_page_size, points_into, shard_count, shard_of }
+import ./hashing {
+  Locator, locator_for, hash_of, max_page_size, points_into, shard_count, shard_of,
+}
 import ./pages { Page, end_mark, holds_names, start_of }
 
-// A page with its entries, which are sorted by shard.
-pub type Packed {
+// A page with its locators, which are sorted by shard.
+pub type HashedPage {
   pub readonly page: Page,
-  internal readonly entries: List<Entry>,
+  internal readonly locators: List<Locator>,
   internal readonly shard_starts: [u32; shard_count + 1],
 }
-  claim @entries.size == @page.names.size > 0
-    and every entry in @entries { points_into(@page.names, entry) }
+  claim @locators.size == @page.names.size > 0
+    and every locator in @locators { points_into(@page.names, locator) }
 
 pub type PageSize = Int where 1 <= it <= max_page_size
 
@@ -17,7 +19,7 @@ pub type PageSize = Int where 1 <= it <= max_page_size
 pub type Packer {
   seed: u64,
   page_size: PageSize,
-  finished: List<Packed> = [],
+  finished: List<HashedPage> = [],
   bytes: List<u8> = [],
 
   // The hash of each name in `bytes`, and where it starts.
@@ -30,8 +32,8 @@ pub type Packer {
   }
   claim 2 * @listed.size <= @bytes.size
 
-pub spec fn names_of(pages: [Packed]) -> List<List<u8>> {
-  pages.flat_map(packed => packed.page.names)
+pub spec fn names_of(pages: [HashedPage]) -> List<List<u8>> {
+  pages.flat_map(hashed => hashed.page.names)
 }
 
 // All that it has been given.
@@ -68,7 +70,7 @@ proof fn keeps_starts(names: [List<u8>], more: [u8]) {
   }
 }
 
-pub fn Packer.finish(take self) -> List<Packed> {
+pub fn Packer.finish(take self) -> List<HashedPage> {
   claim names_of(result) == @names()
 
   @bytes.shrink_to_fit()
@@ -90,13 +92,13 @@ fn Packer.end_page(edit self) {
     invariant end == start_of(index, @unfinished) and widths.size == @listed.size
 
     shard_starts[shard_of(hash)] -= 1
-    sorted[shard_starts[shard_of(hash)]] = entry_for(hash, index, offset)
+    sorted[shard_starts[shard_of(hash)]] = locator_for(hash, index, offset)
     widths[index] = u8.of(end - offset) else 0
     end = offset
   }
 
   page = Page(@bytes.take(), widths, @unfinished)
-  @finished.push(Packed { page, entries: sorted, shard_starts })
+  @finished.push(HashedPage { page, locators: sorted, shard_starts })
   @listed.clear()
   @unfinished = proof_only([])
 }

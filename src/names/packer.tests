@@ -3,7 +3,7 @@ pub fn are_words(listed: [Text]) -> Bool {
   listed.all(name => name.size > 0 and not name.has('\t'))
 }
 
-pub fn packed(listed: [Text], page_size: Int, seed: u64) -> List<Packed> {
+pub fn packed(listed: [Text], page_size: Int, seed: u64) -> List<HashedPage> {
   require are_words(listed)
 
   var packer = Packer(seed, page_size)

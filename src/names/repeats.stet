@@ -2,7 +2,7 @@
 // renumbers the rest. joining.stet then joins their lines.
 import parallel
 import ./hashing { max_page_size }
-import ./packer { Packed, Packer, names_of }
+import ./packer { HashedPage, Packer, names_of }
 import ./pages { Page, indexes_where }
 import ./table { Register, Repeat, Table }
 
@@ -22,7 +22,7 @@ pub fn distinct_table(take register: Register, seed: u64) -> (Table, List<Int>?)
   _ = take pages
   var distinct = Register()
   for made in take repacked {
-    for packed in take made { distinct.add_page(packed) }
+    for hashed in take made { distinct.add_page(hashed) }
   }
 
   (Table.of(distinct, seed) else panic("the repeats were left out"), positions)
@@ -42,7 +42,7 @@ fn renumber(count: Int, repeats: [Repeat]) -> (List<Bool>, List<Int>) {
 }
 
 // Packs the flagged names alone.
-fn repack(page: Page, flags: [Bool], seed: u64) -> List<Packed> {
+fn repack(page: Page, flags: [Bool], seed: u64) -> List<HashedPage> {
   claim names_of(result) == indexes_where(flags, true).map(index => page.names.get(index) else [])
 
   places = page.places_where(flags, true)

@@ -2,12 +2,12 @@
 import masks
 import parallel
 import ./hashing {
-  Entry, hash_of, hash_part, index_of, offset_of, place_bits, points_into, shard_count, shard_of,
+  Locator, hash_of, hash_part, index_of, offset_of, place_bits, points_into, shard_count, shard_of,
 }
-import ./packer { Packed }
+import ./packer { HashedPage }
 import ./pages { Page, end_mark, names_in }
 
-// An entry in the table, or 0. The page's number has pushed out the top of the hash.
+// A locator in the table, or 0. The page's number has pushed out the top of the hash.
 type Slot = u64
 
 // A bucket is a cache line. It fills from the front, and overflows into the next in its shard.
@@ -16,28 +16,28 @@ const names_per_bucket = 6
 type Bucket = [Slot; bucket_size]
 
 // Where to start looking, among a shard's buckets.
-inline fn home_of(entry: Entry, bucket_count: Int) -> Int {
-  Int(hash_part(entry).mul_high(u64(bucket_count)))
+inline fn home_of(locator: Locator, bucket_count: Int) -> Int {
+  Int(hash_part(locator).mul_high(u64(bucket_count)))
 }
 
 // How a slot's top bits are divided between its page's number and the hash, which is its *tag*.
 type Layout { page_bits: Int } where 0 <= page_bits < 64 - place_bits
 
 // A tag's top bit is always set, so no tag matches an empty slot.
-inline fn Layout.tag_for(self, entry: Entry) -> u64 {
-  (hash_part(entry) <<% @page_bits) | (1 << 63)
+inline fn Layout.tag_for(self, locator: Locator) -> u64 {
+  (hash_part(locator) <<% @page_bits) | (1 << 63)
 }
 
 inline fn Layout.page_of(self, slot: Slot) -> Int {
   Int(slot >> place_bits) & ((1 << @page_bits) - 1)
 }
 
-inline fn Layout.slot_for(self, entry: Entry, page: Int) -> Slot {
+inline fn Layout.slot_for(self, locator: Locator, page: Int) -> Slot {
   proved require 0 <= page < 1 << @page_bits
   claim @page_of(result) == page
-  claim index_of(result) == index_of(entry) and offset_of(result) == offset_of(entry)
+  claim index_of(result) == index_of(locator) and offset_of(result) == offset_of(locator)
 
-  @tag_for(entry) | (u64(page) << place_bits) | (entry % (1 << place_bits))
+  @tag_for(locator) | (u64(page) << place_bits) | (locator % (1 << place_bits))
 }
 
 // A bit for each slot that has this tag.
@@ -51,20 +51,20 @@ inline fn Layout.matches(self, bucket: Bucket, tag: u64) -> u64 {
   found
 }
 
-// An input's pages and their entries, from which its table is built. The entries are in one list,
+// An input's pages and their locators, from which its table is built. The locators are in one list,
 // since freeing many small ones from between the pages would break up the huge pages of memory that
 // hold those.
 pub type Register {
   pages: List<Page> = [],
-  entries: List<Entry> = [],
+  locators: List<Locator> = [],
   first_positions: List<Int> = [0],
   shard_starts: List<[u32; shard_count + 1]> = [],
 }
-  claim are_numbered(@pages, @first_positions) and @first_positions[@pages.size] == @entries.size
+  claim are_numbered(@pages, @first_positions) and @first_positions[@pages.size] == @locators.size
   claim every number, page in @pages {
-    @first_positions[number + 1] <= @entries.size
+    @first_positions[number + 1] <= @locators.size
       and every at in @first_positions[number]..@first_positions[number + 1] {
-        points_into(page.names, @entries[at])
+        points_into(page.names, @locators[at])
       }
   }
 
@@ -90,20 +90,21 @@ proof fn finds_by_page(pages: [Page], first_positions: [Int], number: Int) {
 
 pub fn Register.new() -> Register { Register {} }
 
-pub fn Register.add_page(edit self, take packed: Packed) {
-  claim names_in(@pages) == names_in(old @pages) + packed.page.names
+pub fn Register.add_page(edit self, take hashed: HashedPage) {
+  claim names_in(@pages) == names_in(old @pages) + hashed.page.names
 
-  @entries.extend(packed.entries)
-  @first_positions.push(@entries.size)
-  @shard_starts.push(packed.shard_starts)
-  @pages.push(packed.page)
+  @locators.extend(hashed.locators)
+  @first_positions.push(@locators.size)
+  @shard_starts.push(hashed.shard_starts)
+  @pages.push(hashed.page)
 }
 
-inline fn Register.in_shard(self, page: Int, shard: Int) -> [Entry] {
-  claim 0 <= page < @pages.size and every entry in result { points_into(@pages[page].names, entry) }
+inline fn Register.in_shard(self, page: Int, shard: Int) -> [Locator] {
+  claim 0 <= page < @pages.size
+    and every locator in result { points_into(@pages[page].names, locator) }
 
-  entries = @entries[@first_positions[page]..@first_positions[page + 1]]
-  entries[@shard_starts[page][shard]..@shard_starts[page][shard + 1]]
+  locators = @locators[@first_positions[page]..@first_positions[page + 1]]
+  locators[@shard_starts[page][shard]..@shard_starts[page][shard + 1]]
 }
 
 pub type Table {
@@ -175,7 +176,7 @@ internal fn Table.with_repeats(take register: Register, seed: u64) -> (Table, Li
   (Table { pages, first_positions, seed, layout, buckets, shard_starts }, repeats.join([]))
 }
 
-// Returns the repeats, which get no slots. A shard's entries come in their names' order.
+// Returns the repeats, which get no slots. A shard's locators come in their names' order.
 simd fn fill_shard(
   edit buckets: [Bucket],
   shard: Int,
@@ -197,15 +198,15 @@ simd fn fill_shard(
       for at in 0..upcoming.size + 7 by 8 { upcoming.prefetch(at) }
     }
 
-    for entry in register.in_shard(page, shard) {
-      tag = layout.tag_for(entry)
-      var at = home_of(entry, buckets.size), first: Int? = none
+    for locator in register.in_shard(page, shard) {
+      tag = layout.tag_for(locator)
+      var at = home_of(locator, buckets.size), first: Int? = none
       loop {
         var found = layout.matches(buckets[at], tag)
         while found != 0 {
           other = buckets[at][masks.first_set_bit(found)]
           other_name = pages[layout.page_of(other)].name_at(offset_of(other))
-          if pages[page].has_at(offset_of(entry), other_name) {
+          if pages[page].has_at(offset_of(locator), other_name) {
             first = register.first_positions[layout.page_of(other)] + index_of(other)
           }
 
@@ -218,14 +219,14 @@ simd fn fill_shard(
 
       if first is some(earlier) {
         repeats.push(Repeat {
-          position: register.first_positions[page] + index_of(entry),
+          position: register.first_positions[page] + index_of(locator),
           first: earlier,
         })
 
         continue
       }
 
-      slot = layout.slot_for(entry, page)
+      slot = layout.slot_for(locator, page)
       prove points_into(pages[page].names, slot) and is_slot(slot, pages, layout)
       buckets[at][counts[at]] = slot
       counts[at] += 1

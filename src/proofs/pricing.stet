@@ -66,33 +66,33 @@ spec fn adds_owed(
   }
 }
 
-// Whether this is the first entry whose turn isn't before the rank's.
-spec fn is_entry_for(rank: Int, entries: [(Rank, ByteCount)], at: Int) -> Bool {
-  0 <= at < entries.size and entries[at].0 >= rank and (at == 0 or entries[at - 1].0 < rank)
+// Whether this is the first pair whose turn isn't before the rank's.
+spec fn is_pair_for(rank: Int, by_turn: [(Rank, ByteCount)], at: Int) -> Bool {
+  0 <= at < by_turn.size and by_turn[at].0 >= rank and (at == 0 or by_turn[at - 1].0 < rank)
 }
 
-spec fn tells_unkept_sizes(entries: [(Rank, ByteCount)], past: History, ids: [PartId]) -> Bool {
+spec fn tells_unkept_sizes(by_turn: [(Rank, ByteCount)], past: History, ids: [PartId]) -> Bool {
   opaque
   every rank: Rank {
-    every at, entry in entries {
-      if is_entry_for(rank, entries, at) { entry.1 == unkept_size(past, ids, rank) }
+    every at, pair in by_turn {
+      if is_pair_for(rank, by_turn, at) { pair.1 == unkept_size(past, ids, rank) }
     }
   }
 }
 
-spec fn size_from(rank: Int, entries: [(Rank, ByteCount)]) -> Int {
-  entries.sum(entry => if entry.0 >= rank { entry.1 } else { 0 })
+spec fn size_from(rank: Int, by_turn: [(Rank, ByteCount)]) -> Int {
+  by_turn.sum(pair => if pair.0 >= rank { pair.1 } else { 0 })
 }
 
-proof fn later_entries_add_up(entries: [(Rank, ByteCount)]) {
-  require every later, entry in entries {
-    every earlier in 0..later { entries[earlier].0 <= entry.0 }
+proof fn later_sizes_add_up(by_turn: [(Rank, ByteCount)]) {
+  require every later, pair in by_turn {
+    every earlier in 0..later { by_turn[earlier].0 <= pair.0 }
   }
 
   claim every rank: Rank {
-    every at in 0..entries.size {
-      if is_entry_for(rank, entries, at) {
-        entries[at..].sum(later => later.1) == size_from(rank, entries)
+    every at in 0..by_turn.size {
+      if is_pair_for(rank, by_turn, at) {
+        by_turn[at..].sum(later => later.1) == size_from(rank, by_turn)
       }
     }
   }
@@ -143,9 +143,9 @@ proof fn layer_adds_up(past: History, layer: Layer, below: [PartId], rank: Rank)
   require layer.is_traced(past), layer.trail[..layer.trail_start] == below
   require all_serve(past, [layer], rank), is_trail_of(past, below, rank)
   claim is_trail_of(past, layer.trail, rank)
-  claim every at, entry in layer.unkept_until {
-    if is_entry_for(rank, layer.unkept_until, at) {
-      unkept_size(past, below, rank) + entry.1 == unkept_size(past, layer.trail, rank)
+  claim every at, pair in layer.unkept_until {
+    if is_pair_for(rank, layer.unkept_until, at) {
+      unkept_size(past, below, rank) + pair.1 == unkept_size(past, layer.trail, rank)
     }
   }
 }

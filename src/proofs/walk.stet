@@ -8,7 +8,7 @@ spec fn has_each_once(ids: [u32], heads: [u32]) -> Bool {
 }
 
 spec fn Found.has(self, object: Int, owner: Int) -> Bool {
-  any entry in @queue { entry.0 == object and entry.1 == owner }
+  any queued in @queue { queued.0 == object and queued.1 == owner }
 }
 
 spec fn Found.has_need(self, owner: Int, head: Int, heads: [u32]) -> Bool {
@@ -86,7 +86,7 @@ spec fn Found.is_walked_to(self, end: Int, cut: Cut, first: Int, count: Int) -> 
 }
 
 spec fn size_owned(owner: Int, queue: [(ObjectId, u8)], web: Web) -> Int {
-  queue.sum(entry => if entry.1 == owner { web.size_of(entry.0) } else { 0 })
+  queue.sum(queued => if queued.1 == owner { web.size_of(queued.0) } else { 0 })
 }
 
 spec fn are_sizes(sizes: [ByteCount], queue: [(ObjectId, u8)], web: Web) -> Bool {
@@ -116,7 +116,7 @@ spec fn are_parents(
 proof fn starts_from_heads(found: Found, cut: Cut, first: Int, count: Int) {
   require cut.is_sound(), 0 <= first, first + count <= cut.heads.size
   require found.needs.is_empty(), found.queue.size == count
-  require every at, entry in found.queue { entry.0 == cut.heads[first + at] and entry.1 == at }
+  require every at, queued in found.queue { queued.0 == cut.heads[first + at] and queued.1 == at }
   claim found.has_started(cut, first, count)
 
   prove every (object, _) in found.queue {
@@ -168,8 +168,8 @@ proof fn follows_one_more(before: Found, after: Found, at: Int, cut: Cut, first:
 proof fn makes_the_group(found: Found, group: Group, cut: Cut, first: Int, count: Int) {
   require cut.is_sound(), found.is_walked_to(found.queue.size, cut, first, count), first >= 0
   require group.sizes.size == count, are_sizes(group.sizes, found.queue, cut.demand.web)
-  require group.members.objects == found.queue.map(entry => entry.0)
-  require group.members.owners == found.queue.map(entry => entry.1)
+  require group.members.objects == found.queue.map(queued => queued.0)
+  require group.members.owners == found.queue.map(queued => queued.1)
   require group.needs.lists().size == count
   require every pair in found.needs { pair.0 < count and group.needs.lists()[pair.0].has(pair.1) }
   require every owner, needs in group.needs.lists() {
@@ -212,7 +212,7 @@ proof fn finds_all(found: Found, cut: Cut, first: Int, count: Int, owner: Int) {
 }
 
 proof fn sizes_add_up(found: Found, cut: Cut, bundle: Int, owner: Int) {
-  spec ids = found.queue.map(entry => entry.0)
+  spec ids = found.queue.map(queued => queued.0)
 
   require are_distinct(ids)
   require every object in 0..cut.object_count() {
