@@ -5,7 +5,7 @@
 // into a *bundle*, whose size is added up once. A page's images join the page, and a gallery its
 // index.
 import parallel
-import ./cut { Cut, only_repeats, only_share }
+import ./cut { Cut, only_heads_recur, only_heads_overlap }
 import ./demand { Demand }
 import ./objects { ByteCount, Objects }
 import ./packed { PackedObjects }
@@ -38,13 +38,19 @@ pub type Bundles {
 pub fn Bundles.of(objects: PackedObjects, take captures: Rows) -> Bundles {
   claim result.cut.demand == Demand { web: objects.web(), captures: captures.lists() }
 
-  heads = Tally.of(objects.count(), objects.references, captures.ids).repeats()
+  heads = Tally.of(objects.count(), objects.references, captures.ids).shared_ids()
   spec cut = Cut {
     demand: Demand { web: objects.web(), captures: captures.lists() },
     heads: heads.ids,
   }
 
-  proof repeats_are_enough(cut, objects.starts(), objects.references, captures.starts, captures.ids)
+  proof shared_ids_are_enough(
+    cut,
+    objects.starts(),
+    objects.references,
+    captures.starts,
+    captures.ids,
+  )
   walk = Walk(objects, heads, proof_only(cut))
   (shared, shared_members) = join_shared(each_group(heads.ids.size, walk, none), proof_only(cut))
   Bundles {

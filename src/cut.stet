@@ -15,13 +15,13 @@ pub spec fn Cut.object_count(self) -> Int { @demand.web.sizes.size }
 // Whether every object that's named more than once is a head.
 pub spec fn Cut.is_sound(self) -> Bool {
   are_distinct(@heads)
-    and only_repeats(@demand.web.needs, @heads)
-    and only_repeats(@demand.captures, @heads)
-    and only_share(@demand.web.needs, @demand.captures, @heads)
+    and only_heads_recur(@demand.web.needs, @heads)
+    and only_heads_recur(@demand.captures, @heads)
+    and only_heads_overlap(@demand.web.needs, @demand.captures, @heads)
 }
 
 // Whether nothing but a head is in two of these lists, or in one of them twice.
-pub spec fn only_repeats(lists: [List<u32>], heads: [u32]) -> Bool {
+pub spec fn only_heads_recur(lists: [List<u32>], heads: [u32]) -> Bool {
   every one, ids in lists {
     every at, id in ids {
       is_listed(id, heads) or every other, other_ids in lists {
@@ -33,7 +33,7 @@ pub spec fn only_repeats(lists: [List<u32>], heads: [u32]) -> Bool {
   }
 }
 
-pub spec fn only_share(lists: [List<u32>], other_lists: [List<u32>], heads: [u32]) -> Bool {
+pub spec fn only_heads_overlap(lists: [List<u32>], other_lists: [List<u32>], heads: [u32]) -> Bool {
   every ids in lists {
     every id in ids {
       is_listed(id, heads) or every other_ids in other_lists { not is_listed(id, other_ids) }

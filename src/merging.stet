@@ -29,23 +29,23 @@ pub spec fn size_of_part(fine: Web, part_of: [u32], id: Int) -> Int {
   fine.size_where(node => part_at(part_of, node) == id)
 }
 
-// It's enough that the parts keep every reference, and that each has a *head* that needs all of it.
-// Parts below `first_part` are for nodes that were left out.
-pub proof fn heads_suffice(
+// It's enough that the parts keep every reference, and that each has a *founder* that needs all of
+// it. Parts below `first_part` are for nodes that were left out.
+pub proof fn founders_suffice(
   coarse: Web,
   fine: Web,
   part_of: [u32],
   is_root: [Bool],
-  heads: [Int],
+  founders: [Int],
   first_part: Int,
 ) {
-  require part_of.size == fine.sizes.size, heads.size == coarse.sizes.size
+  require part_of.size == fine.sizes.size, founders.size == coarse.sizes.size
   require every node, id in part_of {
-    id < heads.size and (id < first_part or fine.reaches(heads[id], node))
+    id < founders.size and (id < first_part or fine.reaches(founders[id], node))
   }
 
   require every root, id in part_of {
-    if is_flagged(root, is_root) { id >= first_part and fine.reaches(root, heads[id]) }
+    if is_flagged(root, is_root) { id >= first_part and fine.reaches(root, founders[id]) }
   }
 
   require every user, id in part_of {
@@ -54,10 +54,12 @@ pub proof fn heads_suffice(
     }
   }
 
-  require every id in 0..heads.size {
-    every below in 0..heads.size {
+  require every id in 0..founders.size {
+    every below in 0..founders.size {
       if coarse.names(id, below) {
-        below >= first_part and has_node(part_of, below) and fine.reaches(heads[id], heads[below])
+        below >= first_part
+          and has_node(part_of, below)
+          and fine.reaches(founders[id], founders[below])
       }
     }
   }
@@ -83,15 +85,15 @@ pub proof fn heads_suffice(
 
   prove every root in 0..part_of.size {
     if is_flagged(root, is_root) {
-      every id in 0..heads.size {
+      every id in 0..founders.size {
         if coarse.reaches(part_of[root], id) {
-          id >= first_part and has_node(part_of, id) and fine.reaches(root, heads[id])
+          id >= first_part and has_node(part_of, id) and fine.reaches(root, founders[id])
         }
       }
     }
   } by {
     coarse.passes_down(id => {
-      id >= first_part and has_node(part_of, id) and fine.reaches(root, heads.get(id) else -1)
+      id >= first_part and has_node(part_of, id) and fine.reaches(root, founders.get(id) else -1)
     })
   }
 }

@@ -2,6 +2,7 @@
 //
 // Bundles that need each other are one part. A bundle that only one part needs joins that part, so
 // a library is one part however its files are linked. All of a part is kept at the same turn.
+// A part's *founder* is the bundle that began it.
 import ./bundles { BundleId }
 import ./cycles
 import ./merging { has_node, part_at, stands_for }
@@ -107,27 +108,34 @@ fn merged_by(leaders: [BundleId], shared: Objects, is_root: [Bool]) -> Objects {
   }
 
   merged = Objects { sizes, needs: Rows.of_pairs(leaders.size, pairs) }
-  proof merging.heads_suffice(merged.web(), fine, leaders, is_root, range_list(0, leaders.size), 0)
+  proof merging.founders_suffice(
+    merged.web(),
+    fine,
+    leaders,
+    is_root,
+    range_list(0, leaders.size),
+    0,
+  )
   merged
 }
 
 // Until a bundle is placed, `part` is that of the latest one that needed it. `users` has `one_user`
-// for each reference that it's still waiting for, plus `heads_part` if a capture or two parts need
+// for each reference that it's still waiting for, plus `founds_part` if a capture or two parts need
 // it.
 type Progress { users: u32 = 0, part: PartId = no_part }
 
-const heads_part: u32 = 1
+const founds_part: u32 = 1
 const one_user: u32 = 2
 
-inline fn Progress.is_head(self) -> Bool { @users % one_user == heads_part }
+inline fn Progress.is_founder(self) -> Bool { @users % one_user == founds_part }
 inline fn Progress.is_waiting(self) -> Bool { @users >= one_user }
 
 // A bundle in this part has been placed, so there's one reference fewer to wait for.
 inline fn Progress.note_user(edit self, id: PartId) {
   claim (old self).is_waiting() and @part == id
-  claim @is_head() == ((old self).is_head() or (old @part != no_part and old @part != id))
+  claim @is_founder() == ((old self).is_founder() or (old @part != no_part and old @part != id))
 
-  @users = (@users | (heads_part * u32((@part != no_part) & (@part != id)))) - one_user
+  @users = (@users | (founds_part * u32((@part != no_part) & (@part != id)))) - one_user
   @part = id
 }
 
@@ -145,30 +153,30 @@ fn without_cycles(shared: Objects, is_root: [Bool]) -> Outline? {
     invariant 0 <= end <= bundle and queue.size == is_root.size + 1
     invariant every later in 0..end {
       queue[later] < bundle
-        and progress[queue[later]].users == heads_part
+        and progress[queue[later]].users == founds_part
         and every earlier in 0..later { queue[earlier] < queue[later] }
     }
 
     invariant every done in 0..bundle {
-      if progress[done].users == heads_part {
+      if progress[done].users == founds_part {
         any place in 0..end { queue[place] == done }
       }
     }
 
     queue[end] = u32(bundle)
-    end += Int(state.users == heads_part)
+    end += Int(state.users == founds_part)
   }
 
   // A pair is a part and a bundle that it needs.
   var sizes: List<ByteCount> = [0], pairs = List<(PartId, BundleId)>()
   spec fine = shared.web()
-  spec var heads: List<Int> = [-1]
+  spec var founders: List<Int> = [-1]
   spec var is_placed = range_list(0, is_root.size).map(_ => false)
   while at < end {
-    invariant progress.size == is_root.size and heads.size == sizes.size and sizes.size > 0
+    invariant progress.size == is_root.size and founders.size == sizes.size and sizes.size > 0
     invariant is_queue(queue, at, end, progress, is_placed)
-    invariant has_heads(fine, is_root, progress, is_placed, heads)
-    invariant are_pairs(fine, pairs, progress, is_placed, heads)
+    invariant has_founders(fine, is_root, progress, is_placed, founders)
+    invariant are_pairs(fine, pairs, progress, is_placed, founders)
     invariant every user in 0..is_root.size {
       if is_placed[user] {
         every used in fine.needs[user] { has_pair(pairs, progress[user].part, used) }
@@ -188,10 +196,10 @@ fn without_cycles(shared: Objects, is_root: [Bool]) -> Outline? {
     at += 1
     spec was_placed = is_placed
     spec earlier = progress
-    if progress[bundle].is_head() {
+    if progress[bundle].is_founder() {
       progress[bundle].part = u32(sizes.size)
       sizes.push(0)
-      spec heads = heads + [bundle]
+      spec founders = founders + [bundle]
     }
 
     id = progress[bundle].part
@@ -207,12 +215,12 @@ fn without_cycles(shared: Objects, is_root: [Bool]) -> Outline? {
       }
 
       invariant is_queue(queue, at, end, progress, is_placed)
-      invariant has_heads(fine, is_root, progress, is_placed, heads)
-      invariant are_pairs(fine, pairs, progress, is_placed, heads)
+      invariant has_founders(fine, is_root, progress, is_placed, founders)
+      invariant are_pairs(fine, pairs, progress, is_placed, founders)
       invariant every used in needs[..done] { has_pair(pairs, id, used) }
 
       prove if needed < progress.size {
-        fine.names(bundle, needed) and fine.reaches(heads[id], needed)
+        fine.names(bundle, needed) and fine.reaches(founders[id], needed)
       }
 
       if progress[needed].part != id { pairs.push((id, needed)) }
@@ -238,7 +246,7 @@ fn without_cycles(shared: Objects, is_root: [Bool]) -> Outline? {
     outline.sizes[id] == merging.size_of_part(fine, outline.part_of, id)
   }
 
-  proof merging.heads_suffice(outline.web(), fine, outline.part_of, is_root, heads, 1)
+  proof merging.founders_suffice(outline.web(), fine, outline.part_of, is_root, founders, 1)
   outline
 }
 
@@ -270,12 +278,12 @@ fn links_between(
 fn count_users(needs: Rows, is_root: [Bool], edit progress: [Progress], edit queue: [BundleId]) {
   proved require progress.size == is_root.size
   claim every bundle, state in progress {
-    state.part == no_part and state.is_head() == is_root[bundle]
+    state.part == no_part and state.is_founder() == is_root[bundle]
   }
 
   var at = 0, end = 0
   for bundle, flag in is_root {
-    progress[bundle] = Progress { users: heads_part * u32(flag) }
+    progress[bundle] = Progress { users: founds_part * u32(flag) }
     queue[end] = u32(bundle)
     end += Int(flag)
   }

@@ -41,7 +41,7 @@ pub fn graph_of(rows: Rows) -> Graph {
   Graph.of_u32_lists(List.filled_by(rows.count(), row => copy rows.at(row)))
 }
 
-// Any object may need any other, so there are cycles, repeats, and objects that nothing needs.
+// Any object may need any other, so there are cycles, doubled needs and unneeded objects.
 pub fn tangle(seed: u64, max_objects: Int) -> Sample {
   var rng = random.new(seed)
   count = rng.between(1, max_objects)

@@ -120,26 +120,26 @@ pub inline fn Tally.has(self, id: Size) -> Bool {
   (@words[id / 64].once >> (id % 64)) & 1 == 1
 }
 
-// The ids that came up more than once, numbered in ascending order.
-pub fn Tally.repeats(self) -> Repeats {
+// The *shared* ids, which came up more than once, numbered in ascending order.
+pub fn Tally.shared_ids(self) -> SharedIds {
   claim every id: u32 { is_listed(id, result.ids) == (@count(id) == 2) }
 
-  var repeats = Repeats {}
+  var found = SharedIds {}
   for at, word in @words {
-    invariant repeats.words.size == 2 * at
+    invariant found.words.size == 2 * at
     invariant every id: u32 {
-      is_repeat(repeats.words, id) == (id < 64 * at and @count(id) == 2)
+      is_shared(found.words, id) == (id < 64 * at and @count(id) == 2)
     }
 
-    (low, high) = word.repeated_halves()
-    repeats.add_word(low)
-    repeats.add_word(high)
+    (low, high) = word.shared_halves()
+    found.add_word(low)
+    found.add_word(high)
   }
 
-  repeats
+  found
 }
 
-inline fn Word.repeated_halves(self) -> (u32, u32) {
+inline fn Word.shared_halves(self) -> (u32, u32) {
   claim every bit in 0..32 {
     has_bit32(result.0, bit) == (@count(bit) == 2)
       and has_bit32(result.1, bit) == (@count(32 + bit) == 2)
@@ -148,12 +148,12 @@ inline fn Word.repeated_halves(self) -> (u32, u32) {
   (u32.wrap(@twice), u32(@twice >> 32))
 }
 
-type RepeatWord { bits: u32, count_before: u32 }
+type SharedWord { bits: u32, count_before: u32 }
 
-pub type Repeats { pub readonly ids: List<u32> = [], words: List<RepeatWord> = [] }
+pub type SharedIds { pub readonly ids: List<u32> = [], words: List<SharedWord> = [] }
   claim are_numbered(@ids, @words, 32 * @words.size)
 
-spec fn is_repeat(words: [RepeatWord], id: Int) -> Bool {
+spec fn is_shared(words: [SharedWord], id: Int) -> Bool {
   0 <= id < 32 * words.size and has_bit32(words[id / 32].bits, id % 32)
 }
 
@@ -161,36 +161,36 @@ spec fn bits_below(bits: u32, end: Int) -> Int {
   range_list(0, end).count(bit => has_bit32(bits, bit))
 }
 
-spec fn place_of(words: [RepeatWord], id: Int) -> Int {
+spec fn place_of(words: [SharedWord], id: Int) -> Int {
   word = words.get(id / 32) else return 0
   word.count_before + bits_below(word.bits, id % 32)
 }
 
-// Whether `ids` has just the repeats below `end`, each in the place that its word gives.
-spec fn are_numbered(ids: [u32], words: [RepeatWord], end: Int) -> Bool {
+// Whether `ids` has just the shared ones below `end`, each in the place that its word gives.
+spec fn are_numbered(ids: [u32], words: [SharedWord], end: Int) -> Bool {
   (every at, id in ids {
-    id < end and is_repeat(words, id) and place_of(words, id) == at
+    id < end and is_shared(words, id) and place_of(words, id) == at
   })
     and every id in 0..end {
-      if is_repeat(words, id) {
+      if is_shared(words, id) {
         0 <= place_of(words, id) < ids.size and ids[place_of(words, id)] == id
       }
     }
 }
 
-inline fn Repeats.add_word(edit self, bits: u32) {
+inline fn SharedIds.add_word(edit self, bits: u32) {
   claim @words.size == old @words.size + 1
   claim every id: u32 {
-    is_repeat(@words, id)
+    is_shared(@words, id)
       == if id / 32 == old @words.size {
         has_bit32(bits, id % 32)
       } else {
-        is_repeat(old @words, id)
+        is_shared(old @words, id)
       }
   }
 
   first = 32 * @words.size
-  @words.push(RepeatWord { bits, count_before: u32(@ids.size) })
+  @words.push(SharedWord { bits, count_before: u32(@ids.size) })
   var rest = bits
   spec var next = 0
   while rest != 0 {
@@ -223,7 +223,7 @@ inline fn take_lowest(edit bits: u32) -> Int {
 }
 
 // Where this id is in `ids`.
-pub inline fn Repeats.position(self, id: u32) -> u32? {
+pub inline fn SharedIds.position(self, id: u32) -> u32? {
   claim if result is some(at) { @ids.get(at) == id } else { not is_listed(id, @ids) }
 
   word = @words[id / 32]
@@ -250,4 +250,4 @@ proof fn counts_one_more(bits: u32, bit: u32) {
     == (bits & ((u32(1) << bit) - 1)).count_ones() + Int(has_bit32(bits, bit))
 }
 
-pub proof fn Repeats.has_each_once(self) { claim are_distinct(@ids) }
+pub proof fn SharedIds.has_each_once(self) { claim are_distinct(@ids) }

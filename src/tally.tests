@@ -4,10 +4,10 @@ test "finds the ids that come up once, and those that come up again" (
 ) {
   tally = Tally.of(256, one.map(id => u32(id)), other.map(id => u32(id)))
   all = one + other
-  repeats = tally.repeats()
+  found = tally.shared_ids()
   for id in 0..256 {
     count = all.count(listed => listed == id)
-    expect tally.has(id) == (count > 0) and repeats.ids.has(u32(id)) == (count > 1)
-    expect repeats.position(u32(id)).map(at => Int(at)) == repeats.ids.find(u32(id))
+    expect tally.has(id) == (count > 0) and found.ids.has(u32(id)) == (count > 1)
+    expect found.position(u32(id)).map(at => Int(at)) == found.ids.find(u32(id))
   }
 }

@@ -3,7 +3,7 @@ import ./cut { Cut }
 import ./objects { ByteCount, ObjectId }
 import ./packed { PackedObjects }
 import ./rows { Rows }
-import ./tally { Repeats }
+import ./tally { SharedIds }
 import ./web { Web, are_distinct, is_flagged, is_listed }
 
 part proofs/walk
@@ -40,7 +40,7 @@ pub spec fn Group.is_of(self, cut: Cut, first: Int, count: Int) -> Bool {
 // A breadth-first walk of a group's objects. It needs no marks, since each is only named once.
 pub type Walk {
   objects: read PackedObjects,
-  heads: read Repeats,
+  heads: read SharedIds,
   pub readonly cut: ProofOnly<Cut>,
   found: Found = Found {},
 }
@@ -49,7 +49,7 @@ pub type Walk {
 // The objects that have been found and the shared bundles that are needed, each with its owner.
 type Found { queue: List<(ObjectId, u8)> = [], needs: List<(u32, u32)> = [] }
 
-pub fn Walk.new(objects: PackedObjects, heads: Repeats, cut: ProofOnly<Cut>) -> Walk {
+pub fn Walk.new(objects: PackedObjects, heads: SharedIds, cut: ProofOnly<Cut>) -> Walk {
   proved require cut.is_sound() and cut.demand.web == objects.web() and cut.heads == heads.ids
   claim result.cut == cut
 
@@ -94,7 +94,7 @@ inline fn Found.clear(edit self) {
   @needs.clear()
 }
 
-inline fn Found.follow(edit self, needed: [ObjectId], owner: u8, heads: Repeats) {
+inline fn Found.follow(edit self, needed: [ObjectId], owner: u8, heads: SharedIds) {
   proved require has_each_once(needed, heads.ids)
   claim @follows(old self, needed, owner, heads.ids)
 

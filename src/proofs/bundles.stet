@@ -8,7 +8,7 @@ spec fn are_rows(lists: [List<u32>], starts: [Int], ids: [u32]) -> Bool {
 }
 
 // An object that the tally didn't count twice is named in just one place, if any.
-proof fn repeats_are_enough(
+proof fn shared_ids_are_enough(
   cut: Cut,
   starts: [Int],
   references: [u32],

@@ -37,39 +37,39 @@ spec fn is_queue(
 }
 
 spec fn is_ready(state: Progress) -> Bool {
-  not state.is_waiting() and (state.is_head() or state.part != no_part)
+  not state.is_waiting() and (state.is_founder() or state.part != no_part)
 }
 
-// A part's head is the bundle that began it, which needs all that have joined it.
-spec fn has_heads(
+// A part's founder is the bundle that began it, which needs all that have joined it.
+spec fn has_founders(
   fine: Web,
   is_root: [Bool],
   progress: [Progress],
   is_placed: [Bool],
-  heads: [Int],
+  founders: [Int],
 ) -> Bool {
   every bundle, state in progress {
-    state.part < heads.size
-      and (state.part == no_part or fine.reaches(heads[state.part], bundle))
-      and (state.is_head() or not is_flagged(bundle, is_root))
-      and if state.is_head() and is_flagged(bundle, is_placed) { heads[state.part] == bundle }
+    state.part < founders.size
+      and (state.part == no_part or fine.reaches(founders[state.part], bundle))
+      and (state.is_founder() or not is_flagged(bundle, is_root))
+      and if state.is_founder() and is_flagged(bundle, is_placed) { founders[state.part] == bundle }
   }
 }
 
-// A bundle that's paired with a part either joins it or heads a later one.
+// A bundle that's paired with a part either joins it or founds a later one.
 spec fn are_pairs(
   fine: Web,
   pairs: [(u32, u32)],
   progress: [Progress],
   is_placed: [Bool],
-  heads: [Int],
+  founders: [Int],
 ) -> Bool {
   (every (id, bundle) in pairs {
-    0 < id < heads.size
+    0 < id < founders.size
       and bundle < progress.size
-      and fine.reaches(heads[id], bundle)
+      and fine.reaches(founders[id], bundle)
       and progress[bundle].part != no_part
-      and if progress[bundle].is_head() {
+      and if progress[bundle].is_founder() {
         not is_flagged(bundle, is_placed) or id < progress[bundle].part
       } else {
         id == progress[bundle].part
