@@ -1,25 +1,5 @@
 // What holds of the layers and of a trace, and why they add up to a capture's cost.
-part of pricing
-
-spec fn are_priced(past: History, costs: [ByteCount], is_priced: [Bool]) -> Bool {
-  costs.size == is_priced.size and every rank, cost in costs {
-    cost == if is_priced[rank] { past.cost(rank) } else { 0 }
-  }
-}
-
-// Whether each of the heads is a root of this capture.
-spec fn are_heads(past: History, heads: [PartId], rank: Int) -> Bool {
-  every head in heads { is_listed(head, past.demand.captures.get(rank) else []) }
-}
-
-// Whether each row has heads of a capture, from this rank on.
-spec fn have_heads(past: History, rows: Rows, first: Int) -> Bool {
-  every at, heads in rows.lists() { are_heads(past, heads, first + at) }
-}
-
-spec fn are_requests(past: History, requests: [Request]) -> Bool {
-  every request in requests { are_heads(past, request.heads, request.rank) }
-}
+part of tracer
 
 spec fn is_unkept(past: History, id: Int, rank: Int) -> Bool {
   0 <= id < past.kept_at.size and past.kept_at[id] >= rank
@@ -98,12 +78,12 @@ proof fn later_sizes_add_up(by_turn: [(Rank, ByteCount)]) {
   }
 }
 
-// A layer adds only what its head needs, and all that those parts need which wasn't kept before its
-// first rank's turn.
+// A layer adds only what its large root needs, and all that those parts need which wasn't kept
+// before its first rank's turn.
 spec fn Layer.is_traced(self, past: History) -> Bool {
   @trail_start <= @trail.size
     and (every at in @trail_start..@trail.size { is_scanned(past, @trail, at, @first_rank) })
-    and (every at in @trail_start..@trail.size { past.demand.web.reaches(@head, @trail[at]) })
+    and (every at in @trail_start..@trail.size { past.demand.web.reaches(@root, @trail[at]) })
     and tells_unkept_sizes(@unkept_until, past, @trail[@trail_start..])
 }
 
@@ -124,11 +104,11 @@ spec fn are_layers(past: History, layers: [Layer], trail: [PartId]) -> Bool {
 
 spec fn Tracer.has_layers(self) -> Bool { are_layers(@past, @layers, @marks.trail) }
 
-// Whether each layer's head is a root of this capture, and was traced for its turn or an earlier
-// one.
+// Whether each layer's large root is a root of this capture, and was traced for its turn or an
+// earlier one.
 spec fn all_serve(past: History, layers: [Layer], rank: Int) -> Bool {
   every layer in layers {
-    is_listed(layer.head, past.demand.captures.get(rank) else []) and layer.first_rank <= rank
+    is_listed(layer.root, past.demand.captures.get(rank) else []) and layer.first_rank <= rank
   }
 }
 
