@@ -68,6 +68,28 @@ pub fn Marker.would_fit(edit self, roots: [ObjectId]) -> Bool {
   bytes is not none
 }
 
+// How many *steps* the latest trace is worth: one for each object that it marked, and one for each
+// of their references.
+pub fn Marker.trail_steps(self) -> Int { @trail.sum(object => 1 + @objects.needs.at(object).size) }
+
+// The steps that it would take to try these roots. It finds out by tracing them, and keeps nothing.
+pub fn Marker.steps_to_try(edit self, roots: [ObjectId]) -> Int {
+  claim keeps_the_same(old self, self)
+
+  _ = trace_from(@objects, roots, edit @is_kept, edit @trail, @room)
+  roll_back(edit @is_kept, @trail)
+  @trail_steps()
+}
+
+// Whether they differ only in their trails.
+pub spec fn keeps_the_same(before: Marker, after: Marker) -> Bool {
+  identical(after.objects, before.objects)
+    and after.budget == before.budget
+    and after.is_kept == before.is_kept
+    and after.room == before.room
+    and after.own_bytes == before.own_bytes
+}
+
 // Whether `after` is `before` with all that the roots need marked, and nothing else.
 pub spec fn adds_needed(
   objects: Objects,

@@ -59,3 +59,10 @@ test "asking whether something would fit keeps none of it, and doesn't enter wha
   expect marker.charge_for([0]) == 31 and not marker.would_fit([2])
   expect marker.would_fit([1]) and marker.trail == [1] and not marker.is_kept[1]
 }
+
+test "a trace's steps are its objects and their references, and counting them keeps nothing" {
+  objects = three_pages()
+  var marker = Marker(objects, 100)
+  expect marker.steps_to_try([1]) == 6 and marker.room == 100 and not marker.is_kept.has(true)
+  expect marker.charge_for([0]) == 31 and marker.steps_to_try([1]) == 3
+}

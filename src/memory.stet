@@ -2,11 +2,15 @@
 //
 // Whatever doesn't fit now never will: a later capture may pay for some of it, but takes at least
 // as much from the room. So nothing here goes stale.
+//
+// It learns from each rollback. After many of those, it makes a *screen*: it prices the later
+// captures together, as if their turns had come, and rules out each that wouldn't fit. A capture is
+// *open* if its turn is still to come and it hasn't been ruled out.
 import ./bundles { Bundles }
 import ./history { History, Rank, are_turns, never_kept, owed_size }
-import ./lanes
-import ./marker { Marker }
+import ./marker { Marker, keeps_the_same }
 import ./pricing
+import ./sampling
 import ./web { is_flagged }
 
 pub type Memory {
@@ -14,10 +18,9 @@ pub type Memory {
   is_bundle_too_large: List<Bool>,
   is_capture_too_large: List<Bool>,
 
-  // A step is a bundle or a reference. Once more than `max_steps` have been rolled back, it's
-  // quicker to price the remaining captures together.
+  // Once the marker has rolled back more steps than the threshold, a screen is the quicker way.
   steps_rolled_back: Int = 0,
-  max_steps: Int,
+  screen_threshold: Int,
 }
 
 // Whether all that's remembered as too large is too large for this marker's room.
@@ -49,16 +52,17 @@ pub spec fn Memory.is_blank(self) -> Bool {
 pub fn Memory.new(bundled: Bundles) -> Memory {
   claim identical(result.bundled, bundled) and result.is_blank()
 
+  // A screen takes a few passes over the bundles, their references and the captures.
   needs = bundled.shared.needs
-  Memory.with_max_steps(bundled, 4 * (needs.count() + needs.ids.size + bundled.capture_count))
+  Memory.with_threshold(bundled, 4 * (needs.count() + needs.ids.size + bundled.capture_count))
 }
 
-pub fn Memory.with_max_steps(bundled: Bundles, max_steps: Int) -> Memory {
+pub fn Memory.with_threshold(bundled: Bundles, screen_threshold: Int) -> Memory {
   Memory {
     bundled,
     is_bundle_too_large: List.filled(bundled.shared.sizes.size, false),
     is_capture_too_large: List.filled(bundled.capture_count, false),
-    max_steps,
+    screen_threshold,
   }
 }
 
@@ -113,25 +117,18 @@ pub fn Memory.note_rollback(edit self, rank: Size, edit marker: Marker, kept_at:
   claim keeps_the_same(old marker, marker)
 
   needs = @bundled.shared.needs
-  @steps_rolled_back += steps_of_trail(marker)
+  @steps_rolled_back += marker.trail_steps()
   if @bundled.roots(rank).max_by(root => needs.at(root).size) is some(suspect) {
     @is_bundle_too_large[suspect] = not marker.would_fit([suspect])
-    @steps_rolled_back += steps_of_trail(marker)
+    @steps_rolled_back += marker.trail_steps()
   }
 
-  if @steps_rolled_back > @max_steps {
+  if @steps_rolled_back > @screen_threshold {
     @screen(rank, edit marker, kept_at)
-    @max_steps = 2 * @steps_rolled_back
-  }
-}
 
-// Whether they differ only in their trails.
-pub spec fn keeps_the_same(before: Marker, after: Marker) -> Bool {
-  identical(after.objects, before.objects)
-    and after.budget == before.budget
-    and after.is_kept == before.is_kept
-    and after.room == before.room
-    and after.own_bytes == before.own_bytes
+    // Each screen waits for twice as much, so there can only be a few.
+    @screen_threshold = 2 * @steps_rolled_back
+  }
 }
 
 // Whether the flagged bundles were kept at these turns, all of which came before this rank's.
@@ -148,12 +145,7 @@ pub spec fn are_turns_before(
     }
 }
 
-fn steps_of_trail(marker: Marker) -> Int {
-  marker.trail.sum(bundle => 1 + marker.objects.needs.at(bundle).size)
-}
-
-// Finds the captures below this rank that wouldn't fit if their turn came now, as far down as
-// that's worth doing.
+// Screens the open captures below this rank, as far down as that's worth doing.
 fn Memory.screen(edit self, rank: Size, edit marker: Marker, kept_at: [Rank]) {
   proved require @is_true_of(marker) and are_turns_before(rank, @bundled, kept_at, marker.is_kept)
   claim identical(@bundled, old @bundled) and @is_true_of(marker)
@@ -162,7 +154,7 @@ fn Memory.screen(edit self, rank: Size, edit marker: Marker, kept_at: [Rank]) {
   past = History(@bundled, kept_at)
   var is_open =
     List.filled_by(@bundled.capture_count, lower => lower > rank and not @rules_out(lower))
-  if @end_of_screen(is_open, past, edit marker) is some(end) {
+  if sampling.end_of_screen(past, is_open, @screen_threshold, edit marker) is some(end) {
     for lower in end..is_open.size { is_open[lower] = false }
   }
 
@@ -177,59 +169,4 @@ fn Memory.screen(edit self, rank: Size, edit marker: Marker, kept_at: [Rank]) {
   for lower, cost in costs {
     if cost > marker.room { @is_capture_too_large[lower] = true }
   }
-}
-
-// Samples begin this far down, and each is a 32nd further than the last. So a million captures have
-// one batch of them.
-const first_sample = 512
-const sample_spacing = 32
-
-// About how many captures the lanes, on all their cores, price in the time of one trace.
-const captures_per_trace = 4 * lanes.lane_count
-
-// A large capture that fits is likely to be kept, and to pay for much of what those below it need,
-// as in a chain of revisions. Pricing those now could take far longer than their turns will. This
-// looks for such a capture in a sample, and returns its rank.
-fn Memory.end_of_screen(self, is_open: [Bool], past: History, edit marker: Marker) -> Int? {
-  claim keeps_the_same(old marker, marker)
-
-  ranks = @slow_to_price(is_open)
-  var samples = List<Rank>(), at = first_sample
-  while at < ranks.size {
-    samples.push(ranks[at])
-    at += at / sample_spacing
-  }
-
-  var steps_traced = 0
-  for (rank, bytes) in lanes.shared_costs(past, samples).sorted() {
-    if bytes > marker.room - @bundled.own_bytes(rank) { continue }
-    _ = marker.would_fit(@bundled.roots(rank))
-    steps = steps_of_trail(marker)
-    steps_traced += steps
-    count_below = ranks.size - ranks.partition_point(other => other < rank)
-    if steps_traced + steps * (count_below / captures_per_trace) > @max_steps { return Int(rank) }
-  }
-
-  none
-}
-
-// The open captures that may need a long trace which few others share.
-fn Memory.slow_to_price(self, is_open: [Bool]) -> List<Rank> {
-  var user_counts = List.filled(@bundled.shared.sizes.size, 0), ranks = List<Rank>()
-  for rank, flag in is_open {
-    if flag {
-      for root in @bundled.roots(rank) { user_counts[root] += 1 }
-    }
-  }
-
-  needs = @bundled.shared.needs
-  for rank, flag in is_open {
-    if flag
-        and @bundled.roots(rank)
-          .any(root => user_counts[root] < captures_per_trace and not needs.at(root).is_empty()) {
-      ranks.push(u32(rank))
-    }
-  }
-
-  ranks
 }

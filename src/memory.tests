@@ -41,8 +41,9 @@ test "a screen rules out the top of a chain, and ends soon after the first revis
   rejected_count = each(10, 1000)
   var marker = Marker(bundled.shared, length - rejected_count), remembered = Memory(bundled)
 
+  past = History(bundled, kept_at)
   is_open = List.filled_by(length, rank => rank > 0)
-  end = remembered.end_of_screen(is_open, History(bundled, kept_at), edit marker)
+  end = sampling.end_of_screen(past, is_open, remembered.screen_threshold, edit marker)
   expect end is some(rank) and rejected_count <= rank < 1100
 
   remembered.screen(0, edit marker, kept_at)
