@@ -1,5 +1,5 @@
-// Marks what a capture needs, and then either charges it to the budget or rolls it back. Its
-// objects are the shared bundles, and no other module can mark one as kept.
+// Marks what a capture needs, and then either charges it to the budget or rolls it back. No other
+// module can mark anything as kept. A plan's marker has the shared bundles as its objects.
 import ./objects { ByteCount, ObjectId, Objects }
 import ./web { are_flagged }
 
@@ -30,6 +30,23 @@ pub fn Marker.new(objects: Objects, budget: ByteCount) -> Marker {
     own_bytes: 0,
     trail: [],
   }
+}
+
+// A marker for plain traces, which `keep` makes. The readers refuse sizes that add up to more than
+// an Int, so this budget holds everything.
+pub fn Marker.unlimited(objects: Objects) -> Marker {
+  claim identical(result.objects, objects) and every is_kept in result.is_kept { not is_kept }
+
+  Marker(objects, Int.max_value())
+}
+
+// Keeps the roots and all that they need, in a marker that's unlimited.
+pub fn Marker.keep(edit self, roots: [ObjectId]) {
+  claim identical(@objects, old @objects) and are_flagged(roots, @is_kept)
+  claim adds_needed(@objects, roots, old @is_kept, @is_kept)
+  claim adds_trail(old @is_kept, @is_kept, @trail)
+
+  if not @try_to_keep(roots, 0) { panic("the sizes add up to an Int") }
 }
 
 // Keeps the roots and all that they need if there's room for those and `own_bytes`, and otherwise

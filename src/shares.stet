@@ -77,11 +77,12 @@ pub fn Shares.of(survey: Survey, verdicts: [Bool]) -> Shares {
   Shares { owners, by_rank: Rows.of_pairs(verdicts.size, pairs) }
 }
 
+// Each capture marks what it needs in turn, with no budget, and owns what wasn't marked before.
 fn find_owners(survey: Survey, verdicts: [Bool]) -> List<Rank> {
   proved require verdicts.size == survey.is_live.size and verdicts.size <= nobody
   claim are_owners(result, turn_count(verdicts), survey, verdicts)
 
-  var marker = Marker(survey.objects, Int.max_value())
+  var marker = Marker.unlimited(survey.objects)
   var owners = List.filled(survey.objects.sizes.size, nobody)
   for rank, is_kept in verdicts {
     invariant has_marked(marker, owners, survey) and are_owners(owners, rank, survey, verdicts)
@@ -111,6 +112,6 @@ fn take_share(survey: Survey, rank: Size, edit marker: Marker, edit owners: [Ran
     owners[object] == if was == nobody and survey.demand().needs(rank, object) { rank } else { was }
   }
 
-  if not marker.try_to_keep(survey.captures.at(rank), 0) { panic("the sizes add up to an Int") }
+  marker.keep(survey.captures.at(rank))
   note_turn(edit owners, marker.trail, u32(rank))
 }

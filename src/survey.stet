@@ -138,9 +138,10 @@ fn damaged_objects(objects: Objects, is_held: [Bool]) -> List<Bool> {
     }
   }
 
+  // This is a plain trace, which only asks what's reached, so zeros stand in for the sizes.
   users = Objects { sizes: List.filled(is_held.size, 0), needs: Rows.of_pairs(is_held.size, pairs) }
-  var marker = Marker(users, 0)
-  if not marker.try_to_keep(missing, 0) { panic("these take no room") }
+  var marker = Marker.unlimited(users)
+  marker.keep(missing)
   proof finds_the_damage(web, users.web(), is_held, missing, marker.is_kept)
   marker.is_kept
 }
