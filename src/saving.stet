@@ -20,7 +20,7 @@ table Subject | first_formatter: Int | formatter_count: Int {
   captures    | 2                    | 1
 }
 
-const formatter_count = 3
+const total_formatters = Subject.all.sum(subject => subject.formatter_count)
 const queue_size = 16
 
 type Queues { by_formatter: List<queue.Queue<List<u8>>> }
@@ -46,9 +46,9 @@ pub fn save_lists(
   tuning: Tuning = Tuning {},
   update: NamedSteps? = none,
 ) {
-  by_formatter = List.filled_by(formatter_count, _ => queue.Queue<List<u8>>.new(queue_size))
+  by_formatter = List.filled_by(total_formatters, _ => queue.Queue<List<u8>>.new(queue_size))
   with Formatted = Queues { by_formatter } {
-    cores.each(1 + formatter_count, core => {
+    cores.each(1 + total_formatters, core => {
       formatter = core - 1
       if core == 0 {
         write_lists(out, named, update, tuning)
