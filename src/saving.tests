@@ -92,12 +92,16 @@ test "with early syncs too, whatever fails, there are all of the lists or none" 
 test "if an early sync fails, nothing is saved, though later syncs would succeed"
     with Fs, Disk, FileInfo, FileControl = FakeDisk.new(), Process = unix.FakeProcess.new() {
   options = system.TreeOptions { max_total_bytes: 100 }
+  var got_past_sync = false
   expect file_trees.save_tree_with("plan", options, (edit tree) => {
     tree.add_file("list", add => add("row"))
     Disk.sync_yielding.answer_next(:failed(:full))
     var unsynced = 3
     while_syncing("plan", edit unsynced, Tuning { min_sync_bytes: 1 }, () => 0)
+    got_past_sync = true
   }) fails _
 
+  // If the early sync hadn't found the file, the final one would have met the failure instead.
+  expect not got_past_sync
   expect not io.exists("plan")
 }
