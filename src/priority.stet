@@ -26,27 +26,6 @@ pub proof fn lower_ranks_displace_nothing(earlier: Plan, later: Plan, places: [u
   }
 }
 
-// The same, for two rankings of one graph, which needs no list of places.
-pub proof fn lower_ranks_change_nothing(earlier: Plan, later: Plan, count: Size) {
-  require earlier.budget == later.budget, earlier.demand.web == later.demand.web
-  require count <= min(earlier.demand.captures.size, later.demand.captures.size)
-  require earlier.demand.captures[..count] == later.demand.captures[..count]
-  decreases count
-  claim earlier.turns.is_kept[..count] == later.turns.is_kept[..count]
-  claim earlier.turns.rooms[..=count] == later.turns.rooms[..=count]
-
-  if count > 0 {
-    lower_ranks_change_nothing(earlier, later, count - 1)
-    demand.ignores_lower_ranks(
-      earlier.demand,
-      later.demand,
-      earlier.turns.is_kept,
-      later.turns.is_kept,
-      count - 1,
-    )
-  }
-}
-
 spec fn begin_alike(earlier: Demand, later: Demand, places: [u32], count: Int) -> Bool {
   is_inside(earlier.web, later.web, places)
     and count <= min(earlier.captures.size, later.captures.size)
