@@ -26,32 +26,49 @@ None.
 12. No option is silently ignored.
 
 ## Other rules
-- Marking goes on after a rejection, so a small capture can be kept after a larger, higher-ranked
-  one was rejected. It follows that a larger budget can lose a low-ranked capture, by letting in a
-  higher-ranked one.
+
+### The plan
+- A larger budget can lose a low-ranked capture, by letting in a higher-ranked one.
 - A capture that adds nothing is kept, even when there's no room left.
-- A rank is a capture's position, from 1, so there are no ties. Each list is in its input's order.
-- An unknown object or a capture with no roots is a mistake. An object's line can have a mistake
-  even if no capture needs that object.
-- A CR with a word after it on the same line is a mistake, even in a comment.
-- Just one mistake is reported: the objects' come first, then the captures', and then the mirror's.
-  Within an input, a word after a CR comes first, and then a missing last line ending.
+- A rank is a capture's position, from 1, so there are no ties. Each list is in its input's order,
+  and an object with several lines has its first line's place.
+- If the summary can't be printed, the exit code isn't 0, though the lists have been saved.
+- An option that's given twice is wrong in any spelling, and even with the same value.
+
+### Reading
+- Form feeds separate words too. A line is a comment if its first word has nothing but `#`, as in
+  `## note`. A name may have a `#` after its start.
 - Names are compared byte for byte, and needn't be UTF-8. A capture may share an object's name.
-- A byte order mark isn't dropped from a needed object's name or a root's, so one that begins with a
-  mark is an unknown object. A mark after leading blanks is a mistake even if it's alone or a `#`
-  follows.
+  Sizes are compared as numbers, so `05` is `5`.
+- Byte order marks are dropped from the very start of any line, and nowhere else. So one after
+  leading blanks is a mistake, even alone or before a `#`, and a need or a root that begins with one
+  is an unknown object.
+- A last line needs its ending even if it's a comment or only spaces. An empty input has no line to
+  end, and marks alone aren't a line. The mirror's listing may be empty.
+- An unknown object, or an object with two sizes, is a mistake even if no capture needs it. So is a
+  capture with no roots, a repeated name in the captures or the listing, or a third word in the
+  listing. So is a word after a CR on the same line, even in a comment.
+- Just one mistake is reported: the objects' come first, then the captures', and then the mirror's.
+  Within an input, a word after a CR comes first, and then a missing last line ending. For two
+  sizes, the message gives the later line.
+- An object's later lines count in line numbers, but toward no limit except by the needs they add.
 - Renaming or replacing an input during a run, or changing its permissions, may count as changing
   it.
-- No two inputs can be the same file or pipe.
-- An empty output folder is replaced by a new one, which doesn't keep its group or access list. It
-  can't be named as `.` or by a link, and the folder above it has to exist. One that another user
-  owns is refused with "it already exists". An output folder that can't be used is only reported
-  once the plan has been worked out.
-- If the summary can't be printed, the exit code isn't 0, though the lists have been saved.
-- The sizes have to add up to less than 2^63 bytes, and there can be at most 2^30 objects and 2^30
-  references between them. A repeat counts toward none of these, except for the needs that it adds.
-  The mirror's sizes have a sum of their own, with the same limit.
-- A copy of 0 bytes counts as a run's first copy.
-- Each night publishes the kept captures again from the top. It may withdraw a capture that's
-  already withdrawn, was never published or is only partly copied, if the mirror lists one of its
-  roots.
+
+### Updates
+- An object is *held* if the mirror lists it with its right size. A capture is *live* if everything
+  it needs is held at the start, and *broken* if it isn't live but the mirror lists one of its
+  roots, at any size. To *retire* is to withdraw the lowest-ranked evicted capture that's live and
+  not yet withdrawn, and then delete what no kept or remaining live capture needs.
+- The steps come in this order:
+  1. Withdraw each broken capture, kept or evicted, from the lowest rank up.
+  2. Delete each of the mirror's entries, unless it's held and a live or kept capture needs it.
+  3. Retire captures while the mirror is over budget.
+  4. For each kept capture by rank, copy what it lacks and then publish it, even if it's live.
+     Before each copy, retire captures until it fits the budget.
+  5. Retire all that remain.
+- The steps end before the first copy that would go over `--copy-limit`, with nothing retired for
+  it. A copy of 0 bytes counts as a run's first copy. `--copy-limit` is written like the budget, and
+  needs `--mirror`.
+- A run knows nothing of earlier nights but the listing. So it may withdraw a capture that's already
+  withdrawn, was never published or is only partly copied.

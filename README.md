@@ -1,11 +1,19 @@
 # rankmark
 
-Chooses which web captures go on a mirror that can't hold them all. It marks one capture at a time,
-in order of rank, charges it only for the objects that it adds, and rolls it back if they don't fit.
-It writes keep and evict lists, and can give the steps that update a mirror in use. It copies and
-deletes nothing itself.
+rankmark helps web archivists choose what to put on a mirror that can't hold everything. You give it
+your captures in order of importance and a budget in bytes, and it lists what to keep and what to
+evict. It copies and deletes nothing itself.
 
-## Running it
+- An *object* is a stored file, such as a page, an image or a font. It has a size, and may need
+  other objects.
+- A *capture* is something that was archived, such as an article. Its *roots* are the objects that
+  it starts from. It needs those, and everything that they need in turn.
+
+Each capture gets a turn, from the highest rank down. Its *extra cost* is the size of the objects
+that it needs and that aren't kept yet. If that fits in the room that's left, the capture is kept
+with all of them. If not, it's evicted, and the next capture gets its turn.
+
+## Making a plan
 
     $ stet build -o tmp/rankmark
     $ tmp/rankmark example/objects example/captures --budget 100KB --out tmp/plan
@@ -16,67 +24,30 @@ deletes nothing itself.
     $ cat tmp/plan/evict-captures.tsv
     film	2	903000	16000
 
-`about` costs only 2,000 bytes, since `news` has paid for the style, the font and the logo.
+Each row has a capture's name, its rank, its extra cost and the room before its turn. `about` costs
+only 2,000 bytes, since `news` has paid for the style, the font and the logo. The folder also gets
+keep-objects.tsv and evict-objects.tsv, which give each object's name and size. It gets all of its
+files or none.
 
 | Input | Each line |
 |-|-|
-| [objects](example/objects) | `NAME BYTES [NEEDED-OBJECT...]`, in any order. Cycles and repeats are allowed. |
-| [captures](example/captures) | `NAME ROOT-OBJECT...`, with the highest rank first |
-| [mirror](example/mirror), with `--mirror` | `NAME BYTES`, for what the mirror holds now. It may be empty. |
+| [objects](example/objects) | `NAME BYTES [NEEDED-OBJECT...]`, in any order, and cycles are allowed |
+| [captures](example/captures) | `NAME ROOT...`, with the highest rank first |
 
-Spaces, tabs or form feeds separate the fields, so a name can't have them. Lines end in LF or CR LF.
-Byte order marks are dropped from the very start of any line, but one that's later in a name stays.
-Blank lines and comments are skipped. A line is a comment if its first word has nothing but `#`, as
-in `# note`, `## note` or `####`. The budget is in bytes, or has a unit: KB is 1,000 and KiB is
-1,024.
+Spaces or tabs separate the words. Blank lines are skipped, and so are comments such as `# note`. In
+a budget, KB is 1,000 bytes and KiB is 1,024. You can join the lists of several crawls, as in
+`cat crawl1/objects crawl2/objects > objects`. Lines with the same name and size are then one
+object, which needs everything that any of them names.
 
-These are mistakes, since each could lose part of an input unnoticed:
-- A last line with no ending, even if it's a comment or only spaces. The file may have been cut
-  short, so end the line only if it's whole. An empty input has no line to end, and byte order
-  marks alone aren't a line.
-- A captures input that names no capture, whether it's empty or has only comments and blank lines.
-- A line such as `#metoo a`, which begins with `#` but isn't a comment. A name can't begin with `#`,
-  though it can have one later, and a comment needs a space after its `#`.
-- A line whose first word still begins with a byte order mark, as when a space comes before it.
-
-| Output | Columns |
-|-|-|
-| keep-captures.tsv, evict-captures.tsv | name, rank, extra cost at its turn, room left before its turn |
-| keep-objects.tsv, evict-objects.tsv | name, bytes |
-| steps.tsv, with `--mirror` | action, name, bytes on the mirror after it |
-| mirror.tsv, with `--mirror` | name, bytes, for what the mirror holds after the last step |
-
-The output folder has to be new, or empty and your own, and gets all of its files or none.
-
-The exit code is 0 even if captures were rejected. It's 1 for a mistake in an input, 2 for a wrong
-option or an input that can't be read or that changes meanwhile, and 3 if the lists couldn't be
-saved. An option that's given twice is wrong, in any spelling and even with the same value.
-
-Let whatever writes the inputs finish first, and check that it succeeded. A cut that falls exactly
-at the end of a line can't be seen. What's left can look like a smaller archive, and what only its
-lost lines needed would be evicted. So a command that fails in a pipe can pass for a whole input, or
-for an empty mirror.
-
-## Joining several crawls
-
-Lists of objects can be joined, as in `cat crawl1/objects crawl2/objects > objects`. A line with the
-same name and the same size as an earlier one is a *repeat*: it's that object again, however often
-it comes. Sizes are compared as numbers, so `05` is `5`.
-- The object counts once in every cost, sum and limit. It has one row, in its first line's place.
-- It needs everything that any of its lines names. After `page 7 logo` and `page 7 font`, the page
-  is only kept with both. Otherwise a repeat changes nothing, though line numbers still count it.
-- The same name with a different size is a mistake, and the message gives the later line. A repeated
-  name in the captures or the mirror's listing is always a mistake.
-
-Where two lists meet can't be seen once they're joined. So each has to end its last line, or that
-line runs into the next list's first. If it's a comment, it hides that line with no warning. Each
-list may begin with a byte order mark.
+The exit code is 0 even if captures were evicted. It's 1 for a mistake in an input, 2 for a wrong or
+repeated option or an input that can't be read, and 3 if the lists couldn't be saved.
+[NOTES.md](NOTES.md) has the finer rules.
 
 ## Updating a mirror in use
 
-Pass what the mirror holds as `--mirror`, and carry out steps.tsv from the top. An old
-keep-objects.tsv will do as the listing. `--copy-limit` is written like the budget, and is the most
-that one run will copy. The next night, pass the last mirror.tsv as the mirror.
+With `--mirror`, rankmark also gives the steps that take a mirror to the plan while it goes on
+serving visitors. Pass a [listing](example/mirror) of what the mirror holds, with `NAME BYTES` on
+each line, such as an old keep-objects.tsv. `--copy-limit` is the most that one run may copy.
 
     $ tmp/rankmark example/objects example/captures --budget 100KB --out tmp/monday \
         --mirror example/mirror --copy-limit 25KB
@@ -90,176 +61,113 @@ that one run will copy. The next night, pass the last mirror.tsv as the mirror.
     copy	news.html	64000
     copy	logo.png	84000
     publish	news	84000
-    $ tmp/rankmark example/objects example/captures --budget 100KB --out tmp/tuesday \
-        --mirror tmp/monday/mirror.tsv --copy-limit 25KB
-    kept 2 of 3 captures and 5 of 7 objects, in 86,000 of 100,000 bytes
-    copy 1 object (2,000 bytes) and delete 0 objects (0 bytes), leaving 0 bytes to copy
-    $ cat tmp/tuesday/steps.tsv
-    publish	news	84000
-    copy	about.html	86000
-    publish	about	86000
 
-An object is *held* if the mirror lists it with its size in the objects input. A capture is *live*
-if everything it needs is held at the start, and *broken* if it isn't live but the mirror lists one
-of its roots, at any size. To *retire* is to `withdraw` the lowest-ranked evicted capture that's
-live and not yet withdrawn, and then `delete` what no kept or remaining live capture needs. The
-steps come in this order:
-1. `withdraw` each broken capture, kept or evicted, from the lowest rank up.
-2. `delete` each of the mirror's entries, unless it's held and a live or kept capture needs it.
-3. Retire captures while the mirror is over budget.
-4. For each kept capture by rank, `copy` what it lacks and then `publish` it, even if it's live.
-   Before each copy, retire captures until it fits the budget.
-5. Retire all that remain.
+Carry out the steps from the top. To `withdraw` a capture is to stop offering it to visitors, and to
+`publish` it is to start. Each row ends with the bytes on the mirror after that step. The folder's
+mirror.tsv lists what the mirror holds once every step is done, so pass that as the next night's
+`--mirror` to copy the rest.
 
-The steps end before the first copy that would go over `--copy-limit`, with nothing retired for it.
-If that's the run's very first copy, no run could get further, so the exit code is 2, the message
-names the object, and nothing is written. So one object that's larger than the limit holds up every
-copy after it, until the limit is raised.
+## Limits
 
-The listing follows the other inputs' rules, and a repeated name or a third word in it is a mistake.
-It's all that a run knows of the mirror:
+**Inputs**
+- A name can't contain a space, a tab, a CR or a form feed, or begin with `#` or a byte order mark.
+  So `#note` is a mistake, and not a comment.
+- Every line has to end in LF or CR LF, even the last, since a file without that may have been cut
+  short. There has to be at least one capture.
+- A cut at the very end of a line can't be seen, and what only the lost lines needed is evicted. So
+  a command that fails in a pipe can pass for a whole input, or for an empty mirror.
+- Each list that you join has to end its last line. An unended comment would hide the next list's
+  first line with no warning.
+- A joined list can add a need to an old object, and that can evict a capture of any rank.
+- An input that changes during the run is refused with exit code 2, but a write through a memory
+  mapping, or within a tick of the disk's clock, can be missed. No two inputs can be the same file
+  or pipe.
+- The objects' sizes have to add up to less than 2^63 bytes, and so do the mirror's. There can be at
+  most 2^30 objects, and 2^30 references between them.
+
+**The output folder**
+- It has to be new, or empty and your own, or else it's refused with "it already exists". It can't
+  be named as `.` or by a link, and the folder above it has to exist. A folder that can't be used is
+  only reported once the plan has been worked out.
+- An empty folder is replaced by a new one, which doesn't keep its group or access list.
+
+**Updates**
 - Contents aren't compared, so an object that has changed but kept its size isn't copied again.
-- A capture gets no `withdraw` if it's no longer ranked, or if none of its roots is listed, and its
-  objects may be deleted at once. Take such captures down yourself.
-- What isn't listed is never deleted or counted, so a listing that's empty or cut by accident gives
-  steps that can overflow the real mirror. And mirror.tsv is only true once every step is done.
+- A capture that's no longer ranked, or has none of its roots in the listing, gets no `withdraw`,
+  and its objects may be deleted at once. Take such captures down yourself.
+- What the listing leaves out is never deleted or counted, so the real mirror can overflow.
+- An object that's larger than `--copy-limit` holds up every copy after it. On the night that it
+  comes first, the run names it, writes nothing and exits with 2.
 
-## How it avoids retracing
-
-Start reading at src/plan.stet. `stet doc FILE --code` prints a file without its proofs.
-1. An object that's named just once joins a *bundle* with whatever names it, so a gallery or a page
-   with its images is added up once, and is one step in any trace (src/bundles.stet).
-2. Each capture in turn marks its bundles, and is rolled back as soon as it overflows
-   (src/collector.stet). What doesn't fit never will, so that's remembered (src/memory.stet). The
-   memory can only reject a capture: one that fits is always marked in full. After many rollbacks,
-   later captures are priced together, down to a large one that may fit and so pay for the rest.
-3. The rejected captures' exact costs are worked out afterward, from the turn at which each bundle
-   was kept. Captures with the same large parts share one trace of them, however many there are
-   (src/pricing.stet). Where the traces are large and all differ, 256 are made at once, a bit for
-   each (src/lanes.stet).
-
-An update (src/update.stet) makes two more traces, each of which visits an object at most once. One
-goes backward from what isn't held, to find the live captures (src/survey.stet). The other gives
-each object to the one capture that copies or deletes it (src/shares.stet).
-
-## Speed
-
-These times are on four cores, from reading cached files to syncing the lists, and vary by about a
-fifth. `bench/time.sh shuffled tmp/rankmark` makes and times the first two archives, and the others
-are from test/archives.py and test/scaling.py.
-
-| Archive | Objects | Captures | Time | Memory |
-|-|-:|-:|-:|-:|
-| 4,000 sites (1.75 GB of input), at 1%, 10% or 60% of its bytes | 10 million | 1 million | 1.5 s | 1,070 MB |
-| cross-linked (320 MB of input), at 2% | 1 million | 10,000 | 0.36 s | 170 MB |
-| sites that share themes and libraries | 1.1 million | 100,000 | 0.3 s | 100 MB |
-| pages that each mix several overlapping themes | 1.1 million | 100,000 | 1 to 3 s, by budget | 150 MB |
-| pages that all need the same eight indexes | 2 million | 1 million | 0.6 s | 280 MB |
-| one huge cycle | 1.1 million | 100,000 | 1 s | 120 MB |
-| a chain of revisions, with a hundred rejected | 1 million | 1 million | 0.6 s | 190 MB |
-| a chain of revisions, nearly all rejected | 1.1 million | 100,000 | 0.7 s | 90 MB |
-| the same, larger | 11 million | 1 million | 37 s | 640 MB |
-
-In three cases the time still grows with the number of rejected captures times the size of a part.
-- They each need a different large part, as in the last row.
-- They need the same one, but reach it through many different shared objects, and its files are
-  also needed separately. With a million such files, 100,000 captures take about 10 s.
-- They need the same such part, and each only stops fitting shortly before its turn. An input that's
-  built for that takes a minute for 4,000 rejections.
-
-The memory finds a large capture that fits by sampling. If only one in hundreds does, it can miss
-them, and price the rest of a chain as if none of it were kept.
-
-Most of the memory is the names. An input file is read twice and isn't held, but a pipe is held
-whole. An input with a mistake is read again by a plain reader, which is far slower and larger:
-up to 9 s and 2.6 GB for the first archive.
-
-Any repeat means a second table of names, and a pass to join the lines (src/joining.stet). The first
-archive takes about 1.5 times the time and memory with one repeat. Joined to itself, at 20 million
-lines, it takes about 2.5 s and 2.3 GB, and refusing that for a mistake takes up to 13 s and 4.7 GB.
-
-With `--mirror`, the first archive at 60% takes about 5 s. It takes 1.5 GB if the mirror is empty,
-and 2.5 GB if it has every object. Refusing that listing for a mistake takes 11 s and 3.5 GB.
+**Time and RAM**
+- On four cores, 10 million objects and a million captures take about 1.5 s and 1 GB. With joined
+  lists, a mirror or a mistake to report, they can take up to 13 s and 5 GB. An input from a pipe is
+  also held whole. [bench/README.md](bench/README.md) has more timings.
+- A run can take a minute or more if many evicted captures each need a different large set of
+  objects. A chain of 11 million revisions, with nearly all of its million captures evicted, takes
+  37 s.
+- It's also slow if they need the same large set, its files are needed separately too, and either
+  they reach it through many different shared objects, or each only stops fitting just before its
+  turn.
+- A long chain can be slow if only one of its captures in hundreds fits.
 
 ## What's proved
 
-The rules for plans and updates are proved of the inputs as they were read, and of the answer that's
-handed over to be saved. Reading and writing the files is mostly only tested. The proofs are about
-runs that finish, and rely on the reader to refuse an unknown object or a name that the mirror lists
-twice.
+The compiler proves these for any inputs, as they were read, and for the answer that's handed over
+to be saved. The proofs are about runs that finish. They rely on the reader to refuse an unknown
+object, or a name that the mirror lists twice.
 
-**The plan**, for any objects, ranking and budget (src/plan.stet, with its terms in src/web.stet and
-src/demand.stet):
+**The plan** (src/plan.stet and src/priority.stet)
 - A kept capture has every object it needs, and an object is kept only if a kept capture needs it.
-- The charges add up to the size of the kept objects, each counted once, and that's within budget.
-- A capture is kept just when its extra cost fits in the room that higher-ranked ones left.
-- Every capture's stated cost is exact, even if it was rejected: it's the size of the objects that
-  it needs and no kept capture above it does.
-- Adding, removing or changing a capture never displaces one that's ranked above it, or changes its
-  cost. New objects may come with it, as long as the old ones keep their sizes and needs
-  (src/priority.stet). But a joined list can add a need to an old object, and that can evict a
-  capture of any rank.
-- A plan with no captures in it is never saved (src/main.stet).
+- Each kept object is charged once, and the total is within the budget.
+- A capture is kept just when its extra cost fits in the room that higher-ranked ones left. That
+  cost is exact, even for an evicted capture.
+- Adding, removing or changing a capture never displaces one above it, or changes that one's cost,
+  as long as the old objects keep their sizes and needs.
+- The plan is the same with or without `--mirror` and `--copy-limit`, and one with no captures is
+  never saved.
 
-**An update**, for any mirror's listing (src/steps.stet and src/update.stet, with their terms in
-src/replay.stet). A capture that's no longer ranked, or has none of its roots listed, can still lose
-its objects without being withdrawn.
-- After every step, each capture that's live or that this run has published has everything it needs,
-  unless it's been withdrawn.
+**An update** (src/steps.stet and src/update.stet)
+- After every step, each capture that was whole on the mirror or that this run has published has
+  everything it needs, unless it's been withdrawn.
 - A ranked capture with a root in the listing is withdrawn before any object that it needs is
   deleted.
-- No copy takes the mirror over budget or the run over its limit.
-- Each step's count of bytes is the listing's total, plus what's been copied, less what's been
-  deleted.
-- No held, kept object is deleted or copied, and no kept capture is withdrawn if it's live or this
-  run has published it.
-- The steps leave exactly the kept objects and captures, unless they stop early. They only do that
-  after at least one copy, and when a kept object that's still missing won't fit in the limit.
-- A limit is only refused if a kept object that isn't held is larger than it.
-- The plan is the same with or without `--mirror` and `--copy-limit`.
+- No copy takes the mirror over budget or the run over its limit. The bytes given for each step are
+  the listing's total, plus what's been copied, less what's been deleted.
+- A kept object that the listing has at its right size is never deleted or copied. A kept capture
+  isn't withdrawn if it was whole, or once this run has published it.
+- The steps leave exactly the kept objects and captures, unless they make at least one copy and then
+  stop because a missing object won't fit in the limit. A limit is only refused if a missing kept
+  object is larger than it.
 
-**Parts of reading and writing**, each taken alone:
+**Pieces of reading and writing**, each taken alone
 - A size is read as its digits say, or refused if it isn't a whole number below 2^63.
-- No name that's picked out of a piece of an input begins with a byte order mark.
-- Names are stored unchanged and in order, in batches called *pages*. Looking one up never finds a
-  different name.
-- Once the repeats have been found, each object gets its lines' size and just the needs that they
-  name. Joining fails just when an object has two sizes (src/joining.stet).
-- From each page of names, a keep or evict list gets one row for each that belongs on it, in order
-  and with the plan's numbers, and no other rows.
+- Names are stored unchanged and in order, and looking one up never finds a different name. No name
+  that's picked out of an input begins with a byte order mark.
+- Once an object's lines have been found, it gets their size and just the needs that they name.
+  Joining them fails just when they give two sizes.
+- From each batch of names, a list gets just the rows that belong on it, with the plan's numbers.
 
-## What's checked as it runs
-
-If one of these failed, the run would panic and save nothing.
-- Every capture that needs a price gets one.
-- No cycle is left among the parts, and no bundle is placed before one that needs it.
-- There's always a capture left to retire when room is needed, and no object is deleted twice.
-- No name is left in the objects' table twice, once the repeats have been taken out.
-- Indexes are in range, and sums don't overflow.
+A few things are checked on every run instead, which panics and saves nothing if one fails. They
+include that every evicted capture gets a cost, that an update can always make room and deletes
+nothing twice, and that no index is out of range and no sum overflows.
 
 ## What's only tested
 
-- Splitting the inputs into pieces, lines and words, storing each name's size and needs, finding
-  every name that's there, and refusing each kind of mistake. All of that is compared with the plain
-  reader, and test/untidy.py tries it at full size. So it's only tested that an input which stops
-  partway through a line is refused, that only blank lines and comments are skipped, and that byte
-  order marks at the starts of lines change nothing.
-- Finding which lines are repeats, giving an object its first line's place, and counting it once
-  toward the limit on sizes. So it's only tested that an input joined to itself gets the same
-  answer. All six files are compared with a plain model's, and test/joined.py tries millions of
-  lines.
-- Noticing that an input has changed, which goes by the size and times that the system reports. So
-  it can miss a write through a memory mapping, or one within a tick of the disk's clock.
-- Putting each page's rows in the right place in the right file, and saving the files together
-  through a crash. The lists are compared with a plain model's, on generated graphs.
-- The exact order of an update's steps, such as which capture is retired and that it's no sooner
-  than need be, that broken captures are withdrawn first, and the copy at which a limit ends them.
-  So is writing steps.tsv and mirror.tsv, and that one night follows on from another. They're
-  compared with a plain model's, and test/updates.py checks every step on four large mirrors.
-- Reading the options and refusing a repeated one, the summary, the messages and the exit codes.
-- That a run finishes, and how fast. test/large.py runs the built program on five large archives,
-  and traces again every kept capture and about 2,000 of the rejected ones in each. test/scaling.py
-  times it on shared indexes and on chains.
+- The rest of reading is only tested, against a second, plain reader. That covers splitting lines
+  and words, skipping comments and byte order marks, finding each name and each object's lines, and
+  refusing each kind of mistake.
+- Putting the rows in the right files, and the exact order of an update's steps from night to night,
+  are tested against a slow model. Writing steps.tsv and mirror.tsv is tested in the same way.
+- Tests on a simulated machine cover saving all of the files or none through a crash, noticing that
+  an input has changed, the options, the summary, the messages and the exit codes.
+- That a run finishes, and how fast, is tested by the scripts in test/, which also check the answers
+  for large archives.
+- The limits of 2^30 have no test, since reaching them takes gigabytes. The one on references has
+  been tried by hand.
 
-The limits of 2^30 objects and references have no test, since reaching them takes gigabytes. The one
-on references has been tried by hand, on both sides of it, with repeats and without.
+## Working on it
+
+`stet prove` checks the proofs, and `stet test --scripts` runs the tests. src/main.stet calls
+reading.stet, plan.stet, update.stet and saving.stet, in that order. Start with src/plan.stet, whose
+header explains how retracing is avoided. The tests of the whole command are in src/command/.

@@ -1,4 +1,13 @@
 // Works out all that the lists say, from an archive and a budget.
+//
+// It avoids retracing in three ways:
+// 1. An object that's named just once joins a *bundle* with whatever names it, so a gallery is
+//    added up once, and is one step in any trace (bundles.stet).
+// 2. Each capture in turn marks its bundles, and is rolled back as soon as it overflows
+//    (collector.stet). What doesn't fit never will, so that's remembered (memory.stet).
+// 3. The rejected captures' exact costs are worked out afterward, from the turn at which each
+//    bundle was kept (history.stet). Those with the same large parts share one trace
+//    (pricing.stet).
 import ./bundles { Bundles }
 import ./collector { Choice, Turns }
 import ./demand { Demand }

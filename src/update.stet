@@ -1,5 +1,8 @@
 // Puts in order the steps that take a mirror in use to a plan. The claims on `Steps` say what holds
 // after each one.
+//
+// It rests on two more traces, each of which visits an object at most once. survey.stet finds the
+// live captures, and shares.stet gives each object to the one capture that copies or deletes it.
 import ./objects { ByteCount, ObjectId }
 import ./plan { Plan }
 import ./replay { State, replay }
