@@ -57,11 +57,12 @@ pub fn choose(bundled: Bundles, budget: ByteCount, take remembered: Memory) -> C
     invariant turns.rooms[0] == budget and turns.rooms[rank] == marker.room
     invariant marker.own_bytes == own_total(bundled, turns.is_kept)
 
-    // Each turn so far has been fair, and the memory is still right.
+    // Each turn so far has been fair.
     invariant every done in 0..rank {
       turns.keeps_what_fits(done, bundled.extra_cost(turns.is_kept, done))
     }
 
+    // The memory is still right.
     invariant remembered.is_true_of(marker)
 
     // A rollback leaves nothing behind.

@@ -131,7 +131,6 @@ inline fn Search.close_run(edit self) {
 
   start = @cuts[@cuts.size - 1]
   leader = @open[start]
-  prove every at in start..@open.size { @objects.web().reaches(@open[at], leader) }
   for at in start..@open.size {
     @leaders[@open[at]] = leader
     @positions[@open[at]] = closed

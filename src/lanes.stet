@@ -92,8 +92,10 @@ simd fn Sweeper.sweep(edit self, past: History, batch: [Rank]) {
     while is_pending[block] != 0 {
       invariant sums.size == lane_count / 8 and 64 * block <= next <= 64 * block + 64
 
-      // The parts before `next` have passed their masks down, and been charged.
+      // The parts before `next` have passed their masks down.
       invariant is_swept_to(next, past, batch, reached_by, is_pending)
+
+      // They've been charged too, and none of them is still pending.
       invariant is_charged_to(next, past, batch, sums)
       invariant every done in 64 * block..next { not is_set(is_pending, done) }
 

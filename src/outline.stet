@@ -214,8 +214,13 @@ fn without_cycles(shared: Objects, is_root: [Bool]) -> Outline? {
         if is_placed[other] { state.part == placed[other].part }
       }
 
+      // The queue has the bundles that are ready to be placed.
       invariant is_queue(queue, at, end, progress, is_placed)
+
+      // Each part's founder needs all that have joined it.
       invariant has_founders(fine, is_root, progress, is_placed, founders)
+
+      // Each paired bundle joins its part or founds a later one.
       invariant are_pairs(fine, pairs, progress, is_placed, founders)
       invariant every used in needs[..done] { has_pair(pairs, id, used) }
 

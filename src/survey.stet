@@ -114,8 +114,10 @@ fn damaged_objects(objects: Objects, is_held: [Bool]) -> List<Bool> {
   var missing = List<ObjectId>(), pairs = List<(u32, u32)>()
   spec web = objects.web()
   for object, flag in is_held {
-    // So far, `missing` has just the objects that aren't held.
+    // So far, `missing` has only objects that aren't held.
     invariant every lost in missing { lost < object and not is_held[lost] }
+
+    // It has all of those.
     invariant every done in 0..object { is_held[done] or is_listed(done, missing) }
 
     // And `pairs` has the held objects' references, turned around.

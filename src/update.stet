@@ -154,6 +154,7 @@ fn Update.retire_next(edit self, shares: Shares) {
   @steps.add(:withdraw(u32(rank)))
   share = shares.by_rank.at(rank)
   for at, object in share {
+    // Only this capture is being retired, and those above it are still served.
     invariant @retired_from == rank and only_retires(old @steps, @steps)
     invariant serves_until(@steps, rank) and holds_until(@steps, rank + 1, shares)
     invariant every done in share[..at] { not is_flagged(done, @steps.is_held) }

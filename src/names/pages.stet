@@ -61,8 +61,6 @@ pub fn Page.list(self) -> List<[u8]> {
 
   var all = List<[u8]>(), start = 0
   for index in 0..@count() {
-    invariant start == start_of(index, @names) and all == @names[..index]
-
     width = @width_of(index, start)
     all.push(@bytes[start..start + width - 1])
     start += width

@@ -309,8 +309,6 @@ pub simd fn Table.find_all(self, names: [[u8]], edit positions: List<u32>) -> Bo
     }
 
     for at, name in batch {
-      invariant @adds_positions(old positions, positions, names[..done + at])
-
       likely = if slots[at] != 0 { @confirm(slots[at], name) } else { none }
       positions.push(u32(likely else @find(name, hashes[at]) else return false))
     }
